@@ -1,0 +1,27 @@
+# Notes
+
+## Open questions about the spec
+- **Is a service ranked by its own cost, or by all that freezing its pieces would save?** Freezing one service's pieces can leave a second unused too. The rank goes by its own cost, so that no dollar is in two rows, and the row names what else it frees.
+- **Does a service that's already unused count toward a ticked set?** Read literally, it would count toward every set, even an empty one. It's left out of the preview, and listed apart as ready to shut down.
+- **May an admin lift a protection?** No, since the spec says only editors. An admin can make someone else an editor, though, so could invite a second address of their own as one.
+- **Which currency?** Every cost is in US dollars.
+
+## Rules that must always hold
+Who may see and do what:
+- Only people whom an admin has invited see anything. All of them see the whole desk, and can preview any set of pieces.
+- A viewer changes nothing on the desk.
+- Only developers and admins list services and pieces, mark pieces frozen and shut services down.
+- Only editors protect a piece or lift a protection. Any editor can lift any protection.
+- Only admins invite people, give roles, disable accounts and see email addresses.
+
+Pieces and services:
+- A protected piece is never marked frozen, even from a screen that was opened before it was protected.
+- Nobody gets round a protection: a protected piece can't be deleted, and keeps its title, its link and every service that it has.
+- A live piece never depends on a service that has been shut down. A piece is live until it's frozen, so a protected one is live.
+
+Savings:
+- A service's cost counts as saved only when every live piece that uses it is in the ticked set.
+- No saving is ever promised that would take freezing a protected piece.
+- A piece's hours count once, however many services it uses.
+
+## Other rules
