@@ -1,0 +1,33 @@
+// The dialogs in which a developer describes a service.
+import editing { Draft }
+import widgets/dialog { Dialog }
+import ../../share/service { ServiceDetails }
+import ../../src/services
+import ./parts { Field, FormButtons }
+
+pub view NewServiceDialog(on.close) {
+  var draft = Draft<ServiceDetails>.blank()
+
+  <Dialog aria-label="New service" on.close={on.close()}>
+    <form
+      edits={edit @draft}
+      key={1}
+      on.submit={
+        _ = await Server.services.add(form)
+        on.close()
+      }
+    >
+      <h2>"New service"</h2>
+      <ServiceFields details={edit @draft}/>
+      <FormButtons submit="Add" on.cancel={on.close()}/>
+    </form>
+  </Dialog>
+}
+
+view ServiceFields(edit details: Draft<ServiceDetails>) {
+  <Field label="Name" value={edit @details.name} required autofocus autocomplete="off"/>
+  <Field label="Dollars a month" value={edit @details.monthly_cost} inputmode="decimal" required/>
+  <div>
+    <label>"What it does (optional)" <textarea value={edit @details.purpose}></textarea></label>
+  </div>
+}

@@ -1,0 +1,23 @@
+// How amounts and roles are written on every screen.
+import locale
+import ../../share/units { Usd }
+import ../../src/roles { Role }
+
+// Whole dollars are written without their cents.
+pub fn dollars(amount: Usd) -> Text {
+  locale.money(amount, "USD", decimals: if amount.units % 100 == 0 { 0 } else { 2 })
+}
+
+pub table role_name(role: Role) -> Str {
+  :viewer    => "Viewer"
+  :developer => "Developer"
+  :editor    => "Editor"
+  :admin     => "Admin"
+}
+
+pub table role_summary(role: Role) -> Str {
+  :viewer    => "sees the desk and previews savings"
+  :developer => "lists, freezes and shuts down"
+  :editor    => "protects pieces and lifts protections"
+  :admin     => "a developer who also manages people"
+}
