@@ -25,3 +25,6 @@ Savings:
 - A piece's hours count once, however many services it uses.
 
 ## Other rules
+- No two services share a name, and no two pieces a title, whatever their capitals or spacing.
+- A service can be deleted only if no piece lists it, not even a frozen one.
+- A cost is from $0 to $10,000,000 a month. Freezing takes more than 0 hours and at most 10,000, to two decimal places.

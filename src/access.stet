@@ -3,7 +3,7 @@
 import calls
 import server/backend { Tx, User }
 import ./roles { Role }
-import ./state { SavedService, State }
+import ./state { SavedPiece, SavedService, State }
 
 pub table Job | refusal: Str {
   develop     | "Only a developer can do that."
@@ -26,7 +26,25 @@ pub fn permit(tx: Tx, job: Job) {
   if not may(roles.with_rank(tx.role), job) { fail calls.forbidden(job.refusal) }
 }
 
-// Reading takes a User, which an export that's open to visitors doesn't have.
+// ## Rows to read
+// These take a User, which an export that's open to visitors doesn't have.
+
 pub fn all_services(db: State, _reader: User) -> List<(Text, SavedService)> {
-  db.services.all().to_list()
+  db.services.all_by(it => it.name).to_list()
+}
+
+pub fn all_pieces(db: State, _reader: User) -> List<(Text, SavedPiece)> {
+  db.pieces.all_by(it => it.title).to_list()
+}
+
+// ## Rows to change
+
+pub fn service(db: State, tx: Tx, id: Str) -> SavedService {
+  permit(tx, :develop)
+  db.services.get(id) else fail calls.not_found("That service has been deleted.")
+}
+
+pub fn piece(db: State, tx: Tx, id: Str, job: Job) -> SavedPiece {
+  permit(tx, job)
+  db.pieces.get(id) else fail calls.not_found("That piece has been deleted.")
 }

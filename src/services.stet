@@ -1,14 +1,10 @@
 // The paid services behind the pieces.
-import calls
-import unicode
-import server/backend { Tx, User }
+import calls { Edit, Seen }
+import server/backend { Tx }
 import ../share/service { Service, ServiceDetails }
 import ./access
-import ./state { SavedService, State }
-
-export query list(user: User, db: State) -> List<Service> {
-  access.all_services(db, user).map(((id, saved)) => Service { id, details: saved.details })
-}
+import ./inventory { shown_service }
+import ./state { SavedService, State, name_key }
 
 export mutation add(edit db: State, edit tx: Tx, details: ServiceDetails) -> Text {
   access.permit(tx, :develop)
@@ -18,8 +14,34 @@ export mutation add(edit db: State, edit tx: Tx, details: ServiceDetails) -> Tex
   id
 }
 
+export mutation update(
+  edit db: State,
+  edit tx: Tx,
+  id: Text,
+  change: Edit<ServiceDetails>,
+) -> ServiceDetails {
+  saved = access.service(db, tx, id)
+  details = change.over(saved.details)
+  check_name_is_free(db, id, details.name)
+  db.services.put(id, SavedService { details })
+  details
+}
+
+// This is for a service that was listed by mistake.
+export mutation delete(edit db: State, edit tx: Tx, seen: Seen<Service>) {
+  id = seen.value.id
+  saved = access.service(db, tx, id)
+  if db.pieces.all().values().first_where(piece => piece.details.service_ids.has(id))
+      is some(user) {
+    fail calls.invalid("“{user.details.title}” lists {saved.details.name}, so it can't be deleted.")
+  }
+
+  seen.check_unchanged(shown_service(id, saved))
+  db.services.remove(id)
+}
+
 fn check_name_is_free(db: State, id: Str, name: Str) {
-  (other_id, other) = db.services.find(it => it.name, unicode.name_key(name)) else return
+  (other_id, other) = db.services.find(it => it.name, name_key(name)) else return
   if other_id != id {
     fail calls.invalid("There's already a service called {other.details.name}.", field: "name")
   }

@@ -1,5 +1,6 @@
 import test_tabs { css }
 import server/scenarios
+import ./inventory { find_service, small_desk }
 import ./main { play }
 import ./people { invited }
 
@@ -23,5 +24,16 @@ test "a developer lists a service, and is told of each mistake" with test_tabs {
     tab.type("Dollars a month", "3")
     tab.click("Add")
     expect tab.is_visible("There's already a service called Tiles.")
+  })
+}
+
+test "a service is deleted only if no piece lists it" {
+  play(() => {
+    dev = small_desk()
+    expect dev.send(Server.services.delete(Seen.of(find_service(dev, "Search")))) fails e
+      and e.message == "“School finder” lists Search, so it can't be deleted."
+    deleting = Server.services.delete(Seen.of(find_service(dev, "Polls")))
+    dev.send(deleting)
+    expect dev.send(deleting) fails e and e.message == "That service has been deleted."
   })
 }

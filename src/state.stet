@@ -4,6 +4,7 @@ import unicode
 import server/members
 import server/saved_state
 import server/store
+import ../share/piece { PieceDetails }
 import ../share/service { ServiceDetails }
 import ./roles { Role }
 
@@ -11,13 +12,26 @@ import ./roles { Role }
 pub type UserName = Text
   where not it.is_blank() and it.char_count() <= 100, "Enter a name of up to 100 characters."
 
+// Two names are the same if they differ only in their capitals or spacing.
+pub fn name_key(name: Str) -> Text { unicode.name_key(name.words().list().join(" ")) }
+
 pub data SavedService { details: ServiceDetails }
 
 pub data ServiceIndexes { name: store.Index<Text> }
 
 pub ServiceIndexes is store.Indexes<Text, SavedService> {
   fn add_keys(edit self, _id: Text, saved: SavedService) {
-    @name.add_unique(unicode.name_key(saved.details.name))
+    @name.add_unique(name_key(saved.details.name))
+  }
+}
+
+pub data SavedPiece { details: PieceDetails }
+
+pub data PieceIndexes { title: store.Index<Text> }
+
+pub PieceIndexes is store.Indexes<Text, SavedPiece> {
+  fn add_keys(edit self, _id: Text, saved: SavedPiece) {
+    @title.add_unique(name_key(saved.details.title))
   }
 }
 
@@ -26,6 +40,7 @@ pub type State {
   // Show these to others, and not email addresses.
   pub names: store.Table<Text, UserName> = store.Table(),
   pub services: store.Table<Text, SavedService, store.InMemory, ServiceIndexes> = store.Table(),
+  pub pieces: store.Table<Text, SavedPiece, store.InMemory, PieceIndexes> = store.Table(),
 }
 
 pub State is store.Tables
@@ -50,7 +65,7 @@ pub State is saved_state.Stored {
   // This runs after every change, and if a rule is broken, nothing is saved. Each `proved require`
   // also has `stet prove` show that no mutation can break its rule.
   fn rules(before: State, after: State, edit tx: saved_state.Tx) {
-    State { names, services } = after
+    State { names, services, pieces } = after
     is_admin = tx.role >= Role.admin.rank()
     is_developer = is_admin or tx.role == Role.developer.rank()
 
@@ -58,7 +73,11 @@ pub State is saved_state.Stored {
     tx.guard_rule("only an admin can set someone else's name", only_own_name or is_admin)
 
     by_developer = services.all_changes(before.services, (_, _, _) => is_developer)
-    kept_services = tx.keeps_rule("only a developer changes a service", by_developer)
-    proved require kept_services
+      and pieces.all_changes(
+        before.pieces,
+        (_, was, now) => is_developer or was?.details == now?.details,
+      )
+    kept_by_developer = tx.keeps_rule("only a developer lists services and pieces", by_developer)
+    proved require kept_by_developer
   }
 }

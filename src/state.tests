@@ -5,9 +5,15 @@ fn a_service(name: service.ServiceName) -> SavedService {
   SavedService { details: ServiceDetails { name, monthly_cost: 100 } }
 }
 
+fn a_piece(title: piece.Title, service_ids: List<Text>) -> SavedPiece {
+  SavedPiece { details: PieceDetails { title, hours: 1, service_ids } }
+}
+
 fn starting_state() -> State {
   var db = State {}
   db.services.insert("tiles", a_service("Tiles"))
+  db.services.insert("unused", a_service("Unused"))
+  db.pieces.insert("live", a_piece("Live", ["tiles"]))
   db
 }
 
@@ -30,7 +36,10 @@ test "only an admin can set someone else's name" {
   expect who_may(db => db.names.put("bo", "Bo")) == [:admin]
 }
 
-test "only a developer changes a service" {
+test "only a developer lists services and pieces" {
   expect who_may(db => db.services.put(each("tiles", "new"), a_service("Maps"))) == developers
-  expect who_may(db => db.services.remove("tiles")) == developers
+  expect who_may(db => db.services.remove("unused")) == developers
+  expect who_may(db => db.pieces.put(each("live", "new"), a_piece("Other", ["tiles"])))
+    == developers
+  expect who_may(db => db.pieces.remove("live")) == developers
 }

@@ -5,7 +5,7 @@ import extra/data_table { DataTable, column }
 import ../../share/service { Service }
 import ../../share/units { Usd }
 import ../../src/account
-import ../../src/services
+import ../../src/inventory
 import ./layout { DeskLayout }
 import ./service_forms { NewServiceDialog }
 import ./wording { dollars }
@@ -26,13 +26,13 @@ fn row_for(service: Service) -> ServiceRow {
 
 view ServicesScreen() at "/" in DeskLayout {
   live me = await Server.account.me()
-  live listed = await Server.services.list()
+  live desk = await Server.inventory.whole_desk()
   live columns = [
     column("name", "Service", cell_class: "wrap", also_shows: ["purpose"]),
     column("cost", "Monthly cost"),
   ]
   live table =
-    data_table.table(@listed.map(row_for), row => row.id, @columns, default_sort: "-cost")
+    data_table.table(@desk.services.map(row_for), row => row.id, @columns, default_sort: "-cost")
   var is_adding = false
 
   <title>"Services"</title>

@@ -1,0 +1,15 @@
+// All of the desk's services and pieces. The page works out each of its figures from one of these,
+// so they always agree with one another.
+import ./piece { Piece }
+import ./service { Service }
+
+// The services are in order of their names, and the pieces of their titles.
+pub data Desk { services: List<Service>, pieces: List<Piece> }
+
+pub fn Desk.services_of(self, piece: Piece) -> List<Service> {
+  @services.filter(service => piece.uses(service.id))
+}
+
+pub fn Desk.pieces_using(self, service_id: Str) -> List<Piece> {
+  @pieces.filter(piece => piece.uses(service_id))
+}

@@ -1,0 +1,27 @@
+// An interactive graphic, as the page knows it. A form shows the message that follows each `where`.
+import ./units { Hours }
+
+pub type Title = Text
+  where not it.is_blank() and it.char_count() <= 200, "Enter a title of up to 200 characters."
+
+pub type Link = Text
+  where (it.starts_with("https://") or it.starts_with("http://")) and it.size <= 2_000,
+    "Enter a link that starts with https:// or http://, of up to 2,000 characters."
+
+pub type Year = Int where 1900 <= it <= 9999, "Enter a year, such as 2016."
+pub type Views = Int where it >= 0, "Views can't be negative."
+pub type FreezingHours = Hours where 0 < it <= 10_000, "Enter hours above 0 and up to 10,000."
+
+// What a developer types in about a piece.
+pub data PieceDetails {
+  title: Title,
+  hours: FreezingHours,
+  service_ids: List<Text> = [],
+  link: Link? = none,
+  year: Year? = none,
+  monthly_views: Views? = none,
+}
+
+pub data Piece { key id: Text, details: PieceDetails }
+
+pub fn Piece.uses(self, service_id: Str) -> Bool { @details.service_ids.has(service_id) }
