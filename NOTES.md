@@ -28,3 +28,6 @@ Savings:
 - No two services share a name, and no two pieces a title, whatever their capitals or spacing.
 - A service can be deleted only if no piece lists it, not even a frozen one.
 - A cost is from $0 to $10,000,000 a month. Freezing takes more than 0 hours and at most 10,000, to two decimal places.
+- A protection needs a reason. While it lasts, a developer can still correct the piece's hours, year and views, and add services.
+- Several pieces are marked frozen together or not at all.
+- A developer can make a frozen piece live again. Until then it can't be protected.

@@ -1,4 +1,5 @@
 // An interactive graphic, as the page knows it. A form shows the message that follows each `where`.
+import ./mark { Mark }
 import ./units { Hours }
 
 pub type Title = Text
@@ -22,6 +23,16 @@ pub data PieceDetails {
   monthly_views: Views? = none,
 }
 
-pub data Piece { key id: Text, details: PieceDetails }
+pub type Reason = Text
+  where not it.is_blank() and it.char_count() <= 500, "Give a reason of up to 500 characters."
+
+pub type Status = freezable | protected(mark: Mark, reason: Text) | frozen(Mark)
+
+pub data Piece { key id: Text, details: PieceDetails, status: Status = :freezable }
+
+// A piece is live until it's frozen, whether or not it's protected.
+pub fn Piece.is_live(self) -> Bool { @status is not :frozen(_) }
+pub fn Piece.is_protected(self) -> Bool { @status is :protected(_, _) }
+pub fn Piece.is_freezable(self) -> Bool { @status is :freezable }
 
 pub fn Piece.uses(self, service_id: Str) -> Bool { @details.service_ids.has(service_id) }

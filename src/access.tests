@@ -32,7 +32,8 @@ const for_everyone = """
   /_calls/account/* /_calls/reset/* /_calls/session /_calls/sign_out /_calls/inventory/*
   """
 
-const for_developers = "/_calls/services/* /_calls/pieces/*"
+const for_developers = "/_calls/services/* /_calls/pieces/* /_calls/retiring/*"
+const for_editors = "/_calls/protections/*"
 
 fn set_up_users(name: Str) -> Customer {
   (admin, (signed_out, _)) = (signed_in("admin"), invited("old-{name}"))
@@ -48,7 +49,7 @@ fn set_up_users(name: Str) -> Customer {
     refused: [
       (signed_out, "/_calls/account/me"),
       (developer, "/_calls/* except {for_everyone} {for_developers}"),
-      (editor, "/_calls/* except {for_everyone}"),
+      (editor, "/_calls/* except {for_everyone} {for_editors}"),
       (viewer, "/_calls/* except {for_everyone}"),
     ],
     leavers: [(leaver, admin.new_call(Server.people.set_disabled(leaver_id, true)))],

@@ -25,7 +25,8 @@ export mutation update(
   saved = access.piece(db, tx, id, :develop)
   details = change.over(saved.details)
   check_title_is_free(db, id, details.title)
-  edited = SavedPiece { details }
+  if saved.is_protected() { check_stays_intact(saved.details, details) }
+  edited = SavedPiece { ..saved, details }
   check_services(db, edited)
   db.pieces.put(id, edited)
   details
@@ -34,8 +35,24 @@ export mutation update(
 export mutation delete(edit db: State, edit tx: Tx, seen: Seen<Piece>) {
   id = seen.value.id
   saved = access.piece(db, tx, id, :develop)
-  seen.check_unchanged(shown_piece(id, saved))
+  if saved.is_protected() {
+    fail calls.invalid("“{saved.details.title}” is protected, so it can't be deleted.")
+  }
+
+  seen.check_unchanged(shown_piece(db, id, saved))
   db.pieces.remove(id)
+}
+
+// Otherwise a developer could take a service off a protected piece and then shut it down, or turn
+// the piece into another and list the real one again, unprotected.
+fn check_stays_intact(was: PieceDetails, now: PieceDetails) {
+  if now.title != was.title or now.link != was.link {
+    fail calls.invalid("This piece is protected, so its title and link can't be changed.")
+  }
+
+  if was.service_ids.any(id => not now.service_ids.has(id)) {
+    fail calls.invalid("This piece is protected, so it has to keep all of its services.")
+  }
 }
 
 fn check_title_is_free(db: State, id: Str, title: Str) {

@@ -6,7 +6,9 @@ import ./account_mail
 import ./inventory
 import ./people
 import ./pieces
+import ./protections
 import ./reset
+import ./retiring
 import ./services
 import ./state { database }
 
@@ -22,7 +24,9 @@ pub fn add(edit router: backend.Router) {
   inventory.add_routes(edit router)
   people.add_routes(edit router)
   pieces.add_routes(edit router)
+  protections.add_routes(edit router)
   reset.add_routes(edit router)
+  retiring.add_routes(edit router)
   services.add_routes(edit router)
   backend.add_sign_out(edit router, database)
   router.background(() => account_mail.send_links(database))

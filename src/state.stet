@@ -4,7 +4,7 @@ import unicode
 import server/members
 import server/saved_state
 import server/store
-import ../share/piece { PieceDetails }
+import ../share/piece { PieceDetails, Reason }
 import ../share/service { ServiceDetails }
 import ./roles { Role }
 
@@ -14,6 +14,11 @@ pub type UserName = Text
 
 // Two names are the same if they differ only in their capitals or spacing.
 pub fn name_key(name: Str) -> Text { unicode.name_key(name.words().list().join(" ")) }
+
+// Who did something, and when.
+pub data Stamp { user_id: Text, at: Moment }
+
+pub fn Stamp.new(tx: saved_state.Tx) -> Stamp { Stamp { user_id: tx.user_id, at: tx.now } }
 
 pub data SavedService { details: ServiceDetails }
 
@@ -25,7 +30,13 @@ pub ServiceIndexes is store.Indexes<Text, SavedService> {
   }
 }
 
-pub data SavedPiece { details: PieceDetails }
+// A piece has one of these, so it can't be both protected and frozen.
+pub type SavedStatus = freezable | protected(stamp: Stamp, reason: Reason) | frozen(Stamp)
+
+pub data SavedPiece { details: PieceDetails, status: SavedStatus = :freezable }
+
+pub fn SavedPiece.is_protected(self) -> Bool { @status is :protected(_, _) }
+pub fn SavedPiece.is_frozen(self) -> Bool { @status is :frozen(_) }
 
 pub data PieceIndexes { title: store.Index<Text> }
 
@@ -67,6 +78,7 @@ pub State is saved_state.Stored {
   fn rules(before: State, after: State, edit tx: saved_state.Tx) {
     State { names, services, pieces } = after
     is_admin = tx.role >= Role.admin.rank()
+    is_editor = tx.role == Role.editor.rank()
     is_developer = is_admin or tx.role == Role.developer.rank()
 
     only_own_name = names.all_changes(before.names, (member_id, _, _) => member_id == tx.user_id)
@@ -79,5 +91,48 @@ pub State is saved_state.Stored {
       )
     kept_by_developer = tx.keeps_rule("only a developer lists services and pieces", by_developer)
     proved require kept_by_developer
+
+    frozen_by_developer = pieces.all_changes(
+      before.pieces,
+      (_, was, now) => is_developer or freezing_of(was) == freezing_of(now),
+    )
+    kept_freezing = tx.keeps_rule("only a developer freezes or thaws a piece", frozen_by_developer)
+    proved require kept_freezing
+
+    by_editor = pieces.all_changes(
+      before.pieces,
+      (_, was, now) => is_editor or protection_of(was) == protection_of(now),
+    )
+    kept_by_editor = tx.keeps_rule("only an editor adds or lifts a protection", by_editor)
+    proved require kept_by_editor
+
+    left_intact = pieces.all_changes(
+      before.pieces,
+      (_, was, now) => protection_of(was) is none or is_intact(was, now),
+    )
+    kept_intact =
+      tx.keeps_rule("a protected piece isn't frozen, deleted or hollowed out", left_intact)
+    proved require kept_intact
   }
+}
+
+// ## What the rules look at
+// A row is none before it's added, and after it's removed. The mutations don't call these, so that
+// one slip can't be in both a rule and the code that it checks.
+
+fn protection_of(row: SavedPiece?) -> (Stamp, Reason)? {
+  if row?.status is some(:protected(stamp, reason)) { (stamp, reason) } else { none }
+}
+
+fn freezing_of(row: SavedPiece?) -> Stamp? {
+  if row?.status is some(:frozen(stamp)) { stamp } else { none }
+}
+
+fn is_intact(was: SavedPiece?, now: SavedPiece?) -> Bool {
+  was is some(earlier)
+    and now is some(later)
+    and later.status is not :frozen(_)
+    and later.details.title == earlier.details.title
+    and later.details.link == earlier.details.link
+    and earlier.details.service_ids.all(id => later.details.service_ids.has(id))
 }

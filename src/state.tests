@@ -1,6 +1,9 @@
 // These tests break each rule on purpose. The mutations never do, so nothing else would notice if a
 // rule were weakened or removed.
 
+const stamp = Stamp { user_id: "ann", at: Moment.epoch() }
+const protection = SavedStatus.protected(stamp, "It won a prize.")
+
 fn a_service(name: service.ServiceName) -> SavedService {
   SavedService { details: ServiceDetails { name, monthly_cost: 100 } }
 }
@@ -14,6 +17,12 @@ fn starting_state() -> State {
   db.services.insert("tiles", a_service("Tiles"))
   db.services.insert("unused", a_service("Unused"))
   db.pieces.insert("live", a_piece("Live", ["tiles"]))
+  db.pieces.insert("protected", SavedPiece {
+    ..a_piece("Protected", ["tiles"]),
+    status: protection,
+  })
+
+  db.pieces.insert("frozen", SavedPiece { ..a_piece("Frozen", ["tiles"]), status: :frozen(stamp) })
   db
 }
 
@@ -29,6 +38,13 @@ fn who_may(make_edit: fn(edit State)) -> List<Role> {
   })
 }
 
+fn who_may_edit(piece_id: Str, make_edit: fn(edit SavedPiece)) -> List<Role> {
+  who_may(db => {
+    _ = db.pieces.update(piece_id, saved => make_edit(edit saved))
+  })
+}
+
+const nobody: List<Role> = []
 const developers: List<Role> = [:developer, :admin]
 
 test "only an admin can set someone else's name" {
@@ -42,4 +58,24 @@ test "only a developer lists services and pieces" {
   expect who_may(db => db.pieces.put(each("live", "new"), a_piece("Other", ["tiles"])))
     == developers
   expect who_may(db => db.pieces.remove("live")) == developers
+}
+
+test "only a developer freezes or thaws a piece" {
+  expect who_may_edit("live", it => { it.status = :frozen(stamp) }) == developers
+  expect who_may_edit("frozen", it => { it.status = :freezable }) == developers
+}
+
+test "only an editor adds or lifts a protection" {
+  expect who_may_edit("live", it => { it.status = protection }) == [:editor]
+  expect who_may_edit("protected", it => { it.status = :freezable }) == [:editor]
+  expect who_may_edit("protected", it => { it.status = :protected(stamp, "Other") }) == [:editor]
+}
+
+test "a protected piece isn't frozen, deleted or hollowed out" {
+  expect who_may_edit("protected", it => { it.status = :frozen(stamp) }) == nobody
+  expect who_may(db => db.pieces.remove("protected")) == nobody
+  expect who_may_edit("protected", it => { it.details.title = "Other" }) == nobody
+  expect who_may_edit("protected", it => { it.details.link = "https://example.com" }) == nobody
+  expect who_may_edit("protected", it => { it.details.service_ids = ["unused"] }) == nobody
+  expect who_may_edit("protected", it => it.details.service_ids.push("unused")) == developers
 }

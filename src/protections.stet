@@ -1,0 +1,30 @@
+// Editors say which pieces must stay interactive.
+import calls { Seen }
+import server/backend { Tx }
+import ../share/piece { Piece, Reason }
+import ./access
+import ./inventory { shown_piece }
+import ./state { SavedPiece, Stamp, State }
+
+// This takes only an id, so that an edit to the piece meanwhile can't hold up its protection.
+export mutation protect(edit db: State, edit tx: Tx, id: Text, reason: Reason) {
+  saved = access.piece(db, tx, id, :protect)
+  title = saved.details.title
+  match saved.status {
+    :freezable => db.pieces.put(id, SavedPiece { ..saved, status: :protected(Stamp(tx), reason) })
+    :protected(_, _) => fail calls.invalid("“{title}” is already protected.")
+    :frozen(_) =>
+      fail calls.invalid("“{title}” has been frozen. Ask a developer to make it live again.")
+  }
+}
+
+export mutation lift(edit db: State, edit tx: Tx, seen: Seen<Piece>) {
+  id = seen.value.id
+  saved = access.piece(db, tx, id, :protect)
+  if not saved.is_protected() {
+    fail calls.invalid("“{saved.details.title}” isn't protected.")
+  }
+
+  seen.check_unchanged(shown_piece(db, id, saved))
+  db.pieces.put(id, SavedPiece { ..saved, status: :freezable })
+}

@@ -1,0 +1,92 @@
+import calls { Edit }
+import tasks
+import server/scenarios { TestClient }
+import ../share/piece { PieceDetails }
+import ./account { signed_in }
+import ./inventory { find_piece, small_desk }
+import ./main { play }
+import ./people { invited }
+import ./pieces
+import ./retiring { freezing }
+
+with scenarios
+
+// Returns the editor who has protected the piece.
+pub fn editor_protecting(title: Str) -> TestClient {
+  (editor, _) = invited("edith", :editor)
+  editor.send(Server.protections.protect(find_piece(editor, title).id, "Readers rely on it."))
+  editor
+}
+
+test "only an editor can protect a piece or lift a protection, and any editor can" {
+  play(() => {
+    (dev, _) = (small_desk(), editor_protecting("Rent map"))
+    lifting = Server.protections.lift(Seen.of(find_piece(dev, "Rent map")))
+    protecting = Server.protections.protect(find_piece(dev, "Flood map").id, "I like it.")
+    for other in [copy dev, signed_in("admin"), invited("vi").0] {
+      expect other.send(lifting) fails e and e.kind is :forbidden
+      expect other.send(protecting) fails e and e.kind is :forbidden
+    }
+
+    invited("eli", :editor).0.send(lifting)
+    dev.send(freezing(dev, ["Rent map"]))
+  })
+}
+
+test "someone who is no longer an editor can't lift their own protection" {
+  play(() => {
+    (dev, (editor, id)) = (small_desk(), invited("edith", :editor))
+    editor.send(Server.protections.protect(find_piece(dev, "Rent map").id, "It's popular."))
+    signed_in("admin").send(Server.people.set_role(id, :developer))
+    expect editor.send(Server.protections.lift(Seen.of(find_piece(dev, "Rent map")))) fails e
+      and e.message == "Only an editor can protect a piece or lift a protection."
+  })
+}
+
+test "a late lift doesn't undo a newer protection" {
+  play(() => {
+    (dev, editor) = (small_desk(), editor_protecting("Rent map"))
+    seen = find_piece(dev, "Rent map")
+    editor.send(Server.protections.lift(Seen.of(seen)))
+    editor.send(Server.protections.protect(seen.id, "It's in a court case."))
+    expect editor.send(Server.protections.lift(Seen.of(seen))) fails e
+      and e.code == "changed_elsewhere"
+  })
+}
+
+test "a developer can't get round a protection, but can still correct the hours" {
+  play(() => {
+    (dev, _) = (small_desk(), editor_protecting("Rent map"))
+    seen = find_piece(dev, "Rent map")
+    was = seen.details
+    expect dev.send(Server.pieces.delete(Seen.of(seen))) fails e
+      and e.message == "“Rent map” is protected, so it can't be deleted."
+    expect dev.send(Server.retiring.thaw(Seen.of(seen))) fails e
+      and e.message == "“Rent map” is already live."
+    for edited in [
+      PieceDetails { ..was, service_ids: [was.service_ids[0]] },
+      PieceDetails { ..was, title: "Something else" },
+      PieceDetails { ..was, link: "https://example.com/else" },
+    ] {
+      expect dev.send(Server.pieces.update(seen.id, Edit.of(was, edited))) fails e
+        and e.message.starts_with("This piece is protected")
+    }
+
+    _ = dev.send(Server.pieces.update(seen.id, Edit.of(was, PieceDetails { ..was, hours: 3 })))
+    expect find_piece(dev, "Rent map").status == seen.status
+  })
+}
+
+test "when a protection races a freeze, exactly one of them wins" {
+  play(() => {
+    (dev, (editor, _)) = (small_desk(), invited("edith", :editor))
+    protecting = Server.protections.protect(find_piece(dev, "Rent map").id, "Wait!")
+    racers = [(editor, protecting), (copy dev, freezing(dev, ["Flood map", "Rent map"]))]
+    simulate(only: [], () => {
+      won = tasks.map_index(2, i => racers[i].0.post_call(racers[i].1).status() == 200)
+      expect won[0] != won[1]
+      expect find_piece(dev, "Rent map").is_protected() == won[0]
+      expect find_piece(dev, "Flood map").is_live() == won[0]
+    })
+  })
+}

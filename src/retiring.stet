@@ -1,0 +1,53 @@
+// Developers record what they've frozen and shut down, and can take either back.
+import calls { Seen }
+import server/backend { Tx }
+import ../share/piece { Piece }
+import ./access
+import ./account
+import ./inventory { shown_piece }
+import ./pieces
+import ./state { SavedPiece, Stamp, State }
+
+// Marks all of the pieces frozen, or none of them.
+export mutation freeze(edit db: State, edit tx: Tx, seen: Seen<List<Piece>>) {
+  access.permit(tx, :develop)
+  var current = List<Piece>()
+  for chosen in seen.value {
+    saved = access.piece(db, tx, chosen.id, :develop)
+    check_freezable(db, saved)
+    current.push(shown_piece(db, chosen.id, saved))
+    db.pieces.put(chosen.id, SavedPiece { ..saved, status: :frozen(Stamp(tx)) })
+  }
+
+  // This comes last so that a new protection is named, and not just reported as a change.
+  seen.check_unchanged(current)
+}
+
+fn check_freezable(db: State, saved: SavedPiece) {
+  // The rules would hold even if every piece were refused.
+  claim succeeds == (saved.status is :freezable)
+
+  title = saved.details.title
+  match saved.status {
+    :freezable => {}
+    :protected(stamp, _) => fail calls.invalid(
+      "{account.name_of(db, stamp.user_id)} has protected “{title}”, so nothing was marked frozen."
+    )
+    :frozen(stamp) => fail calls.invalid(
+      "{account.name_of(db, stamp.user_id)} has already frozen “{title}”, so nothing was changed."
+    )
+  }
+}
+
+export mutation thaw(edit db: State, edit tx: Tx, seen: Seen<Piece>) {
+  id = seen.value.id
+  saved = access.piece(db, tx, id, :develop)
+  if not saved.is_frozen() {
+    fail calls.invalid("“{saved.details.title}” is already live.")
+  }
+
+  seen.check_unchanged(shown_piece(db, id, saved))
+  thawed = SavedPiece { ..saved, status: :freezable }
+  pieces.check_services(db, thawed)
+  db.pieces.put(id, thawed)
+}
