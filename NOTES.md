@@ -30,4 +30,5 @@ Savings:
 - A cost is from $0 to $10,000,000 a month. Freezing takes more than 0 hours and at most 10,000, to two decimal places.
 - A protection needs a reason. While it lasts, a developer can still correct the piece's hours, year and views, and add services.
 - Several pieces are marked frozen together or not at all.
-- A developer can make a frozen piece live again. Until then it can't be protected.
+- A developer can make a frozen piece live again if its services are running. Until then it can't be protected.
+- Freezing and shutting down are records of work done elsewhere. The app cancels nothing itself, and a developer can mark a service as running again.

@@ -1,4 +1,5 @@
 // A paid service, as the page knows it. A form shows the message that follows each `where`.
+import ./mark { Mark }
 import ./units { Usd }
 
 pub type ServiceName = Text
@@ -11,4 +12,6 @@ pub type Purpose = Text where it.char_count() <= 500, "Keep this to 500 characte
 // What a developer types in about a service.
 pub data ServiceDetails { name: ServiceName, monthly_cost: MonthlyCost, purpose: Purpose = "" }
 
-pub data Service { key id: Text, details: ServiceDetails }
+pub data Service { key id: Text, details: ServiceDetails, shut_down: Mark? = none }
+
+pub fn Service.is_running(self) -> Bool { @shut_down is none }

@@ -10,13 +10,13 @@ import ./state { SavedPiece, SavedService, Stamp, State }
 
 export query whole_desk(user: User, db: State) -> Desk {
   Desk {
-    services: access.all_services(db, user).map(((id, saved)) => shown_service(id, saved)),
+    services: access.all_services(db, user).map(((id, saved)) => shown_service(db, id, saved)),
     pieces: access.all_pieces(db, user).map(((id, saved)) => shown_piece(db, id, saved)),
   }
 }
 
-pub fn shown_service(id: Str, saved: SavedService) -> Service {
-  Service { id, details: saved.details }
+pub fn shown_service(db: State, id: Str, saved: SavedService) -> Service {
+  Service { id, details: saved.details, shut_down: saved.shut_down.map(it => shown_mark(db, it)) }
 }
 
 pub fn shown_piece(db: State, id: Str, saved: SavedPiece) -> Piece {

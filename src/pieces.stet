@@ -64,6 +64,9 @@ fn check_title_is_free(db: State, id: Str, title: Str) {
 
 pub fn check_services(db: State, saved: SavedPiece) {
   for id in saved.details.service_ids {
-    if not db.services.has(id) { fail calls.invalid("One of its services has been deleted.") }
+    used = db.services.get(id) else fail calls.invalid("One of its services has been deleted.")
+    if used.shut_down is not none and not saved.is_frozen() {
+      fail calls.invalid("{used.details.name} has been shut down, so a live piece can't use it.")
+    }
   }
 }

@@ -2,11 +2,12 @@
 import calls { Seen }
 import server/backend { Tx }
 import ../share/piece { Piece }
+import ../share/service { Service }
 import ./access
 import ./account
-import ./inventory { shown_piece }
+import ./inventory { shown_piece, shown_service }
 import ./pieces
-import ./state { SavedPiece, Stamp, State }
+import ./state { SavedPiece, SavedService, Stamp, State }
 
 // Marks all of the pieces frozen, or none of them.
 export mutation freeze(edit db: State, edit tx: Tx, seen: Seen<List<Piece>>) {
@@ -50,4 +51,30 @@ export mutation thaw(edit db: State, edit tx: Tx, seen: Seen<Piece>) {
   thawed = SavedPiece { ..saved, status: :freezable }
   pieces.check_services(db, thawed)
   db.pieces.put(id, thawed)
+}
+
+export mutation shut_down(edit db: State, edit tx: Tx, seen: Seen<Service>) {
+  id = seen.value.id
+  saved = access.service(db, tx, id)
+  name = saved.details.name
+  if saved.shut_down is not none { fail calls.invalid("{name} has already been shut down.") }
+  if db.pieces.all().values().first_where(it => it.needs(id)) is some(dependent) {
+    fail calls.invalid(
+      "“{dependent.details.title}” is live and uses {name}, so it has to keep running."
+    )
+  }
+
+  seen.check_unchanged(shown_service(db, id, saved))
+  db.services.put(id, SavedService { ..saved, shut_down: Stamp(tx) })
+}
+
+export mutation restore(edit db: State, edit tx: Tx, seen: Seen<Service>) {
+  id = seen.value.id
+  saved = access.service(db, tx, id)
+  if saved.shut_down is none {
+    fail calls.invalid("{saved.details.name} is already running.")
+  }
+
+  seen.check_unchanged(shown_service(db, id, saved))
+  db.services.put(id, SavedService { ..saved, shut_down: none })
 }

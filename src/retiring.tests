@@ -1,7 +1,8 @@
 import calls { Edit, ExportCall }
+import tasks
 import server/scenarios { TestClient }
 import ../share/piece { PieceDetails }
-import ./inventory { desk_seen_by, find_piece, small_desk }
+import ./inventory { desk_seen_by, find_piece, find_service, small_desk }
 import ./main { play }
 import ./protections { editor_protecting }
 
@@ -60,5 +61,51 @@ test "a set is frozen whole or not at all, even if the server crashes or its dis
     expect find_piece(dev, "Flood map").status == find_piece(dev, "Rent map").status
     same_call.send(both)
     expect desk_seen_by(dev).pieces.count(it => not it.is_live()) == 2
+  })
+}
+
+pub fn shutting_down(dev: TestClient, name: Str) -> ExportCall<()> {
+  Server.retiring.shut_down(Seen.of(find_service(dev, name)))
+}
+
+test "a service is shut down only once its last piece is frozen" {
+  play(() => {
+    dev = small_desk()
+    dev.send(freezing(dev, ["Flood map"]))
+    expect dev.send(shutting_down(dev, "Tiles")) fails e
+      and e.message == "“Rent map” is live and uses Tiles, so it has to keep running."
+    dev.send(freezing(dev, ["Rent map"]))
+    dev.send(shutting_down(dev, "Tiles"))
+    expect dev.send(shutting_down(dev, "Tiles")) fails e
+      and e.message == "Tiles has already been shut down."
+  })
+}
+
+test "a piece isn't thawed until its services are running again" {
+  play(() => {
+    dev = small_desk()
+    dev.send(freezing(dev, ["Election night"]))
+    dev.send(shutting_down(dev, "Video"))
+    thawing = Server.retiring.thaw(Seen.of(find_piece(dev, "Election night")))
+    expect dev.send(thawing) fails e
+      and e.message == "Video has been shut down, so a live piece can't use it."
+    dev.send(Server.retiring.restore(Seen.of(find_service(dev, "Video"))))
+    dev.send(thawing)
+  })
+}
+
+test "when a shutdown races a thaw, exactly one of them wins" {
+  play(() => {
+    dev = small_desk()
+    dev.send(freezing(dev, ["Election night"]))
+    racers = [
+      shutting_down(dev, "Video"),
+      Server.retiring.thaw(Seen.of(find_piece(dev, "Election night"))),
+    ]
+    simulate(only: [], () => {
+      won = tasks.map_index(2, i => dev.post_call(racers[i]).status() == 200)
+      expect won[0] != won[1]
+      expect find_service(dev, "Video").is_running() == find_piece(dev, "Election night").is_live()
+    })
   })
 }

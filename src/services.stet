@@ -23,7 +23,7 @@ export mutation update(
   saved = access.service(db, tx, id)
   details = change.over(saved.details)
   check_name_is_free(db, id, details.name)
-  db.services.put(id, SavedService { details })
+  db.services.put(id, SavedService { ..saved, details })
   details
 }
 
@@ -32,11 +32,13 @@ export mutation delete(edit db: State, edit tx: Tx, seen: Seen<Service>) {
   id = seen.value.id
   saved = access.service(db, tx, id)
   if db.pieces.all().values().first_where(piece => piece.details.service_ids.has(id))
-      is some(user) {
-    fail calls.invalid("“{user.details.title}” lists {saved.details.name}, so it can't be deleted.")
+      is some(lister) {
+    fail calls.invalid(
+      "“{lister.details.title}” lists {saved.details.name}, so it can't be deleted."
+    )
   }
 
-  seen.check_unchanged(shown_service(id, saved))
+  seen.check_unchanged(shown_service(db, id, saved))
   db.services.remove(id)
 }
 

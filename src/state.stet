@@ -20,7 +20,7 @@ pub data Stamp { user_id: Text, at: Moment }
 
 pub fn Stamp.new(tx: saved_state.Tx) -> Stamp { Stamp { user_id: tx.user_id, at: tx.now } }
 
-pub data SavedService { details: ServiceDetails }
+pub data SavedService { details: ServiceDetails, shut_down: Stamp? = none }
 
 pub data ServiceIndexes { name: store.Index<Text> }
 
@@ -37,6 +37,12 @@ pub data SavedPiece { details: PieceDetails, status: SavedStatus = :freezable }
 
 pub fn SavedPiece.is_protected(self) -> Bool { @status is :protected(_, _) }
 pub fn SavedPiece.is_frozen(self) -> Bool { @status is :frozen(_) }
+
+pub fn SavedPiece.needs(self, service_id: Str) -> Bool {
+  claim result == (@status is not :frozen(_) and @details.service_ids.has(service_id))
+
+  not @is_frozen() and @details.service_ids.has(service_id)
+}
 
 pub data PieceIndexes { title: store.Index<Text> }
 
@@ -113,6 +119,31 @@ pub State is saved_state.Stored {
     kept_intact =
       tx.keeps_rule("a protected piece isn't frozen, deleted or hollowed out", left_intact)
     proved require kept_intact
+  }
+
+  // A live piece never depends on a service that's gone. That can be broken from either side, so it
+  // takes two rules.
+  fn invariants(before: State, after: State, edit checks: saved_state.Checks) {
+    State { services, pieces, .. } = after
+
+    are_running = pieces.all_new_values(
+      before.pieces,
+      saved => (saved.status is :frozen(_), saved.details.service_ids),
+      ((is_frozen, ids)) => is_frozen
+        or ids.all(id => services.get(id) is some(used) and used.shut_down is none),
+    )
+    kept_running = checks.keeps_rule("a live piece's services are running", are_running)
+    proved require kept_running
+
+    are_unused = services.all_changes(before.services, (id, was, now) => {
+      is_stopping = was is some(earlier)
+        and earlier.shut_down is none
+        and not (now is some(later) and later.shut_down is none)
+      not is_stopping or pieces.all().values().all(saved => not saved.needs(id))
+    })
+
+    kept_unused = checks.keeps_rule("a service that a live piece uses keeps running", are_unused)
+    proved require kept_unused
   }
 }
 

@@ -16,13 +16,14 @@ fn starting_state() -> State {
   var db = State {}
   db.services.insert("tiles", a_service("Tiles"))
   db.services.insert("unused", a_service("Unused"))
+  db.services.insert("stopped", SavedService { ..a_service("Stopped"), shut_down: stamp })
   db.pieces.insert("live", a_piece("Live", ["tiles"]))
   db.pieces.insert("protected", SavedPiece {
     ..a_piece("Protected", ["tiles"]),
     status: protection,
   })
 
-  db.pieces.insert("frozen", SavedPiece { ..a_piece("Frozen", ["tiles"]), status: :frozen(stamp) })
+  db.pieces.insert("frozen", SavedPiece { ..a_piece("Frozen", ["unused"]), status: :frozen(stamp) })
   db
 }
 
@@ -78,4 +79,22 @@ test "a protected piece isn't frozen, deleted or hollowed out" {
   expect who_may_edit("protected", it => { it.details.link = "https://example.com" }) == nobody
   expect who_may_edit("protected", it => { it.details.service_ids = ["unused"] }) == nobody
   expect who_may_edit("protected", it => it.details.service_ids.push("unused")) == developers
+}
+
+test "a live piece's services are running" {
+  expect who_may_edit("live", it => it.details.service_ids.push(each("stopped", "gone"))) == nobody
+  expect who_may_edit("frozen", it => it.details.service_ids.push("stopped")) == developers
+  expect who_may(db => db.pieces.put(each("frozen", "new"), a_piece("New", ["stopped"]))) == nobody
+}
+
+test "a service that a live piece uses keeps running" {
+  stopped = SavedService { ..a_service("Other"), shut_down: stamp }
+  expect who_may(db => db.services.put("unused", stopped)) == developers
+  expect who_may(db => db.services.remove("tiles")) == nobody
+
+  // This leaves only the protected piece on it.
+  expect who_may(db => {
+    db.pieces.remove("live")
+    db.services.put("tiles", stopped)
+  }) == nobody
 }
