@@ -9,7 +9,13 @@
 .brand { font-family: var(--font-heading); font-size: 1.1rem }
 .me { display: flex; align-items: center; gap: .5rem; color: inherit; text-decoration: none; line-height: 1.2 }
 .me small, .titled small { display: block; color: var(--muted-foreground); font-weight: 400 }
+
+/* Forms and tables */
 .short-form { max-width: 28rem }
+.pair { display: grid; grid-template-columns: 1fr 1fr; gap: 1rem }
+.picker { display: grid; gap: .375rem }
+.titled a { color: inherit; font-weight: 600; text-decoration: none }
+.titled a:hover { color: var(--primary-text); text-decoration: underline }
 
 /* Signing in */
 .sign-in { width: 100%; max-width: 26rem; margin: 6vh auto 0 }

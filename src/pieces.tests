@@ -1,3 +1,4 @@
+import test_tabs { css, role }
 import server/scenarios
 import ./inventory { find_piece, small_desk }
 import ./main { play }
@@ -28,5 +29,38 @@ test "a piece isn't edited or deleted over a change that wasn't seen" {
     expect dev.send(Server.pieces.update(seen.id, late)) fails e and e.code == "changed_elsewhere"
     expect dev.send(Server.pieces.delete(Seen.of(seen))) fails e and e.code == "changed_elsewhere"
     expect find_piece(dev, "Flood map").details.hours == 5
+  })
+}
+
+test "a developer lists a piece once, even if the reply is lost" with test_tabs {
+  play(() => {
+    tab = small_desk().open_tab("/pieces")
+    tab.click("Add a piece")
+    tab.type("Title", "Budget quiz")
+    for name in ["Tiles", "Polls"] {
+      tab.type("Services it uses", name.first_bytes(3))
+      tab.click(role(:option, name))
+    }
+
+    tab.type("Year (optional)", "2016")
+    tab.type("Views a month (optional)", "1250")
+    tab.type("Link (optional)", "javascript:alert(1)")
+    tab.type("Hours to freeze it", "0")
+    tab.click("Add")
+    expect tab.is_visible("Enter hours above 0 and up to 10,000.")
+    expect tab.has_text(css("dialog"), "Enter a link that starts with https://")
+
+    tab.type("Link (optional)", "")
+    tab.type("Hours to freeze it", "1.5")
+    tab.set_network(:lost_reply(1))
+    tab.click("Add")
+    test_tabs.wait(45s)
+    expect tab.texts(css("tbody tr")) == [
+      "Budget quiz Polls, Tiles Live 2016 1,250 1.5 h",
+      "Election night Video Live 10 h",
+      "Flood map Tiles Live 4 h",
+      "Rent map Database, Tiles Live 2 h",
+      "School finder Database, Search Live 1 h",
+    ]
   })
 }

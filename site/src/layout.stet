@@ -36,6 +36,7 @@ pub view DeskLayout(children: view()) in Layout {
       <a class="brand" href="/"><Icon name={icons.snowflake}/>"Freezing Old Graphics"</a>
       <nav>
         <NavLink section="" href="/"><Icon name={icons.server}/>"Services"</NavLink>
+        <NavLink section="pieces" href="/pieces"><Icon name={icons.newspaper}/>"Pieces"</NavLink>
         if @me.role is :admin {
           <NavLink section="people" href="/people"><Icon name={icons.users}/>"People"</NavLink>
         }

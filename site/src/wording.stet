@@ -1,12 +1,17 @@
 // How amounts and roles are written on every screen.
 import locale
-import ../../share/units { Usd }
+import ../../share/service { Service }
+import ../../share/units { Hours, Usd }
 import ../../src/roles { Role }
 
 // Whole dollars are written without their cents.
 pub fn dollars(amount: Usd) -> Text {
   locale.money(amount, "USD", decimals: if amount.units % 100 == 0 { 0 } else { 2 })
 }
+
+pub fn hours(amount: Hours) -> Text { "{locale.number(amount, max_decimals: 2)} h" }
+
+pub fn names(services: [Service]) -> Text { services.map(it => Text(it.details.name)).join(", ") }
 
 pub table role_name(role: Role) -> Str {
   :viewer    => "Viewer"

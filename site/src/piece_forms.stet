@@ -1,0 +1,68 @@
+// The dialogs in which a developer describes a piece.
+import editing { Draft }
+import text_search
+import widgets/combobox { MultiSelect, Option }
+import widgets/dialog { Dialog }
+import widgets/toasts
+import ../../share/piece { PieceDetails }
+import ../../share/service { Service }
+import ../../src/pieces
+import ./parts { Field, FormButtons }
+
+pub view NewPieceDialog(services: List<Service>, on.close) {
+  var draft = Draft<PieceDetails>.blank()
+
+  <Dialog aria-label="New piece" on.close={on.close()}>
+    <form
+      edits={edit @draft}
+      key={1}
+      on.submit={
+        _ = await Server.pieces.add(form)
+        toasts.show("The piece has been added.", kind: :success)
+        on.close()
+      }
+    >
+      <h2>"New piece"</h2>
+      <PieceFields details={edit @draft} services={services}/>
+      <FormButtons submit="Add" on.cancel={on.close()}/>
+    </form>
+  </Dialog>
+}
+
+view PieceFields(edit details: Draft<PieceDetails>, services: List<Service>) {
+  <Field label="Title" value={edit @details.title} required autofocus autocomplete="off"/>
+  <ServicePicker ids={edit @details.service_ids} services={services}/>
+  <Field label="Hours to freeze it" value={edit @details.hours} inputmode="decimal" required/>
+  <Field label="Link (optional)" value={edit @details.link} inputmode="url" autocomplete="off"/>
+  <div class="pair">
+    <Field label="Year (optional)" value={edit @details.year} inputmode="numeric"/>
+    <Field
+      label="Views a month (optional)"
+      value={edit @details.monthly_views}
+      inputmode="numeric"
+    />
+  </div>
+}
+
+view ServicePicker(edit ids: Draft<List<Text>>, services: List<Service>) {
+  var search = ""
+  live chosen_ids = @ids.value() else []
+  live offered =
+    services.filter(it => it.is_running() and text_search.contains(it.details.name, @search))
+
+  <div class="picker">
+    <label for="piece-services">"Services it uses"</label>
+    <MultiSelect
+      id="piece-services"
+      chosen={services.filter(it => @chosen_ids.has(it.id)).map(option_for)}
+      options={@offered.map(option_for)}
+      no_options="No running service has that name."
+      on.search={@search = value}
+      on.change={@ids.set(value.map(option => option.value))}
+    />
+  </div>
+}
+
+fn option_for(service: Service) -> Option {
+  Option { value: service.id, label: service.details.name }
+}
