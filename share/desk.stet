@@ -13,3 +13,7 @@ pub fn Desk.services_of(self, piece: Piece) -> List<Service> {
 pub fn Desk.pieces_using(self, service_id: Str) -> List<Piece> {
   @pieces.filter(piece => piece.uses(service_id))
 }
+
+pub fn Desk.live_pieces_using(self, service_id: Str) -> List<Piece> {
+  @pieces.filter(piece => piece.is_live() and piece.uses(service_id))
+}

@@ -36,3 +36,5 @@ pub fn Piece.is_protected(self) -> Bool { @status is :protected(_, _) }
 pub fn Piece.is_freezable(self) -> Bool { @status is :freezable }
 
 pub fn Piece.uses(self, service_id: Str) -> Bool { @details.service_ids.has(service_id) }
+
+pub fn total_hours(pieces: [Piece]) -> Hours { pieces.sum(piece => piece.details.hours) }

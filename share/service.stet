@@ -15,3 +15,7 @@ pub data ServiceDetails { name: ServiceName, monthly_cost: MonthlyCost, purpose:
 pub data Service { key id: Text, details: ServiceDetails, shut_down: Mark? = none }
 
 pub fn Service.is_running(self) -> Bool { @shut_down is none }
+
+pub fn total_cost(services: [Service]) -> Usd {
+  services.sum(service => service.details.monthly_cost)
+}
