@@ -1,0 +1,74 @@
+// The running services, in the order in which they're worth retiring.
+import ./desk { Desk }
+import ./piece { Piece, total_hours }
+import ./service { Service }
+import ./units { Hours, Usd }
+
+pub type Outlook =
+  | unused                   // It can be shut down now.
+  | freeable(per_hour: Usd)  // Each hour of freezing takes this much off the monthly bill.
+  | held                     // A protected piece uses it.
+
+pub data Prospect { service: Service, live_pieces: List<Piece>, outlook: Outlook }
+
+// Services that tie go by their cost, and then stay in order of their names.
+pub fn ranking(desk: Desk) -> List<Prospect> {
+  claim is_permutation(
+    result,
+    desk.services.filter(it => it.shut_down is none).map(it => prospect(desk, it)),
+  )
+  claim every i in 1..result.size { may_precede(result[i - 1].outlook, result[i].outlook) }
+
+  desk.services.filter(it => it.is_running()).map(it => prospect(desk, it)).sorted_by(sort_key)
+}
+
+spec fn may_precede(first: Outlook, second: Outlook) -> Bool {
+  first is :unused
+    or second is :held
+    or (first is :freeable(higher) and second is :freeable(lower) and higher >= lower)
+}
+
+fn sort_key(ranked: Prospect) -> (Int, Int, Int) {
+  cents = ranked.service.details.monthly_cost.units
+  match ranked.outlook {
+    :unused => (0, 0, -cents)
+    :freeable(per_hour) => (1, -per_hour.units, -cents)
+    :held => (2, 0, -cents)
+  }
+}
+
+pub fn prospect(desk: Desk, service: Service) -> Prospect {
+  claim result.service == service
+  claim result.live_pieces == desk.pieces.filter(
+    it => it.status is not :frozen(_) and it.details.service_ids.has(service.id)
+  )
+  claim (result.outlook is :unused) == result.live_pieces.is_empty()
+
+  // Nobody is sent to work on a service that a protection would keep running anyway.
+  claim (result.outlook is :held) == (any piece in desk.pieces {
+    piece.status is :protected(_, _) and piece.details.service_ids.has(service.id)
+  })
+
+  live_pieces = desk.live_pieces_using(service.id)
+  outlook: Outlook = if live_pieces.is_empty() {
+    :unused
+  } else if live_pieces.any(piece => piece.is_protected()) {
+    :held
+  } else {
+    :freeable(saving_per_hour(service.details.monthly_cost, total_hours(live_pieces)))
+  }
+
+  Prospect { service, live_pieces, outlook }
+}
+
+// This is rounded to the nearest cent.
+pub fn saving_per_hour(saving: Usd, hours: Hours) -> Usd {
+  Usd.from_ratio(saving.units, hours.units, :half_up) else panic("every piece takes some time")
+}
+
+// Returns the other services that freezing this one's pieces would leave unused as well.
+pub fn Prospect.also_frees(self, all: [Prospect]) -> List<Service> {
+  if @outlook is not :freeable(_) { return [] }
+  others = all.filter(other => other.outlook is :freeable(_) and other.service.id != @service.id)
+  others.filter(other => other.live_pieces.all(it => it.uses(@service.id))).map(it => it.service)
+}

@@ -1,0 +1,43 @@
+import ./desk { a_mark, a_piece, a_service, frozen, protected }
+
+fn mixed_desk() -> Desk {
+  Desk {
+    services: [
+      a_service("database", 500),
+      a_service("held", 9_000),
+      a_service("search", 150),
+      Service { ..a_service("stopped", 70), shut_down: a_mark },
+      a_service("tiles", 900),
+      a_service("unused", 5),
+    ],
+    pieces: [
+      a_piece("flood", 4, ["tiles", "held"]),
+      a_piece("rent", 2, ["tiles", "database"]),
+      a_piece("schools", 1, ["database", "search"]),
+      a_piece("quiz", 30, ["tiles", "unused", "stopped"], frozen),
+      a_piece("election", 1, ["held"], protected),
+    ],
+  }
+}
+
+test "unused services come first, then the best return with ties by cost, and held ones last" {
+  expected: List<(Text, Outlook)> = [
+    ("unused", :unused),
+    ("database", :freeable(166.67)),
+    ("tiles", :freeable(150)),
+    ("search", :freeable(150)),
+    ("held", :held),
+  ]
+
+  expect ranking(mixed_desk()).map(it => (it.service.id, it.outlook)) == expected
+}
+
+test "a service also frees those whose live pieces are all among its own" {
+  ranked = ranking(mixed_desk())
+  expect ranked.map(it => it.also_frees(ranked).map(other => other.id).join(","))
+    == ["", "search", "", "", ""]
+}
+
+expect ranking(Desk { services: [], pieces: [] }).is_empty()
+expect saving_per_hour(0, 3) == 0
+expect saving_per_hour(10_000_000, 0.01) == 1_000_000_000
