@@ -14,6 +14,8 @@
 .short-form { max-width: 28rem }
 .pair { display: grid; grid-template-columns: 1fr 1fr; gap: 1rem }
 .picker { display: grid; gap: .375rem }
+.titled, h1, h2, .published { overflow-wrap: anywhere }
+dialog { text-align: start; white-space: normal }
 .titled a { color: inherit; font-weight: 600; text-decoration: none }
 .titled a:hover { color: var(--primary-text); text-decoration: underline }
 

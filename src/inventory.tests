@@ -1,4 +1,5 @@
 // The desk that the scenes start from, which is small enough to work out by hand.
+import test_tabs { BrowserTab }
 import server/scenarios { TestClient, anonymous, kill, start }
 import ../share/piece { FreezingHours, PieceDetails, Title }
 import ../share/service { MonthlyCost, ServiceDetails, ServiceName }
@@ -41,6 +42,10 @@ pub fn find_service(client: TestClient, name: Str) -> Service {
 pub fn find_piece(client: TestClient, title: Str) -> Piece {
   listed = desk_seen_by(client).pieces
   listed.first_where(it => it.details.title == title) else panic("there's no such piece")
+}
+
+pub fn open_piece(client: TestClient, title: Str) -> BrowserTab {
+  client.open_tab("/pieces/{find_piece(client, title).id}")
 }
 
 test "the desk survives a crash, and a viewer sees it but a visitor doesn't" with scenarios {

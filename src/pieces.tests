@@ -1,6 +1,6 @@
 import test_tabs { css, role }
 import server/scenarios
-import ./inventory { find_piece, small_desk }
+import ./inventory { find_piece, open_piece, small_desk }
 import ./main { play }
 
 with scenarios
@@ -62,5 +62,32 @@ test "a developer lists a piece once, even if the reply is lost" with test_tabs 
       "Rent map Database, Tiles Live 2 h",
       "School finder Database, Search Live 1 h",
     ]
+  })
+}
+
+test "a developer edits, freezes, thaws and deletes a piece from its screen" with test_tabs {
+  play(() => {
+    tab = open_piece(small_desk(), "School finder")
+    expect tab.texts(css("[aria-label=Services] li")) == [
+      "Database Used by 1 other live piece In use $600 a month",
+      "Search No other live piece uses it In use $100 a month",
+    ]
+
+    tab.click("Edit")
+    tab.type("Hours to freeze it", "2.25")
+    tab.click("Save")
+    expect tab.texts(css(".stats > div")) == ["Time to freeze 2.25 h"]
+
+    tab.click("Mark frozen")
+    expect tab.is_visible("Marked frozen by dev on Mar 1, 2027.")
+    expect tab.texts(css("[aria-label=Services] .badge")) == ["In use", "Unused"]
+    tab.click("Make live again")
+    expect tab.is_visible("Mark frozen")
+
+    tab.click("Delete")
+    tab.click("Delete it")
+    expect tab.address() == "/pieces" and tab.count(css("tbody tr")) == 3
+    tab.back()
+    expect tab.is_visible("That piece isn't listed")
   })
 }

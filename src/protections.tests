@@ -1,9 +1,10 @@
 import calls { Edit }
 import tasks
-import server/scenarios { TestClient }
+import test_tabs { css }
+import server/scenarios { TestClient, wait }
 import ../share/piece { PieceDetails }
 import ./account { signed_in }
-import ./inventory { find_piece, small_desk }
+import ./inventory { find_piece, open_piece, small_desk }
 import ./main { play }
 import ./people { invited }
 import ./pieces
@@ -88,5 +89,46 @@ test "when a protection races a freeze, exactly one of them wins" {
       expect find_piece(dev, "Rent map").is_protected() == won[0]
       expect find_piece(dev, "Flood map").is_live() == won[0]
     })
+  })
+}
+
+// ## Through the page
+
+test "an editor protects a piece from the list, and a developer's screen follows" with test_tabs {
+  play(() => {
+    workbench = open_piece(small_desk(), "Rent map")
+    tab = invited("edith", :editor).0.open_tab("/pieces")
+    tab.click("Protect Rent map")
+    tab.type("Why must it stay interactive?", " ")
+    tab.click("Protect it")
+    expect tab.is_visible("Give a reason of up to 500 characters.")
+    tab.type("Why must it stay interactive?", "Renters use it daily.")
+    tab.click("Protect it")
+    wait(5s)
+    expect workbench.texts(css(".alert"))
+      == ["Renters use it daily. Protected by edith on Mar 1, 2027. Only an editor can lift this."]
+    expect workbench.texts(css("main button")) == ["Edit"]
+
+    tab.click("Lift protection on Rent map")
+    tab.click("Lift it")
+    wait(5s)
+    expect workbench.texts(css("main button")) == ["Delete", "Edit", "Mark frozen"]
+    expect open_piece(invited("vi").0, "Rent map").count(css("main button")) == 0
+  })
+}
+
+test "a screen that was opened before a protection can't freeze the piece" with test_tabs {
+  play(() => {
+    (dev, (editor, _)) = (small_desk(), invited("edith", :editor))
+    tab = open_piece(dev, "Rent map")
+    tab.set_network(:late_request(3s))
+    tab.click("Mark frozen")
+    editor.send(Server.protections.protect(find_piece(dev, "Rent map").id, "Wait!"))
+    wait(10s)
+    expect tab.has_text(
+      css("body"),
+      "edith has protected “Rent map”, so nothing was marked frozen.",
+    )
+    expect find_piece(dev, "Rent map").is_protected()
   })
 }

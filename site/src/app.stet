@@ -5,6 +5,7 @@ import site
 import ./layout { Layout }
 import ./account_screen
 import ./people_screen
+import ./piece_screen
 import ./pieces_screen
 import ./reset_screens
 import ./services_screen

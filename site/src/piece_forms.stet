@@ -4,7 +4,7 @@ import text_search
 import widgets/combobox { MultiSelect, Option }
 import widgets/dialog { Dialog }
 import widgets/toasts
-import ../../share/piece { PieceDetails }
+import ../../share/piece { Piece, PieceDetails }
 import ../../share/service { Service }
 import ../../src/pieces
 import ./parts { Field, FormButtons }
@@ -25,6 +25,30 @@ pub view NewPieceDialog(services: List<Service>, on.close) {
       <h2>"New piece"</h2>
       <PieceFields details={edit @draft} services={services}/>
       <FormButtons submit="Add" on.cancel={on.close()}/>
+    </form>
+  </Dialog>
+}
+
+pub view EditPieceDialog(piece: Piece, services: List<Service>, on.close) {
+  var draft = Draft.of(piece.details)
+
+  <Dialog aria-label="Edit this piece" on.close={on.close()}>
+    <form
+      edits={edit @draft}
+      key={piece.id}
+      on.submit={
+        await Server.pieces.update(piece.id, form)
+        on.close()
+      }
+    >
+      <h2>"Edit this piece"</h2>
+      if piece.is_protected() {
+        <p class="muted">
+          "While it's protected, it keeps its title, its link and the services it has."
+        </p>
+      }
+      <PieceFields details={edit @draft} services={services}/>
+      <FormButtons submit="Save" on.cancel={on.close()}/>
     </form>
   </Dialog>
 }

@@ -5,7 +5,8 @@ import extra/data_table { DataTable, column }
 import ../../share/desk { Desk }
 import ../../share/piece { Piece }
 import ../../share/units { Hours }
-import ./badges { PieceBadge, PieceStage, stage_of }
+import ./badges { PieceBadge, PieceStage, piece_stage }
+import ./piece_buttons { EditorButtons }
 import ./wording
 
 data PieceRow {
@@ -29,18 +30,28 @@ fn row_for(desk: Desk, piece: Piece) -> PieceRow {
     year: details.year,
     views: details.monthly_views,
     hours: details.hours,
-    stage: stage_of(piece),
+    stage: piece_stage(piece),
   }
 }
 
-pub view PieceTable(desk: Desk, pieces: List<Piece>, empty: Str) {
-  live columns = [
+fn columns_for(may_protect: Bool) -> List<data_table.Column> {
+  var columns: List<data_table.Column> = [
     column("title", "Piece", cell_class: "wrap", also_shows: ["services"]),
     column("stage", "Status", filter: true),
     column("year", "Year"),
     column("views", "Views a month"),
     column("hours", "To freeze"),
   ]
+
+  if may_protect {
+    columns.push(data_table.actions_column("Protection", width: 150))
+  }
+
+  columns
+}
+
+pub view PieceTable(desk: Desk, pieces: List<Piece>, empty: Str, may_protect: Bool = false) {
+  live columns = columns_for(may_protect)
   live rows = pieces.map(piece => row_for(desk, piece))
   live table = data_table.table(@rows, row => row.id, @columns, default_sort: "title")
 
@@ -53,6 +64,9 @@ pub view PieceTable(desk: Desk, pieces: List<Piece>, empty: Str) {
         "stage" => <PieceBadge stage={row.stage}/>
         "year" => if row.year is some(year) { "{year}" }
         "views" => if row.views is some(views) { "{locale.number(views)}" }
+        "actions" => if pieces.first_where(it => it.id == row.id) is some(piece) {
+          <EditorButtons piece={piece}/>
+        }
         else => "{wording.hours(row.hours)}"
       }
     }

@@ -23,7 +23,12 @@ view PiecesScreen() at "/pieces" in DeskLayout {
       </button>
     }
   </header>
-  <PieceTable desk={@desk} pieces={@desk.pieces} empty="No pieces have been listed yet."/>
+  <PieceTable
+    desk={@desk}
+    pieces={@desk.pieces}
+    empty="No pieces have been listed yet."
+    may_protect={@me.may_protect}
+  />
   if @is_adding {
     <NewPieceDialog services={@desk.services} on.close={@is_adding = false}/>
   }
