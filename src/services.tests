@@ -3,6 +3,8 @@ import server/scenarios
 import ./inventory { find_service, small_desk }
 import ./main { play }
 import ./people { invited }
+import ./protections { editor_protecting }
+import ./retiring { freezing, shutting_down }
 
 with scenarios
 
@@ -17,7 +19,7 @@ test "a developer lists a service, and is told of each mistake" with test_tabs {
     expect tab.is_visible("Enter a cost from $0 to $10,000,000.")
     tab.type("Dollars a month", "1200.50")
     tab.click("Add")
-    expect tab.texts(css("tbody td")) == ["Tiles", "$1,200.50"]
+    expect tab.texts(css("tbody td")) == ["Tiles", "Unused", "0", "0", "$1,200.50"]
 
     tab.click("Add a service")
     tab.type("Name", " TILES ")
@@ -35,5 +37,50 @@ test "a service is deleted only if no piece lists it" {
     deleting = Server.services.delete(Seen.of(find_service(dev, "Polls")))
     dev.send(deleting)
     expect dev.send(deleting) fails e and e.message == "That service has been deleted."
+  })
+}
+
+test "the list and each service's screen show where it stands" with test_tabs {
+  play(() => {
+    (dev, editor) = (small_desk(), editor_protecting("Election night"))
+    dev.send(freezing(dev, ["School finder"]))
+    dev.send(shutting_down(dev, "Polls"))
+    tab = editor.open_tab("/")
+    expect not tab.is_visible("Add a service")
+    expect tab.texts(css("tbody tr")) == [
+      "Video Held 1 0 $1,200",
+      "Tiles In use 2 0 $900",
+      "Database In use 1 1 $600",
+      "Search Unused 0 1 $100",
+      "Polls Shut down 0 0 $50",
+    ]
+
+    tab.click("Database")
+    expect tab.texts(css(".stats > div")) == [
+      "Monthly cost $600 $7,200 a year",
+      "Live pieces 1",
+      "Time to freeze them 2 h",
+      "Each hour saves $300 a month",
+    ]
+    expect tab.texts(css("tbody a")) == ["Rent map", "School finder"]
+  })
+}
+
+test "a developer corrects a cost, shuts the service down, and takes that back" with test_tabs {
+  play(() => {
+    tab = small_desk().open_tab("/")
+    tab.click("Polls")
+    tab.click("Edit")
+    tab.type("Dollars a month", "75")
+    tab.click("Save")
+    tab.click("Shut down Polls")
+    tab.click("Shut it down")
+    expect tab.is_visible("Polls is shut down, which saves $900 a year.")
+    expect tab.is_visible("Shut down by dev on Mar 1, 2027.")
+    tab.click("Mark as running again")
+    expect tab.is_visible("Unused")
+    tab.click("Delete")
+    tab.click("Delete it")
+    expect tab.texts(css("tbody a")) == ["Video", "Tiles", "Database", "Search"]
   })
 }

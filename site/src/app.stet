@@ -8,6 +8,7 @@ import ./people_screen
 import ./piece_screen
 import ./pieces_screen
 import ./reset_screens
+import ./service_screen
 import ./services_screen
 import ./sign_in { SignInForm }
 

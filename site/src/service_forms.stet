@@ -1,7 +1,7 @@
 // The dialogs in which a developer describes a service.
 import editing { Draft }
 import widgets/dialog { Dialog }
-import ../../share/service { ServiceDetails }
+import ../../share/service { Service, ServiceDetails }
 import ../../src/services
 import ./parts { Field, FormButtons }
 
@@ -20,6 +20,25 @@ pub view NewServiceDialog(on.close) {
       <h2>"New service"</h2>
       <ServiceFields details={edit @draft}/>
       <FormButtons submit="Add" on.cancel={on.close()}/>
+    </form>
+  </Dialog>
+}
+
+pub view EditServiceDialog(service: Service, on.close) {
+  var draft = Draft.of(service.details)
+
+  <Dialog aria-label="Edit this service" on.close={on.close()}>
+    <form
+      edits={edit @draft}
+      key={service.id}
+      on.submit={
+        await Server.services.update(service.id, form)
+        on.close()
+      }
+    >
+      <h2>"Edit this service"</h2>
+      <ServiceFields details={edit @draft}/>
+      <FormButtons submit="Save" on.cancel={on.close()}/>
     </form>
   </Dialog>
 }

@@ -2,24 +2,37 @@
 import fields
 import icons { Icon }
 import extra/data_table { DataTable, column }
+import ../../share/desk { Desk }
 import ../../share/service { Service }
 import ../../share/units { Usd }
 import ../../src/account
 import ../../src/inventory
+import ./badges { ServiceBadge, ServiceStage, service_stage }
 import ./layout { DeskLayout }
 import ./service_forms { NewServiceDialog }
 import ./wording { dollars }
 
-data ServiceRow { id: Text, name: Text, purpose: Text, cost: Usd }
+data ServiceRow {
+  id: Text,
+  name: Text,
+  purpose: Text,
+  stage: ServiceStage,
+  live_pieces: Int,
+  frozen_pieces: Int,
+  cost: Usd,
+}
 
 ServiceRow is fields.Fields
 
-fn row_for(service: Service) -> ServiceRow {
-  details = service.details
+fn row_for(desk: Desk, service: Service) -> ServiceRow {
+  (details, pieces) = (service.details, desk.pieces_using(service.id))
   ServiceRow {
     id: service.id,
     name: details.name,
     purpose: details.purpose,
+    stage: service_stage(desk, service),
+    live_pieces: pieces.count(it => it.is_live()),
+    frozen_pieces: pieces.count(it => not it.is_live()),
     cost: details.monthly_cost,
   }
 }
@@ -29,10 +42,13 @@ view ServicesScreen() at "/" in DeskLayout {
   live desk = await Server.inventory.whole_desk()
   live columns = [
     column("name", "Service", cell_class: "wrap", also_shows: ["purpose"]),
+    column("stage", "Status", filter: true),
+    column("live_pieces", "Live pieces"),
+    column("frozen_pieces", "Frozen pieces"),
     column("cost", "Monthly cost"),
   ]
-  live table =
-    data_table.table(@desk.services.map(row_for), row => row.id, @columns, default_sort: "-cost")
+  live rows = @desk.services.map(service => row_for(@desk, service))
+  live table = data_table.table(@rows, row => row.id, @columns, default_sort: "-cost")
   var is_adding = false
 
   <title>"Services"</title>
@@ -49,8 +65,12 @@ view ServicesScreen() at "/" in DeskLayout {
   <DataTable table={@table} label="Services" empty="No services have been listed yet.">
     view cell(row, field) {
       match field {
-        "name" => <div class="titled">{row.name}<small>{row.purpose}</small></div>
-        else => "{dollars(row.cost)}"
+        "name" => <div class="titled">
+          <a href="/services/{row.id}">{row.name}</a><small>{row.purpose}</small>
+        </div>
+        "stage" => <ServiceBadge stage={row.stage}/>
+        "cost" => "{dollars(row.cost)}"
+        else => "{@table.cell_text(row, field)}"
       }
     }
   </DataTable>

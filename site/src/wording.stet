@@ -9,6 +9,8 @@ pub fn dollars(amount: Usd) -> Text {
   locale.money(amount, "USD", decimals: if amount.units % 100 == 0 { 0 } else { 2 })
 }
 
+pub fn yearly(monthly: Usd) -> Text { "{dollars(monthly * 12)} a year" }
+
 pub fn hours(amount: Hours) -> Text { "{locale.number(amount, max_decimals: 2)} h" }
 
 pub fn names(services: [Service]) -> Text { services.map(it => Text(it.details.name)).join(", ") }

@@ -1,0 +1,69 @@
+// What a developer can do to one service.
+import calls
+import icons { Icon }
+import router
+import widgets/dialog
+import widgets/toasts
+import ../../share/desk { Desk }
+import ../../share/service { Service }
+import ../../src/retiring
+import ../../src/services
+import ./service_forms { EditServiceDialog }
+import ./wording
+
+pub view ServiceButtons(desk: Desk, service: Service) {
+  live decision = calls.deciding_on(service)
+  var is_editing = false
+
+  action delete() {
+    skip if running
+
+    detail = "Delete it only if it was listed by mistake. Its cost won't count as saved."
+    if await dialog.confirm(
+      "Delete {service.details.name}?",
+      detail,
+      accept: "Delete it",
+      is_destructive: true,
+    ) {
+      await Server.services.delete(@decision.seen)
+      router.push("/")
+    }
+  }
+
+  <div class="row">
+    if desk.pieces_using(service.id).is_empty() {
+      <button class="ghost" on.click={delete()}>"Delete"</button>
+    }
+    <button on.click={@is_editing = true}>"Edit"</button>
+    if not service.is_running() {
+      <button on.click={await Server.retiring.restore(@decision.seen)}>
+        "Mark as running again"
+      </button>
+    } else if desk.live_pieces_using(service.id).is_empty() {
+      <ShutDownButton service={service} class="primary"/>
+    }
+  </div>
+  if @is_editing {
+    <EditServiceDialog service={service} on.close={@is_editing = false}/>
+  }
+}
+
+pub view ShutDownButton(service: Service, ...button) {
+  live decision = calls.deciding_on(service)
+
+  action shut_down() {
+    skip if running
+
+    (name, saving) = (service.details.name, wording.yearly(service.details.monthly_cost))
+    detail =
+      "No live piece uses it. This only records the shutdown, so cancel it with its vendor too."
+    if await dialog.confirm("Shut down {name}?", detail, accept: "Shut it down") {
+      await Server.retiring.shut_down(@decision.seen)
+      toasts.show("{name} is shut down, which saves {saving}.", kind: :success)
+    }
+  }
+
+  <button aria-label="Shut down {service.details.name}" on.click={shut_down()} ...>
+    <Icon name={icons.power}/>"Shut down"
+  </button>
+}
