@@ -13,6 +13,7 @@
 /* Forms and tables */
 .short-form { max-width: 28rem }
 .pair { display: grid; grid-template-columns: 1fr 1fr; gap: 1rem }
+.pasted { min-height: 9rem; max-height: 45vh; font-family: ui-monospace, monospace; white-space: pre }
 .picker { display: grid; gap: .375rem }
 .titled, h1, h2, .published { overflow-wrap: anywhere }
 dialog { text-align: start; white-space: normal }

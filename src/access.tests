@@ -32,7 +32,7 @@ const for_everyone = """
   /_calls/account/* /_calls/reset/* /_calls/session /_calls/sign_out /_calls/inventory/*
   """
 
-const for_developers = "/_calls/services/* /_calls/pieces/* /_calls/retiring/*"
+const for_developers = "/_calls/services/* /_calls/pieces/* /_calls/retiring/* /_calls/importing/*"
 const for_editors = "/_calls/protections/*"
 
 fn set_up_users(name: Str) -> Customer {

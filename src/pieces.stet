@@ -7,6 +7,11 @@ import ./inventory { shown_piece }
 import ./state { SavedPiece, State, name_key }
 
 export mutation add(edit db: State, edit tx: Tx, details: PieceDetails) -> Text {
+  add_one(edit db, edit tx, details)
+}
+
+// Returns its id.
+pub fn add_one(edit db: State, edit tx: Tx, details: PieceDetails) -> Text {
   access.permit(tx, :develop)
   id = tx.new_id()
   check_title_is_free(db, id, details.title)

@@ -7,6 +7,11 @@ import ./inventory { shown_service }
 import ./state { SavedService, State, name_key }
 
 export mutation add(edit db: State, edit tx: Tx, details: ServiceDetails) -> Text {
+  add_one(edit db, edit tx, details)
+}
+
+// Returns its id.
+pub fn add_one(edit db: State, edit tx: Tx, details: ServiceDetails) -> Text {
   access.permit(tx, :develop)
   id = tx.new_id()
   check_name_is_free(db, id, details.name)

@@ -2,6 +2,7 @@
 import icons { Icon }
 import ../../src/account
 import ../../src/inventory
+import ./import_button { ImportButton }
 import ./layout { DeskLayout }
 import ./piece_forms { NewPieceDialog }
 import ./piece_table { PieceTable }
@@ -18,6 +19,7 @@ view PiecesScreen() at "/pieces" in DeskLayout {
       <p>"Every interactive, what it runs on, and the work to make it a still page."</p>
     </hgroup>
     if @me.may_develop {
+      <ImportButton listing={:pieces}/>
       <button class="primary" on.click={@is_adding = true}>
         <Icon name={icons.plus}/>"Add a piece"
       </button>

@@ -8,6 +8,7 @@ import ../../share/units { Usd }
 import ../../src/account
 import ../../src/inventory
 import ./badges { ServiceBadge, ServiceStage, service_stage }
+import ./import_button { ImportButton }
 import ./layout { DeskLayout }
 import ./service_forms { NewServiceDialog }
 import ./wording { dollars }
@@ -57,6 +58,7 @@ view ServicesScreen() at "/" in DeskLayout {
       <h1>"Services"</h1><p>"What the desk pays for to keep old pieces interactive."</p>
     </hgroup>
     if @me.may_develop {
+      <ImportButton listing={:services}/>
       <button class="primary" on.click={@is_adding = true}>
         <Icon name={icons.plus}/>"Add a service"
       </button>

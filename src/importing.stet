@@ -1,0 +1,79 @@
+// Lists many services or pieces at once, from a spreadsheet. Either every row is added or none is.
+import server/backend { Tx }
+import ../share/piece { FreezingHours, Link, PieceDetails, Title, Views, Year }
+import ../share/service { MonthlyCost, Purpose, ServiceDetails, ServiceName }
+import ../share/units { Hours, Usd }
+import ./access
+import ./pieces
+import ./services
+import ./sheet { Row, plain_number }
+import ./state { State, name_key }
+
+// Each of these returns how many it added.
+export mutation add_services(edit db: State, edit tx: Tx, pasted: Text) -> Int {
+  access.permit(tx, :develop)
+  rows = sheet.rows(pasted)
+  for row in rows {
+    details = service_in(row)
+    _ = services.add_one(edit db, edit tx, details) catch error { fail row.problem(error.message) }
+  }
+
+  rows.size
+}
+
+export mutation add_pieces(edit db: State, edit tx: Tx, pasted: Text) -> Int {
+  access.permit(tx, :develop)
+  rows = sheet.rows(pasted)
+  for row in rows {
+    details = piece_in(db, row)
+    _ = pieces.add_one(edit db, edit tx, details) catch error { fail row.problem(error.message) }
+  }
+
+  rows.size
+}
+
+fn service_in(row: Row) -> ServiceDetails {
+  ServiceDetails {
+    name: row.required("name", "at most 80 characters", cell => ServiceName.of(cell)),
+    monthly_cost: row.required(
+      "cost",
+      "an amount from $0 to $10,000,000",
+      cell => MonthlyCost.of(try Usd.read(try plain_number(cell))),
+    ),
+    purpose: row.optional("purpose", "at most 500 characters", cell => Purpose.of(cell)) else "",
+  }
+}
+
+fn piece_in(db: State, row: Row) -> PieceDetails {
+  PieceDetails {
+    title: row.required("title", "at most 200 characters", cell => Title.of(cell)),
+    hours: row.required(
+      "hours",
+      "a number such as 2.5, above 0 and up to 10,000",
+      cell => FreezingHours.of(try Hours.read(try plain_number(cell))),
+    ),
+    service_ids: service_ids_in(db, row),
+    link: row.optional("link", "an address that starts with https://", cell => Link.of(cell)),
+    year: row.optional("year", "a year such as 2016", cell => Year.of(try cell.to_int())),
+    monthly_views: row.optional(
+      "views",
+      "a whole number",
+      cell => Views.of(try (try plain_number(cell)).to_int()),
+    ),
+  }
+}
+
+// A blank is refused, since a piece that lost its services to a misspelled heading would make them
+// look unused.
+fn service_ids_in(db: State, row: Row) -> List<Text> {
+  names = row.required("services", "names", cell => some(Text(cell)))
+  var ids = List<Text>()
+  for name in names.split(';') {
+    if name.is_blank() { continue }
+    (id, _) = db.services.find(it => it.name, name_key(name))
+      else fail row.problem("No service is called {name.trim()}.")
+    if not ids.has(id) { ids.push(id) }
+  }
+
+  ids
+}

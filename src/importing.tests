@@ -1,0 +1,65 @@
+import test_tabs { css }
+import server/scenarios { TestClient }
+import ./inventory { desk_seen_by, small_desk }
+import ./main { play }
+import ./people { invited }
+
+with scenarios
+
+const sample_services: Str = embed "../sample/services.csv"
+const sample_pieces: Str = embed "../sample/pieces.csv"
+
+// Returns the developer who has imported the files in sample/.
+pub fn sample_desk() -> TestClient {
+  (dev, _) = invited("devika", :developer)
+  expect dev.send(Server.importing.add_services(sample_services)) == 10
+  expect dev.send(Server.importing.add_pieces(sample_pieces)) == 20
+  dev
+}
+
+test "the sample files can be imported" {
+  play(() => { _ = sample_desk() })
+}
+
+test "a developer pastes in services from a spreadsheet, and pieces from a CSV file"
+    with test_tabs {
+  play(() => {
+    tab = invited("dev", :developer).0.open_tab("/")
+    tab.click("Import")
+    tab.type("Rows", "NAME\tCost \tOwner\nTiles\t$1,200.50\tAnn\n\nSearch\t80\t\n")
+    tab.click("Add them")
+    expect tab.is_visible("Imported 2 services.")
+    expect tab.texts(css("tbody tr")) == ["Tiles Unused 0 0 $1,200.50", "Search Unused 0 0 $80"]
+
+    tab.visit("/pieces")
+    tab.click("Import")
+    tab.type(
+      "Rows",
+      "Hours,Title,Services,Year,Views\n2.5,\"Rent, mapped\",tiles; Search,2016,\"1,400\"",
+    )
+    tab.click("Add them")
+    expect tab.texts(css("tbody tr")) == ["Rent, mapped Search, Tiles Live 2016 1,400 2.5 h"]
+  })
+}
+
+test "one bad row is named, and keeps the good ones out too" {
+  play(() => {
+    dev = small_desk()
+    before = desk_seen_by(dev)
+    for (row, problem) in [
+      ("Game,1,Tyles", "No service is called Tyles."),
+      ("Game,1,", "There's nothing under “services”."),
+      ("Game,0,Tiles", "“hours” needs a number such as 2.5, above 0 and up to 10,000."),
+      ("Game,1,Tiles,Search", "It has more cells than there are headings."),
+      ("quiz,1,Tiles", "There's already a piece called “Quiz”."),
+    ] {
+      pasted: Text = "Title,Hours,Services\nQuiz,1,Polls\n\n{row}"
+      expect dev.send(Server.importing.add_pieces(pasted)) fails e
+        and e.message == "Row 4: {problem} Nothing was imported."
+    }
+
+    expect dev.send(Server.importing.add_services(each("", "Name,Cost"))) fails e
+      and e.message == "Paste the headings, and at least one row under them."
+    expect desk_seen_by(dev) == before
+  })
+}

@@ -1,0 +1,72 @@
+// Reads rows that were pasted from a spreadsheet or a CSV file.
+import calls { CallError }
+import csv
+import unicode
+
+// `cells` is keyed by the columns' headings, in lower case, and leaves out the blank ones.
+pub type Row { number: Int, cells: Map<Text, Text> }
+
+// The first row has the headings. Blank rows are skipped, but still counted.
+pub fn rows(pasted: Str) -> List<Row> {
+  separator = csv.guess_separator(pasted)
+  text = csv.repair(pasted, separator)
+  var reader = csv.reader_with_blank_lines(text, separator)
+  lines = reader.read_all() catch error {
+    fail calls.invalid("That can't be read as a table: {error}")
+  }
+
+  var found = List<Row>()
+  for at in 1..lines.size {
+    row = labeled(at + 1, lines[0], lines[at])
+    if not row.cells.is_empty() { found.push(row) }
+  }
+
+  if found.is_empty() {
+    fail calls.invalid("Paste the headings, and at least one row under them.")
+  }
+
+  found
+}
+
+fn labeled(number: Int, headings: [Text], cells: [Text]) -> Row {
+  var row = Row { number, cells: Map() }
+  for column, cell in cells {
+    value = unicode.trim(cell)
+    if value.is_empty() { continue }
+
+    // An unquoted 1,200 in a CSV file would otherwise be read as 1.
+    heading =
+      headings.get(column) else fail row.problem("It has more cells than there are headings.")
+    row.cells[unicode.lower(unicode.trim(heading))] = value
+  }
+
+  row
+}
+
+pub fn Row.problem(self, message: Str) -> CallError {
+  calls.invalid("Row {@number}: {message} Nothing was imported.")
+}
+
+// A blank cell is none, and one that `parse` can't read refuses the import.
+pub fn Row.optional<T: Owned>(self, heading: Str, wanted: Str, parse: fn(Str) -> T?) -> T? {
+  cell = try @cells.get(heading)
+  some(parse(cell) else fail @problem("“{heading}” needs {wanted}."))
+}
+
+pub fn Row.required<T: Owned>(self, heading: Str, wanted: Str, parse: fn(Str) -> T?) -> T {
+  @optional(heading, wanted, parse) else fail @problem("There's nothing under “{heading}”.")
+}
+
+// Turns "$1,200.50" into "1200.50". It's none if a comma doesn't set off thousands, since "1,5" may
+// mean one and a half.
+pub fn plain_number(cell: Str) -> Text? {
+  bare = cell.strip_prefix("$") else cell
+  (whole, fraction) = bare.cut('.')
+  groups = whole.split(',').list()
+  if groups[1..].any(group => group.size != 3) or (fraction else "").has(',') { return none }
+  bare.replace(",", "")
+}
+
+expect plain_number("$1,200.50") == "1200.50"
+expect plain_number("1,5") is none
+expect plain_number("1.200,5") is none
