@@ -20,6 +20,13 @@ dialog { text-align: start; white-space: normal }
 .titled a { color: inherit; font-weight: 600; text-decoration: none }
 .titled a:hover { color: var(--primary-text); text-decoration: underline }
 
+/* The planner */
+.bar { display: block; height: .5rem; border-radius: 1rem; background: var(--muted); overflow: hidden }
+.bar > span { display: block; height: 100%; border-radius: inherit; background: var(--primary) }
+.rate { display: inline-flex; align-items: center; gap: .5rem }
+.rate > .bar { width: 5rem }
+.rate > strong { min-width: 4rem }
+
 /* Signing in */
 .sign-in { width: 100%; max-width: 26rem; margin: 6vh auto 0 }
 .sign-in hgroup > svg { width: 2.5rem; height: 2.5rem; color: var(--primary-text) }

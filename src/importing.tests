@@ -24,7 +24,7 @@ test "the sample files can be imported" {
 test "a developer pastes in services from a spreadsheet, and pieces from a CSV file"
     with test_tabs {
   play(() => {
-    tab = invited("dev", :developer).0.open_tab("/")
+    tab = invited("dev", :developer).0.open_tab("/services")
     tab.click("Import")
     tab.type("Rows", "NAME\tCost \tOwner\nTiles\t$1,200.50\tAnn\n\nSearch\t80\t\n")
     tab.click("Add them")

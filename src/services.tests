@@ -10,7 +10,7 @@ with scenarios
 
 test "a developer lists a service, and is told of each mistake" with test_tabs {
   play(() => {
-    tab = invited("dev", :developer).0.open_tab("/")
+    tab = invited("dev", :developer).0.open_tab("/services")
     expect tab.is_visible("No services have been listed yet.")
     tab.click("Add a service")
     tab.type("Name", "Tiles")
@@ -45,7 +45,7 @@ test "the list and each service's screen show where it stands" with test_tabs {
     (dev, editor) = (small_desk(), editor_protecting("Election night"))
     dev.send(freezing(dev, ["School finder"]))
     dev.send(shutting_down(dev, "Polls"))
-    tab = editor.open_tab("/")
+    tab = editor.open_tab("/services")
     expect not tab.is_visible("Add a service")
     expect tab.texts(css("tbody tr")) == [
       "Video Held 1 0 $1,200",
@@ -68,7 +68,7 @@ test "the list and each service's screen show where it stands" with test_tabs {
 
 test "a developer corrects a cost, shuts the service down, and takes that back" with test_tabs {
   play(() => {
-    tab = small_desk().open_tab("/")
+    tab = small_desk().open_tab("/services")
     tab.click("Polls")
     tab.click("Edit")
     tab.type("Dollars a month", "75")

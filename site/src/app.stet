@@ -7,6 +7,7 @@ import ./account_screen
 import ./people_screen
 import ./piece_screen
 import ./pieces_screen
+import ./planner_screen
 import ./reset_screens
 import ./service_screen
 import ./services_screen

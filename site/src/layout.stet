@@ -35,7 +35,8 @@ pub view DeskLayout(children: view()) in Layout {
     <header>
       <a class="brand" href="/"><Icon name={icons.snowflake}/>"Freezing Old Graphics"</a>
       <nav>
-        <NavLink section="" href="/"><Icon name={icons.server}/>"Services"</NavLink>
+        <NavLink section="" href="/"><Icon name={icons.list_checks}/>"Planner"</NavLink>
+        <NavLink section="services" href="/services"><Icon name={icons.server}/>"Services"</NavLink>
         <NavLink section="pieces" href="/pieces"><Icon name={icons.newspaper}/>"Pieces"</NavLink>
         if @me.role is :admin {
           <NavLink section="people" href="/people"><Icon name={icons.users}/>"People"</NavLink>

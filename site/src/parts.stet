@@ -34,3 +34,10 @@ pub view Missing(noun: Str, list: Href) {
     <a href={list}>"See every {noun}"</a>
   </div>
 }
+
+// Draws a share of a whole. The figure itself is always written beside it.
+pub view Bar(part: Int, whole: Int) {
+  live percent = if whole == 0 { 0 } else { part * 100 / whole }
+
+  <span class="bar" aria-hidden="true"><span style.width="{@percent}%"></span></span>
+}

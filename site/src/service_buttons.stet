@@ -26,7 +26,7 @@ pub view ServiceButtons(desk: Desk, service: Service) {
       is_destructive: true,
     ) {
       await Server.services.delete(@decision.seen)
-      router.push("/")
+      router.push("/services")
     }
   }
 

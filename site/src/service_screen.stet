@@ -42,7 +42,7 @@ view ServiceScreen(id: Text) at "/services/{id}" in DeskLayout {
       />
     </section>
   } else {
-    <Missing noun="service" list="/"/>
+    <Missing noun="service" list="/services"/>
   }
 }
 

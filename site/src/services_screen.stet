@@ -38,7 +38,7 @@ fn row_for(desk: Desk, service: Service) -> ServiceRow {
   }
 }
 
-view ServicesScreen() at "/" in DeskLayout {
+view ServicesScreen() at "/services" in DeskLayout {
   live me = await Server.account.me()
   live desk = await Server.inventory.whole_desk()
   live columns = [

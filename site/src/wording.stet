@@ -1,5 +1,6 @@
 // How amounts and roles are written on every screen.
 import locale
+import ../../share/piece { Piece }
 import ../../share/service { Service }
 import ../../share/units { Hours, Usd }
 import ../../src/roles { Role }
@@ -14,6 +15,13 @@ pub fn yearly(monthly: Usd) -> Text { "{dollars(monthly * 12)} a year" }
 pub fn hours(amount: Hours) -> Text { "{locale.number(amount, max_decimals: 2)} h" }
 
 pub fn names(services: [Service]) -> Text { services.map(it => Text(it.details.name)).join(", ") }
+
+// Names up to three pieces, and otherwise the first two.
+pub fn titles(pieces: [Piece]) -> Text {
+  quoted: List<Text> = pieces.map(piece => "“{piece.details.title}”")
+  if quoted.size <= 3 { return locale.list(quoted) }
+  "{quoted[0]}, {quoted[1]} and {quoted.size - 2} more"
+}
 
 pub table role_name(role: Role) -> Str {
   :viewer    => "Viewer"

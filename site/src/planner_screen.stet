@@ -1,0 +1,55 @@
+// The first screen, which shows what's worth freezing next.
+import icons { Icon }
+import ../../share/bill { Bill }
+import ../../src/account
+import ../../src/inventory
+import ./layout { DeskLayout }
+import ./parts { Stat }
+import ./ranking_table { RankingTable }
+import ./wording { dollars, yearly }
+
+view PlannerScreen() at "/" in DeskLayout {
+  live me = await Server.account.me()
+  live desk = await Server.inventory.whole_desk()
+
+  <title>"Planner"</title>
+  <header>
+    <hgroup>
+      <h1>"What should we freeze next?"</h1>
+      <p>"A service can be shut down only when every live piece that uses it is a still page."</p>
+    </hgroup>
+  </header>
+  if @desk.services.is_empty() {
+    <NothingListed may_develop={@me.may_develop}/>
+  } else {
+    <BillFigures bill={Bill(@desk)}/>
+    <RankingTable desk={@desk} may_develop={@me.may_develop}/>
+  }
+}
+
+view NothingListed(may_develop: Bool) {
+  <div class="empty">
+    <Icon name={icons.snowflake}/>
+    <h2>"There's nothing to plan yet"</h2>
+    if may_develop {
+      <p>"List the services that the desk pays for, and then the pieces that use them."</p>
+      <a class="button primary" href="/services">"List the services"</a>
+    } else {
+      <p>"A developer has to list the desk's services and pieces first."</p>
+    }
+  </div>
+}
+
+view BillFigures(bill: Bill) {
+  <dl class="stats bill">
+    <Stat label="Monthly bill" figure={dollars(bill.total())} note={yearly(bill.total())}/>
+    <Stat label="Unused" figure={dollars(bill.unused)} note="can be shut down now"/>
+    <Stat label="Within reach" figure={dollars(bill.freeable)} note="by freezing pieces"/>
+    <Stat label="Held" figure={dollars(bill.held)} note="by protected pieces"/>
+    <Stat
+      label="Already saved"
+      figure={dollars(bill.already_saved)}
+      note={yearly(bill.already_saved)}
+    />
+  </dl>
+}

@@ -1,0 +1,86 @@
+// The running services, with the best return on an hour of freezing first.
+import fields
+import locale
+import extra/data_table { column }
+import ../../share/desk { Desk }
+import ../../share/piece { total_hours }
+import ../../share/ranking { Outlook, Prospect, ranking }
+import ../../share/units { Hours, Usd }
+import ./badges { ServiceBadge }
+import ./parts { Bar }
+import ./service_buttons { ShutDownButton }
+import ./wording { dollars }
+
+// What the table sorts by. `position` is the row's place in the ranking.
+data RankedRow { id: Text, position: Int, name: Text, cost: Usd, hours: Hours? }
+
+RankedRow is fields.Fields
+
+fn row_for(position: Int, ranked: Prospect) -> RankedRow {
+  RankedRow {
+    id: ranked.service.id,
+    position,
+    name: ranked.service.details.name,
+    cost: ranked.service.details.monthly_cost,
+    hours: if ranked.outlook is :freeable(_) { total_hours(ranked.live_pieces) } else { none },
+  }
+}
+
+fn rate_of(outlook: Outlook) -> Usd {
+  if outlook is :freeable(per_hour) { per_hour } else { 0 }
+}
+
+pub view RankingTable(desk: Desk, may_develop: Bool) {
+  live all = ranking(desk)
+  live best_rate = @all.map(it => rate_of(it.outlook)).max() else 0
+  live columns = [
+    column("name", "Service", cell_class: "wrap"),
+    column("cost", "Monthly cost"),
+    column("hours", "To freeze"),
+    column("position", "Saved per hour"),
+  ]
+  live rows = List.filled_by(@all.size, position => row_for(position, @all[position]))
+  live table = data_table.table(@rows, row => row.id, @columns, default_sort: "position")
+
+  <data_table.Table table={@table} label="Services by money saved per hour" class="ranking">
+    view cell(row, field) {
+      ranked = @all.get(row.position) else return
+      match field {
+        "name" => <div class="titled">
+          <a href="/services/{row.id}">{row.name}</a><small>{explanation(ranked, @all)}</small>
+        </div>
+        "cost" => "{dollars(row.cost)}"
+        "hours" => if row.hours is some(hours) { "{wording.hours(hours)}" }
+        else => <Verdict ranked={ranked} best_rate={@best_rate} may_develop={may_develop}/>
+      }
+    }
+  </data_table.Table>
+  if @table.page_count > 1 or @all.size > 25 { <data_table.Footer table={@table}/> }
+}
+
+fn explanation(ranked: Prospect, all: [Prospect]) -> Text {
+  count = ranked.live_pieces.size.with_noun("live piece", "live pieces")
+  match ranked.outlook {
+    :unused => "No live piece uses it"
+    :held =>
+      "{count} · held by {wording.titles(ranked.live_pieces.filter(it => it.is_protected()))}"
+    :freeable(_) => {
+      others = ranked.also_frees(all)
+      if others.is_empty() { count } else { "{count} · also frees {wording.names(others)}" }
+    }
+  }
+}
+
+view Verdict(ranked: Prospect, best_rate: Usd, may_develop: Bool) {
+  match ranked.outlook {
+    :unused if may_develop => <ShutDownButton service={ranked.service} class="small"/>
+    :unused => <ServiceBadge stage={:unused}/>
+    :held => <ServiceBadge stage={:held}/>
+    :freeable(per_hour) => {
+      <span class="rate">
+        <Bar part={per_hour.units} whole={best_rate.units}/>
+        <strong>{locale.money(per_hour, "USD")}</strong>
+      </span>
+    }
+  }
+}
