@@ -21,11 +21,23 @@ dialog { text-align: start; white-space: normal }
 .titled a:hover { color: var(--primary-text); text-decoration: underline }
 
 /* The planner */
+.planner { display: grid; grid-template-columns: minmax(0, 1fr); gap: 2rem; align-items: start }
+.tickable { display: flex; align-items: center; gap: .75rem }
+.tickable > input { flex: none }
+.preview h3 { font: 600 .75rem var(--font-sans); letter-spacing: .05em; text-transform: uppercase; color: var(--muted-foreground) }
+.preview li { flex-wrap: nowrap }
+.saving { color: var(--muted-foreground) }
+.saving strong { font: 700 2.75rem/1.1 var(--font-heading) }
 .bar { display: block; height: .5rem; border-radius: 1rem; background: var(--muted); overflow: hidden }
 .bar > span { display: block; height: 100%; border-radius: inherit; background: var(--primary) }
 .rate { display: inline-flex; align-items: center; gap: .5rem }
 .rate > .bar { width: 5rem }
 .rate > strong { min-width: 4rem }
+
+@media (min-width: 62rem) {
+  .planner { grid-template-columns: minmax(0, 1fr) 22rem }
+  .preview { position: sticky; top: 4.5rem; max-height: calc(100dvh - 5.5rem); overflow-y: auto }
+}
 
 /* Signing in */
 .sign-in { width: 100%; max-width: 26rem; margin: 6vh auto 0 }

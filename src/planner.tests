@@ -1,9 +1,10 @@
 // The planner's scenes. Each figure is worked out by hand from `small_desk`.
 import test_tabs { BrowserTab, css }
-import server/scenarios
+import server/scenarios { wait }
 import ./account { signed_in }
-import ./inventory { small_desk }
+import ./inventory { desk_seen_by, small_desk }
 import ./main { play }
+import ./people { invited }
 import ./protections { editor_protecting }
 import ./retiring { freezing }
 
@@ -55,5 +56,96 @@ test "the ranking and the bill follow a protection, a freeze and a shutdown" {
       "Held $900 by protected pieces",
       "Already saved $100 $1,200 a year",
     ]
+  })
+}
+
+// ## The preview
+
+pub fn saving(tab: BrowserTab) -> Text { tab.texts(css(".saving p")).join(" | ") }
+
+test "a viewer sees a service count only once its last live piece is ticked" {
+  play(() => {
+    _ = small_desk()
+    tab = invited("vi").0.open_tab("/")
+    tab.click("By piece")
+    tab.click("Tick Rent map")
+    expect saving(tab) == "$0 a month | $0 a year, for 2 h of work. | Each hour saves $0 a month."
+    expect tab.texts(css(".missed li")) == [
+      "Database, $600 Still used by “School finder” +1 h",
+      "Tiles, $900 Still used by “Flood map” +4 h",
+    ]
+
+    tab.click("Tick the rest on Database")
+    expect tab.is_checked("Tick School finder")
+    expect tab.texts(css(".freed li")) == ["Database $600", "Search $100"]
+    expect saving(tab)
+      == "$700 a month | $8,400 a year, for 3 h of work. | Each hour saves $233.33 a month."
+
+    // Both services use the rent map, whose hours count once.
+    tab.click("By service")
+    expect tab.is_checked("Tick every piece on Search")
+      and not tab.is_checked("Tick every piece on Tiles")
+    tab.click("Tick every piece on Tiles")
+    expect saving(tab)
+      == "$1,600 a month | $19,200 a year, for 7 h of work. | Each hour saves $228.57 a month."
+
+    tab.click("3 pieces ticked")
+    tab.click("Untick Rent map")
+    expect tab.texts(css(".ticked li")) == ["Flood map 4 h", "School finder 1 h"]
+    expect tab.texts(css(".freed li")) == ["Search $100"]
+    expect not tab.is_visible("Mark frozen") and not tab.is_visible("Shut down Polls")
+  })
+}
+
+test "ticks outlast a search, and never take in a protected piece" {
+  play(() => {
+    (dev, _) = (small_desk(), editor_protecting("Flood map"))
+    tab = dev.open_tab("/?pick=piece")
+    expect tab.is_disabled("Tick Flood map")
+    tab.click("Tick Election night")
+    tab.type(css("input[type=search]"), "tiles")
+    wait(1s)
+    tab.click("Tick all that match")
+    expect saving(tab).starts_with("$1,200 a month | $14,400 a year, for 12 h")
+    expect tab.texts(css(".missed li"))[1] == "Tiles, $900 Held by “Flood map”"
+    expect tab.count(css(".preview .alert")) == 0
+  })
+}
+
+test "a ticked piece drops out of the preview when it's protected" {
+  play(() => {
+    tab = small_desk().open_tab("/")
+    tab.click("Tick every piece on Database")
+    _ = editor_protecting("Rent map")
+    wait(5s)
+    expect tab.is_visible("Protected, so left out: “Rent map”.")
+    expect saving(tab).starts_with("$100 a month | $1,200 a year, for 1 h")
+  })
+}
+
+test "a developer freezes the ticked set, which leaves its services unused" {
+  play(() => {
+    tab = small_desk().open_tab("/")
+    tab.click("Tick every piece on Database")
+    tab.click("Mark frozen")
+    tab.set_network(each(:ok, :lost_reply(1)))
+    tab.click("Yes, mark frozen")
+    expect test_tabs.becomes_true(45s, () => tab.is_visible("Marked 2 pieces frozen."))
+    expect bill(tab)[1] == "Unused $750 can be shut down now"
+    expect tab.is_disabled("Mark frozen")
+  })
+}
+
+test "a protection that comes while the question is open stops the whole freeze" {
+  play(() => {
+    dev = small_desk()
+    tab = dev.open_tab("/")
+    tab.click("Tick every piece on {each("Database", "Search")}")
+    tab.click("Mark frozen")
+    _ = editor_protecting("School finder")
+    wait(5s)
+    tab.click("Yes, mark frozen")
+    expect tab.has_text(css("body"), "edith has protected “School finder”, so nothing was marked")
+    expect desk_seen_by(dev).pieces.all(it => it.is_live())
   })
 }

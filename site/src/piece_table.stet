@@ -7,6 +7,7 @@ import ../../share/piece { Piece }
 import ../../share/units { Hours }
 import ./badges { PieceBadge, PieceStage, piece_stage }
 import ./piece_buttons { EditorButtons }
+import ./ticks { TickBox }
 import ./wording
 
 data PieceRow {
@@ -50,23 +51,42 @@ fn columns_for(may_protect: Bool) -> List<data_table.Column> {
   columns
 }
 
-pub view PieceTable(desk: Desk, pieces: List<Piece>, empty: Str, may_protect: Bool = false) {
+pub view PieceTable(
+  desk: Desk,
+  pieces: List<Piece>,
+  empty: Str,
+  may_protect: Bool = false,
+  has_ticks: Bool = false,
+) {
   live columns = columns_for(may_protect)
+  live by_id = Map.of(pieces, piece => (piece.id, piece))
   live rows = pieces.map(piece => row_for(desk, piece))
   live table = data_table.table(@rows, row => row.id, @columns, default_sort: "title")
 
+  fn tick_matching() {
+    matching = Set.of(@table.matching_rows().map(row => row.id))
+    ticks.set(pieces.filter(it => it.is_freezable() and matching.has(it.id)), true)
+  }
+
   <DataTable table={@table} label="Pieces" empty={empty}>
+    view buttons() {
+      if has_ticks {
+        <button on.click={tick_matching()}>"Tick all that match"</button>
+      }
+    }
     view cell(row, field) {
+      piece = @by_id.get(row.id) else return
       match field {
-        "title" => <div class="titled">
-          <a href="/pieces/{row.id}">{row.title}</a><small>{row.services}</small>
+        "title" => <div class="tickable">
+          if has_ticks { <TickBox pieces={[piece]} label="Tick {row.title}"/> }
+          <div class="titled">
+            <a href="/pieces/{row.id}">{row.title}</a><small>{row.services}</small>
+          </div>
         </div>
         "stage" => <PieceBadge stage={row.stage}/>
         "year" => if row.year is some(year) { "{year}" }
         "views" => if row.views is some(views) { "{locale.number(views)}" }
-        "actions" => if pieces.first_where(it => it.id == row.id) is some(piece) {
-          <EditorButtons piece={piece}/>
-        }
+        "actions" => <EditorButtons piece={piece}/>
         else => "{wording.hours(row.hours)}"
       }
     }

@@ -1,14 +1,22 @@
 // The first screen, which shows what's worth freezing next.
 import icons { Icon }
+import widgets/tabs
 import ../../share/bill { Bill }
 import ../../src/account
 import ../../src/inventory
 import ./layout { DeskLayout }
 import ./parts { Stat }
+import ./piece_table { PieceTable }
+import ./preview_panel { PreviewPanel }
 import ./ranking_table { RankingTable }
 import ./wording { dollars, yearly }
 
-view PlannerScreen() at "/" in DeskLayout {
+table Chooser | label: Str {
+  service     | "By service"
+  piece       | "By piece"
+}
+
+view PlannerScreen(edit pick: Chooser = :service) at "/" in DeskLayout {
   live me = await Server.account.me()
   live desk = await Server.inventory.whole_desk()
 
@@ -23,7 +31,31 @@ view PlannerScreen() at "/" in DeskLayout {
     <NothingListed may_develop={@me.may_develop}/>
   } else {
     <BillFigures bill={Bill(@desk)}/>
-    <RankingTable desk={@desk} may_develop={@me.may_develop}/>
+    <div class="planner">
+      <div class="stack">
+        <tabs.Tabs
+          id="chooser"
+          aria-label="How to choose"
+          items={Chooser.all}
+          selected={@pick}
+          on.select={@pick = value}
+        >
+          view label(tab) { {tab.label} }
+        </tabs.Tabs>
+        <tabs.Panel id="chooser">
+          match @pick {
+            :service => <RankingTable desk={@desk} may_develop={@me.may_develop}/>
+            :piece => <PieceTable
+              desk={@desk}
+              pieces={@desk.pieces.filter(it => it.is_live())}
+              empty="There are no live pieces."
+              has_ticks={true}
+            />
+          }
+        </tabs.Panel>
+      </div>
+      <PreviewPanel desk={@desk} me={@me}/>
+    </div>
   }
 }
 

@@ -9,6 +9,7 @@ import ../../share/units { Hours, Usd }
 import ./badges { ServiceBadge }
 import ./parts { Bar }
 import ./service_buttons { ShutDownButton }
+import ./ticks { TickBox }
 import ./wording { dollars }
 
 // What the table sorts by. `position` is the row's place in the ranking.
@@ -46,8 +47,11 @@ pub view RankingTable(desk: Desk, may_develop: Bool) {
     view cell(row, field) {
       ranked = @all.get(row.position) else return
       match field {
-        "name" => <div class="titled">
-          <a href="/services/{row.id}">{row.name}</a><small>{explanation(ranked, @all)}</small>
+        "name" => <div class="tickable">
+          <TickBox pieces={ranked.live_pieces} label="Tick every piece on {row.name}"/>
+          <div class="titled">
+            <a href="/services/{row.id}">{row.name}</a><small>{explanation(ranked, @all)}</small>
+          </div>
         </div>
         "cost" => "{dollars(row.cost)}"
         "hours" => if row.hours is some(hours) { "{wording.hours(hours)}" }

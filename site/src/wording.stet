@@ -14,6 +14,8 @@ pub fn yearly(monthly: Usd) -> Text { "{dollars(monthly * 12)} a year" }
 
 pub fn hours(amount: Hours) -> Text { "{locale.number(amount, max_decimals: 2)} h" }
 
+pub fn piece_count(count: Int) -> Text { count.with_noun("piece", "pieces") }
+
 pub fn names(services: [Service]) -> Text { services.map(it => Text(it.details.name)).join(", ") }
 
 // Names up to three pieces, and otherwise the first two.
