@@ -49,6 +49,8 @@ test "the ranking and the bill follow a protection, a freeze and a shutdown" {
       "Video 1 live piece $1,200 10 h $120.00",
       "Tiles 2 live pieces · held by “Flood map” $900 Held",
     ]
+    expect tab.texts(css(".strip > .freeable")) == ["Database", "Video"]
+    expect (tab.attribute(css(".strip > .held"), "style") else "").contains("flex-grow: 90000")
     expect bill(tab) == [
       "Monthly bill $2,750 $33,000 a year",
       "Unused $50 can be shut down now",
@@ -77,6 +79,8 @@ test "a viewer sees a service count only once its last live piece is ticked" {
 
     tab.click("Tick the rest on Database")
     expect tab.is_checked("Tick School finder")
+    expect tab.count(css(".strip > .struck")) == 2
+    expect tab.attribute(css(".strip > .struck:last-child"), "data-tip") == "Search, $100"
     expect tab.texts(css(".freed li")) == ["Database $600", "Search $100"]
     expect saving(tab)
       == "$700 a month | $8,400 a year, for 3 h of work. | Each hour saves $233.33 a month."
@@ -94,6 +98,15 @@ test "a viewer sees a service count only once its last live piece is ticked" {
     expect tab.texts(css(".ticked li")) == ["Flood map 4 h", "School finder 1 h"]
     expect tab.texts(css(".freed li")) == ["Search $100"]
     expect not tab.is_visible("Mark frozen") and not tab.is_visible("Shut down Polls")
+  })
+}
+
+test "a phone keeps the total in view" {
+  play(() => {
+    tab = small_desk().open_tab("/")
+    tab.resize(390, 800)
+    tab.click("Tick every piece on Database")
+    expect tab.is_visible("$700 a month for 3 h")
   })
 }
 

@@ -14,8 +14,8 @@ pub view FormButtons(submit: Str, on.cancel) {
 }
 
 // One figure in a `<dl class="stats">`.
-pub view Stat(label: Str, figure: Str, note: Str = "") {
-  <div>
+pub view Stat(label: Str, figure: Str, note: Str = "", ...div) {
+  <div ...>
     <dt>{label}</dt>
     <dd>{figure}</dd>
     if not note.is_empty() { <dd>{note}</dd> }

@@ -1,15 +1,15 @@
 // The first screen, which shows what's worth freezing next.
 import icons { Icon }
 import widgets/tabs
-import ../../share/bill { Bill }
+import ../../share/savings
 import ../../src/account
 import ../../src/inventory
+import ./bill_chart { BillChart }
 import ./layout { DeskLayout }
-import ./parts { Stat }
 import ./piece_table { PieceTable }
-import ./preview_panel { PreviewPanel }
+import ./preview_panel { PreviewPanel, RunningTotal }
 import ./ranking_table { RankingTable }
-import ./wording { dollars, yearly }
+import ./ticks
 
 table Chooser | label: Str {
   service     | "By service"
@@ -19,6 +19,7 @@ table Chooser | label: Str {
 view PlannerScreen(edit pick: Chooser = :service) at "/" in DeskLayout {
   live me = await Server.account.me()
   live desk = await Server.inventory.whole_desk()
+  live preview = savings.preview(@desk, ticks.ids)
 
   <title>"Planner"</title>
   <header>
@@ -30,7 +31,7 @@ view PlannerScreen(edit pick: Chooser = :service) at "/" in DeskLayout {
   if @desk.services.is_empty() {
     <NothingListed may_develop={@me.may_develop}/>
   } else {
-    <BillFigures bill={Bill(@desk)}/>
+    <BillChart desk={@desk} freed={@preview.freed}/>
     <div class="planner">
       <div class="stack">
         <tabs.Tabs
@@ -53,8 +54,9 @@ view PlannerScreen(edit pick: Chooser = :service) at "/" in DeskLayout {
             />
           }
         </tabs.Panel>
+        if not @preview.pieces.is_empty() { <RunningTotal preview={@preview}/> }
       </div>
-      <PreviewPanel desk={@desk} me={@me}/>
+      <PreviewPanel desk={@desk} preview={@preview} me={@me}/>
     </div>
   }
 }
@@ -70,18 +72,4 @@ view NothingListed(may_develop: Bool) {
       <p>"A developer has to list the desk's services and pieces first."</p>
     }
   </div>
-}
-
-view BillFigures(bill: Bill) {
-  <dl class="stats bill">
-    <Stat label="Monthly bill" figure={dollars(bill.total())} note={yearly(bill.total())}/>
-    <Stat label="Unused" figure={dollars(bill.unused)} note="can be shut down now"/>
-    <Stat label="Within reach" figure={dollars(bill.freeable)} note="by freezing pieces"/>
-    <Stat label="Held" figure={dollars(bill.held)} note="by protected pieces"/>
-    <Stat
-      label="Already saved"
-      figure={dollars(bill.already_saved)}
-      note={yearly(bill.already_saved)}
-    />
-  </dl>
 }

@@ -12,27 +12,26 @@ import ../../src/retiring
 import ./ticks
 import ./wording { dollars, piece_count, titles }
 
-pub view PreviewPanel(desk: Desk, me: Me) {
-  live preview = savings.preview(desk, ticks.ids)
+pub view PreviewPanel(desk: Desk, preview: Preview, me: Me) {
   live misses = savings.near_misses(desk, ticks.ids)
   live protected = desk.pieces.filter(it => it.is_protected() and ticks.ids.has(it.id))
 
   <aside class="card stack preview" id="preview" aria-label="Preview">
     <div class="row">
       <h2>"If you freeze these"</h2>
-      if not @preview.pieces.is_empty() or not @protected.is_empty() {
+      if not preview.pieces.is_empty() or not @protected.is_empty() {
         <button class="link end" on.click={ticks.clear()}>"Clear"</button>
       }
     </div>
-    <Saving preview={@preview}/>
+    <Saving preview={preview}/>
     if not @protected.is_empty() {
       <p class="alert warning" role="status">"Protected, so left out: {titles(@protected)}."</p>
     }
-    if not @preview.freed.is_empty() {
+    if not preview.freed.is_empty() {
       <div>
         <h3>"You could shut down"</h3>
         <ul class="list freed">
-          for service in @preview.freed {
+          for service in preview.freed {
             <li>
               <div>{service.details.name}</div>
               <strong class="number">{dollars(service.details.monthly_cost)}</strong>
@@ -49,13 +48,21 @@ pub view PreviewPanel(desk: Desk, me: Me) {
         </ul>
       </div>
     }
-    if not @preview.pieces.is_empty() {
-      <TickedPieces pieces={@preview.pieces}/>
+    if not preview.pieces.is_empty() {
+      <TickedPieces pieces={preview.pieces}/>
     }
     <div class="row">
-      if me.may_develop { <FreezeButton pieces={@preview.pieces}/> }
+      if me.may_develop { <FreezeButton pieces={preview.pieces}/> }
     </div>
   </aside>
+}
+
+// On a narrow screen the panel is below the table, so this keeps the result of a tick in view.
+pub view RunningTotal(preview: Preview) {
+  <a class="running-total" href="#preview">
+    <strong>"{dollars(preview.monthly_saving)} a month for {wording.hours(preview.hours)}"</strong>
+    <span>"Details"</span>
+  </a>
 }
 
 view Saving(preview: Preview) {

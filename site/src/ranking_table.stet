@@ -12,8 +12,9 @@ import ./service_buttons { ShutDownButton }
 import ./ticks { TickBox }
 import ./wording { dollars }
 
-// What the table sorts by. `position` is the row's place in the ranking.
-data RankedRow { id: Text, position: Int, name: Text, cost: Usd, hours: Hours? }
+// `position` is the row's place in the ranking. The last column sorts by `merit`, which is highest
+// for the best, so that its arrow points the way that its figures run.
+data RankedRow { id: Text, position: Int, merit: Int, name: Text, cost: Usd, hours: Hours? }
 
 RankedRow is fields.Fields
 
@@ -21,6 +22,7 @@ fn row_for(position: Int, ranked: Prospect) -> RankedRow {
   RankedRow {
     id: ranked.service.id,
     position,
+    merit: -position,
     name: ranked.service.details.name,
     cost: ranked.service.details.monthly_cost,
     hours: if ranked.outlook is :freeable(_) { total_hours(ranked.live_pieces) } else { none },
@@ -38,12 +40,12 @@ pub view RankingTable(desk: Desk, may_develop: Bool) {
     column("name", "Service", cell_class: "wrap"),
     column("cost", "Monthly cost"),
     column("hours", "To freeze"),
-    column("position", "Saved per hour"),
+    column("merit", "Saved per hour"),
   ]
   live rows = List.filled_by(@all.size, position => row_for(position, @all[position]))
-  live table = data_table.table(@rows, row => row.id, @columns, default_sort: "position")
+  live table = data_table.table(@rows, row => row.id, @columns, default_sort: "-merit")
 
-  <data_table.Table table={@table} label="Services by money saved per hour" class="ranking">
+  <data_table.Table table={@table} label="Services by money saved per hour">
     view cell(row, field) {
       ranked = @all.get(row.position) else return
       match field {
@@ -59,7 +61,7 @@ pub view RankingTable(desk: Desk, may_develop: Bool) {
       }
     }
   </data_table.Table>
-  if @table.page_count > 1 or @all.size > 25 { <data_table.Footer table={@table}/> }
+  <data_table.Footer table={@table}/>
 }
 
 fn explanation(ranked: Prospect, all: [Prospect]) -> Text {
