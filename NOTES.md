@@ -35,3 +35,4 @@ Savings:
 - The ranking has unused services first, then the rest by monthly cost over the hours of their live pieces, to the cent, and last those that a protected piece uses. Ties go to the costlier service, and then by name.
 - An import adds every row or none, and never changes what's already listed. Each imported piece has to name its services, and columns with other headings are ignored.
 - Ticks are one person's own, and last until the page is reloaded. A ticked piece that's then protected is left out of the preview, which says so.
+- A suggested set replaces the ticks. It fits the hours, but isn't always the best that would.

@@ -38,6 +38,9 @@ dialog { text-align: start; white-space: normal }
 .preview h3 { font: 600 .75rem var(--font-sans); letter-spacing: .05em; text-transform: uppercase; color: var(--muted-foreground) }
 .preview li { flex-wrap: nowrap }
 .list small { white-space: normal }
+.budget { padding-top: 1rem; border-top: 1px solid var(--border); align-items: baseline }
+.budget > label { flex: none }
+.budget > div { flex: 1 1 4rem; min-width: 0 }
 .saving p { margin: .125rem 0; color: var(--muted-foreground) }
 .running-total { position: sticky; bottom: 4.75rem; z-index: 2; display: flex; justify-content: space-between; padding: .75rem 1rem; border-radius: var(--radius); background: var(--foreground); color: var(--background); text-decoration: none }
 .saving strong { font: 700 2.75rem/1.1 var(--font-heading) }

@@ -162,3 +162,18 @@ test "a protection that comes while the question is open stops the whole freeze"
     expect desk_seen_by(dev).pieces.all(it => it.is_live())
   })
 }
+
+test "a suggestion replaces the ticks, unless nothing fits" {
+  play(() => {
+    tab = small_desk().open_tab("/")
+    tab.click("Tick every piece on Video")
+    tab.type("Hours to spare", "0.5")
+    tab.click("Suggest")
+    expect tab.is_visible("Nothing can be saved in 0.5 h.")
+    expect tab.texts(css(".freed li")) == ["Video $1,200"]
+
+    tab.type("Hours to spare", "10")
+    tab.click("Suggest")
+    expect tab.texts(css(".freed li")) == ["Database $600", "Search $100", "Tiles $900"]
+  })
+}

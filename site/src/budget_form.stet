@@ -1,0 +1,30 @@
+// Ticks a good set of pieces for the hours that someone can spare.
+import calls
+import icons { Icon }
+import ../../share/desk { Desk }
+import ../../share/suggestion { suggest }
+import ../../share/units { Hours }
+import ./ticks
+import ./wording
+
+type Budget = Hours where it > 0, "Enter a number of hours above 0."
+
+pub view BudgetForm(desk: Desk) {
+  fn tick_suggestion(budget: Budget) {
+    pieces = suggest(desk, budget).pieces
+    if pieces.is_empty() {
+      fail calls.invalid("Nothing can be saved in {wording.hours(budget)}.")
+    }
+
+    ticks.clear()
+    ticks.set(pieces, true)
+  }
+
+  <form class="row budget" on.submit={tick_suggestion(form)}>
+    <label for="budget">"Hours to spare"</label>
+    <div><input id="budget" name="budget" inputmode="decimal" required autocomplete="off"/></div>
+    <button data-tip="Replaces your ticks with a set that fits">
+      <Icon name={icons.lightbulb}/>"Suggest"
+    </button>
+  </form>
+}
