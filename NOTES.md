@@ -18,6 +18,7 @@ Pieces and services:
 - A protected piece is never marked frozen, even from a screen that was opened before it was protected.
 - Nobody gets round a protection: a protected piece can't be deleted, and keeps its title, its link and every service that it has.
 - A live piece never depends on a service that has been shut down. A piece is live until it's frozen, so a protected one is live.
+- The history is only ever added to, and each entry names the person who really did it.
 
 Savings:
 - A service's cost counts as saved only when every live piece that uses it is in the ticked set.

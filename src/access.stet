@@ -2,8 +2,9 @@
 // can sign in has been invited to the desk, and may read all of it.
 import calls
 import server/backend { Tx, User }
+import server/store
 import ./roles { Role }
-import ./state { SavedPiece, SavedService, State }
+import ./state { SavedEvent, SavedPiece, SavedService, State }
 
 pub table Job | refusal: Str {
   develop     | "Only a developer can do that."
@@ -35,6 +36,21 @@ pub fn all_services(db: State, _reader: User) -> List<(Text, SavedService)> {
 
 pub fn all_pieces(db: State, _reader: User) -> List<(Text, SavedPiece)> {
   db.pieces.all_by(it => it.title).to_list()
+}
+
+pub fn events(
+  db: State,
+  _reader: User,
+  subject_id: Text?,
+  cursor: Str,
+  count: Int,
+) -> store.Page<(Text, SavedEvent)> {
+  if subject_id is some(wanted) {
+    about_it = db.events.all_with_key(it => it.subject, wanted)
+    return about_it.reversed().page(cursor, count, (id, event) => some((copy id, copy event)))
+  }
+
+  db.events.all().reversed().page(cursor, count, (id, event) => some((copy id, copy event)))
 }
 
 // ## Rows to change

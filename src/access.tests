@@ -29,7 +29,8 @@ test "only an admin can tell what a member's email address is" with scenarios {
 
 // Each role is refused all but what's listed for it, so a route that's added later is tested too.
 const for_everyone = """
-  /_calls/account/* /_calls/reset/* /_calls/session /_calls/sign_out /_calls/inventory/*
+  /_calls/account/* /_calls/reset/* /_calls/session /_calls/sign_out
+  /_calls/inventory/* /_calls/history/*
   """
 
 const for_developers = "/_calls/services/* /_calls/pieces/* /_calls/retiring/* /_calls/importing/*"

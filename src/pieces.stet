@@ -3,6 +3,7 @@ import calls { Edit, Seen }
 import server/backend { Tx }
 import ../share/piece { Piece, PieceDetails }
 import ./access
+import ./history
 import ./inventory { shown_piece }
 import ./state { SavedPiece, State, name_key }
 
@@ -18,6 +19,7 @@ pub fn add_one(edit db: State, edit tx: Tx, details: PieceDetails) -> Text {
   added = SavedPiece { details }
   check_services(db, added)
   db.pieces.insert(id, added)
+  history.note_piece(edit db, edit tx, id, details.title, :added)
   id
 }
 
@@ -34,6 +36,10 @@ export mutation update(
   edited = SavedPiece { ..saved, details }
   check_services(db, edited)
   db.pieces.put(id, edited)
+  if details != saved.details {
+    history.note_piece(edit db, edit tx, id, details.title, :edited)
+  }
+
   details
 }
 
@@ -46,6 +52,7 @@ export mutation delete(edit db: State, edit tx: Tx, seen: Seen<Piece>) {
 
   seen.check_unchanged(shown_piece(db, id, saved))
   db.pieces.remove(id)
+  history.note_piece(edit db, edit tx, id, saved.details.title, :deleted)
 }
 
 // Otherwise a developer could take a service off a protected piece and then shut it down, or turn

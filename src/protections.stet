@@ -3,6 +3,7 @@ import calls { Seen }
 import server/backend { Tx }
 import ../share/piece { Piece, Reason }
 import ./access
+import ./history
 import ./inventory { shown_piece }
 import ./state { SavedPiece, Stamp, State }
 
@@ -10,12 +11,13 @@ import ./state { SavedPiece, Stamp, State }
 export mutation protect(edit db: State, edit tx: Tx, id: Text, reason: Reason) {
   saved = access.piece(db, tx, id, :protect)
   title = saved.details.title
-  match saved.status {
-    :freezable => db.pieces.put(id, SavedPiece { ..saved, status: :protected(Stamp(tx), reason) })
-    :protected(_, _) => fail calls.invalid("“{title}” is already protected.")
-    :frozen(_) =>
-      fail calls.invalid("“{title}” has been frozen. Ask a developer to make it live again.")
+  if saved.is_protected() { fail calls.invalid("“{title}” is already protected.") }
+  if saved.is_frozen() {
+    fail calls.invalid("“{title}” has been frozen. Ask a developer to make it live again.")
   }
+
+  db.pieces.put(id, SavedPiece { ..saved, status: :protected(Stamp(tx), reason) })
+  history.note_piece(edit db, edit tx, id, title, :protected(reason))
 }
 
 export mutation lift(edit db: State, edit tx: Tx, seen: Seen<Piece>) {
@@ -27,4 +29,5 @@ export mutation lift(edit db: State, edit tx: Tx, seen: Seen<Piece>) {
 
   seen.check_unchanged(shown_piece(db, id, saved))
   db.pieces.put(id, SavedPiece { ..saved, status: :freezable })
+  history.note_piece(edit db, edit tx, id, saved.details.title, :lifted)
 }

@@ -5,6 +5,7 @@ import ../share/piece { Piece }
 import ../share/service { Service }
 import ./access
 import ./account
+import ./history
 import ./inventory { shown_piece, shown_service }
 import ./pieces
 import ./state { SavedPiece, SavedService, Stamp, State }
@@ -18,6 +19,7 @@ export mutation freeze(edit db: State, edit tx: Tx, seen: Seen<List<Piece>>) {
     check_freezable(db, saved)
     current.push(shown_piece(db, chosen.id, saved))
     db.pieces.put(chosen.id, SavedPiece { ..saved, status: :frozen(Stamp(tx)) })
+    history.note_piece(edit db, edit tx, chosen.id, saved.details.title, :frozen)
   }
 
   // This comes last so that a new protection is named, and not just reported as a change.
@@ -51,6 +53,7 @@ export mutation thaw(edit db: State, edit tx: Tx, seen: Seen<Piece>) {
   thawed = SavedPiece { ..saved, status: :freezable }
   pieces.check_services(db, thawed)
   db.pieces.put(id, thawed)
+  history.note_piece(edit db, edit tx, id, saved.details.title, :thawed)
 }
 
 export mutation shut_down(edit db: State, edit tx: Tx, seen: Seen<Service>) {
@@ -66,6 +69,7 @@ export mutation shut_down(edit db: State, edit tx: Tx, seen: Seen<Service>) {
 
   seen.check_unchanged(shown_service(db, id, saved))
   db.services.put(id, SavedService { ..saved, shut_down: Stamp(tx) })
+  history.note_service(edit db, edit tx, id, name, :shut_down(saved.details.monthly_cost))
 }
 
 export mutation restore(edit db: State, edit tx: Tx, seen: Seen<Service>) {
@@ -77,4 +81,5 @@ export mutation restore(edit db: State, edit tx: Tx, seen: Seen<Service>) {
 
   seen.check_unchanged(shown_service(db, id, saved))
   db.services.put(id, SavedService { ..saved, shut_down: none })
+  history.note_service(edit db, edit tx, id, saved.details.name, :restored)
 }

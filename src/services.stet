@@ -3,6 +3,7 @@ import calls { Edit, Seen }
 import server/backend { Tx }
 import ../share/service { Service, ServiceDetails }
 import ./access
+import ./history
 import ./inventory { shown_service }
 import ./state { SavedService, State, name_key }
 
@@ -16,6 +17,7 @@ pub fn add_one(edit db: State, edit tx: Tx, details: ServiceDetails) -> Text {
   id = tx.new_id()
   check_name_is_free(db, id, details.name)
   db.services.insert(id, SavedService { details })
+  history.note_service(edit db, edit tx, id, details.name, :added)
   id
 }
 
@@ -29,6 +31,10 @@ export mutation update(
   details = change.over(saved.details)
   check_name_is_free(db, id, details.name)
   db.services.put(id, SavedService { ..saved, details })
+  if details != saved.details {
+    history.note_service(edit db, edit tx, id, details.name, :edited)
+  }
+
   details
 }
 
@@ -45,6 +51,7 @@ export mutation delete(edit db: State, edit tx: Tx, seen: Seen<Service>) {
 
   seen.check_unchanged(shown_service(db, id, saved))
   db.services.remove(id)
+  history.note_service(edit db, edit tx, id, saved.details.name, :deleted)
 }
 
 fn check_name_is_free(db: State, id: Str, name: Str) {

@@ -4,6 +4,7 @@ import unicode
 import server/members
 import server/saved_state
 import server/store
+import ../share/deed { Deed, Subject }
 import ../share/piece { PieceDetails, Reason }
 import ../share/service { ServiceDetails }
 import ./roles { Role }
@@ -52,12 +53,21 @@ pub PieceIndexes is store.Indexes<Text, SavedPiece> {
   }
 }
 
+pub data SavedEvent { stamp: Stamp, subject: Subject, deed: Deed }
+
+pub data EventIndexes { subject: store.Index<Text> }
+
+pub EventIndexes is store.Indexes<Text, SavedEvent> {
+  fn add_keys(edit self, _id: Text, event: SavedEvent) { @subject.add(event.subject.id) }
+}
+
 // Every table is keyed by id.
 pub type State {
   // Show these to others, and not email addresses.
   pub names: store.Table<Text, UserName> = store.Table(),
   pub services: store.Table<Text, SavedService, store.InMemory, ServiceIndexes> = store.Table(),
   pub pieces: store.Table<Text, SavedPiece, store.InMemory, PieceIndexes> = store.Table(),
+  pub events: store.Table<Text, SavedEvent, store.InMemory, EventIndexes> = store.Table(),
 }
 
 pub State is store.Tables
@@ -82,7 +92,7 @@ pub State is saved_state.Stored {
   // This runs after every change, and if a rule is broken, nothing is saved. Each `proved require`
   // also has `stet prove` show that no mutation can break its rule.
   fn rules(before: State, after: State, edit tx: saved_state.Tx) {
-    State { names, services, pieces } = after
+    State { names, services, pieces, events } = after
     is_admin = tx.role >= Role.admin.rank()
     is_editor = tx.role == Role.editor.rank()
     is_developer = is_admin or tx.role == Role.developer.rank()
@@ -119,6 +129,11 @@ pub State is saved_state.Stored {
     kept_intact =
       tx.keeps_rule("a protected piece isn't frozen, deleted or hollowed out", left_intact)
     proved require kept_intact
+
+    is_honest = events.all_old_rows(before.events, _ => false)
+      and events.all_new_values(before.events, it => it.stamp.user_id, id => id == tx.user_id)
+    kept_history = tx.keeps_rule("the history is only added to, and in one's own name", is_honest)
+    proved require kept_history
   }
 
   // A live piece never depends on a service that's gone. That can be broken from either side, so it

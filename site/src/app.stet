@@ -4,6 +4,7 @@ import calls { CallError }
 import site
 import ./layout { Layout }
 import ./account_screen
+import ./history_screen
 import ./people_screen
 import ./piece_screen
 import ./pieces_screen

@@ -4,8 +4,10 @@ import locale
 import ../../share/desk { Desk }
 import ../../share/piece { Piece }
 import ../../src/account
+import ../../src/history
 import ../../src/inventory
 import ./badges { PieceBadge, ServiceBadge, piece_stage, service_stage }
+import ./history_screen { HistoryList }
 import ./layout { DeskLayout }
 import ./parts { Byline, Missing, Stat }
 import ./piece_buttons { DeveloperButtons, EditorButtons }
@@ -14,6 +16,7 @@ import ./wording { dollars }
 view PieceScreen(id: Text) at "/pieces/{id}" in DeskLayout {
   live me = await Server.account.me()
   live desk = await Server.inventory.whole_desk()
+  live events = await Server.history.page(id, none)
 
   if @desk.pieces.first_where(it => it.id == id) is some(piece) {
     <title>{piece.details.title}</title>
@@ -31,6 +34,7 @@ view PieceScreen(id: Text) at "/pieces/{id}" in DeskLayout {
     <Facts piece={piece}/>
     <div class="columns">
       <ServicesUsed desk={@desk} piece={piece}/>
+      <section><h2>"History"</h2><HistoryList page={@events} about={id}/></section>
     </div>
   } else {
     <Missing noun="piece" list="/pieces"/>

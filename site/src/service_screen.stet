@@ -3,8 +3,10 @@ import icons { Icon }
 import ../../share/piece { total_hours }
 import ../../share/ranking { Prospect, prospect }
 import ../../src/account
+import ../../src/history
 import ../../src/inventory
 import ./badges { ServiceBadge, service_stage }
+import ./history_screen { HistoryList }
 import ./layout { DeskLayout }
 import ./parts { Byline, Missing, Stat }
 import ./piece_table { PieceTable }
@@ -14,6 +16,7 @@ import ./wording { dollars }
 view ServiceScreen(id: Text) at "/services/{id}" in DeskLayout {
   live me = await Server.account.me()
   live desk = await Server.inventory.whole_desk()
+  live events = await Server.history.page(id, none)
 
   if @desk.services.first_where(it => it.id == id) is some(service) {
     <title>{service.details.name}</title>
@@ -41,6 +44,7 @@ view ServiceScreen(id: Text) at "/services/{id}" in DeskLayout {
         may_protect={@me.may_protect}
       />
     </section>
+    <section><h2>"History"</h2><HistoryList page={@events} about={id}/></section>
   } else {
     <Missing noun="service" list="/services"/>
   }

@@ -1,0 +1,40 @@
+// Who did what to each piece and service.
+import server/backend { Tx, User }
+import ../share/deed { Deed, Subject }
+import ../share/mark { Mark }
+import ./access
+import ./inventory { shown_mark }
+import ./state { SavedEvent, Stamp, State }
+
+pub data Entry { key id: Text, mark: Mark, subject: Subject, deed: Deed }
+
+// `older` is what to pass as `before` for the following page, if there is one.
+pub data HistoryPage { entries: List<Entry>, older: Text? }
+
+const page_size = 30
+
+// Gives the newest first, for one piece or service, or else for the whole desk.
+export query page(user: User, db: State, subject_id: Text?, before: Text?) -> HistoryPage {
+  found = access.events(db, user, subject_id, before else "", page_size)
+  entries = found.items.map(((id, event)) => Entry {
+    id,
+    mark: shown_mark(db, event.stamp),
+    subject: event.subject,
+    deed: event.deed,
+  })
+
+  HistoryPage { entries, older: found.next }
+}
+
+pub fn note_piece(edit db: State, edit tx: Tx, id: Str, title: Str, deed: Deed) {
+  note(edit db, edit tx, Subject { kind: :piece, id, name: title }, deed)
+}
+
+pub fn note_service(edit db: State, edit tx: Tx, id: Str, name: Str, deed: Deed) {
+  note(edit db, edit tx, Subject { kind: :service, id, name }, deed)
+}
+
+fn note(edit db: State, edit tx: Tx, subject: Subject, deed: Deed) {
+  id = tx.new_id()
+  db.events.insert(id, SavedEvent { stamp: Stamp(tx), subject, deed })
+}

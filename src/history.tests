@@ -1,0 +1,67 @@
+import calls { Edit, Seen }
+import test_tabs { css }
+import server/scenarios
+import ../share/piece { PieceDetails }
+import ../share/service { ServiceDetails }
+import ./inventory { add_piece, find_piece, find_service, open_piece, small_desk }
+import ./main { play }
+import ./pieces
+import ./protections { editor_protecting }
+import ./retiring { freezing, shutting_down }
+import ./services
+
+with scenarios, test_tabs
+
+test "a piece's history has each thing that was done to it, and outlasts it" {
+  play(() => {
+    (dev, editor) = (small_desk(), editor_protecting("Rent map"))
+    expect dev.send(freezing(dev, ["Rent map"])) fails _
+    editor.send(Server.protections.lift(Seen.of(find_piece(dev, "Rent map"))))
+    dev.send(freezing(dev, ["Rent map"]))
+    seen = find_piece(dev, "Rent map")
+    dev.send(Server.retiring.thaw(Seen.of(seen)))
+    for edited in [seen.details, PieceDetails { ..seen.details, title: "Rents" }] {
+      _ = dev.send(Server.pieces.update(seen.id, Edit.of(seen.details, edited)))
+    }
+
+    expect open_piece(dev, "Rents").texts(css(".history p")) == [
+      "dev edited Rents",
+      "dev made Rent map live again",
+      "dev marked Rent map frozen",
+      "edith lifted the protection on Rent map",
+      "edith protected Rent map: Readers rely on it.",
+      "dev listed Rent map",
+    ]
+
+    dev.send(Server.pieces.delete(Seen.of(find_piece(dev, "Rents"))))
+    expect editor.open_tab("/history").texts(css(".history p"))[0] == "dev deleted Rents"
+  })
+}
+
+test "a service's history has what its shutdown saved" {
+  play(() => {
+    dev = small_desk()
+    seen = find_service(dev, "Polls")
+    dearer = ServiceDetails { ..seen.details, monthly_cost: 60 }
+    _ = dev.send(Server.services.update(seen.id, Edit.of(seen.details, dearer)))
+    dev.send(shutting_down(dev, "Polls"))
+    dev.send(Server.retiring.restore(Seen.of(find_service(dev, "Polls"))))
+    expect dev.open_tab("/services/{seen.id}").texts(css(".history p")) == [
+      "dev marked Polls as running again",
+      "dev shut down Polls, saving $60 a month",
+      "dev edited Polls",
+      "dev listed Polls",
+    ]
+  })
+}
+
+test "the second page starts where the first one ends" {
+  play(() => {
+    dev = small_desk()
+    for number in 1..=23 { add_piece(dev, "Quiz {number}", 1, []) }
+    tab = dev.open_tab("/history")
+    expect tab.texts(css(".history p"))[29] == "dev listed Search"
+    tab.click("Older")
+    expect tab.texts(css(".history p")) == ["dev listed Database", "dev listed Tiles"]
+  })
+}
