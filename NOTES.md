@@ -12,6 +12,7 @@ Who may see and do what:
 - A viewer changes nothing on the desk.
 - Only developers and admins list services and pieces, mark pieces frozen and shut services down.
 - Only editors protect a piece or lift a protection. Any editor can lift any protection.
+- Anyone but a viewer can save a plan, and only its author or an admin can delete it.
 - Only admins invite people, give roles, disable accounts and see email addresses.
 
 Pieces and services:
@@ -37,3 +38,4 @@ Savings:
 - An import adds every row or none, and never changes what's already listed. Each imported piece has to name its services, and columns with other headings are ignored.
 - Ticks are one person's own, and last until the page is reloaded. A ticked piece that's then protected is left out of the preview, which says so.
 - A suggested set replaces the ticks. It fits the hours, but isn't always the best that would.
+- A plan is a fixed set of pieces, whose figures follow the desk as it is now. To change one, open it in the planner and save another.

@@ -4,17 +4,19 @@ import calls
 import server/backend { Tx, User }
 import server/store
 import ./roles { Role }
-import ./state { SavedEvent, SavedPiece, SavedService, State }
+import ./state { SavedEvent, SavedPiece, SavedPlan, SavedService, State }
 
 pub table Job | refusal: Str {
   develop     | "Only a developer can do that."
   protect     | "Only an editor can protect a piece or lift a protection."
+  plan        | "Only a developer or an editor can save a plan."
 }
 
 table may(role: Role, job: Job) -> Bool {
-  :developer or :admin | :develop => true
-  :editor              | :protect => true
-  _                    | _        => false
+  :developer or :admin            | :develop => true
+  :editor                         | :protect => true
+  :developer or :editor or :admin | :plan    => true
+  _                               | _        => false
 }
 
 claim every role: Role { may(role, :protect) == (role is :editor) }
@@ -27,6 +29,20 @@ pub fn permit(tx: Tx, job: Job) {
   if not may(roles.with_rank(tx.role), job) { fail calls.forbidden(job.refusal) }
 }
 
+pub fn may_delete_plan(user_id: Str, rank: Int, saved: SavedPlan) -> Bool {
+  role = roles.with_rank(rank)
+  role is :admin or (may(role, :plan) and saved.stamp.user_id == user_id)
+}
+
+pub fn permit_deleting_plan(db: State, tx: Tx, id: Str) {
+  saved = db.plans.get(id) else fail calls.not_found("That plan has been deleted.")
+  if not may_delete_plan(tx.user_id, tx.role, saved) {
+    fail calls.forbidden(
+      "Only the developer or editor who saved a plan, or an admin, can delete it."
+    )
+  }
+}
+
 // ## Rows to read
 // These take a User, which an export that's open to visitors doesn't have.
 
@@ -36,6 +52,10 @@ pub fn all_services(db: State, _reader: User) -> List<(Text, SavedService)> {
 
 pub fn all_pieces(db: State, _reader: User) -> List<(Text, SavedPiece)> {
   db.pieces.all_by(it => it.title).to_list()
+}
+
+pub fn all_plans(db: State, _reader: User) -> List<(Text, SavedPlan)> {
+  db.plans.all().reversed().to_list()
 }
 
 pub fn events(

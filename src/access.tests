@@ -30,11 +30,13 @@ test "only an admin can tell what a member's email address is" with scenarios {
 // Each role is refused all but what's listed for it, so a route that's added later is tested too.
 const for_everyone = """
   /_calls/account/* /_calls/reset/* /_calls/session /_calls/sign_out
-  /_calls/inventory/* /_calls/history/*
+  /_calls/inventory/* /_calls/history/* /_calls/plans/list
   """
 
-const for_developers = "/_calls/services/* /_calls/pieces/* /_calls/retiring/* /_calls/importing/*"
-const for_editors = "/_calls/protections/*"
+const for_developers =
+  "/_calls/services/* /_calls/pieces/* /_calls/retiring/* /_calls/importing/* /_calls/plans/*"
+
+const for_editors = "/_calls/protections/* /_calls/plans/*"
 
 fn set_up_users(name: Str) -> Customer {
   (admin, (signed_out, _)) = (signed_in("admin"), invited("old-{name}"))

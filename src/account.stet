@@ -9,7 +9,7 @@ pub type UserName = state.UserName
 pub fn name_of(db: State, user_id: Str) -> Text { db.names.get(user_id) else "" }
 
 // Who is signed in, and what the page should offer them.
-pub data Me { name: Text, role: Role, may_develop: Bool, may_protect: Bool }
+pub data Me { name: Text, role: Role, may_develop: Bool, may_protect: Bool, may_plan: Bool }
 
 export query me(user: User, db: State) -> Me {
   Me {
@@ -17,6 +17,7 @@ export query me(user: User, db: State) -> Me {
     role: roles.with_rank(user.role),
     may_develop: access.is_allowed(user, :develop),
     may_protect: access.is_allowed(user, :protect),
+    may_plan: access.is_allowed(user, :plan),
   }
 }
 

@@ -8,6 +8,7 @@ import ./importing
 import ./inventory
 import ./people
 import ./pieces
+import ./plans
 import ./protections
 import ./reset
 import ./retiring
@@ -28,6 +29,7 @@ pub fn add(edit router: backend.Router) {
   inventory.add_routes(edit router)
   people.add_routes(edit router)
   pieces.add_routes(edit router)
+  plans.add_routes(edit router)
   protections.add_routes(edit router)
   reset.add_routes(edit router)
   retiring.add_routes(edit router)

@@ -53,6 +53,11 @@ pub PieceIndexes is store.Indexes<Text, SavedPiece> {
   }
 }
 
+pub type PlanName = Text
+  where not it.is_blank() and it.char_count() <= 80, "Enter a name of up to 80 characters."
+
+pub data SavedPlan { name: PlanName, piece_ids: List<Text>, stamp: Stamp }
+
 pub data SavedEvent { stamp: Stamp, subject: Subject, deed: Deed }
 
 pub data EventIndexes { subject: store.Index<Text> }
@@ -67,6 +72,7 @@ pub type State {
   pub names: store.Table<Text, UserName> = store.Table(),
   pub services: store.Table<Text, SavedService, store.InMemory, ServiceIndexes> = store.Table(),
   pub pieces: store.Table<Text, SavedPiece, store.InMemory, PieceIndexes> = store.Table(),
+  pub plans: store.Table<Text, SavedPlan> = store.Table(),
   pub events: store.Table<Text, SavedEvent, store.InMemory, EventIndexes> = store.Table(),
 }
 
@@ -92,7 +98,7 @@ pub State is saved_state.Stored {
   // This runs after every change, and if a rule is broken, nothing is saved. Each `proved require`
   // also has `stet prove` show that no mutation can break its rule.
   fn rules(before: State, after: State, edit tx: saved_state.Tx) {
-    State { names, services, pieces, events } = after
+    State { names, services, pieces, plans, events } = after
     is_admin = tx.role >= Role.admin.rank()
     is_editor = tx.role == Role.editor.rank()
     is_developer = is_admin or tx.role == Role.developer.rank()
@@ -129,6 +135,12 @@ pub State is saved_state.Stored {
     kept_intact =
       tx.keeps_rule("a protected piece isn't frozen, deleted or hollowed out", left_intact)
     proved require kept_intact
+
+    own_plans = plans.all_changes(before.plans, (_, _, _) => is_developer or is_editor)
+      and plans.all_old_rows(before.plans, it => is_admin or it.stamp.user_id == tx.user_id)
+      and plans.all_new_values(before.plans, it => it.stamp.user_id, id => id == tx.user_id)
+    kept_plans = tx.keeps_rule("developers and editors change only their own plans", own_plans)
+    proved require kept_plans
 
     is_honest = events.all_old_rows(before.events, _ => false)
       and events.all_new_values(before.events, it => it.stamp.user_id, id => id == tx.user_id)

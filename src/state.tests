@@ -12,6 +12,18 @@ fn a_piece(title: piece.Title, service_ids: List<Text>) -> SavedPiece {
   SavedPiece { details: PieceDetails { title, hours: 1, service_ids } }
 }
 
+fn a_plan(user_id: Str) -> SavedPlan {
+  SavedPlan { name: "Spring", piece_ids: ["live"], stamp: Stamp { ..stamp, user_id } }
+}
+
+fn an_event(user_id: Str, deed: Deed) -> SavedEvent {
+  SavedEvent {
+    stamp: Stamp { ..stamp, user_id },
+    subject: Subject { kind: :piece, id: "live", name: "Live" },
+    deed,
+  }
+}
+
 fn starting_state() -> State {
   var db = State {}
   db.services.insert("tiles", a_service("Tiles"))
@@ -24,6 +36,9 @@ fn starting_state() -> State {
   })
 
   db.pieces.insert("frozen", SavedPiece { ..a_piece("Frozen", ["unused"]), status: :frozen(stamp) })
+  db.plans.insert("ann's", a_plan("ann"))
+  db.plans.insert("bo's", a_plan("bo"))
+  db.events.insert("first", an_event("ann", :added))
   db
 }
 
@@ -97,4 +112,19 @@ test "a service that a live piece uses keeps running" {
     db.pieces.remove("live")
     db.services.put("tiles", stopped)
   }) == nobody
+}
+
+test "developers and editors change only their own plans" {
+  planners: List<Role> = [:developer, :editor, :admin]
+  expect who_may(db => db.plans.put("new", a_plan("ann"))) == planners
+  expect who_may(db => db.plans.remove("ann's")) == planners
+  expect who_may(db => db.plans.remove("bo's")) == [:admin]
+  expect who_may(db => db.plans.put("new", a_plan("bo"))) == nobody
+}
+
+test "the history is only added to, and in one's own name" {
+  expect who_may(db => db.events.put("new", an_event("ann", :edited))).has(:developer)
+  expect who_may(db => db.events.put("new", an_event("bo", :edited))) == nobody
+  expect who_may(db => db.events.put("first", an_event("ann", :edited))) == nobody
+  expect who_may(db => db.events.remove("first")) == nobody
 }

@@ -8,6 +8,7 @@ import ./history_screen
 import ./people_screen
 import ./piece_screen
 import ./pieces_screen
+import ./plan_screens
 import ./planner_screen
 import ./reset_screens
 import ./service_screen

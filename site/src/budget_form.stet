@@ -16,8 +16,7 @@ pub view BudgetForm(desk: Desk) {
       fail calls.invalid("Nothing can be saved in {wording.hours(budget)}.")
     }
 
-    ticks.clear()
-    ticks.set(pieces, true)
+    ticks.replace_with(pieces)
   }
 
   <form class="row budget" on.submit={tick_suggestion(form)}>

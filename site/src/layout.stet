@@ -38,6 +38,7 @@ pub view DeskLayout(children: view()) in Layout {
         <NavLink section="" href="/"><Icon name={icons.list_checks}/>"Planner"</NavLink>
         <NavLink section="services" href="/services"><Icon name={icons.server}/>"Services"</NavLink>
         <NavLink section="pieces" href="/pieces"><Icon name={icons.newspaper}/>"Pieces"</NavLink>
+        <NavLink section="plans" href="/plans"><Icon name={icons.bookmark}/>"Plans"</NavLink>
         <NavLink section="history" href="/history"><Icon name={icons.history}/>"History"</NavLink>
         if @me.role is :admin {
           <NavLink section="people" href="/people"><Icon name={icons.users}/>"People"</NavLink>

@@ -10,6 +10,7 @@ import ../../share/savings { NearMiss, Preview }
 import ../../src/account { Me }
 import ../../src/retiring
 import ./budget_form { BudgetForm }
+import ./save_plan_button { SavePlanButton }
 import ./ticks
 import ./wording { dollars, piece_count, titles }
 
@@ -54,6 +55,7 @@ pub view PreviewPanel(desk: Desk, preview: Preview, me: Me) {
     }
     <div class="row">
       if me.may_develop { <FreezeButton pieces={preview.pieces}/> }
+      if me.may_plan { <SavePlanButton pieces={preview.pieces}/> }
     </div>
     <BudgetForm desk={desk}/>
   </aside>

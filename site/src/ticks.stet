@@ -10,6 +10,8 @@ pub fn set(pieces: [Piece], is_ticked: Bool) {
   }
 }
 
+pub fn replace_with(pieces: [Piece]) { @ids = Set.of(pieces.map(piece => piece.id)) }
+
 pub fn clear() { @ids = Set() }
 
 // One box for all of these pieces. It's off if any of them can't be frozen.

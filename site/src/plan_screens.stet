@@ -1,0 +1,140 @@
+// The saved plans, and the screen where the desk reviews one.
+import icons { Icon }
+import router
+import widgets/dialog
+import ../../share/desk { Desk }
+import ../../share/piece { Piece }
+import ../../share/savings
+import ../../src/account
+import ../../src/inventory
+import ../../src/plans { Plan }
+import ./layout { DeskLayout }
+import ./parts { Bar, Byline, Missing, Stat }
+import ./piece_table { PieceTable }
+import ./ticks
+import ./wording { dollars }
+
+fn pieces_in(desk: Desk, plan: Plan) -> List<Piece> {
+  ids = Set.of(plan.piece_ids)
+  desk.pieces.filter(piece => ids.has(piece.id))
+}
+
+view PlansScreen() at "/plans" in DeskLayout {
+  live desk = await Server.inventory.whole_desk()
+  live saved = await Server.plans.list()
+
+  <title>"Plans"</title>
+  <header>
+    <hgroup>
+      <h1>"Plans"</h1>
+      <p>"Sets of pieces that someone proposes to freeze, and how far each has got."</p>
+    </hgroup>
+  </header>
+  if @saved.is_empty() {
+    <div class="empty">
+      <Icon name={icons.bookmark}/>
+      <h2>"No plans have been saved"</h2>
+      <p>
+        "A developer or an editor can save what they've ticked in the planner, for the desk to review."
+      </p>
+    </div>
+  }
+  <div class="plans">
+    for plan in @saved { <PlanCard desk={@desk} plan={plan}/> }
+  </div>
+}
+
+view PlanCard(desk: Desk, plan: Plan) {
+  live pieces = pieces_in(desk, plan)
+  live left = savings.preview(desk, Set.of(plan.piece_ids))
+  live frozen = @pieces.count(it => not it.is_live())
+  live protected = @pieces.count(it => it.is_protected())
+
+  <article class="card stack">
+    <div class="titled">
+      <h2><a href="/plans/{plan.id}">{plan.name}</a></h2>
+      <small><Byline verb="Saved" mark={plan.mark}/></small>
+    </div>
+    <p>
+      if @left.pieces.is_empty() {
+        "Nothing is left to freeze."
+      } else {
+        <strong>"{dollars(@left.monthly_saving)} a month"</strong>
+        " still to save, for {wording.hours(@left.hours)} of work."
+      }
+    </p>
+    <Bar part={@frozen} whole={@pieces.size}/>
+    <div class="row">
+      <span class="muted">"{@frozen} of {@pieces.size} frozen"</span>
+      if @protected > 0 {
+        <span class="badge warning end"><Icon name={icons.shield}/>"{@protected} protected"</span>
+      }
+    </div>
+  </article>
+}
+
+view PlanScreen(id: Text) at "/plans/{id}" in DeskLayout {
+  live me = await Server.account.me()
+  live desk = await Server.inventory.whole_desk()
+  live saved = await Server.plans.list()
+
+  if @saved.first_where(it => it.id == id) is some(plan) {
+    pieces = pieces_in(@desk, plan)
+    left = savings.preview(@desk, Set.of(plan.piece_ids))
+    <title>{plan.name}</title>
+    <header>
+      <hgroup><h1>{plan.name}</h1><p><Byline verb="Saved" mark={plan.mark}/></p></hgroup>
+      <PlanButtons plan={plan} pieces={pieces}/>
+    </header>
+    <dl class="stats">
+      <Stat
+        label="Still to save each month"
+        figure={dollars(left.monthly_saving)}
+        note={wording.names(left.freed)}
+      />
+      <Stat
+        label="Work left"
+        figure={wording.hours(left.hours)}
+        note={wording.piece_count(left.pieces.size)}
+      />
+      <Stat label="Frozen" figure="{pieces.count(it => not it.is_live())} of {pieces.size}"/>
+    </dl>
+    <section>
+      <h2>"Its pieces"</h2>
+      <PieceTable
+        desk={@desk}
+        pieces={pieces}
+        empty="Its pieces have all been deleted."
+        may_protect={@me.may_protect}
+      />
+    </section>
+  } else {
+    <Missing noun="plan" list="/plans"/>
+  }
+}
+
+view PlanButtons(plan: Plan, pieces: List<Piece>) {
+  fn open_in_planner() {
+    ticks.replace_with(pieces.filter(it => it.is_live()))
+    router.push("/")
+  }
+
+  action delete() {
+    skip if running
+
+    if await dialog.confirm(
+      "Delete “{plan.name}”?",
+      "Its pieces stay as they are.",
+      accept: "Delete it",
+      is_destructive: true,
+    ) {
+      await Server.plans.delete(plan.id)
+      router.push("/plans")
+    }
+  }
+
+  if plan.may_delete {
+    <button class="ghost" on.click={delete()}>"Delete"</button>
+  }
+  <button class="primary" on.click={open_in_planner()}>"Open in the planner"</button>
+}

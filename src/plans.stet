@@ -1,0 +1,41 @@
+// A plan is a ticked set that's been saved for the rest of the desk to see. It keeps only the
+// pieces' ids, so its figures are always worked out afresh.
+import calls
+import server/backend { Tx, User }
+import ../share/mark { Mark }
+import ./access
+import ./inventory { shown_mark }
+import ./state { SavedPlan, Stamp, State }
+
+pub type PlanName = state.PlanName
+
+pub data Plan { key id: Text, name: Text, piece_ids: List<Text>, mark: Mark, may_delete: Bool }
+
+// Gives the newest first.
+export query list(user: User, db: State) -> List<Plan> {
+  access.all_plans(db, user).map(((id, saved)) => Plan {
+    id,
+    name: saved.name,
+    piece_ids: saved.piece_ids,
+    mark: shown_mark(db, saved.stamp),
+    may_delete: access.may_delete_plan(user.id, user.role, saved),
+  })
+}
+
+export mutation add(edit db: State, edit tx: Tx, piece_ids: List<Text>, name: PlanName) -> Text {
+  access.permit(tx, :plan)
+  if piece_ids.is_empty() { fail calls.invalid("Tick at least one piece first.") }
+  if piece_ids.any(piece_id => not db.pieces.has(piece_id)) {
+    fail calls.invalid("One of those pieces has been deleted.")
+  }
+
+  id = tx.new_id()
+  db.plans.insert(id, SavedPlan { name, piece_ids, stamp: Stamp(tx) })
+  id
+}
+
+// A plan is never edited, so its id is enough to say what the person saw.
+export mutation delete(edit db: State, edit tx: Tx, id: Text) {
+  access.permit_deleting_plan(db, tx, id)
+  db.plans.remove(id)
+}
