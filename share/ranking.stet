@@ -43,6 +43,13 @@ pub fn prospect(desk: Desk, service: Service) -> Prospect {
     it => it.status is not :frozen(_) and it.details.service_ids.has(service.id)
   )
   claim (result.outlook is :unused) == result.live_pieces.is_empty()
+  claim if result.outlook is :freeable(per_hour) {
+    is_rate(
+      per_hour.units,
+      service.details.monthly_cost.units,
+      result.live_pieces.sum(it => it.details.hours).units,
+    )
+  }
 
   // Nobody is sent to work on a service that a protection would keep running anyway.
   claim (result.outlook is :held) == (any piece in desk.pieces {
@@ -61,9 +68,17 @@ pub fn prospect(desk: Desk, service: Service) -> Prospect {
   Prospect { service, live_pieces, outlook }
 }
 
-// This is rounded to the nearest cent.
+// Whether `rate` is `cents` over that many hundredths of an hour, to the nearest cent.
+spec fn is_rate(rate: Int, cents: Int, hundredths: Int) -> Bool {
+  -hundredths <= 2 * (rate * hundredths - cents * 100) <= hundredths
+}
+
 pub fn saving_per_hour(saving: Usd, hours: Hours) -> Usd {
-  Usd.from_ratio(saving.units, hours.units, :half_up) else panic("every piece takes some time")
+  require hours > 0
+  claim is_rate(result.units, saving.units, hours.units)
+
+  Usd.from_ratio(saving.units, hours.units, :half_up)
+    else panic("costs are far too small to overflow")
 }
 
 // Returns the other services that freezing this one's pieces would leave unused as well.

@@ -14,6 +14,10 @@ export mutation add_services(edit db: State, edit tx: Tx, pasted: Text) -> Int {
   access.permit(tx, :develop)
   rows = sheet.rows(pasted)
   for row in rows {
+    invariant every id: Text {
+      if (old db).services.has(id) { db.services.row(id) == (old db).services.row(id) }
+    }
+
     details = service_in(row)
     _ = services.add_one(edit db, edit tx, details) catch error { fail row.problem(error.message) }
   }
@@ -25,6 +29,8 @@ export mutation add_pieces(edit db: State, edit tx: Tx, pasted: Text) -> Int {
   access.permit(tx, :develop)
   rows = sheet.rows(pasted)
   for row in rows {
+    invariant identical(db.services, (old db).services)
+
     details = piece_in(db, row)
     _ = pieces.add_one(edit db, edit tx, details) catch error { fail row.problem(error.message) }
   }

@@ -75,6 +75,10 @@ fn check_title_is_free(db: State, id: Str, title: Str) {
 }
 
 pub fn check_services(db: State, saved: SavedPiece) {
+  claim succeeds == saved.details.service_ids.all(
+    id => db.services.row(id) is some(used) and (used.shut_down is none or saved.is_frozen())
+  )
+
   for id in saved.details.service_ids {
     used = db.services.get(id) else fail calls.invalid("One of its services has been deleted.")
     if used.shut_down is not none and not saved.is_frozen() {

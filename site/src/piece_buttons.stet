@@ -1,5 +1,5 @@
 // What a developer and an editor can each do to one piece.
-import calls { Seen }
+import calls
 import icons { Icon }
 import router
 import widgets/dialog { Dialog }
@@ -13,6 +13,8 @@ import ./piece_forms { EditPieceDialog }
 
 pub view DeveloperButtons(piece: Piece, services: List<Service>) {
   live decision = calls.deciding_on(piece)
+  live as_a_set: List<Piece> = [piece]
+  live freezing = calls.deciding_on(@as_a_set)
   var is_editing = false
 
   action delete() {
@@ -36,7 +38,7 @@ pub view DeveloperButtons(piece: Piece, services: List<Service>) {
     }
     <button on.click={@is_editing = true}>"Edit"</button>
     if piece.is_freezable() {
-      <button class="primary" on.click={await Server.retiring.freeze(Seen.of([piece]))}>
+      <button class="primary" on.click={await Server.retiring.freeze(@freezing.seen)}>
         <Icon name={icons.snowflake}/>"Mark frozen"
       </button>
     }

@@ -134,13 +134,13 @@ view TickedPieces(pieces: List<Piece>) {
 }
 
 view FreezeButton(pieces: List<Piece>) {
-  // The list may change while the question is open, so this sends the one that it asked about.
   action freeze(asked: List<Piece>) {
     skip if running
 
     count = piece_count(asked.size)
     detail = "Do this once the still version of each is published: {titles(asked)}."
     if await dialog.confirm("Mark {count} frozen?", detail, accept: "Yes, mark frozen") {
+      // allow(unchecked-edit): Each tick changes the set, so this sends the one that was confirmed.
       await Server.retiring.freeze(Seen.of(asked))
       ticks.set(asked, false)
       toasts.show("Marked {count} frozen.", kind: :success)
