@@ -169,7 +169,7 @@ test "a suggestion replaces the ticks, unless nothing fits" {
     tab.click("Tick every piece on Video")
     tab.type("Hours to spare", "0.5")
     tab.click("Suggest")
-    expect tab.is_visible("Nothing can be saved in 0.5 h.")
+    expect tab.is_visible("No paid service can be freed in 0.5 h.")
     expect tab.texts(css(".freed li")) == ["Video $1,200"]
 
     tab.type("Hours to spare", "10")

@@ -110,6 +110,7 @@ test "an editor protects a piece from the list, and a developer's screen follows
     expect workbench.texts(css("main button")) == ["Edit"]
 
     tab.click("Lift protection on Rent map")
+    expect tab.has_text(css("dialog"), "edith wrote: “Renters use it daily.”")
     tab.click("Lift it")
     wait(5s)
     expect workbench.texts(css("main button")) == ["Delete", "Edit", "Mark frozen"]

@@ -43,7 +43,7 @@ pub view BillChart(desk: Desk, freed: List<Service>) {
         style.flex-grow={details.monthly_cost.units}
         data-tip="{details.name}, {dollars(details.monthly_cost)}"
       >
-        if has_room { <span class="wide-only">{details.name}</span> }
+        if has_room { <span>{details.name}</span> }
       </span>
     }
   </div>

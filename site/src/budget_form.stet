@@ -7,13 +7,11 @@ import ../../share/units { Hours }
 import ./ticks
 import ./wording
 
-type Budget = Hours where it > 0, "Enter a number of hours above 0."
-
 pub view BudgetForm(desk: Desk) {
-  fn tick_suggestion(budget: Budget) {
+  fn tick_suggestion(budget: Hours) {
     pieces = suggest(desk, budget).pieces
     if pieces.is_empty() {
-      fail calls.invalid("Nothing can be saved in {wording.hours(budget)}.")
+      fail calls.invalid("No paid service can be freed in {wording.hours(budget)}.")
     }
 
     ticks.replace_with(pieces)

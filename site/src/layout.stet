@@ -33,7 +33,9 @@ pub view DeskLayout(children: view()) in Layout {
 
   <div class="shell">
     <header>
-      <a class="brand" href="/"><Icon name={icons.snowflake}/>"Freezing Old Graphics"</a>
+      <a class="brand" href="/" aria-label="Freezing Old Graphics">
+        <Icon name={icons.snowflake}/><span>"Freezing Old Graphics"</span>
+      </a>
       <nav>
         <NavLink section="" href="/"><Icon name={icons.list_checks}/>"Planner"</NavLink>
         <NavLink section="services" href="/services"><Icon name={icons.server}/>"Services"</NavLink>
@@ -47,7 +49,7 @@ pub view DeskLayout(children: view()) in Layout {
       <div class="row">
         <a class="me" href="/account" aria-label="Your account">
           <Avatar name={@me.name}/>
-          <span class="wide-only">{@me.name}<small>{wording.role_name(@me.role)}</small></span>
+          <span class="who">{@me.name}<small>{wording.role_name(@me.role)}</small></span>
         </a>
         <button
           class="ghost icon"

@@ -21,7 +21,7 @@ view PeopleScreen() at "/people" in DeskLayout {
   <div class="columns">
     <section class="wide">
       <h2>"On the desk"</h2>
-      <ul class="list">
+      <ul class="list people">
         for person in @everyone { <PersonRow person={person}/> }
       </ul>
     </section>
@@ -43,10 +43,15 @@ view InviteForm() {
       "Their role"
       <select name="role">
         for role in Role.all key role {
-          <option value={role}>"{role_name(role)}: {role_summary(role)}"</option>
+          <option value={role}>{role_name(role)}</option>
         }
       </select>
     </label>
+    <ul class="roles muted">
+      for role in Role.all key role {
+        <li><strong>{role_name(role)}</strong>": {role_summary(role)}"</li>
+      }
+    </ul>
     <p class="muted">"An admin can demote or disable any other admin, including you."</p>
     <button class="primary">"Invite"</button>
   </form>

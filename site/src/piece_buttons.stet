@@ -58,8 +58,10 @@ pub view EditorButtons(piece: Piece) {
   action lift() {
     skip if running
 
+    :protected(mark, reason) = piece.status else return
+    detail = "{mark.person} wrote: “{reason}” Once it's lifted, developers can freeze the piece."
     question = "Lift the protection on “{piece.details.title}”?"
-    if await dialog.confirm(question, "Developers will be able to freeze it.", accept: "Lift it") {
+    if await dialog.confirm(question, detail, accept: "Lift it") {
       await Server.protections.lift(@decision.seen)
     }
   }

@@ -80,7 +80,7 @@ view Facts(piece: Piece) {
 view ServicesUsed(desk: Desk, piece: Piece) {
   live used = desk.services_of(piece)
 
-  <section class="wide" aria-label="Services">
+  <section aria-label="Services">
     <h2>
       if piece.is_live() { "Runs on" } else { "Ran on" }
     </h2>

@@ -5,6 +5,7 @@ import ../../share/savings
 import ../../src/account
 import ../../src/inventory
 import ./bill_chart { BillChart }
+import ./budget_form { BudgetForm }
 import ./layout { DeskLayout }
 import ./piece_table { PieceTable }
 import ./preview_panel { PreviewPanel, RunningTotal }
@@ -27,6 +28,7 @@ view PlannerScreen(edit pick: Chooser = :service) at "/" in DeskLayout {
       <h1>"What should we freeze next?"</h1>
       <p>"A service can be shut down only when every live piece that uses it is a still page."</p>
     </hgroup>
+    if @desk.pieces.any(it => it.is_freezable()) { <BudgetForm desk={@desk}/> }
   </header>
   if @desk.services.is_empty() {
     <NothingListed may_develop={@me.may_develop}/>
@@ -43,7 +45,7 @@ view PlannerScreen(edit pick: Chooser = :service) at "/" in DeskLayout {
         >
           view label(tab) { {tab.label} }
         </tabs.Tabs>
-        <tabs.Panel id="chooser">
+        <tabs.Panel id="chooser" class="stack">
           match @pick {
             :service => <RankingTable desk={@desk} may_develop={@me.may_develop}/>
             :piece => <PieceTable

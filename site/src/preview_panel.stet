@@ -7,9 +7,9 @@ import ../../share/desk { Desk }
 import ../../share/piece { Piece, total_hours }
 import ../../share/ranking { saving_per_hour }
 import ../../share/savings { NearMiss, Preview }
+import ../../share/service { Service }
 import ../../src/account { Me }
 import ../../src/retiring
-import ./budget_form { BudgetForm }
 import ./save_plan_button { SavePlanButton }
 import ./ticks
 import ./wording { dollars, piece_count, titles }
@@ -29,35 +29,13 @@ pub view PreviewPanel(desk: Desk, preview: Preview, me: Me) {
     if not @protected.is_empty() {
       <p class="alert warning" role="status">"Protected, so left out: {titles(@protected)}."</p>
     }
-    if not preview.freed.is_empty() {
-      <div>
-        <h3>"You could shut down"</h3>
-        <ul class="list freed">
-          for service in preview.freed {
-            <li>
-              <div>{service.details.name}</div>
-              <strong class="number">{dollars(service.details.monthly_cost)}</strong>
-            </li>
-          }
-        </ul>
-      </div>
-    }
-    if not @misses.is_empty() {
-      <div>
-        <h3>"You'd still pay for"</h3>
-        <ul class="list missed">
-          for miss in @misses key miss.service.id { <MissRow miss={miss}/> }
-        </ul>
-      </div>
-    }
-    if not preview.pieces.is_empty() {
-      <TickedPieces pieces={preview.pieces}/>
-    }
+    if not preview.freed.is_empty() { <FreedServices services={preview.freed}/> }
+    if not @misses.is_empty() { <NearMisses misses={@misses}/> }
+    if not preview.pieces.is_empty() { <TickedPieces pieces={preview.pieces}/> }
     <div class="row">
       if me.may_develop { <FreezeButton pieces={preview.pieces}/> }
       if me.may_plan { <SavePlanButton pieces={preview.pieces}/> }
     </div>
-    <BudgetForm desk={desk}/>
   </aside>
 }
 
@@ -82,6 +60,29 @@ view Saving(preview: Preview) {
       <p>"{wording.yearly(preview.monthly_saving)}, for {wording.hours(preview.hours)} of work."</p>
       <p>"Each hour saves {dollars(per_hour)} a month."</p>
     }
+  </div>
+}
+
+view FreedServices(services: List<Service>) {
+  <div>
+    <h3>"You could shut down"</h3>
+    <ul class="list freed">
+      for service in services {
+        <li>
+          <div>{service.details.name}</div>
+          <strong class="number">{dollars(service.details.monthly_cost)}</strong>
+        </li>
+      }
+    </ul>
+  </div>
+}
+
+view NearMisses(misses: List<NearMiss>) {
+  <div>
+    <h3>"You'd still pay for"</h3>
+    <ul class="list missed">
+      for miss in misses key miss.service.id { <MissRow miss={miss}/> }
+    </ul>
   </div>
 }
 
