@@ -81,5 +81,6 @@ fn service_ids_in(db: State, row: Row) -> List<Text> {
     if not ids.has(id) { ids.push(id) }
   }
 
+  if ids.is_empty() { fail row.problem("It names no service.") }
   ids
 }

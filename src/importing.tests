@@ -1,6 +1,6 @@
 import test_tabs { css }
 import server/scenarios { TestClient }
-import ./inventory { desk_seen_by, small_desk }
+import ./inventory { desk_seen_by, find_piece, small_desk }
 import ./main { play }
 import ./people { invited }
 
@@ -49,6 +49,7 @@ test "one bad row is named, and keeps the good ones out too" {
     for (row, problem) in [
       ("Game,1,Tyles", "No service is called Tyles."),
       ("Game,1,", "There's nothing under “services”."),
+      ("Game,1,;", "It names no service."),
       ("Game,0,Tiles", "“hours” needs a number such as 2.5, above 0 and up to 10,000."),
       ("Game,1,Tiles,Search", "It has more cells than there are headings."),
       ("quiz,1,Tiles", "There's already a piece called “Quiz”."),
@@ -61,5 +62,27 @@ test "one bad row is named, and keeps the good ones out too" {
     expect dev.send(Server.importing.add_services(each("", "Name,Cost"))) fails e
       and e.message == "Paste the headings, and at least one row under them."
     expect desk_seen_by(dev) == before
+  })
+}
+
+test "no service or row is silently lost to a repeated heading or an unclosed quote" {
+  play(() => {
+    dev = small_desk()
+    repeated = "Title,Hours,Services,Services\nQuiz,1,Polls,Tiles"
+    expect dev.send(Server.importing.add_pieces(repeated)) fails e
+      and e.message == "Row 2: It has two cells under “services”. Nothing was imported."
+    unclosed = "Name,Cost,Purpose\nMaps,1,\"Old\nCharts,2,New"
+    expect dev.send(Server.importing.add_services(unclosed)) fails e
+      and e.message.starts_with("That can't be read as a table")
+  })
+}
+
+test "many semicolons between services aren't taken for the separator" {
+  play(() => {
+    dev = small_desk()
+    _ = dev.send(
+      Server.importing.add_pieces("Title,Hours,Services\nQuiz,1,Polls;Tiles;Video;Search")
+    )
+    expect find_piece(dev, "Quiz").details.service_ids.size == 4
   })
 }

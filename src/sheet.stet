@@ -37,7 +37,9 @@ fn labeled(number: Int, headings: [Text], cells: [Text]) -> Row {
     // An unquoted 1,200 in a CSV file would otherwise be read as 1.
     heading =
       headings.get(column) else fail row.problem("It has more cells than there are headings.")
-    row.cells[unicode.lower(unicode.trim(heading))] = value
+    key = unicode.lower(unicode.trim(heading))
+    if row.cells.has(key) { fail row.problem("It has two cells under “{key}”.") }
+    row.cells[key] = value
   }
 
   row
