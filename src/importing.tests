@@ -86,3 +86,11 @@ test "many semicolons between services aren't taken for the separator" {
     expect find_piece(dev, "Quiz").details.service_ids.size == 4
   })
 }
+
+test "a pasted headline keeps its quotes" {
+  play(() => {
+    (dev, title) = (small_desk(), each(`The "big" flood`, `"Never again" mapped`))
+    _ = dev.send(Server.importing.add_pieces("Title\tHours\tServices\n{title}\t1\tTiles"))
+    expect find_piece(dev, title).details.hours == 1
+  })
+}

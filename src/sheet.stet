@@ -9,7 +9,9 @@ pub type Row { number: Int, cells: Map<Text, Text> }
 // The first row has the headings. Blank rows are skipped, but still counted.
 pub fn rows(pasted: Str) -> List<Row> {
   separator = csv.guess_separator(pasted)
-  text = csv.repair(pasted, separator)
+
+  // Headlines often have quotes in them, which a spreadsheet copies as they are.
+  text = csv.repair(pasted, separator, csv.Leniency { quotes: :allow_stray })
   var reader = csv.reader_with_blank_lines(text, separator)
   lines = reader.read_all() catch error {
     fail calls.invalid("That can't be read as a table: {error}")
