@@ -1,9 +1,12 @@
 import server/access_test { Customer }
 import server/scenarios { anonymous }
 import server/two_worlds
+import ../share/piece { PieceDetails }
 import ./account { signed_in }
+import ./importing
 import ./main { play }
 import ./people { invited }
+import ./pieces
 
 // This finds each export by itself, and fails if someone can use one that isn't for their role.
 // Everyone works on the same desk, so all of its data is listed as shared.
@@ -27,11 +30,24 @@ test "only an admin can tell what a member's email address is" with scenarios {
   })
 }
 
+test "a visitor can't tell what the desk pays for" with scenarios {
+  set_time_limit(5m)
+  two_worlds.run(play, worlds => {
+    admin = signed_in("admin")
+    _ = worlds.secretly_either(
+      owner: admin,
+      outsiders: [anonymous()],
+      () => admin.post_call(Server.importing.add_services("Name,Cost\nTiles,900")),
+      () => admin.post_call(Server.importing.add_services("Name,Cost\nVideo,100")),
+    )
+  })
+}
+
 // Each role is refused all but what's listed for it, so a route that's added later is tested too.
-const for_everyone = """
-  /_calls/account/* /_calls/reset/* /_calls/session /_calls/sign_out
-  /_calls/inventory/* /_calls/history/* /_calls/plans/list
-  """
+const for_visitors = "/_calls/account/sign_in /_calls/reset/* /_calls/session /_calls/sign_out"
+
+const for_everyone: Text =
+  "{for_visitors} /_calls/account/* /_calls/inventory/* /_calls/history/* /_calls/plans/list"
 
 const for_developers =
   "/_calls/services/* /_calls/pieces/* /_calls/retiring/* /_calls/importing/* /_calls/plans/*"
@@ -45,12 +61,13 @@ fn set_up_users(name: Str) -> Customer {
   (editor, _) = invited("editor-{name}", :editor)
   (viewer, _) = invited("viewer-{name}", :viewer)
   (leaver, leaver_id) = invited("left-{name}", :developer)
+  _ = leaver.send(Server.pieces.add(PieceDetails { title: "By {name}", hours: 1, year: 2016 }))
   Customer {
     people: [copy developer, copy editor, copy viewer],
     staff: [copy admin],
     staff_only: ["/_calls/people/*"],
     refused: [
-      (signed_out, "/_calls/account/me"),
+      (signed_out, "/_calls/* except {for_visitors}"),
       (developer, "/_calls/* except {for_everyone} {for_developers}"),
       (editor, "/_calls/* except {for_everyone} {for_editors}"),
       (viewer, "/_calls/* except {for_everyone}"),

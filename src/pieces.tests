@@ -1,7 +1,8 @@
 import test_tabs { css, role }
 import server/scenarios
-import ./inventory { find_piece, open_piece, small_desk }
+import ./inventory { find_piece, find_service, open_piece, small_desk }
 import ./main { play }
+import ./services
 
 with scenarios
 
@@ -89,5 +90,22 @@ test "a developer edits, freezes, thaws and deletes a piece from its screen" wit
     expect tab.address() == "/pieces" and tab.count(css("tbody tr")) == 3
     tab.back()
     expect tab.is_visible("That piece isn't listed")
+  })
+}
+
+test "a service that's deleted while the form is open can be taken off it" with test_tabs {
+  play(() => {
+    dev = small_desk()
+    tab = open_piece(dev, "Flood map")
+    tab.click("Edit")
+    tab.type("Services it uses", "pol")
+    tab.click(role(:option, "Polls"))
+    dev.send(Server.services.delete(Seen.of(find_service(dev, "Polls"))))
+    test_tabs.wait(5s)
+    tab.click("Save")
+    expect tab.is_visible("One of its services has been deleted.")
+    tab.press_in("Services it uses", "backspace")
+    tab.click("Save")
+    expect tab.count(css("dialog")) == 0
   })
 }

@@ -78,13 +78,20 @@ view ServicePicker(edit ids: Draft<List<Text>>, services: List<Service>) {
     <label for="piece-services">"Services it uses"</label>
     <MultiSelect
       id="piece-services"
-      chosen={services.filter(it => @chosen_ids.has(it.id)).map(option_for)}
+      chosen={Map.of(@chosen_ids, id => (id, chip_for(id, services))).values()}
       options={@offered.map(option_for)}
       no_options="No running service has that name."
       on.search={@search = value}
       on.change={@ids.set(value.map(option => option.value))}
     />
   </div>
+}
+
+// A service that's deleted while the form is open keeps its chip, so that it can be taken off.
+fn chip_for(id: Str, services: [Service]) -> Option {
+  found = services.first_where(it => it.id == id)
+    else return Option { value: id, label: "A deleted service" }
+  option_for(found)
 }
 
 fn option_for(service: Service) -> Option {

@@ -1,0 +1,65 @@
+#!/usr/bin/env python3
+"""Takes a desk far larger than any newspaper's through the built server, from import to shutdown."""
+import http.cookiejar
+import json
+import os
+import subprocess
+import time
+import urllib.error
+import urllib.request
+
+SERVICES, PIECES = 100, 3000
+URL = os.environ["URL"].rstrip("/")
+EMAIL, PASSWORD = "admin@example.com", "a-long-test-password"
+browser = urllib.request.build_opener(urllib.request.HTTPCookieProcessor(http.cookiejar.CookieJar()))
+
+
+def call(export, **arguments):
+    headers = {"Content-Type": "application/json", "Origin": URL}
+    request = urllib.request.Request(f"{URL}/_calls/{export}", json.dumps(arguments).encode(), headers)
+    try:
+        return json.load(browser.open(request, timeout=60))
+    except urllib.error.HTTPError as refusal:
+        raise SystemExit(f"{export}: {refusal.code} {refusal.read().decode()}")
+
+
+def wait_for_server():
+    for _ in range(300):
+        try:
+            return browser.open(f"{URL}/healthz", timeout=5)
+        except OSError:
+            time.sleep(0.1)
+    raise SystemExit("The server didn't start.")
+
+
+def piece_row(n):
+    services = f"Service {n % SERVICES};Service {n * 7 % SERVICES};Service {n * 13 % SERVICES}"
+    link = f"https://example.com/interactive/2016/how-the-city-changed-part-{n}"
+    return f"How the city changed block by block (part {n}),2.5,{services},2016,120,{link}"
+
+
+def retire_everything():
+    call("account/sign_in", email=EMAIL, password=PASSWORD)
+    services = ["Name,Cost"] + [f"Service {n},{100 + n}" for n in range(SERVICES)]
+    pieces = ["Title,Hours,Services,Year,Views,Link"] + [piece_row(n) for n in range(PIECES)]
+    assert call("importing/add_services", pasted="\n".join(services)) == SERVICES
+    assert call("importing/add_pieces", pasted="\n".join(pieces)) == PIECES
+
+    desk = call("inventory/whole_desk")
+    call("plans/add", piece_ids=[piece["id"] for piece in desk["pieces"]], name="Everything")
+    call("retiring/freeze", seen=desk["pieces"])
+    for service in desk["services"]:
+        call("retiring/shut_down", seen=service)
+
+    desk = call("inventory/whole_desk")
+    assert sum(service["shut_down"] is not None for service in desk["services"]) == SERVICES
+
+
+settings = {"ADMIN_EMAIL": EMAIL, "ADMIN_PASSWORD": PASSWORD}
+server = subprocess.Popen([os.environ["PROGRAM"]], env=os.environ | settings)
+try:
+    wait_for_server()
+    retire_everything()
+finally:
+    server.terminate()
+    server.wait()
