@@ -39,6 +39,9 @@ test "a developer pastes in services from a spreadsheet, and pieces from a CSV f
     )
     tab.click("Add them")
     expect tab.texts(css("tbody tr")) == ["Rent, mapped Search, Tiles Live 2016 1,400 2.5 h"]
+    tab.click("Rent, mapped")
+    expect tab.texts(css(".stats > div"))
+      == ["Time to freeze 2.5 h", "Published 2016", "Views a month 1,400"]
   })
 }
 

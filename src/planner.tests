@@ -2,7 +2,7 @@
 import test_tabs { BrowserTab, css }
 import server/scenarios { wait }
 import ./account { signed_in }
-import ./inventory { desk_seen_by, small_desk }
+import ./inventory { desk_seen_by, open_piece, small_desk }
 import ./main { play }
 import ./people { invited }
 import ./protections { editor_protecting }
@@ -98,6 +98,27 @@ test "a viewer sees a service count only once its last live piece is ticked" {
     expect tab.texts(css(".ticked li")) == ["Flood map 4 h", "School finder 1 h"]
     expect tab.texts(css(".freed li")) == ["Search $100"]
     expect not tab.is_visible("Mark frozen") and not tab.is_visible("Shut down Polls")
+  })
+}
+
+test "unticking a service takes off its shared pieces too, and Clear takes off the rest" {
+  play(() => {
+    tab = small_desk().open_tab("/")
+    for name in ["Database", "Tiles", "Tiles"] { tab.click("Tick every piece on {name}") }
+    expect tab.texts(css(".freed li")) == ["Search $100"]
+    tab.click("Clear")
+    expect saving(tab).starts_with("$0 a month | Tick some")
+  })
+}
+
+test "a piece that's frozen and then made live again doesn't come back ticked" {
+  play(() => {
+    dev = small_desk()
+    tab = dev.open_tab("/?pick=piece")
+    for button in ["Tick Flood map", "Mark frozen", "Yes, mark frozen"] { tab.click(button) }
+    open_piece(dev, "Flood map").click("Make live again")
+    wait(5s)
+    expect not tab.is_checked("Tick Flood map")
   })
 }
 

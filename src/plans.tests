@@ -44,6 +44,7 @@ test "an editor reviews a developer's plan, whose figures follow the desk" with 
       "1 of 3 frozen 1 protected",
     ]
 
+    expect (review.attribute(css("article .bar > span"), "style") else "").contains("33%")
     review.click("Spring")
     review.click("Open in the planner")
     expect review.texts(css(".freed li")) == ["Database $600", "Search $100"]

@@ -84,3 +84,14 @@ test "a developer corrects a cost, shuts the service down, and takes that back" 
     expect tab.texts(css("tbody a")) == ["Video", "Tiles", "Database", "Search"]
   })
 }
+
+test "a service stays shut down when its cost is corrected" {
+  play(() => {
+    dev = small_desk()
+    dev.send(shutting_down(dev, "Polls"))
+    seen = find_service(dev, "Polls")
+    details = ServiceDetails { ..seen.details, monthly_cost: 55 }
+    _ = dev.send(Server.services.update(seen.id, Edit.of(seen.details, details)))
+    expect find_service(dev, "Polls") == Service { ..seen, details }
+  })
+}
