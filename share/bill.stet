@@ -1,6 +1,7 @@
 // The desk's monthly bill, split by what it would take to stop paying each part.
 import ./desk { Desk }
 import ./ranking { prospect }
+import ./service { Service }
 import ./units { Usd }
 
 pub data Bill { unused: Usd = 0, freeable: Usd = 0, held: Usd = 0, already_saved: Usd = 0 }
@@ -11,9 +12,16 @@ pub fn Bill.new(desk: Desk) -> Bill {
   // Every dollar is in exactly one part.
   claim result.unused + result.freeable + result.held + result.already_saved
     == desk.services.sum(service => service.details.monthly_cost)
+  claim is_bill_for(result, desk, desk.services)
+
+  // The monthly bill is what the desk is still paying.
+  claim result.total()
+    == desk.services.filter(it => it.shut_down is none).sum(it => it.details.monthly_cost)
 
   var bill = Bill {}
-  for service in desk.services {
+  for at, service in desk.services {
+    invariant is_bill_for(bill, desk, desk.services[..at])
+
     cost = service.details.monthly_cost
     if not service.is_running() {
       bill.already_saved += cost
@@ -28,4 +36,30 @@ pub fn Bill.new(desk: Desk) -> Bill {
   }
 
   bill
+}
+
+type Part = unused | freeable | held | already_saved
+
+spec fn is_bill_for(bill: Bill, desk: Desk, services: [Service]) -> Bool {
+  bill.unused == cost_in(:unused, desk, services)
+    and bill.freeable == cost_in(:freeable, desk, services)
+    and bill.held == cost_in(:held, desk, services)
+    and bill.already_saved == cost_in(:already_saved, desk, services)
+}
+
+spec fn cost_in(part: Part, desk: Desk, services: [Service]) -> Usd {
+  services.filter(it => part_of(desk, it) == part).sum(it => it.details.monthly_cost)
+}
+
+spec fn part_of(desk: Desk, service: Service) -> Part {
+  if service.shut_down is not none { return :already_saved }
+  is_held = any piece in desk.pieces {
+    piece.status is :protected(_, _) and piece.details.service_ids.has(service.id)
+  }
+
+  is_used = any piece in desk.pieces {
+    piece.status is not :frozen(_) and piece.details.service_ids.has(service.id)
+  }
+
+  if is_held { :held } else if is_used { :freeable } else { :unused }
 }

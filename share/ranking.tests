@@ -1,6 +1,6 @@
 import ./desk { a_mark, a_piece, a_service, frozen, protected }
 
-fn mixed_desk() -> Desk {
+pub fn mixed_desk() -> Desk {
   Desk {
     services: [
       a_service("database", 500),

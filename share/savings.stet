@@ -60,17 +60,72 @@ fn is_used_by(service: Service, pieces: [Piece]) -> Bool {
 // A service that the ticked pieces use, but that others would keep running.
 pub data NearMiss { service: Service, staying: List<Piece> }
 
-pub fn NearMiss.is_held(self) -> Bool { @staying.any(piece => piece.is_protected()) }
+pub fn NearMiss.is_held(self) -> Bool {
+  claim result == any piece in @staying { piece.status is :protected(_, _) }
+
+  @staying.any(piece => piece.is_protected())
+}
 
 // Those that are the least work away come first, and those that a protection holds come last.
 pub fn near_misses(desk: Desk, ticked: Set<Text>) -> List<NearMiss> {
+  claim is_permutation(
+    result.map(miss => miss.service),
+    desk.services.filter(service => is_still_paid_for(desk, ticked, service)),
+  )
+  claim every miss in result {
+    miss.staying == desk.pieces.filter(piece => keeps_running(piece, ticked, miss.service))
+  }
+
+  claim every i in 1..result.size { may_precede(result[i - 1], result[i]) }
+
   chosen = desk.pieces.filter(piece => is_chosen(piece, ticked))
   var misses = List<NearMiss>()
-  for service in desk.services {
+  for at, service in desk.services {
+    invariant misses.map(miss => miss.service)
+      == desk.services[..at].filter(it => is_still_paid_for(desk, ticked, it))
+    invariant every miss in misses {
+      miss.staying == desk.pieces.filter(piece => keeps_running(piece, ticked, miss.service))
+    }
+
     if not is_used_by(service, chosen) { continue }
-    staying = desk.live_pieces_using(service.id).filter(piece => not is_chosen(piece, ticked))
+    staying =
+      desk.pieces.filter(it => it.is_live() and it.uses(service.id) and not is_chosen(it, ticked))
+    prove staying == desk.pieces.filter(piece => keeps_running(piece, ticked, service))
     if not staying.is_empty() { misses.push(NearMiss { service, staying }) }
   }
 
   misses.sorted_by(miss => (miss.is_held(), total_hours(miss.staying)))
+}
+
+// A piece that would be frozen uses it, and yet its cost isn't saved.
+spec fn is_still_paid_for(desk: Desk, ticked: Set<Text>, service: Service) -> Bool {
+  (any piece in desk.pieces {
+    depends_on(piece, service) and not keeps_running(piece, ticked, service)
+  }) and (any piece in desk.pieces { keeps_running(piece, ticked, service) })
+}
+
+spec fn keeps_running(piece: Piece, ticked: Set<Text>, service: Service) -> Bool {
+  depends_on(piece, service) and (piece.status is :protected(_, _) or not ticked.has(piece.id))
+}
+
+spec fn may_precede(first: NearMiss, second: NearMiss) -> Bool {
+  if first.is_held() == second.is_held() {
+    first.staying.sum(it => it.details.hours) <= second.staying.sum(it => it.details.hours)
+  } else {
+    second.is_held()
+  }
+}
+
+// "Tick the rest" keeps its promise, and no ticks at all would save a service that's shown as held.
+pub proof fn ticking_the_rest(desk: Desk, ticked: Set<Text>, more: Set<Text>, miss: NearMiss) {
+  require near_misses(desk, ticked).has(miss) and miss.service.shut_down is none
+  require every id in ticked { more.has(id) }
+
+  claim not preview(desk, ticked).freed.has(miss.service)
+  claim preview(desk, more).freed.has(miss.service)
+    == (not miss.is_held() and every piece in miss.staying { more.has(piece.id) })
+
+  prove desk.services.has(miss.service) and is_still_paid_for(desk, ticked, miss.service)
+  prove miss.staying == desk.pieces.filter(piece => keeps_running(piece, ticked, miss.service))
+  prove preview(desk, more).freed.has(miss.service) == counts_as_saved(desk, more, miss.service)
 }

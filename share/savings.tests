@@ -61,3 +61,23 @@ test "the saving is how far the bill really falls once the set is frozen" (sketc
 
   expect preview(before, ticked).monthly_saving == cost_in_use(before) - cost_in_use(after)
 }
+
+test "ticking the rest of a near miss frees its service, for just the hours that it names" (
+  sketches: List<Sketch>,
+) {
+  sketched = sketched_desk(sketches)
+  var ids = List<Text>()
+  for i, sketch in sketches {
+    if sketch.is_ticked { ids.push(sketched.pieces[i].id) }
+  }
+
+  before = preview(sketched, ticks(ids))
+  for miss in near_misses(sketched, ticks(ids)) {
+    after = preview(sketched, ticks(ids + miss.staying.map(it => it.id)))
+    expect not before.freed.has(miss.service)
+    expect after.freed.has(miss.service) != miss.is_held()
+    if not miss.is_held() {
+      expect after.hours == before.hours + total_hours(miss.staying)
+    }
+  }
+}
