@@ -1,6 +1,9 @@
 // The running services, in the order in which they're worth retiring.
+part proofs/ranking
+
 import ./desk { Desk }
 import ./piece { Piece, total_hours }
+import ./savings { preview }
 import ./service { Service }
 import ./units { Hours, Usd }
 
@@ -18,6 +21,11 @@ pub fn ranking(desk: Desk) -> List<Prospect> {
     desk.services.filter(it => it.shut_down is none).map(it => prospect(desk, it)),
   )
   claim every i in 1..result.size { may_precede(result[i - 1].outlook, result[i].outlook) }
+  claim every i in 1..result.size {
+    if result[i - 1].outlook == result[i].outlook {
+      result[i - 1].service.details.monthly_cost >= result[i].service.details.monthly_cost
+    }
+  }
 
   desk.services.filter(it => it.is_running()).map(it => prospect(desk, it)).sorted_by(sort_key)
 }
@@ -83,7 +91,46 @@ pub fn saving_per_hour(saving: Usd, hours: Hours) -> Usd {
 
 // Returns the other services that freezing this one's pieces would leave unused as well.
 pub fn Prospect.also_frees(self, all: [Prospect]) -> List<Service> {
+  claim result == all.filter(other => is_freed_with(self, other)).map(other => other.service)
+
   if @outlook is not :freeable(_) { return [] }
-  others = all.filter(other => other.outlook is :freeable(_) and other.service.id != @service.id)
-  others.filter(other => other.live_pieces.all(it => it.uses(@service.id))).map(it => it.service)
+  others = all.filter(other => {
+    other.outlook is :freeable(_)
+      and other.service.id != @service.id
+      and other.live_pieces.all(it => it.uses(@service.id))
+  })
+
+  prove identical(others, all.filter(other => is_freed_with(self, other)))
+  others.map(it => it.service)
+}
+
+spec fn is_freed_with(ranked: Prospect, other: Prospect) -> Bool {
+  ranked.outlook is :freeable(_)
+    and other.outlook is :freeable(_)
+    and other.service.id != ranked.service.id
+    and every piece in other.live_pieces { piece.details.service_ids.has(ranked.service.id) }
+}
+
+// A row promises just what the preview shows once its box is ticked: those pieces, its own service,
+// and the ones that it "also frees".
+pub proof fn ticking_a_row(desk: Desk, ranked: Prospect, ticked: Set<Text>) {
+  require ranking(desk).has(ranked) and ranked.outlook is :freeable(_)
+  require every piece in desk.pieces { ticked.has(piece.id) == ranked.live_pieces.has(piece) }
+
+  claim preview(desk, ticked).pieces == ranked.live_pieces
+  claim preview(desk, ticked).freed.has(ranked.service)
+  claim every other in desk.services {
+    ranked.also_frees(ranking(desk)).has(other)
+      == (other.id != ranked.service.id and preview(desk, ticked).freed.has(other))
+  }
+
+  row_is_on_the_desk(desk, ranked)
+  prove ticks_just(desk, ticked, ranked.service.id)
+  row_is_saved(desk, ticked, ranked.service.id, ranked)
+  prove every other in desk.services {
+    ranked.also_frees(ranking(desk)).has(other)
+      == (other.id != ranked.service.id and savings.counts_as_saved(desk, ticked, other))
+  } by {
+    other_is_saved(desk, ticked, ranked, other)
+  }
 }

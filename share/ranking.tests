@@ -32,6 +32,16 @@ test "unused services come first, then the best return with ties by cost, and he
   expect ranking(mixed_desk()).map(it => (it.service.id, it.outlook)) == expected
 }
 
+test "services that tie on their cost too stay in order of their names" {
+  names: List<service.ServiceName> = ["a", "b", "c"]
+  tied = Desk {
+    services: names.map(name => a_service(name, 100)),
+    pieces: [a_piece("quiz", 1, ["c", "b", "a"], each(:freezable, frozen, protected))],
+  }
+
+  expect ranking(tied).map(it => it.service.id) == ["a", "b", "c"]
+}
+
 test "a service also frees those whose live pieces are all among its own" {
   ranked = ranking(mixed_desk())
   expect ranked.map(it => it.also_frees(ranked).map(other => other.id).join(","))

@@ -37,7 +37,7 @@ pub fn preview(desk: Desk, ticked: Set<Text>) -> Preview {
 }
 
 // The spec's rule. A service that no live piece uses is no thanks to the set, so it isn't counted.
-spec fn counts_as_saved(desk: Desk, ticked: Set<Text>, service: Service) -> Bool {
+pub spec fn counts_as_saved(desk: Desk, ticked: Set<Text>, service: Service) -> Bool {
   service.shut_down is none
     and (any piece in desk.pieces { depends_on(piece, service) })
     and (every piece in desk.pieces {
@@ -45,7 +45,7 @@ spec fn counts_as_saved(desk: Desk, ticked: Set<Text>, service: Service) -> Bool
     })
 }
 
-spec fn depends_on(piece: Piece, service: Service) -> Bool {
+pub spec fn depends_on(piece: Piece, service: Service) -> Bool {
   piece.status is not :frozen(_) and piece.details.service_ids.has(service.id)
 }
 
