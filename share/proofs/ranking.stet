@@ -9,7 +9,7 @@ spec fn ticks_just(desk: Desk, ticked: Set<Text>, service_id: Text) -> Bool {
   }
 }
 
-proof fn row_is_on_the_desk(desk: Desk, row: Prospect) {
+pub proof fn row_is_on_the_desk(desk: Desk, row: Prospect) {
   require ranking(desk).has(row)
 
   claim desk.services.has(row.service) and row.service.shut_down is none
