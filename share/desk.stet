@@ -3,14 +3,15 @@
 import ./piece { Piece }
 import ./service { Service }
 
-// The services are in order of their names, and the pieces of their titles.
-pub data Desk { services: List<Service>, pieces: List<Piece> } where have_distinct_ids(pieces)
+// The services are in order of their names, and the pieces of their titles. Neither list repeats an
+// id, so no cost is counted twice, and a tick stands for just one piece.
+pub data Desk { services: List<Service>, pieces: List<Piece> }
+  where are_distinct(services.map(it => it.id)) and are_distinct(pieces.map(it => it.id))
 
-// A tick is an id, so it has to stand for just one piece.
-fn have_distinct_ids(pieces: [Piece]) -> Bool {
-  claim result == pieces.all_distinct(piece => piece.id)
+fn are_distinct(ids: [Text]) -> Bool {
+  claim result == ids.all_distinct(id => id)
 
-  Set.of(pieces.map(piece => piece.id)).size == pieces.size
+  Set.of(ids).size == ids.size
 }
 
 pub fn Desk.services_of(self, piece: Piece) -> List<Service> {

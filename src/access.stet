@@ -47,11 +47,22 @@ pub fn permit_deleting_plan(db: State, tx: Tx, id: Str) {
 // These take a User, which an export that's open to visitors doesn't have.
 
 pub fn all_services(db: State, _reader: User) -> List<(Text, SavedService)> {
+  claim has_just_these_rows(result, db.services.contents())
+
   db.services.all_by(it => it.name).to_list()
 }
 
 pub fn all_pieces(db: State, _reader: User) -> List<(Text, SavedPiece)> {
+  claim has_just_these_rows(result, db.pieces.contents())
+
   db.pieces.all_by(it => it.title).to_list()
+}
+
+spec fn has_just_these_rows<Row>(listed: [(Text, Row)], saved: SpecMap<Text, Row>) -> Bool {
+  (every (id, row) in listed { identical(saved.get(id), some(row)) })
+    and (every id: Text {
+      if saved.has(id) { listed.any(it => it.0 == id) }
+    })
 }
 
 pub fn all_plans(db: State, _reader: User) -> List<(Text, SavedPlan)> {
