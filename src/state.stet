@@ -146,6 +146,20 @@ pub State is saved_state.Stored {
       and events.all_new_values(before.events, it => it.stamp.user_id, id => id == tx.user_id)
     kept_history = tx.keeps_rule("the history is only added to, and in one's own name", is_honest)
     proved require kept_history
+
+    own_stamp = Stamp { user_id: tx.user_id, at: tx.now }
+    is_signed = pieces.all_changes(before.pieces, (_, was, now) => {
+      was?.status == now?.status or (stamp_of(now) else own_stamp) == own_stamp
+    })
+      and services.all_new_values(
+        before.services,
+        it => it.shut_down,
+        it => it is none or it == own_stamp,
+      )
+      and plans.all_new_values(before.plans, it => it.stamp, it => it == own_stamp)
+      and events.all_new_values(before.events, it => it.stamp, it => it == own_stamp)
+    kept_signed = tx.keeps_rule("a new stamp has the caller and the time of the call", is_signed)
+    proved require kept_signed
   }
 
   // A live piece never depends on a service that's gone. That can be broken from either side, so it
@@ -184,6 +198,13 @@ fn protection_of(row: SavedPiece?) -> (Stamp, Reason)? {
 
 fn freezing_of(row: SavedPiece?) -> Stamp? {
   if row?.status is some(:frozen(stamp)) { stamp } else { none }
+}
+
+fn stamp_of(row: SavedPiece?) -> Stamp? {
+  match (try row).status {
+    :freezable => none
+    :protected(stamp, _) | :frozen(stamp) => stamp
+  }
 }
 
 fn is_intact(was: SavedPiece?, now: SavedPiece?) -> Bool {

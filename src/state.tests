@@ -128,3 +128,24 @@ test "the history is only added to, and in one's own name" {
   expect who_may(db => db.events.put("first", an_event("ann", :edited))) == nobody
   expect who_may(db => db.events.remove("first")) == nobody
 }
+
+test "a new stamp has the caller and the time of the call" {
+  forged = each(Stamp { ..stamp, user_id: "bo" }, Stamp { ..stamp, at: stamp.at + 1h })
+  expect who_may_edit("live", it => { it.status = :frozen(forged) }) == nobody
+  expect who_may_edit("frozen", it => { it.status = :frozen(forged) }) == nobody
+  for id in ["live", "protected"] {
+    expect who_may_edit(id, it => { it.status = :protected(forged, "It won a prize.") }) == nobody
+  }
+
+  for id in ["unused", "stopped"] {
+    expect who_may(db => {
+      _ = db.services.update(id, it => { it.shut_down = forged })
+    }) == nobody
+  }
+
+  expect who_may(db => db.plans.put("new", SavedPlan { ..a_plan("ann"), stamp: forged })) == nobody
+  expect who_may(db => db.events.put("new", SavedEvent {
+    ..an_event("ann", :edited),
+    stamp: forged,
+  })) == nobody
+}
