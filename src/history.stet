@@ -3,6 +3,7 @@ import server/backend { Tx, User }
 import ../share/deed { Deed, Subject }
 import ../share/mark { Mark }
 import ./access
+import ./history_rules { adds_entry }
 import ./inventory { shown_mark }
 import ./state { SavedEvent, Stamp, State }
 
@@ -35,6 +36,8 @@ pub fn note_service(edit db: State, edit tx: Tx, id: Str, name: Str, deed: Deed)
 }
 
 fn note(edit db: State, edit tx: Tx, subject: Subject, deed: Deed) {
+  claim adds_entry(old db, db, subject, deed)
+
   id = tx.new_id()
   db.events.insert(id, SavedEvent { stamp: Stamp(tx), subject, deed })
 }

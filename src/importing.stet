@@ -1,9 +1,11 @@
 // Lists many services or pieces at once, from a spreadsheet. Either every row is added or none is.
 import server/backend { Tx }
+import ../share/deed { Subject }
 import ../share/piece { FreezingHours, Link, PieceDetails, Title, Views, Year }
 import ../share/service { MonthlyCost, Purpose, ServiceDetails, ServiceName }
 import ../share/units { Hours, Usd }
 import ./access
+import ./history_rules { history_stays_in_step, is_history_in_step }
 import ./pieces
 import ./services
 import ./sheet { Row, plain_number }
@@ -14,12 +16,25 @@ export mutation add_services(edit db: State, edit tx: Tx, pasted: Text) -> Int {
   access.permit(tx, :develop)
   rows = sheet.rows(pasted)
   for row in rows {
+    invariant is_history_in_step(old db, db)
+    invariant identical(db.pieces, (old db).pieces)
     invariant every id: Text {
       if (old db).services.has(id) { db.services.row(id) == (old db).services.row(id) }
     }
 
     details = service_in(row)
-    _ = services.add_one(edit db, edit tx, details) catch error { fail row.problem(error.message) }
+    spec was = db
+    added = services.add_one(edit db, edit tx, details) catch error {
+      fail row.problem(error.message)
+    }
+
+    proof history_stays_in_step(
+      old db,
+      was,
+      db,
+      Subject { kind: :service, id: added, name: details.name },
+      :added,
+    )
   }
 
   rows.size
@@ -29,10 +44,25 @@ export mutation add_pieces(edit db: State, edit tx: Tx, pasted: Text) -> Int {
   access.permit(tx, :develop)
   rows = sheet.rows(pasted)
   for row in rows {
+    invariant is_history_in_step(old db, db)
     invariant identical(db.services, (old db).services)
+    invariant every id: Text {
+      if (old db).pieces.has(id) { db.pieces.row(id) == (old db).pieces.row(id) }
+    }
 
     details = piece_in(db, row)
-    _ = pieces.add_one(edit db, edit tx, details) catch error { fail row.problem(error.message) }
+    spec was = db
+    added = pieces.add_one(edit db, edit tx, details) catch error {
+      fail row.problem(error.message)
+    }
+
+    proof history_stays_in_step(
+      old db,
+      was,
+      db,
+      Subject { kind: :piece, id: added, name: details.title },
+      :added,
+    )
   }
 
   rows.size

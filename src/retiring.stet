@@ -1,11 +1,13 @@
 // Developers record what they've frozen and shut down, and can take either back.
 import calls { Seen }
 import server/backend { Tx }
+import ../share/deed { Subject }
 import ../share/piece { Piece }
 import ../share/service { Service }
 import ./access
 import ./account
 import ./history
+import ./history_rules { history_stays_in_step, is_history_in_step }
 import ./inventory { shown_piece, shown_service }
 import ./pieces
 import ./state { SavedPiece, SavedService, Stamp, State }
@@ -15,11 +17,26 @@ export mutation freeze(edit db: State, edit tx: Tx, seen: Seen<List<Piece>>) {
   access.permit(tx, :develop)
   var current = List<Piece>()
   for chosen in seen.value {
+    invariant is_history_in_step(old db, db)
+    invariant identical(db.services, (old db).services)
+    invariant every id: Text {
+      identical(db.pieces.row(id), (old db).pieces.row(id))
+        or db.pieces.row(id)?.status is some(:frozen(_))
+    }
+
+    spec was = db
     saved = access.piece(db, tx, chosen.id, :develop)
     check_freezable(db, saved)
     current.push(shown_piece(db, chosen.id, saved))
     db.pieces.put(chosen.id, SavedPiece { ..saved, status: :frozen(Stamp(tx)) })
     history.note_piece(edit db, edit tx, chosen.id, saved.details.title, :frozen)
+    proof history_stays_in_step(
+      old db,
+      was,
+      db,
+      Subject { kind: :piece, id: chosen.id, name: saved.details.title },
+      :frozen,
+    )
   }
 
   // This comes last so that a new protection is named, and not just reported as a change.

@@ -7,6 +7,7 @@ import server/store
 import ../share/deed { Deed, Subject }
 import ../share/piece { PieceDetails, Reason }
 import ../share/service { ServiceDetails }
+import ./history_rules { has_one_new_entry, is_true_entry }
 import ./roles { Role }
 
 // A form shows the message that follows each `where`.
@@ -160,6 +161,20 @@ pub State is saved_state.Stored {
       and events.all_new_values(before.events, it => it.stamp, it => it == own_stamp)
     kept_signed = tx.keeps_rule("a new stamp has the caller and the time of the call", is_signed)
     proved require kept_signed
+
+    is_recorded = pieces.all_changes(
+      before.pieces,
+      (id, _, _) => has_one_new_entry(before, after, id),
+    ) and services.all_changes(before.services, (id, _, _) => has_one_new_entry(before, after, id))
+    kept_recorded = tx.keeps_rule("the history has one entry for each change", is_recorded)
+    proved require kept_recorded
+
+    is_true = events.all_changes(
+      before.events,
+      (_, _, now) => now is some(event) and is_true_entry(before, after, event.subject, event.deed),
+    )
+    kept_true = tx.keeps_rule("the history says what really changed", is_true)
+    proved require kept_true
   }
 
   // A live piece never depends on a service that's gone. That can be broken from either side, so it

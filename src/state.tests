@@ -1,14 +1,14 @@
 // These tests break each rule on purpose. The mutations never do, so nothing else would notice if a
 // rule were weakened or removed.
 
-const stamp = Stamp { user_id: "ann", at: Moment.epoch() }
+pub const stamp = Stamp { user_id: "ann", at: Moment.epoch() }
 const protection = SavedStatus.protected(stamp, "It won a prize.")
 
-fn a_service(name: service.ServiceName) -> SavedService {
+pub fn a_service(name: service.ServiceName) -> SavedService {
   SavedService { details: ServiceDetails { name, monthly_cost: 100 } }
 }
 
-fn a_piece(title: piece.Title, service_ids: List<Text>) -> SavedPiece {
+pub fn a_piece(title: piece.Title, service_ids: List<Text>) -> SavedPiece {
   SavedPiece { details: PieceDetails { title, hours: 1, service_ids } }
 }
 
@@ -36,28 +36,90 @@ fn starting_state() -> State {
   })
 
   db.pieces.insert("frozen", SavedPiece { ..a_piece("Frozen", ["unused"]), status: :frozen(stamp) })
+  db.pieces.insert("retired", SavedPiece {
+    ..a_piece("Retired", ["stopped"]),
+    status: :frozen(stamp),
+  })
+
   db.plans.insert("ann's", a_plan("ann"))
   db.plans.insert("bo's", a_plan("bo"))
   db.events.insert("first", an_event("ann", :added))
   db
 }
 
-// Returns the roles in which the rules would let Ann make this edit.
-fn who_may(make_edit: fn(edit State)) -> List<Role> {
+// Returns the rule that Ann would break by this edit, if any.
+pub fn rule_broken_by(role: Role, make_edit: fn(edit State)) -> Text? {
   before = starting_state()
-  var after = copy before
+  var after = copy before, tx = saved_state.fake_tx("ann", Moment.epoch(), role.rank())
   make_edit(edit after)
+  saved_state.run_rules(before, after, edit tx)
+  tx.broken_rule.map(it => "{it}")
+}
+
+// Returns the roles in which the rules would let Ann make this edit, if she put it in the history.
+fn who_may(make_edit: fn(edit State)) -> List<Role> {
   Role.all.filter(role => {
-    var tx = saved_state.fake_tx("ann", Moment.epoch(), role.rank())
-    saved_state.run_rules(before, after, edit tx)
-    tx.broken_rule is none
+    broken = rule_broken_by(role, db => {
+      before = copy db
+      make_edit(edit db)
+      write_history(before, edit db)
+    })
+
+    broken is none
   })
+}
+
+fn write_history(before: State, edit db: State) {
+  for id in ["live", "protected", "frozen", "retired", "new"] {
+    (was, now) = (before.pieces.get(id), db.pieces.get(id))
+    if was == now { continue }
+    deed: Deed = match (was?.status, now?.status) {
+      (none, _) => :added
+      (_, none) => :deleted
+      (earlier, later) if earlier == later => :edited
+      (_, some(:protected(_, reason))) => :protected(reason)
+      (_, some(:frozen(_))) => :frozen
+      (some(:frozen(_)), _) => :thawed
+      else => :lifted
+    }
+
+    subject = Subject {
+      kind: :piece,
+      id,
+      name: now?.details.title else was?.details.title else "?",
+    }
+
+    db.events.insert("piece {id}", SavedEvent { stamp, subject, deed })
+  }
+
+  for id in ["tiles", "unused", "stopped", "new"] {
+    (was, now) = (before.services.get(id), db.services.get(id))
+    if was == now { continue }
+    deed: Deed = match (was, now) {
+      (none, _) => :added
+      (_, none) => :deleted
+      (some(earlier), some(later)) if earlier.shut_down == later.shut_down => :edited
+      (_, some(later)) => if later.shut_down is none { :restored } else { :shut_down(100) }
+    }
+
+    subject = Subject {
+      kind: :service,
+      id,
+      name: now?.details.name else was?.details.name else "?",
+    }
+
+    db.events.insert("service {id}", SavedEvent { stamp, subject, deed })
+  }
 }
 
 fn who_may_edit(piece_id: Str, make_edit: fn(edit SavedPiece)) -> List<Role> {
   who_may(db => {
     _ = db.pieces.update(piece_id, saved => make_edit(edit saved))
   })
+}
+
+fn shut_down(edit db: State, id: Str, signed: Stamp) {
+  _ = db.services.update(id, it => { it.shut_down = signed })
 }
 
 const nobody: List<Role> = []
@@ -100,17 +162,17 @@ test "a live piece's services are running" {
   expect who_may_edit("live", it => it.details.service_ids.push(each("stopped", "gone"))) == nobody
   expect who_may_edit("frozen", it => it.details.service_ids.push("stopped")) == developers
   expect who_may(db => db.pieces.put(each("frozen", "new"), a_piece("New", ["stopped"]))) == nobody
+  expect who_may_edit("retired", it => { it.status = :freezable }) == nobody
 }
 
 test "a service that a live piece uses keeps running" {
-  stopped = SavedService { ..a_service("Other"), shut_down: stamp }
-  expect who_may(db => db.services.put("unused", stopped)) == developers
+  expect who_may(db => shut_down(edit db, "unused", stamp)) == developers
   expect who_may(db => db.services.remove("tiles")) == nobody
 
   // This leaves only the protected piece on it.
   expect who_may(db => {
     db.pieces.remove("live")
-    db.services.put("tiles", stopped)
+    shut_down(edit db, "tiles", stamp)
   }) == nobody
 }
 
@@ -122,11 +184,23 @@ test "developers and editors change only their own plans" {
   expect who_may(db => db.plans.put("new", a_plan("bo"))) == nobody
 }
 
+// Edits a piece, and gives that a true entry under this key and stamp.
+fn rule_broken_by_entry(role: Role, key: Str, signed: Stamp) -> Text? {
+  rule_broken_by(role, db => {
+    _ = db.pieces.update("live", it => { it.details.hours = 2 })
+    db.events.put(key, SavedEvent { ..an_event("ann", :edited), stamp: signed })
+  })
+}
+
 test "the history is only added to, and in one's own name" {
-  expect who_may(db => db.events.put("new", an_event("ann", :edited))).has(:developer)
-  expect who_may(db => db.events.put("new", an_event("bo", :edited))) == nobody
-  expect who_may(db => db.events.put("first", an_event("ann", :edited))) == nobody
-  expect who_may(db => db.events.remove("first")) == nobody
+  rule = "the history is only added to, and in one's own name"
+  role: Role = each(:developer, :admin)
+  expect rule_broken_by_entry(role, "new", stamp) is none
+  expect rule_broken_by_entry(role, "new", Stamp { ..stamp, user_id: "bo" }) == rule
+  expect rule_broken_by_entry(role, "first", stamp) == rule
+  for anyone in Role.all {
+    expect rule_broken_by(anyone, db => db.events.remove("first")) == rule
+  }
 }
 
 test "a new stamp has the caller and the time of the call" {
@@ -138,14 +212,9 @@ test "a new stamp has the caller and the time of the call" {
   }
 
   for id in ["unused", "stopped"] {
-    expect who_may(db => {
-      _ = db.services.update(id, it => { it.shut_down = forged })
-    }) == nobody
+    expect who_may(db => shut_down(edit db, id, forged)) == nobody
   }
 
   expect who_may(db => db.plans.put("new", SavedPlan { ..a_plan("ann"), stamp: forged })) == nobody
-  expect who_may(db => db.events.put("new", SavedEvent {
-    ..an_event("ann", :edited),
-    stamp: forged,
-  })) == nobody
+  expect rule_broken_by_entry(:admin, "new", forged) is not none
 }
