@@ -6,23 +6,27 @@ import ../share/piece { Piece }
 import ../share/service { Service }
 import ./access
 import ./account
+import ./effects {
+  callers_stamp, changes_only_pieces, is_by_developer, sets_shut_down, sets_status,
+}
 import ./history
 import ./history_rules { history_stays_in_step, is_history_in_step }
-import ./inventory { shown_piece, shown_service }
+import ./inventory { is_piece_as_saved, is_service_as_saved, shown_piece, shown_service }
 import ./pieces
 import ./state { SavedPiece, SavedService, Stamp, State }
 
 // Marks all of the pieces frozen, or none of them.
 export mutation freeze(edit db: State, edit tx: Tx, seen: Seen<List<Piece>>) {
+  claim succeeds == (is_by_developer(old tx) and can_freeze(old db, seen.value))
+  claim if succeeds { freezes(old db, db, seen.value, callers_stamp(old tx)) }
+
   access.permit(tx, :develop)
   var current = List<Piece>()
-  for chosen in seen.value {
+  for at, chosen in seen.value {
     invariant is_history_in_step(old db, db)
-    invariant identical(db.services, (old db).services)
-    invariant every id: Text {
-      identical(db.pieces.row(id), (old db).pieces.row(id))
-        or db.pieces.row(id)?.status is some(:frozen(_))
-    }
+    invariant freezes(old db, db, seen.value[..at], callers_stamp(old tx))
+    invariant current.size == at and can_freeze(old db, current)
+    invariant every i in 0..at { current[i].id == seen.value[i].id }
 
     spec was = db
     saved = access.piece(db, tx, chosen.id, :develop)
@@ -43,6 +47,22 @@ export mutation freeze(edit db: State, edit tx: Tx, seen: Seen<List<Piece>>) {
   seen.check_unchanged(current)
 }
 
+spec fn can_freeze(db: State, chosen: [Piece]) -> Bool {
+  chosen.all_distinct(piece => piece.id)
+    and (every piece in chosen { is_piece_as_saved(piece, db) and piece.status is :freezable })
+}
+
+spec fn freezes(was: State, now: State, chosen: [Piece], stamp: Stamp) -> Bool {
+  changes_only_pieces(was, now) and every id: Text {
+    if chosen.any(piece => piece.id == id) {
+      was.pieces.row(id) is some(saved)
+        and now.pieces.row(id) == SavedPiece { ..saved, status: :frozen(stamp) }
+    } else {
+      identical(now.pieces.row(id), was.pieces.row(id))
+    }
+  }
+}
+
 fn check_freezable(db: State, saved: SavedPiece) {
   // The rules would hold even if every piece were refused.
   claim succeeds == (saved.status is :freezable)
@@ -60,6 +80,15 @@ fn check_freezable(db: State, saved: SavedPiece) {
 }
 
 export mutation thaw(edit db: State, edit tx: Tx, seen: Seen<Piece>) {
+  claim succeeds
+    == (is_by_developer(old tx)
+      and is_piece_as_saved(seen.value, old db)
+      and seen.value.status is :frozen(_)
+      and seen.value.details.service_ids.all(
+        it => (old db).services.row(it) is some(used) and used.shut_down is none
+      ))
+  claim if succeeds { sets_status(old db, db, seen.value.id, :freezable) }
+
   id = seen.value.id
   saved = access.piece(db, tx, id, :develop)
   if not saved.is_frozen() {
@@ -74,6 +103,19 @@ export mutation thaw(edit db: State, edit tx: Tx, seen: Seen<Piece>) {
 }
 
 export mutation shut_down(edit db: State, edit tx: Tx, seen: Seen<Service>) {
+  spec is_unused = every key: Text {
+    if (old db).pieces.row(key) is some(it) { not it.needs(seen.value.id) }
+  }
+
+  claim succeeds
+    == (is_by_developer(old tx)
+      and is_service_as_saved(seen.value, old db)
+      and seen.value.shut_down is none
+      and is_unused)
+  claim if succeeds {
+    sets_shut_down(old db, db, seen.value.id, callers_stamp(old tx))
+  }
+
   id = seen.value.id
   saved = access.service(db, tx, id)
   name = saved.details.name
@@ -90,6 +132,12 @@ export mutation shut_down(edit db: State, edit tx: Tx, seen: Seen<Service>) {
 }
 
 export mutation restore(edit db: State, edit tx: Tx, seen: Seen<Service>) {
+  claim succeeds
+    == (is_by_developer(old tx)
+      and is_service_as_saved(seen.value, old db)
+      and seen.value.shut_down is not none)
+  claim if succeeds { sets_shut_down(old db, db, seen.value.id, none) }
+
   id = seen.value.id
   saved = access.service(db, tx, id)
   if saved.shut_down is none {
