@@ -2,7 +2,7 @@
 // happen, so it would let a mutation save nothing, or change some other row too.
 import server/backend { Tx }
 import ./roles { Role }
-import ./state { SavedPiece, SavedService, SavedStatus, Stamp, State }
+import ./state { SavedPiece, SavedPlan, SavedService, SavedStatus, Stamp, State }
 
 pub spec fn is_by_editor(tx: Tx) -> Bool { tx.role == Role.editor.rank() }
 
@@ -32,6 +32,12 @@ pub spec fn sets_service(was: State, now: State, id: Text, row: SavedService?) -
   now.services.row(id) == row
     and now.services.differs_only_at(was.services, id)
     and changes_only_services(was, now)
+}
+
+pub spec fn sets_plan(was: State, now: State, id: Text, row: SavedPlan?) -> Bool {
+  now.plans.row(id) == row
+    and now.plans.differs_only_at(was.plans, id)
+    and identical(now, State { ..was, plans: now.plans })
 }
 
 pub spec fn sets_status(was: State, now: State, id: Text, status: SavedStatus) -> Bool {

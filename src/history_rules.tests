@@ -23,7 +23,7 @@ fn changes() -> List<(Role, Change, Text, Deed)> {
     (:developer, :piece("frozen", a_piece("Frozen", ["unused"])), "Frozen", :thawed),
     (:developer, :service("new", a_service("New")), "New", :added),
     (:developer, :service("tiles", a_service("Renamed")), "Renamed", :edited),
-    (:developer, :service("unused", none), "Unused", :deleted),
+    (:developer, :service("unlisted", none), "Unlisted", :deleted),
     (
       :developer,
       :service("unused", SavedService { ..a_service("Unused"), shut_down: stamp }),

@@ -3,16 +3,23 @@ import calls { Edit, Seen }
 import server/backend { Tx }
 import ../share/piece { Piece, PieceDetails }
 import ./access
+import ./effects { is_by_developer, sets_piece }
 import ./history
-import ./inventory { shown_piece }
+import ./inventory { is_piece_as_saved, shown_piece }
 import ./state { SavedPiece, State, name_key }
 
 export mutation add(edit db: State, edit tx: Tx, details: PieceDetails) -> Text {
+  claim if is_by_developer(old tx) and may_list(old db, SavedPiece { details }, none) { succeeds }
+  claim if succeeds { adds(old db, db, result, details) }
+
   add_one(edit db, edit tx, details)
 }
 
 // Returns its id.
 pub fn add_one(edit db: State, edit tx: Tx, details: PieceDetails) -> Text {
+  claim if is_by_developer(old tx) and may_list(old db, SavedPiece { details }, none) { succeeds }
+  claim if succeeds { adds(old db, db, result, details) }
+
   access.permit(tx, :develop)
   id = tx.new_id()
   check_title_is_free(db, id, details.title)
@@ -23,12 +30,45 @@ pub fn add_one(edit db: State, edit tx: Tx, details: PieceDetails) -> Text {
   id
 }
 
+// Its services can be used, and no piece has its title, apart from the one that it would replace.
+spec fn may_list(db: State, row: SavedPiece, replaced_id: Text?) -> Bool {
+  (every id in row.details.service_ids {
+    db.services.row(id) is some(used) and (used.shut_down is none or row.status is :frozen(_))
+  })
+    and (every id: Text {
+      if db.pieces.row(id) is some(other) and some(id) != replaced_id {
+        name_key(other.details.title) != name_key(row.details.title)
+      }
+    })
+}
+
+pub spec fn adds(was: State, now: State, id: Text, details: PieceDetails) -> Bool {
+  not was.pieces.has(id) and sets_piece(was, now, id, SavedPiece { details, status: :freezable })
+}
+
 export mutation update(
   edit db: State,
   edit tx: Tx,
   id: Text,
   change: Edit<PieceDetails>,
 ) -> PieceDetails {
+  claim if is_by_developer(old tx)
+      and (old db).pieces.row(id) is some(was)
+      and change.over(was.details) returns typed
+      and may_list(old db, SavedPiece { ..was, details: typed }, id) {
+    succeeds
+      == (was.status is not :protected(_, _)
+        or (typed.title == was.details.title
+          and typed.link == was.details.link
+          and was.details.service_ids.all(it => typed.service_ids.has(it))))
+  }
+
+  claim if succeeds {
+    (old db).pieces.row(id) is some(was)
+      and result == change.over(was.details)
+      and sets_piece(old db, db, id, SavedPiece { ..was, details: result })
+  }
+
   saved = access.piece(db, tx, id, :develop)
   details = change.over(saved.details)
   check_title_is_free(db, id, details.title)
@@ -44,6 +84,12 @@ export mutation update(
 }
 
 export mutation delete(edit db: State, edit tx: Tx, seen: Seen<Piece>) {
+  claim succeeds
+    == (is_by_developer(old tx)
+      and is_piece_as_saved(seen.value, old db)
+      and seen.value.status is not :protected(_, _))
+  claim if succeeds { sets_piece(old db, db, seen.value.id, none) }
+
   id = seen.value.id
   saved = access.piece(db, tx, id, :develop)
   if saved.is_protected() {

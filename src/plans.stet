@@ -4,6 +4,7 @@ import calls
 import server/backend { Tx, User }
 import ../share/mark { Mark }
 import ./access
+import ./effects { callers_stamp, sets_plan }
 import ./inventory { shown_mark }
 import ./state { SavedPlan, Stamp, State }
 
@@ -23,6 +24,11 @@ export query list(user: User, db: State) -> List<Plan> {
 }
 
 export mutation add(edit db: State, edit tx: Tx, piece_ids: List<Text>, name: PlanName) -> Text {
+  claim if succeeds {
+    not (old db).plans.has(result)
+      and sets_plan(old db, db, result, SavedPlan { name, piece_ids, stamp: callers_stamp(old tx) })
+  }
+
   access.permit(tx, :plan)
   if piece_ids.is_empty() { fail calls.invalid("Tick at least one piece first.") }
   if piece_ids.any(piece_id => not db.pieces.has(piece_id)) {
@@ -36,6 +42,8 @@ export mutation add(edit db: State, edit tx: Tx, piece_ids: List<Text>, name: Pl
 
 // A plan is never edited, so its id is enough to say what the person saw.
 export mutation delete(edit db: State, edit tx: Tx, id: Text) {
+  claim if succeeds { sets_plan(old db, db, id, none) }
+
   access.permit_deleting_plan(db, tx, id)
   db.plans.remove(id)
 }

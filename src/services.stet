@@ -3,16 +3,23 @@ import calls { Edit, Seen }
 import server/backend { Tx }
 import ../share/service { Service, ServiceDetails }
 import ./access
+import ./effects { is_by_developer, sets_service }
 import ./history
-import ./inventory { shown_service }
+import ./inventory { is_service_as_saved, shown_service }
 import ./state { SavedService, State, name_key }
 
 export mutation add(edit db: State, edit tx: Tx, details: ServiceDetails) -> Text {
+  claim if is_by_developer(old tx) and is_name_free(old db, details.name, none) { succeeds }
+  claim if succeeds { adds(old db, db, result, details) }
+
   add_one(edit db, edit tx, details)
 }
 
 // Returns its id.
 pub fn add_one(edit db: State, edit tx: Tx, details: ServiceDetails) -> Text {
+  claim if is_by_developer(old tx) and is_name_free(old db, details.name, none) { succeeds }
+  claim if succeeds { adds(old db, db, result, details) }
+
   access.permit(tx, :develop)
   id = tx.new_id()
   check_name_is_free(db, id, details.name)
@@ -21,12 +28,37 @@ pub fn add_one(edit db: State, edit tx: Tx, details: ServiceDetails) -> Text {
   id
 }
 
+spec fn is_name_free(db: State, name: Text, replaced_id: Text?) -> Bool {
+  every id: Text {
+    if db.services.row(id) is some(other) and some(id) != replaced_id {
+      name_key(other.details.name) != name_key(name)
+    }
+  }
+}
+
+pub spec fn adds(was: State, now: State, id: Text, details: ServiceDetails) -> Bool {
+  not was.services.has(id) and sets_service(was, now, id, SavedService { details, shut_down: none })
+}
+
 export mutation update(
   edit db: State,
   edit tx: Tx,
   id: Text,
   change: Edit<ServiceDetails>,
 ) -> ServiceDetails {
+  claim if is_by_developer(old tx)
+      and (old db).services.row(id) is some(was)
+      and change.over(was.details) returns typed
+      and is_name_free(old db, typed.name, id) {
+    succeeds
+  }
+
+  claim if succeeds {
+    (old db).services.row(id) is some(was)
+      and result == change.over(was.details)
+      and sets_service(old db, db, id, SavedService { ..was, details: result })
+  }
+
   saved = access.service(db, tx, id)
   details = change.over(saved.details)
   check_name_is_free(db, id, details.name)
@@ -40,6 +72,14 @@ export mutation update(
 
 // This is for a service that was listed by mistake.
 export mutation delete(edit db: State, edit tx: Tx, seen: Seen<Service>) {
+  spec is_unlisted = every key: Text {
+    if (old db).pieces.row(key) is some(it) { not it.details.service_ids.has(seen.value.id) }
+  }
+
+  claim succeeds
+    == (is_by_developer(old tx) and is_service_as_saved(seen.value, old db) and is_unlisted)
+  claim if succeeds { sets_service(old db, db, seen.value.id, none) }
+
   id = seen.value.id
   saved = access.service(db, tx, id)
   if db.pieces.all().values().first_where(piece => piece.details.service_ids.has(id))

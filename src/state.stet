@@ -200,6 +200,19 @@ pub State is saved_state.Stored {
 
     kept_unused = checks.keeps_rule("a service that a live piece uses keeps running", are_unused)
     proved require kept_unused
+
+    // A frozen piece keeps its services too, since it may be made live again.
+    are_listed = pieces.all_new_values(
+      before.pieces,
+      saved => saved.details.service_ids,
+      ids => ids.all(id => services.has(id)),
+    )
+      and services.all_changes(before.services, (id, _, now) => {
+        now is not none or pieces.all().values().all(saved => not saved.details.service_ids.has(id))
+      })
+
+    kept_listed = checks.keeps_rule("no piece lists a deleted service", are_listed)
+    proved require kept_listed
   }
 }
 

@@ -28,6 +28,7 @@ fn starting_state() -> State {
   var db = State {}
   db.services.insert("tiles", a_service("Tiles"))
   db.services.insert("unused", a_service("Unused"))
+  db.services.insert("unlisted", a_service("Unlisted"))
   db.services.insert("stopped", SavedService { ..a_service("Stopped"), shut_down: stamp })
   db.pieces.insert("live", a_piece("Live", ["tiles"]))
   db.pieces.insert("protected", SavedPiece {
@@ -92,7 +93,7 @@ fn write_history(before: State, edit db: State) {
     db.events.insert("piece {id}", SavedEvent { stamp, subject, deed })
   }
 
-  for id in ["tiles", "unused", "stopped", "new"] {
+  for id in ["tiles", "unused", "unlisted", "stopped", "new"] {
     (was, now) = (before.services.get(id), db.services.get(id))
     if was == now { continue }
     deed: Deed = match (was, now) {
@@ -132,7 +133,7 @@ test "only an admin can set someone else's name" {
 
 test "only a developer lists services and pieces" {
   expect who_may(db => db.services.put(each("tiles", "new"), a_service("Maps"))) == developers
-  expect who_may(db => db.services.remove("unused")) == developers
+  expect who_may(db => db.services.remove("unlisted")) == developers
   expect who_may(db => db.pieces.put(each("live", "new"), a_piece("Other", ["tiles"])))
     == developers
   expect who_may(db => db.pieces.remove("live")) == developers
@@ -174,6 +175,11 @@ test "a service that a live piece uses keeps running" {
     db.pieces.remove("live")
     shut_down(edit db, "tiles", stamp)
   }) == nobody
+}
+
+test "no piece lists a deleted service, not even a frozen one" {
+  expect who_may(db => db.services.remove(each("unused", "stopped"))) == nobody
+  expect who_may_edit("frozen", it => it.details.service_ids.push("gone")) == nobody
 }
 
 test "developers and editors change only their own plans" {
