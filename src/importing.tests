@@ -97,3 +97,18 @@ test "a pasted headline keeps its quotes" {
     expect find_piece(dev, title).details.hours == 1
   })
 }
+
+test "a row that would be misread is refused" {
+  play(() => {
+    dev = small_desk()
+    split_cost = "Name,Cost,Purpose\nMaps,1,200,"
+    expect dev.send(Server.importing.add_services(split_cost)) fails e
+      and e.message == "Row 2: It has more cells than there are headings. Nothing was imported."
+    decimal_comma: Text = "Title\tHours\tServices\nQuiz\t{each("0,125", ",500")}\tPolls"
+    expect dev.send(Server.importing.add_pieces(decimal_comma)) fails e
+      and e.message.starts_with("Row 2: “hours” needs a number")
+    run_together = "Title\tHours\tServices\n\"Never again\t1\tTiles\nSnow hits 12\"\t2\tPolls"
+    expect dev.send(Server.importing.add_pieces(run_together)) fails e
+      and e.message == "Row 2: A quote in it isn't closed until a later row. Nothing was imported."
+  })
+}

@@ -36,10 +36,17 @@ fn labeled(number: Int, headings: [Text], cells: [Text]) -> Row {
     value = unicode.trim(cell)
     if value.is_empty() { continue }
 
-    // An unquoted 1,200 in a CSV file would otherwise be read as 1.
-    heading =
-      headings.get(column) else fail row.problem("It has more cells than there are headings.")
-    key = unicode.lower(unicode.trim(heading))
+    // An unquoted 1,200 in a CSV file would otherwise be read as 1, even if the last cell is blank.
+    if cells.size > headings.size {
+      fail row.problem("It has more cells than there are headings.")
+    }
+
+    // A spreadsheet pastes a lone quote as it is, so two of them make one cell of the rows between.
+    if value.has('\t') and value.has('\n') {
+      fail row.problem("A quote in it isn't closed until a later row.")
+    }
+
+    key = unicode.lower(unicode.trim(headings[column]))
     if row.cells.has(key) { fail row.problem("It has two cells under “{key}”.") }
     row.cells[key] = value
   }
@@ -67,6 +74,7 @@ pub fn plain_number(cell: Str) -> Text? {
   bare = cell.strip_prefix("$") else cell
   (whole, fraction) = bare.cut('.')
   groups = whole.split(',').list()
+  if groups.size > 1 and not (groups[0].to_int() is some(1..=999)) { return none }
   if groups[1..].any(group => group.size != 3) or (fraction else "").has(',') { return none }
   bare.replace(",", "")
 }
@@ -74,3 +82,5 @@ pub fn plain_number(cell: Str) -> Text? {
 expect plain_number("$1,200.50") == "1200.50"
 expect plain_number("1,5") is none
 expect plain_number("1.200,5") is none
+expect plain_number("1,234,567") == "1234567"
+expect plain_number("1234,500") is none
