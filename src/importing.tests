@@ -1,8 +1,14 @@
+import tasks
 import test_tabs { css }
+import server/saved_state
 import server/scenarios { TestClient }
+import ./account { signed_in }
+import ./history
 import ./inventory { desk_seen_by, find_piece, small_desk }
 import ./main { play }
 import ./people { invited }
+import ./roles { Role }
+import ./state { SavedPiece, SavedService, a_service }
 
 with scenarios
 
@@ -90,6 +96,14 @@ test "many semicolons between services aren't taken for the separator" {
   })
 }
 
+test "commas in every pasted row aren't taken for the separator" {
+  play(() => {
+    pasted =
+      "Cost\tPurpose\tName\n$1,000\t\"Maps\nand more\"\tA, old\n$2,000\t\"Polls\nand more\"\tB, new"
+    expect signed_in("admin").send(Server.importing.add_services(pasted)) == 2
+  })
+}
+
 test "a pasted headline keeps its quotes" {
   play(() => {
     (dev, title) = (small_desk(), each(`The "big" flood`, `"Never again" mapped`))
@@ -111,4 +125,137 @@ test "a row that would be misread is refused" {
     expect dev.send(Server.importing.add_pieces(run_together)) fails e
       and e.message == "Row 2: A quote in it isn't closed until a later row. Nothing was imported."
   })
+}
+
+test "an import is saved whole or not at all, even if the server crashes or its disk fails" {
+  set_time_limit(120s)
+  play(() => {
+    admin = signed_in("admin")
+    same_call = admin.with_header("idempotency-key", "k1")
+    both = Server.importing.add_services("Name,Cost\nMaps,1\nCharts,2")
+    _ = simulate(() => same_call.post_call(both))
+    expect desk_seen_by(admin).services.size is 0 | 2
+    expect same_call.send(both) == 2
+    expect desk_seen_by(admin).services.size == 2
+    expect admin.send(Server.history.page(none, none)).entries.size == 2
+  })
+}
+
+test "when two imports share a name, all of one is saved and none of the other" {
+  play(() => {
+    admin = signed_in("admin")
+    racers =
+      ["Charts", "Maps"].map(it => Server.importing.add_services("Name,Cost\n{it},1\nVideo,2"))
+    simulate(only: [], () => {
+      won = tasks.map_index(2, i => admin.post_call(racers[i]).status() == 200)
+      expect won[0] != won[1]
+      expect desk_seen_by(admin).services.map(it => Text(it.details.name))
+        == [if won[0] { "Charts" } else { "Maps" }, "Video"]
+    })
+  })
+}
+
+// ## Generated sheets
+// Each test draws records, writes them out as a spreadsheet would, and expects the same ones back.
+
+type Choice = Int where 0 <= it < 8
+type SeparatorNumber = Int where 0 <= it < 3
+
+const awkward_words: List<Text> = [
+  "Maps",
+  "a, b",
+  "a; b",
+  `the "big" one`,
+  `"Open`,
+  "a|b",
+  "1,200",
+  "Café’s",
+]
+
+data Layout { separator: SeparatorNumber, first_column: Choice, is_windows: Bool, is_padded: Bool }
+
+// The first line has the headings.
+fn Layout.write(self, lines: [List<Text>]) -> Text {
+  separator = [",", "\t", ";"][@separator]
+  written = lines.map(cells => {
+    moved = List.filled_by(cells.size, at => copy cells[(at + @first_column) % cells.size])
+    moved.map(cell => @write_cell(cell, separator)).join(separator)
+  })
+
+  written.join((if @is_windows { "\r\n" } else { "\n" }).repeat(if @is_padded { 2 } else { 1 }))
+}
+
+fn Layout.write_cell(self, cell: Str, separator: Str) -> Text {
+  if cell.contains(separator) or cell.has('"') or cell.has('\n') {
+    return `"` + cell.replace(`"`, `""`) + `"`
+  }
+
+  if @is_padded { " {cell} " } else { cell }
+}
+
+fn developers_tx() -> Tx {
+  saved_state.fake_tx("dev", Moment.epoch(), Role.developer.rank())
+}
+
+data DrawnService { name: Choice, monthly_cost: MonthlyCost, purpose: Choice? }
+type DrawnServices = List<DrawnService> where 1 <= it.size <= 25
+
+test "services are imported just as they were written" (drawn: DrawnServices, layout: Layout) {
+  var lines: List<List<Text>> = [["Name", "COST", "purpose", "Owner"]]
+  var expected = List<SavedService>()
+  for number, one in drawn {
+    name: Text = "{awkward_words[one.name]} {number}"
+    purpose: Text = if one.purpose is some(at) { "{awkward_words[at]}\nand more" } else { "" }
+    cents = one.monthly_cost.units
+    lines.push([name, "${(cents / 100).with_commas()}.{(cents % 100).zero_pad(2)}", purpose, "Ann"])
+    expected.push(SavedService {
+      details: ServiceDetails { name, monthly_cost: one.monthly_cost, purpose },
+    })
+  }
+
+  var db = State {}, tx = developers_tx()
+  expect add_services(edit db, edit tx, layout.write(lines)) == drawn.size
+  expect db.services.all().values() == expected
+}
+
+data DrawnPiece {
+  title: Choice,
+  hours: FreezingHours,
+  services: (Choice, Choice),
+  has_link: Bool,
+  year: Year?,
+  monthly_views: Views?,
+}
+
+type DrawnPieces = List<DrawnPiece> where 1 <= it.size <= 25
+
+test "pieces are imported just as they were written" (drawn: DrawnPieces, layout: Layout) {
+  var lines: List<List<Text>> = [["Title", "Hours", "Services", "Link", "Year", "Views"]]
+  var expected = List<SavedPiece>()
+  for number, one in drawn {
+    (first, second) = one.services
+    details = PieceDetails {
+      title: "{awkward_words[one.title]} {number}",
+      hours: one.hours,
+      service_ids: if first == second { ["s{first}"] } else { ["s{first}", "s{second}"] },
+      link: if one.has_link { Link.of("https://example.com/{number}?at=1,2;3") } else { none },
+      year: one.year,
+      monthly_views: one.monthly_views,
+    }
+
+    lines.push([
+      details.title,
+      "{one.hours}",
+      "Host {first}; HOST  {second}",
+      details.link.map(it => Text(it)) else "",
+      one.year.map(it => "{it}") else "",
+      one.monthly_views.map(it => it.with_commas()) else "",
+    ])
+    expected.push(SavedPiece { details })
+  }
+
+  var db = State {}, tx = developers_tx()
+  for number in 0..8 { db.services.insert("s{number}", a_service("Host {number}")) }
+  expect add_pieces(edit db, edit tx, layout.write(lines)) == drawn.size
+  expect db.pieces.all().values() == expected
 }

@@ -8,7 +8,9 @@ pub type Row { number: Int, cells: Map<Text, Text> }
 
 // The first row has the headings. Blank rows are skipped, but still counted.
 pub fn rows(pasted: Str) -> List<Row> {
-  separator = csv.guess_separator(pasted)
+  // The rows would mislead a guess, since a cost such as $1,200 can put a comma in each of them.
+  (top_line, _) = pasted.cut('\n')
+  separator: csv.Separator = if top_line.has('\t') { '\t' } else { csv.guess_separator(top_line) }
 
   // Headlines often have quotes in them, which a spreadsheet copies as they are.
   text = csv.repair(pasted, separator, csv.Leniency { quotes: :allow_stray })
