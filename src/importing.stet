@@ -1,26 +1,30 @@
 // Lists many services or pieces at once, from a spreadsheet. Either every row is added or none is.
+part importing_spec
+
 import server/backend { Tx }
 import ../share/deed { Subject }
 import ../share/piece { FreezingHours, Link, PieceDetails, Title, Views, Year }
 import ../share/service { MonthlyCost, Purpose, ServiceDetails, ServiceName }
 import ../share/units { Hours, Usd }
 import ./access
+import ./effects { changes_only_pieces, changes_only_services }
 import ./history_rules { history_stays_in_step, is_history_in_step }
 import ./pieces
 import ./services
 import ./sheet { Row, plain_number }
-import ./state { State, name_key }
+import ./state { SavedService, State, name_key }
 
 // Each of these returns how many it added.
 export mutation add_services(edit db: State, edit tx: Tx, pasted: Text) -> Int {
+  claim if succeeds and sheet.rows(pasted) returns written {
+    result == written.size and imports_services(old db, db, written)
+  }
+
   access.permit(tx, :develop)
   rows = sheet.rows(pasted)
-  for row in rows {
+  for at, row in rows {
     invariant is_history_in_step(old db, db)
-    invariant identical(db.pieces, (old db).pieces)
-    invariant every id: Text {
-      if (old db).services.has(id) { db.services.row(id) == (old db).services.row(id) }
-    }
+    invariant imports_services(old db, db, rows[..at])
 
     details = service_in(row)
     spec was = db
@@ -41,14 +45,15 @@ export mutation add_services(edit db: State, edit tx: Tx, pasted: Text) -> Int {
 }
 
 export mutation add_pieces(edit db: State, edit tx: Tx, pasted: Text) -> Int {
+  claim if succeeds and sheet.rows(pasted) returns written {
+    result == written.size and imports_pieces(old db, db, written)
+  }
+
   access.permit(tx, :develop)
   rows = sheet.rows(pasted)
-  for row in rows {
+  for at, row in rows {
     invariant is_history_in_step(old db, db)
-    invariant identical(db.services, (old db).services)
-    invariant every id: Text {
-      if (old db).pieces.has(id) { db.pieces.row(id) == (old db).pieces.row(id) }
-    }
+    invariant imports_pieces(old db, db, rows[..at])
 
     details = piece_in(db, row)
     spec was = db
@@ -69,6 +74,8 @@ export mutation add_pieces(edit db: State, edit tx: Tx, pasted: Text) -> Int {
 }
 
 fn service_in(row: Row) -> ServiceDetails {
+  claim if succeeds { is_service_as_written(result, row) }
+
   ServiceDetails {
     name: row.required("name", "at most 80 characters", cell => ServiceName.of(cell)),
     monthly_cost: row.required(
@@ -81,6 +88,8 @@ fn service_in(row: Row) -> ServiceDetails {
 }
 
 fn piece_in(db: State, row: Row) -> PieceDetails {
+  claim if succeeds { is_piece_as_written(result, row, db.services.contents()) }
+
   PieceDetails {
     title: row.required("title", "at most 200 characters", cell => Title.of(cell)),
     hours: row.required(
@@ -102,12 +111,18 @@ fn piece_in(db: State, row: Row) -> PieceDetails {
 // A blank is refused, since a piece that lost its services to a misspelled heading would make them
 // look unused.
 fn service_ids_in(db: State, row: Row) -> List<Text> {
-  names = row.required("services", "names", cell => some(Text(cell)))
+  claim if succeeds { are_services_as_written(result, row, db.services.contents()) }
+
+  written = row.required("services", "names", cell => some(Text(cell)))
+  names = written.split(';').list()
   var ids = List<Text>()
-  for name in names.split(';') {
+  for at, name in names {
+    invariant are_ids_of(ids, names[..at], db.services.contents())
+
     if name.is_blank() { continue }
     (id, _) = db.services.find(it => it.name, name_key(name))
       else fail row.problem("No service is called {name.trim()}.")
+    prove is_called(db.services.contents().get(id), name)
     if not ids.has(id) { ids.push(id) }
   }
 

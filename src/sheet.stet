@@ -4,7 +4,7 @@ import csv
 import unicode
 
 // `cells` is keyed by the columns' headings, in lower case, and leaves out the blank ones.
-pub type Row { number: Int, cells: Map<Text, Text> }
+pub type Row { number: Int, pub readonly cells: Map<Text, Text> }
 
 // The first row has the headings. Blank rows are skipped, but still counted.
 pub fn rows(pasted: Str) -> List<Row> {
@@ -19,12 +19,7 @@ pub fn rows(pasted: Str) -> List<Row> {
     fail calls.invalid("That can't be read as a table: {error}")
   }
 
-  var found = List<Row>()
-  for at in 1..lines.size {
-    row = labeled(at + 1, lines[0], lines[at])
-    if not row.cells.is_empty() { found.push(row) }
-  }
-
+  found = filled_rows(lines)
   if found.is_empty() {
     fail calls.invalid("Paste the headings, and at least one row under them.")
   }
@@ -32,9 +27,52 @@ pub fn rows(pasted: Str) -> List<Row> {
   found
 }
 
+fn filled_rows(lines: [List<Text>]) -> List<Row> {
+  claim if succeeds { are_rows_of(result, lines, lines.size) }
+
+  var found = List<Row>()
+  for at in 1..lines.size {
+    invariant are_rows_of(found, lines, at)
+
+    row = labeled(at + 1, lines[0], lines[at])
+    if not row.cells.is_empty() { found.push(row) }
+  }
+
+  found
+}
+
+// Under the headings, each of the first `count` lines is exactly one row, unless it's blank.
+spec fn are_rows_of(found: [Row], lines: [List<Text>], count: Int) -> Bool {
+  found.all_distinct(row => row.number)
+    and (every row in found {
+      2 <= row.number <= min(count, lines.size) and has_cells(row, lines[0], lines[row.number - 1])
+    })
+    and (every at in 1..min(count, lines.size) {
+      lines[at].all(cell => unicode.trim(cell).is_empty()) or found.any(row => row.number == at + 1)
+    })
+}
+
+// Each cell that isn't blank is under its own heading, and there are no others.
+spec fn has_cells(row: Row, headings: [Text], cells: [Text]) -> Bool {
+  row.cells.size == cells.count(cell => not unicode.trim(cell).is_empty())
+    and every column, cell in cells {
+      unicode.trim(cell).is_empty()
+        or (column < headings.size
+          and row.cells.get(heading_key(headings[column])) == unicode.trim(cell))
+    }
+}
+
+fn heading_key(heading: Str) -> Text { unicode.lower(unicode.trim(heading)) }
+
 fn labeled(number: Int, headings: [Text], cells: [Text]) -> Row {
+  claim if succeeds {
+    result.number == number and has_cells(result, headings, cells)
+  }
+
   var row = Row { number, cells: Map() }
   for column, cell in cells {
+    invariant row.number == number and has_cells(row, headings, cells[..column])
+
     value = unicode.trim(cell)
     if value.is_empty() { continue }
 
@@ -48,7 +86,7 @@ fn labeled(number: Int, headings: [Text], cells: [Text]) -> Row {
       fail row.problem("A quote in it isn't closed until a later row.")
     }
 
-    key = unicode.lower(unicode.trim(headings[column]))
+    key = heading_key(headings[column])
     if row.cells.has(key) { fail row.problem("It has two cells under “{key}”.") }
     row.cells[key] = value
   }
