@@ -1,12 +1,15 @@
+import calls { Edit }
 import server/access_test { Customer }
-import server/scenarios { anonymous }
+import server/scenarios { TestClient, anonymous }
 import server/two_worlds
-import ../share/piece { PieceDetails }
+import ../share/piece { PieceDetails, Title }
 import ./account { signed_in }
 import ./importing
 import ./main { play }
 import ./people { invited }
 import ./pieces
+import ./reset
+import ./roles { Role }
 
 // This finds each export by itself, and fails if someone can use one that isn't for their role.
 // Everyone works on the same desk, so all of its data is listed as shared.
@@ -19,28 +22,48 @@ test "each route refuses the roles that it isn't for" with scenarios {
 // a secret, and fails if any route then sends an outsider something different.
 test "only an admin can tell what a member's email address is" with scenarios {
   set_time_limit(5m)
+  role: Role = each(:viewer, :developer, :editor)
   two_worlds.run(play, worlds => {
-    (admin, (bo, _)) = (signed_in("admin"), invited("bo"))
+    (admin, outsiders) = (signed_in("admin"), [invited("bo", role).0, anonymous()])
+    quiz_id = admin.send(Server.pieces.add(quiz))
     _ = worlds.secretly_either(
       owner: admin,
-      outsiders: [bo, anonymous()],
+      outsiders: outsiders,
       () => admin.post_call(Server.people.invite("Ann", "ann@example.com", :viewer)),
       () => admin.post_call(Server.people.invite("Ann", "amy@example.com", :viewer)),
     )
+    for outsider in outsiders { try_guess(outsider, "ann@example.com", quiz_id) }
   })
 }
 
-test "a visitor can't tell what the desk pays for" with scenarios {
+test "a visitor, or someone who has left, can't tell what the desk pays for" with scenarios {
   set_time_limit(5m)
   two_worlds.run(play, worlds => {
-    admin = signed_in("admin")
+    (admin, (leaver, leaver_id)) = (signed_in("admin"), invited("bo", :developer))
+    admin.send(Server.people.set_disabled(leaver_id, true))
+    (quiz_id, outsiders) = (admin.send(Server.pieces.add(quiz)), [anonymous(), leaver])
     _ = worlds.secretly_either(
       owner: admin,
-      outsiders: [anonymous()],
+      outsiders: outsiders,
       () => admin.post_call(Server.importing.add_services("Name,Cost\nTiles,900")),
       () => admin.post_call(Server.importing.add_services("Name,Cost\nVideo,100")),
     )
+    for outsider in outsiders { try_guess(outsider, "Tiles", quiz_id) }
   })
+}
+
+const quiz = PieceDetails { title: "Quiz", hours: 1 }
+
+// two_worlds can't make up arguments for these calls, so this puts a guess at the secret in each.
+fn try_guess(outsider: TestClient, guess: Title, quiz_id: Str) {
+  _ = outsider.post_call(Server.importing.add_services("Name,Cost\n{guess},900"))
+  _ = outsider.post_call(Server.importing.add_pieces("Title,Hours,Services\nOn {guess},1,{guess}"))
+  _ = outsider.post_call(Server.pieces.update(quiz_id, Edit.of(quiz, PieceDetails {
+    ..quiz,
+    title: guess,
+  })))
+
+  _ = outsider.post_call(Server.reset.set_password(guess, "a-new-password"))
 }
 
 // Each role is refused all but what's listed for it, so a route that's added later is tested too.
@@ -57,6 +80,8 @@ const for_editors = "/_calls/protections/* /_calls/plans/*"
 fn set_up_users(name: Str) -> Customer {
   (admin, (signed_out, _)) = (signed_in("admin"), invited("old-{name}"))
   expect signed_out.post("/_calls/sign_out", "").status() == 204
+  (disabled, disabled_id) = invited("disabled-{name}", :developer)
+  admin.send(Server.people.set_disabled(disabled_id, true))
   (developer, _) = invited(name, :developer)
   (editor, _) = invited("editor-{name}", :editor)
   (viewer, _) = invited("viewer-{name}", :viewer)
@@ -68,6 +93,7 @@ fn set_up_users(name: Str) -> Customer {
     staff_only: ["/_calls/people/*"],
     refused: [
       (signed_out, "/_calls/* except {for_visitors}"),
+      (disabled, "/_calls/* except {for_visitors}"),
       (developer, "/_calls/* except {for_everyone} {for_developers}"),
       (editor, "/_calls/* except {for_everyone} {for_editors}"),
       (viewer, "/_calls/* except {for_everyone}"),
