@@ -9,8 +9,11 @@ with scenarios
 test "a piece needs a title of its own, and services that are listed" {
   play(() => {
     dev = small_desk()
-    expect dev.send(Server.pieces.add(PieceDetails { title: "flood  MAP", hours: 1 })) fails e
-      and e.message == "There's already a piece called “Flood map”."
+    for title in ["flood  MAP", "Flood\u{a0}map", "Flood\u{2009}\u{2009}map"] {
+      expect dev.send(Server.pieces.add(PieceDetails { title, hours: 1 })) fails e
+        and e.message == "There's already a piece called “Flood map”."
+    }
+
     unknown = PieceDetails { title: "Quiz", hours: 1, service_ids: ["gone"] }
     expect dev.send(Server.pieces.add(unknown)) fails e
       and e.message == "One of its services has been deleted."
