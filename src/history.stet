@@ -4,7 +4,7 @@ import ../share/deed { Deed, Subject }
 import ../share/mark { Mark }
 import ./access
 import ./history_rules { adds_entry }
-import ./inventory { shown_mark }
+import ./inventory { is_mark_of, shown_mark }
 import ./state { SavedEvent, Stamp, State }
 
 pub data Entry { key id: Text, mark: Mark, subject: Subject, deed: Deed }
@@ -16,6 +16,8 @@ const page_size = 30
 
 // Gives the newest first, for one piece or service, or else for the whole desk.
 export query page(user: User, db: State, subject_id: Text?, before: Text?) -> HistoryPage {
+  claim if succeeds { result.entries.all(entry => is_entry_as_saved(entry, db)) }
+
   found = access.events(db, user, subject_id, before else "", page_size)
   entries = found.items.map(((id, event)) => Entry {
     id,
@@ -25,6 +27,13 @@ export query page(user: User, db: State, subject_id: Text?, before: Text?) -> Hi
   })
 
   HistoryPage { entries, older: found.next }
+}
+
+spec fn is_entry_as_saved(entry: Entry, db: State) -> Bool {
+  saved = db.events.row(entry.id) else return false
+  entry.subject == saved.subject
+    and entry.deed == saved.deed
+    and is_mark_of(entry.mark, saved.stamp, db)
 }
 
 pub fn note_piece(edit db: State, edit tx: Tx, id: Str, title: Str, deed: Deed) {

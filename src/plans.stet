@@ -5,7 +5,7 @@ import server/backend { Tx, User }
 import ../share/mark { Mark }
 import ./access
 import ./effects { callers_stamp, sets_plan }
-import ./inventory { shown_mark }
+import ./inventory { is_mark_of, shown_mark }
 import ./state { SavedPlan, Stamp, State }
 
 pub type PlanName = state.PlanName
@@ -14,6 +14,9 @@ pub data Plan { key id: Text, name: Text, piece_ids: List<Text>, mark: Mark, may
 
 // Gives the newest first.
 export query list(user: User, db: State) -> List<Plan> {
+  claim succeeds and result.all(plan => is_plan_as_saved(plan, db))
+  claim succeeds and result.size == db.plans.size() and result.all_distinct(plan => plan.id)
+
   access.all_plans(db, user).map(((id, saved)) => Plan {
     id,
     name: saved.name,
@@ -21,6 +24,13 @@ export query list(user: User, db: State) -> List<Plan> {
     mark: shown_mark(db, saved.stamp),
     may_delete: access.may_delete_plan(user.id, user.role, saved),
   })
+}
+
+spec fn is_plan_as_saved(plan: Plan, db: State) -> Bool {
+  saved = db.plans.row(plan.id) else return false
+  plan.name == saved.name
+    and plan.piece_ids == saved.piece_ids
+    and is_mark_of(plan.mark, saved.stamp, db)
 }
 
 export mutation add(edit db: State, edit tx: Tx, piece_ids: List<Text>, name: PlanName) -> Text {
