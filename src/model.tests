@@ -1,0 +1,161 @@
+// Plays generated steps on the real server and on a plain model of NOTES.md. This covers what the
+// proofs take on trust: the routes, the store, its unique names, and that a refusal saves nothing.
+import calls { Edit, Seen }
+import server/scenarios { TestClient, kill, start }
+import ../share/desk { Desk }
+import ../share/mark { Mark }
+import ../share/piece { Piece, PieceDetails }
+import ../share/service { Service, ServiceDetails }
+import ./history
+import ./inventory { desk_seen_by, small_desk }
+import ./main { play }
+import ./people { invited }
+import ./pieces
+import ./protections
+import ./retiring
+import ./services
+
+type Pick = Int where 0 <= it < 5
+
+type Move =
+  | protect
+  | lift
+  | freeze_one
+  | freeze_two
+  | thaw
+  | retitle
+  | rehost
+  | delete_piece
+  | shut_down
+  | restore
+  | delete_service
+
+// A stale step is taken from the screen as it was last loaded. One in five is by the wrong person.
+data Step { move: Move, piece: Pick, other: Pick, is_stale: Bool, person: Pick }
+type Steps = List<Step> where 12 <= it.size <= 24
+
+// The rows that a step is about, as its screen shows them.
+data Shown { piece: Piece, other: Piece, service: Service }
+
+fn edited(move: Move, shown: Shown) -> PieceDetails {
+  was = shown.piece.details
+  if move is :retitle {
+    return PieceDetails { ..was, title: shown.other.details.title }
+  }
+
+  PieceDetails { ..was, service_ids: [shown.service.id] }
+}
+
+// Returns the reply's status.
+fn send(client: TestClient, move: Move, shown: Shown) -> Int {
+  Shown { piece, other, service } = shown
+  reply = match move {
+    :protect => client.post_call(Server.protections.protect(piece.id, "Keep it."))
+    :lift => client.post_call(Server.protections.lift(Seen.of(piece)))
+    :freeze_one => client.post_call(Server.retiring.freeze(Seen.of([piece])))
+    :freeze_two => client.post_call(Server.retiring.freeze(Seen.of([piece, other])))
+    :thaw => client.post_call(Server.retiring.thaw(Seen.of(piece)))
+    :retitle | :rehost =>
+      client.post_call(Server.pieces.update(piece.id, Edit.of(piece.details, edited(move, shown))))
+    :delete_piece => client.post_call(Server.pieces.delete(Seen.of(piece)))
+    :shut_down => client.post_call(Server.retiring.shut_down(Seen.of(service)))
+    :restore => client.post_call(Server.retiring.restore(Seen.of(service)))
+    :delete_service => client.post_call(Server.services.delete(Seen.of(service)))
+  }
+
+  reply.status()
+}
+
+// Returns what the desk should become, or none if the step should be refused.
+fn modeled(desk: Desk, move: Move, shown: Shown, mark: Mark) -> Desk? {
+  if (mark.person == "edith") != (move is :protect | :lift) { return none }
+  match move {
+    :shut_down | :restore | :delete_service => with_service_moved(desk, move, shown.service, mark)
+    :freeze_two => {
+      halfway = try with_piece_moved(desk, move, shown, mark)
+      with_piece_moved(halfway, move, Shown { ..shown, piece: shown.other }, mark)
+    }
+    else => with_piece_moved(desk, move, shown, mark)
+  }
+}
+
+fn with_piece_moved(take desk: Desk, move: Move, shown: Shown, mark: Mark) -> Desk? {
+  at = try desk.pieces.find_where(it => it.id == shown.piece.id)
+  was = copy desk.pieces[at]
+  is_seen = was == shown.piece
+  match (move, was.status) {
+    (:protect, :freezable) => desk.pieces[at].status = :protected(mark, "Keep it.")
+    (:freeze_one | :freeze_two, :freezable) if is_seen => desk.pieces[at].status = :frozen(mark)
+    (:lift, :protected(_, _)) | (:thaw, :frozen(_)) if is_seen =>
+      desk.pieces[at].status = :freezable
+    (:delete_piece, :freezable | :frozen(_)) if is_seen => _ = desk.pieces.remove(at)
+    (:retitle | :rehost, _) if was.details == shown.piece.details => {
+      if was.is_protected() and edited(move, shown) != was.details { return none }
+      desk.pieces[at].details = edited(move, shown)
+    }
+    else => return none
+  }
+
+  if is_sound(desk) { desk } else { none }
+}
+
+fn with_service_moved(take desk: Desk, move: Move, seen: Service, mark: Mark) -> Desk? {
+  at = try desk.services.find(seen)
+  match (move, seen.shut_down) {
+    (:shut_down, none) => desk.services[at].shut_down = mark
+    (:restore, some(_)) => desk.services[at].shut_down = none
+    (:delete_service, _) => _ = desk.services.remove(at)
+    else => return none
+  }
+
+  if is_sound(desk) { desk } else { none }
+}
+
+fn is_sound(desk: Desk) -> Bool {
+  desk.pieces.all(piece => {
+    desk.pieces.count(it => it.details.title == piece.details.title) == 1
+      and piece.details.service_ids.all(id => {
+        desk.services.any(
+          it => it.id == id and (it.shut_down is none or piece.status is :frozen(_))
+        )
+      })
+  })
+}
+
+test "the server agrees with a plain model, even from stale screens" (steps: Steps) with scenarios {
+  set_time_limit(120s)
+  play(() => {
+    (dev, (editor, _)) = (small_desk(), invited("edith", :editor))
+    var model = desk_seen_by(dev)
+    var screen = copy model
+    for step in steps {
+      if not step.is_stale { screen = model }
+      if screen.pieces.is_empty() or screen.services.is_empty() { break }
+      shown = Shown {
+        piece: screen.pieces[step.piece % screen.pieces.size],
+        other: screen.pieces[step.other % screen.pieces.size],
+        service: screen.services[step.other % screen.services.size],
+      }
+
+      is_editor = (step.move is :protect | :lift) != (step.person == 4)
+      earlier = newest_entry(dev)
+      status = send(if is_editor { editor } else { dev }, step.move, shown)
+      newest = newest_entry(dev)
+      mark = Mark { person: if is_editor { "edith" } else { "dev" }, at: newest.mark.at }
+      expected = modeled(model, step.move, shown, mark)
+      expect if expected is none { 400 <= status < 500 } else { status == 200 }
+      expect (newest != earlier) == ((expected else model) != model)
+      if expected is some(changed) { model = changed }
+      model.pieces.sort_by(it => Text(it.details.title))
+      expect desk_seen_by(dev) == model
+    }
+
+    kill()
+    start([])
+    expect desk_seen_by(dev) == model
+  })
+}
+
+fn newest_entry(client: TestClient) -> history.Entry {
+  client.send(Server.history.page(none, none)).entries[0]
+}
