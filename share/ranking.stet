@@ -125,7 +125,6 @@ pub proof fn ticking_a_row(desk: Desk, ranked: Prospect, ticked: Set<Text>) {
   }
 
   row_is_on_the_desk(desk, ranked)
-  prove ticks_just(desk, ticked, ranked.service.id)
   row_is_saved(desk, ticked, ranked.service.id, ranked)
   prove every other in desk.services {
     ranked.also_frees(ranking(desk)).has(other)

@@ -30,6 +30,13 @@ pub fn preview(desk: Desk, ticked: Set<Text>) -> Preview {
 
   chosen = desk.pieces.filter(piece => is_chosen(piece, ticked))
   staying = desk.pieces.filter(piece => piece.is_live() and not is_chosen(piece, ticked))
+
+  // Without this step, the first claim takes a long search, which a small edit can lose.
+  prove every it in desk.services {
+    counts_as_saved(desk, ticked, it)
+      == (it.is_running() and is_used_by(it, chosen) and not is_used_by(it, staying))
+  }
+
   freed = desk.services.filter(
     it => it.is_running() and is_used_by(it, chosen) and not is_used_by(it, staying)
   )

@@ -99,7 +99,6 @@ fn try_from(start: Prospect, desk: Desk, candidates: [Prospect], budget: Hours) 
   proof hours_of_ticking(start, desk, budget, unticked, ticked)
   loop {
     invariant left >= 0 and ticked_hours(desk.pieces, ticked) + left == budget
-    invariant every piece in start.live_pieces { ticked.has(piece.id) }
 
     extra = candidates.map(it => extra_hours(it, ticked))
     affordable = List.filled_by(extra.size, at => at).filter(at => 0 < extra[at] <= left)

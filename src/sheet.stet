@@ -71,8 +71,6 @@ fn labeled(number: Int, headings: [Text], cells: [Text]) -> Row {
 
   var row = Row { number, cells: Map() }
   for column, cell in cells {
-    invariant row.number == number and has_cells(row, headings, cells[..column])
-
     value = unicode.trim(cell)
     if value.is_empty() { continue }
 

@@ -23,16 +23,6 @@ proof fn row_is_saved(desk: Desk, ticked: Set<Text>, ticked_id: Text, row: Prosp
   claim savings.counts_as_saved(desk, ticked, row.service)
     == (row.outlook is :freeable(_)
       and every piece in row.live_pieces { piece.details.service_ids.has(ticked_id) })
-
-  prove every piece in desk.pieces {
-    if savings.depends_on(piece, row.service) { row.live_pieces.has(piece) }
-  }
-
-  prove every piece in row.live_pieces {
-    desk.pieces.has(piece) and savings.depends_on(piece, row.service)
-  }
-
-  prove if row.live_pieces.first() is some(piece) { savings.depends_on(piece, row.service) }
 }
 
 proof fn other_is_saved(desk: Desk, ticked: Set<Text>, ranked: Prospect, other: Service) {

@@ -45,12 +45,6 @@ proof fn hours_of_ticking(
   claim ticked_hours(desk.pieces, now)
     == ticked_hours(desk.pieces, was) + unticked_hours(row.live_pieces, was)
 
-  prove every one in desk.pieces {
-    every other in desk.pieces { one.id != other.id or one == other }
-  }
-
-  prove every it in desk.pieces { row.live_pieces.has(it) == depends_on(it, row.service) }
-
   hours_add_up(desk.pieces, row.service, was, now)
 }
 
@@ -102,8 +96,6 @@ proof fn start_is_saved(
 
   claim shown.monthly_saving >= start.service.details.monthly_cost
 
-  prove every it in desk.pieces { start.live_pieces.has(it) == depends_on(it, start.service) }
-  prove desk.pieces.has(start.live_pieces[0])
   prove counts_as_saved(desk, ticked, start.service)
   prove shown.freed.has(start.service)
 }

@@ -41,9 +41,6 @@ pub proof fn history_stays_in_step(
   require adds_entry(was, now, subject, deed) and is_true_entry(was, now, subject, deed)
 
   claim is_history_in_step(start, now)
-
-  prove not is_untouched(was, now, subject.id)
-  prove is_true_entry(start, now, subject, deed)
 }
 
 // The index counts a subject's entries, and a proof follows them most easily as a sum.
@@ -55,7 +52,6 @@ proof fn count_is_sum(events: SpecMap<Text, SavedEvent>, id: Text) {
   if events.entry_list().first() is some(first) {
     rest = events.without(first.key)
     count_is_sum(rest, id)
-    prove not entries_about(rest, id).has(first.key)
     prove entries_about(events, id).size()
       == entries_about(rest, id).size() + Int(first.value.subject.id == id)
   }
