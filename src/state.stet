@@ -105,7 +105,9 @@ pub State is saved_state.Stored {
     is_developer = is_admin or tx.role == Role.developer.rank()
 
     only_own_name = names.all_changes(before.names, (member_id, _, _) => member_id == tx.user_id)
-    tx.guard_rule("only an admin can set someone else's name", only_own_name or is_admin)
+    kept_names =
+      tx.keeps_rule("only an admin can set someone else's name", only_own_name or is_admin)
+    proved require kept_names
 
     by_developer = services.all_changes(before.services, (_, _, _) => is_developer)
       and pieces.all_changes(
