@@ -4,7 +4,8 @@
 - **Is a service ranked by its own cost, or by all that freezing its pieces would save?** Freezing one service's pieces can leave a second unused too. The rank goes by its own cost, so that no dollar is in two rows, and the row names what else it frees.
 - **Does a service that's already unused count toward a ticked set?** Read literally, it would count toward every set, even an empty one. It's left out of the preview, and listed apart as ready to shut down.
 - **May an admin lift a protection?** No, since the spec says only editors. An admin can make someone else an editor, though, so could invite a second address of their own as one.
-- **Which currency?** Every cost is in US dollars.
+- **Which currency?** Every cost is in US dollars, and is read the US way, so an imported 1.200 is $1.20.
+- **Should an import be shown before it's saved?** It isn't now. In a hand-typed CSV file, an unquoted 1,200 reads as two cells, and that can't be noticed if the row also leaves off its last cell.
 
 ## Rules that must always hold
 Who may see and do what:
@@ -19,24 +20,29 @@ Pieces and services:
 - A protected piece is never marked frozen, even from a screen that was opened before it was protected.
 - Nobody gets round a protection: a protected piece can't be deleted, and keeps its title, its link and every service that it has.
 - A live piece never depends on a service that has been shut down. A piece is live until it's frozen, so a protected one is live.
-- The history is only ever added to, and each entry names the person who really did it.
+- No piece lists a deleted service, not even a frozen one.
+- A protection, a freeze, a shutdown, a plan and a history entry each name the person who really did it, and when.
+- The history is only ever added to. Each change to a piece or a service has exactly one entry, which says what really changed.
+- A change that's accepted is saved, and touches no other piece, service or plan. One that's refused saves nothing.
+- An import adds every row as it was written, or none, and never changes what's already listed.
 
 Savings:
+- Every figure is worked out from all of the saved pieces and services.
 - A service's cost counts as saved only when every live piece that uses it is in the ticked set.
 - No saving is ever promised that would take freezing a protected piece.
 - A piece's hours count once, however many services it uses.
+- "You'd still pay for", "also frees" and a suggestion never disagree with the preview.
 
 ## Other rules
 - No two services share a name, and no two pieces a title, whatever their capitals or spacing.
-- A service can be deleted only if no piece lists it, not even a frozen one.
 - A cost is from $0 to $10,000,000 a month. Freezing takes more than 0 hours and at most 10,000, to two decimal places.
 - A protection needs a reason. While it lasts, a developer can still correct the piece's hours, year and views, and add services.
 - Several pieces are marked frozen together or not at all.
 - A developer can make a frozen piece live again if its services are running. Until then it can't be protected.
 - Freezing and shutting down are records of work done elsewhere. The app cancels nothing itself, and a developer can mark a service as running again.
 - The ranking has unused services first, then the rest by monthly cost over the hours of their live pieces, to the cent, and last those that a protected piece uses. Ties go to the costlier service, and then by name.
-- An import adds every row or none, and never changes what's already listed. Each imported piece has to name its services, and columns with other headings are ignored.
+- An import's first line has the headings, and decides what separates the cells. Each imported piece has to name its services, and columns with other headings are ignored.
 - An import is refused if a row may have been misread: it has more cells than there are headings, even blank ones, a comma in a number doesn't set off thousands, or a cell has both a tab and a line break.
 - Ticks are one person's own, and last until the page is reloaded. Unticking a service unticks all of its pieces, including any that it shares. A ticked piece that's then protected is left out of the preview, which says so.
-- A suggested set replaces the ticks. It fits the hours, but isn't always the best that would.
+- A suggested set replaces the ticks. It fits the hours and saves at least the cost of any one service that would fit, but isn't always the best set.
 - A plan is a fixed set of pieces, whose figures follow the desk as it is now. To change one, open it in the planner and save another.

@@ -19,26 +19,42 @@ For a desk to try, paste sample/services.csv into Import on Services, and then s
 
 ## What's proved and what's tested
 
-`stet prove` shows that no call to the server can:
+**What can't happen.** `stet prove` shows that no call to the server can:
 - add or lift a protection, unless an editor makes it;
 - freeze or delete a protected piece, change its title or link, or take a service off it;
-- leave a live piece on a service that's been shut down or deleted;
+- leave a live piece on a service that's been shut down, or any piece on one that's been deleted;
 - list, edit, delete, freeze or shut down a piece or a service, unless a developer or an admin makes it;
-- save a plan for a viewer or in another's name, or delete another's plan, unless an admin is deleting it;
-- change the history, or add to it in another's name. That each action gets an entry is only tested.
+- save a plan for a viewer, or delete another's plan, unless an admin is deleting it;
+- put anyone but the caller, or any time but the call's, on a protection, a freeze, a shutdown, a plan or a history entry;
+- change someone else's name, unless an admin makes it;
+- change a piece or a service without adding exactly one entry to the history, add an entry that doesn't tell what it changed, or alter an earlier entry.
 
-For any desk that the page has been sent, it also proves that:
+**What a call does.** It also proves that:
+- protecting, lifting, freezing, making live again, shutting down, restoring, and deleting a piece or a service are each accepted exactly when the rules allow it and, apart from protecting, the caller's screen was up to date;
+- a developer's new or edited piece or service is accepted if it keeps the rules and its name is free;
+- each of those saves what was asked and its history, and changes no other row of the desk. Saving or deleting a plan changes just that plan. That a valid plan or import is accepted is only tested;
+- an import that's accepted adds each row with the values in its cells and every service that it names, adds nothing else, and leaves what was listed alone. Splitting the pasted text into cells, reading a number such as $1,200, and matching headings and names whatever their capitals, are only tested, on generated sheets;
+- the page is sent every saved piece, service and plan and no others, each as it was saved, and any history entry that it's sent is as it was saved. The order of those lists, and which entries are on a page of the history, are only tested.
+
+**What the planner works out.** For any desk, it proves that:
 - a preview counts a running service exactly when live pieces use it and all of them are ticked and unprotected, and its totals count each such service and each ticked, freezable piece once;
-- the ranking has each running service once: the unused ones, then the rest by cost over their live pieces' hours, to the cent, and last those that a protected piece uses. The order of ties is only tested;
-- the bill's parts and what's already saved add up to the cost of all the services. Which part a service is in is only tested;
-- a suggestion never includes a protected piece. That it fits the hours is checked on every call, and that it's a good one is only tested.
+- "You'd still pay for" lists exactly the services that a ticked, freezable piece shares with pieces that would stay live, and names those pieces. Ticking the rest saves the service, unless it's shown as held, when no more ticks would;
+- the ranking has each running service once: the unused ones, then the rest by cost over their live pieces' hours, to the cent, and last those that a protected piece uses. Ties go to the costlier, and that they then go by name is only tested;
+- "also frees" names exactly the other services that the preview counts when just that row is ticked;
+- each service's cost is in the right one of unused, within reach, held and already saved, and the monthly bill is the cost of those that are running;
+- a suggestion fits the hours, includes no protected piece, has the hours and the saving of its own pieces, and saves at least the cost of any one service that could be freed in that time. It isn't always the best set.
 
-The proofs take the store's own code on trust. The rest is only tested: that allowed changes are saved, who can see what, signing in, imports, sending the desk to the page, and all that the screens show. The tests include out-of-date screens, races, lost replies and crashes. `stet test --scripts` also takes 3,000 pieces through the built server, which needs Python 3.9, and a few page tests need Chromium.
+**Where the proofs stop.** They take the store and Stet's routes on trust, including that a refused call saves nothing, which is what makes an import or a freeze all or none. They say nothing of a call that panics, or of how a screen passes its ticks in and draws the answer.
+
+**Checked at run time.** The store refuses a repeated name or title, and a desk is checked for a repeated piece or service whenever it's sent. The first list above is also checked on every change, and its rule about services is checked on the saved rows when a new release starts.
+
+**Only tested.** That leaves who can see what, signing in, managing people, and all that the screens show. The tests include a plain model of the server, out-of-date screens, races, lost replies, crashes, and whether any reply gives away an email address to anyone but an admin, or the desk to a visitor. `stet test --scripts` also takes 3,000 pieces through the built server, which needs Python 3.9, and a few page tests need Chromium.
 
 ## Reading the code
 
 - share/ has the arithmetic. Start at savings.stet and ranking.stet.
-- src/ is the server. state.stet has the data and its rules, and access.stet says who may do what. No table is `Private`, since everyone who's invited may read every row.
+- src/ is the server. state.stet has the data and its rules, and access.stet says who may do what. Each mutation on the desk begins with claims about what it saves, in the words of effects.stet. No table is `Private`, since everyone who's invited may read every row.
+- share/proofs/ and src/proofs/ have the steps of the longer proofs, which a reader can skip.
 - site/ is the page, which starts in site/src/app.stet.
 
 The page uses Stet's look, icons, data tables, dialogs, tabs, menus, toasts, tooltips and MultiSelect. It leaves out these parts:
