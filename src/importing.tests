@@ -127,6 +127,21 @@ test "a row that would be misread is refused" {
   })
 }
 
+test "no row is lost between two ditto marks, or two headlines with a lone quote" {
+  play(() => {
+    dev = small_desk()
+    typed = each(
+      "Title,Hours,Services,Notes\nQuiz,1,Tiles,\"\nGame,2,Polls,\"",
+      "Title,Hours,Services,Notes\nQuiz,1,Tiles,\"\nGame,soon,Polls,\"",
+      "Title,Hours,Services,Notes\n\"Never again,1,Polls\nSnow hits 12\",2,Tiles",
+    )
+
+    pasted = typed.replace(",", each("\t", ",", ";"))
+    expect dev.send(Server.importing.add_pieces(pasted)) fails e
+      and e.message == "Row 2: A quote in it isn't closed until a later row. Nothing was imported."
+  })
+}
+
 test "an import is saved whole or not at all, even if the server crashes or its disk fails" {
   set_time_limit(120s)
   play(() => {
