@@ -176,6 +176,8 @@ test "when two imports share a name, all of one is saved and none of the other" 
 type Choice = Int where 0 <= it < 8
 type SeparatorNumber = Int where 0 <= it < 3
 
+const separators: List<Text> = [",", "\t", ";"]
+
 const awkward_words: List<Text> = [
   "Maps",
   "a, b",
@@ -191,13 +193,15 @@ data Layout { separator: SeparatorNumber, first_column: Choice, is_windows: Bool
 
 // The first line has the headings.
 fn Layout.write(self, lines: [List<Text>]) -> Text {
-  separator = [",", "\t", ";"][@separator]
-  written = lines.map(cells => {
-    moved = List.filled_by(cells.size, at => copy cells[(at + @first_column) % cells.size])
-    moved.map(cell => @write_cell(cell, separator)).join(separator)
-  })
+  separator = separators[@separator]
+  written =
+    lines.map(cells => @moved(cells).map(cell => @write_cell(cell, separator)).join(separator))
 
   written.join((if @is_windows { "\r\n" } else { "\n" }).repeat(if @is_padded { 2 } else { 1 }))
+}
+
+fn Layout.moved(self, cells: [Text]) -> List<Text> {
+  List.filled_by(cells.size, at => copy cells[(at + @first_column) % cells.size])
 }
 
 fn Layout.write_cell(self, cell: Str, separator: Str) -> Text {
@@ -210,6 +214,12 @@ fn Layout.write_cell(self, cell: Str, separator: Str) -> Text {
 
 fn developers_tx() -> Tx {
   saved_state.fake_tx("dev", Moment.epoch(), Role.developer.rank())
+}
+
+fn eight_hosts() -> State {
+  var db = State {}
+  for number in 0..8 { db.services.insert("s{number}", a_service("Host {number}")) }
+  db
 }
 
 data DrawnService { name: Choice, monthly_cost: MonthlyCost, purpose: Choice? }
@@ -269,8 +279,51 @@ test "pieces are imported just as they were written" (drawn: DrawnPieces, layout
     expected.push(SavedPiece { details })
   }
 
-  var db = State {}, tx = developers_tx()
-  for number in 0..8 { db.services.insert("s{number}", a_service("Host {number}")) }
+  var db = eight_hosts(), tx = developers_tx()
   expect add_pieces(edit db, edit tx, layout.write(lines)) == drawn.size
   expect db.pieces.all().values() == expected
+}
+
+// ## Careless sheets
+// These have no quotes around any cell, and a row leaves off its last cells if they're blank. Such
+// a sheet may have to be refused, but it must never be read as something else.
+
+fn Layout.write_carelessly(self, lines: [List<Text>]) -> Text {
+  written = lines.map(cells => {
+    var moved = @moved(cells)
+    while moved.last() == "" { _ = moved.pop() }
+    moved.join(separators[@separator])
+  })
+
+  written.join(if @is_windows { "\r\n" } else { "\n" })
+}
+
+const quoted_notes: List<Text> = [
+  "",
+  "Ask Ann",
+  `"`,
+  `"`,
+  `"Open`,
+  `12"`,
+  `the "big" one`,
+  `"Whole"`,
+]
+
+data QuotedPiece { opens: Bool, closes: Bool, hours: FreezingHours, service: Choice, note: Choice }
+type QuotedPieces = List<QuotedPiece> where 1 <= it.size <= 5
+
+test "whatever quotes a sheet has, each row is a piece or the import is refused" (
+  drawn: QuotedPieces,
+  layout: Layout,
+) {
+  var lines: List<List<Text>> = [["Title", "Hours", "Services", "Notes"]]
+  for number, one in drawn {
+    title: Text = "{if one.opens { `"` } else { "" }}P{number}{if one.closes { `"` } else { "" }}"
+    lines.push([title, "{one.hours}", "Host {one.service}", quoted_notes[one.note]])
+  }
+
+  var db = eight_hosts(), tx = developers_tx()
+  _ = add_pieces(edit db, edit tx, layout.write_carelessly(lines)) catch _ { return }
+  expect db.pieces.all().values().map(it => (it.details.hours, it.details.service_ids.join(" ")))
+    == drawn.map(it => (it.hours, Text("s{it.service}")))
 }
