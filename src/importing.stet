@@ -14,14 +14,18 @@ import ./services
 import ./sheet { Row, plain_number }
 import ./state { SavedService, State, name_key }
 
+// The columns that have an amount.
+const service_numbers: List<Text> = ["cost"]
+const piece_numbers: List<Text> = ["hours", "views"]
+
 // Each of these returns how many it added.
 export mutation add_services(edit db: State, edit tx: Tx, pasted: Text) -> Int {
-  claim if succeeds and sheet.rows(pasted) returns written {
+  claim if succeeds and sheet.rows(pasted, service_numbers) returns written {
     result == written.size and imports_services(old db, db, written)
   }
 
   access.permit(tx, :develop)
-  rows = sheet.rows(pasted)
+  rows = sheet.rows(pasted, service_numbers)
   for at, row in rows {
     invariant is_history_in_step(old db, db)
     invariant imports_services(old db, db, rows[..at])
@@ -45,12 +49,12 @@ export mutation add_services(edit db: State, edit tx: Tx, pasted: Text) -> Int {
 }
 
 export mutation add_pieces(edit db: State, edit tx: Tx, pasted: Text) -> Int {
-  claim if succeeds and sheet.rows(pasted) returns written {
+  claim if succeeds and sheet.rows(pasted, piece_numbers) returns written {
     result == written.size and imports_pieces(old db, db, written)
   }
 
   access.permit(tx, :develop)
-  rows = sheet.rows(pasted)
+  rows = sheet.rows(pasted, piece_numbers)
   for at, row in rows {
     invariant is_history_in_step(old db, db)
     invariant imports_pieces(old db, db, rows[..at])

@@ -142,6 +142,17 @@ test "no row is lost between two ditto marks, or two headlines with a lone quote
   })
 }
 
+test "a note of several lines isn't taken for several rows" {
+  play(() => {
+    pasted = each(
+      "Name,Cost,Purpose,Seats\nMaps,900,\"Base maps, old\nand new\",5",
+      "Name\tCost\tPurpose\tSeats\nMaps\t900\t\"Base maps, old\nand new\"\t5",
+    )
+
+    expect signed_in("admin").send(Server.importing.add_services(pasted)) == 1
+  })
+}
+
 test "an import is saved whole or not at all, even if the server crashes or its disk fails" {
   set_time_limit(120s)
   play(() => {

@@ -2,12 +2,14 @@
 import calls { CallError }
 import csv
 import unicode
+import ./misreading { Columns }
 
 // `cells` is keyed by the columns' headings, in lower case, and leaves out the blank ones.
 pub type Row { number: Int, pub readonly cells: Map<Text, Text> }
 
-// The first row has the headings. Blank rows are skipped, but still counted.
-pub fn rows(pasted: Str) -> List<Row> {
+// The first row has the headings, and `numbers` lists those that the caller reads a number under.
+// Blank rows are skipped, but still counted.
+pub fn rows(pasted: Str, numbers: List<Text>) -> List<Row> {
   // The rows would mislead a guess, since a cost such as $1,200 can put a comma in each of them.
   (top_line, _) = pasted.cut('\n')
   separator: csv.Separator = if top_line.has('\t') { '\t' } else { csv.guess_separator(top_line) }
@@ -22,6 +24,11 @@ pub fn rows(pasted: Str) -> List<Row> {
   found = filled_rows(lines)
   if found.is_empty() {
     fail calls.invalid("Paste the headings, and at least one row under them.")
+  }
+
+  columns = Columns { separator, headings: lines[0].map(heading_key), numbers }
+  for at, cells in lines {
+    if columns.doubt_about(cells) is some(doubt) { fail problem_in(at + 1, doubt) }
   }
 
   found
@@ -79,11 +86,6 @@ fn labeled(number: Int, headings: [Text], cells: [Text]) -> Row {
       fail row.problem("It has more cells than there are headings.")
     }
 
-    // A spreadsheet pastes a lone quote as it is, so two of them make one cell of the rows between.
-    if value.has('\t') and value.has('\n') {
-      fail row.problem("A quote in it isn't closed until a later row.")
-    }
-
     key = heading_key(headings[column])
     if row.cells.has(key) { fail row.problem("It has two cells under “{key}”.") }
     row.cells[key] = value
@@ -92,8 +94,10 @@ fn labeled(number: Int, headings: [Text], cells: [Text]) -> Row {
   row
 }
 
-pub fn Row.problem(self, message: Str) -> CallError {
-  calls.invalid("Row {@number}: {message} Nothing was imported.")
+pub fn Row.problem(self, message: Str) -> CallError { problem_in(@number, message) }
+
+fn problem_in(number: Int, message: Str) -> CallError {
+  calls.invalid("Row {number}: {message} Nothing was imported.")
 }
 
 // A blank cell is none, and one that `parse` can't read refuses the import.
