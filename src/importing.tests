@@ -86,6 +86,21 @@ test "no service or row is silently lost to a repeated heading or an unclosed qu
   })
 }
 
+test "a service that has spilled into the next column isn't dropped" {
+  play(() => {
+    dev = small_desk()
+    pasted = each(
+      "Title;Hours;Services;Notes\nQuiz;1;Tiles;Polls",
+      "Title,Hours,Services,Notes\nQuiz,1,Tiles, polls",
+      "Title\tHours\tServices\t\nQuiz\t1\tTiles\tPolls",
+      "Title\tHours\tServices\tServices 2\nQuiz\t1\tTiles\tTiles; Polls",
+    )
+
+    expect dev.send(Server.importing.add_pieces(pasted)) fails e
+      and e.message.starts_with("Row 2: Polls is in the cell after its services.")
+  })
+}
+
 test "many semicolons between services aren't taken for the separator" {
   play(() => {
     dev = small_desk()
