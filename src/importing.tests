@@ -353,3 +353,24 @@ test "whatever quotes a sheet has, each row is a piece or the import is refused"
   expect db.pieces.all().values().map(it => (it.details.hours, it.details.service_ids.join(" ")))
     == drawn.map(it => (it.hours, Text("s{it.service}")))
 }
+
+type DrawnHosts = List<Choice> where 1 <= it.size <= 4
+
+test "however a row's services are separated, the piece gets them all or the import is refused" (
+  hosts: DrawnHosts,
+  between: Choice,
+  spare_columns: Choice,
+  layout: Layout,
+) {
+  names = hosts.map(it => Text("Host {it}"))
+  typed = names.join([";", "; ", ",", ", ", "\t", "\t\t", " and ", " "][between])
+  spare = List.filled_by(spare_columns, at => Text(if at == 1 { "" } else { "Other {at}" }))
+  headings: List<Text> = ["Title", "Hours", "Services"]
+  row: List<Text> = ["Quiz", "1", typed]
+  pasted = layout.write_carelessly([headings + spare, row + spare.map(_ => Text(""))])
+
+  var db = eight_hosts(), tx = developers_tx()
+  _ = add_pieces(edit db, edit tx, pasted) catch _ { return }
+  saved = db.pieces.all().values()
+  expect saved.size == 1 and hosts.all(it => saved[0].details.service_ids.has("s{it}"))
+}
