@@ -42,7 +42,11 @@ Savings:
 - Freezing and shutting down are records of work done elsewhere. The app cancels nothing itself, and a developer can mark a service as running again.
 - The ranking has unused services first, then the rest by monthly cost over the hours of their live pieces, to the cent, and last those that a protected piece uses. Ties go to the costlier service, and then by name.
 - An import's first line has the headings, and decides what separates the cells. Each imported piece has to name its services, and columns with other headings are ignored.
-- An import is refused if a row may have been misread: it has more cells than there are headings, even blank ones, a comma in a number doesn't set off thousands, a cell has both a tab and a line break, or two lone quotes, such as ditto marks, join lines that could each be a row.
+- An import is refused if a row may have been misread:
+  - it has more cells than there are headings, even blank ones;
+  - a comma in a number doesn't set off thousands;
+  - a cell has both a tab and a line break, or two lone quotes, such as ditto marks, join lines that line up as rows;
+  - the next filled cell after its services names a service that isn't among them.
 - Ticks are one person's own, and last until the page is reloaded. Unticking a service unticks all of its pieces, including any that it shares. A ticked piece that's then protected is left out of the preview, which says so.
 - A suggested set replaces the ticks. It fits the hours and saves at least the cost of any one service that would fit, but isn't always the best set.
 - A plan is a fixed set of pieces, whose figures follow the desk as it is now. To change one, open it in the planner and save another.

@@ -131,5 +131,20 @@ fn service_ids_in(db: State, row: Row) -> List<Text> {
   }
 
   if ids.is_empty() { fail row.problem("It names no service.") }
+  check_none_spilled(db, row, ids)
   ids
+}
+
+// A list of services that's split by the sheet's own separator runs on into the following columns.
+// This stops at the first cell that names none, since a later one may match a name by chance.
+fn check_none_spilled(db: State, row: Row, ids: [Text]) {
+  for cell in row.cells_after("services") {
+    named = cell.split(';').list().filter_map(it => db.services.find(by => by.name, name_key(it)))
+    if named.is_empty() { return }
+    if named.first_where(((id, _)) => not ids.has(id)) is some((_, lost)) {
+      fail row.problem(
+        "{lost.details.name} is in the cell after its services. Put it with them, or move that column."
+      )
+    }
+  }
 }

@@ -4,7 +4,7 @@ import server/saved_state
 import server/scenarios { TestClient }
 import ./account { signed_in }
 import ./history
-import ./inventory { desk_seen_by, find_piece, small_desk }
+import ./inventory { desk_seen_by, find_piece, find_service, small_desk }
 import ./main { play }
 import ./people { invited }
 import ./roles { Role }
@@ -98,6 +98,15 @@ test "a service that has spilled into the next column isn't dropped" {
 
     expect dev.send(Server.importing.add_pieces(pasted)) fails e
       and e.message.starts_with("Row 2: Polls is in the cell after its services.")
+  })
+}
+
+test "another column can name a service that the piece has, or one further along" {
+  play(() => {
+    dev = small_desk()
+    pasted: Text = "Title,Hours,Services,Kind,Desk\nQuiz,1,Video,{each("Video,News", "Game,Polls")}"
+    _ = dev.send(Server.importing.add_pieces(pasted))
+    expect find_piece(dev, "Quiz").details.service_ids == [find_service(dev, "Video").id]
   })
 }
 

@@ -4,7 +4,7 @@ import csv
 import unicode
 import ./misreading { Columns }
 
-// `cells` is keyed by the columns' headings, in lower case, and leaves out the blank ones.
+// `cells` is keyed by the columns' headings, in lower case and in order, without the blank cells.
 pub type Row { number: Int, pub readonly cells: Map<Text, Text> }
 
 // The first row has the headings, and `numbers` lists those that the caller reads a number under.
@@ -98,6 +98,11 @@ pub fn Row.problem(self, message: Str) -> CallError { problem_in(@number, messag
 
 fn problem_in(number: Int, message: Str) -> CallError {
   calls.invalid("Row {number}: {message} Nothing was imported.")
+}
+
+pub fn Row.cells_after(self, heading: Str) -> List<Text> {
+  at = @cells.keys().find_where(it => it == heading) else return []
+  copy @cells.values()[at + 1..]
 }
 
 // A blank cell is none, and one that `parse` can't read refuses the import.
