@@ -151,6 +151,18 @@ test "a row that would be misread is refused" {
   })
 }
 
+test "an unquoted 1,200 isn't read as 1 when there's a column to spare" {
+  play(() => {
+    dev = small_desk()
+    cost: Text = "Name,Cost,{each("Purpose", "Owner", "")}\nMaps,1,200"
+    expect dev.send(Server.importing.add_services(cost)) fails e
+      and e.message.starts_with("Row 2: 1,200 could be one number or two cells.")
+    views = "Title,Hours,Services,Views,Notes\nQuiz,1,Polls,48,000"
+    expect dev.send(Server.importing.add_pieces(views)) fails e
+      and e.message.starts_with("Row 2: 48,000 could be one number or two cells.")
+  })
+}
+
 test "no row is lost between two ditto marks, or two headlines with a lone quote" {
   play(() => {
     dev = small_desk()
