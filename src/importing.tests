@@ -395,3 +395,28 @@ test "however a row's services are separated, the piece gets them all or the imp
   saved = db.pieces.all().values()
   expect saved.size == 1 and hosts.all(it => saved[0].details.service_ids.has("s{it}"))
 }
+
+test "a cost with commas in it is imported as that amount or refused" (
+  cost: MonthlyCost,
+  has_sign: Bool,
+  spare_columns: Choice,
+  layout: Layout,
+) {
+  (dollars, cents) = (cost.units / 100, cost.units % 100)
+  typed: Text = "{if has_sign { "$" } else { "" }}{dollars.with_commas()}"
+  expect_cost_or_refusal(typed, Usd.units(dollars * 100), spare_columns, layout)
+  expect_cost_or_refusal("{typed}.{cents.zero_pad(2)}", cost, spare_columns, layout)
+}
+
+fn expect_cost_or_refusal(typed: Str, cost: Usd, spare_columns: Int, layout: Layout) {
+  var headings: List<Text> = ["Name", "Cost"], row: List<Text> = ["Maps", typed]
+  for at in 0..spare_columns {
+    headings.push(if at == 1 { "Purpose" } else { "Other {at}" })
+    row.push("")
+  }
+
+  var db = State {}, tx = developers_tx()
+  _ = add_services(edit db, edit tx, layout.write_carelessly([headings, row])) catch _ { return }
+  saved = db.services.all().values()
+  expect saved.size == 1 and saved[0].details.monthly_cost == cost
+}
