@@ -5,7 +5,7 @@
 - **Does a service that's already unused count toward a ticked set?** Read literally, it would count toward every set, even an empty one. It's left out of the preview, and listed apart as ready to shut down.
 - **May an admin lift a protection?** No, since the spec says only editors. An admin can make someone else an editor, though, so could invite a second address of their own as one.
 - **Which currency?** Every cost is in US dollars, and is read the US way, so an imported 1.200 is $1.20.
-- **Should an import be shown before it's saved?** It isn't now. In a hand-typed CSV file, an unquoted 1,200 reads as two cells, and that can't be noticed if the row also leaves off its last cell.
+- **Should an import be shown before it's saved?** It isn't now. A row that looks misread is refused, but in a hand-typed CSV file an unquoted comma can't always be noticed. Under Name, Cost and Purpose, `Maps, 2016,900` costs $2,016.
 
 ## Rules that must always hold
 Who may see and do what:
@@ -45,6 +45,7 @@ Savings:
 - An import is refused if a row may have been misread:
   - it has more cells than there are headings, even blank ones;
   - a comma in a number doesn't set off thousands;
+  - a number and the cell after it could be one unquoted number, as 1,200 could, unless they're the hours and the views;
   - a cell has both a tab and a line break, or two lone quotes, such as ditto marks, join lines that line up as rows;
   - the next filled cell after its services names a service that isn't among them.
 - Ticks are one person's own, and last until the page is reloaded. Unticking a service unticks all of its pieces, including any that it shares. A ticked piece that's then protected is left out of the preview, which says so.

@@ -163,6 +163,18 @@ test "an unquoted 1,200 isn't read as 1 when there's a column to spare" {
   })
 }
 
+test "two numbers side by side are imported if they can't be one, or both have a heading" {
+  play(() => {
+    dev = small_desk()
+    costs = "Name,Cost,Seats\nA,900, 850\nB,\"1,200\",850\nC,1200,850\nD,9.50,850\nE,9,85"
+    expect dev.send(Server.importing.add_services(costs)) == 5
+    expect dev.send(Server.importing.add_services("Name\tCost\tSeats\nF\t900\t850")) == 1
+    _ = dev.send(Server.importing.add_pieces("Title,Services,Hours,Views\nQuiz,Polls,2,310"))
+    details = find_piece(dev, "Quiz").details
+    expect details.hours == 2 and details.monthly_views == 310
+  })
+}
+
 test "no row is lost between two ditto marks, or two headlines with a lone quote" {
   play(() => {
     dev = small_desk()

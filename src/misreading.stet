@@ -9,6 +9,22 @@ pub data Columns { separator: csv.Separator, headings: List<Text>, numbers: List
 // Says what's doubtful about these cells, if anything is.
 pub fn Columns.doubt_about(self, cells: [Text]) -> Text? {
   if @may_hide_a_row(cells) { return "A quote in it isn't closed until a later row." }
+  number = try @split_number(cells)
+  "{number} could be one number or two cells. Put it in quotes, or put a space after the comma."
+}
+
+// An unquoted 1,200 is two cells. That's taken as meant only if each is under a number's heading,
+// as 2 hours and 310 views often are.
+fn Columns.split_number(self, cells: [Text]) -> Text? {
+  if @separator != ',' { return none }
+  for next in 1..cells.size {
+    if not @is_for_a_number(next - 1) or @is_for_a_number(next) { continue }
+
+    // A cell that has a comma of its own was in quotes, so it's whole.
+    joined: Text = "{cells[next - 1]},{cells[next]}"
+    if joined.bytes.count(it => it == ',') == 1 and is_number(joined) { return joined.trim() }
+  }
+
   none
 }
 
@@ -41,9 +57,7 @@ fn Columns.quoted_lines(self, cells: [Text]) -> List<List<Str>> {
 
 fn Columns.has_its_number(self, line: [Str]) -> Bool {
   for column, cell in line {
-    if @is_for_a_number(column) and plain_number(unicode.trim(cell))?.to_float() is not none {
-      return true
-    }
+    if @is_for_a_number(column) and is_number(cell) { return true }
   }
 
   false
@@ -52,6 +66,8 @@ fn Columns.has_its_number(self, line: [Str]) -> Bool {
 fn Columns.is_for_a_number(self, column: Int) -> Bool {
   @headings.get(column) is some(heading) and @numbers.has(heading)
 }
+
+fn is_number(cell: Str) -> Bool { plain_number(unicode.trim(cell))?.to_float() is not none }
 
 fn lines_of(cell: Str) -> List<Str> {
   cell.split('\n').list().flat_map(line => line.split('\r').list())
