@@ -163,6 +163,13 @@ test "an unquoted 1,200 isn't read as 1 when there's a column to spare" {
   })
 }
 
+test "a cost of 1.200 isn't read as $1.20" {
+  play(() => {
+    expect signed_in("admin").send(Server.importing.add_services("Name;Cost\nMaps;1.200")) fails e
+      and e.message.starts_with("Row 2: “cost” needs an amount")
+  })
+}
+
 test "two numbers side by side are imported if they can't be one, or both have a heading" {
   play(() => {
     dev = small_desk()
