@@ -415,16 +415,22 @@ test "however a row's services are separated, the piece gets them all or the imp
   expect saved.size == 1 and hosts.all(it => saved[0].details.service_ids.has("s{it}"))
 }
 
-test "a cost with commas in it is imported as that amount or refused" (
+test "however a cost's thousands are set off, it's imported as that amount or refused" (
   cost: MonthlyCost,
   has_sign: Bool,
   spare_columns: Choice,
   layout: Layout,
 ) {
   (dollars, cents) = (cost.units / 100, cost.units % 100)
-  typed: Text = "{if has_sign { "$" } else { "" }}{dollars.with_commas()}"
-  expect_cost_or_refusal(typed, Usd.units(dollars * 100), spare_columns, layout)
-  expect_cost_or_refusal("{typed}.{cents.zero_pad(2)}", cost, spare_columns, layout)
+  sign = if has_sign { "$" } else { "" }
+  for (thousands, point) in [(",", "."), (".", ","), (" ", ","), ("'", ".")] {
+    typed: Text = "{sign}{dollars.with_commas().replace(",", thousands)}"
+    expect_cost_or_refusal(typed, Usd.units(dollars * 100), spare_columns, layout)
+
+    // Between commas, 9,50 is two good cells, and nothing shows that it was meant as one.
+    if point == "," and separators[layout.separator] == "," { continue }
+    expect_cost_or_refusal("{typed}{point}{cents.zero_pad(2)}", cost, spare_columns, layout)
+  }
 }
 
 fn expect_cost_or_refusal(typed: Str, cost: Usd, spare_columns: Int, layout: Layout) {
