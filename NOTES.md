@@ -4,8 +4,8 @@
 - **Is a service ranked by its own cost, or by all that freezing its pieces would save?** Freezing one service's pieces can leave a second unused too. The rank goes by its own cost, so that no dollar is in two rows, and the row names what else it frees.
 - **Does a service that's already unused count toward a ticked set?** Read literally, it would count toward every set, even an empty one. It's left out of the preview, and listed apart as ready to shut down.
 - **May an admin lift a protection?** No, since the spec says only editors. An admin can make someone else an editor, though, so could invite a second address of their own as one.
-- **Which currency?** Every cost is in US dollars, and is read the US way, so an imported 1.200 is $1.20.
-- **Should an import be shown before it's saved?** It isn't now. A row that looks misread is refused, but in a hand-typed CSV file an unquoted comma can't always be noticed. Under Name, Cost and Purpose, `Maps, 2016,900` costs $2,016.
+- **Which currency?** Every cost is in US dollars, and is read the US way, so an imported 1,200 is twelve hundred, and 1.200 is refused.
+- **Should an import be shown before it's saved?** It isn't now. A row that looks misread is refused, but in a hand-typed CSV file an unquoted comma can't always be noticed. Under Name, Cost and Purpose, `Maps, 2016,900` costs $2,016, and `Maps,9,50` costs $9.
 
 ## Rules that must always hold
 Who may see and do what:
@@ -44,7 +44,7 @@ Savings:
 - An import's first line has the headings, and decides what separates the cells. Each imported piece has to name its services, and columns with other headings are ignored.
 - An import is refused if a row may have been misread:
   - it has more cells than there are headings, even blank ones;
-  - a comma in a number doesn't set off thousands;
+  - a comma in a number doesn't set off thousands, or a point may;
   - a number and the cell after it could be one unquoted number, as 1,200 could, unless they're the hours and the views;
   - a cell has both a tab and a line break, or two lone quotes, such as ditto marks, join lines that line up as rows;
   - the next filled cell after its services names a service that isn't among them.

@@ -84,7 +84,7 @@ fn service_in(row: Row) -> ServiceDetails {
     name: row.required("name", "at most 80 characters", cell => ServiceName.of(cell)),
     monthly_cost: row.required(
       "cost",
-      "an amount from $0 to $10,000,000",
+      "an amount such as 1200.50, from $0 to $10,000,000",
       cell => MonthlyCost.of(try Usd.read(try plain_number(cell))),
     ),
     purpose: row.optional("purpose", "at most 500 characters", cell => Purpose.of(cell)) else "",
