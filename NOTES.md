@@ -2,8 +2,10 @@
 
 ## Open questions about the spec
 - **Is a service ranked by its own cost, or by all that freezing its pieces would save?** Freezing one service's pieces can leave a second unused too. The rank goes by its own cost, so that no dollar is in two rows, and the row names what else it frees.
-- **Does a service that's already unused count toward a ticked set?** Read literally, it would count toward every set, even an empty one. It's left out of the preview, and listed apart as ready to shut down.
+- **Does a service that's already unused count toward a ticked set?** Read literally, it would count toward every set, even an empty one. It's left out of the preview, and listed apart as ready to shut down. So a plan has $0 "still to save" once its pieces are frozen, even while their services are still being paid for.
 - **May an admin lift a protection?** No, since the spec says only editors. An admin can make someone else an editor, though, so could invite a second address of their own as one.
+- **Should a protection lock its services' names too?** It doesn't. A developer could rename a held service, list a new one under the old name, and shut that down. The history would show each step.
+- **How good must a suggestion be?** It can miss one piece that frees several cheap services, if over twelve costlier ones fit the hours. Ticking that row of the ranking then saves more.
 - **Which currency?** Every cost is in US dollars, and is read the US way, so an imported 1,200 is twelve hundred, and 1.200 is refused.
 - **Should an import be shown before it's saved?** It isn't now. A row that looks misread is refused, but in a hand-typed CSV file an unquoted comma can't always be noticed. Under Name, Cost and Purpose, `Maps, 2016,900` costs $2,016, and `Maps,9,50` costs $9.
 
@@ -34,16 +36,16 @@ Savings:
 - "You'd still pay for", "also frees" and a suggestion never disagree with the preview.
 
 ## Other rules
-- No two services share a name, and no two pieces a title, whatever their capitals or spacing.
+- No two services share a name, and no two pieces a title, whatever their capitals or spacing. An invisible character, such as a zero-width space, does make a name different.
 - A cost is from $0 to $10,000,000 a month. Freezing takes more than 0 hours and at most 10,000, to two decimal places.
 - A protection needs a reason. While it lasts, a developer can still correct the piece's hours, year and views, and add services.
 - Several pieces are marked frozen together or not at all.
 - A developer can make a frozen piece live again if its services are running. Until then it can't be protected.
 - Freezing and shutting down are records of work done elsewhere. The app cancels nothing itself, and a developer can mark a service as running again.
 - The ranking has unused services first, then the rest by monthly cost over the hours of their live pieces, to the cent, and last those that a protected piece uses. Ties go to the costlier service, and then by name.
-- An import's first line has the headings, and decides what separates the cells. Each imported piece has to name its services, and columns with other headings are ignored.
+- An import's first line has the headings, and decides what separates the cells. Each imported piece has to name its services, and columns with other headings are ignored. It can't name a service that has a semicolon in its name, and quotes around a whole cell are taken off.
 - An import is refused if a row may have been misread:
-  - it has more cells than there are headings, even blank ones;
+  - it has more cells than there are headings, even blank ones, or fills two columns that have the same heading;
   - a comma in a number doesn't set off thousands, or a point may;
   - a number and the cell after it could be one unquoted number, as 1,200 could, unless they're the hours and the views;
   - a cell has both a tab and a line break, or two lone quotes, such as ditto marks, join lines that line up as rows;

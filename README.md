@@ -31,9 +31,9 @@ For a desk to try, paste sample/services.csv into Import on Services, and then s
 
 **What a call does.** It also proves that:
 - protecting, lifting, freezing, making live again, shutting down, restoring, and deleting a piece or a service are each accepted exactly when the rules allow it and, apart from protecting, the caller's screen was up to date;
-- a developer's new or edited piece or service is accepted if it keeps the rules and its name is free;
+- a developer's new or edited piece or service is accepted if it keeps the rules, its name is free, and nobody has edited it meanwhile;
 - each of those saves what was asked and its history, and changes no other row of the desk. Saving or deleting a plan changes just that plan. That a valid plan or import is accepted is only tested;
-- an import that's accepted adds each row with the values in its cells and every service that it names, adds nothing else, and leaves what was listed alone. Splitting the pasted text into cells, reading a number such as $1,200, and matching headings and names whatever their capitals, are only tested, on generated sheets;
+- an import that's accepted adds each row with the values in its cells and every service that it names, adds nothing else, and leaves what was listed alone. Splitting the pasted text into rows and cells, noticing one that was split wrongly, reading a number such as $1,200, and matching headings and names whatever their capitals, are only tested, on generated sheets;
 - the page is sent every saved piece, service and plan and no others, each as it was saved, and any history entry that it's sent is as it was saved. The order of those lists, and which entries are on a page of the history, are only tested.
 
 **What the planner works out.** For any desk, it proves that:
@@ -44,7 +44,7 @@ For a desk to try, paste sample/services.csv into Import on Services, and then s
 - each service's cost is in the right one of unused, within reach, held and already saved, and the monthly bill is the cost of those that are running;
 - a suggestion fits the hours, includes no protected piece, has the hours and the saving of its own pieces, and saves at least the cost of any one service that could be freed in that time. It isn't always the best set.
 
-**Where the proofs stop.** They take the store and Stet's routes on trust, including that a refused call saves nothing, which is what makes an import or a freeze all or none. They say nothing of a call that panics, or of how a screen passes its ticks in and draws the answer.
+**Where the proofs stop.** They take the store and Stet's routes on trust, including that a refused call saves nothing, which is what makes an import or a freeze all or none. They go by the caller's role, and an admin can make anyone else an editor. They say nothing of a call that panics, or of how a screen passes its ticks in and draws the answer.
 
 **Checked at run time.** The store refuses a repeated name or title, and a desk is checked for a repeated piece or service whenever it's sent. The first list above is also checked on every change, and its rule about services is checked on the saved rows when a new release starts.
 
