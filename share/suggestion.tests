@@ -45,3 +45,49 @@ test "a suggestion saves at least as much as any one service that fits" (
     if alone.hours <= budget { expect saving >= alone.monthly_saving }
   }
 }
+
+test "of two sets that save the same, the quicker is suggested" {
+  tied = Desk {
+    services: [a_service("A", 100), a_service("B", 100)],
+    pieces: [a_piece("a", 3, ["A"]), a_piece("b", 2, ["B"])],
+  }
+
+  expect suggest(tied, 4).pieces.map(it => it.id) == ["b"]
+}
+
+// Adds services of $1,000 that each have one piece of their own, of 10 hours.
+fn crowded(desk: Desk, count: Int) -> Desk {
+  var services = copy desk.services, pieces = copy desk.pieces
+  for number in 0..count {
+    services.push(a_service("large {number}", 1_000))
+    pieces.push(a_piece("own {number}", 10, ["large {number}"]))
+  }
+
+  Desk { services, pieces }
+}
+
+test "one piece that frees five cheaper services beats any number of costlier ones" {
+  names: List<service.ServiceName> = ["a", "b", "c", "d", "e"]
+  sharing = Desk {
+    services: names.map(name => a_service(name, 900)),
+    pieces: [a_piece("Shared", 10, names.map(name => Text(name)))],
+  }
+
+  shown = suggest(crowded(sharing, each(11, 12, 13, 95)), 10)
+  expect shown.pieces.map(it => it.id) == ["Shared"] and shown.monthly_saving == 4_500
+}
+
+test "a free service's row is matched too, without its pieces that save nothing" {
+  on_a_free_host = Desk {
+    services: [a_service("free", 0), a_service("a", 900), a_service("b", 900), a_service("c", 700)],
+    pieces: [
+      a_piece("first", 4, ["free", "a"]),
+      a_piece("second", 4, ["free", "b"]),
+      a_piece("idle", 1, ["free"]),
+      a_piece("top of the ranking", 3, ["c"]),
+    ],
+  }
+
+  shown = suggest(crowded(on_a_free_host, each(0, 13, 14)), 10)
+  expect shown.pieces.map(it => it.id) == ["first", "second"] and shown.monthly_saving == 1_800
+}

@@ -2,6 +2,7 @@
 import test_tabs { BrowserTab, css }
 import server/scenarios { wait }
 import ./account { signed_in }
+import ./importing { sample_desk }
 import ./inventory { desk_seen_by, open_piece, small_desk }
 import ./main { play }
 import ./people { invited }
@@ -196,5 +197,56 @@ test "a suggestion replaces the ticks, unless nothing fits" {
     tab.type("Hours to spare", "10")
     tab.click("Suggest")
     expect tab.texts(css(".freed li")) == ["Database $600", "Search $100", "Tiles $900"]
+  })
+}
+
+// ## Suggestions on larger desks
+
+fn ask_for(tab: BrowserTab, hours: Str) {
+  tab.type("Hours to spare", hours)
+  tab.click("Suggest")
+}
+
+fn expect_ticked(tab: BrowserTab, count: Str, figures: Str, freed: List<Text>) {
+  expect tab.texts(css(".preview summary")) == ["{count} ticked"]
+  expect saving(tab).starts_with(figures)
+  expect tab.texts(css(".freed li > div")) == freed
+}
+
+test "on the sample desk, a suggestion saves the most that its hours can" {
+  play(() => {
+    tab = sample_desk().open_tab("/")
+    ask_for(tab, "24")
+    expect_ticked(tab, "6 pieces", "$2,430 a month | $29,160 a year, for 22.5 h", [
+      "Elections database",
+      "Map tile server",
+    ])
+
+    ask_for(tab, "61")
+    expect_ticked(tab, "11 pieces", "$4,644.99 a month | $55,739.88 a year, for 61 h", [
+      "Geocoding API",
+      "Live scores feed",
+      "Map tile server",
+      "Panorama hosting",
+      "Video streaming",
+    ])
+  })
+}
+
+test "on the sample desk, a suggestion goes round a protected piece" {
+  play(() => {
+    tab = sample_desk().open_tab("/")
+    _ = editor_protecting("Election night 2012")
+    wait(5s)
+    for hours in ["24", "2"] {
+      ask_for(tab, hours)
+      expect_ticked(tab, "7 pieces", "$2,315 a month | $27,780 a year, for 21 h", [
+        "Geocoding API",
+        "Live scores feed",
+        "Map tile server",
+      ])
+    }
+
+    expect tab.is_visible("No paid service can be freed in 2 h.")
   })
 }
