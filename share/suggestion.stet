@@ -10,7 +10,7 @@ import ./piece { Piece, total_hours }
 import ./ranking { Prospect, ranking, row_is_on_the_desk, saving_per_hour }
 import ./savings { Preview, counts_as_saved, depends_on, preview }
 import ./service { Service }
-import ./units { Hours }
+import ./units { Hours, Usd }
 
 // Trying every start would keep the page waiting on a large desk.
 const max_starts = 12
@@ -26,6 +26,16 @@ pub fn suggest(desk: Desk, budget: Hours) -> Preview {
       result.monthly_saving >= row.service.details.monthly_cost
     }
   }
+
+  claim result.pieces.is_empty() == (paid_services_that_fit(desk, budget) == 0)
+
+  // Nobody does better by ticking one row of the ranking, even a free service's.
+  claim every service in desk.services {
+    if fits(service, desk, budget) { result.monthly_saving >= saving_of_row(service, desk) }
+  }
+
+  // With few enough services, nobody does better with any ticks at all.
+  claim if paid_services_that_fit(desk, budget) <= 16 { is_unbeaten(result, desk, budget) }
 
   candidates = ranking(desk).filter(it => is_worth_trying(it, budget))
   var starts = candidates.sorted_by(it => -it.service.details.monthly_cost.units)
@@ -71,6 +81,42 @@ spec fn is_freed_by(chosen: [Piece], desk: Desk, service: Service) -> Bool {
     and (every piece in desk.pieces {
       if depends_on(piece, service) { chosen.has(piece) }
     })
+}
+
+spec fn fits(service: Service, desk: Desk, budget: Hours) -> Bool {
+  live_pieces = desk.pieces.filter(piece => depends_on(piece, service))
+  service.shut_down is none
+    and not live_pieces.is_empty()
+    and (every piece in live_pieces { piece.status is :freezable })
+    and live_pieces.sum(piece => piece.details.hours) <= budget
+}
+
+spec fn paid_services_that_fit(desk: Desk, budget: Hours) -> Int {
+  desk.services.count(it => it.details.monthly_cost > 0 and fits(it, desk, budget))
+}
+
+// This counts what the row also frees.
+spec fn saving_of_row(service: Service, desk: Desk) -> Usd {
+  live_pieces = desk.pieces.filter(piece => depends_on(piece, service))
+  desk.services.filter(it => is_freed_by(live_pieces, desk, it)).sum(it => it.details.monthly_cost)
+}
+
+// No set that fits saves more, or saves as much in fewer hours.
+spec fn is_unbeaten(shown: Preview, desk: Desk, budget: Hours) -> Bool {
+  every ticked: Set<Text> {
+    ticked_hours(desk.pieces, ticked) > budget
+      or ticked_saving(desk, ticked) < shown.monthly_saving
+      or (ticked_saving(desk, ticked) == shown.monthly_saving
+        and ticked_hours(desk.pieces, ticked) >= shown.hours)
+  }
+}
+
+spec fn ticked_hours(pieces: [Piece], ticked: Set<Text>) -> Hours {
+  pieces.filter(it => it.status is :freezable and ticked.has(it.id)).sum(it => it.details.hours)
+}
+
+spec fn ticked_saving(desk: Desk, ticked: Set<Text>) -> Usd {
+  desk.services.filter(it => counts_as_saved(desk, ticked, it)).sum(it => it.details.monthly_cost)
 }
 
 fn is_worth_trying(ranked: Prospect, budget: Hours) -> Bool {

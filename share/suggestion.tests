@@ -91,3 +91,66 @@ test "a free service's row is matched too, without its pieces that save nothing"
   shown = suggest(crowded(on_a_free_host, each(0, 13, 14)), 10)
   expect shown.pieces.map(it => it.id) == ["first", "second"] and shown.monthly_saving == 1_800
 }
+
+// ## Tangled desks
+// These have many services for their pieces, so that a piece often frees several at once.
+
+type HostNumber = Int where 0 <= it < 16
+type Small = Int where 0 <= it < 8
+data Tangle { hours: Small, hosts: (HostNumber, HostNumber, HostNumber), fate: Small }
+type Tangles = List<Tangle> where it.size <= 8
+
+fn tangled_desk(tangles: [Tangle]) -> Desk {
+  costs: List<service.MonthlyCost> = [900, 0, 600, 300, 49.99, 900, 750, 600]
+  var services = List.filled_by(16, number => a_service("s{number}", costs[number % 8]))
+  services[15].shut_down = desk.a_mark
+  var pieces = List<Piece>()
+  for number, tangle in tangles {
+    status: piece.Status = match tangle.fate {
+      7 => protected
+      6 => desk.frozen
+      else => :freezable
+    }
+
+    (a, b, c) = tangle.hosts
+    hours = Hours.units(150 * (tangle.hours + 1))
+    pieces.push(a_piece("p{number}", hours, ["s{a}", "s{b}", "s{c}"], status))
+  }
+
+  Desk { services, pieces }
+}
+
+test "a suggestion has the figures of the best of all the sets of pieces" (
+  tangles: Tangles,
+  whole_hours: Small,
+) {
+  tangled = tangled_desk(tangles)
+  var sets: List<List<Text>> = [[]]
+  for piece in tangled.pieces { sets = sets + sets.map(ids => ids + [piece.id]) }
+  previews = sets.map(ids => preview(tangled, Set.of(ids)))
+  for quarter in 0..4 {
+    budget = Hours.units(100 * (8 * quarter + whole_hours))
+    best = previews.filter(it => it.hours <= budget).map(it => (it.monthly_saving, -it.hours)).max()
+    shown = suggest(tangled, budget)
+    expect best == (shown.monthly_saving, -shown.hours)
+  }
+}
+
+test "on a crowded desk, no row that fits saves more, and each suggested piece frees something" (
+  tangles: Tangles,
+  more_services: Small,
+  more_hours: Small,
+) {
+  busy = crowded(tangled_desk(tangles), 13 + more_services)
+  budget = Hours.units(100 * (10 + 2 * more_hours))
+  shown = suggest(busy, budget)
+  for row in ranking(busy) {
+    alone = preview(busy, Set.of(row.live_pieces.map(it => it.id)))
+    if row.outlook is :freeable(_) and alone.hours <= budget {
+      expect shown.monthly_saving >= alone.monthly_saving
+    }
+  }
+
+  paid = shown.freed.filter(it => it.details.monthly_cost > 0)
+  expect shown.pieces.all(piece => paid.any(it => piece.uses(it.id)))
+}

@@ -22,10 +22,6 @@ proof fn row_is_a_candidate(row: Prospect, desk: Desk, budget: Hours) {
 
 // ## The hours
 
-spec fn ticked_hours(pieces: [Piece], ticked: Set<Text>) -> Hours {
-  pieces.filter(it => it.status is :freezable and ticked.has(it.id)).sum(it => it.details.hours)
-}
-
 spec fn unticked_hours(pieces: [Piece], ticked: Set<Text>) -> Hours {
   pieces.sum(it => if ticked.has(it.id) { Hours.units(0) } else { it.details.hours })
 }
