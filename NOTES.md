@@ -5,7 +5,6 @@
 - **Does a service that's already unused count toward a ticked set?** Read literally, it would count toward every set, even an empty one. It's left out of the preview, and listed apart as ready to shut down. So a plan has $0 "still to save" once its pieces are frozen, even while their services are still being paid for.
 - **May an admin lift a protection?** No, since the spec says only editors. An admin can make someone else an editor, though, so could invite a second address of their own as one.
 - **Should a protection lock its services' names too?** It doesn't. A developer could rename a held service, list a new one under the old name, and shut that down. The history would show each step.
-- **How good must a suggestion be?** It can miss one piece that frees several cheap services, if over twelve costlier ones fit the hours. Ticking that row of the ranking then saves more.
 - **Which currency?** Every cost is in US dollars, and is read the US way, so an imported 1,200 is twelve hundred, and 1.200 is refused.
 - **Should an import be shown before it's saved?** It isn't now. A row that looks misread is refused, but in a hand-typed CSV file an unquoted comma can't always be noticed. Under Name, Cost and Purpose, `Maps, 2016,900` costs $2,016, and `Maps,9,50` costs $9.
 
@@ -34,6 +33,7 @@ Savings:
 - No saving is ever promised that would take freezing a protected piece.
 - A piece's hours count once, however many services it uses.
 - "You'd still pay for", "also frees" and a suggestion never disagree with the preview.
+- A suggestion never saves less than ticking one row that fits the hours, counting what that row also frees. When 16 or fewer paid services fit, no set that fits saves more. A service fits when it's running, it has live pieces, none of them is protected, and together they take no more than the hours given.
 
 ## Other rules
 - No two services share a name, and no two pieces a title, whatever their capitals or spacing. An invisible character, such as a zero-width space, does make a name different.
@@ -51,5 +51,5 @@ Savings:
   - a cell has both a tab and a line break, or two lone quotes, such as ditto marks, join lines that line up as rows;
   - the next filled cell after its services names a service that isn't among them.
 - Ticks are one person's own, and last until the page is reloaded. Unticking a service unticks all of its pieces, including any that it shares. A ticked piece that's then protected is left out of the preview, which says so.
-- A suggested set replaces the ticks. It fits the hours and saves at least the cost of any one service that would fit, but isn't always the best set.
+- A suggested set fits the hours and replaces the ticks. If no paid service fits, the page says so and the ticks stay. When 16 or fewer fit, it's the quickest of the sets that save the most.
 - A plan is a fixed set of pieces, whose figures follow the desk as it is now. To change one, open it in the planner and save another.

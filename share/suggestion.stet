@@ -1,15 +1,15 @@
 // Chooses pieces to freeze in a given number of hours.
 //
-// Services share pieces, which makes finding the very best set a hard problem. This starts from
-// each of the costliest services in turn, keeps adding whichever service pays best for its extra
-// hours, and takes the best result.
+// Services share pieces, which makes finding the very best set a hard problem. If few services fit,
+// this tries every set of them, and otherwise it makes a few good guesses.
 part proofs/suggestion
 
 import ./desk { Desk }
 import ./piece { Piece, total_hours }
-import ./ranking { Prospect, ranking, row_is_on_the_desk, saving_per_hour }
+import ./ranking { Prospect, prospect, ranking, row_is_on_the_desk, saving_per_hour }
 import ./savings { Preview, counts_as_saved, depends_on, preview }
-import ./service { Service }
+import ./service { Service, total_cost }
+import ./service_sets { best_set, cost_of, hours_to_free, is_best_of, is_chosen_from }
 import ./units { Hours, Usd }
 
 // Trying every start would keep the page waiting on a large desk.
@@ -37,33 +37,15 @@ pub fn suggest(desk: Desk, budget: Hours) -> Preview {
   // With few enough services, nobody does better with any ticks at all.
   claim if paid_services_that_fit(desk, budget) <= 16 { is_unbeaten(result, desk, budget) }
 
-  candidates = ranking(desk).filter(it => is_worth_trying(it, budget))
-  var starts = candidates.sorted_by(it => -it.service.details.monthly_cost.units)
-  starts.truncate(max_starts)
-  if candidates.first() is some(top_ranked) { starts.push(top_ranked) }
-
-  prove every row in candidates { is_candidate(row, desk, budget) } by {
-    row_is_a_candidate(row, desk, budget)
+  paid = desk.services.filter(it => is_paid(it) and can_be_freed(it, desk, budget))
+  prove paid == paid_and_fitting(desk, budget)
+  best = if paid.size <= service_sets.max_services {
+    best_of_all(paid, desk, budget)
+  } else {
+    best_guess(desk, budget)
   }
 
-  prove every start in starts { candidates.has(start) }
-  prove every row in candidates {
-    starts.size > 0 and starts[0].service.details.monthly_cost >= row.service.details.monthly_cost
-  }
-
-  nothing = Set<Text>()
-  var best = preview(desk, nothing)
-  proof preview_adds_up(best, desk, nothing)
-  for at, start in starts {
-    invariant adds_up(best, desk) and best.monthly_saving >= 0
-    invariant best.hours <= budget or best.pieces.is_empty()
-    invariant every piece in best.pieces { piece.status is :freezable }
-    invariant at == 0 or best.monthly_saving >= starts[0].service.details.monthly_cost
-
-    tried = try_from(start, desk, candidates, budget)
-    if is_better(tried, best) { best = tried }
-  }
-
+  proof no_service_is_missed(best, desk, budget)
   best
 }
 
@@ -119,10 +101,112 @@ spec fn ticked_saving(desk: Desk, ticked: Set<Text>) -> Usd {
   desk.services.filter(it => counts_as_saved(desk, ticked, it)).sum(it => it.details.monthly_cost)
 }
 
-fn is_worth_trying(ranked: Prospect, budget: Hours) -> Bool {
-  ranked.outlook is :freeable(_)
-    and ranked.service.details.monthly_cost > 0
-    and total_hours(ranked.live_pieces) <= budget
+fn is_paid(service: Service) -> Bool { service.details.monthly_cost > 0 }
+
+fn can_be_freed(service: Service, desk: Desk, budget: Hours) -> Bool {
+  claim result == fits(service, desk, budget)
+
+  service.is_running() and is_within(prospect(desk, service), budget)
+}
+
+fn is_within(row: Prospect, budget: Hours) -> Bool {
+  row.outlook is :freeable(_) and total_hours(row.live_pieces) <= budget
+}
+
+fn ticks_to_free(services: [Service], desk: Desk) -> Set<Text> {
+  claim ticks_just(services, desk, result)
+
+  needed = desk.pieces.filter(piece => piece.is_live() and services.any(it => piece.uses(it.id)))
+  var ticked = Set<Text>()
+  tick(edit ticked, needed)
+  ticked
+}
+
+// ## Trying every set
+
+fn best_of_all(paid: [Service], desk: Desk, budget: Hours) -> Preview {
+  proved require paid == paid_and_fitting(desk, budget) and paid.size <= service_sets.max_services
+  claim is_sound(result, desk, budget) and is_unbeaten(result, desk, budget)
+  claim matches_each_row(result, desk, budget)
+  claim if paid.is_empty() { result.pieces.is_empty() }
+
+  set = best_set(paid, desk.pieces.filter(piece => piece.is_live()), budget)
+  ticked = ticks_to_free(set, desk)
+  best = preview(desk, ticked)
+  proof preview_adds_up(best, desk, ticked)
+  proof hours_of_a_set(set, desk, budget, ticked)
+  proof set_is_saved(set, paid, desk, budget, ticked)
+  proof best_set_is_unbeaten(set, best, desk, budget)
+  best
+}
+
+// ## Guessing
+
+fn best_guess(desk: Desk, budget: Hours) -> Preview {
+  claim is_sound(result, desk, budget) and matches_each_row(result, desk, budget)
+
+  rows = ranking(desk).filter(it => is_within(it, budget))
+  prove every row in rows { is_candidate(row, desk, budget) } by {
+    row_is_a_candidate(row, desk, budget)
+  }
+
+  prove every it in desk.services {
+    if fits(it, desk, budget) { rows.has(prospect(desk, it)) }
+  } by {
+    fitting_service_is_a_row(it, desk, budget)
+  }
+
+  starts = starts_among(rows, desk, budget)
+  candidates = rows.filter(it => is_paid(it.service))
+  nothing = Set<Text>()
+  var best = preview(desk, nothing)
+  proof preview_adds_up(best, desk, nothing)
+  for at, start in starts {
+    invariant is_sound(best, desk, budget)
+    invariant at == 0 or best.monthly_saving >= cost_of(starts[at - 1])
+
+    tried = try_from(start, desk, candidates, budget)
+    if is_better(tried, best) { best = tried }
+  }
+
+  best
+}
+
+// Gives each of the costliest services, the top of the ranking, and last, all that's freed by the
+// row that saves the most.
+fn starts_among(rows: [Prospect], desk: Desk, budget: Hours) -> List<List<Service>> {
+  proved require every row in rows { is_candidate(row, desk, budget) }
+  claim every start in result { fit_together(start, desk, budget) }
+  claim every row in rows {
+    result.size > 0 and cost_of(result[result.size - 1]) >= saving_of_row(row.service, desk)
+  }
+
+  paid = rows.map(it => it.service).filter(is_paid)
+  var leading = paid.sorted_by(it => -it.details.monthly_cost.units)
+  leading.truncate(max_starts)
+  if paid.first() is some(top_ranked) { leading.push(top_ranked) }
+  prove every it in leading { paid.has(it) }
+  prove every it in leading { fit_together([it], desk, budget) } by {
+    one_service_is_a_set(it, desk, budget)
+  }
+
+  var starts: List<List<Service>> = leading.map(it => [it])
+  freed_by_each = rows.map(row => freed_by_row(row, desk, budget))
+  if freed_by_each.max_by(freed => total_cost(freed)) is some(most) { starts.push(most) }
+  starts
+}
+
+// Gives only paid services, since a free one may have pieces whose hours would be wasted.
+fn freed_by_row(row: Prospect, desk: Desk, budget: Hours) -> List<Service> {
+  proved require is_candidate(row, desk, budget)
+  claim fit_together(result, desk, budget) and cost_of(result) == saving_of_row(row.service, desk)
+
+  ticked = ticks_to_free([row.service], desk)
+  alone = preview(desk, ticked)
+  proof preview_adds_up(alone, desk, ticked)
+  proof ticks_of_a_row(row.service, desk, budget, ticked)
+  proof paid_part_is_as_good(alone.pieces, desk, budget)
+  alone.freed.filter(is_paid)
 }
 
 fn is_better(one: Preview, other: Preview) -> Bool {
@@ -130,21 +214,18 @@ fn is_better(one: Preview, other: Preview) -> Bool {
     or (one.monthly_saving == other.monthly_saving and one.hours < other.hours)
 }
 
-// Ticks the pieces on `start`, and on as many more services as fit.
-fn try_from(start: Prospect, desk: Desk, candidates: [Prospect], budget: Hours) -> Preview {
-  proved require candidates.has(start)
+// Ticks the pieces on `start`, and keeps adding whichever service pays best for its extra hours.
+fn try_from(start: [Service], desk: Desk, candidates: [Prospect], budget: Hours) -> Preview {
+  proved require fit_together(start, desk, budget)
     and every row in candidates { is_candidate(row, desk, budget) }
-  claim result.hours <= budget and adds_up(result, desk)
-  claim every piece in result.pieces { piece.status is :freezable }
-  claim result.monthly_saving >= start.service.details.monthly_cost
+  claim is_sound(result, desk, budget) and result.monthly_saving >= cost_of(start)
 
-  var ticked = Set<Text>()
-  var left = budget - extra_hours(start, ticked)
-  spec unticked = ticked
-  tick(edit ticked, start.live_pieces)
-  proof hours_of_ticking(start, desk, budget, unticked, ticked)
+  var ticked = ticks_to_free(start, desk)
+  var left = budget - preview(desk, ticked).hours
+  proof hours_of_a_set(start, desk, budget, ticked)
   loop {
     invariant left >= 0 and ticked_hours(desk.pieces, ticked) + left == budget
+    invariant ticks_all(start, desk, ticked)
 
     extra = candidates.map(it => extra_hours(it, ticked))
     affordable = List.filled_by(extra.size, at => at).filter(at => 0 < extra[at] <= left)
@@ -160,7 +241,7 @@ fn try_from(start: Prospect, desk: Desk, candidates: [Prospect], budget: Hours) 
 
   tried = preview(desk, ticked)
   proof preview_adds_up(tried, desk, ticked)
-  proof start_is_saved(tried, desk, ticked, start, budget)
+  proof set_is_saved(start, desk.services, desk, budget, ticked)
   tried
 }
 

@@ -1,6 +1,20 @@
-import ./desk { Sketch, a_piece, a_service, protected, sketched_desk }
+import ./desk { Sketch, a_mark, a_piece, a_service, frozen, protected, sketched_desk }
+import ./piece { FreezingHours, Status }
+import ./service { MonthlyCost, ServiceName }
 
-fn suggested(budget: Hours) -> List<Text> {
+// Adds services that each have one piece of their own.
+fn crowded(desk: Desk, count: Int, cost: MonthlyCost = 1_000, hours: FreezingHours = 10) -> Desk {
+  var services = copy desk.services, pieces = copy desk.pieces
+  for number in 0..count {
+    services.push(a_service("crowd {number}", cost))
+    pieces.push(a_piece("own {number}", hours, ["crowd {number}"]))
+  }
+
+  Desk { services, pieces }
+}
+
+// With a crowd of services that save a cent each, too many fit for every set to be tried.
+fn suggested(budget: Hours, crowd: Int = 0) -> List<Text> {
   tricky = Desk {
     services: [
       a_service("quick", 200),
@@ -18,17 +32,22 @@ fn suggested(budget: Hours) -> List<Text> {
     ],
   }
 
-  suggest(tricky, budget).pieces.map(piece => piece.id)
+  suggest(crowded(tricky, crowd, cost: 0.01, hours: 9), budget).pieces.map(piece => piece.id)
 }
 
 test "nothing is suggested if no service fits" { expect suggested(each(-1, 0, 0.99)).is_empty() }
 
 test "the top of the ranking is passed over if it would crowd out a larger saving" {
-  expect suggested(9) == ["quiz"]
-  expect suggested(10) == ["atlas"]
+  crowd = each(0, 20)
+  expect suggested(9, crowd: crowd) == ["quiz"]
+  expect suggested(10, crowd: crowd) == ["atlas"]
 }
 
-test "a service is judged by the hours that it adds" { expect suggested(11) == ["atlas", "inset"] }
+test "a service is judged by the hours that it adds" {
+  crowd = each(0, 20)
+  expect suggested(11, crowd: crowd) == ["atlas", "inset"]
+  expect suggested(12, crowd: crowd) == ["quiz", "atlas", "inset"]
+}
 
 test "spare hours aren't spent on pieces that save nothing" {
   expect suggested(100) == ["quiz", "atlas", "inset"]
@@ -55,19 +74,8 @@ test "of two sets that save the same, the quicker is suggested" {
   expect suggest(tied, 4).pieces.map(it => it.id) == ["b"]
 }
 
-// Adds services of $1,000 that each have one piece of their own, of 10 hours.
-fn crowded(desk: Desk, count: Int) -> Desk {
-  var services = copy desk.services, pieces = copy desk.pieces
-  for number in 0..count {
-    services.push(a_service("large {number}", 1_000))
-    pieces.push(a_piece("own {number}", 10, ["large {number}"]))
-  }
-
-  Desk { services, pieces }
-}
-
 test "one piece that frees five cheaper services beats any number of costlier ones" {
-  names: List<service.ServiceName> = ["a", "b", "c", "d", "e"]
+  names: List<ServiceName> = ["a", "b", "c", "d", "e"]
   sharing = Desk {
     services: names.map(name => a_service(name, 900)),
     pieces: [a_piece("Shared", 10, names.map(name => Text(name)))],
@@ -101,14 +109,14 @@ data Tangle { hours: Small, hosts: (HostNumber, HostNumber, HostNumber), fate: S
 type Tangles = List<Tangle> where it.size <= 8
 
 fn tangled_desk(tangles: [Tangle]) -> Desk {
-  costs: List<service.MonthlyCost> = [900, 0, 600, 300, 49.99, 900, 750, 600]
+  costs: List<MonthlyCost> = [900, 0, 600, 300, 49.99, 900, 750, 600]
   var services = List.filled_by(16, number => a_service("s{number}", costs[number % 8]))
-  services[15].shut_down = desk.a_mark
+  services[15].shut_down = a_mark
   var pieces = List<Piece>()
   for number, tangle in tangles {
-    status: piece.Status = match tangle.fate {
+    status: Status = match tangle.fate {
       7 => protected
-      6 => desk.frozen
+      6 => frozen
       else => :freezable
     }
 

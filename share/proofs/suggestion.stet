@@ -1,5 +1,11 @@
-// Why a suggestion fits its hours, and has the figures of its pieces.
+// Why a suggestion fits its hours, has the figures of its pieces, and isn't beaten.
 part of suggestion
+
+spec fn is_sound(shown: Preview, desk: Desk, budget: Hours) -> Bool {
+  (shown.hours <= budget or shown.pieces.is_empty())
+    and (every piece in shown.pieces { piece.status is :freezable })
+    and adds_up(shown, desk)
+}
 
 // A running service whose live pieces can all be frozen within the budget.
 spec fn is_candidate(row: Prospect, desk: Desk, budget: Hours) -> Bool {
@@ -80,18 +86,263 @@ proof fn preview_adds_up(shown: Preview, desk: Desk, ticked: Set<Text>) {
   }
 }
 
-proof fn start_is_saved(
-  shown: Preview,
+// ## Sets of services
+
+spec fn live_pieces_of(desk: Desk) -> [Piece] { desk.pieces.filter(piece => piece.is_live()) }
+
+spec fn ticks_just(set: [Service], desk: Desk, ticked: Set<Text>) -> Bool {
+  every piece in desk.pieces {
+    ticked.has(piece.id) == any it in set { depends_on(piece, it) }
+  }
+}
+
+spec fn ticks_all(set: [Service], desk: Desk, ticked: Set<Text>) -> Bool {
+  every piece in desk.pieces {
+    every it in set {
+      if depends_on(piece, it) { ticked.has(piece.id) }
+    }
+  }
+}
+
+// These services can all be freed together within the budget.
+spec fn fit_together(set: [Service], desk: Desk, budget: Hours) -> Bool {
+  is_chosen_from(set, desk.services)
+    and (every it in set { fits(it, desk, budget) })
+    and hours_to_free(set, live_pieces_of(desk)) <= budget
+}
+
+proof fn hours_of_a_set(set: [Service], desk: Desk, budget: Hours, ticked: Set<Text>) {
+  require ticks_just(set, desk, ticked) and every it in set { fits(it, desk, budget) }
+
+  claim ticked_hours(desk.pieces, ticked) == hours_to_free(set, live_pieces_of(desk))
+
+  prove every piece in desk.pieces {
+    (piece.status is :freezable and ticked.has(piece.id))
+      == (piece.is_live() and set.any(it => piece.uses(it.id)))
+  }
+}
+
+proof fn set_is_saved(
+  set: [Service],
+  among: [Service],
   desk: Desk,
-  ticked: Set<Text>,
-  start: Prospect,
   budget: Hours,
+  ticked: Set<Text>,
 ) {
-  require is_preview(shown, desk, ticked) and is_candidate(start, desk, budget)
-  require every piece in start.live_pieces { ticked.has(piece.id) }
+  require among == desk.services or among == paid_and_fitting(desk, budget)
+  require is_chosen_from(set, among) and ticks_all(set, desk, ticked)
+  require every it in set { fits(it, desk, budget) }
 
-  claim shown.monthly_saving >= start.service.details.monthly_cost
+  claim ticked_saving(desk, ticked) >= cost_of(set)
 
-  prove counts_as_saved(desk, ticked, start.service)
-  prove shown.freed.has(start.service)
+  prove every it in set { counts_as_saved(desk, ticked, it) }
+  prove cost_of(set) <= cost_of(desk.services.filter(it => set.has(it)))
+}
+
+spec fn paid_and_fitting(desk: Desk, budget: Hours) -> [Service] {
+  desk.services.filter(it => it.details.monthly_cost > 0 and fits(it, desk, budget))
+}
+
+// These are some of the desk's pieces, which can all be frozen within the budget.
+spec fn is_a_choice(chosen: [Piece], desk: Desk, budget: Hours) -> Bool {
+  chosen == desk.pieces.filter(piece => chosen.has(piece))
+    and (every piece in chosen { piece.status is :freezable })
+    and chosen.sum(piece => piece.details.hours) <= budget
+}
+
+spec fn freed_by(chosen: [Piece], desk: Desk) -> [Service] {
+  desk.services.filter(it => is_freed_by(chosen, desk, it))
+}
+
+proof fn freed_service_fits(service: Service, chosen: [Piece], desk: Desk, budget: Hours) {
+  require is_a_choice(chosen, desk, budget) and is_freed_by(chosen, desk, service)
+
+  claim fits(service, desk, budget)
+
+  prove desk.pieces.filter(it => depends_on(it, service)).sum(it => it.details.hours)
+    <= desk.pieces.filter(it => chosen.has(it)).sum(it => it.details.hours)
+}
+
+// Any choice can be cut down to the pieces on the paid services that it frees. That's why it's
+// enough to try sets of services, and not of pieces.
+proof fn paid_part_is_as_good(chosen: [Piece], desk: Desk, budget: Hours) {
+  require is_a_choice(chosen, desk, budget)
+
+  spec set = freed_by(chosen, desk).filter(is_paid)
+  claim fit_together(set, desk, budget) and cost_of(set) == cost_of(freed_by(chosen, desk))
+  claim hours_to_free(set, live_pieces_of(desk)) <= chosen.sum(piece => piece.details.hours)
+
+  prove every it in set { fits(it, desk, budget) } by {
+    freed_service_fits(it, chosen, desk, budget)
+  }
+
+  prove every piece in desk.pieces {
+    if piece.is_live() and set.any(it => piece.uses(it.id)) { chosen.has(piece) }
+  }
+
+  prove hours_to_free(set, live_pieces_of(desk))
+    <= desk.pieces.filter(it => chosen.has(it)).sum(it => it.details.hours)
+  prove every it in desk.services {
+    set.has(it) == (is_freed_by(chosen, desk, it) and is_paid(it))
+  }
+
+  proof filter_twice(desk.services, it => is_freed_by(chosen, desk, it), is_paid, it => set.has(it))
+}
+
+proof fn filter_twice(
+  services: [Service],
+  first: fn(Service) -> Bool,
+  second: fn(Service) -> Bool,
+  both: fn(Service) -> Bool,
+) {
+  require every it in services { both(it) == (first(it) and second(it)) }
+
+  claim services.filter(first).filter(second) == services.filter(both)
+
+  if services.size > 0 {
+    filter_twice(services[..services.size - 1], first, second, both)
+  }
+}
+
+proof fn best_set_beats(chosen: [Piece], set: [Service], desk: Desk, budget: Hours) {
+  require is_a_choice(chosen, desk, budget)
+  require is_best_of(set, paid_and_fitting(desk, budget), live_pieces_of(desk), budget)
+
+  claim cost_of(freed_by(chosen, desk)) <= cost_of(set)
+  claim if cost_of(freed_by(chosen, desk)) == cost_of(set) {
+    chosen.sum(piece => piece.details.hours) >= hours_to_free(set, live_pieces_of(desk))
+  }
+
+  paid_part_is_as_good(chosen, desk, budget)
+  other = freed_by(chosen, desk).filter(is_paid)
+  prove every it in desk.services {
+    other.has(it) == (is_freed_by(chosen, desk, it) and is_paid(it))
+  }
+
+  filter_twice(desk.services, it => is_freed_by(chosen, desk, it), is_paid, it => other.has(it))
+  filter_twice(
+    desk.services,
+    it => it.details.monthly_cost > 0 and fits(it, desk, budget),
+    it => other.has(it),
+    it => other.has(it),
+  )
+  prove paid_and_fitting(desk, budget).filter(it => other.has(it)) == other
+}
+
+proof fn ticks_are_a_choice(ticked: Set<Text>, desk: Desk, budget: Hours) {
+  require ticked_hours(desk.pieces, ticked) <= budget
+
+  spec chosen = desk.pieces.filter(it => it.status is :freezable and ticked.has(it.id))
+  claim is_a_choice(chosen, desk, budget)
+  claim ticked_saving(desk, ticked) == cost_of(freed_by(chosen, desk))
+
+  prove every it in desk.pieces {
+    chosen.has(it) == (it.status is :freezable and ticked.has(it.id))
+  }
+
+  prove every it in desk.services {
+    counts_as_saved(desk, ticked, it) == is_freed_by(chosen, desk, it)
+  }
+}
+
+proof fn best_set_is_unbeaten(set: [Service], shown: Preview, desk: Desk, budget: Hours) {
+  require shown.monthly_saving >= cost_of(set)
+  require shown.hours == hours_to_free(set, live_pieces_of(desk))
+  require is_best_of(set, paid_and_fitting(desk, budget), live_pieces_of(desk), budget)
+
+  claim is_unbeaten(shown, desk, budget) and matches_each_row(shown, desk, budget)
+
+  prove every ticked: Set<Text> {
+    if ticked_hours(desk.pieces, ticked) <= budget {
+      ticked_saving(desk, ticked) < cost_of(set)
+        or (ticked_saving(desk, ticked) == cost_of(set)
+          and ticked_hours(desk.pieces, ticked) >= shown.hours)
+    }
+  } by {
+    ticks_are_a_choice(ticked, desk, budget)
+    best_set_beats(
+      desk.pieces.filter(it => it.status is :freezable and ticked.has(it.id)),
+      set,
+      desk,
+      budget,
+    )
+  }
+
+  prove every service in desk.services {
+    if fits(service, desk, budget) { cost_of(set) >= saving_of_row(service, desk) }
+  } by {
+    row_is_a_choice(service, desk, budget)
+    best_set_beats(desk.pieces.filter(piece => depends_on(piece, service)), set, desk, budget)
+  }
+}
+
+// ## The rows of the ranking
+
+spec fn matches_each_row(shown: Preview, desk: Desk, budget: Hours) -> Bool {
+  every service in desk.services {
+    if fits(service, desk, budget) { shown.monthly_saving >= saving_of_row(service, desk) }
+  }
+}
+
+proof fn fitting_service_is_a_row(service: Service, desk: Desk, budget: Hours) {
+  require desk.services.has(service) and fits(service, desk, budget)
+
+  claim ranking(desk).has(prospect(desk, service)) and is_within(prospect(desk, service), budget)
+}
+
+proof fn one_service_is_a_set(service: Service, desk: Desk, budget: Hours) {
+  require desk.services.has(service) and fits(service, desk, budget)
+
+  claim fit_together([service], desk, budget)
+
+  prove desk.services.filter(it => [service].has(it)).has(service)
+}
+
+proof fn row_is_a_choice(service: Service, desk: Desk, budget: Hours) {
+  require fits(service, desk, budget)
+
+  spec live_pieces = desk.pieces.filter(piece => depends_on(piece, service))
+  claim is_a_choice(live_pieces, desk, budget)
+
+  prove every it in desk.pieces { live_pieces.has(it) == depends_on(it, service) }
+}
+
+proof fn ticks_of_a_row(service: Service, desk: Desk, budget: Hours, ticked: Set<Text>) {
+  require fits(service, desk, budget) and ticks_just([service], desk, ticked)
+
+  claim desk.pieces.filter(it => it.status is :freezable and ticked.has(it.id))
+    == desk.pieces.filter(it => depends_on(it, service))
+
+  prove every it in desk.pieces {
+    (it.status is :freezable and ticked.has(it.id)) == depends_on(it, service)
+  }
+}
+
+proof fn no_service_is_missed(shown: Preview, desk: Desk, budget: Hours) {
+  require adds_up(shown, desk) and matches_each_row(shown, desk, budget)
+
+  claim if shown.pieces.is_empty() { paid_and_fitting(desk, budget).is_empty() }
+  claim every row in ranking(desk) {
+    if row.outlook is :freeable(_) and row.live_pieces.sum(it => it.details.hours) <= budget {
+      shown.monthly_saving >= row.service.details.monthly_cost
+    }
+  } by {
+    row_is_a_candidate(row, desk, budget)
+    row_saves_its_own_cost(row.service, desk, budget)
+  }
+
+  prove every it in paid_and_fitting(desk, budget) { shown.monthly_saving > 0 } by {
+    row_saves_its_own_cost(it, desk, budget)
+  }
+
+  prove if shown.pieces.is_empty() { shown.freed.is_empty() }
+}
+
+proof fn row_saves_its_own_cost(service: Service, desk: Desk, budget: Hours) {
+  require desk.services.has(service) and fits(service, desk, budget)
+
+  claim saving_of_row(service, desk) >= service.details.monthly_cost
+
+  live_pieces = desk.pieces.filter(piece => depends_on(piece, service))
+  prove desk.services.filter(it => is_freed_by(live_pieces, desk, it)).has(service)
 }
