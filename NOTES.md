@@ -51,5 +51,5 @@ Savings:
   - a cell has both a tab and a line break, or two lone quotes, such as ditto marks, join lines that line up as rows;
   - the next filled cell after its services names a service that isn't among them.
 - Ticks are one person's own, and last until the page is reloaded. Unticking a service unticks all of its pieces, including any that it shares. A ticked piece that's then protected is left out of the preview, which says so.
-- A suggested set fits the hours and replaces the ticks. If no paid service fits, the page says so and the ticks stay. When 16 or fewer fit, it's the quickest of the sets that save the most.
+- A suggested set fits the hours and replaces the ticks. If no paid service fits, the page says so and the ticks stay. When 16 or fewer fit, it's the quickest of the sets that save the most. When more fit, the preview says that a better set may exist, until the ticks are changed.
 - A plan is a fixed set of pieces, whose figures follow the desk as it is now. To change one, open it in the planner and save another.

@@ -37,8 +37,7 @@ pub fn suggest(desk: Desk, budget: Hours) -> Preview {
   // With few enough services, nobody does better with any ticks at all.
   claim if paid_services_that_fit(desk, budget) <= 16 { is_unbeaten(result, desk, budget) }
 
-  paid = desk.services.filter(it => is_paid(it) and can_be_freed(it, desk, budget))
-  prove paid == paid_and_fitting(desk, budget)
+  paid = paid_within(desk, budget)
   best = if paid.size <= service_sets.max_services {
     best_of_all(paid, desk, budget)
   } else {
@@ -47,6 +46,13 @@ pub fn suggest(desk: Desk, budget: Hours) -> Preview {
 
   proof no_service_is_missed(best, desk, budget)
   best
+}
+
+// Whether too many services fit for `suggest` to be sure of the best set.
+pub fn is_a_guess(desk: Desk, budget: Hours) -> Bool {
+  claim result == (paid_services_that_fit(desk, budget) > 16)
+
+  paid_within(desk, budget).size > service_sets.max_services
 }
 
 // Whether these are the hours, the services and the saving that come of freezing just its pieces.
@@ -102,6 +108,12 @@ spec fn ticked_saving(desk: Desk, ticked: Set<Text>) -> Usd {
 }
 
 fn is_paid(service: Service) -> Bool { service.details.monthly_cost > 0 }
+
+fn paid_within(desk: Desk, budget: Hours) -> List<Service> {
+  claim result == paid_and_fitting(desk, budget)
+
+  desk.services.filter(it => is_paid(it) and can_be_freed(it, desk, budget))
+}
 
 fn can_be_freed(service: Service, desk: Desk, budget: Hours) -> Bool {
   claim result == fits(service, desk, budget)

@@ -1,9 +1,9 @@
 // The planner's scenes. Each figure is worked out by hand from `small_desk`.
 import test_tabs { BrowserTab, css }
-import server/scenarios { wait }
+import server/scenarios { TestClient, wait }
 import ./account { signed_in }
 import ./importing { sample_desk }
-import ./inventory { desk_seen_by, open_piece, small_desk }
+import ./inventory { desk_seen_by, find_piece, open_piece, small_desk }
 import ./main { play }
 import ./people { invited }
 import ./protections { editor_protecting }
@@ -207,6 +207,8 @@ fn ask_for(tab: BrowserTab, hours: Str) {
   tab.click("Suggest")
 }
 
+fn says_it_guessed(tab: BrowserTab) -> Bool { tab.screen().contains("a better set may exist") }
+
 fn expect_ticked(tab: BrowserTab, count: Str, figures: Str, freed: List<Text>) {
   expect tab.texts(css(".preview summary")) == ["{count} ticked"]
   expect saving(tab).starts_with(figures)
@@ -221,6 +223,7 @@ test "on the sample desk, a suggestion saves the most that its hours can" {
       "Elections database",
       "Map tile server",
     ])
+    expect not says_it_guessed(tab)
 
     ask_for(tab, "61")
     expect_ticked(tab, "11 pieces", "$4,644.99 a month | $55,739.88 a year, for 61 h", [
@@ -230,6 +233,7 @@ test "on the sample desk, a suggestion saves the most that its hours can" {
       "Panorama hosting",
       "Video streaming",
     ])
+    expect not says_it_guessed(tab)
   })
 }
 
@@ -248,5 +252,47 @@ test "on the sample desk, a suggestion goes round a protected piece" {
     }
 
     expect tab.is_visible("No paid service can be freed in 2 h.")
+  })
+}
+
+// Eighteen paid services fit in 10 hours, and the five cheapest are all on one piece.
+fn crowded_desk() -> TestClient {
+  var services = "Name,Cost\nA,900\nB,900\nC,900\nD,900\nE,900"
+  var pieces = "Title,Hours,Services\nShared,10,A;B;C;D;E"
+  for number in 1..=13 {
+    services.add("\nLarge {number},1000")
+    pieces.add("\nOwn {number},10,Large {number}")
+  }
+
+  (dev, _) = invited("dev", :developer)
+  _ = dev.send(Server.importing.add_services(services))
+  _ = dev.send(Server.importing.add_pieces(pieces))
+  dev
+}
+
+test "the page says that a better set may exist only if more than 16 paid services fit" {
+  play(() => {
+    (tab, editor) = (crowded_desk().open_tab("/"), invited("edith", :editor).0)
+    for fitting in [18, 17, 16] {
+      ask_for(tab, "10")
+      expect_ticked(tab, "1 piece", "$4,500 a month", ["A", "B", "C", "D", "E"])
+      expect says_it_guessed(tab) == (fitting > 16)
+
+      piece = find_piece(editor, "Own {19 - fitting}")
+      editor.send(Server.protections.protect(piece.id, "Readers rely on it."))
+      wait(5s)
+    }
+  })
+}
+
+test "it says so for as long as the suggested ticks are unchanged" {
+  play(() => {
+    tab = crowded_desk().open_tab("/")
+    ask_for(tab, "10")
+    ask_for(tab, "2")
+    for link in ["Plans", "Planner"] { tab.click(link) }
+    expect says_it_guessed(tab)
+    tab.click(each("Clear", "Tick every piece on Large 1"))
+    expect not says_it_guessed(tab)
   })
 }

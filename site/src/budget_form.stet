@@ -2,7 +2,7 @@
 import calls
 import icons { Icon }
 import ../../share/desk { Desk }
-import ../../share/suggestion { suggest }
+import ../../share/suggestion { is_a_guess, suggest }
 import ../../share/units { Hours }
 import ./ticks
 import ./wording
@@ -14,7 +14,7 @@ pub view BudgetForm(desk: Desk) {
       fail calls.invalid("No paid service can be freed in {wording.hours(budget)}.")
     }
 
-    ticks.replace_with(pieces)
+    ticks.replace_with(pieces, is_a_guess: is_a_guess(desk, budget))
   }
 
   <form class="row budget" on.submit={tick_suggestion(form)}>

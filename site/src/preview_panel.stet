@@ -26,6 +26,11 @@ pub view PreviewPanel(desk: Desk, preview: Preview, me: Me) {
       }
     </div>
     <Saving preview={preview}/>
+    if ticks.are_a_guess and not preview.pieces.is_empty() {
+      <p class="alert" role="status">
+        "Too many services fit those hours to try every set, so a better set may exist."
+      </p>
+    }
     if not @protected.is_empty() {
       <p class="alert warning" role="status">"Protected, so left out: {titles(@protected)}."</p>
     }
