@@ -1,10 +1,12 @@
-import test_tabs { css }
-import server/scenarios
+import calls { Seen }
+import test_tabs { BrowserTab, css }
+import server/scenarios { TestClient, wait }
 import ./account { signed_in }
+import ./importing { sample_desk }
 import ./inventory { find_piece, small_desk }
 import ./main { play }
 import ./people { invited }
-import ./retiring { freezing }
+import ./retiring { freezing, shutting_down }
 
 with scenarios
 
@@ -72,5 +74,79 @@ test "a viewer can't save a plan, and only its author or an admin can delete one
     expect dev.send(deleting) fails e and e.message == "That plan has been deleted."
     expect dev.send(Server.plans.add([], "Empty")) fails e and e.kind is :invalid
     expect dev.send(Server.plans.add(["gone"], "Stale")) fails e and e.kind is :invalid
+  })
+}
+
+// ## Services that are ready to shut down
+
+fn save_plan(dev: TestClient, titles: [Str]) -> Text {
+  dev.send(Server.plans.add(titles.map(title => find_piece(dev, title).id), "Spring"))
+}
+
+// Reads a plan's page and its card. `total` is none if they shouldn't speak of shutting down.
+fn expect_ready(page: BrowserTab, list: BrowserTab, services: List<Text>, total: Str?) {
+  wait(5s)
+  expect page.texts(css(".ready li")) == services
+  if total is some(figure) {
+    expect page.texts(css(".stats > div")).has("Ready to shut down {figure} still paid each month")
+    expect list.texts(css("article p")).has("{figure} a month ready to shut down.")
+  } else {
+    expect not (page.screen() + list.screen()).lower_ascii().contains("shut down")
+  }
+}
+
+fn expect_left(page: BrowserTab, saving: Str, work: Str) {
+  stats = page.texts(css(".stats > div"))
+  expect stats.has("Still to save each month {saving}") and stats.has("Work left {work}")
+}
+
+test "a plan shows the services that its frozen pieces have left running" with test_tabs {
+  play(() => {
+    dev = sample_desk()
+    titles: [Str] = [
+      "Marathon tracker 2018",
+      "Every shot of the title run",
+      "How well do you know the harbor?",
+      "Draw the unemployment line",
+      "Balance the city budget",
+    ]
+
+    id = save_plan(dev, titles)
+    reader = if each(false, true) { invited("vi").0 } else { dev }
+    (page, list) = (reader.open_tab("/plans/{id}"), reader.open_tab("/plans"))
+    expect_ready(page, list, [], none)
+    expect_left(page, "$729 Live scores feed, Quiz backend", "10 h 5 pieces")
+
+    dev.send(freezing(dev, titles[..2]))
+    expect_ready(page, list, ["Live scores feed $540"], "$540")
+    expect_left(page, "$189 Quiz backend", "7.5 h 3 pieces")
+
+    dev.send(freezing(dev, titles[2..]))
+    expect_ready(page, list, ["Live scores feed $540", "Quiz backend $189"], "$729")
+    expect_left(page, "$0", "0 h 0 pieces")
+
+    dev.send(shutting_down(dev, "Live scores feed"))
+    expect_ready(page, list, ["Quiz backend $189"], "$189")
+
+    dev.send(Server.retiring.thaw(Seen.of(find_piece(dev, "Draw the unemployment line"))))
+    expect_ready(page, list, [], none)
+    expect_left(page, "$189 Quiz backend", "1.5 h 1 piece")
+  })
+}
+
+test "a service that's ready links to where it's shut down, even if it's free" with test_tabs {
+  play(() => {
+    dev = small_desk()
+    _ = dev.send(Server.importing.add_services("Name,Cost\nFonts,0"))
+    _ = dev.send(Server.importing.add_pieces("Title,Hours,Services\nQuiz,1,Fonts"))
+    id = save_plan(dev, ["Quiz"])
+    dev.send(freezing(dev, ["Quiz"]))
+    (page, list) = (dev.open_tab("/plans/{id}"), dev.open_tab("/plans"))
+    expect_ready(page, list, ["Fonts $0"], "$0")
+
+    page.click(css(".ready a"))
+    for button in ["Shut down Fonts", "Shut it down"] { page.click(button) }
+    page.back()
+    expect_ready(page, list, [], none)
   })
 }
