@@ -3,10 +3,11 @@ import test_tabs { BrowserTab, css }
 import server/scenarios { TestClient, wait }
 import ./account { signed_in }
 import ./importing { sample_desk }
-import ./inventory { find_piece, small_desk }
+import ./inventory { desk_seen_by, find_piece, small_desk }
 import ./main { play }
 import ./people { invited }
 import ./retiring { freezing, shutting_down }
+import ./protections
 
 with scenarios
 
@@ -148,5 +149,48 @@ test "a service that's ready links to where it's shut down, even if it's free" w
     for button in ["Shut down Fonts", "Shut it down"] { page.click(button) }
     page.back()
     expect_ready(page, list, [], none)
+  })
+}
+
+type Fate = frozen | frozen_and_planned | live | live_and_planned | protected_and_planned
+data Progress { fates: [Fate; 4], tries_shutting_down: [Bool; 5] }
+
+test "however far a plan has got, it shows each running service that it has left unused" (
+  progress: Progress,
+) with test_tabs {
+  set_time_limit(120s)
+  play(() => {
+    (dev, editor) = (small_desk(), invited("edith", :editor).0)
+    before = desk_seen_by(dev)
+    var planned = List<Text>(), listed = Set<Text>(), in_use = Set<Text>()
+    for at, piece in before.pieces {
+      fate = progress.fates[at]
+      is_planned = fate is not (:frozen | :live)
+      is_frozen = fate is :frozen | :frozen_and_planned
+      if is_planned { planned.push(piece.id) }
+      if is_frozen { dev.send(freezing(dev, [piece.details.title])) }
+      if fate is :protected_and_planned { editor.send(Server.protections.protect(piece.id, "No.")) }
+      for id in piece.details.service_ids {
+        if is_planned { listed.add(id) }
+        if not is_frozen { in_use.add(id) }
+      }
+    }
+
+    if planned.is_empty() { return }
+    var expected = List<Text>(), dollars = 0
+    for at, service in before.services {
+      if in_use.has(service.id) { continue }
+      (name, cost) = (service.details.name, service.details.monthly_cost.units / 100)
+      if progress.tries_shutting_down[at] {
+        dev.send(shutting_down(dev, name))
+      } else if listed.has(service.id) {
+        expected.push("{name} ${cost.with_commas()}")
+        dollars += cost
+      }
+    }
+
+    id = dev.send(Server.plans.add(planned, "Spring"))
+    total: Text? = if expected.is_empty() { none } else { "${dollars.with_commas()}" }
+    expect_ready(dev.open_tab("/plans/{id}"), dev.open_tab("/plans"), expected, total)
   })
 }
