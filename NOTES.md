@@ -2,7 +2,7 @@
 
 ## Open questions about the spec
 - **Is a service ranked by its own cost, or by all that freezing its pieces would save?** Freezing one service's pieces can leave a second unused too. The rank goes by its own cost, so that no dollar is in two rows, and the row names what else it frees.
-- **Does a service that's already unused count toward a ticked set?** Read literally, it would count toward every set, even an empty one. It's left out of the preview, and listed apart as ready to shut down. So a plan has $0 "still to save" once its pieces are frozen, even while their services are still being paid for.
+- **Does a service that's already unused count toward a ticked set?** Read literally, it would count toward every set, even an empty one. It's left out of the preview, and listed apart as ready to shut down.
 - **May an admin lift a protection?** No, since the spec says only editors. An admin can make someone else an editor, though, so could invite a second address of their own as one.
 - **Should a protection lock its services' names too?** It doesn't. A developer could rename a held service, list a new one under the old name, and shut that down. The history would show each step.
 - **Which currency?** Every cost is in US dollars, and is read the US way, so an imported 1,200 is twelve hundred, and 1.200 is refused.
@@ -34,6 +34,7 @@ Savings:
 - A piece's hours count once, however many services it uses.
 - "You'd still pay for", "also frees" and a suggestion never disagree with the preview.
 - A suggestion never saves less than ticking one row that fits the hours, counting what that row also frees. When 16 or fewer paid services fit, no set that fits saves more. A service fits when it's running, it has live pieces, none of them is protected, and together they take no more than the hours given.
+- A plan shows a service as ready to shut down exactly when it's running, one of the plan's pieces lists it, and no live piece uses it. No service is both ready and "still to save".
 
 ## Other rules
 - No two services share a name, and no two pieces a title, whatever their capitals or spacing. An invisible character, such as a zero-width space, does make a name different.
@@ -53,3 +54,4 @@ Savings:
 - Ticks are one person's own, and last until the page is reloaded. Unticking a service unticks all of its pieces, including any that it shares. A ticked piece that's then protected is left out of the preview, which says so.
 - A suggested set fits the hours and replaces the ticks. If no paid service fits, the page says so and the ticks stay. When 16 or fewer fit, it's the quickest of the sets that save the most. When more fit, the preview says that a better set may exist, until the ticks are changed.
 - A plan is a fixed set of pieces, whose figures follow the desk as it is now. To change one, open it in the planner and save another.
+- A plan's page names each service that's ready to shut down, even a free one, with its monthly cost and a link. The page and the plan's card give their total, unless there are none. Two plans can show the same service.

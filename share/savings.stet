@@ -64,6 +64,40 @@ fn is_used_by(service: Service, pieces: [Piece]) -> Bool {
   pieces.any(piece => piece.uses(service.id))
 }
 
+// The services that a plan's frozen pieces have left unused, and that the desk still pays for.
+pub fn ready_to_shut_down(desk: Desk, planned: Set<Text>) -> List<Service> {
+  claim result == desk.services.filter(service => is_ready(desk, planned, service))
+
+  // Someone who acts on this breaks no live piece, whether or not it's in the plan.
+  claim every service in result {
+    every piece in desk.pieces {
+      if piece.details.service_ids.has(service.id) { piece.status is :frozen(_) }
+    }
+  }
+
+  // Nothing is counted both here and as still to save.
+  claim every service in result { not counts_as_saved(desk, planned, service) }
+
+  in_plan = desk.pieces.filter(piece => planned.has(piece.id))
+  live_pieces = desk.pieces.filter(piece => piece.is_live())
+  prove every it in desk.services {
+    is_ready(desk, planned, it)
+      == (it.is_running() and is_used_by(it, in_plan) and not is_used_by(it, live_pieces))
+  }
+
+  desk.services.filter(
+    it => it.is_running() and is_used_by(it, in_plan) and not is_used_by(it, live_pieces)
+  )
+}
+
+spec fn is_ready(desk: Desk, planned: Set<Text>, service: Service) -> Bool {
+  service.shut_down is none
+    and (any piece in desk.pieces {
+      planned.has(piece.id) and piece.details.service_ids.has(service.id)
+    })
+    and (every piece in desk.pieces { not depends_on(piece, service) })
+}
+
 // A service that the ticked pieces use, but that others would keep running.
 pub data NearMiss { service: Service, staying: List<Piece> }
 

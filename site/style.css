@@ -115,6 +115,7 @@ dialog { text-align: start; white-space: normal }
 .plans { display: grid; grid-template-columns: repeat(auto-fill, minmax(min(20rem, 100%), 1fr)); gap: 1rem }
 .plans :is(h2, p) { margin: 0 }
 .plans strong { display: block; font: 700 1.6rem var(--font-heading) }
+.ready { max-width: 32rem; overflow-wrap: anywhere }
 
 /* Signing in */
 .sign-in { width: 100%; max-width: 26rem; margin: 6vh auto 0 }

@@ -5,6 +5,7 @@ import widgets/dialog
 import ../../share/desk { Desk }
 import ../../share/piece { Piece }
 import ../../share/savings
+import ../../share/service { Service, total_cost }
 import ../../src/account
 import ../../src/inventory
 import ../../src/plans { Plan }
@@ -47,6 +48,7 @@ view PlansScreen() at "/plans" in DeskLayout {
 view PlanCard(desk: Desk, plan: Plan) {
   live pieces = pieces_in(desk, plan)
   live left = savings.preview(desk, Set.of(plan.piece_ids))
+  live ready = savings.ready_to_shut_down(desk, Set.of(plan.piece_ids))
   live frozen = @pieces.count(it => not it.is_live())
   live protected = @pieces.count(it => it.is_protected())
 
@@ -63,6 +65,12 @@ view PlanCard(desk: Desk, plan: Plan) {
         " still to save, for {wording.hours(@left.hours)} of work."
       }
     </p>
+    if not @ready.is_empty() {
+      <p>
+        <strong class="warning">"{dollars(total_cost(@ready))} a month"</strong>
+        " ready to shut down."
+      </p>
+    }
     <Bar part={@frozen} whole={@pieces.size}/>
     <div class="row">
       <span class="muted">"{@frozen} of {@pieces.size} frozen"</span>
@@ -81,6 +89,7 @@ view PlanScreen(id: Text) at "/plans/{id}" in DeskLayout {
   if @saved.first_where(it => it.id == id) is some(plan) {
     pieces = pieces_in(@desk, plan)
     left = savings.preview(@desk, Set.of(plan.piece_ids))
+    ready = savings.ready_to_shut_down(@desk, Set.of(plan.piece_ids))
     <title>{plan.name}</title>
     <header>
       <hgroup><h1>{plan.name}</h1><p><Byline verb="Saved" mark={plan.mark}/></p></hgroup>
@@ -92,6 +101,13 @@ view PlanScreen(id: Text) at "/plans/{id}" in DeskLayout {
         figure={dollars(left.monthly_saving)}
         note={wording.names(left.freed)}
       />
+      if not ready.is_empty() {
+        <Stat
+          label="Ready to shut down"
+          figure={dollars(total_cost(ready))}
+          note="still paid each month"
+        />
+      }
       <Stat
         label="Work left"
         figure={wording.hours(left.hours)}
@@ -99,6 +115,7 @@ view PlanScreen(id: Text) at "/plans/{id}" in DeskLayout {
       />
       <Stat label="Frozen" figure="{pieces.count(it => not it.is_live())} of {pieces.size}"/>
     </dl>
+    if not ready.is_empty() { <ReadyServices services={ready}/> }
     <section>
       <h2>"Its pieces"</h2>
       <PieceTable
@@ -111,6 +128,23 @@ view PlanScreen(id: Text) at "/plans/{id}" in DeskLayout {
   } else {
     <Missing noun="plan" list="/plans"/>
   }
+}
+
+view ReadyServices(services: List<Service>) {
+  <section>
+    <h2>"Services to shut down"</h2>
+    <p class="muted">
+      "No live piece uses these, but they're still running. Each cost is for a month."
+    </p>
+    <ul class="list ready">
+      for service in services {
+        <li>
+          <div><a href="/services/{service.id}">{service.details.name}</a></div>
+          <strong class="number">{dollars(service.details.monthly_cost)}</strong>
+        </li>
+      }
+    </ul>
+  </section>
 }
 
 view PlanButtons(plan: Plan, pieces: List<Piece>) {
