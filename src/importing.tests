@@ -163,6 +163,21 @@ test "an unquoted 1,200 isn't read as 1 when there's a column to spare" {
   })
 }
 
+test "quoted cells that could be one number are refused, with advice that works" {
+  play(() => {
+    dev = signed_in("admin")
+    quoted = `"Name","Cost","Seats"` + "\n" + `"Chat","900","250"`
+    expect dev.send(Server.importing.add_services(quoted)) fails e
+      and e.message.starts_with("Row 2: 900,250 could be one number or two cells.")
+      and e.message.contains("straight from a spreadsheet")
+    expect desk_seen_by(dev).services.is_empty()
+
+    with_tabs = quoted.replace(",", "\t")
+    _ = dev.send(Server.importing.add_services(each(with_tabs, with_tabs.replace(`"`, ""))))
+    expect find_service(dev, "Chat").details.monthly_cost == 900
+  })
+}
+
 test "a cost of 1.200 isn't read as $1.20" {
   play(() => {
     expect signed_in("admin").send(Server.importing.add_services("Name;Cost\nMaps;1.200")) fails e
