@@ -365,6 +365,43 @@ test "pieces are imported just as they were written" (drawn: DrawnPieces, layout
   expect db.pieces.all().values() == expected
 }
 
+type Figure = Int where 0 <= it < 1_200
+
+test "if a good file of numbers is refused, it's told to paste the cells, and that works" (
+  figure: Figure,
+  beside: Figure,
+  is_of_pieces: Bool,
+  is_all_quoted: Bool,
+) {
+  lines: List<List<Text>> = if is_of_pieces {
+    [["Title", "Services", "Hours", "Words"], ["Quiz", "Host 0", "{figure + 1}", "{beside}"]]
+  } else {
+    [["Name", "Cost", "Seats"], ["Chat", "{figure}", "{beside}"]]
+  }
+
+  quote = if is_all_quoted { `"` } else { "" }
+  file = lines.map(cells => cells.map(cell => Text("{quote}{cell}{quote}")).join(",")).join("\n")
+  if refusal_of(file, is_of_pieces) is some(message) {
+    expect message.contains("straight from a spreadsheet")
+    expect refusal_of(lines.map(cells => cells.join("\t")).join("\n"), is_of_pieces) is none
+  }
+}
+
+fn refusal_of(pasted: Str, is_of_pieces: Bool) -> Text? {
+  var db = eight_hosts(), tx = developers_tx()
+  _ = {
+    if is_of_pieces {
+      add_pieces(edit db, edit tx, pasted)
+    } else {
+      add_services(edit db, edit tx, pasted)
+    }
+  } catch e {
+    return "{e}"
+  }
+
+  none
+}
+
 // ## Careless sheets
 // These have no quotes around any cell, and a row leaves off its last cells if they're blank. Such
 // a sheet may have to be refused, but it must never be read as something else.
