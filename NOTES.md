@@ -48,7 +48,7 @@ Savings:
 - An import is refused if a row may have been misread:
   - it has more cells than there are headings, even blank ones, or fills two columns that have the same heading;
   - a comma in a number doesn't set off thousands, or a point may;
-  - a number and the cell after it could be one unquoted number, as 1,200 could, unless they're the hours and the views;
+  - a number and the cell after it could be one unquoted number, as 1,200 could, unless they're the hours and the views. That's so even if each is in quotes, and the message suggests pasting from a spreadsheet;
   - a cell has both a tab and a line break, or two lone quotes, such as ditto marks, join lines that line up as rows;
   - the next filled cell after its services names a service that isn't among them.
 - Ticks are one person's own, and last until the page is reloaded. Unticking a service unticks all of its pieces, including any that it shares. A ticked piece that's then protected is left out of the preview, which says so.

@@ -10,7 +10,8 @@ pub data Columns { separator: csv.Separator, headings: List<Text>, numbers: List
 pub fn Columns.doubt_about(self, cells: [Text]) -> Text? {
   if @may_hide_a_row(cells) { return "A quote in it isn't closed until a later row." }
   number = try @split_number(cells)
-  "{number} could be one number or two cells. Put it in quotes, or put a space after the comma."
+  "{number} could be one number or two cells. Put it in quotes, or put a space after the comma. "
+    + "Pasting the cells straight from a spreadsheet avoids the doubt."
 }
 
 // An unquoted 1,200 is two cells. That's taken as meant only if each is under a number's heading,
