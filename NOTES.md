@@ -1,19 +1,14 @@
 # Notes
 
 ## Open questions about the spec
-- **Is a service ranked by its own cost, or by all that freezing its pieces would save?** Freezing one service's pieces can leave a second unused too. The rank goes by its own cost, so that no dollar is in two rows, and the row names what else it frees.
-- **Does a service that's already unused count toward a ticked set?** Read literally, it would count toward every set, even an empty one. It's left out of the preview, and listed apart as ready to shut down.
-- **May an admin lift a protection?** No, since the spec says only editors. An admin can make someone else an editor, though, so could invite a second address of their own as one.
-- **Should a protection lock its services' names too?** It doesn't. A developer could rename a held service, list a new one under the old name, and shut that down. The history would show each step.
-- **Which currency?** Every cost is in US dollars, and is read the US way, so an imported 1,200 is twelve hundred, and 1.200 is refused.
-- **Should an import be shown before it's saved?** It isn't now. A row that looks misread is refused, but in a hand-typed CSV file an unquoted comma can't always be noticed. Under Name, Cost and Purpose, `Maps, 2016,900` costs $2,016, and `Maps,9,50` costs $9.
+There are none.
 
 ## Rules that must always hold
 Who may see and do what:
 - Only people whom an admin has invited see anything. All of them see the whole desk, and can preview any set of pieces.
 - A viewer changes nothing on the desk.
 - Only developers and admins list services and pieces, mark pieces frozen and shut services down.
-- Only editors protect a piece or lift a protection. Any editor can lift any protection.
+- Only editors protect a piece or lift a protection. Any editor can lift any protection. An admin can't, but is trusted to choose the editors.
 - Anyone but a viewer can save a plan, and only its author or an admin can delete it.
 - Only admins invite people, give roles, disable accounts and see email addresses.
 
@@ -25,7 +20,7 @@ Pieces and services:
 - A protection, a freeze, a shutdown, a plan and a history entry each name the person who really did it, and when.
 - The history is only ever added to. Each change to a piece or a service has exactly one entry, which says what really changed.
 - A change that's accepted is saved, and touches no other piece, service or plan. One that's refused saves nothing.
-- An import adds every row as it was written, or none, and never changes what's already listed.
+- An import adds every row as it was written, or none, and never changes what's already listed. README.md gives the one limit, about commas in a hand-typed file.
 
 Savings:
 - Every figure is worked out from all of the saved pieces and services.
@@ -38,14 +33,17 @@ Savings:
 
 ## Other rules
 - No two services share a name, and no two pieces a title, whatever their capitals or spacing. An invisible character, such as a zero-width space, does make a name different.
+- Costs are US dollars, read the US way, so an imported 1,200 is twelve hundred, and 1.200 is refused.
 - A cost is from $0 to $10,000,000 a month. Freezing takes more than 0 hours and at most 10,000, to two decimal places.
 - A protection needs a reason. While it lasts, a developer can still correct the piece's hours, year and views, and add services.
+- A protection doesn't lock its services' names. The history shows any renaming.
 - Several pieces are marked frozen together or not at all.
 - A developer can make a frozen piece live again if its services are running. Until then it can't be protected.
 - Freezing and shutting down are records of work done elsewhere. The app cancels nothing itself, and a developer can mark a service as running again.
 - The ranking has unused services first, then the rest by monthly cost over the hours of their live pieces, to the cent, and last those that a protected piece uses. Ties go to the costlier service, and then by name.
+- A service is ranked by its own cost, and its row names what else it frees. One that's already unused isn't credited to a ticked set.
 - An import's first line has the headings, and decides what separates the cells. Each imported piece has to name its services, and columns with other headings are ignored. It can't name a service that has a semicolon in its name, and quotes around a whole cell are taken off.
-- An import is refused if a row may have been misread:
+- An import has no preview. It's refused if a row shows one of these signs of having been misread, and no more is guessed about commas:
   - it has more cells than there are headings, even blank ones, or fills two columns that have the same heading;
   - a comma in a number doesn't set off thousands, or a point may;
   - a number and the cell after it could be one unquoted number, as 1,200 could, unless they're the hours and the views. That's so even if each is in quotes, and the message suggests pasting from a spreadsheet;

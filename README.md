@@ -7,7 +7,7 @@ A retirement planner for a newspaper's interactive graphics. It finds which piec
 - **Everyone,** including viewers, sees the services ranked by money saved per hour, previews any ticked set, and can ask for a set that fits the hours they have. Developers and editors can save a set as a plan for the desk to review, and a history says who did what.
 - **Admins** invite people and give roles. They can do a developer's work, but not an editor's, and can demote or disable each other.
 
-NOTES.md has the rules, and the questions that the spec left open.
+NOTES.md has the rules.
 
 ## Starting it
 
@@ -16,6 +16,8 @@ NOTES.md has the rules, and the questions that the spec left open.
 That needs Node 22.15 or later. Sign in at http://127.0.0.1:8081, and invite the others from People. Until mail is set up, their links are printed in the terminal. The server also starts with no settings, but nobody can sign in until there's an admin.
 
 For a desk to try, paste sample/services.csv into Import on Services, and then sample/pieces.csv into Import on Pieces.
+
+For your own desk, paste the cells straight from a spreadsheet. An import has no preview, and can't always notice an unquoted comma in a hand-typed file: under `Name,Cost,Purpose`, the row `Maps,9,50` costs $9.
 
 ## What's proved and what's tested
 
