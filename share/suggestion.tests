@@ -100,6 +100,18 @@ test "a free service's row is matched too, without its pieces that save nothing"
   expect shown.pieces.map(it => it.id) == ["first", "second"] and shown.monthly_saving == 1_800
 }
 
+test "on a desk of 3,000 pieces, half the hours free the costlier half of the services" {
+  set_time_limit(60s)
+  (count, saving) = each((16, 892), (100, 8_725))
+  large = Desk {
+    services: List.filled_by(count, at => a_service("s{at}", Usd.units(100 * (100 + at)))),
+    pieces: List.filled_by(3_000, at => a_piece("p{at}", 0.25, ["s{at % count}"])),
+  }
+
+  expect suggest(large, 375).monthly_saving == Usd.units(100 * saving)
+  expect is_a_guess(large, 375) == (count == 100)
+}
+
 // ## Tangled desks
 // These have many services for their pieces, so that a piece often frees several at once.
 
