@@ -4,7 +4,7 @@ A retirement planner for a newspaper's interactive graphics. It finds which piec
 
 - **Developers** list the services and pieces, by hand or from a spreadsheet, mark pieces frozen, and shut down what's left unused.
 - **Editors** protect the pieces that must stay interactive.
-- **Everyone,** including viewers, sees the services ranked by money saved per hour, previews any ticked set, and can ask for a set that fits the hours they have. Developers and editors can save a set as a plan for the desk to review, and a history says who did what.
+- **Everyone,** including viewers, sees the services ranked by money saved per hour, previews any ticked set, and can ask for a set that fits the hours they have. Developers and editors can save a set as a plan for the desk to review, which then shows the services that are ready to shut down. A history says who did what.
 - **Admins** invite people and give roles. They can do a developer's work, but not an editor's, and can demote or disable each other.
 
 NOTES.md has the rules.
@@ -44,17 +44,19 @@ For your own desk, paste the cells straight from a spreadsheet. An import has no
 - the ranking has each running service once: the unused ones, then the rest by cost over their live pieces' hours, to the cent, and last those that a protected piece uses. Ties go to the costlier, and that they then go by name is only tested;
 - "also frees" names exactly the other services that the preview counts when just that row is ticked;
 - each service's cost is in the right one of unused, within reach, held and already saved, and the monthly bill is the cost of those that are running;
-- a suggestion fits the hours, includes no protected piece, has the hours and the saving of its own pieces, and saves at least the cost of any one service that could be freed in that time. It isn't always the best set.
+- a suggestion fits the hours, includes no protected piece, and has the hours and the saving of its own pieces. It's empty exactly when no paid service fits, and saves at least as much as ticking any one row that fits, counting what that row also frees;
+- when 16 or fewer paid services fit, no set of pieces saves more in those hours than the suggestion, or as much in fewer. It's marked as a guess exactly when more fit. That a guess spends no hours on pieces that free nothing is only tested;
+- the services that are ready to shut down for a plan are exactly the running ones that one of its pieces lists and no live piece uses, and none of them is also counted as still to save. Their total is only tested.
 
 **Where the proofs stop.** They take the store and Stet's routes on trust, including that a refused call saves nothing, which is what makes an import or a freeze all or none. They go by the caller's role, and an admin can make anyone else an editor. They say nothing of a call that panics, or of how a screen passes its ticks in and draws the answer.
 
 **Checked at run time.** The store refuses a repeated name or title, and a desk is checked for a repeated piece or service whenever it's sent. The first list above is also checked on every change, and its rule about services is checked on the saved rows when a new release starts.
 
-**Only tested.** That leaves who can see what, signing in, managing people, and all that the screens show. The tests include a plain model of the server, out-of-date screens, races, lost replies, crashes, and whether any reply gives away an email address to anyone but an admin, or the desk to a visitor. `stet test --scripts` also takes 3,000 pieces through the built server, which needs Python 3.9, and a few page tests need Chromium.
+**Only tested.** That leaves who can see what, signing in, managing people, and all that the screens show. The tests include a plain model of the server, out-of-date screens, races, lost replies, crashes, and whether any reply gives away an email address to anyone but an admin, or the desk to a visitor. `stet test --scripts` also takes 3,000 pieces through the built server, which needs Python 3.9, and a few page tests need Chromium. Suggest's speed is measured by hand: in Chromium, with 3,000 pieces on up to ten services each, it takes about 0.1 s when 16 services fit, and under a second when 100 do.
 
 ## Reading the code
 
-- share/ has the arithmetic. Start at savings.stet and ranking.stet.
+- share/ has the arithmetic. Start at savings.stet and ranking.stet. suggestion.stet chooses a set, with service_sets.stet to try every one.
 - src/ is the server. state.stet has the data and its rules, and access.stet says who may do what. Each mutation on the desk begins with claims about what it saves, in the words of effects.stet. No table is `Private`, since everyone who's invited may read every row.
 - share/proofs/ and src/proofs/ have the steps of the longer proofs, which a reader can skip.
 - site/ is the page, which starts in site/src/app.stet.
