@@ -72,7 +72,7 @@ spec fn is_no_better(
       and hours_to_free(other, live_pieces) >= hours_to_free(best, live_pieces))
 }
 
-// The set has no service but these, and none of them twice.
+// The set has no service but these, and its cost counts none of them twice.
 pub spec fn is_chosen_from(set: [Service], services: [Service]) -> Bool {
   (every it in set { services.has(it) })
     and cost_of(set) <= cost_of(services.filter(it => set.has(it)))

@@ -111,6 +111,7 @@ fn is_paid(service: Service) -> Bool { service.details.monthly_cost > 0 }
 
 fn paid_within(desk: Desk, budget: Hours) -> List<Service> {
   claim result == paid_and_fitting(desk, budget)
+  claim result.size == paid_services_that_fit(desk, budget)
 
   desk.services.filter(it => is_paid(it) and can_be_freed(it, desk, budget))
 }
