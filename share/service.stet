@@ -10,7 +10,12 @@ pub type MonthlyCost = Usd where 0 <= it <= 10_000_000, "Enter a cost from $0 to
 pub type Purpose = Text where it.char_count() <= 500, "Keep this to 500 characters."
 
 // What a developer types in about a service.
-pub data ServiceDetails { name: ServiceName, monthly_cost: MonthlyCost, purpose: Purpose = "" }
+pub data ServiceDetails {
+  name: ServiceName,
+  monthly_cost: MonthlyCost,
+  purpose: Purpose = "",
+  needed_ids: List<Text> = [],  // The services that it directly needs.
+}
 
 pub data Service { key id: Text, details: ServiceDetails, shut_down: Mark? = none }
 

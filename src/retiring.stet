@@ -12,6 +12,7 @@ import ./effects {
 import ./history
 import ./history_rules { history_stays_in_step, is_history_in_step }
 import ./inventory { is_piece_as_saved, is_service_as_saved, shown_piece, shown_service }
+import ./needs { are_available }
 import ./pieces
 import ./state { SavedPiece, SavedService, Stamp, State }
 
@@ -104,14 +105,21 @@ export mutation thaw(edit db: State, edit tx: Tx, seen: Seen<Piece>) {
 
 export mutation shut_down(edit db: State, edit tx: Tx, seen: Seen<Service>) {
   spec is_unused = every key: Text {
-    if (old db).pieces.row(key) is some(it) { not it.needs(seen.value.id) }
+    if (old db).pieces.row(key) is some(it) { not it.is_live_on(seen.value.id) }
+  }
+
+  spec is_unneeded = every key: Text {
+    if (old db).services.row(key) is some(it) and it.shut_down is none {
+      not it.details.needed_ids.has(seen.value.id)
+    }
   }
 
   claim succeeds
     == (is_by_developer(old tx)
       and is_service_as_saved(seen.value, old db)
       and seen.value.shut_down is none
-      and is_unused)
+      and is_unused
+      and is_unneeded)
   claim if succeeds {
     sets_shut_down(old db, db, seen.value.id, callers_stamp(old tx))
   }
@@ -120,9 +128,16 @@ export mutation shut_down(edit db: State, edit tx: Tx, seen: Seen<Service>) {
   saved = access.service(db, tx, id)
   name = saved.details.name
   if saved.shut_down is not none { fail calls.invalid("{name} has already been shut down.") }
-  if db.pieces.all().values().first_where(it => it.needs(id)) is some(dependent) {
+  if db.pieces.all().values().first_where(it => it.is_live_on(id)) is some(dependent) {
     fail calls.invalid(
       "“{dependent.details.title}” is live and uses {name}, so it has to keep running."
+    )
+  }
+
+  if db.services.all().values().first_where(it => it.shut_down is none and it.needs(id))
+      is some(needer) {
+    fail calls.invalid(
+      "{needer.details.name} is running and needs {name}, so that has to keep running."
     )
   }
 
@@ -135,7 +150,8 @@ export mutation restore(edit db: State, edit tx: Tx, seen: Seen<Service>) {
   claim succeeds
     == (is_by_developer(old tx)
       and is_service_as_saved(seen.value, old db)
-      and seen.value.shut_down is not none)
+      and seen.value.shut_down is not none
+      and are_available(old db, SavedService { details: seen.value.details, shut_down: none }))
   claim if succeeds { sets_shut_down(old db, db, seen.value.id, none) }
 
   id = seen.value.id
@@ -145,6 +161,8 @@ export mutation restore(edit db: State, edit tx: Tx, seen: Seen<Service>) {
   }
 
   seen.check_unchanged(shown_service(db, id, saved))
-  db.services.put(id, SavedService { ..saved, shut_down: none })
+  restored = SavedService { ..saved, shut_down: none }
+  needs.check_available(db, restored)
+  db.services.put(id, restored)
   history.note_service(edit db, edit tx, id, saved.details.name, :restored)
 }

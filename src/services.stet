@@ -6,10 +6,11 @@ import ./access
 import ./effects { is_by_developer, sets_service }
 import ./history
 import ./inventory { is_service_as_saved, shown_service }
+import ./needs { are_available }
 import ./state { SavedService, State, name_key }
 
 export mutation add(edit db: State, edit tx: Tx, details: ServiceDetails) -> Text {
-  claim if is_by_developer(old tx) and is_name_free(old db, details.name, none) { succeeds }
+  claim if is_by_developer(old tx) and may_list(old db, SavedService { details }, none) { succeeds }
   claim if succeeds { adds(old db, db, result, details) }
 
   add_one(edit db, edit tx, details)
@@ -17,21 +18,25 @@ export mutation add(edit db: State, edit tx: Tx, details: ServiceDetails) -> Tex
 
 // Returns its id.
 pub fn add_one(edit db: State, edit tx: Tx, details: ServiceDetails) -> Text {
-  claim if is_by_developer(old tx) and is_name_free(old db, details.name, none) { succeeds }
+  claim if is_by_developer(old tx) and may_list(old db, SavedService { details }, none) { succeeds }
   claim if succeeds { adds(old db, db, result, details) }
 
   access.permit(tx, :develop)
   id = tx.new_id()
   check_name_is_free(db, id, details.name)
-  db.services.insert(id, SavedService { details })
+  added = SavedService { details }
+  needs.check_available(db, added)
+  db.services.insert(id, added)
   history.note_service(edit db, edit tx, id, details.name, :added)
   id
 }
 
-spec fn is_name_free(db: State, name: Text, replaced_id: Text?) -> Bool {
-  every id: Text {
+// What it needs is available, and no service has its name, apart from the one that it would
+// replace.
+spec fn may_list(db: State, row: SavedService, replaced_id: Text?) -> Bool {
+  are_available(db, row) and every id: Text {
     if db.services.row(id) is some(other) and some(id) != replaced_id {
-      name_key(other.details.name) != name_key(name)
+      name_key(other.details.name) != name_key(row.details.name)
     }
   }
 }
@@ -49,7 +54,7 @@ export mutation update(
   claim if is_by_developer(old tx)
       and (old db).services.row(id) is some(was)
       and change.over(was.details) returns typed
-      and is_name_free(old db, typed.name, id) {
+      and may_list(old db, SavedService { ..was, details: typed }, id) {
     succeeds
   }
 
@@ -62,7 +67,9 @@ export mutation update(
   saved = access.service(db, tx, id)
   details = change.over(saved.details)
   check_name_is_free(db, id, details.name)
-  db.services.put(id, SavedService { ..saved, details })
+  edited = SavedService { ..saved, details }
+  needs.check_available(db, edited)
+  db.services.put(id, edited)
   if details != saved.details {
     history.note_service(edit db, edit tx, id, details.name, :edited)
   }
@@ -76,8 +83,15 @@ export mutation delete(edit db: State, edit tx: Tx, seen: Seen<Service>) {
     if (old db).pieces.row(key) is some(it) { not it.details.service_ids.has(seen.value.id) }
   }
 
+  spec is_unneeded = every key: Text {
+    if (old db).services.row(key) is some(it) { not it.details.needed_ids.has(seen.value.id) }
+  }
+
   claim succeeds
-    == (is_by_developer(old tx) and is_service_as_saved(seen.value, old db) and is_unlisted)
+    == (is_by_developer(old tx)
+      and is_service_as_saved(seen.value, old db)
+      and is_unlisted
+      and is_unneeded)
   claim if succeeds { sets_service(old db, db, seen.value.id, none) }
 
   id = seen.value.id
@@ -86,6 +100,12 @@ export mutation delete(edit db: State, edit tx: Tx, seen: Seen<Service>) {
       is some(lister) {
     fail calls.invalid(
       "“{lister.details.title}” lists {saved.details.name}, so it can't be deleted."
+    )
+  }
+
+  if db.services.all().values().first_where(it => it.needs(id)) is some(needer) {
+    fail calls.invalid(
+      "{needer.details.name} needs {saved.details.name}, so that can't be deleted."
     )
   }
 

@@ -24,6 +24,8 @@ pub fn Stamp.new(tx: saved_state.Tx) -> Stamp { Stamp { user_id: tx.user_id, at:
 
 pub data SavedService { details: ServiceDetails, shut_down: Stamp? = none }
 
+pub fn SavedService.needs(self, id: Str) -> Bool { @details.needed_ids.has(id) }
+
 pub data ServiceIndexes { name: store.Index<Text> }
 
 pub ServiceIndexes is store.Indexes<Text, SavedService> {
@@ -40,7 +42,7 @@ pub data SavedPiece { details: PieceDetails, status: SavedStatus = :freezable }
 pub fn SavedPiece.is_protected(self) -> Bool { @status is :protected(_, _) }
 pub fn SavedPiece.is_frozen(self) -> Bool { @status is :frozen(_) }
 
-pub fn SavedPiece.needs(self, service_id: Str) -> Bool {
+pub fn SavedPiece.is_live_on(self, service_id: Str) -> Bool {
   claim result == (@status is not :frozen(_) and @details.service_ids.has(service_id))
 
   not @is_frozen() and @details.service_ids.has(service_id)
@@ -179,8 +181,8 @@ pub State is saved_state.Stored {
     proved require kept_true
   }
 
-  // A live piece never depends on a service that's gone. That can be broken from either side, so it
-  // takes two rules.
+  // A live piece never depends on a service that's gone. Each link on the way can be broken from
+  // either side, so it takes two rules.
   fn invariants(before: State, after: State, edit checks: saved_state.Checks) {
     State { services, pieces, .. } = after
 
@@ -197,7 +199,7 @@ pub State is saved_state.Stored {
       is_stopping = was is some(earlier)
         and earlier.shut_down is none
         and not (now is some(later) and later.shut_down is none)
-      not is_stopping or pieces.all().values().all(saved => not saved.needs(id))
+      not is_stopping or pieces.all().values().all(saved => not saved.is_live_on(id))
     })
 
     kept_unused = checks.keeps_rule("a service that a live piece uses keeps running", are_unused)
@@ -215,6 +217,27 @@ pub State is saved_state.Stored {
 
     kept_listed = checks.keeps_rule("no piece lists a deleted service", are_listed)
     proved require kept_listed
+
+    are_available = services.all_new_values(
+      before.services,
+      saved => (saved.shut_down is none, saved.details.needed_ids),
+      ((is_running, ids)) => ids.all(
+        id => services.get(id) is some(needed) and (needed.shut_down is none or not is_running)
+      ),
+    )
+    kept_available =
+      checks.keeps_rule("a service's needs are listed, and run while it does", are_available)
+    proved require kept_available
+
+    are_unneeded = services.all_changes(before.services, (id, was, now) => match now {
+      none => services.all().values().all(it => not it.needs(id))
+      some(later) => later.shut_down is none
+        or was?.shut_down == later.shut_down
+        or services.all().values().all(it => it.shut_down is not none or not it.needs(id))
+    })
+
+    kept_unneeded = checks.keeps_rule("a service outlasts those that need it", are_unneeded)
+    proved require kept_unneeded
   }
 }
 

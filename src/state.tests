@@ -8,6 +8,10 @@ pub fn a_service(name: service.ServiceName) -> SavedService {
   SavedService { details: ServiceDetails { name, monthly_cost: 100 } }
 }
 
+fn needing(saved: SavedService, needed_ids: List<Text>) -> SavedService {
+  SavedService { ..saved, details: ServiceDetails { ..saved.details, needed_ids } }
+}
+
 pub fn a_piece(title: piece.Title, service_ids: List<Text>) -> SavedPiece {
   SavedPiece { details: PieceDetails { title, hours: 1, service_ids } }
 }
@@ -30,6 +34,19 @@ fn starting_state() -> State {
   db.services.insert("unused", a_service("Unused"))
   db.services.insert("unlisted", a_service("Unlisted"))
   db.services.insert("stopped", SavedService { ..a_service("Stopped"), shut_down: stamp })
+  db.services.insert("worker", needing(a_service("Worker"), ["queue"]))
+  db.services.insert("queue", a_service("Queue"))
+  db.services.insert("stopped worker", SavedService {
+    ..needing(a_service("Stopped worker"), ["stopped queue", "spare"]),
+    shut_down: stamp,
+  })
+
+  db.services.insert("stopped queue", SavedService {
+    ..a_service("Stopped queue"),
+    shut_down: stamp,
+  })
+
+  db.services.insert("spare", a_service("Spare"))
   db.pieces.insert("live", a_piece("Live", ["tiles"]))
   db.pieces.insert("protected", SavedPiece {
     ..a_piece("Protected", ["tiles"]),
@@ -93,7 +110,7 @@ fn write_history(before: State, edit db: State) {
     db.events.insert("piece {id}", SavedEvent { stamp, subject, deed })
   }
 
-  for id in ["tiles", "unused", "unlisted", "stopped", "new"] {
+  for id in before.services.all().keys() + ["new"] {
     (was, now) = (before.services.get(id), db.services.get(id))
     if was == now { continue }
     deed: Deed = match (was, now) {
@@ -117,6 +134,10 @@ fn who_may_edit(piece_id: Str, make_edit: fn(edit SavedPiece)) -> List<Role> {
   who_may(db => {
     _ = db.pieces.update(piece_id, saved => make_edit(edit saved))
   })
+}
+
+fn who_may_set_needs(id: Str, needed_ids: List<Text>) -> List<Role> {
+  who_may(db => db.services.put(id, needing(db.services.get(id) else a_service("New"), needed_ids)))
 }
 
 fn shut_down(edit db: State, id: Str, signed: Stamp) {
@@ -180,6 +201,34 @@ test "a service that a live piece uses keeps running" {
 test "no piece lists a deleted service, not even a frozen one" {
   expect who_may(db => db.services.remove(each("unused", "stopped"))) == nobody
   expect who_may_edit("frozen", it => it.details.service_ids.push("gone")) == nobody
+}
+
+test "a service's needs are listed, and run while it does" {
+  for id in ["unused", "new"] {
+    expect who_may_set_needs(id, ["queue"]) == developers
+    expect who_may_set_needs(id, ["queue", each("stopped", "gone")]) == nobody
+  }
+
+  expect who_may_set_needs("stopped", ["queue", "stopped queue"]) == developers
+  expect who_may_set_needs("stopped", ["gone"]) == nobody
+  expect who_may(db => {
+    _ = db.services.update("stopped worker", it => { it.shut_down = none })
+  }) == nobody
+}
+
+test "a service outlasts those that need it" {
+  expect who_may(db => shut_down(edit db, "queue", stamp)) == nobody
+  for id in ["worker", "spare"] {
+    expect who_may(db => shut_down(edit db, id, stamp)) == developers
+  }
+
+  for id in ["queue", "stopped queue", "spare"] {
+    expect who_may(db => db.services.remove(id)) == nobody
+  }
+
+  for id in ["worker", "stopped worker"] {
+    expect who_may(db => db.services.remove(id)) == developers
+  }
 }
 
 test "developers and editors change only their own plans" {

@@ -1,0 +1,129 @@
+import calls { Edit, ExportCall, Seen }
+import tasks
+import server/scenarios { TestClient }
+import ../share/service { ServiceDetails }
+import ./importing { sample_desk }
+import ./inventory { desk_seen_by, find_service, small_desk }
+import ./main { play }
+import ./people { invited }
+import ./retiring { shutting_down }
+import ./services
+
+with scenarios
+
+// The call that would give a service just these needs, from a form that's opened now.
+pub fn needing(dev: TestClient, name: Str, needed: [Str]) -> ExportCall<ServiceDetails> {
+  seen = find_service(dev, name)
+  needed_ids = needed.map(it => find_service(dev, it).id)
+  Server.services.update(seen.id, Edit.of(seen.details, ServiceDetails {
+    ..seen.details,
+    needed_ids,
+  }))
+}
+
+pub fn set_needs(dev: TestClient, name: Str, needed: [Str]) {
+  _ = dev.send(needing(dev, name, needed))
+}
+
+pub fn needs_of(client: TestClient, name: Str) -> List<Text> {
+  ids = find_service(client, name).details.needed_ids
+  desk_seen_by(client).services.filter(it => ids.has(it.id)).map(it => Text(it.details.name))
+}
+
+fn adding_queue(dev: TestClient, needed: [Str]) -> ExportCall<Text> {
+  needed_ids = needed.map(it => find_service(dev, it).id)
+  Server.services.add(ServiceDetails { name: "Queue", monthly_cost: 20, needed_ids })
+}
+
+fn restoring(dev: TestClient, name: Str) -> ExportCall<()> {
+  Server.retiring.restore(Seen.of(find_service(dev, name)))
+}
+
+fn deleting(dev: TestClient, name: Str) -> ExportCall<()> {
+  Server.services.delete(Seen.of(find_service(dev, name)))
+}
+
+test "changing needs is an edit of that service alone, which only a developer can make" {
+  play(() => {
+    dev = small_desk()
+    for other in [invited("edith", :editor).0, invited("vi").0] {
+      expect other.send(needing(dev, "Polls", ["Video"])) fails e and e.kind is :forbidden
+    }
+
+    (video, earlier) = (find_service(dev, "Video"), dev.send(Server.history.page(none, none)))
+    set_needs(dev, "Polls", ["Video", "Tiles"])
+    expect needs_of(dev, "Polls") == ["Tiles", "Video"] and find_service(dev, "Video") == video
+    entries = dev.send(Server.history.page(none, none)).entries
+    expect entries[1..] == earlier.entries
+    expect entries[0].subject.name == "Polls" and entries[0].deed is :edited
+  })
+}
+
+test "services are shut down before what they need, and run again after it" {
+  play(() => {
+    dev = small_desk()
+    _ = dev.send(adding_queue(dev, ["Polls"]))
+    expect dev.send(shutting_down(dev, "Polls")) fails e
+      and e.message == "Queue is running and needs Polls, so that has to keep running."
+    for name in ["Queue", "Polls"] { dev.send(shutting_down(dev, name)) }
+    expect needs_of(dev, "Queue") == ["Polls"]
+
+    expect dev.send(restoring(dev, "Queue")) fails e
+      and e.message == "Polls has been shut down, so Queue can't run while needing it."
+    for name in ["Polls", "Queue"] { dev.send(restoring(dev, name)) }
+  })
+}
+
+test "only a service that's shut down can be made to need another that is" {
+  play(() => {
+    dev = small_desk()
+    (adding, editing) = (adding_queue(dev, ["Polls"]), needing(dev, "Video", ["Polls"]))
+    dev.send(shutting_down(dev, "Polls"))
+    expect dev.send(adding) fails e and e.message.starts_with("Polls has been shut down")
+    expect dev.send(editing) fails e and e.message.starts_with("Polls has been shut down")
+
+    _ = dev.send(adding_queue(dev, []))
+    dev.send(shutting_down(dev, "Queue"))
+    set_needs(dev, "Queue", ["Polls", "Video"])
+  })
+}
+
+test "a needed service isn't deleted, even if what needs it is shut down" {
+  play(() => {
+    dev = small_desk()
+    _ = dev.send(adding_queue(dev, ["Polls"]))
+    if each(false, true) { dev.send(shutting_down(dev, "Queue")) }
+    expect dev.send(deleting(dev, "Polls")) fails e
+      and e.message == "Queue needs Polls, so that can't be deleted."
+    for name in ["Queue", "Polls"] { dev.send(deleting(dev, name)) }
+  })
+}
+
+test "an old form can't bring back a deleted service as a need" {
+  play(() => {
+    dev = small_desk()
+    (adding, editing) = (adding_queue(dev, ["Polls"]), needing(dev, "Video", ["Polls"]))
+    dev.send(deleting(dev, "Polls"))
+    expect dev.send(adding) fails e
+      and e.message == "Polls has been deleted, so Queue can't need it."
+    expect dev.send(editing) fails e
+      and e.message == "Polls has been deleted, so Video can't need it."
+  })
+}
+
+test "when a new need races a shutdown or a deletion, exactly one of them wins" {
+  play(() => {
+    (dev, (other, _)) = (sample_desk(), invited("dan", :developer))
+    editing = needing(dev, "Quiz backend", ["Reader polls"])
+    ending = each(shutting_down(other, "Reader polls"), deleting(other, "Reader polls"))
+    simulate(only: [], () => {
+      won = tasks.map_index(2, i => {
+        (if i == 0 { dev.post_call(editing) } else { other.post_call(ending) }).status() == 200
+      })
+
+      expect won[0] != won[1]
+      expect needs_of(dev, "Quiz backend").is_empty() == won[1]
+      expect desk_seen_by(dev).services.count(it => it.is_running()) == 10 - Int(won[1])
+    })
+  })
+}
