@@ -1,5 +1,7 @@
 // What a service may need. Each refusal names what's in the way.
 import calls
+import ../share/service { ServiceDetails }
+import ./depending { is_in_a_loop, needs_itself, reached_from }
 import ./history
 import ./state { SavedService, State }
 
@@ -26,4 +28,19 @@ pub fn check_available(db: State, saved: SavedService) {
       )
     }
   }
+}
+
+// Call this after putting the row in `db`. A refusal saves nothing.
+pub fn check_no_loop(db: State, id: Str, details: ServiceDetails) {
+  claim succeeds == not needs_itself(db.services.contents(), id)
+
+  if not is_in_a_loop(db, id) { return }
+  name = details.name
+  if details.needed_ids.has(id) { fail calls.invalid("{name} can't need itself.") }
+  way_back = details.needed_ids.first_where(it => reached_from(db, [it]).has(id))
+    else panic("a loop starts with one of its needs")
+  other = db.services.get(way_back) else panic("only a listed service has needs")
+  fail calls.invalid(
+    "{name} can't need {other.details.name}, which needs {name}, directly or through others."
+  )
 }

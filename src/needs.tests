@@ -127,3 +127,47 @@ test "when a new need races a shutdown or a deletion, exactly one of them wins" 
     })
   })
 }
+
+test "a service can't need itself, directly or through others, but routes may meet" {
+  play(() => {
+    dev = small_desk()
+    set_needs(dev, "Video", ["Tiles", "Search"])
+    for name in ["Tiles", "Search"] { set_needs(dev, name, ["Database"]) }
+    before = desk_seen_by(dev)
+    expect dev.send(needing(dev, "Database", ["Polls", "Database"])) fails e
+      and e.message == "Database can't need itself."
+    for name in ["Tiles", "Video"] {
+      expect dev.send(needing(dev, "Database", ["Polls", name])) fails e
+        and e.message
+          == "Database can't need {name}, which needs Database, directly or through others."
+    }
+
+    expect desk_seen_by(dev) == before
+  })
+}
+
+test "services that are shut down can't form a loop either" {
+  play(() => {
+    dev = small_desk()
+    _ = dev.send(adding_queue(dev, ["Polls"]))
+    for name in ["Queue", "Polls"] { dev.send(shutting_down(dev, name)) }
+    expect dev.send(needing(dev, "Polls", ["Queue"])) fails e
+      and e.message.starts_with("Polls can't need Queue")
+  })
+}
+
+test "when two people each add half of a loop, exactly one of them wins" {
+  play(() => {
+    (dev, (other, _)) = (sample_desk(), invited("dan", :developer))
+    racers = [
+      (copy dev, needing(dev, "Geocoding API", ["Panorama hosting"])),
+      (copy other, needing(other, "Panorama hosting", ["Geocoding API"])),
+    ]
+    simulate(only: [], () => {
+      statuses = tasks.map_index(2, i => racers[i].0.post_call(racers[i].1).status())
+      expect statuses.sorted() == [200, 400]
+      expect needs_of(dev, "Geocoding API").is_empty() == (statuses[1] == 200)
+      expect needs_of(dev, "Panorama hosting").is_empty() == (statuses[0] == 200)
+    })
+  })
+}

@@ -3,6 +3,7 @@ import calls { Edit, Seen }
 import server/backend { Tx }
 import ../share/service { Service, ServiceDetails }
 import ./access
+import ./depending { needs_itself }
 import ./effects { is_by_developer, sets_service }
 import ./history
 import ./inventory { is_service_as_saved, shown_service }
@@ -27,6 +28,7 @@ pub fn add_one(edit db: State, edit tx: Tx, details: ServiceDetails) -> Text {
   added = SavedService { details }
   needs.check_available(db, added)
   db.services.insert(id, added)
+  needs.check_no_loop(db, id, details)
   history.note_service(edit db, edit tx, id, details.name, :added)
   id
 }
@@ -55,7 +57,7 @@ export mutation update(
       and (old db).services.row(id) is some(was)
       and change.over(was.details) returns typed
       and may_list(old db, SavedService { ..was, details: typed }, id) {
-    succeeds
+    succeeds == not needs_itself((old db).services.contents().with_entry(id, SavedService { ..was, details: typed }), id)
   }
 
   claim if succeeds {
@@ -70,6 +72,7 @@ export mutation update(
   edited = SavedService { ..saved, details }
   needs.check_available(db, edited)
   db.services.put(id, edited)
+  needs.check_no_loop(db, id, details)
   if details != saved.details {
     history.note_service(edit db, edit tx, id, details.name, :edited)
   }

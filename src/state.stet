@@ -7,6 +7,7 @@ import server/store
 import ../share/deed { Deed, Subject }
 import ../share/piece { PieceDetails, Reason }
 import ../share/service { ServiceDetails }
+import ./depending { is_in_a_loop }
 import ./history_rules { has_one_new_entry, is_true_entry }
 import ./roles { Role }
 
@@ -238,6 +239,14 @@ pub State is saved_state.Stored {
 
     kept_unneeded = checks.keeps_rule("a service outlasts those that need it", are_unneeded)
     proved require kept_unneeded
+
+    // Any new loop goes through a service whose needs have changed.
+    has_no_loop = services.all_changes(before.services, (id, was, now) => {
+      was?.details.needed_ids == now?.details.needed_ids or not is_in_a_loop(after, id)
+    })
+
+    kept_no_loop = checks.keeps_rule("needs never form a loop", has_no_loop)
+    proved require kept_no_loop
   }
 }
 

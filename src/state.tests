@@ -231,6 +231,23 @@ test "a service outlasts those that need it" {
   }
 }
 
+test "needs never form a loop" {
+  for (id, needed_id) in [
+    ("queue", "queue"),
+    ("new", "new"),
+    ("queue", "worker"),
+    ("stopped queue", "stopped worker"),
+  ] {
+    expect who_may_set_needs(id, ["spare", needed_id]) == nobody
+  }
+
+  expect who_may_set_needs("spare", ["queue", "worker"]) == developers
+  expect who_may(db => {
+    db.services.put("queue", needing(a_service("Queue"), ["spare"]))
+    db.services.put("spare", needing(a_service("Spare"), ["worker"]))
+  }) == nobody
+}
+
 test "developers and editors change only their own plans" {
   planners: List<Role> = [:developer, :editor, :admin]
   expect who_may(db => db.plans.put("new", a_plan("ann"))) == planners
