@@ -2,7 +2,7 @@
 // is safe since each answer is proved.
 import graph
 import ../share/reach
-import ./state { SavedService, State }
+import ./state { SavedPiece, SavedService, State }
 
 pub spec fn needs(services: SpecMap<Text, SavedService>, id: Text, needed_id: Text) -> Bool {
   services.get(id) is some(it) and it.details.needed_ids.has(needed_id)
@@ -15,6 +15,15 @@ pub spec fn lead_to(services: SpecMap<Text, SavedService>, starts: [Text], to: T
 
 pub spec fn needs_itself(services: SpecMap<Text, SavedService>, id: Text) -> Bool {
   services.get(id) is some(it) and lead_to(services, it.details.needed_ids, id)
+}
+
+// Whether a protected piece depends on it.
+pub spec fn is_held(db: State, id: Text) -> Bool {
+  any key: Text {
+    db.pieces.row(key) is some(piece)
+      and piece.status is :protected(_, _)
+      and lead_to(db.services.contents(), piece.details.service_ids, id)
+  }
 }
 
 // Returns these services, and all that they need.
@@ -30,4 +39,14 @@ pub fn is_in_a_loop(db: State, id: Str) -> Bool {
   claim result == needs_itself(db.services.contents(), id)
 
   db.services.get(id) is some(saved) and reached_from(db, saved.details.needed_ids).has(id)
+}
+
+// Returns a protected piece that depends on this service.
+pub fn holder_of(db: State, id: Str) -> SavedPiece? {
+  claim (result is not none) == is_held(db, id)
+
+  protected = db.pieces.all().values().filter(it => it.is_protected())
+  listed = Set.of(protected.flat_map(it => it.details.service_ids)).keys()
+  way_in = try listed.first_where(it => reached_from(db, [it]).has(id))
+  protected.first_where(it => it.details.service_ids.has(way_in))
 }

@@ -1,7 +1,7 @@
 // What a service may need. Each refusal names what's in the way.
 import calls
 import ../share/service { ServiceDetails }
-import ./depending { is_in_a_loop, needs_itself, reached_from }
+import ./depending { holder_of, is_held, is_in_a_loop, needs_itself, reached_from }
 import ./history
 import ./state { SavedService, State }
 
@@ -42,5 +42,17 @@ pub fn check_no_loop(db: State, id: Str, details: ServiceDetails) {
   other = db.services.get(way_back) else panic("only a listed service has needs")
   fail calls.invalid(
     "{name} can't need {other.details.name}, which needs {name}, directly or through others."
+  )
+}
+
+// Otherwise a developer could cut a service off from a protected piece, and then shut it down.
+pub fn check_none_cut_off(db: State, id: Str, was: ServiceDetails, now: ServiceDetails) {
+  claim succeeds == (was.needed_ids.all(it => now.needed_ids.has(it)) or not is_held(db, id))
+
+  lost_id = was.needed_ids.first_where(it => not now.needed_ids.has(it)) else return
+  holder = holder_of(db, id) else return
+  lost = db.services.get(lost_id) else panic("a needed service isn't deleted")
+  fail calls.invalid(
+    "“{holder.details.title}” is protected and depends on {was.name}, so that has to keep needing {lost.details.name}."
   )
 }

@@ -3,9 +3,10 @@ import tasks
 import server/scenarios { TestClient }
 import ../share/service { ServiceDetails }
 import ./importing { sample_desk }
-import ./inventory { desk_seen_by, find_service, small_desk }
+import ./inventory { desk_seen_by, find_piece, find_service, small_desk }
 import ./main { play }
 import ./people { invited }
+import ./protections { editor_protecting }
 import ./retiring { shutting_down }
 import ./services
 
@@ -168,6 +169,46 @@ test "when two people each add half of a loop, exactly one of them wins" {
       expect statuses.sorted() == [200, 400]
       expect needs_of(dev, "Geocoding API").is_empty() == (statuses[1] == 200)
       expect needs_of(dev, "Panorama hosting").is_empty() == (statuses[0] == 200)
+    })
+  })
+}
+
+test "needs can be added under a protected piece, and taken off only once that's lifted" {
+  play(() => {
+    dev = small_desk()
+    set_needs(dev, "Video", ["Search", "Polls"])
+    set_needs(dev, "Search", ["Polls"])
+    set_needs(dev, "Tiles", ["Polls"])
+    late = needing(dev, "Search", [])
+    editor = editor_protecting("Election night")
+
+    // That the piece has another route to Polls makes no difference.
+    expect dev.send(late) fails e
+      and e.message
+        == "“Election night” is protected and depends on Search, so that has to keep needing Polls."
+    expect dev.send(needing(dev, "Video", ["Tiles", "Polls"])) fails e
+      and e.message.ends_with("depends on Video, so that has to keep needing Search.")
+    set_needs(dev, "Tiles", [])
+    set_needs(dev, "Video", ["Polls", "Database", "Search"])
+
+    editor.send(Server.protections.lift(Seen.of(find_piece(dev, "Election night"))))
+    _ = dev.send(late)
+  })
+}
+
+test "when taking off a need races a protection, it's accepted only if it came first" {
+  play(() => {
+    (dev, (editor, _)) = (small_desk(), invited("edith", :editor))
+    set_needs(dev, "Video", ["Polls"])
+    cutting = needing(dev, "Video", [])
+    protecting = Server.protections.protect(find_piece(dev, "Election night").id, "Wait!")
+    simulate(only: [], () => {
+      won = tasks.map_index(2, i => {
+        (if i == 0 { dev.post_call(cutting) } else { editor.post_call(protecting) }).status() == 200
+      })
+
+      expect won[1] and needs_of(dev, "Video").is_empty() == won[0]
+      expect dev.send(Server.history.page(none, none)).entries[0].deed is :protected(_)
     })
   })
 }

@@ -3,7 +3,7 @@ import calls { Edit, Seen }
 import server/backend { Tx }
 import ../share/service { Service, ServiceDetails }
 import ./access
-import ./depending { needs_itself }
+import ./depending { is_held, needs_itself }
 import ./effects { is_by_developer, sets_service }
 import ./history
 import ./inventory { is_service_as_saved, shown_service }
@@ -57,7 +57,9 @@ export mutation update(
       and (old db).services.row(id) is some(was)
       and change.over(was.details) returns typed
       and may_list(old db, SavedService { ..was, details: typed }, id) {
-    succeeds == not needs_itself((old db).services.contents().with_entry(id, SavedService { ..was, details: typed }), id)
+    edited = (old db).services.contents().with_entry(id, SavedService { ..was, details: typed })
+    keeps_its_needs = was.details.needed_ids.all(it => typed.needed_ids.has(it))
+    succeeds == (not needs_itself(edited, id) and (keeps_its_needs or not is_held(old db, id)))
   }
 
   claim if succeeds {
@@ -69,6 +71,7 @@ export mutation update(
   saved = access.service(db, tx, id)
   details = change.over(saved.details)
   check_name_is_free(db, id, details.name)
+  needs.check_none_cut_off(db, id, saved.details, details)
   edited = SavedService { ..saved, details }
   needs.check_available(db, edited)
   db.services.put(id, edited)

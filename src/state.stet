@@ -7,7 +7,7 @@ import server/store
 import ../share/deed { Deed, Subject }
 import ../share/piece { PieceDetails, Reason }
 import ../share/service { ServiceDetails }
-import ./depending { is_in_a_loop }
+import ./depending { holder_of, is_in_a_loop }
 import ./history_rules { has_one_new_entry, is_true_entry }
 import ./roles { Role }
 
@@ -141,6 +141,14 @@ pub State is saved_state.Stored {
     kept_intact =
       tx.keeps_rule("a protected piece isn't frozen, deleted or hollowed out", left_intact)
     proved require kept_intact
+
+    // The invariants stop such a service from being shut down or deleted.
+    none_cut_off = services.all_changes(
+      before.services,
+      (id, was, now) => not loses_a_need(was, now) or holder_of(before, id) is none,
+    )
+    kept_needs = tx.keeps_rule("nothing is cut off from a protected piece", none_cut_off)
+    proved require kept_needs
 
     own_plans = plans.all_changes(before.plans, (_, _, _) => is_developer or is_editor)
       and plans.all_old_rows(before.plans, it => is_admin or it.stamp.user_id == tx.user_id)
@@ -276,4 +284,10 @@ fn is_intact(was: SavedPiece?, now: SavedPiece?) -> Bool {
     and later.details.title == earlier.details.title
     and later.details.link == earlier.details.link
     and earlier.details.service_ids.all(id => later.details.service_ids.has(id))
+}
+
+fn loses_a_need(was: SavedService?, now: SavedService?) -> Bool {
+  was is some(earlier)
+    and now is some(later)
+    and earlier.details.needed_ids.any(id => not later.details.needed_ids.has(id))
 }

@@ -47,6 +47,14 @@ fn starting_state() -> State {
   })
 
   db.services.insert("spare", a_service("Spare"))
+  db.services.insert("app", needing(a_service("App"), ["database"]))
+  db.services.insert("database", needing(a_service("Database"), ["backups"]))
+  db.services.insert("backups", a_service("Backups"))
+  db.pieces.insert("on the app", SavedPiece {
+    ..a_piece("On the app", ["app"]),
+    status: protection,
+  })
+
   db.pieces.insert("live", a_piece("Live", ["tiles"]))
   db.pieces.insert("protected", SavedPiece {
     ..a_piece("Protected", ["tiles"]),
@@ -178,6 +186,17 @@ test "a protected piece isn't frozen, deleted or hollowed out" {
   expect who_may_edit("protected", it => { it.details.link = "https://example.com" }) == nobody
   expect who_may_edit("protected", it => { it.details.service_ids = ["unused"] }) == nobody
   expect who_may_edit("protected", it => it.details.service_ids.push("unused")) == developers
+}
+
+test "nothing is cut off from a protected piece" {
+  expect who_may_set_needs("app", []) == nobody
+  expect who_may_set_needs("database", ["spare"]) == nobody
+  expect who_may_set_needs("database", ["spare", "backups"]) == developers
+  expect who_may_set_needs("worker", []) == developers
+  for id in ["database", "backups"] {
+    expect who_may(db => shut_down(edit db, id, stamp)) == nobody
+    expect who_may(db => db.services.remove(id)) == nobody
+  }
 }
 
 test "a live piece's services are running" {
