@@ -54,11 +54,11 @@ spec fn cost_in(part: Part, desk: Desk, services: [Service]) -> Usd {
 spec fn part_of(desk: Desk, service: Service) -> Part {
   if service.shut_down is not none { return :already_saved }
   is_held = any piece in desk.pieces {
-    piece.status is :protected(_, _) and piece.details.service_ids.has(service.id)
+    piece.status is :protected(_, _) and desk.uses(piece, service.id)
   }
 
   is_used = any piece in desk.pieces {
-    piece.status is not :frozen(_) and piece.details.service_ids.has(service.id)
+    piece.status is not :frozen(_) and desk.uses(piece, service.id)
   }
 
   if is_held { :held } else if is_used { :freeable } else { :unused }

@@ -1,6 +1,8 @@
 // All of the desk's services and pieces. The page works out each of its figures from one of these,
 // so they always agree with one another.
+import graph
 import ./piece { Piece }
+import ./reach
 import ./service { Service }
 
 // The services are in order of their names, and the pieces of their titles. Neither list repeats an
@@ -14,14 +16,65 @@ fn are_distinct(ids: [Text]) -> Bool {
   Set.of(ids).size == ids.size
 }
 
-pub fn Desk.services_of(self, piece: Piece) -> List<Service> {
-  @services.filter(service => piece.uses(service.id))
+// ## What depends on what
+
+pub spec fn Desk.needs(self, id: Text, needed_id: Text) -> Bool {
+  any it in @services { it.id == id and it.details.needed_ids.has(needed_id) }
+}
+
+// Whether they're the same service, or the first needs the second at any depth.
+pub spec fn Desk.leads_to(self, from: Text, to: Text) -> Bool {
+  reach.leads_to(from, to, (a, b) => @needs(a, b))
+}
+
+// A piece uses the services that it lists, and all that those need.
+pub spec fn Desk.uses(self, piece: Piece, service_id: Text) -> Bool {
+  opaque
+  any listed in piece.details.service_ids { @leads_to(listed, service_id) }
+}
+
+// Returns the ids of the services that any of these pieces uses.
+pub fn Desk.used_by(self, pieces: [Piece]) -> Set<Text> {
+  claim every id: Text {
+    result.has(id) == any piece in pieces { @uses(piece, id) }
+  }
+
+  listed = pieces.flat_map(it => it.details.service_ids)
+  needs = Map.of(@services, it => (it.id, it.details.needed_ids))
+  found = graph.reachable(listed, id => needs.get(id) else [])
+  proof reach.search_is_exact(found, listed, (a, b) => @needs(a, b))
+  found
+}
+
+// Returns these services and all that need them, at any depth. A piece uses one of these services
+// exactly when it lists one of those.
+pub fn Desk.ways_to(self, service_ids: [Text]) -> Set<Text> {
+  claim every id: Text {
+    result.has(id) == any it in service_ids { @leads_to(id, it) }
+  }
+
+  var needers = Map<Text, List<Text>>()
+  for service in @services {
+    for id in service.details.needed_ids { needers.get_or_insert(id, []).push(service.id) }
+  }
+
+  graph.reachable(service_ids, id => needers.get(id) else [])
 }
 
 pub fn Desk.pieces_using(self, service_id: Str) -> List<Piece> {
-  @pieces.filter(piece => piece.uses(service_id))
+  claim result == @pieces.filter(piece => @uses(piece, service_id))
+
+  ways = @ways_to([service_id])
+  @pieces.filter(piece => piece.lists_any(ways))
 }
 
 pub fn Desk.live_pieces_using(self, service_id: Str) -> List<Piece> {
-  @pieces.filter(piece => piece.is_live() and piece.uses(service_id))
+  claim result == @pieces.filter(piece => piece.is_live() and @uses(piece, service_id))
+
+  ways = @ways_to([service_id])
+  @pieces.filter(piece => piece.is_live() and piece.lists_any(ways))
+}
+
+pub fn Desk.listed_by(self, piece: Piece) -> List<Service> {
+  @services.filter(service => piece.lists(service.id))
 }

@@ -35,6 +35,10 @@ pub fn Piece.is_live(self) -> Bool { @status is not :frozen(_) }
 pub fn Piece.is_protected(self) -> Bool { @status is :protected(_, _) }
 pub fn Piece.is_freezable(self) -> Bool { @status is :freezable }
 
-pub fn Piece.uses(self, service_id: Str) -> Bool { @details.service_ids.has(service_id) }
+pub fn Piece.lists(self, service_id: Str) -> Bool { @details.service_ids.has(service_id) }
+
+pub fn Piece.lists_any(self, service_ids: Set<Text>) -> Bool {
+  @details.service_ids.any(id => service_ids.has(id))
+}
 
 pub fn total_hours(pieces: [Piece]) -> Hours { pieces.sum(piece => piece.details.hours) }

@@ -8,7 +8,7 @@ import ./service { Service }
 import ./units { Hours, Usd }
 
 pub type Outlook =
-  | unused                   // It can be shut down now.
+  | unused                   // No live piece uses it.
   | freeable(per_hour: Usd)  // Each hour of freezing takes this much off the monthly bill.
   | held                     // A protected piece uses it.
 
@@ -47,9 +47,8 @@ fn sort_key(ranked: Prospect) -> (Int, Int, Int) {
 
 pub fn prospect(desk: Desk, service: Service) -> Prospect {
   claim result.service == service
-  claim result.live_pieces == desk.pieces.filter(
-    it => it.status is not :frozen(_) and it.details.service_ids.has(service.id)
-  )
+  claim result.live_pieces
+    == desk.pieces.filter(it => it.status is not :frozen(_) and desk.uses(it, service.id))
   claim (result.outlook is :unused) == result.live_pieces.is_empty()
   claim if result.outlook is :freeable(per_hour) {
     is_rate(
@@ -61,7 +60,7 @@ pub fn prospect(desk: Desk, service: Service) -> Prospect {
 
   // Nobody is sent to work on a service that a protection would keep running anyway.
   claim (result.outlook is :held) == (any piece in desk.pieces {
-    piece.status is :protected(_, _) and piece.details.service_ids.has(service.id)
+    piece.status is :protected(_, _) and desk.uses(piece, service.id)
   })
 
   live_pieces = desk.live_pieces_using(service.id)
@@ -90,25 +89,26 @@ pub fn saving_per_hour(saving: Usd, hours: Hours) -> Usd {
 }
 
 // Returns the other services that freezing this one's pieces would leave unused as well.
-pub fn Prospect.also_frees(self, all: [Prospect]) -> List<Service> {
-  claim result == all.filter(other => is_freed_with(self, other)).map(other => other.service)
+pub fn Prospect.also_frees(self, desk: Desk, all: [Prospect]) -> List<Service> {
+  claim result == all.filter(other => is_freed_with(desk, self, other)).map(other => other.service)
 
   if @outlook is not :freeable(_) { return [] }
+  ways = desk.ways_to([@service.id])
   others = all.filter(other => {
     other.outlook is :freeable(_)
       and other.service.id != @service.id
-      and other.live_pieces.all(it => it.uses(@service.id))
+      and other.live_pieces.all(it => it.lists_any(ways))
   })
 
-  prove identical(others, all.filter(other => is_freed_with(self, other)))
+  prove identical(others, all.filter(other => is_freed_with(desk, self, other)))
   others.map(it => it.service)
 }
 
-spec fn is_freed_with(ranked: Prospect, other: Prospect) -> Bool {
+spec fn is_freed_with(desk: Desk, ranked: Prospect, other: Prospect) -> Bool {
   ranked.outlook is :freeable(_)
     and other.outlook is :freeable(_)
     and other.service.id != ranked.service.id
-    and every piece in other.live_pieces { piece.details.service_ids.has(ranked.service.id) }
+    and every piece in other.live_pieces { desk.uses(piece, ranked.service.id) }
 }
 
 // A row promises just what the preview shows once its box is ticked: those pieces, its own service,
@@ -120,14 +120,14 @@ pub proof fn ticking_a_row(desk: Desk, ranked: Prospect, ticked: Set<Text>) {
   claim preview(desk, ticked).pieces == ranked.live_pieces
   claim preview(desk, ticked).freed.has(ranked.service)
   claim every other in desk.services {
-    ranked.also_frees(ranking(desk)).has(other)
+    ranked.also_frees(desk, ranking(desk)).has(other)
       == (other.id != ranked.service.id and preview(desk, ticked).freed.has(other))
   }
 
   row_is_on_the_desk(desk, ranked)
   row_is_saved(desk, ticked, ranked.service.id, ranked)
   prove every other in desk.services {
-    ranked.also_frees(ranking(desk)).has(other)
+    ranked.also_frees(desk, ranking(desk)).has(other)
       == (other.id != ranked.service.id and savings.counts_as_saved(desk, ticked, other))
   } by {
     other_is_saved(desk, ticked, ranked, other)

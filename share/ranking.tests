@@ -44,7 +44,7 @@ test "services that tie on their cost too stay in order of their names" {
 
 test "a service also frees those whose live pieces are all among its own" {
   ranked = ranking(mixed_desk())
-  expect ranked.map(it => it.also_frees(ranked).map(other => other.id).join(","))
+  expect ranked.map(it => it.also_frees(mixed_desk(), ranked).map(other => other.id).join(","))
     == ["", "search", "", "", ""]
 }
 

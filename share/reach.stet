@@ -12,8 +12,9 @@ spec data Steps { count: Int }
 
 spec fn leads_within(steps: Int, from: Text, to: Text, is_link: fn(Text, Text) -> Bool) -> Bool {
   from == to
-    or (steps > 0
-      and any next: Text { is_link(from, next) and leads_within(steps - 1, next, to, is_link) })
+    or (steps > 0 and any next: Text {
+      is_link(from, next) and leads_within(steps - 1, next, to, is_link)
+    })
 }
 
 // What `graph.reachable` claims of its answer is enough to show that it has just what the starts
@@ -23,10 +24,14 @@ pub proof fn search_is_exact(found: Set<Text>, starts: [Text], is_link: fn(Text,
   require is_closed(id => found.has(id), is_link)
   require is_search_order(found.keys(), starts, is_link)
 
-  claim every id: Text { found.has(id) == any start in starts { leads_to(start, id, is_link) } }
+  claim every id: Text {
+    found.has(id) == any start in starts { leads_to(start, id, is_link) }
+  }
 
   prove every id: Text {
-    every start in starts { if leads_to(start, id, is_link) { found.has(id) } }
+    every start in starts {
+      if leads_to(start, id, is_link) { found.has(id) }
+    }
   } by {
     carries_over(start, id, is_link, it => found.has(it))
   }
@@ -36,9 +41,15 @@ pub proof fn search_is_exact(found: Set<Text>, starts: [Text], is_link: fn(Text,
 
 // No link goes from an id that passes this test to one that doesn't.
 pub spec fn is_closed(holds: fn(Text) -> Bool, is_link: fn(Text, Text) -> Bool) -> Bool {
-  every from: Text { every to: Text { if holds(from) and is_link(from, to) { holds(to) } } }
+  every from: Text {
+    every to: Text {
+      if holds(from) and is_link(from, to) { holds(to) }
+    }
+  }
 }
 
 spec fn is_search_order(ids: [Text], starts: [Text], is_link: fn(Text, Text) -> Bool) -> Bool {
-  every at, id in ids { starts.has(id) or any earlier in 0..at { is_link(ids[earlier], id) } }
+  every at, id in ids {
+    starts.has(id) or any earlier in 0..at { is_link(ids[earlier], id) }
+  }
 }

@@ -23,45 +23,40 @@ pub fn preview(desk: Desk, ticked: Set<Text>) -> Preview {
     every piece in desk.pieces {
       if piece.status is :protected(_, _)
           or (piece.status is :freezable and not ticked.has(piece.id)) {
-        not piece.details.service_ids.has(service.id)
+        not desk.uses(piece, service.id)
       }
     }
   }
 
   chosen = desk.pieces.filter(piece => is_chosen(piece, ticked))
   staying = desk.pieces.filter(piece => piece.is_live() and not is_chosen(piece, ticked))
+  (touched, kept) = (desk.used_by(chosen), desk.used_by(staying))
 
   // Without this step, the first claim takes a long search, which a small edit can lose.
   prove every it in desk.services {
     counts_as_saved(desk, ticked, it)
-      == (it.is_running() and is_used_by(it, chosen) and not is_used_by(it, staying))
+      == (it.is_running() and touched.has(it.id) and not kept.has(it.id))
   }
 
-  freed = desk.services.filter(
-    it => it.is_running() and is_used_by(it, chosen) and not is_used_by(it, staying)
-  )
+  freed = desk.services.filter(it => it.is_running() and touched.has(it.id) and not kept.has(it.id))
   Preview { hours: total_hours(chosen), monthly_saving: total_cost(freed), pieces: chosen, freed }
 }
 
 // The spec's rule. A service that no live piece uses is no thanks to the set, so it isn't counted.
 pub spec fn counts_as_saved(desk: Desk, ticked: Set<Text>, service: Service) -> Bool {
   service.shut_down is none
-    and (any piece in desk.pieces { depends_on(piece, service) })
+    and (any piece in desk.pieces { depends_on(desk, piece, service) })
     and (every piece in desk.pieces {
-      if depends_on(piece, service) { ticked.has(piece.id) and piece.status is :freezable }
+      if depends_on(desk, piece, service) { ticked.has(piece.id) and piece.status is :freezable }
     })
 }
 
-pub spec fn depends_on(piece: Piece, service: Service) -> Bool {
-  piece.status is not :frozen(_) and piece.details.service_ids.has(service.id)
+pub spec fn depends_on(desk: Desk, piece: Piece, service: Service) -> Bool {
+  piece.status is not :frozen(_) and desk.uses(piece, service.id)
 }
 
 fn is_chosen(piece: Piece, ticked: Set<Text>) -> Bool {
   piece.is_freezable() and ticked.has(piece.id)
-}
-
-fn is_used_by(service: Service, pieces: [Piece]) -> Bool {
-  pieces.any(piece => piece.uses(service.id))
 }
 
 // The services that a plan's frozen pieces have left unused, and that the desk still pays for.
@@ -71,31 +66,26 @@ pub fn ready_to_shut_down(desk: Desk, planned: Set<Text>) -> List<Service> {
   // Someone who acts on this breaks no live piece, whether or not it's in the plan.
   claim every service in result {
     every piece in desk.pieces {
-      if piece.details.service_ids.has(service.id) { piece.status is :frozen(_) }
+      if desk.uses(piece, service.id) { piece.status is :frozen(_) }
     }
   }
 
   // Nothing is counted both here and as still to save.
   claim every service in result { not counts_as_saved(desk, planned, service) }
 
-  in_plan = desk.pieces.filter(piece => planned.has(piece.id))
-  live_pieces = desk.pieces.filter(piece => piece.is_live())
+  touched = desk.used_by(desk.pieces.filter(piece => planned.has(piece.id)))
+  kept = desk.used_by(desk.pieces.filter(piece => piece.is_live()))
   prove every it in desk.services {
-    is_ready(desk, planned, it)
-      == (it.is_running() and is_used_by(it, in_plan) and not is_used_by(it, live_pieces))
+    is_ready(desk, planned, it) == (it.is_running() and touched.has(it.id) and not kept.has(it.id))
   }
 
-  desk.services.filter(
-    it => it.is_running() and is_used_by(it, in_plan) and not is_used_by(it, live_pieces)
-  )
+  desk.services.filter(it => it.is_running() and touched.has(it.id) and not kept.has(it.id))
 }
 
 spec fn is_ready(desk: Desk, planned: Set<Text>, service: Service) -> Bool {
   service.shut_down is none
-    and (any piece in desk.pieces {
-      planned.has(piece.id) and piece.details.service_ids.has(service.id)
-    })
-    and (every piece in desk.pieces { not depends_on(piece, service) })
+    and (any piece in desk.pieces { planned.has(piece.id) and desk.uses(piece, service.id) })
+    and (every piece in desk.pieces { not depends_on(desk, piece, service) })
 }
 
 // A service that the ticked pieces use, but that others would keep running.
@@ -114,24 +104,23 @@ pub fn near_misses(desk: Desk, ticked: Set<Text>) -> List<NearMiss> {
     desk.services.filter(service => is_still_paid_for(desk, ticked, service)),
   )
   claim every miss in result {
-    miss.staying == desk.pieces.filter(piece => keeps_running(piece, ticked, miss.service))
+    miss.staying == desk.pieces.filter(piece => keeps_running(desk, piece, ticked, miss.service))
   }
 
   claim every i in 1..result.size { may_precede(result[i - 1], result[i]) }
 
-  chosen = desk.pieces.filter(piece => is_chosen(piece, ticked))
+  touched = desk.used_by(desk.pieces.filter(piece => is_chosen(piece, ticked)))
   var misses = List<NearMiss>()
   for at, service in desk.services {
     invariant misses.map(miss => miss.service)
       == desk.services[..at].filter(it => is_still_paid_for(desk, ticked, it))
     invariant every miss in misses {
-      miss.staying == desk.pieces.filter(piece => keeps_running(piece, ticked, miss.service))
+      miss.staying == desk.pieces.filter(piece => keeps_running(desk, piece, ticked, miss.service))
     }
 
-    if not is_used_by(service, chosen) { continue }
-    staying =
-      desk.pieces.filter(it => it.is_live() and it.uses(service.id) and not is_chosen(it, ticked))
-    prove staying == desk.pieces.filter(piece => keeps_running(piece, ticked, service))
+    if not touched.has(service.id) { continue }
+    staying = desk.live_pieces_using(service.id).filter(it => not is_chosen(it, ticked))
+    prove staying == desk.pieces.filter(piece => keeps_running(desk, piece, ticked, service))
     if not staying.is_empty() { misses.push(NearMiss { service, staying }) }
   }
 
@@ -141,12 +130,13 @@ pub fn near_misses(desk: Desk, ticked: Set<Text>) -> List<NearMiss> {
 // A piece that would be frozen uses it, and yet its cost isn't saved.
 spec fn is_still_paid_for(desk: Desk, ticked: Set<Text>, service: Service) -> Bool {
   (any piece in desk.pieces {
-    depends_on(piece, service) and not keeps_running(piece, ticked, service)
-  }) and (any piece in desk.pieces { keeps_running(piece, ticked, service) })
+    depends_on(desk, piece, service) and not keeps_running(desk, piece, ticked, service)
+  }) and (any piece in desk.pieces { keeps_running(desk, piece, ticked, service) })
 }
 
-spec fn keeps_running(piece: Piece, ticked: Set<Text>, service: Service) -> Bool {
-  depends_on(piece, service) and (piece.status is :protected(_, _) or not ticked.has(piece.id))
+spec fn keeps_running(desk: Desk, piece: Piece, ticked: Set<Text>, service: Service) -> Bool {
+  depends_on(desk, piece, service)
+    and (piece.status is :protected(_, _) or not ticked.has(piece.id))
 }
 
 spec fn may_precede(first: NearMiss, second: NearMiss) -> Bool {
@@ -167,6 +157,7 @@ pub proof fn ticking_the_rest(desk: Desk, ticked: Set<Text>, more: Set<Text>, mi
     == (not miss.is_held() and every piece in miss.staying { more.has(piece.id) })
 
   prove desk.services.has(miss.service) and is_still_paid_for(desk, ticked, miss.service)
-  prove miss.staying == desk.pieces.filter(piece => keeps_running(piece, ticked, miss.service))
+  prove miss.staying
+    == desk.pieces.filter(piece => keeps_running(desk, piece, ticked, miss.service))
   prove preview(desk, more).freed.has(miss.service) == counts_as_saved(desk, more, miss.service)
 }

@@ -3,6 +3,7 @@
 // Each set has a number, with a bit for each service. The last service has the lowest bit.
 part proofs/service_sets
 
+import ./desk { Desk }
 import ./piece { Piece, total_hours }
 import ./service { Service, total_cost }
 import ./units { Hours, Usd }
@@ -11,20 +12,25 @@ import ./units { Hours, Usd }
 pub const max_services = 16
 
 // Returns the costliest set whose pieces fit the hours, and of those that tie, the quickest.
-pub fn best_set(services: [Service], live_pieces: [Piece], budget: Hours) -> List<Service> {
+pub fn best_set(
+  desk: Desk,
+  services: [Service],
+  live_pieces: [Piece],
+  budget: Hours,
+) -> List<Service> {
   proved require services.size <= max_services
   claim is_chosen_from(result, services)
-  claim result.is_empty() or hours_to_free(result, live_pieces) <= budget
-  claim is_best_of(result, services, live_pieces, budget)
+  claim result.is_empty() or hours_to_free(desk, result, live_pieces) <= budget
+  claim is_best_of(desk, result, services, live_pieces, budget)
 
-  hours = hours_of_each_set(services, live_pieces)
+  hours = hours_of_each_set(desk, services, services.map(it => desk.ways_to([it.id])), live_pieces)
   var best = 0, best_cost: Usd = 0
   proof first_set_is_empty(services)
   for number in 0..hours.size {
     invariant 0 <= best < hours.size and (best == 0 or hours[best] <= budget)
     invariant best_cost == cost_of(members(services, best))
     invariant every tried in 0..number {
-      is_no_better(members(services, tried), members(services, best), live_pieces, budget)
+      is_no_better(desk, members(services, tried), members(services, best), live_pieces, budget)
     }
 
     if hours[number] > budget { continue }
@@ -45,31 +51,35 @@ pub fn best_set(services: [Service], live_pieces: [Piece], budget: Hours) -> Lis
 
 pub spec fn cost_of(set: [Service]) -> Usd { set.sum(it => it.details.monthly_cost) }
 
-pub spec fn hours_to_free(set: [Service], live_pieces: [Piece]) -> Hours {
-  live_pieces.filter(piece => set.any(it => piece.uses(it.id))).sum(piece => piece.details.hours)
+pub spec fn hours_to_free(desk: Desk, set: [Service], live_pieces: [Piece]) -> Hours {
+  live_pieces
+    .filter(piece => set.any(it => desk.uses(piece, it.id)))
+    .sum(piece => piece.details.hours)
 }
 
 pub spec fn is_best_of(
+  desk: Desk,
   set: [Service],
   services: [Service],
   live_pieces: [Piece],
   budget: Hours,
 ) -> Bool {
   every other: List<Service> {
-    is_no_better(services.filter(it => other.has(it)), set, live_pieces, budget)
+    is_no_better(desk, services.filter(it => other.has(it)), set, live_pieces, budget)
   }
 }
 
 spec fn is_no_better(
+  desk: Desk,
   other: [Service],
   best: [Service],
   live_pieces: [Piece],
   budget: Hours,
 ) -> Bool {
-  hours_to_free(other, live_pieces) > budget
+  hours_to_free(desk, other, live_pieces) > budget
     or cost_of(other) < cost_of(best)
     or (cost_of(other) == cost_of(best)
-      and hours_to_free(other, live_pieces) >= hours_to_free(best, live_pieces))
+      and hours_to_free(desk, other, live_pieces) >= hours_to_free(desk, best, live_pieces))
 }
 
 // The set has no service but these, and its cost counts none of them twice.
@@ -89,24 +99,38 @@ fn set_numbered(services: [Service], number: Int) -> List<Service> {
 
 // Adding up the pieces afresh for each set would take too long on a large desk. Splitting them in
 // two, by one service after another, looks at each piece just once for each service.
-fn hours_of_each_set(services: [Service], live_pieces: [Piece]) -> List<Hours> {
+fn hours_of_each_set(
+  desk: Desk,
+  services: [Service],
+  ways: [Set<Text>],
+  live_pieces: [Piece],
+) -> List<Hours> {
+  proved require ways.size == services.size
+  proved require every at, it in services {
+    every piece: Piece { piece.lists_any(ways[at]) == desk.uses(piece, it.id) }
+  }
+
   claim result.size == set_count(services)
   claim every number, hours in result {
-    hours == hours_to_free(members(services, number), live_pieces)
+    hours == hours_to_free(desk, members(services, number), live_pieces)
   }
 
   last = services.last() else return [0]
-  earlier = services[..services.size - 1]
-  on_last = live_pieces.filter(piece => piece.uses(last.id))
+  count = services.size - 1
+  (earlier, earlier_ways, ways_to_last) = (services[..count], ways[..count], ways[count])
+  on_last = live_pieces.filter(piece => piece.lists_any(ways_to_last))
   all_on_last = total_hours(on_last)
-  some_on_last = hours_of_each_set(earlier, on_last)
-  elsewhere = hours_of_each_set(earlier, live_pieces.filter(piece => not piece.uses(last.id)))
+  some_on_last = hours_of_each_set(desk, earlier, earlier_ways, on_last)
+  off_last = live_pieces.filter(piece => not piece.lists_any(ways_to_last))
+  elsewhere = hours_of_each_set(desk, earlier, earlier_ways, off_last)
   var hours = List<Hours>()
   for number in 0..elsewhere.size {
     invariant hours.size == 2 * number
-    invariant every at, it in hours { it == hours_to_free(members(services, at), live_pieces) }
+    invariant every at, it in hours {
+      it == hours_to_free(desk, members(services, at), live_pieces)
+    }
 
-    proof hours_split(members(earlier, number), last, live_pieces)
+    proof hours_split(desk, members(earlier, number), last, live_pieces)
     hours.push(elsewhere[number] + some_on_last[number])
     hours.push(elsewhere[number] + all_on_last)
   }

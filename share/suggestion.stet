@@ -65,14 +65,14 @@ spec fn adds_up(shown: Preview, desk: Desk) -> Bool {
 
 spec fn is_freed_by(chosen: [Piece], desk: Desk, service: Service) -> Bool {
   service.shut_down is none
-    and (any piece in desk.pieces { depends_on(piece, service) })
+    and (any piece in desk.pieces { depends_on(desk, piece, service) })
     and (every piece in desk.pieces {
-      if depends_on(piece, service) { chosen.has(piece) }
+      if depends_on(desk, piece, service) { chosen.has(piece) }
     })
 }
 
 spec fn fits(service: Service, desk: Desk, budget: Hours) -> Bool {
-  live_pieces = desk.pieces.filter(piece => depends_on(piece, service))
+  live_pieces = desk.pieces.filter(piece => depends_on(desk, piece, service))
   service.shut_down is none
     and not live_pieces.is_empty()
     and (every piece in live_pieces { piece.status is :freezable })
@@ -85,7 +85,7 @@ spec fn paid_services_that_fit(desk: Desk, budget: Hours) -> Int {
 
 // This counts what the row also frees.
 spec fn saving_of_row(service: Service, desk: Desk) -> Usd {
-  live_pieces = desk.pieces.filter(piece => depends_on(piece, service))
+  live_pieces = desk.pieces.filter(piece => depends_on(desk, piece, service))
   desk.services.filter(it => is_freed_by(live_pieces, desk, it)).sum(it => it.details.monthly_cost)
 }
 
@@ -129,7 +129,8 @@ fn is_within(row: Prospect, budget: Hours) -> Bool {
 fn ticks_to_free(services: [Service], desk: Desk) -> Set<Text> {
   claim ticks_just(services, desk, result)
 
-  needed = desk.pieces.filter(piece => piece.is_live() and services.any(it => piece.uses(it.id)))
+  ways = desk.ways_to(services.map(it => it.id))
+  needed = desk.pieces.filter(piece => piece.is_live() and piece.lists_any(ways))
   var ticked = Set<Text>()
   tick(edit ticked, needed)
   ticked
@@ -143,7 +144,7 @@ fn best_of_all(paid: [Service], desk: Desk, budget: Hours) -> Preview {
   claim matches_each_row(result, desk, budget)
   claim if paid.is_empty() { result.pieces.is_empty() }
 
-  set = best_set(paid, desk.pieces.filter(piece => piece.is_live()), budget)
+  set = best_set(desk, paid, desk.pieces.filter(piece => piece.is_live()), budget)
   ticked = ticks_to_free(set, desk)
   best = preview(desk, ticked)
   proof preview_adds_up(best, desk, ticked)

@@ -172,5 +172,5 @@ test "on a crowded desk, no row that fits saves more, and each suggested piece f
   }
 
   paid = shown.freed.filter(it => it.details.monthly_cost > 0)
-  expect shown.pieces.all(piece => paid.any(it => piece.uses(it.id)))
+  expect shown.pieces.all(piece => paid.any(it => busy.pieces_using(it.id).has(piece)))
 }

@@ -28,7 +28,9 @@ pub spec fn is_held(db: State, id: Text) -> Bool {
 
 // Returns these services, and all that they need.
 pub fn reached_from(db: State, starts: [Text]) -> Set<Text> {
-  claim every id: Text { result.has(id) == lead_to(db.services.contents(), starts, id) }
+  claim every id: Text {
+    result.has(id) == lead_to(db.services.contents(), starts, id)
+  }
 
   found = graph.reachable(starts, id => db.services.get(id)?.details.needed_ids else [])
   proof reach.search_is_exact(found, starts, (a, b) => needs(db.services.contents(), a, b))

@@ -44,6 +44,16 @@ fn deleting(dev: TestClient, name: Str) -> ExportCall<()> {
   Server.services.delete(Seen.of(find_service(dev, name)))
 }
 
+// The sample desk, whose app servers run on a database that no piece lists.
+pub fn layered_desk() -> TestClient {
+  dev = sample_desk()
+  _ = dev.send(Server.importing.add_services("Name,Cost\nApps database,1410\nBackup storage,60"))
+  set_needs(dev, "Apps database", ["Backup storage"])
+  for name in ["Legacy app server", "Quiz backend"] { set_needs(dev, name, ["Apps database"]) }
+  set_needs(dev, "Elections database", ["Backup storage"])
+  dev
+}
+
 test "changing needs is an edit of that service alone, which only a developer can make" {
   play(() => {
     dev = small_desk()

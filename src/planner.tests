@@ -5,6 +5,7 @@ import ./account { signed_in }
 import ./importing { sample_desk }
 import ./inventory { desk_seen_by, find_piece, open_piece, small_desk }
 import ./main { play }
+import ./needs { layered_desk, needing, set_needs }
 import ./people { invited }
 import ./protections { editor_protecting }
 import ./retiring { freezing }
@@ -294,5 +295,77 @@ test "it says so for as long as the suggested ticks are unchanged" {
     expect says_it_guessed(tab)
     tab.click(each("Clear", "Tick every piece on Large 1"))
     expect not says_it_guessed(tab)
+  })
+}
+
+// ## Services that need others
+// These start from `layered_desk`.
+
+test "a service is ranked by the pieces that depend on it, each counted once" {
+  play(() => {
+    tab = layered_desk().open_tab("/")
+    expect bill(tab)[..2]
+      == ["Monthly bill $8,778.99 $105,347.88 a year", "Unused $95 can be shut down now"]
+    rows = tab.texts(css("tbody tr"))
+    at = rows.find_where(it => it.starts_with("Apps database")) else panic("it isn't ranked")
+    expect rows[at]
+      == "Apps database 6 live pieces · also frees Quiz backend, Legacy app server $1,410 39.5 h $35.70"
+    expect rows[at - 1].starts_with("Geocoding API") and rows[at + 1].starts_with("Quiz backend")
+    expect rows.last() is some(last)
+      and last.starts_with("Backup storage 9 live pieces")
+      and last.ends_with("$60 50.5 h $1.19")
+
+    for (name, figure) in [("Apps database", "$2,359"), ("Backup storage", "$3,399")] {
+      tab.click("Tick every piece on {name}")
+      expect saving(tab).starts_with("{figure} a month")
+      tab.click("Clear")
+    }
+  })
+}
+
+test "the preview and a suggestion follow needs to any depth" {
+  play(() => {
+    tab = layered_desk().open_tab("/")
+    tab.click("Tick every piece on Legacy app server")
+    expect saving(tab).starts_with("$760 a month | $9,120 a year, for 37 h")
+    quizzes = "“Draw the unemployment line” and “How well do you know the harbor?”"
+    expect tab.texts(css(".missed li")) == [
+      "Apps database, $1,410 Still used by {quizzes} +2.5 h",
+      "Quiz backend, $189 Still used by {quizzes} +2.5 h",
+      "Search cluster, $640 Still used by “City salaries 2014” +3 h",
+      "Backup storage, $60 Still used by “Draw the unemployment line”, “Election night 2012” and 3 more +13.5 h",
+    ]
+
+    ask_for(tab, "56")
+    expect_ticked(tab, "12 pieces", "$4,579 a month | $54,948 a year, for 56 h", [
+      "Apps database",
+      "Backup storage",
+      "Elections database",
+      "Legacy app server",
+      "Live scores feed",
+      "Quiz backend",
+      "Search cluster",
+    ])
+  })
+}
+
+test "a protection holds all that its piece depends on, and any need that's added" {
+  play(() => {
+    dev = layered_desk()
+    cuts = ["Legacy app server", "Apps database"].map(name => needing(dev, name, []))
+    _ = editor_protecting("Look up your school")
+    tab = dev.open_tab("/")
+    expect bill(tab)[3] == "Held $2,870 by protected pieces"
+    expect tab.texts(css("tbody tr:has(.badge.warning) a"))
+      == ["Apps database", "Legacy app server", "Search cluster", "Backup storage"]
+    for cut in cuts {
+      expect dev.send(cut) fails e and e.message.starts_with("“Look up your school” is protected")
+    }
+
+    set_needs(dev, "Quiz backend", [])
+    set_needs(dev, "Legacy app server", ["Apps database", "Reader polls"])
+    wait(5s)
+    expect bill(tab)[1] == "Unused $0 can be shut down now"
+    expect bill(tab)[3] == "Held $2,965 by protected pieces"
   })
 }

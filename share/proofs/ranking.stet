@@ -5,7 +5,7 @@ part of ranking
 spec fn ticks_just(desk: Desk, ticked: Set<Text>, service_id: Text) -> Bool {
   every piece in desk.pieces {
     (piece.status is :freezable and ticked.has(piece.id))
-      == (piece.status is not :frozen(_) and piece.details.service_ids.has(service_id))
+      == (piece.status is not :frozen(_) and desk.uses(piece, service_id))
   }
 }
 
@@ -22,19 +22,19 @@ proof fn row_is_saved(desk: Desk, ticked: Set<Text>, ticked_id: Text, row: Prosp
 
   claim savings.counts_as_saved(desk, ticked, row.service)
     == (row.outlook is :freeable(_)
-      and every piece in row.live_pieces { piece.details.service_ids.has(ticked_id) })
+      and every piece in row.live_pieces { desk.uses(piece, ticked_id) })
 }
 
 proof fn other_is_saved(desk: Desk, ticked: Set<Text>, ranked: Prospect, other: Service) {
   require ranking(desk).has(ranked) and ranked.outlook is :freeable(_)
   require ticks_just(desk, ticked, ranked.service.id) and desk.services.has(other)
 
-  claim ranked.also_frees(ranking(desk)).has(other)
+  claim ranked.also_frees(desk, ranking(desk)).has(other)
     == (other.id != ranked.service.id and savings.counts_as_saved(desk, ticked, other))
 
   all = ranking(desk)
   prove every row in all {
-    is_freed_with(ranked, row)
+    is_freed_with(desk, ranked, row)
       == (row.service.id != ranked.service.id
         and savings.counts_as_saved(desk, ticked, row.service))
   } by {

@@ -14,24 +14,39 @@ proof fn in_some_steps(steps: Steps, from: Text, to: Text, is_link: fn(Text, Tex
 }
 
 // What's passed along each link is passed along any number of them.
-pub proof fn carries_over(from: Text, to: Text, is_link: fn(Text, Text) -> Bool, holds: fn(Text) -> Bool) {
+pub proof fn carries_over(
+  from: Text,
+  to: Text,
+  is_link: fn(Text, Text) -> Bool,
+  holds: fn(Text) -> Bool,
+) {
   require leads_to(from, to, is_link) and holds(from) and is_closed(holds, is_link)
 
   claim holds(to)
 
-  prove every steps: Steps { if leads_within(steps.count, from, to, is_link) { holds(to) } } by {
+  prove every steps: Steps {
+    if leads_within(steps.count, from, to, is_link) { holds(to) }
+  } by {
     carries_within(steps.count, from, to, is_link, holds)
   }
 }
 
-proof fn carries_within(steps: Int, from: Text, to: Text, is_link: fn(Text, Text) -> Bool, holds: fn(Text) -> Bool) {
+proof fn carries_within(
+  steps: Int,
+  from: Text,
+  to: Text,
+  is_link: fn(Text, Text) -> Bool,
+  holds: fn(Text) -> Bool,
+) {
   require leads_within(steps, from, to, is_link) and holds(from) and is_closed(holds, is_link)
   decreases max(steps, 0)
 
   claim holds(to)
 
   if steps > 0 {
-    prove every next: Text { if is_link(from, next) and leads_within(steps - 1, next, to, is_link) { holds(to) } } by {
+    prove every next: Text {
+      if is_link(from, next) and leads_within(steps - 1, next, to, is_link) { holds(to) }
+    } by {
       carries_within(steps - 1, next, to, is_link, holds)
     }
   }
@@ -42,7 +57,9 @@ pub proof fn link_in_front(from: Text, next: Text, to: Text, is_link: fn(Text, T
 
   claim leads_to(from, to, is_link)
 
-  prove every steps: Steps { if leads_within(steps.count, next, to, is_link) { leads_to(from, to, is_link) } } by {
+  prove every steps: Steps {
+    if leads_within(steps.count, next, to, is_link) { leads_to(from, to, is_link) }
+  } by {
     in_some_steps(Steps { count: max(steps.count, 0) + 1 }, from, to, is_link)
   }
 }
@@ -52,11 +69,17 @@ pub proof fn routes_join(from: Text, middle: Text, to: Text, is_link: fn(Text, T
 
   claim leads_to(from, to, is_link)
 
-  prove every a: Text { every b: Text { if is_link(a, b) and leads_to(b, to, is_link) { leads_to(a, to, is_link) } } } by {
+  prove every a: Text {
+    every b: Text {
+      if is_link(a, b) and leads_to(b, to, is_link) { leads_to(a, to, is_link) }
+    }
+  } by {
     link_in_front(a, b, to, is_link)
   }
 
-  if not leads_to(from, to, is_link) { carries_over(from, middle, is_link, id => not leads_to(id, to, is_link)) }
+  if not leads_to(from, to, is_link) {
+    carries_over(from, middle, is_link, id => not leads_to(id, to, is_link))
+  }
 }
 
 pub proof fn link_behind(from: Text, last: Text, to: Text, is_link: fn(Text, Text) -> Bool) {
@@ -69,16 +92,27 @@ pub proof fn link_behind(from: Text, last: Text, to: Text, is_link: fn(Text, Tex
   routes_join(from, last, to, is_link)
 }
 
-proof fn found_ids_are_led_to(ids: [Text], count: Int, starts: [Text], is_link: fn(Text, Text) -> Bool) {
+proof fn found_ids_are_led_to(
+  ids: [Text],
+  count: Int,
+  starts: [Text],
+  is_link: fn(Text, Text) -> Bool,
+) {
   require 0 <= count <= ids.size and is_search_order(ids, starts, is_link)
 
-  claim every at in 0..count { any start in starts { leads_to(start, ids[at], is_link) } }
+  claim every at in 0..count {
+    any start in starts { leads_to(start, ids[at], is_link) }
+  }
 
   if count > 0 {
     found_ids_are_led_to(ids, count - 1, starts, is_link)
     last = ids[count - 1]
     leads_to_itself(last, is_link)
-    prove every start in starts { every id in ids { if leads_to(start, id, is_link) and is_link(id, last) { leads_to(start, last, is_link) } } } by {
+    prove every start in starts {
+      every id in ids {
+        if leads_to(start, id, is_link) and is_link(id, last) { leads_to(start, last, is_link) }
+      }
+    } by {
       link_behind(start, id, last, is_link)
     }
   }

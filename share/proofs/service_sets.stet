@@ -44,12 +44,13 @@ spec fn number_of(services: [Service], chosen: [Service]) -> Int {
   2 * number_of(services[..services.size - 1], chosen) + if chosen.has(last) { 1 } else { 0 }
 }
 
-proof fn hours_split(set: [Service], last: Service, pieces: [Piece]) {
-  spec on_last = pieces.filter(piece => piece.uses(last.id))
-  spec elsewhere = pieces.filter(piece => not piece.uses(last.id))
-  claim hours_to_free(set, pieces) == hours_to_free(set, elsewhere) + hours_to_free(set, on_last)
-  claim hours_to_free(set + [last], pieces)
-    == hours_to_free(set, elsewhere) + on_last.sum(piece => piece.details.hours)
+proof fn hours_split(desk: Desk, set: [Service], last: Service, pieces: [Piece]) {
+  spec on_last = pieces.filter(piece => desk.uses(piece, last.id))
+  spec elsewhere = pieces.filter(piece => not desk.uses(piece, last.id))
+  claim hours_to_free(desk, set, pieces)
+    == hours_to_free(desk, set, elsewhere) + hours_to_free(desk, set, on_last)
+  claim hours_to_free(desk, set + [last], pieces)
+    == hours_to_free(desk, set, elsewhere) + on_last.sum(piece => piece.details.hours)
 
-  if pieces.size > 0 { hours_split(set, last, pieces[..pieces.size - 1]) }
+  if pieces.size > 0 { hours_split(desk, set, last, pieces[..pieces.size - 1]) }
 }

@@ -11,7 +11,7 @@ spec fn is_sound(shown: Preview, desk: Desk, budget: Hours) -> Bool {
 spec fn is_candidate(row: Prospect, desk: Desk, budget: Hours) -> Bool {
   desk.services.has(row.service)
     and row.service.shut_down is none
-    and row.live_pieces == desk.pieces.filter(it => depends_on(it, row.service))
+    and row.live_pieces == desk.pieces.filter(it => depends_on(desk, it, row.service))
     and not row.live_pieces.is_empty()
     and (every piece in row.live_pieces { piece.status is :freezable })
     and row.live_pieces.sum(it => it.details.hours) <= budget
@@ -47,20 +47,29 @@ proof fn hours_of_ticking(
   claim ticked_hours(desk.pieces, now)
     == ticked_hours(desk.pieces, was) + unticked_hours(row.live_pieces, was)
 
-  hours_add_up(desk.pieces, row.service, was, now)
+  hours_add_up(desk, desk.pieces, row.service, was, now)
 }
 
-proof fn hours_add_up(pieces: [Piece], service: Service, was: Set<Text>, now: Set<Text>) {
+proof fn hours_add_up(
+  desk: Desk,
+  pieces: [Piece],
+  service: Service,
+  was: Set<Text>,
+  now: Set<Text>,
+) {
   require every it in pieces {
-    now.has(it.id) == (was.has(it.id) or depends_on(it, service))
+    now.has(it.id) == (was.has(it.id) or depends_on(desk, it, service))
   }
 
-  require every it in pieces { it.status is :freezable or not depends_on(it, service) }
+  require every it in pieces { it.status is :freezable or not depends_on(desk, it, service) }
 
   claim ticked_hours(pieces, now)
-    == ticked_hours(pieces, was) + unticked_hours(pieces.filter(it => depends_on(it, service)), was)
+    == ticked_hours(pieces, was)
+      + unticked_hours(pieces.filter(it => depends_on(desk, it, service)), was)
 
-  if pieces.size > 0 { hours_add_up(pieces[..pieces.size - 1], service, was, now) }
+  if pieces.size > 0 {
+    hours_add_up(desk, pieces[..pieces.size - 1], service, was, now)
+  }
 }
 
 // ## The saving
@@ -92,14 +101,14 @@ spec fn live_pieces_of(desk: Desk) -> [Piece] { desk.pieces.filter(piece => piec
 
 spec fn ticks_just(set: [Service], desk: Desk, ticked: Set<Text>) -> Bool {
   every piece in desk.pieces {
-    ticked.has(piece.id) == any it in set { depends_on(piece, it) }
+    ticked.has(piece.id) == any it in set { depends_on(desk, piece, it) }
   }
 }
 
 spec fn ticks_all(set: [Service], desk: Desk, ticked: Set<Text>) -> Bool {
   every piece in desk.pieces {
     every it in set {
-      if depends_on(piece, it) { ticked.has(piece.id) }
+      if depends_on(desk, piece, it) { ticked.has(piece.id) }
     }
   }
 }
@@ -108,17 +117,17 @@ spec fn ticks_all(set: [Service], desk: Desk, ticked: Set<Text>) -> Bool {
 spec fn fit_together(set: [Service], desk: Desk, budget: Hours) -> Bool {
   is_chosen_from(set, desk.services)
     and (every it in set { fits(it, desk, budget) })
-    and hours_to_free(set, live_pieces_of(desk)) <= budget
+    and hours_to_free(desk, set, live_pieces_of(desk)) <= budget
 }
 
 proof fn hours_of_a_set(set: [Service], desk: Desk, budget: Hours, ticked: Set<Text>) {
   require ticks_just(set, desk, ticked) and every it in set { fits(it, desk, budget) }
 
-  claim ticked_hours(desk.pieces, ticked) == hours_to_free(set, live_pieces_of(desk))
+  claim ticked_hours(desk.pieces, ticked) == hours_to_free(desk, set, live_pieces_of(desk))
 
   prove every piece in desk.pieces {
     (piece.status is :freezable and ticked.has(piece.id))
-      == (piece.is_live() and set.any(it => piece.uses(it.id)))
+      == (piece.is_live() and set.any(it => desk.uses(piece, it.id)))
   }
 }
 
@@ -159,7 +168,7 @@ proof fn freed_service_fits(service: Service, chosen: [Piece], desk: Desk, budge
 
   claim fits(service, desk, budget)
 
-  prove desk.pieces.filter(it => depends_on(it, service)).sum(it => it.details.hours)
+  prove desk.pieces.filter(it => depends_on(desk, it, service)).sum(it => it.details.hours)
     <= desk.pieces.filter(it => chosen.has(it)).sum(it => it.details.hours)
 }
 
@@ -170,17 +179,17 @@ proof fn paid_part_is_as_good(chosen: [Piece], desk: Desk, budget: Hours) {
 
   spec set = freed_by(chosen, desk).filter(is_paid)
   claim fit_together(set, desk, budget) and cost_of(set) == cost_of(freed_by(chosen, desk))
-  claim hours_to_free(set, live_pieces_of(desk)) <= chosen.sum(piece => piece.details.hours)
+  claim hours_to_free(desk, set, live_pieces_of(desk)) <= chosen.sum(piece => piece.details.hours)
 
   prove every it in set { fits(it, desk, budget) } by {
     freed_service_fits(it, chosen, desk, budget)
   }
 
   prove every piece in desk.pieces {
-    if piece.is_live() and set.any(it => piece.uses(it.id)) { chosen.has(piece) }
+    if piece.is_live() and set.any(it => desk.uses(piece, it.id)) { chosen.has(piece) }
   }
 
-  prove hours_to_free(set, live_pieces_of(desk))
+  prove hours_to_free(desk, set, live_pieces_of(desk))
     <= desk.pieces.filter(it => chosen.has(it)).sum(it => it.details.hours)
   prove every it in desk.services {
     set.has(it) == (is_freed_by(chosen, desk, it) and is_paid(it))
@@ -206,11 +215,11 @@ proof fn filter_twice(
 
 proof fn best_set_beats(chosen: [Piece], set: [Service], desk: Desk, budget: Hours) {
   require is_a_choice(chosen, desk, budget)
-  require is_best_of(set, paid_and_fitting(desk, budget), live_pieces_of(desk), budget)
+  require is_best_of(desk, set, paid_and_fitting(desk, budget), live_pieces_of(desk), budget)
 
   claim cost_of(freed_by(chosen, desk)) <= cost_of(set)
   claim if cost_of(freed_by(chosen, desk)) == cost_of(set) {
-    chosen.sum(piece => piece.details.hours) >= hours_to_free(set, live_pieces_of(desk))
+    chosen.sum(piece => piece.details.hours) >= hours_to_free(desk, set, live_pieces_of(desk))
   }
 
   paid_part_is_as_good(chosen, desk, budget)
@@ -247,8 +256,8 @@ proof fn ticks_are_a_choice(ticked: Set<Text>, desk: Desk, budget: Hours) {
 
 proof fn best_set_is_unbeaten(set: [Service], shown: Preview, desk: Desk, budget: Hours) {
   require shown.monthly_saving >= cost_of(set)
-  require shown.hours == hours_to_free(set, live_pieces_of(desk))
-  require is_best_of(set, paid_and_fitting(desk, budget), live_pieces_of(desk), budget)
+  require shown.hours == hours_to_free(desk, set, live_pieces_of(desk))
+  require is_best_of(desk, set, paid_and_fitting(desk, budget), live_pieces_of(desk), budget)
 
   claim is_unbeaten(shown, desk, budget) and matches_each_row(shown, desk, budget)
 
@@ -272,7 +281,7 @@ proof fn best_set_is_unbeaten(set: [Service], shown: Preview, desk: Desk, budget
     if fits(service, desk, budget) { cost_of(set) >= saving_of_row(service, desk) }
   } by {
     row_is_a_choice(service, desk, budget)
-    best_set_beats(desk.pieces.filter(piece => depends_on(piece, service)), set, desk, budget)
+    best_set_beats(desk.pieces.filter(piece => depends_on(desk, piece, service)), set, desk, budget)
   }
 }
 
@@ -301,20 +310,20 @@ proof fn one_service_is_a_set(service: Service, desk: Desk, budget: Hours) {
 proof fn row_is_a_choice(service: Service, desk: Desk, budget: Hours) {
   require fits(service, desk, budget)
 
-  spec live_pieces = desk.pieces.filter(piece => depends_on(piece, service))
+  spec live_pieces = desk.pieces.filter(piece => depends_on(desk, piece, service))
   claim is_a_choice(live_pieces, desk, budget)
 
-  prove every it in desk.pieces { live_pieces.has(it) == depends_on(it, service) }
+  prove every it in desk.pieces { live_pieces.has(it) == depends_on(desk, it, service) }
 }
 
 proof fn ticks_of_a_row(service: Service, desk: Desk, budget: Hours, ticked: Set<Text>) {
   require fits(service, desk, budget) and ticks_just([service], desk, ticked)
 
   claim desk.pieces.filter(it => it.status is :freezable and ticked.has(it.id))
-    == desk.pieces.filter(it => depends_on(it, service))
+    == desk.pieces.filter(it => depends_on(desk, it, service))
 
   prove every it in desk.pieces {
-    (it.status is :freezable and ticked.has(it.id)) == depends_on(it, service)
+    (it.status is :freezable and ticked.has(it.id)) == depends_on(desk, it, service)
   }
 }
 
@@ -343,6 +352,6 @@ proof fn row_saves_its_own_cost(service: Service, desk: Desk, budget: Hours) {
 
   claim saving_of_row(service, desk) >= service.details.monthly_cost
 
-  live_pieces = desk.pieces.filter(piece => depends_on(piece, service))
+  live_pieces = desk.pieces.filter(piece => depends_on(desk, piece, service))
   prove desk.services.filter(it => is_freed_by(live_pieces, desk, it)).has(service)
 }

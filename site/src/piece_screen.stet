@@ -78,7 +78,7 @@ view Facts(piece: Piece) {
 }
 
 view ServicesUsed(desk: Desk, piece: Piece) {
-  live used = desk.services_of(piece)
+  live used = desk.listed_by(piece)
 
   <section aria-label="Services">
     <h2>

@@ -27,7 +27,7 @@ fn row_for(desk: Desk, piece: Piece) -> PieceRow {
   PieceRow {
     id: piece.id,
     title: details.title,
-    services: wording.names(desk.services_of(piece)),
+    services: wording.names(desk.listed_by(piece)),
     year: details.year,
     views: details.monthly_views,
     hours: details.hours,

@@ -52,7 +52,8 @@ pub view RankingTable(desk: Desk, may_develop: Bool) {
         "name" => <div class="tickable">
           <TickBox pieces={ranked.live_pieces} label="Tick every piece on {row.name}"/>
           <div class="titled">
-            <a href="/services/{row.id}">{row.name}</a><small>{explanation(ranked, @all)}</small>
+            <a href="/services/{row.id}">{row.name}</a>
+            <small>{explanation(desk, ranked, @all)}</small>
           </div>
         </div>
         "cost" => "{dollars(row.cost)}"
@@ -64,14 +65,14 @@ pub view RankingTable(desk: Desk, may_develop: Bool) {
   <data_table.Footer table={@table}/>
 }
 
-fn explanation(ranked: Prospect, all: [Prospect]) -> Text {
+fn explanation(desk: Desk, ranked: Prospect, all: [Prospect]) -> Text {
   count = ranked.live_pieces.size.with_noun("live piece", "live pieces")
   match ranked.outlook {
     :unused => "No live piece uses it"
     :held =>
       "{count} · held by {wording.titles(ranked.live_pieces.filter(it => it.is_protected()))}"
     :freeable(_) => {
-      others = ranked.also_frees(all)
+      others = ranked.also_frees(desk, all)
       if others.is_empty() { count } else { "{count} · also frees {wording.names(others)}" }
     }
   }
