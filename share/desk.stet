@@ -78,3 +78,15 @@ pub fn Desk.live_pieces_using(self, service_id: Str) -> List<Piece> {
 pub fn Desk.listed_by(self, piece: Piece) -> List<Service> {
   @services.filter(service => piece.lists(service.id))
 }
+
+pub fn Desk.directly_needing(self, service_id: Str) -> List<Service> {
+  @services.filter(service => service.needs(service_id))
+}
+
+// The services that have to be shut down before this one can be.
+pub fn Desk.awaited_by(self, service_id: Str) -> List<Service> {
+  claim result
+    == @services.filter(it => it.shut_down is none and it.details.needed_ids.has(service_id))
+
+  @services.filter(service => service.is_running() and service.needs(service_id))
+}

@@ -88,6 +88,31 @@ spec fn is_ready(desk: Desk, planned: Set<Text>, service: Service) -> Bool {
     and (every piece in desk.pieces { not depends_on(desk, piece, service) })
 }
 
+// Puts each service before any that it needs, at any depth.
+pub fn in_shutdown_order(desk: Desk, services: [Service]) -> List<Service> {
+  claim is_permutation(result, services)
+
+  // No order would do for a loop, but the server never saves one.
+  claim every later in 0..result.size {
+    every earlier in 0..later {
+      if desk.leads_to(result[later].id, result[earlier].id) {
+        desk.leads_to(result[earlier].id, result[later].id)
+      }
+    }
+  }
+
+  // Whatever leads to a service leads to its needs too, so each of those has a higher count.
+  counted = services.map(it => (count_leading_to(desk, services, it), it))
+  counted.sorted_by(it => it.0).map(it => it.1)
+}
+
+fn count_leading_to(desk: Desk, services: [Service], service: Service) -> Int {
+  claim result == services.count(it => desk.leads_to(it.id, service.id))
+
+  ways = desk.ways_to([service.id])
+  services.count(it => ways.has(it.id))
+}
+
 // A service that the ticked pieces use, but that others would keep running.
 pub data NearMiss { service: Service, staying: List<Piece> }
 

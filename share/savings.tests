@@ -1,4 +1,6 @@
-import ./desk { Sketch, a_mark, a_piece, a_service, frozen, protected, sketched_desk, ticks }
+import ./desk {
+  Link, Sketch, a_mark, a_piece, a_service, frozen, protected, sketched_desk, ticks, with_needs,
+}
 import ./piece { Status }
 
 fn two_maps(rent_status: Status) -> Desk {
@@ -80,4 +82,20 @@ test "ticking the rest of a near miss frees its service, for just the hours that
       expect after.hours == before.hours + total_hours(miss.staying)
     }
   }
+}
+
+test "each service is shut down before any that it needs, even through one that's left out" (
+  links: List<Link>,
+  is_included: [Bool; 6],
+) {
+  linked = with_needs(sketched_desk([]), links)
+  included = linked.services.filter(it => is_included[linked.services.find(it) else 0])
+  ordered = in_shutdown_order(linked, included)
+  expect ordered.sorted_by(it => it.id) == included
+  for at, service in ordered {
+    needed = linked.used_by([a_piece("on it", 1, [service.id])])
+    expect not ordered[..at].any(it => needed.has(it.id))
+  }
+
+  if links.is_empty() { expect ordered == included }
 }

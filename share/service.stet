@@ -21,6 +21,8 @@ pub data Service { key id: Text, details: ServiceDetails, shut_down: Mark? = non
 
 pub fn Service.is_running(self) -> Bool { @shut_down is none }
 
+pub fn Service.needs(self, id: Str) -> Bool { @details.needed_ids.has(id) }
+
 pub fn total_cost(services: [Service]) -> Usd {
   services.sum(service => service.details.monthly_cost)
 }

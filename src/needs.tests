@@ -36,11 +36,11 @@ fn adding_queue(dev: TestClient, needed: [Str]) -> ExportCall<Text> {
   Server.services.add(ServiceDetails { name: "Queue", monthly_cost: 20, needed_ids })
 }
 
-fn restoring(dev: TestClient, name: Str) -> ExportCall<()> {
+pub fn restoring(dev: TestClient, name: Str) -> ExportCall<()> {
   Server.retiring.restore(Seen.of(find_service(dev, name)))
 }
 
-fn deleting(dev: TestClient, name: Str) -> ExportCall<()> {
+pub fn deleting(dev: TestClient, name: Str) -> ExportCall<()> {
   Server.services.delete(Seen.of(find_service(dev, name)))
 }
 

@@ -8,7 +8,7 @@ import ./main { play }
 import ./needs { layered_desk, needing, set_needs }
 import ./people { invited }
 import ./protections { editor_protecting }
-import ./retiring { freezing }
+import ./retiring { freezing, shutting_down }
 
 with scenarios, test_tabs
 
@@ -367,5 +367,30 @@ test "a protection holds all that its piece depends on, and any need that's adde
     wait(5s)
     expect bill(tab)[1] == "Unused $0 can be shut down now"
     expect bill(tab)[3] == "Held $2,965 by protected pieces"
+  })
+}
+
+test "an unused service doesn't stop what it needs from being saved, but has to go first" {
+  play(() => {
+    dev = layered_desk()
+    set_needs(dev, "Reader polls", ["Live scores feed"])
+    tab = dev.open_tab("/")
+    expect tab.texts(css("tbody tr"))[0] == "Reader polls No live piece uses it $95 Shut down"
+    tab.click("Tick every piece on Live scores feed")
+    expect saving(tab).starts_with("$540 a month")
+    for button in ["Mark frozen", "Yes, mark frozen"] { tab.click(button) }
+
+    waiting = "Waits for Reader polls to be shut down"
+    for reader in [copy tab, invited("vi").0.open_tab("/")] {
+      expect reader.texts(css("tbody tr"))[0] == "Live scores feed {waiting} $540 Unused"
+    }
+
+    tab.click("Live scores feed")
+    expect tab.texts(css("main .alert")) == ["{waiting}."]
+    expect tab.texts(css("main header button")) == ["Edit"]
+    dev.send(shutting_down(dev, "Reader polls"))
+    wait(5s)
+    expect tab.count(css("main .alert")) == 0
+    expect tab.texts(css("main header button")) == ["Edit", "Shut down"]
   })
 }

@@ -5,6 +5,7 @@ import ./account { signed_in }
 import ./importing { sample_desk }
 import ./inventory { desk_seen_by, find_piece, small_desk }
 import ./main { play }
+import ./needs { layered_desk, restoring }
 import ./people { invited }
 import ./retiring { freezing, shutting_down }
 import ./protections
@@ -149,6 +150,54 @@ test "a service that's ready links to where it's shut down, even if it's free" w
     for button in ["Shut down Fonts", "Shut it down"] { page.click(button) }
     page.back()
     expect_ready(page, list, [], none)
+  })
+}
+
+test "a plan lists its ready services in an order in which they can be shut down" with test_tabs {
+  play(() => {
+    dev = layered_desk()
+    titles: [Str] = [
+      "Look up your school",
+      "Police misconduct records",
+      "Restaurant inspections",
+      "Balance the city budget",
+      "How well do you know the harbor?",
+      "Draw the unemployment line",
+    ]
+
+    id = save_plan(dev, titles)
+    dev.send(freezing(dev, titles))
+    (page, list) = (dev.open_tab("/plans/{id}"), dev.open_tab("/plans"))
+    planner = dev.open_tab("/")
+    both = "Waits for Legacy app server and Quiz backend to be shut down"
+    expect_ready(
+      page,
+      list,
+      ["Legacy app server $760", "Quiz backend $189", "Apps database {both} $1,410"],
+      "$2,359",
+    )
+    expect planner.texts(css("tbody tr")).has("Apps database {both} $1,410 Unused")
+    expect planner.texts(css("tbody tr"))
+      .any(it => it.starts_with("Backup storage 3 live pieces") and it.contains("$60 11 h"))
+    expect dev.send(shutting_down(dev, "Apps database")) fails e and e.kind is :invalid
+
+    dev.send(shutting_down(dev, "Legacy app server"))
+    one = "Waits for Quiz backend to be shut down"
+    expect_ready(page, list, ["Quiz backend $189", "Apps database {one} $1,410"], "$1,599")
+    expect planner.texts(css("tbody tr")).has("Apps database {one} $1,410 Unused")
+    expect dev.send(shutting_down(dev, "Apps database")) fails e
+      and e.message.starts_with("Quiz backend is running")
+
+    dev.send(shutting_down(dev, "Quiz backend"))
+    expect_ready(page, list, ["Apps database $1,410"], "$1,410")
+    for button in ["Shut down Apps database", "Shut it down"] { planner.click(button) }
+    expect_ready(page, list, [], none)
+
+    expect dev.send(needs.deleting(dev, "Apps database")) fails e
+      and e.message.ends_with("needs Apps database, so that can't be deleted.")
+    expect dev.send(restoring(dev, "Legacy app server")) fails e
+      and e.message.starts_with("Apps database has been shut down")
+    for name in ["Apps database", "Legacy app server"] { dev.send(restoring(dev, name)) }
   })
 }
 

@@ -115,7 +115,9 @@ view PlanScreen(id: Text) at "/plans/{id}" in DeskLayout {
       />
       <Stat label="Frozen" figure="{pieces.count(it => not it.is_live())} of {pieces.size}"/>
     </dl>
-    if not ready.is_empty() { <ReadyServices services={ready}/> }
+    if not ready.is_empty() {
+      <ReadyServices desk={@desk} services={savings.in_shutdown_order(@desk, ready)}/>
+    }
     <section>
       <h2>"Its pieces"</h2>
       <PieceTable
@@ -130,7 +132,7 @@ view PlanScreen(id: Text) at "/plans/{id}" in DeskLayout {
   }
 }
 
-view ReadyServices(services: List<Service>) {
+view ReadyServices(desk: Desk, services: List<Service>) {
   <section>
     <h2>"Services to shut down"</h2>
     <p class="muted">
@@ -138,8 +140,12 @@ view ReadyServices(services: List<Service>) {
     </p>
     <ul class="list ready">
       for service in services {
+        awaited = desk.awaited_by(service.id)
         <li>
-          <div><a href="/services/{service.id}">{service.details.name}</a></div>
+          <div>
+            <a href="/services/{service.id}">{service.details.name}</a>
+            if not awaited.is_empty() { <small>{wording.waiting_for(awaited)}</small> }
+          </div>
           <strong class="number">{dollars(service.details.monthly_cost)}</strong>
         </li>
       }

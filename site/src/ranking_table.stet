@@ -58,7 +58,11 @@ pub view RankingTable(desk: Desk, may_develop: Bool) {
         </div>
         "cost" => "{dollars(row.cost)}"
         "hours" => if row.hours is some(hours) { "{wording.hours(hours)}" }
-        else => <Verdict ranked={ranked} best_rate={@best_rate} may_develop={may_develop}/>
+        else => <Verdict
+          ranked={ranked}
+          best_rate={@best_rate}
+          may_shut_down={may_develop and desk.awaited_by(row.id).is_empty()}
+        />
       }
     }
   </data_table.Table>
@@ -68,7 +72,10 @@ pub view RankingTable(desk: Desk, may_develop: Bool) {
 fn explanation(desk: Desk, ranked: Prospect, all: [Prospect]) -> Text {
   count = ranked.live_pieces.size.with_noun("live piece", "live pieces")
   match ranked.outlook {
-    :unused => "No live piece uses it"
+    :unused => {
+      awaited = desk.awaited_by(ranked.service.id)
+      if awaited.is_empty() { "No live piece uses it" } else { wording.waiting_for(awaited) }
+    }
     :held =>
       "{count} · held by {wording.titles(ranked.live_pieces.filter(it => it.is_protected()))}"
     :freeable(_) => {
@@ -78,9 +85,9 @@ fn explanation(desk: Desk, ranked: Prospect, all: [Prospect]) -> Text {
   }
 }
 
-view Verdict(ranked: Prospect, best_rate: Usd, may_develop: Bool) {
+view Verdict(ranked: Prospect, best_rate: Usd, may_shut_down: Bool) {
   match ranked.outlook {
-    :unused if may_develop => <ShutDownButton service={ranked.service} class="small"/>
+    :unused if may_shut_down => <ShutDownButton service={ranked.service} class="small"/>
     :unused => <ServiceBadge stage={:unused}/>
     :held => <ServiceBadge stage={:held}/>
     :freeable(per_hour) => {

@@ -31,7 +31,7 @@ pub view ServiceButtons(desk: Desk, service: Service) {
   }
 
   <div class="row">
-    if desk.pieces_using(service.id).is_empty() {
+    if desk.pieces_using(service.id).is_empty() and desk.directly_needing(service.id).is_empty() {
       <button class="ghost" on.click={delete()}>"Delete"</button>
     }
     <button on.click={@is_editing = true}>"Edit"</button>
@@ -39,7 +39,8 @@ pub view ServiceButtons(desk: Desk, service: Service) {
       <button on.click={await Server.retiring.restore(@decision.seen)}>
         "Mark as running again"
       </button>
-    } else if desk.live_pieces_using(service.id).is_empty() {
+    } else if desk.live_pieces_using(service.id).is_empty()
+        and desk.awaited_by(service.id).is_empty() {
       <ShutDownButton service={service} class="primary"/>
     }
   </div>

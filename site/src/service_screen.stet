@@ -19,12 +19,14 @@ view ServiceScreen(id: Text) at "/services/{id}" in DeskLayout {
   live events = await Server.history.page(id, none)
 
   if @desk.services.first_where(it => it.id == id) is some(service) {
+    stage = service_stage(@desk, service)
+    awaited = @desk.awaited_by(id)
     <title>{service.details.name}</title>
     <header>
       <hgroup>
         <h1>{service.details.name}</h1>
         <p class="row">
-          <ServiceBadge stage={service_stage(@desk, service)}/>{service.details.purpose}
+          <ServiceBadge stage={stage}/>{service.details.purpose}
         </p>
       </hgroup>
       if @me.may_develop { <ServiceButtons desk={@desk} service={service}/> }
@@ -32,6 +34,11 @@ view ServiceScreen(id: Text) at "/services/{id}" in DeskLayout {
     if service.shut_down is some(mark) {
       <div class="alert primary">
         <Icon name={icons.power}/><div><Byline verb="Shut down" mark={mark}/></div>
+      </div>
+    }
+    if stage is :unused and not awaited.is_empty() {
+      <div class="alert">
+        <Icon name={icons.hourglass}/><div>"{wording.waiting_for(awaited)}."</div>
       </div>
     }
     <Facts ranked={prospect(@desk, service)}/>

@@ -18,6 +18,10 @@ pub fn piece_count(count: Int) -> Text { count.with_noun("piece", "pieces") }
 
 pub fn names(services: [Service]) -> Text { services.map(it => Text(it.details.name)).join(", ") }
 
+pub fn waiting_for(services: [Service]) -> Text {
+  "Waits for {locale.list(services.map(it => Text(it.details.name)))} to be shut down"
+}
+
 // Names up to three pieces, and otherwise the first two.
 pub fn titles(pieces: [Piece]) -> Text {
   quoted: List<Text> = pieces.map(piece => "“{piece.details.title}”")
