@@ -1,5 +1,6 @@
 import calls { Edit, ExportCall, Seen }
 import tasks
+import test_tabs { BrowserTab, css }
 import server/scenarios { TestClient }
 import ../share/service { ServiceDetails }
 import ./importing { sample_desk }
@@ -220,5 +221,70 @@ test "when taking off a need races a protection, it's accepted only if it came f
       expect won[1] and needs_of(dev, "Video").is_empty() == won[0]
       expect dev.send(Server.history.page(none, none)).entries[0].deed is :protected(_)
     })
+  })
+}
+
+// ## Through the page
+
+const needs_field = "Services it needs (optional)"
+
+fn offered(tab: BrowserTab) -> List<Text> {
+  tab.click(needs_field)
+  tab.texts(css("[role=option]"))
+}
+
+fn pick(tab: BrowserTab, name: Str) {
+  tab.type(needs_field, name)
+  tab.click(css("[role=option]", text: name))
+}
+
+fn open_service(client: TestClient, name: Str) -> BrowserTab {
+  client.open_tab("/services/{find_service(client, name).id}")
+}
+
+test "a developer chooses needs from the running services, and takes one off" with test_tabs {
+  play(() => {
+    dev = small_desk()
+    dev.send(shutting_down(dev, "Polls"))
+    tab = dev.open_tab("/services")
+    tab.click("Add a service")
+    tab.type("Name", "Queue")
+    tab.type("Dollars a month", "20")
+    expect offered(tab) == ["Database", "Search", "Tiles", "Video"]
+    for name in ["Video", "Search"] { pick(tab, name) }
+    tab.click("Add")
+    expect needs_of(dev, "Queue") == ["Search", "Video"]
+
+    for button in ["Queue", "Edit"] { tab.click(button) }
+    tab.press_in(needs_field, "backspace")
+    tab.click("Save")
+    expect needs_of(dev, "Queue") == ["Video"]
+  })
+}
+
+test "a service that's shut down is offered every other, and is told of a loop" with test_tabs {
+  play(() => {
+    dev = small_desk()
+    _ = dev.send(adding_queue(dev, ["Polls"]))
+    for name in ["Queue", "Polls"] { dev.send(shutting_down(dev, name)) }
+    tab = open_service(dev, "Polls")
+    tab.click("Edit")
+    expect offered(tab) == ["Database", "Queue", "Search", "Tiles", "Video"]
+    pick(tab, "Queue")
+    tab.click("Save")
+    expect tab.has_text(css("dialog"), "Polls can't need Queue, which needs Polls")
+  })
+}
+
+test "a form that was opened before a protection can't take a need off" with test_tabs {
+  play(() => {
+    dev = layered_desk()
+    tab = open_service(dev, "Apps database")
+    tab.click("Edit")
+    tab.press_in(needs_field, "backspace")
+    _ = editor_protecting("Look up your school")
+    tab.click("Save")
+    expect tab.has_text(css("dialog"), "“Look up your school” is protected and depends on Apps")
+    expect needs_of(dev, "Apps database") == ["Backup storage"]
   })
 }

@@ -1,13 +1,12 @@
 // The dialogs in which a developer describes a piece.
 import editing { Draft }
-import text_search
-import widgets/combobox { MultiSelect, Option }
 import widgets/dialog { Dialog }
 import widgets/toasts
 import ../../share/piece { Piece, PieceDetails }
 import ../../share/service { Service }
 import ../../src/pieces
 import ./parts { Field, FormButtons }
+import ./service_picker { ServicePicker }
 
 pub view NewPieceDialog(services: List<Service>, on.close) {
   var draft = Draft<PieceDetails>.blank()
@@ -55,7 +54,7 @@ pub view EditPieceDialog(piece: Piece, services: List<Service>, on.close) {
 
 view PieceFields(edit details: Draft<PieceDetails>, services: List<Service>) {
   <Field label="Title" value={edit @details.title} required autofocus autocomplete="off"/>
-  <ServicePicker ids={edit @details.service_ids} services={services}/>
+  <ServicePicker label="Services it uses" ids={edit @details.service_ids} services={services}/>
   <Field label="Hours to freeze it" value={edit @details.hours} inputmode="decimal" required/>
   <Field label="Link (optional)" value={edit @details.link} inputmode="url" autocomplete="off"/>
   <div class="pair">
@@ -66,34 +65,4 @@ view PieceFields(edit details: Draft<PieceDetails>, services: List<Service>) {
       inputmode="numeric"
     />
   </div>
-}
-
-view ServicePicker(edit ids: Draft<List<Text>>, services: List<Service>) {
-  var search = ""
-  live chosen_ids = @ids.value() else []
-  live offered =
-    services.filter(it => it.is_running() and text_search.contains(it.details.name, @search))
-
-  <div class="picker">
-    <label for="piece-services">"Services it uses"</label>
-    <MultiSelect
-      id="piece-services"
-      chosen={Map.of(@chosen_ids, id => (id, chip_for(id, services))).values()}
-      options={@offered.map(option_for)}
-      no_options="No running service has that name."
-      on.search={@search = value}
-      on.change={@ids.set(value.map(option => option.value))}
-    />
-  </div>
-}
-
-// A service that's deleted while the form is open keeps its chip, so that it can be taken off.
-fn chip_for(id: Str, services: [Service]) -> Option {
-  found = services.first_where(it => it.id == id)
-    else return Option { value: id, label: "A deleted service" }
-  option_for(found)
-}
-
-fn option_for(service: Service) -> Option {
-  Option { value: service.id, label: service.details.name }
 }

@@ -45,7 +45,7 @@ pub view ServiceButtons(desk: Desk, service: Service) {
     }
   </div>
   if @is_editing {
-    <EditServiceDialog service={service} on.close={@is_editing = false}/>
+    <EditServiceDialog service={service} services={desk.services} on.close={@is_editing = false}/>
   }
 }
 

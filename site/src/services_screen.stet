@@ -76,5 +76,7 @@ view ServicesScreen() at "/services" in DeskLayout {
       }
     }
   </DataTable>
-  if @is_adding { <NewServiceDialog on.close={@is_adding = false}/> }
+  if @is_adding {
+    <NewServiceDialog services={@desk.services} on.close={@is_adding = false}/>
+  }
 }
