@@ -79,6 +79,11 @@ pub fn Desk.listed_by(self, piece: Piece) -> List<Service> {
   @services.filter(service => piece.lists(service.id))
 }
 
+pub fn Desk.used_only_indirectly_by(self, piece: Piece) -> List<Service> {
+  used = @used_by([piece])
+  @services.filter(service => used.has(service.id) and not piece.lists(service.id))
+}
+
 pub fn Desk.directly_needing(self, service_id: Str) -> List<Service> {
   @services.filter(service => service.needs(service_id))
 }

@@ -4,11 +4,11 @@ import test_tabs { BrowserTab, css }
 import server/scenarios { TestClient }
 import ../share/service { ServiceDetails }
 import ./importing { sample_desk }
-import ./inventory { desk_seen_by, find_piece, find_service, small_desk }
+import ./inventory { desk_seen_by, find_piece, find_service, open_piece, small_desk }
 import ./main { play }
 import ./people { invited }
 import ./protections { editor_protecting }
-import ./retiring { shutting_down }
+import ./retiring { freezing, shutting_down }
 import ./services
 
 with scenarios
@@ -286,5 +286,57 @@ test "a form that was opened before a protection can't take a need off" with tes
     tab.click("Save")
     expect tab.has_text(css("dialog"), "“Look up your school” is protected and depends on Apps")
     expect needs_of(dev, "Apps database") == ["Backup storage"]
+  })
+}
+
+fn listed_under(tab: BrowserTab, heading: Str) -> List<Text> {
+  tab.texts(css("section[aria-label='{heading}'] li"))
+}
+
+test "a service's page links to its direct needs both ways, and marks indirect pieces"
+    with test_tabs {
+  play(() => {
+    dev = small_desk()
+    set_needs(dev, "Video", ["Tiles"])
+    set_needs(dev, "Tiles", ["Database"])
+    set_needs(dev, "Database", ["Polls"])
+    dev.send(freezing(dev, ["Election night"]))
+    tab = open_service(dev, "Database")
+    expect listed_under(tab, "Needs") == ["Polls In use $50 a month"]
+    expect listed_under(tab, "Needed by") == ["Tiles In use $900 a month"]
+    expect tab.texts(css("tbody .titled")) == [
+      "Election night Video Through other services",
+      "Flood map Tiles Through other services",
+      "Rent map Database, Tiles",
+      "School finder Database, Search",
+    ]
+
+    for link in ["Tiles", "Video"] { tab.click(css("li a", text: link)) }
+    expect listed_under(tab, "Needs") == ["Tiles In use $900 a month"]
+    expect tab.is_visible("No other service needs it.")
+    tab.click("Services")
+    expect tab.texts(css("tbody tr")).has("Polls In use 3 1 $50")
+  })
+}
+
+test "a piece's page has the services that it lists apart from the rest" with test_tabs {
+  play(() => {
+    dev = layered_desk()
+    tab = open_piece(dev, "Restaurant inspections")
+    expect listed_under(tab, "Services")
+      == ["Legacy app server Used by 3 other live pieces In use $760 a month"]
+    expect listed_under(tab, "Through those services") == [
+      "Apps database Used by 5 other live pieces In use $1,410 a month",
+      "Backup storage Used by 8 other live pieces In use $60 a month",
+    ]
+
+    tab.click("Backup storage")
+    expect tab.texts(css("h1")) == ["Backup storage"]
+
+    // This piece lists a service that it also reaches through the other.
+    set_needs(dev, "Legacy app server", ["Quiz backend"])
+    budget = open_piece(dev, "Balance the city budget")
+    expect budget.texts(css("section[aria-label] li a"))
+      == ["Legacy app server", "Quiz backend", "Apps database", "Backup storage"]
   })
 }

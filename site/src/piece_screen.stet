@@ -3,15 +3,17 @@ import icons { Icon }
 import locale
 import ../../share/desk { Desk }
 import ../../share/piece { Piece }
+import ../../share/service { Service }
 import ../../src/account
 import ../../src/history
 import ../../src/inventory
-import ./badges { PieceBadge, ServiceBadge, piece_stage, service_stage }
+import ./badges { PieceBadge, piece_stage }
 import ./history_screen { HistoryList }
 import ./layout { DeskLayout }
 import ./parts { Byline, Missing, Stat }
 import ./piece_buttons { DeveloperButtons, EditorButtons }
-import ./wording { dollars }
+import ./service_list { ServiceList }
+import ./wording
 
 view PieceScreen(id: Text) at "/pieces/{id}" in DeskLayout {
   live me = await Server.account.me()
@@ -78,31 +80,37 @@ view Facts(piece: Piece) {
 }
 
 view ServicesUsed(desk: Desk, piece: Piece) {
-  live used = desk.listed_by(piece)
+  live listed = desk.listed_by(piece)
+  live indirect = desk.used_only_indirectly_by(piece)
 
-  <section aria-label="Services">
-    <h2>
-      if piece.is_live() { "Runs on" } else { "Ran on" }
-    </h2>
-    if @used.is_empty() { <p class="empty">"It lists no paid services."</p> }
-    <ul class="list">
-      for service in @used {
-        others = desk.live_pieces_using(service.id).count(it => it.id != piece.id)
-        <li>
-          <div class="titled">
-            <a href="/services/{service.id}">{service.details.name}</a>
-            <small>
-              if others == 0 {
-                "No other live piece uses it"
-              } else {
-                "Used by {others.with_noun("other live piece", "other live pieces")}"
-              }
-            </small>
-          </div>
-          <ServiceBadge stage={service_stage(desk, service)}/>
-          <span class="number">"{dollars(service.details.monthly_cost)} a month"</span>
-        </li>
-      }
-    </ul>
-  </section>
+  <div class="stack">
+    <section aria-label="Services">
+      <h2>
+        if piece.is_live() { "Runs on" } else { "Ran on" }
+      </h2>
+      if @listed.is_empty() { <p class="empty">"It lists no paid services."</p> }
+      <SharedServices desk={desk} piece={piece} services={@listed}/>
+    </section>
+    if not @indirect.is_empty() {
+      <section aria-label="Through those services">
+        <h2>"Through those services"</h2>
+        <SharedServices desk={desk} piece={piece} services={@indirect}/>
+      </section>
+    }
+  </div>
+}
+
+view SharedServices(desk: Desk, piece: Piece, services: List<Service>) {
+  <ServiceList desk={desk} services={services}>
+    view note(service) {
+      others = desk.live_pieces_using(service.id).count(it => it.id != piece.id)
+      <small>
+        if others == 0 {
+          "No other live piece uses it"
+        } else {
+          "Used by {others.with_noun("other live piece", "other live pieces")}"
+        }
+      </small>
+    }
+  </ServiceList>
 }

@@ -51,12 +51,14 @@ fn columns_for(may_protect: Bool) -> List<data_table.Column> {
   columns
 }
 
+// If they're the pieces of one service, `service_id` has those that don't list it marked.
 pub view PieceTable(
   desk: Desk,
   pieces: List<Piece>,
   empty: Str,
   may_protect: Bool = false,
   has_ticks: Bool = false,
+  service_id: Text? = none,
 ) {
   live columns = columns_for(may_protect)
   live by_id = Map.of(pieces, piece => (piece.id, piece))
@@ -81,6 +83,9 @@ pub view PieceTable(
           if has_ticks { <TickBox pieces={[piece]} label="Tick {row.title}"/> }
           <div class="titled">
             <a href="/pieces/{row.id}">{row.title}</a><small>{row.services}</small>
+            if service_id is some(id) and not piece.lists(id) {
+              <span class="badge">"Through other services"</span>
+            }
           </div>
         </div>
         "stage" => <PieceBadge stage={row.stage}/>

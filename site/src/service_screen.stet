@@ -1,7 +1,9 @@
 // One service: what it costs, and what stands between it and being shut down.
 import icons { Icon }
+import ../../share/desk { Desk }
 import ../../share/piece { total_hours }
 import ../../share/ranking { Prospect, prospect }
+import ../../share/service { Service }
 import ../../src/account
 import ../../src/history
 import ../../src/inventory
@@ -11,6 +13,7 @@ import ./layout { DeskLayout }
 import ./parts { Byline, Missing, Stat }
 import ./piece_table { PieceTable }
 import ./service_buttons { ServiceButtons }
+import ./service_list { ServiceList }
 import ./wording { dollars }
 
 view ServiceScreen(id: Text) at "/services/{id}" in DeskLayout {
@@ -42,12 +45,14 @@ view ServiceScreen(id: Text) at "/services/{id}" in DeskLayout {
       </div>
     }
     <Facts ranked={prospect(@desk, service)}/>
+    <Needs desk={@desk} service={service}/>
     <section>
       <h2>"Its pieces"</h2>
       <PieceTable
         desk={@desk}
         pieces={@desk.pieces_using(id)}
-        empty="No piece lists this service."
+        empty="No piece depends on this service."
+        service_id={id}
         may_protect={@me.may_protect}
       />
     </section>
@@ -76,4 +81,24 @@ view Facts(ranked: Prospect) {
       />
     }
   </dl>
+}
+
+view Needs(desk: Desk, service: Service) {
+  live needed = desk.services.filter(it => service.needs(it.id))
+  live needing = desk.directly_needing(service.id)
+
+  if not @needed.is_empty() or not @needing.is_empty() {
+    <div class="columns">
+      <section aria-label="Needs">
+        <h2>"Needs"</h2>
+        if @needed.is_empty() { <p class="muted">"It needs no other service."</p> }
+        <ServiceList desk={desk} services={@needed}/>
+      </section>
+      <section aria-label="Needed by">
+        <h2>"Needed by"</h2>
+        if @needing.is_empty() { <p class="muted">"No other service needs it."</p> }
+        <ServiceList desk={desk} services={@needing}/>
+      </section>
+    </div>
+  }
 }
