@@ -9,6 +9,7 @@ import ../share/units { Hours, Usd }
 import ./access
 import ./effects { changes_only_pieces, changes_only_services }
 import ./history_rules { history_stays_in_step, is_history_in_step }
+import ./needs
 import ./pieces
 import ./services
 import ./sheet { Row, plain_number }
@@ -26,6 +27,27 @@ export mutation add_services(edit db: State, edit tx: Tx, pasted: Text) -> Int {
 
   access.permit(tx, :develop)
   rows = sheet.rows(pasted, service_numbers)
+
+  // A row can need one that's below it, so they're all listed before any is given its needs.
+  ids = add_without_needs(edit db, edit tx, rows)
+  for at, row in rows {
+    saved = db.services.get(ids[at]) else panic("it has just been added")
+    details = ServiceDetails { ..saved.details, needed_ids: needed_ids_in(db, row, ids[at]) }
+    linked = SavedService { ..saved, details }
+    needs.check_available(db, linked) catch error { fail row.problem(error.message) }
+    db.services.put(ids[at], linked)
+  }
+
+  for at, row in rows {
+    needs.check_no_loop(db, ids[at]) catch error { fail row.problem(error.message) }
+  }
+
+  rows.size
+}
+
+// Returns each row's id.
+fn add_without_needs(edit db: State, edit tx: Tx, rows: [Row]) -> List<Text> {
+  var ids = List<Text>()
   for at, row in rows {
     invariant is_history_in_step(old db, db)
     invariant imports_services(old db, db, rows[..at])
@@ -43,9 +65,10 @@ export mutation add_services(edit db: State, edit tx: Tx, pasted: Text) -> Int {
       Subject { kind: :service, id: added, name: details.name },
       :added,
     )
+    ids.push(added)
   }
 
-  rows.size
+  ids
 }
 
 export mutation add_pieces(edit db: State, edit tx: Tx, pasted: Text) -> Int {
@@ -118,6 +141,26 @@ fn service_ids_in(db: State, row: Row) -> List<Text> {
   claim if succeeds { are_services_as_written(result, row, db.services.contents()) }
 
   written = row.required("services", "names", cell => some(Text(cell)))
+  ids = ids_named(db, row, written)
+  if ids.is_empty() { fail row.problem("It names no service.") }
+  check_none_spilled(db, row, "services", ids, none)
+  ids
+}
+
+fn needed_ids_in(db: State, row: Row, own_id: Text) -> List<Text> {
+  claim if succeeds { are_needs_as_written(result, row, db.services.contents()) }
+
+  written = row.cells.get("needs") else return []
+  ids = ids_named(db, row, written)
+  check_none_spilled(db, row, "needs", ids, own_id)
+  ids
+}
+
+fn ids_named(db: State, row: Row, written: Str) -> List<Text> {
+  claim if succeeds {
+    are_ids_of(result, written.split(';').list(), db.services.contents())
+  }
+
   names = written.split(';').list()
   var ids = List<Text>()
   for at, name in names {
@@ -130,20 +173,20 @@ fn service_ids_in(db: State, row: Row) -> List<Text> {
     if not ids.has(id) { ids.push(id) }
   }
 
-  if ids.is_empty() { fail row.problem("It names no service.") }
-  check_none_spilled(db, row, ids)
   ids
 }
 
 // A list of services that's split by the sheet's own separator runs on into the following columns.
 // This stops at the first cell that names none, since a later one may match a name by chance.
-fn check_none_spilled(db: State, row: Row, ids: [Text]) {
-  for cell in row.cells_after("services") {
-    named = cell.split(';').list().filter_map(it => db.services.find(by => by.name, name_key(it)))
+// A service's own name isn't a lost need, and may well be in the next column.
+fn check_none_spilled(db: State, row: Row, heading: Str, ids: [Text], own_id: Text?) {
+  for cell in row.cells_after(heading) {
+    found = cell.split(';').list().filter_map(it => db.services.find(by => by.name, name_key(it)))
+    named = found.filter(((id, _)) => some(id) != own_id)
     if named.is_empty() { return }
     if named.first_where(((id, _)) => not ids.has(id)) is some((_, lost)) {
       fail row.problem(
-        "{lost.details.name} is in the cell after its services. Put it with them, or move that column."
+        "{lost.details.name} is in the cell after its {heading}. Put it with them, or move that column."
       )
     }
   }

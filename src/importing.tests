@@ -6,7 +6,9 @@ import ./account { signed_in }
 import ./history
 import ./inventory { desk_seen_by, find_piece, find_service, small_desk }
 import ./main { play }
+import ./needs { layered_desk, needs_of }
 import ./people { invited }
+import ./retiring { shutting_down }
 import ./roles { Role }
 import ./state { SavedPiece, SavedService, a_service }
 
@@ -251,6 +253,72 @@ test "when two imports share a name, all of one is saved and none of the other" 
   })
 }
 
+// ## Needs
+
+test "a row can need a listed service and a later row, and has one entry in the history"
+    with test_tabs {
+  play(() => {
+    dev = layered_desk()
+    pasted = "Name,Cost,Needs\nQueue,20,apps database; Workers\nWorkers,30,"
+    expect dev.send(Server.importing.add_services(pasted)) == 2
+    expect needs_of(dev, "Queue") == ["Apps database", "Workers"]
+    expect dev.open_tab("/").texts(css("tbody tr"))[1..3] == [
+      "Workers Waits for Queue to be shut down $30 Unused",
+      "Queue No live piece uses it $20 Shut down",
+    ]
+    expect dev.open_tab("/history").texts(css(".history p"))[..3]
+      == ["devika listed Workers", "devika listed Queue", "devika edited Elections database"]
+  })
+}
+
+test "a loop, an unknown name or a service that's shut down keeps every row out" {
+  play(() => {
+    dev = layered_desk()
+    dev.send(shutting_down(dev, "Reader polls"))
+    before = desk_seen_by(dev)
+    for (rows, problem) in [
+      (
+        "Queue,20,Workers\nWorkers,30,Queue",
+        "Queue can't need Workers, which needs Queue, directly or through others.",
+      ),
+      ("Queue,20,queue", "Queue can't need itself."),
+      ("Queue,20,Redis", "No service is called Redis."),
+      (
+        "Queue,20,Reader polls",
+        "Reader polls has been shut down, so Queue can't run while needing it.",
+      ),
+      ("Queue,20,Mail,Search cluster", "It has more cells than there are headings."),
+    ] {
+      // The first row leads to the fault, but isn't at fault.
+      pasted: Text = "Name,Cost,Needs\nMail,5,Queue\n{rows}"
+      expect dev.send(Server.importing.add_services(pasted)) fails e
+        and e.message == "Row 3: {problem} Nothing was imported."
+    }
+
+    expect desk_seen_by(dev) == before
+  })
+}
+
+test "a need that has spilled into the next column isn't dropped" {
+  play(() => {
+    lost = each("Polls", "Workers")
+    typed: Text = "Name,Cost,Needs,Purpose\nQueue,20,Tiles,{lost}\nWorkers,30,,"
+    pasted = typed.replace(",", each(",", ";", "\t"))
+    expect small_desk().send(Server.importing.add_services(pasted)) fails e
+      and e.message.starts_with("Row 2: {lost} is in the cell after its needs.")
+  })
+}
+
+test "a row's own name can follow its needs, and any name can follow blank ones" {
+  play(() => {
+    dev = small_desk()
+    pasted = "Cost,Needs,Name,Purpose\n20,Tiles,Queue,Search\n30,;,Workers,Search"
+    _ = dev.send(Server.importing.add_services(pasted))
+    _ = dev.send(Server.importing.add_services("Name,Cost,Needs,Purpose\nMail,5,,Search"))
+    expect ["Queue", "Workers", "Mail"].map(it => needs_of(dev, it).join(" ")) == ["Tiles", "", ""]
+  })
+}
+
 // ## Generated sheets
 // Each test draws records, writes them out as a spreadsheet would, and expects the same ones back.
 
@@ -322,6 +390,45 @@ test "services are imported just as they were written" (drawn: DrawnServices, la
   var db = State {}, tx = developers_tx()
   expect add_services(edit db, edit tx, layout.write(lines)) == drawn.size
   expect db.services.all().values() == expected
+}
+
+// Each row needs some of the others, or of the hosts, whose numbers start at 4.
+type DrawnNeeds = List<Choice> where it.size <= 2
+
+test "needs are imported just as they were written, unless a row that's named is in a loop" (
+  drawn: [DrawnNeeds; 4],
+  layout: Layout,
+) {
+  names: List<Text> = List.filled_by(8, at => if at < 4 { "Row {at}" } else { "Host {at}" })
+  var lines: List<List<Text>> = [["Needs", "Name", "Cost"]]
+  for at, needed in drawn {
+    lines.push([needed.map(it => names[it].upper_ascii()).join("; "), names[at], "1"])
+  }
+
+  var reached = drawn.map(needed => Set.of(needed))
+  for _ in 0..4 {
+    for edit all in reached {
+      for at in all.keys().filter(it => it < 4) {
+        for next in drawn[at] { all.add(next) }
+      }
+    }
+  }
+
+  looped = [0, 1, 2, 3].filter(at => reached[at].any(it => it == at))
+  var db = eight_hosts(), tx = developers_tx()
+  _ = add_services(edit db, edit tx, layout.write(lines)) catch e {
+    expect looped.any(at => "{e}".contains(": Row {at} can't need"))
+    return
+  }
+
+  expect looped.is_empty()
+  for at, needed in drawn {
+    (_, saved) = db.services.find(it => it.name, name_key(names[at])) else panic("it's missing")
+    saved_names = saved.details.needed_ids
+      .filter_map(id => db.services.get(id))
+      .map(it => Text(it.details.name))
+    expect Set.of(saved_names) == Set.of(needed.map(it => copy names[it]))
+  }
 }
 
 data DrawnPiece {
@@ -465,6 +572,25 @@ test "however a row's services are separated, the piece gets them all or the imp
   _ = add_pieces(edit db, edit tx, pasted) catch _ { return }
   saved = db.pieces.all().values()
   expect saved.size == 1 and hosts.all(it => saved[0].details.service_ids.has("s{it}"))
+}
+
+test "however a row's needs are separated, the service gets them all or the import is refused" (
+  hosts: DrawnHosts,
+  between: Choice,
+  spare_columns: Choice,
+  layout: Layout,
+) {
+  names = hosts.map(it => Text("Host {it}"))
+  typed = names.join([";", "; ", ",", ", ", "\t", "\t\t", " and ", " "][between])
+  spare = List.filled_by(spare_columns, at => Text(if at == 1 { "Purpose" } else { "Other {at}" }))
+  headings: List<Text> = ["Name", "Cost", "Needs"]
+  row: List<Text> = ["Queue", "1", typed]
+  pasted = layout.write_carelessly([headings + spare, row + spare.map(_ => Text(""))])
+
+  var db = eight_hosts(), tx = developers_tx()
+  _ = add_services(edit db, edit tx, pasted) catch _ { return }
+  (_, saved) = db.services.find(it => it.name, name_key("Queue")) else panic("it's missing")
+  expect hosts.all(it => saved.needs("s{it}"))
 }
 
 test "however a cost's thousands are set off, it's imported as that amount or refused" (

@@ -14,6 +14,7 @@ spec fn imports_services(was: State, now: State, rows: [Row]) -> Bool {
           and now.services.row(id) is some(it)
           and it.shut_down is none
           and is_service_as_written(it.details, row)
+          and are_needs_as_written(it.details.needed_ids, row, now.services.contents())
       }
     })
 }
@@ -76,6 +77,11 @@ spec fn are_services_as_written(
   listed: SpecMap<Text, SavedService>,
 ) -> Bool {
   row.cells.get("services") is some(written) and are_ids_of(ids, written.split(';').list(), listed)
+}
+
+spec fn are_needs_as_written(ids: [Text], row: Row, listed: SpecMap<Text, SavedService>) -> Bool {
+  written = row.cells.get("needs") else return ids.is_empty()
+  are_ids_of(ids, written.split(';').list(), listed)
 }
 
 spec fn are_ids_of(ids: [Text], names: [Str], listed: SpecMap<Text, SavedService>) -> Bool {

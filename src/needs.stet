@@ -31,10 +31,11 @@ pub fn check_available(db: State, saved: SavedService) {
 }
 
 // Call this after putting the row in `db`. A refusal saves nothing.
-pub fn check_no_loop(db: State, id: Str, details: ServiceDetails) {
+pub fn check_no_loop(db: State, id: Str) {
   claim succeeds == not needs_itself(db.services.contents(), id)
 
   if not is_in_a_loop(db, id) { return }
+  details = db.services.get(id)?.details else panic("only a listed service has needs")
   name = details.name
   if details.needed_ids.has(id) { fail calls.invalid("{name} can't need itself.") }
   way_back = details.needed_ids.first_where(it => reached_from(db, [it]).has(id))

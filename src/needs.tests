@@ -48,8 +48,8 @@ pub fn deleting(dev: TestClient, name: Str) -> ExportCall<()> {
 // The sample desk, whose app servers run on a database that no piece lists.
 pub fn layered_desk() -> TestClient {
   dev = sample_desk()
-  _ = dev.send(Server.importing.add_services("Name,Cost\nApps database,1410\nBackup storage,60"))
-  set_needs(dev, "Apps database", ["Backup storage"])
+  pasted = "Name,Cost,Needs\nApps database,1410,Backup storage\nBackup storage,60,"
+  _ = dev.send(Server.importing.add_services(pasted))
   for name in ["Legacy app server", "Quiz backend"] { set_needs(dev, name, ["Apps database"]) }
   set_needs(dev, "Elections database", ["Backup storage"])
   dev

@@ -28,7 +28,7 @@ pub fn add_one(edit db: State, edit tx: Tx, details: ServiceDetails) -> Text {
   added = SavedService { details }
   needs.check_available(db, added)
   db.services.insert(id, added)
-  needs.check_no_loop(db, id, details)
+  needs.check_no_loop(db, id)
   history.note_service(edit db, edit tx, id, details.name, :added)
   id
 }
@@ -75,7 +75,7 @@ export mutation update(
   edited = SavedService { ..saved, details }
   needs.check_available(db, edited)
   db.services.put(id, edited)
-  needs.check_no_loop(db, id, details)
+  needs.check_no_loop(db, id)
   if details != saved.details {
     history.note_service(edit db, edit tx, id, details.name, :edited)
   }

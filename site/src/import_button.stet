@@ -6,7 +6,7 @@ import ../../src/importing
 import ./parts { FormButtons }
 
 pub table Listing | noun: Str | columns: Str | example: Str {
-  services        | "service" | "Name and Cost (in dollars a month), and if you like, Purpose." | "Name,Cost\nMap tiles,900"
+  services        | "service" | "Name and Cost (in dollars a month), and if you like, Purpose and Needs (with semicolons between the names of other services)." | "Name,Cost,Needs\nMap tiles,900,Database\nDatabase,600,"
   pieces          | "piece"   | "Title, Hours and Services (with semicolons between their names), and if you like, Link, Year and Views." | "Title,Hours,Services\nRent map,2.5,Map tiles; Database"
 }
 
