@@ -9,6 +9,7 @@ import ../share/service { Service, ServiceDetails }
 import ./history
 import ./inventory { desk_seen_by, small_desk }
 import ./main { play }
+import ./needs { set_needs }
 import ./people { invited }
 import ./pieces
 import ./protections
@@ -29,13 +30,15 @@ type Move =
   | shut_down
   | restore
   | delete_service
+  | add_need
+  | drop_need
 
 // A stale step is taken from the screen as it was last loaded. One in five is by the wrong person.
 data Step { move: Move, piece: Pick, other: Pick, is_stale: Bool, person: Pick }
 type Steps = List<Step> where 12 <= it.size <= 24
 
 // The rows that a step is about, as its screen shows them.
-data Shown { piece: Piece, other: Piece, service: Service }
+data Shown { piece: Piece, other: Piece, service: Service, needed: Service }
 
 fn edited(move: Move, shown: Shown) -> PieceDetails {
   was = shown.piece.details
@@ -46,9 +49,20 @@ fn edited(move: Move, shown: Shown) -> PieceDetails {
   PieceDetails { ..was, service_ids: [shown.service.id] }
 }
 
+fn with_needs_edited(move: Move, shown: Shown) -> ServiceDetails {
+  var details = copy shown.service.details
+  if move is :add_need {
+    details.needed_ids.push(shown.needed.id)
+  } else {
+    _ = details.needed_ids.pop()
+  }
+
+  details
+}
+
 // Returns the reply's status.
 fn send(client: TestClient, move: Move, shown: Shown) -> Int {
-  Shown { piece, other, service } = shown
+  Shown { piece, other, service, .. } = shown
   reply = match move {
     :protect => client.post_call(Server.protections.protect(piece.id, "Keep it."))
     :lift => client.post_call(Server.protections.lift(Seen.of(piece)))
@@ -61,6 +75,9 @@ fn send(client: TestClient, move: Move, shown: Shown) -> Int {
     :shut_down => client.post_call(Server.retiring.shut_down(Seen.of(service)))
     :restore => client.post_call(Server.retiring.restore(Seen.of(service)))
     :delete_service => client.post_call(Server.services.delete(Seen.of(service)))
+    :add_need | :drop_need => client.post_call(
+      Server.services.update(service.id, Edit.of(service.details, with_needs_edited(move, shown)))
+    )
   }
 
   reply.status()
@@ -71,6 +88,8 @@ fn modeled(desk: Desk, move: Move, shown: Shown, mark: Mark) -> Desk? {
   if (mark.person == "edith") != (move is :protect | :lift) { return none }
   match move {
     :shut_down | :restore | :delete_service => with_service_moved(desk, move, shown.service, mark)
+    :add_need | :drop_need =>
+      with_service_edited(desk, shown.service, with_needs_edited(move, shown))
     :freeze_two => {
       halfway = try with_piece_moved(desk, move, shown, mark)
       with_piece_moved(halfway, move, Shown { ..shown, piece: shown.other }, mark)
@@ -111,8 +130,39 @@ fn with_service_moved(take desk: Desk, move: Move, seen: Service, mark: Mark) ->
   if is_sound(desk) { desk } else { none }
 }
 
+fn with_service_edited(take desk: Desk, seen: Service, typed: ServiceDetails) -> Desk? {
+  at = try desk.services.find_where(it => it.id == seen.id)
+  was = copy desk.services[at].details
+  if was != seen.details { return none }
+  is_held = desk.pieces.any(
+    it => it.is_protected() and with_their_needs(desk, it.details.service_ids).has(seen.id)
+  )
+  if is_held and not was.needed_ids.all(id => typed.needed_ids.has(id)) { return none }
+  desk.services[at].details = typed
+  if is_sound(desk) { desk } else { none }
+}
+
+fn with_their_needs(desk: Desk, ids: [Text]) -> Set<Text> {
+  var found = Set.of(ids)
+  for _ in desk.services {
+    for service in desk.services {
+      if not found.has(service.id) { continue }
+      for id in service.details.needed_ids { found.add(id) }
+    }
+  }
+
+  found
+}
+
 fn is_sound(desk: Desk) -> Bool {
-  desk.pieces.all(piece => {
+  has_sound_needs = desk.services.all(service => {
+    with_their_needs(desk, service.details.needed_ids).all(id => {
+      id != service.id
+        and desk.services.any(it => it.id == id and (it.is_running() or not service.is_running()))
+    })
+  })
+
+  has_sound_needs and desk.pieces.all(piece => {
     desk.pieces.count(it => it.details.title == piece.details.title) == 1
       and piece.details.service_ids.all(id => {
         desk.services.any(
@@ -122,10 +172,18 @@ fn is_sound(desk: Desk) -> Bool {
   })
 }
 
-test "the server agrees with a plain model, even from stale screens" (steps: Steps) with scenarios {
+test "the server agrees with a plain model, even from stale screens" (
+  steps: Steps,
+  is_layered: Bool,
+) with scenarios {
   set_time_limit(120s)
   play(() => {
     (dev, (editor, _)) = (small_desk(), invited("edith", :editor))
+    if is_layered {
+      set_needs(dev, "Video", ["Search"])
+      set_needs(dev, "Search", ["Polls"])
+    }
+
     var model = desk_seen_by(dev)
     var screen = copy model
     for step in steps {
@@ -135,6 +193,7 @@ test "the server agrees with a plain model, even from stale screens" (steps: Ste
         piece: screen.pieces[step.piece % screen.pieces.size],
         other: screen.pieces[step.other % screen.pieces.size],
         service: screen.services[step.other % screen.services.size],
+        needed: screen.services[step.piece % screen.services.size],
       }
 
       is_editor = (step.move is :protect | :lift) != (step.person == 4)
