@@ -1,7 +1,7 @@
 // All of the desk's services and pieces. The page works out each of its figures from one of these,
 // so they always agree with one another.
 import graph
-import ./piece { Piece }
+import ./piece { Piece, listing_any }
 import ./reach
 import ./service { Service }
 
@@ -61,18 +61,21 @@ pub fn Desk.ways_to(self, service_ids: [Text]) -> Set<Text> {
   graph.reachable(service_ids, id => needers.get(id) else [])
 }
 
+// Whether listing one of `ways` is just what it takes for a piece to use this service.
+pub spec fn Desk.are_ways_to(self, ways: Set<Text>, service_id: Text) -> Bool {
+  every piece: Piece { piece.lists_any(ways) == @uses(piece, service_id) }
+}
+
 pub fn Desk.pieces_using(self, service_id: Str) -> List<Piece> {
   claim result == @pieces.filter(piece => @uses(piece, service_id))
 
-  ways = @ways_to([service_id])
-  @pieces.filter(piece => piece.lists_any(ways))
+  listing_any(@pieces, @ways_to([service_id]))
 }
 
 pub fn Desk.live_pieces_using(self, service_id: Str) -> List<Piece> {
   claim result == @pieces.filter(piece => piece.is_live() and @uses(piece, service_id))
 
-  ways = @ways_to([service_id])
-  @pieces.filter(piece => piece.is_live() and piece.lists_any(ways))
+  @pieces_using(service_id).filter(piece => piece.is_live())
 }
 
 pub fn Desk.listed_by(self, piece: Piece) -> List<Service> {

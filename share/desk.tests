@@ -96,7 +96,7 @@ pub fn with_needs(take desk: Desk, links: [Link]) -> Desk {
 }
 
 // The same desk as it had to be kept before there were needs, with each one added to every piece.
-fn spelled_out(take desk: Desk) -> Desk {
+pub fn spelled_out(take desk: Desk) -> Desk {
   for _ in 0..desk.services.size {
     for edit piece in desk.pieces {
       for service in desk.services {

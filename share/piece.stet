@@ -41,4 +41,16 @@ pub fn Piece.lists_any(self, service_ids: Set<Text>) -> Bool {
   @details.service_ids.any(id => service_ids.has(id))
 }
 
+pub fn listing_any(pieces: [Piece], service_ids: Set<Text>) -> List<Piece> {
+  claim result == pieces.filter(piece => piece.lists_any(service_ids))
+
+  // This is the usual case, in which a page compares ids far faster than it looks them up.
+  if service_ids.size == 1 {
+    only = service_ids.keys()[0]
+    return pieces.filter(piece => piece.lists(only))
+  }
+
+  pieces.filter(piece => piece.lists_any(service_ids))
+}
+
 pub fn total_hours(pieces: [Piece]) -> Hours { pieces.sum(piece => piece.details.hours) }

@@ -106,9 +106,7 @@ fn hours_of_each_set(
   live_pieces: [Piece],
 ) -> List<Hours> {
   proved require ways.size == services.size
-  proved require every at, it in services {
-    every piece: Piece { piece.lists_any(ways[at]) == desk.uses(piece, it.id) }
-  }
+  proved require every at, it in services { desk.are_ways_to(ways[at], it.id) }
 
   claim result.size == set_count(services)
   claim every number, hours in result {

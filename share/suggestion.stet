@@ -5,7 +5,7 @@
 part proofs/suggestion
 
 import ./desk { Desk }
-import ./piece { Piece, total_hours }
+import ./piece { Piece, listing_any, total_hours }
 import ./ranking { Prospect, prospect, ranking, row_is_on_the_desk, saving_per_hour }
 import ./savings { Preview, counts_as_saved, depends_on, preview }
 import ./service { Service, total_cost }
@@ -130,7 +130,7 @@ fn ticks_to_free(services: [Service], desk: Desk) -> Set<Text> {
   claim ticks_just(services, desk, result)
 
   ways = desk.ways_to(services.map(it => it.id))
-  needed = desk.pieces.filter(piece => piece.is_live() and piece.lists_any(ways))
+  needed = listing_any(desk.pieces, ways).filter(piece => piece.is_live())
   var ticked = Set<Text>()
   tick(edit ticked, needed)
   ticked
@@ -172,6 +172,7 @@ fn best_guess(desk: Desk, budget: Hours) -> Preview {
 
   starts = starts_among(rows, desk, budget)
   candidates = rows.filter(it => is_paid(it.service))
+  ways = candidates.map(it => desk.ways_to([it.service.id]))
   nothing = Set<Text>()
   var best = preview(desk, nothing)
   proof preview_adds_up(best, desk, nothing)
@@ -179,7 +180,7 @@ fn best_guess(desk: Desk, budget: Hours) -> Preview {
     invariant is_sound(best, desk, budget)
     invariant at == 0 or best.monthly_saving >= cost_of(starts[at - 1])
 
-    tried = try_from(start, desk, candidates, budget)
+    tried = try_from(start, desk, candidates, ways, budget)
     if is_better(tried, best) { best = tried }
   }
 
@@ -229,28 +230,41 @@ fn is_better(one: Preview, other: Preview) -> Bool {
 }
 
 // Ticks the pieces on `start`, and keeps adding whichever service pays best for its extra hours.
-fn try_from(start: [Service], desk: Desk, candidates: [Prospect], budget: Hours) -> Preview {
+fn try_from(
+  start: [Service],
+  desk: Desk,
+  candidates: [Prospect],
+  ways: [Set<Text>],
+  budget: Hours,
+) -> Preview {
   proved require fit_together(start, desk, budget)
     and every row in candidates { is_candidate(row, desk, budget) }
+  proved require ways.size == candidates.size
+    and every at, row in candidates { desk.are_ways_to(ways[at], row.service.id) }
   claim is_sound(result, desk, budget) and result.monthly_saving >= cost_of(start)
 
   var ticked = ticks_to_free(start, desk)
   var left = budget - preview(desk, ticked).hours
+  var extra = candidates.map(it => extra_hours(it, ticked))
   proof hours_of_a_set(start, desk, budget, ticked)
   loop {
     invariant left >= 0 and ticked_hours(desk.pieces, ticked) + left == budget
     invariant ticks_all(start, desk, ticked)
+    invariant extra.size == candidates.size
+      and every at, row in candidates { extra[at] == unticked_hours(row.live_pieces, ticked) }
 
-    extra = candidates.map(it => extra_hours(it, ticked))
     affordable = List.filled_by(extra.size, at => at).filter(at => 0 < extra[at] <= left)
     next = affordable.max_by(
       at => saving_per_hour(candidates[at].service.details.monthly_cost, extra[at])
     ) else break
-    prove extra[next] == unticked_hours(candidates[next].live_pieces, ticked)
     left -= extra[next]
     spec earlier = ticked
-    tick(edit ticked, candidates[next].live_pieces)
+    added = candidates[next].live_pieces.filter(it => not ticked.has(it.id))
+    tick(edit ticked, added)
     proof hours_of_ticking(candidates[next], desk, budget, earlier, ticked)
+
+    // Deep needs put nearly every piece on many services, so adding them up afresh is too slow.
+    extra = List.filled_by(extra.size, at => hours_after(extra[at], added, ways[at]))
   }
 
   tried = preview(desk, ticked)
@@ -275,4 +289,11 @@ fn extra_hours(ranked: Prospect, ticked: Set<Text>) -> Hours {
   } else {
     piece.details.hours
   })
+}
+
+// What's left of a service's hours once these pieces are ticked too. If none were left, it has none
+// of the pieces, so they needn't be searched.
+fn hours_after(left: Hours, added: [Piece], ways: Set<Text>) -> Hours {
+  if left == 0 { return 0 }
+  left - total_hours(listing_any(added, ways))
 }

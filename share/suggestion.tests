@@ -1,4 +1,7 @@
-import ./desk { Sketch, a_mark, a_piece, a_service, frozen, protected, sketched_desk }
+import ./desk {
+  Link, Sketch, a_mark, a_piece, a_service, frozen, protected, sketched_desk, spelled_out,
+  with_needs,
+}
 import ./piece { FreezingHours, Status }
 import ./service { MonthlyCost, ServiceName }
 
@@ -112,6 +115,21 @@ test "on a desk of 3,000 pieces, half the hours free the costlier half of the se
   expect is_a_guess(large, 375) == (count == 100)
 }
 
+// Each service needs all ten of the next layer, and has 7.5 hours of pieces that list it.
+test "with needs ten deep, half the hours free the upper five layers" {
+  set_time_limit(120s)
+  layered = Desk {
+    services: List.filled_by(100, at => {
+      below = List.filled_by(if at < 90 { 10 } else { 0 }, it => Text("s{at / 10 * 10 + 10 + it}"))
+      a_service("s{at}", Usd.units(100 * (100 + at)), needed_ids: below)
+    }),
+    pieces: List.filled_by(3_000, at => a_piece("p{at}", 0.25, ["s{at % 100}"])),
+  }
+
+  shown = suggest(layered, 375)
+  expect shown.freed == layered.services[..50] and shown.monthly_saving == 6_225
+}
+
 // ## Tangled desks
 // These have many services for their pieces, so that a piece often frees several at once.
 
@@ -173,4 +191,15 @@ test "on a crowded desk, no row that fits saves more, and each suggested piece f
 
   paid = shown.freed.filter(it => it.details.monthly_cost > 0)
   expect shown.pieces.all(piece => paid.any(it => busy.pieces_using(it.id).has(piece)))
+}
+
+test "a guess follows needs just as if every piece listed them" (
+  tangles: Tangles,
+  links: List<Link>,
+  more_hours: Small,
+) {
+  busy = crowded(with_needs(tangled_desk(tangles), links), 17)
+  budget = Hours.units(100 * (10 + 4 * more_hours))
+  expect suggest(busy, budget).pieces.map(it => it.id)
+    == suggest(spelled_out(busy), budget).pieces.map(it => it.id)
 }

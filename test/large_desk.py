@@ -32,6 +32,12 @@ def wait_for_server():
     raise SystemExit("The server didn't start.")
 
 
+def service_row(n):
+    """The services are in ten layers, and each needs all of those in the layers below it."""
+    needs = ";".join(f"Service {below}" for below in range(n // 10 * 10 + 10, SERVICES))
+    return f"Service {n},{100 + n},{needs}"
+
+
 def piece_row(n):
     services = f"Service {n % SERVICES};Service {n * 7 % SERVICES};Service {n * 13 % SERVICES}"
     link = f"https://example.com/interactive/2016/how-the-city-changed-part-{n}"
@@ -40,7 +46,7 @@ def piece_row(n):
 
 def retire_everything():
     call("account/sign_in", email=EMAIL, password=PASSWORD)
-    services = ["Name,Cost"] + [f"Service {n},{100 + n}" for n in range(SERVICES)]
+    services = ["Name,Cost,Needs"] + [service_row(n) for n in range(SERVICES)]
     pieces = ["Title,Hours,Services,Year,Views,Link"] + [piece_row(n) for n in range(PIECES)]
     assert call("importing/add_services", pasted="\n".join(services)) == SERVICES
     assert call("importing/add_pieces", pasted="\n".join(pieces)) == PIECES
@@ -48,7 +54,8 @@ def retire_everything():
     desk = call("inventory/whole_desk")
     call("plans/add", piece_ids=[piece["id"] for piece in desk["pieces"]], name="Everything")
     call("retiring/freeze", seen=desk["pieces"])
-    for service in desk["services"]:
+    assert sum(len(service["details"]["needed_ids"]) for service in desk["services"]) == 4500
+    for service in sorted(desk["services"], key=lambda it: -len(it["details"]["needed_ids"])):
         call("retiring/shut_down", seen=service)
 
     desk = call("inventory/whole_desk")
