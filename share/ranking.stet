@@ -20,6 +20,12 @@ pub fn ranking(desk: Desk) -> List<Prospect> {
     result,
     desk.services.filter(it => it.shut_down is none).map(it => prospect(desk, it)),
   )
+  claim every it in desk.services {
+    if it.shut_down is none {
+      any row in result { row.service == it }
+    }
+  }
+
   claim every i in 1..result.size { may_precede(result[i - 1].outlook, result[i].outlook) }
   claim every i in 1..result.size {
     if result[i - 1].outlook == result[i].outlook {
@@ -93,7 +99,7 @@ pub fn Prospect.also_frees(self, desk: Desk, all: [Prospect]) -> List<Service> {
   claim result == all.filter(other => is_freed_with(desk, self, other)).map(other => other.service)
 
   if @outlook is not :freeable(_) { return [] }
-  ways = desk.ways_to([@service.id])
+  ways = desk.ways_to_one(@service.id)
   others = all.filter(other => {
     other.outlook is :freeable(_)
       and other.service.id != @service.id
@@ -119,11 +125,14 @@ pub proof fn ticking_a_row(desk: Desk, ranked: Prospect, ticked: Set<Text>) {
 
   claim preview(desk, ticked).pieces == ranked.live_pieces
   claim preview(desk, ticked).freed.has(ranked.service)
-  claim every other in desk.services {
-    ranked.also_frees(desk, ranking(desk)).has(other)
-      == (other.id != ranked.service.id and preview(desk, ticked).freed.has(other))
+  claim if preview(desk, ticked) returns shown {
+    every other in desk.services {
+      ranked.also_frees(desk, ranking(desk)).has(other)
+        == (other.id != ranked.service.id and shown.freed.has(other))
+    }
   }
 
+  freed_is_saved(desk, ticked)
   row_is_on_the_desk(desk, ranked)
   row_is_saved(desk, ticked, ranked.service.id, ranked)
   prove every other in desk.services {

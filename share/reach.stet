@@ -39,8 +39,34 @@ pub proof fn search_is_exact(found: Set<Text>, starts: [Text], is_link: fn(Text,
   found_ids_are_led_to(found.keys(), found.keys().size, starts, is_link)
 }
 
+// The same for a search that follows each link backward.
+pub proof fn backward_search_is_exact(
+  found: Set<Text>,
+  goals: [Text],
+  is_link: fn(Text, Text) -> Bool,
+) {
+  require every goal in goals { found.has(goal) }
+  require is_closed(id => found.has(id), (a, b) => is_link(b, a))
+  require is_search_order(found.keys(), goals, (a, b) => is_link(b, a))
+
+  claim every id: Text {
+    found.has(id) == any goal in goals { leads_to(id, goal, is_link) }
+  }
+
+  search_is_exact(found, goals, (a, b) => is_link(b, a))
+  prove every id: Text {
+    every goal in goals {
+      leads_to(id, goal, is_link) == leads_to(goal, id, (a, b) => is_link(b, a))
+    }
+  } by {
+    routes_reverse(id, goal, is_link, (a, b) => is_link(b, a))
+    routes_reverse(goal, id, (a, b) => is_link(b, a), is_link)
+  }
+}
+
 // No link goes from an id that passes this test to one that doesn't.
 pub spec fn is_closed(holds: fn(Text) -> Bool, is_link: fn(Text, Text) -> Bool) -> Bool {
+  opaque
   every from: Text {
     every to: Text {
       if holds(from) and is_link(from, to) { holds(to) }
@@ -48,7 +74,7 @@ pub spec fn is_closed(holds: fn(Text) -> Bool, is_link: fn(Text, Text) -> Bool) 
   }
 }
 
-spec fn is_search_order(ids: [Text], starts: [Text], is_link: fn(Text, Text) -> Bool) -> Bool {
+pub spec fn is_search_order(ids: [Text], starts: [Text], is_link: fn(Text, Text) -> Bool) -> Bool {
   every at, id in ids {
     starts.has(id) or any earlier in 0..at { is_link(ids[earlier], id) }
   }

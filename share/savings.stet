@@ -1,6 +1,8 @@
 // What the desk would save by freezing a ticked set of pieces.
-import ./desk { Desk }
+import ./desk { Desk, needs_among }
 import ./piece { Piece, total_hours }
+import ./proofs/lists { count_is_higher, filter_twice }
+import ./reach
 import ./service { Service, total_cost }
 import ./units { Hours, Usd }
 
@@ -103,6 +105,17 @@ pub fn in_shutdown_order(desk: Desk, services: [Service]) -> List<Service> {
 
   // Whatever leads to a service leads to its needs too, so each of those has a higher count.
   counted = services.map(it => (count_leading_to(desk, services, it), it))
+  prove every first in services {
+    every second in services {
+      if desk.leads_to(first.id, second.id) and not desk.leads_to(second.id, first.id) {
+        services.count(it => desk.leads_to(it.id, first.id))
+          < services.count(it => desk.leads_to(it.id, second.id))
+      }
+    }
+  } by {
+    more_lead_to_a_need(desk, services, first, second)
+  }
+
   counted.sorted_by(it => it.0).map(it => it.1)
 }
 
@@ -111,6 +124,27 @@ fn count_leading_to(desk: Desk, services: [Service], service: Service) -> Int {
 
   ways = desk.ways_to([service.id])
   services.count(it => ways.has(it.id))
+}
+
+proof fn more_lead_to_a_need(desk: Desk, services: [Service], first: Service, second: Service) {
+  require services.has(second) and desk.leads_to(first.id, second.id)
+  require not desk.leads_to(second.id, first.id)
+
+  claim services.count(it => desk.leads_to(it.id, first.id))
+    < services.count(it => desk.leads_to(it.id, second.id))
+
+  reach.leads_to_itself(second.id, (a, b) => needs_among(desk.services, a, b))
+  prove every it in services {
+    if desk.leads_to(it.id, first.id) { desk.leads_to(it.id, second.id) }
+  } by {
+    reach.routes_join(it.id, first.id, second.id, (a, b) => needs_among(desk.services, a, b))
+  }
+
+  count_is_higher(
+    services,
+    it => desk.leads_to(it.id, first.id),
+    it => desk.leads_to(it.id, second.id),
+  )
 }
 
 // A service that the ticked pieces use, but that others would keep running.
@@ -143,13 +177,29 @@ pub fn near_misses(desk: Desk, ticked: Set<Text>) -> List<NearMiss> {
       miss.staying == desk.pieces.filter(piece => keeps_running(desk, piece, ticked, miss.service))
     }
 
+    prove touched.has(service.id) == any piece in desk.pieces {
+      depends_on(desk, piece, service) and not keeps_running(desk, piece, ticked, service)
+    }
+
     if not touched.has(service.id) { continue }
-    staying = desk.live_pieces_using(service.id).filter(it => not is_chosen(it, ticked))
-    prove staying == desk.pieces.filter(piece => keeps_running(desk, piece, ticked, service))
+    staying = staying_on(desk, ticked, service)
+    prove is_still_paid_for(desk, ticked, service) == not staying.is_empty()
     if not staying.is_empty() { misses.push(NearMiss { service, staying }) }
   }
 
   misses.sorted_by(miss => (miss.is_held(), total_hours(miss.staying)))
+}
+
+fn staying_on(desk: Desk, ticked: Set<Text>, service: Service) -> List<Piece> {
+  claim result == desk.pieces.filter(piece => keeps_running(desk, piece, ticked, service))
+
+  proof filter_twice(
+    desk.pieces,
+    it => it.is_live() and desk.uses(it, service.id),
+    it => not is_chosen(it, ticked),
+    it => keeps_running(desk, it, ticked, service),
+  )
+  desk.live_pieces_using(service.id).filter(it => not is_chosen(it, ticked))
 }
 
 // A piece that would be frozen uses it, and yet its cost isn't saved.

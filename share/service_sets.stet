@@ -23,7 +23,8 @@ pub fn best_set(
   claim result.is_empty() or hours_to_free(desk, result, live_pieces) <= budget
   claim is_best_of(desk, result, services, live_pieces, budget)
 
-  hours = hours_of_each_set(desk, services, services.map(it => desk.ways_to([it.id])), live_pieces)
+  hours =
+    hours_of_each_set(desk, services, services.map(it => desk.ways_to_one(it.id)), live_pieces)
   var best = 0, best_cost: Usd = 0
   proof first_set_is_empty(services)
   for number in 0..hours.size {

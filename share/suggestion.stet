@@ -6,6 +6,7 @@ part proofs/suggestion
 
 import ./desk { Desk }
 import ./piece { Piece, listing_any, total_hours }
+import ./proofs/lists { filter_twice }
 import ./ranking { Prospect, prospect, ranking, row_is_on_the_desk, saving_per_hour }
 import ./savings { Preview, counts_as_saved, depends_on, preview }
 import ./service { Service, total_cost }
@@ -129,8 +130,7 @@ fn is_within(row: Prospect, budget: Hours) -> Bool {
 fn ticks_to_free(services: [Service], desk: Desk) -> Set<Text> {
   claim ticks_just(services, desk, result)
 
-  ways = desk.ways_to(services.map(it => it.id))
-  needed = listing_any(desk.pieces, ways).filter(piece => piece.is_live())
+  needed = desk.live_pieces_using_any(services)
   var ticked = Set<Text>()
   tick(edit ticked, needed)
   ticked
@@ -159,20 +159,27 @@ fn best_of_all(paid: [Service], desk: Desk, budget: Hours) -> Preview {
 fn best_guess(desk: Desk, budget: Hours) -> Preview {
   claim is_sound(result, desk, budget) and matches_each_row(result, desk, budget)
 
-  rows = ranking(desk).filter(it => is_within(it, budget))
+  all = ranking(desk)
+  rows = all.filter(it => is_within(it, budget))
   prove every row in rows { is_candidate(row, desk, budget) } by {
     row_is_a_candidate(row, desk, budget)
   }
 
-  prove every it in desk.services {
-    if fits(it, desk, budget) { rows.has(prospect(desk, it)) }
+  prove every row in all {
+    if fits(row.service, desk, budget) { rows.has(row) }
   } by {
-    fitting_service_is_a_row(it, desk, budget)
+    fitting_row_is_within(row, desk, budget)
+  }
+
+  prove every it in desk.services {
+    if fits(it, desk, budget) {
+      any row in rows { row.service == it }
+    }
   }
 
   starts = starts_among(rows, desk, budget)
   candidates = rows.filter(it => is_paid(it.service))
-  ways = candidates.map(it => desk.ways_to([it.service.id]))
+  ways = candidates.map(it => desk.ways_to_one(it.service.id))
   nothing = Set<Text>()
   var best = preview(desk, nothing)
   proof preview_adds_up(best, desk, nothing)
@@ -261,7 +268,14 @@ fn try_from(
     spec earlier = ticked
     added = candidates[next].live_pieces.filter(it => not ticked.has(it.id))
     tick(edit ticked, added)
+    proof added_pieces_are_new(candidates[next], added, desk, budget, earlier, ticked)
     proof hours_of_ticking(candidates[next], desk, budget, earlier, ticked)
+
+    prove every at, row in candidates {
+      is_hours_after(unticked_hours(row.live_pieces, ticked), extra[at], added, ways[at])
+    } by {
+      hours_left_after_ticking(row, ways[at], added, desk, budget, earlier, ticked)
+    }
 
     // Deep needs put nearly every piece on many services, so adding them up afresh is too slow.
     extra = List.filled_by(extra.size, at => hours_after(extra[at], added, ways[at]))
@@ -294,6 +308,8 @@ fn extra_hours(ranked: Prospect, ticked: Set<Text>) -> Hours {
 // What's left of a service's hours once these pieces are ticked too. If none were left, it has none
 // of the pieces, so they needn't be searched.
 fn hours_after(left: Hours, added: [Piece], ways: Set<Text>) -> Hours {
+  claim is_hours_after(result, left, added, ways)
+
   if left == 0 { return 0 }
   left - total_hours(listing_any(added, ways))
 }

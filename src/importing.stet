@@ -1,5 +1,6 @@
 // Lists many services or pieces at once, from a spreadsheet. Either every row is added or none is.
 part importing_spec
+part proofs/importing
 
 import server/backend { Tx }
 import ../share/deed { Subject }
@@ -7,13 +8,14 @@ import ../share/piece { FreezingHours, Link, PieceDetails, Title, Views, Year }
 import ../share/service { MonthlyCost, Purpose, ServiceDetails, ServiceName }
 import ../share/units { Hours, Usd }
 import ./access
-import ./effects { changes_only_pieces, changes_only_services }
+import ./depending { needs_itself }
+import ./effects { callers_stamp, changes_only_pieces, changes_only_services }
 import ./history_rules { history_stays_in_step, is_history_in_step }
 import ./needs
 import ./pieces
 import ./services
 import ./sheet { Row, plain_number }
-import ./state { SavedService, State, name_key }
+import ./state { SavedService, Stamp, State, name_key }
 
 // The columns that have an amount.
 const service_numbers: List<Text> = ["cost"]
@@ -30,27 +32,27 @@ export mutation add_services(edit db: State, edit tx: Tx, pasted: Text) -> Int {
 
   // A row can need one that's below it, so they're all listed before any is given its needs.
   ids = add_without_needs(edit db, edit tx, rows)
-  for at, row in rows {
-    saved = db.services.get(ids[at]) else panic("it has just been added")
-    details = ServiceDetails { ..saved.details, needed_ids: needed_ids_in(db, row, ids[at]) }
-    linked = SavedService { ..saved, details }
-    needs.check_available(db, linked) catch error { fail row.problem(error.message) }
-    db.services.put(ids[at], linked)
-  }
-
-  for at, row in rows {
-    needs.check_no_loop(db, ids[at]) catch error { fail row.problem(error.message) }
-  }
-
+  spec listed = db
+  give_needs(edit db, rows, ids)
+  proof needs_complete_the_import(old db, listed, db, rows, ids)
+  check_no_loops(db, rows, ids)
   rows.size
 }
 
 // Returns each row's id.
 fn add_without_needs(edit db: State, edit tx: Tx, rows: [Row]) -> List<Text> {
+  claim if succeeds {
+    is_history_in_step(old db, db) and lists_rows(old db, db, rows, result)
+  }
+
+  claim if succeeds { adds_own_entries(old db, db, callers_stamp(old tx)) }
+
   var ids = List<Text>()
   for at, row in rows {
     invariant is_history_in_step(old db, db)
-    invariant imports_services(old db, db, rows[..at])
+    invariant adds_own_entries(old db, db, callers_stamp(old tx))
+      and callers_stamp(tx) == callers_stamp(old tx)
+    invariant lists_rows(old db, db, rows[..at], ids)
 
     details = service_in(row)
     spec was = db
@@ -69,6 +71,36 @@ fn add_without_needs(edit db: State, edit tx: Tx, rows: [Row]) -> List<Text> {
   }
 
   ids
+}
+
+fn give_needs(edit db: State, rows: [Row], ids: [Text]) {
+  proved require ids.size == rows.size and ids.all_distinct(id => id)
+  claim if succeeds { gives_needs(old db, db, rows, ids) }
+
+  listed = copy db
+  for at, row in rows {
+    invariant gives_needs(listed, db, rows[..at], ids[..at])
+
+    db.services.put(ids[at], with_needs(listed, row, ids[at]))
+  }
+}
+
+fn with_needs(db: State, row: Row, id: Text) -> SavedService {
+  claim if succeeds { is_given_needs(db, row, id, result) }
+
+  saved = db.services.get(id) else panic("it has just been added")
+  details = ServiceDetails { ..saved.details, needed_ids: needed_ids_in(db, row, id) }
+  linked = SavedService { ..saved, details }
+  needs.check_available(db, linked) catch error { fail row.problem(error.message) }
+  linked
+}
+
+fn check_no_loops(db: State, rows: [Row], ids: [Text]) {
+  claim succeeds == every id in ids { not needs_itself(db.services.contents(), id) }
+
+  for at, id in ids {
+    needs.check_no_loop(db, id) catch error { fail rows[at].problem(error.message) }
+  }
 }
 
 export mutation add_pieces(edit db: State, edit tx: Tx, pasted: Text) -> Int {

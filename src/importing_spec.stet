@@ -9,14 +9,17 @@ spec fn imports_services(was: State, now: State, rows: [Row]) -> Bool {
       not was.services.has(id) or identical(now.services.row(id), was.services.row(id))
     })
     and (every row in rows {
-      any id: Text {
-        not was.services.has(id)
-          and now.services.row(id) is some(it)
-          and it.shut_down is none
-          and is_service_as_written(it.details, row)
-          and are_needs_as_written(it.details.needed_ids, row, now.services.contents())
-      }
+      any id: Text { is_imported(was, now, row, id) }
     })
+}
+
+spec fn is_imported(was: State, now: State, row: Row, id: Text) -> Bool {
+  opaque
+  not was.services.has(id)
+    and now.services.row(id) is some(it)
+    and it.shut_down is none
+    and is_service_as_written(it.details, row)
+    and are_needs_as_written(it.details.needed_ids, row, now.services.contents())
 }
 
 spec fn imports_pieces(was: State, now: State, rows: [Row]) -> Bool {

@@ -1,7 +1,7 @@
 // What a service may need. Each refusal names what's in the way.
 import calls
 import ../share/service { ServiceDetails }
-import ./depending { holder_of, is_held, is_in_a_loop, needs_itself, reached_from }
+import ./depending { first_leading_to, holder_of, is_held, is_in_a_loop, needs_itself }
 import ./history
 import ./state { SavedService, State }
 
@@ -38,8 +38,8 @@ pub fn check_no_loop(db: State, id: Str) {
   details = db.services.get(id)?.details else panic("only a listed service has needs")
   name = details.name
   if details.needed_ids.has(id) { fail calls.invalid("{name} can't need itself.") }
-  way_back = details.needed_ids.first_where(it => reached_from(db, [it]).has(id))
-    else panic("a loop starts with one of its needs")
+  way_back =
+    first_leading_to(db, details.needed_ids, id) else panic("a loop starts with one of its needs")
   other = db.services.get(way_back) else panic("only a listed service has needs")
   fail calls.invalid(
     "{name} can't need {other.details.name}, which needs {name}, directly or through others."

@@ -3,7 +3,7 @@ import calls { Edit, Seen }
 import server/backend { Tx }
 import ../share/service { Service, ServiceDetails }
 import ./access
-import ./depending { is_held, needs_itself }
+import ./depending { is_held, lead_to, own_needs_dont_matter }
 import ./effects { is_by_developer, sets_service }
 import ./history
 import ./inventory { is_service_as_saved, shown_service }
@@ -11,7 +11,7 @@ import ./needs { are_available }
 import ./state { SavedService, State, name_key }
 
 export mutation add(edit db: State, edit tx: Tx, details: ServiceDetails) -> Text {
-  claim if is_by_developer(old tx) and may_list(old db, SavedService { details }, none) { succeeds }
+  claim if is_by_developer(old tx) and may_add(old db, details) { succeeds }
   claim if succeeds { adds(old db, db, result, details) }
 
   add_one(edit db, edit tx, details)
@@ -19,7 +19,7 @@ export mutation add(edit db: State, edit tx: Tx, details: ServiceDetails) -> Tex
 
 // Returns its id.
 pub fn add_one(edit db: State, edit tx: Tx, details: ServiceDetails) -> Text {
-  claim if is_by_developer(old tx) and may_list(old db, SavedService { details }, none) { succeeds }
+  claim if is_by_developer(old tx) and may_add(old db, details) { succeeds }
   claim if succeeds { adds(old db, db, result, details) }
 
   access.permit(tx, :develop)
@@ -28,9 +28,22 @@ pub fn add_one(edit db: State, edit tx: Tx, details: ServiceDetails) -> Text {
   added = SavedService { details }
   needs.check_available(db, added)
   db.services.insert(id, added)
+  proof own_needs_dont_matter(
+    (old db).services.contents(),
+    db.services.contents(),
+    details.needed_ids,
+    id,
+  )
   needs.check_no_loop(db, id)
   history.note_service(edit db, edit tx, id, details.name, :added)
   id
+}
+
+// `State.invariants` keeps the deeper needs listed, but a proof starts from any rows at all.
+spec fn may_add(db: State, details: ServiceDetails) -> Bool {
+  may_list(db, SavedService { details }, none) and every id: Text {
+    if lead_to(db.services.contents(), details.needed_ids, id) { db.services.has(id) }
+  }
 }
 
 // What it needs is available, and no service has its name, apart from the one that it would
@@ -57,9 +70,9 @@ export mutation update(
       and (old db).services.row(id) is some(was)
       and change.over(was.details) returns typed
       and may_list(old db, SavedService { ..was, details: typed }, id) {
-    edited = (old db).services.contents().with_entry(id, SavedService { ..was, details: typed })
+    makes_a_loop = lead_to((old db).services.contents(), typed.needed_ids, id)
     keeps_its_needs = was.details.needed_ids.all(it => typed.needed_ids.has(it))
-    succeeds == (not needs_itself(edited, id) and (keeps_its_needs or not is_held(old db, id)))
+    succeeds == (not makes_a_loop and (keeps_its_needs or not is_held(old db, id)))
   }
 
   claim if succeeds {
@@ -75,6 +88,12 @@ export mutation update(
   edited = SavedService { ..saved, details }
   needs.check_available(db, edited)
   db.services.put(id, edited)
+  proof own_needs_dont_matter(
+    (old db).services.contents(),
+    db.services.contents(),
+    details.needed_ids,
+    id,
+  )
   needs.check_no_loop(db, id)
   if details != saved.details {
     history.note_service(edit db, edit tx, id, details.name, :edited)

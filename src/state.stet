@@ -229,11 +229,16 @@ pub State is saved_state.Stored {
 
     are_available = services.all_new_values(
       before.services,
-      saved => (saved.shut_down is none, saved.details.needed_ids),
-      ((is_running, ids)) => ids.all(
-        id => services.get(id) is some(needed) and (needed.shut_down is none or not is_running)
-      ),
+      saved => saved.details.needed_ids,
+      ids => ids.all(id => services.has(id)),
     )
+      and services.all_new_values(
+        before.services,
+        saved => (saved.shut_down is none, saved.details.needed_ids),
+        ((is_running, ids)) => not is_running
+          or ids.all(id => services.get(id) is some(needed) and needed.shut_down is none),
+      )
+
     kept_available =
       checks.keeps_rule("a service's needs are listed, and run while it does", are_available)
     proved require kept_available

@@ -42,5 +42,15 @@ proof fn other_is_saved(desk: Desk, ticked: Set<Text>, ranked: Prospect, other: 
     row_is_saved(desk, ticked, ranked.service.id, row)
   }
 
-  prove if other.shut_down is none { all.has(prospect(desk, other)) }
+  prove if other.shut_down is none {
+    any row in all { row.service == other }
+  }
+}
+
+proof fn freed_is_saved(desk: Desk, ticked: Set<Text>) {
+  claim if preview(desk, ticked) returns shown {
+    every it in desk.services {
+      shown.freed.has(it) == savings.counts_as_saved(desk, ticked, it)
+    }
+  }
 }

@@ -27,27 +27,27 @@ pub proof fn carries_over(
   prove every steps: Steps {
     if leads_within(steps.count, from, to, is_link) { holds(to) }
   } by {
-    carries_within(steps.count, from, to, is_link, holds)
+    carries_within(steps, from, to, is_link, holds)
   }
 }
 
 proof fn carries_within(
-  steps: Int,
+  steps: Steps,
   from: Text,
   to: Text,
   is_link: fn(Text, Text) -> Bool,
   holds: fn(Text) -> Bool,
 ) {
-  require leads_within(steps, from, to, is_link) and holds(from) and is_closed(holds, is_link)
-  decreases max(steps, 0)
+  require leads_within(steps.count, from, to, is_link) and holds(from) and is_closed(holds, is_link)
+  decreases max(steps.count, 0)
 
   claim holds(to)
 
-  if steps > 0 {
+  if steps.count > 0 {
     prove every next: Text {
-      if is_link(from, next) and leads_within(steps - 1, next, to, is_link) { holds(to) }
+      if is_link(from, next) and leads_within(steps.count - 1, next, to, is_link) { holds(to) }
     } by {
-      carries_within(steps - 1, next, to, is_link, holds)
+      carries_within(Steps { count: steps.count - 1 }, next, to, is_link, holds)
     }
   }
 }
@@ -114,6 +114,95 @@ proof fn found_ids_are_led_to(
       }
     } by {
       link_behind(start, id, last, is_link)
+    }
+  }
+}
+
+proof fn routes_reverse(
+  from: Text,
+  to: Text,
+  is_link: fn(Text, Text) -> Bool,
+  is_reversed: fn(Text, Text) -> Bool,
+) {
+  require every a: Text {
+    every b: Text { is_link(a, b) == is_reversed(b, a) }
+  }
+
+  claim if leads_to(from, to, is_link) { leads_to(to, from, is_reversed) }
+
+  leads_to_itself(from, is_reversed)
+  prove every a: Text {
+    every b: Text {
+      if leads_to(a, from, is_reversed) and is_link(a, b) { leads_to(b, from, is_reversed) }
+    }
+  } by {
+    link_in_front(b, a, from, is_reversed)
+  }
+
+  if leads_to(from, to, is_link) {
+    carries_over(from, to, is_link, id => leads_to(id, from, is_reversed))
+  }
+}
+
+// A route lasts as long as the links on the way do. Those that leave its end don't matter.
+pub proof fn route_lasts(
+  from: Text,
+  to: Text,
+  was_link: fn(Text, Text) -> Bool,
+  is_link: fn(Text, Text) -> Bool,
+) {
+  require keeps_links_between(from, to, was_link, is_link)
+
+  claim if leads_to(from, to, was_link) { leads_to(from, to, is_link) }
+
+  leads_to_itself(from, was_link)
+  prove every steps: Steps {
+    if leads_within(steps.count, from, to, was_link) { leads_to(from, to, is_link) }
+  } by {
+    rest_of_route_lasts(steps, from, from, to, was_link, is_link)
+  }
+}
+
+pub spec fn keeps_links_between(
+  from: Text,
+  to: Text,
+  was_link: fn(Text, Text) -> Bool,
+  is_link: fn(Text, Text) -> Bool,
+) -> Bool {
+  every a: Text {
+    every b: Text {
+      if a != to and leads_to(from, a, was_link) and was_link(a, b) and leads_to(b, to, was_link) {
+        is_link(a, b)
+      }
+    }
+  }
+}
+
+proof fn rest_of_route_lasts(
+  steps: Steps,
+  from: Text,
+  at: Text,
+  to: Text,
+  was_link: fn(Text, Text) -> Bool,
+  is_link: fn(Text, Text) -> Bool,
+) {
+  require keeps_links_between(from, to, was_link, is_link)
+  require leads_to(from, at, was_link) and leads_within(steps.count, at, to, was_link)
+  decreases max(steps.count, 0)
+
+  claim leads_to(at, to, is_link)
+
+  leads_to_itself(at, is_link)
+  if at != to {
+    prove every next: Text {
+      if was_link(at, next) and leads_within(steps.count - 1, next, to, was_link) {
+        leads_to(at, to, is_link)
+      }
+    } by {
+      link_behind(from, at, next, was_link)
+      in_some_steps(Steps { count: steps.count - 1 }, next, to, was_link)
+      rest_of_route_lasts(Steps { count: steps.count - 1 }, from, next, to, was_link, is_link)
+      link_in_front(at, next, to, is_link)
     }
   }
 }

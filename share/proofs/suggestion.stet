@@ -72,6 +72,95 @@ proof fn hours_add_up(
   }
 }
 
+// `added` is just the pieces that are ticked now and weren't before.
+spec fn are_newly_ticked(added: [Piece], desk: Desk, was: Set<Text>, now: Set<Text>) -> Bool {
+  added == desk.pieces.filter(it => it.is_live() and now.has(it.id) and not was.has(it.id))
+    and every id in was { now.has(id) }
+}
+
+proof fn added_pieces_are_new(
+  row: Prospect,
+  added: [Piece],
+  desk: Desk,
+  budget: Hours,
+  was: Set<Text>,
+  now: Set<Text>,
+) {
+  require is_candidate(row, desk, budget)
+    and added == row.live_pieces.filter(it => not was.has(it.id))
+  require every id: Text {
+    now.has(id) == (was.has(id) or any it in added { it.id == id })
+  }
+
+  claim are_newly_ticked(added, desk, was, now)
+  claim every id: Text {
+    now.has(id) == (was.has(id) or any it in row.live_pieces { it.id == id })
+  }
+
+  prove every it in desk.pieces {
+    now.has(it.id) == (was.has(it.id) or depends_on(desk, it, row.service))
+  }
+
+  filter_twice(
+    desk.pieces,
+    it => depends_on(desk, it, row.service),
+    it => not was.has(it.id),
+    it => it.is_live() and now.has(it.id) and not was.has(it.id),
+  )
+}
+
+spec fn is_hours_after(hours: Hours, left: Hours, added: [Piece], ways: Set<Text>) -> Bool {
+  if left == 0 {
+    hours == 0
+  } else {
+    hours == left - added.filter(it => it.lists_any(ways)).sum(it => it.details.hours)
+  }
+}
+
+proof fn hours_left_after_ticking(
+  row: Prospect,
+  ways: Set<Text>,
+  added: [Piece],
+  desk: Desk,
+  budget: Hours,
+  was: Set<Text>,
+  now: Set<Text>,
+) {
+  require is_candidate(row, desk, budget) and desk.are_ways_to(ways, row.service.id)
+  require are_newly_ticked(added, desk, was, now)
+
+  claim is_hours_after(
+    unticked_hours(row.live_pieces, now),
+    unticked_hours(row.live_pieces, was),
+    added,
+    ways,
+  )
+
+  hours_come_off(desk, desk.pieces, row.service, ways, was, now)
+}
+
+proof fn hours_come_off(
+  desk: Desk,
+  pieces: [Piece],
+  service: Service,
+  ways: Set<Text>,
+  was: Set<Text>,
+  now: Set<Text>,
+) {
+  require desk.are_ways_to(ways, service.id) and every id in was { now.has(id) }
+
+  spec on_it = pieces.filter(it => depends_on(desk, it, service))
+  spec added = pieces.filter(it => it.is_live() and now.has(it.id) and not was.has(it.id))
+  claim 0 <= unticked_hours(on_it, now) <= unticked_hours(on_it, was)
+  claim unticked_hours(on_it, now)
+    == unticked_hours(on_it, was)
+      - added.filter(it => it.lists_any(ways)).sum(it => it.details.hours)
+
+  if pieces.size > 0 {
+    hours_come_off(desk, pieces[..pieces.size - 1], service, ways, was, now)
+  }
+}
+
 // ## The saving
 
 spec fn is_preview(shown: Preview, desk: Desk, ticked: Set<Text>) -> Bool {
@@ -198,21 +287,6 @@ proof fn paid_part_is_as_good(chosen: [Piece], desk: Desk, budget: Hours) {
   proof filter_twice(desk.services, it => is_freed_by(chosen, desk, it), is_paid, it => set.has(it))
 }
 
-proof fn filter_twice(
-  services: [Service],
-  first: fn(Service) -> Bool,
-  second: fn(Service) -> Bool,
-  both: fn(Service) -> Bool,
-) {
-  require every it in services { both(it) == (first(it) and second(it)) }
-
-  claim services.filter(first).filter(second) == services.filter(both)
-
-  if services.size > 0 {
-    filter_twice(services[..services.size - 1], first, second, both)
-  }
-}
-
 proof fn best_set_beats(chosen: [Piece], set: [Service], desk: Desk, budget: Hours) {
   require is_a_choice(chosen, desk, budget)
   require is_best_of(desk, set, paid_and_fitting(desk, budget), live_pieces_of(desk), budget)
@@ -293,10 +367,12 @@ spec fn matches_each_row(shown: Preview, desk: Desk, budget: Hours) -> Bool {
   }
 }
 
-proof fn fitting_service_is_a_row(service: Service, desk: Desk, budget: Hours) {
-  require desk.services.has(service) and fits(service, desk, budget)
+proof fn fitting_row_is_within(row: Prospect, desk: Desk, budget: Hours) {
+  require ranking(desk).has(row) and fits(row.service, desk, budget)
 
-  claim ranking(desk).has(prospect(desk, service)) and is_within(prospect(desk, service), budget)
+  claim is_within(row, budget)
+
+  row_is_on_the_desk(desk, row)
 }
 
 proof fn one_service_is_a_set(service: Service, desk: Desk, budget: Hours) {
