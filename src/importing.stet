@@ -27,6 +27,8 @@ export mutation add_services(edit db: State, edit tx: Tx, pasted: Text) -> Int {
     result == written.size and imports_services(old db, db, written)
   }
 
+  claim if succeeds { adds_only_sound_services(old db, db) }
+
   access.permit(tx, :develop)
   rows = sheet.rows(pasted, service_numbers)
 

@@ -13,6 +13,18 @@ spec fn imports_services(was: State, now: State, rows: [Row]) -> Bool {
     })
 }
 
+// Each new service is running, needs only running ones, and isn't in a loop.
+spec fn adds_only_sound_services(was: State, now: State) -> Bool {
+  every id: Text {
+    identical(now.services.row(id), was.services.row(id))
+      or (not was.services.has(id)
+        and now.services.row(id) is some(it)
+        and it.shut_down is none
+        and needs.are_available(now, it)
+        and not needs_itself(now.services.contents(), id))
+  }
+}
+
 spec fn is_imported(was: State, now: State, row: Row, id: Text) -> Bool {
   opaque
   not was.services.has(id)

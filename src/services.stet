@@ -3,7 +3,7 @@ import calls { Edit, Seen }
 import server/backend { Tx }
 import ../share/service { Service, ServiceDetails }
 import ./access
-import ./depending { is_held, lead_to, own_needs_dont_matter }
+import ./depending { is_held, lead_to, only_what_is_needed_is_led_to, own_needs_dont_matter }
 import ./effects { is_by_developer, sets_service }
 import ./history
 import ./inventory { is_service_as_saved, shown_service }
@@ -135,6 +135,8 @@ export mutation delete(edit db: State, edit tx: Tx, seen: Seen<Service>) {
   }
 
   seen.check_unchanged(shown_service(db, id, saved))
+  proof only_what_is_needed_is_led_to(db.services.contents(), id)
+  prove not is_held(db, id)
   db.services.remove(id)
   history.note_service(edit db, edit tx, id, saved.details.name, :deleted)
 }

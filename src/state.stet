@@ -8,6 +8,7 @@ import ../share/deed { Deed, Subject }
 import ../share/piece { PieceDetails, Reason }
 import ../share/service { ServiceDetails }
 import ./depending { holder_of, is_in_a_loop }
+import ./harms
 import ./history_rules { has_one_new_entry, is_true_entry }
 import ./roles { Role }
 
@@ -142,13 +143,16 @@ pub State is saved_state.Stored {
       tx.keeps_rule("a protected piece isn't frozen, deleted or hollowed out", left_intact)
     proved require kept_intact
 
-    // The invariants stop such a service from being shut down or deleted.
     none_cut_off = services.all_changes(
       before.services,
       (id, was, now) => not loses_a_need(was, now) or holder_of(before, id) is none,
     )
     kept_needs = tx.keeps_rule("nothing is cut off from a protected piece", none_cut_off)
     proved require kept_needs
+
+    // `harms.live_pieces_keep_working` adds that all of that is still running.
+    proof harms.held_routes_last(before, after)
+    proved require if left_intact and none_cut_off { harms.cuts_nothing_off(before, after) }
 
     own_plans = plans.all_changes(before.plans, (_, _, _) => is_developer or is_editor)
       and plans.all_old_rows(before.plans, it => is_admin or it.stamp.user_id == tx.user_id)
@@ -188,6 +192,14 @@ pub State is saved_state.Stored {
     )
     kept_true = tx.keeps_rule("the history says what really changed", is_true)
     proved require kept_true
+
+    // `invariants` tests these on the rows that change, and here they're proved of all the rows.
+    if not tx.skips_proof {
+      proof harms.no_loop_is_made(before, after)
+      proved require if harms.lists_running_services(before) { harms.lists_running_services(after) }
+      proved require if harms.has_available_needs(before) { harms.has_available_needs(after) }
+      proved require if harms.has_no_loop(before) { harms.has_no_loop(after) }
+    }
   }
 
   // A live piece never depends on a service that's gone. Each link on the way can be broken from
@@ -293,6 +305,7 @@ fn is_intact(was: SavedPiece?, now: SavedPiece?) -> Bool {
 
 fn loses_a_need(was: SavedService?, now: SavedService?) -> Bool {
   was is some(earlier)
-    and now is some(later)
-    and earlier.details.needed_ids.any(id => not later.details.needed_ids.has(id))
+    and earlier.details.needed_ids.any(
+      id => not (now is some(later) and later.details.needed_ids.has(id))
+    )
 }

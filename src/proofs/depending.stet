@@ -44,3 +44,17 @@ pub proof fn own_needs_dont_matter(
     reach.route_lasts(start, id, (a, b) => needs(was, a, b), (a, b) => needs(now, a, b))
   }
 }
+
+pub proof fn only_what_is_needed_is_led_to(services: SpecMap<Text, SavedService>, id: Text) {
+  require every other: Text { not needs(services, other, id) }
+
+  claim every start: Text {
+    if leads_to(services, start, id) { start == id }
+  }
+
+  prove every start: Text {
+    if leads_to(services, start, id) and start != id { false }
+  } by {
+    reach.carries_over(start, id, (a, b) => needs(services, a, b), it => it != id)
+  }
+}
