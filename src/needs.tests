@@ -289,6 +289,22 @@ test "a form that was opened before a protection can't take a need off" with tes
   })
 }
 
+test "a form that was opened earlier doesn't drop a need that's added meanwhile" with test_tabs {
+  play(() => {
+    dev = small_desk()
+    tab = open_service(dev, "Video")
+    tab.click("Edit")
+    tab.type("Dollars a month", "75")
+    set_needs(invited("dan", :developer).0, "Video", ["Polls"])
+    test_tabs.wait(5s)
+
+    // The first press only shows the other person's change.
+    for _ in 0..2 { tab.click("Save") }
+    expect find_service(dev, "Video").details.monthly_cost == 75
+    expect needs_of(dev, "Video") == ["Polls"]
+  })
+}
+
 fn listed_under(tab: BrowserTab, heading: Str) -> List<Text> {
   tab.texts(css("section[aria-label='{heading}'] li"))
 }

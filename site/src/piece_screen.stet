@@ -83,7 +83,7 @@ view ServicesUsed(desk: Desk, piece: Piece) {
   live listed = desk.listed_by(piece)
   live indirect = desk.used_only_indirectly_by(piece)
 
-  <div class="stack">
+  <section class="stack">
     <section aria-label="Services">
       <h2>
         if piece.is_live() { "Runs on" } else { "Ran on" }
@@ -97,7 +97,7 @@ view ServicesUsed(desk: Desk, piece: Piece) {
         <SharedServices desk={desk} piece={piece} services={@indirect}/>
       </section>
     }
-  </div>
+  </section>
 }
 
 view SharedServices(desk: Desk, piece: Piece, services: List<Service>) {
