@@ -125,8 +125,8 @@ test "an old form can't bring back a deleted service as a need" {
 
 test "when a new need races a shutdown or a deletion, exactly one of them wins" {
   play(() => {
-    (dev, (other, _)) = (sample_desk(), invited("dan", :developer))
-    editing = needing(dev, "Quiz backend", ["Reader polls"])
+    (dev, (other, _)) = (layered_desk(), invited("dan", :developer))
+    editing = needing(dev, "Quiz backend", ["Apps database", "Reader polls"])
     ending = each(shutting_down(other, "Reader polls"), deleting(other, "Reader polls"))
     simulate(only: [], () => {
       won = tasks.map_index(2, i => {
@@ -134,8 +134,9 @@ test "when a new need races a shutdown or a deletion, exactly one of them wins" 
       })
 
       expect won[0] != won[1]
-      expect needs_of(dev, "Quiz backend").is_empty() == won[1]
-      expect desk_seen_by(dev).services.count(it => it.is_running()) == 10 - Int(won[1])
+      expect needs_of(dev, "Quiz backend").join(", ")
+        == if won[0] { "Apps database, Reader polls" } else { "Apps database" }
+      expect desk_seen_by(dev).services.count(it => it.is_running()) == 12 - Int(won[1])
     })
   })
 }
@@ -158,6 +159,15 @@ test "a service can't need itself, directly or through others, but routes may me
   })
 }
 
+test "backup storage can't need itself, or the app server that's two above it" {
+  play(() => {
+    (dev, name) = (layered_desk(), each("Backup storage", "Legacy app server"))
+    expect dev.send(needing(dev, "Backup storage", [name])) fails e
+      and e.message.starts_with("Backup storage can't need")
+      and e.message.contains(name)
+  })
+}
+
 test "services that are shut down can't form a loop either" {
   play(() => {
     dev = small_desk()
@@ -170,7 +180,7 @@ test "services that are shut down can't form a loop either" {
 
 test "when two people each add half of a loop, exactly one of them wins" {
   play(() => {
-    (dev, (other, _)) = (sample_desk(), invited("dan", :developer))
+    (dev, (other, _)) = (layered_desk(), invited("dan", :developer))
     racers = [
       (copy dev, needing(dev, "Geocoding API", ["Panorama hosting"])),
       (copy other, needing(other, "Panorama hosting", ["Geocoding API"])),

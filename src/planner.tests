@@ -374,6 +374,8 @@ test "an unused service doesn't stop what it needs from being saved, but has to 
   play(() => {
     dev = layered_desk()
     set_needs(dev, "Reader polls", ["Live scores feed"])
+    expect dev.open_tab("/history").texts(css(".history p"))[..2]
+      == ["devika edited Reader polls", "devika edited Elections database"]
     tab = dev.open_tab("/")
     expect tab.texts(css("tbody tr"))[0] == "Reader polls No live piece uses it $95 Shut down"
     tab.click("Tick every piece on Live scores feed")
