@@ -2,7 +2,7 @@
 
 A retirement planner for a newspaper's interactive graphics. It finds which pieces to turn into still pages, so that whole services can be shut down.
 
-- **Developers** list the services and pieces, by hand or from a spreadsheet, mark pieces frozen, and shut down what's left unused.
+- **Developers** list the services and pieces, by hand or from a spreadsheet, say which services need others, mark pieces frozen, and shut down what's left unused.
 - **Editors** protect the pieces that must stay interactive.
 - **Everyone,** including viewers, sees the services ranked by money saved per hour, previews any ticked set, and can ask for a set that fits the hours they have. Developers and editors can save a set as a plan for the desk to review, which then shows the services that are ready to shut down. A history says who did what.
 - **Admins** invite people and give roles. They can do a developer's work, but not an editor's, and can demote or disable each other.
@@ -19,12 +19,29 @@ For a desk to try, paste sample/services.csv into Import on Services, and then s
 
 For your own desk, paste the cells straight from a spreadsheet. An import has no preview, and can't always notice an unquoted comma in a hand-typed file: under `Name,Cost,Purpose`, the row `Maps,9,50` costs $9.
 
+## Services that need others
+
+An app server may run on a database that no piece calls directly. Say so once, by editing the app server and choosing the database under "Services it needs". A piece then *depends on* the services that it lists, and on all that those need, at any depth. Every figure goes by that, so the database is in use for as long as the app server is, and a protected piece holds both.
+
+- **Shut services down from the top.** An unused service waits for the running ones that need it, and the page names them. A plan lists its ready services in an order that works. To run them again, start from the bottom.
+- **Needs can't form a loop,** and a running service can only need running ones. A service can't be deleted while another needs it.
+- **Under a protected piece,** needs can be added but not taken off, until an editor lifts the protection.
+- **To import needs,** give the sheet of services a Needs column, with semicolons between the names. A cell can be blank, and can name a listed service or any row of the same sheet:
+
+      Name,Cost,Needs
+      Apps database,1410,Backup storage
+      Backup storage,60,
+
 ## What's proved and what's tested
+
+Here a piece *uses* a service if it depends on it, at any depth.
 
 **What can't happen.** `stet prove` shows that no call to the server can:
 - add or lift a protection, unless an editor makes it;
 - freeze or delete a protected piece, change its title or link, or take a service off it;
-- leave a live piece on a service that's been shut down, or any piece on one that's been deleted;
+- leave a live piece using a service that's been shut down or deleted, or any piece listing one that's been deleted;
+- leave a running service needing one that's shut down, any service needing a deleted one, or needs in a loop;
+- take a need off a service that a protected piece uses, or stop that piece from using anything that it did;
 - list, edit, delete, freeze or shut down a piece or a service, unless a developer or an admin makes it;
 - save a plan for a viewer, or delete another's plan, unless an admin is deleting it;
 - put anyone but the caller, or any time but the call's, on a protection, a freeze, a shutdown, a plan or a history entry;
@@ -33,9 +50,9 @@ For your own desk, paste the cells straight from a spreadsheet. An import has no
 
 **What a call does.** It also proves that:
 - protecting, lifting, freezing, making live again, shutting down, restoring, and deleting a piece or a service are each accepted exactly when the rules allow it and, apart from protecting, the caller's screen was up to date;
-- a developer's new or edited piece or service is accepted if it keeps the rules, its name is free, and nobody has edited it meanwhile;
+- a developer's new or edited piece or service, with its needs, is accepted if it keeps the rules, its name is free, and nobody has edited it meanwhile;
 - each of those saves what was asked and its history, and changes no other row of the desk. Saving or deleting a plan changes just that plan. That a valid plan or import is accepted is only tested;
-- an import that's accepted adds each row with the values in its cells and every service that it names, adds nothing else, and leaves what was listed alone. Splitting the pasted text into rows and cells, noticing one that was split wrongly, reading a number such as $1,200, and matching headings and names whatever their capitals, are only tested, on generated sheets;
+- an import that's accepted adds each row with the values in its cells and every service or need that it names, adds nothing else, and leaves what was listed alone. Splitting the pasted text into rows and cells, noticing one that was split wrongly, reading a number such as $1,200, and matching headings and names whatever their capitals, are only tested, on generated sheets;
 - the page is sent every saved piece, service and plan and no others, each as it was saved, and any history entry that it's sent is as it was saved. The order of those lists, and which entries are on a page of the history, are only tested.
 
 **What the planner works out.** For any desk, it proves that:
@@ -46,18 +63,19 @@ For your own desk, paste the cells straight from a spreadsheet. An import has no
 - each service's cost is in the right one of unused, within reach, held and already saved, and the monthly bill is the cost of those that are running;
 - a suggestion fits the hours, includes no protected piece, and has the hours and the saving of its own pieces. It's empty exactly when no paid service fits, and saves at least as much as ticking any one row that fits, counting what that row also frees;
 - when 16 or fewer paid services fit, no set of pieces saves more in those hours than the suggestion, or as much in fewer. It's marked as a guess exactly when more fit. That a guess spends no hours on pieces that free nothing is only tested;
-- the services that are ready to shut down for a plan are exactly the running ones that one of its pieces lists and no live piece uses, and none of them is also counted as still to save. Their total is only tested.
+- the services that are ready to shut down for a plan are exactly the running ones that one of its pieces uses and no live piece does, and none of them is also counted as still to save. Given that needs form no loop, each is put before any that it needs, at any depth. Their total is only tested;
+- a service waits for exactly the running ones that directly need it.
 
-**Where the proofs stop.** They take the store and Stet's routes on trust, including that a refused call saves nothing, which is what makes an import or a freeze all or none. They go by the caller's role, and an admin can make anyone else an editor. They say nothing of a call that panics, or of how a screen passes its ticks in and draws the answer.
+**Where the proofs stop.** They take the store and Stet's routes on trust, including that a refused call saves nothing, which is what makes an import or a freeze all or none. They cover each change that this release makes, and leave rows from another to the checks below. They go by the caller's role, and an admin can make anyone else an editor. They say nothing of a call that panics, or of how a screen passes its ticks in and draws the answer.
 
-**Checked at run time.** The store refuses a repeated name or title, and a desk is checked for a repeated piece or service whenever it's sent. The first list above is also checked on every change, and its rule about services is checked on the saved rows when a new release starts.
+**Checked at run time.** The store refuses a repeated name or title, and a desk is checked for a repeated piece or service whenever it's sent. The first list above is also checked on every change, and its rules about shut-down and deleted services, and about loops, are checked on the saved rows when a new release starts.
 
-**Only tested.** That leaves who can see what, signing in, managing people, and all that the screens show. The tests include a plain model of the server, out-of-date screens, races, lost replies, crashes, and whether any reply gives away an email address to anyone but an admin, or the desk to a visitor. `stet test --scripts` also takes 3,000 pieces through the built server, which needs Python 3.9, and a few page tests need Chromium. Suggest's speed is measured by hand: in Chromium, with 3,000 pieces on up to ten services each, it takes about 0.1 s when 16 services fit, and under a second when 100 do.
+**Only tested.** That leaves who can see what, signing in, managing people, what a refusal names, and all that the screens show. The tests include a plain model of the server, out-of-date screens, races, lost replies, crashes, and whether any reply gives away an email address to anyone but an admin, or the desk to a visitor. `stet test --scripts` also takes 3,000 pieces, and 100 services whose needs go ten deep, through the built server, which needs Python 3.9, and a few page tests need Chromium. Speed is measured by hand, in Chromium, with 3,000 pieces that list up to ten services each. Suggest takes about 0.2 s when 16 services fit. With 100 services whose needs go ten deep, it takes up to 1.6 s, and the planner takes 0.4 to 1.3 s to draw.
 
 ## Reading the code
 
-- share/ has the arithmetic. Start at savings.stet and ranking.stet. suggestion.stet chooses a set, with service_sets.stet to try every one.
-- src/ is the server. state.stet has the data and its rules, and access.stet says who may do what. Each mutation on the desk begins with claims about what it saves, in the words of effects.stet. No table is `Private`, since everyone who's invited may read every row.
+- share/ has the arithmetic. Start at desk.stet, which says what depends on what, and then savings.stet and ranking.stet. suggestion.stet chooses a set, with service_sets.stet to try every one.
+- src/ is the server. state.stet has the data and its rules, and access.stet says who may do what. needs.stet refuses a bad need, and harms.stet says what the rules add up to at any depth. Each mutation on the desk begins with claims about what it saves, in the words of effects.stet. No table is `Private`, since everyone who's invited may read every row.
 - share/proofs/ and src/proofs/ have the steps of the longer proofs, which a reader can skip.
 - site/ is the page, which starts in site/src/app.stet.
 
