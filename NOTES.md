@@ -1,7 +1,8 @@
 # Notes
 
 ## Open questions about the spec
-There are none.
+- Should a service that a protected piece depends on be replaceable? The ticket on replacing moves every live piece, but a protected piece has to keep all that it depends on. So the whole replacement is refused, and names the piece, until an editor lifts the protection.
+- Should a service be replaceable by one that needs it, directly or through others? The new one would end up needing itself, so that's refused too, until the need is taken off by hand.
 
 ## Rules that must always hold
 A piece *depends on* the services that it lists, and on all that those need, at any depth. Wherever a rule or a screen says that a piece uses a service, it means that.
@@ -9,7 +10,7 @@ A piece *depends on* the services that it lists, and on all that those need, at 
 Who may see and do what:
 - Only people whom an admin has invited see anything. All of them see the whole desk, and can preview any set of pieces.
 - A viewer changes nothing on the desk.
-- Only developers and admins list services and pieces, say what a service needs, mark pieces frozen and shut services down.
+- Only developers and admins list services and pieces, say what a service needs, replace a service, mark pieces frozen and shut services down.
 - Only editors protect a piece or lift a protection. Any editor can lift any protection. An admin can't, but is trusted to choose the editors.
 - Anyone but a viewer can save a plan, and only its author or an admin can delete it.
 - Only admins invite people, give roles, disable accounts and see email addresses.
@@ -24,6 +25,7 @@ Pieces and services:
 - A protection, a freeze, a shutdown, a plan and a history entry each name the person who really did it, and when.
 - The history is only ever added to. Each change to a piece or a service has exactly one entry, which says what really changed.
 - A change that's accepted is saved, and touches no other piece, service or plan. One that's refused saves nothing.
+- A replacement is made in full or not at all. It changes nothing but which services the live pieces that listed the old service list, and which the running services that directly needed it need.
 - An import adds every row as it was written, or none, and never changes what's already listed. README.md gives the one limit, about commas in a hand-typed file.
 
 Savings:
@@ -46,6 +48,9 @@ Savings:
 - Changing needs is an edit of that service alone, with one entry in the history. Each refusal names a service or a piece that's in the way.
 - An unused service that needs another doesn't stop that other from counting as saved, or as unused. It only has to be shut down first.
 - In the planner, on a plan and on its own page, an unused service that has to wait names the running services that directly need it, and has no Shut down button. A service that another needs has no Delete button.
+- A running service can be replaced by another running one, if a live piece lists it or a running service directly needs it. Otherwise it has no Replace button. Each of those gets the new one in its place, just once, and one entry in the history, as an edit.
+- Frozen pieces and shut-down services keep a replaced service. It's left running and unused, keeps its own needs, and passes none on.
+- A replacement is refused if the pieces and services that would move aren't those that the developer was shown. The refusal names one that differs, and the dialog then shows the new list. Other edits to them, such as a new title, don't stop it, and are kept.
 - A table of pieces shows and searches just the services that each one lists.
 - Several pieces are marked frozen together or not at all.
 - A developer can make a frozen piece live again if its services are running. Until then it can't be protected.
