@@ -72,8 +72,8 @@ const for_visitors = "/_calls/account/sign_in /_calls/reset/* /_calls/session /_
 const for_everyone: Text =
   "{for_visitors} /_calls/account/* /_calls/inventory/* /_calls/history/* /_calls/plans/list"
 
-const for_developers =
-  "/_calls/services/* /_calls/pieces/* /_calls/retiring/* /_calls/importing/* /_calls/plans/*"
+const for_developers: Text = "/_calls/services/* /_calls/pieces/* /_calls/replacing/* "
+  + "/_calls/retiring/* /_calls/importing/* /_calls/plans/*"
 
 const for_editors = "/_calls/protections/* /_calls/plans/*"
 

@@ -37,8 +37,8 @@ spec fn is_entry_as_saved(entry: Entry, db: State) -> Bool {
 }
 
 // The history is all that's left of a piece or a service that has been deleted.
-pub fn last_name_of(db: State, id: Str) -> Text? {
-  db.events.all_with_key(it => it.subject, id).values().last()?.subject.name
+pub fn last_subject(db: State, id: Str) -> Subject? {
+  db.events.all_with_key(it => it.subject, id).values().last()?.subject
 }
 
 pub fn note_piece(edit db: State, edit tx: Tx, id: Str, title: Str, deed: Deed) {

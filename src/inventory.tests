@@ -24,7 +24,7 @@ pub fn small_desk() -> TestClient {
   dev
 }
 
-fn add_service(dev: TestClient, name: ServiceName, monthly_cost: MonthlyCost) -> Text {
+pub fn add_service(dev: TestClient, name: ServiceName, monthly_cost: MonthlyCost) -> Text {
   dev.send(Server.services.add(ServiceDetails { name, monthly_cost }))
 }
 

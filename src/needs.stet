@@ -18,7 +18,7 @@ pub fn check_available(db: State, saved: SavedService) {
   name = saved.details.name
   for id in saved.details.needed_ids {
     needed = db.services.get(id) else {
-      gone = history.last_name_of(db, id) else "A service"
+      gone = history.last_subject(db, id)?.name else "A service"
       fail calls.invalid("{gone} has been deleted, so {name} can't need it.")
     }
 

@@ -10,6 +10,7 @@ import ./people
 import ./pieces
 import ./plans
 import ./protections
+import ./replacing
 import ./reset
 import ./retiring
 import ./services
@@ -31,6 +32,7 @@ pub fn add(edit router: backend.Router) {
   pieces.add_routes(edit router)
   plans.add_routes(edit router)
   protections.add_routes(edit router)
+  replacing.add_routes(edit router)
   reset.add_routes(edit router)
   retiring.add_routes(edit router)
   services.add_routes(edit router)

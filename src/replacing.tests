@@ -1,0 +1,286 @@
+import calls { Edit, ExportCall }
+import tasks
+import server/scenarios { TestClient }
+import ../share/desk { Desk }
+import ./account { signed_in }
+import ./importing { sample_desk }
+import ./inventory { add_piece, add_service, desk_seen_by, find_piece, find_service, small_desk }
+import ./main { play }
+import ./needs { deleting, needing, needs_of, set_needs }
+import ./people { invited }
+import ./protections { editor_protecting }
+import ./retiring { freezing, shutting_down }
+import ./services
+
+with scenarios
+
+test swapped {
+  ["a", "old", "b"], "old", "new"        => ["a", "new", "b"]
+  ["old", "a", "new"], "old", "new"      => ["new", "a"]
+  ["new", "a", "old"], "old", "new"      => ["new", "a"]
+  ["old", "a", "old", "a"], "old", "new" => ["new", "a", "a"]
+}
+
+// The sample desk, with a database that two services need, and two cheaper services to move to.
+fn moving_desk() -> TestClient {
+  dev = sample_desk()
+  _ = add_service(dev, "Apps database", 1_410)
+  _ = add_service(dev, "Managed database", 500)
+  _ = add_service(dev, "Static tiles", 40)
+  for name in ["Legacy app server", "Quiz backend"] { set_needs(dev, name, ["Apps database"]) }
+  dev
+}
+
+pub fn moving_on(desk: Desk, id: Str) -> Moving {
+  Moving {
+    piece_ids: Set.of(desk.pieces.filter(it => it.is_live() and it.lists(id)).map(it => it.id)),
+    service_ids: Set.of(
+      desk.services.filter(it => it.is_running() and it.needs(id)).map(it => it.id)
+    ),
+  }
+}
+
+// The call that would replace a service, from a dialog that's opened now.
+fn replacing(dev: TestClient, old_name: Str, new_name: Str) -> ExportCall<()> {
+  (old_id, new_id) = (find_service(dev, old_name).id, find_service(dev, new_name).id)
+  Server.replacing.replace(old_id, Seen.of(moving_on(desk_seen_by(dev), old_id)), new_id)
+}
+
+// In the order that they're saved in.
+fn services_of(client: TestClient, title: Str) -> List<Text> {
+  all = desk_seen_by(client).services
+  find_piece(client, title).details.service_ids
+    .map(id => Text(all.first_where(it => it.id == id)?.details.name else panic("it isn't listed")))
+}
+
+fn newest_entries(client: TestClient) -> List<history.Entry> {
+  client.send(Server.history.page(none, none)).entries
+}
+
+// Makes the call, and returns the name in each entry that it adds to the history.
+fn edits_made_by(dev: TestClient, call: ExportCall<()>) -> List<Text> {
+  last = newest_entries(dev)[0]
+  dev.send(call)
+  added = newest_entries(dev).filter(it => it.id > last.id)
+  expect added.all(it => it.deed is :edited)
+  added.map(it => it.subject.name).sorted()
+}
+
+fn expect_refused(client: TestClient, call: ExportCall<()>, message: Str) {
+  before = (desk_seen_by(client), newest_entries(client))
+  expect client.send(call) fails e and e.message == message
+  expect (desk_seen_by(client), newest_entries(client)) == before
+}
+
+const maps: List<Text> = [
+  "Every pothole reported last winter",
+  "How your precinct voted in 2016",
+  "Is your street in the flood zone?",
+  "Where rents rose fastest",
+]
+
+test "each live piece lists the new service in the old one's place, and that's all" {
+  play(() => {
+    dev = moving_desk()
+    var expected = desk_seen_by(dev)
+    (old_id, new_id) =
+      (find_service(dev, "Map tile server").id, find_service(dev, "Static tiles").id)
+    for edit piece in expected.pieces {
+      if maps.has(piece.details.title) {
+        expect piece.details.service_ids[0] == old_id
+        piece.details.service_ids[0] = new_id
+      }
+    }
+
+    expect edits_made_by(dev, replacing(dev, "Map tile server", "Static tiles")) == maps
+    expect desk_seen_by(dev) == expected
+    expect services_of(dev, maps[1]) == ["Static tiles", "Elections database"]
+    dev.send(shutting_down(dev, "Map tile server"))
+  })
+}
+
+test "the services that directly need the old one move, and the pieces above them don't" {
+  play(() => {
+    (dev, admin) = (moving_desk(), signed_in("admin"))
+    set_needs(dev, "Reader polls", ["Quiz backend"])
+    set_needs(dev, "Quiz backend", ["Managed database", "Apps database"])
+    before = desk_seen_by(dev)
+    expect edits_made_by(admin, replacing(admin, "Apps database", "Managed database"))
+      == ["Legacy app server", "Quiz backend"]
+    for name in ["Legacy app server", "Quiz backend"] {
+      expect find_service(dev, name).details.needed_ids
+        == [find_service(dev, "Managed database").id]
+    }
+
+    expect desk_seen_by(dev).pieces == before.pieces
+    expect needs_of(dev, "Reader polls") == ["Quiz backend"]
+  })
+}
+
+test "a piece that had both services lists the new one once" {
+  play(() => {
+    dev = moving_desk()
+    expect edits_made_by(dev, replacing(dev, "Quiz backend", "Legacy app server")).size == 3
+    expect services_of(dev, "Balance the city budget") == ["Legacy app server"]
+    expect needs_of(dev, "Quiz backend") == ["Apps database"]
+  })
+}
+
+test "the old service passes on none of its needs, and can be replaced by one of them" {
+  play(() => {
+    (dev, name) = (moving_desk(), each("Static tiles", "Apps database"))
+    dev.send(replacing(dev, "Quiz backend", name))
+    expect needs_of(dev, "Quiz backend") == ["Apps database"] and needs_of(dev, name).is_empty()
+  })
+}
+
+test "a frozen piece keeps the old service, which can then be shut down but not deleted" {
+  play(() => {
+    dev = moving_desk()
+    dev.send(freezing(dev, [maps[0]]))
+    expect edits_made_by(dev, replacing(dev, "Map tile server", "Static tiles")) == maps[1..]
+    expect services_of(dev, maps[0]) == ["Map tile server"]
+    expect_refused(
+      dev,
+      deleting(dev, "Map tile server"),
+      "“{maps[0]}” lists Map tile server, so it can't be deleted.",
+    )
+    dev.send(shutting_down(dev, "Map tile server"))
+  })
+}
+
+fn retire_quizzes(dev: TestClient) {
+  dev.send(freezing(dev, [
+    "Balance the city budget",
+    "Draw the unemployment line",
+    "How well do you know the harbor?",
+  ]))
+  dev.send(shutting_down(dev, "Quiz backend"))
+}
+
+test "a service that's shut down keeps needing the old one" {
+  play(() => {
+    dev = moving_desk()
+    retire_quizzes(dev)
+    expect edits_made_by(dev, replacing(dev, "Apps database", "Managed database"))
+      == ["Legacy app server"]
+    expect needs_of(dev, "Quiz backend") == ["Apps database"]
+  })
+}
+
+// ## Refusals
+
+test "an editor or a viewer can't replace a service" {
+  play(() => {
+    (dev, (other, _)) = (moving_desk(), invited("bo", each(:editor, :viewer)))
+    call = replacing(dev, "Map tile server", "Static tiles")
+    expect_refused(other, call, "Only a developer can do that.")
+  })
+}
+
+test "a service isn't replaced by itself, or when there's nothing to move" {
+  play(() => {
+    dev = moving_desk()
+    expect_refused(
+      dev,
+      replacing(dev, "Map tile server", "Map tile server"),
+      "Map tile server can't replace itself.",
+    )
+    expect_refused(
+      dev,
+      replacing(dev, "Reader polls", "Static tiles"),
+      "Nothing uses Reader polls, so there's nothing to move.",
+    )
+  })
+}
+
+test "both services have to be running still" {
+  play(() => {
+    (dev, (other, _)) = (moving_desk(), invited("dan", :developer))
+    late = replacing(dev, "Map tile server", "Static tiles")
+    name = each("Static tiles", "Map tile server")
+    other.send(replacing(other, "Map tile server", "Reader polls"))
+    other.send(shutting_down(other, name))
+    expect_refused(dev, late, "{name} has been shut down, so nothing was moved.")
+    other.send(deleting(other, name))
+    expect_refused(dev, late, "{name} has been deleted, so nothing was moved.")
+  })
+}
+
+test "nothing moves if a protected piece depends on the old service, at any depth" {
+  play(() => {
+    dev = small_desk()
+    set_needs(dev, "Database", ["Polls"])
+    set_needs(dev, "Polls", ["Search"])
+
+    // The piece has Tiles already, and would still lose the other.
+    name = each("Database", "Polls", "Search")
+    late = replacing(dev, name, "Tiles")
+    editor = editor_protecting("Rent map")
+    expect_refused(
+      dev,
+      late,
+      "“Rent map” is protected and depends on {name}, so nothing was moved.",
+    )
+    editor.send(Server.protections.lift(Seen.of(find_piece(dev, "Rent map"))))
+    dev.send(late)
+  })
+}
+
+test "a protected piece doesn't stop a move to its service, or from one above it" {
+  play(() => {
+    (dev, _) = (small_desk(), editor_protecting("Election night"))
+    set_needs(dev, "Tiles", ["Video"])
+    expect edits_made_by(dev, replacing(dev, "Tiles", "Video")) == ["Flood map", "Rent map"]
+  })
+}
+
+test "a service isn't replaced by one that needs it, directly or through others" {
+  play(() => {
+    dev = small_desk()
+    set_needs(dev, "Video", ["Polls"])
+    set_needs(dev, "Polls", ["Tiles"])
+    for name in ["Polls", "Video"] {
+      expect_refused(
+        dev,
+        replacing(dev, "Tiles", name),
+        "{name} needs Tiles, directly or through others, so it would end up needing itself.",
+      )
+    }
+  })
+}
+
+const look_again = "so nothing was moved. Look again, and then confirm."
+
+test "it's refused if other pieces or services would move than were shown" {
+  play(() => {
+    dev = small_desk()
+    shown_two = replacing(dev, "Tiles", "Video")
+    set_needs(dev, "Polls", ["Tiles"])
+    expect_refused(dev, shown_two, "Polls would now move too, {look_again}")
+
+    shown_three = replacing(dev, "Tiles", "Video")
+    dev.send(shutting_down(dev, "Polls"))
+    expect_refused(dev, shown_three, "Polls would no longer move, {look_again}")
+    dev.send(Server.pieces.delete(Seen.of(find_piece(dev, "Flood map"))))
+    expect_refused(dev, shown_two, "“Flood map” would no longer move, {look_again}")
+
+    // There are two again, but not the same two.
+    add_piece(dev, "Fire map", 1, [find_service(dev, "Tiles").id])
+    expect_refused(dev, shown_two, "“Fire map” would now move too, {look_again}")
+  })
+}
+
+test "other edits to what's moving don't stop it, and aren't undone" {
+  play(() => {
+    dev = small_desk()
+    set_needs(dev, "Polls", ["Tiles"])
+    (late, seen) = (replacing(dev, "Tiles", "Video"), find_piece(dev, "Flood map"))
+    renamed = PieceDetails { ..seen.details, title: "Water map", hours: 9 }
+    _ = dev.send(Server.pieces.update(seen.id, Edit.of(seen.details, renamed)))
+    set_needs(dev, "Polls", ["Tiles", "Search"])
+    expect edits_made_by(dev, late) == ["Polls", "Rent map", "Water map"]
+    expect find_piece(dev, "Water map").details.hours == 9
+    expect needs_of(dev, "Polls") == ["Search", "Video"]
+  })
+}
