@@ -145,6 +145,11 @@ pub fn Desk.live_pieces_using(self, service_id: Str) -> List<Piece> {
   @pieces_using(service_id).filter(piece => piece.is_live())
 }
 
+// These leave out any that only reach it through another service.
+pub fn Desk.live_pieces_listing(self, service_id: Str) -> List<Piece> {
+  @pieces.filter(piece => piece.is_live() and piece.lists(service_id))
+}
+
 pub fn Desk.listed_by(self, piece: Piece) -> List<Service> {
   @services.filter(service => piece.lists(service.id))
 }

@@ -19,6 +19,10 @@ dialog { text-align: start; white-space: normal }
 .short-form { max-width: 28rem }
 .pair { display: grid; grid-template-columns: 1fr 1fr; gap: 1rem; align-items: end }
 .picker { display: grid; gap: .375rem }
+.replacing input { width: 100% }
+.moving h3 { margin: 0; font-size: 1rem }
+.moving ul { max-height: 30vh; overflow-y: auto; overflow-wrap: anywhere }
+.moving li { min-height: 0; padding-block: .375rem }
 .pasted { min-height: 9rem; max-height: 45vh; font-family: ui-monospace, monospace; white-space: pre }
 
 /* Lists and tables */

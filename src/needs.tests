@@ -248,7 +248,7 @@ fn pick(tab: BrowserTab, name: Str) {
   tab.click(css("[role=option]", text: name))
 }
 
-fn open_service(client: TestClient, name: Str) -> BrowserTab {
+pub fn open_service(client: TestClient, name: Str) -> BrowserTab {
   client.open_tab("/services/{find_service(client, name).id}")
 }
 

@@ -389,7 +389,7 @@ test "an unused service doesn't stop what it needs from being saved, but has to 
 
     tab.click("Live scores feed")
     expect tab.texts(css("main .alert")) == ["{waiting}."]
-    expect tab.texts(css("main header button")) == ["Edit"]
+    expect tab.texts(css("main header button")) == ["Edit", "Replace"]
     dev.send(shutting_down(dev, "Reader polls"))
     wait(5s)
     expect tab.count(css("main .alert")) == 0

@@ -1,13 +1,15 @@
 import calls { Edit, ExportCall }
 import tasks
-import server/scenarios { TestClient }
+import test_tabs { BrowserTab, css }
+import server/scenarios { TestClient, wait }
 import ../share/desk { Desk }
 import ./account { signed_in }
 import ./importing { sample_desk }
 import ./inventory { add_piece, add_service, desk_seen_by, find_piece, find_service, small_desk }
 import ./main { play }
-import ./needs { deleting, needing, needs_of, set_needs }
+import ./needs { deleting, needing, needs_of, open_service, set_needs }
 import ./people { invited }
+import ./plans
 import ./protections { editor_protecting }
 import ./retiring { freezing, shutting_down }
 import ./services
@@ -282,5 +284,164 @@ test "other edits to what's moving don't stop it, and aren't undone" {
     expect edits_made_by(dev, late) == ["Polls", "Rent map", "Water map"]
     expect find_piece(dev, "Water map").details.hours == 9
     expect needs_of(dev, "Polls") == ["Search", "Video"]
+  })
+}
+
+// ## Through the page
+
+const new_service_field = "Replace it with"
+
+fn choosing(dev: TestClient, old_name: Str, new_name: Str) -> BrowserTab {
+  tab = open_service(dev, old_name)
+  tab.click("Replace")
+  tab.type(new_service_field, new_name)
+  tab.click(css("[role=option]", text: new_name))
+  tab
+}
+
+fn shown_moving(tab: BrowserTab) -> List<Text> { tab.texts(css(".moving h3, .moving li")) }
+
+fn buttons(tab: BrowserTab) -> List<Text> { tab.texts(css("main header button")) }
+
+fn expect_figures(dev: TestClient, name: Str, pieces: Int, hours: Str, rate: Str) {
+  expect open_service(dev, name).texts(css(".stats > div"))[1..]
+    == ["Live pieces {pieces}", "Time to freeze them {hours} h", "Each hour saves {rate} a month"]
+}
+
+fn expect_bill(dev: TestClient, unused: Str) {
+  expect dev.open_tab("/").texts(css(".bill > div"))[..2]
+    == ["Monthly bill $9,258.99 $111,107.88 a year", "Unused {unused} can be shut down now"]
+}
+
+// Returns what the preview says.
+fn tick_row(dev: TestClient, name: Str) -> Text {
+  tab = dev.open_tab("/")
+  tab.click("Tick every piece on {name}")
+  tab.texts(css(".saving p")).join(" | ")
+}
+
+test "a developer sees which pieces will move, and the figures and plans follow" with test_tabs {
+  play(() => {
+    dev = moving_desk()
+    expect_bill(dev, "$635")
+    plan_id = dev.send(Server.plans.add(maps.map(it => find_piece(dev, it).id), "Maps"))
+    plan = dev.open_tab("/plans/{plan_id}")
+    expect plan.texts(css(".stats > div"))[0] == "Still to save each month $1,450 Map tile server"
+
+    tab = choosing(dev, "Map tile server", "Static tiles")
+    expect shown_moving(tab)[0] == "4 pieces will move" and shown_moving(tab)[1..] == maps
+    tab.click("Replace it")
+    expect tab.is_visible("Moved 4 pieces off Map tile server.")
+    expect shown_moving(tab).is_empty() and buttons(tab) == ["Delete", "Edit", "Shut down"]
+    expect_figures(dev, "Static tiles", 4, "16.5", "$2.42")
+    expect_bill(dev, "$2,045")
+    plan.reload()
+    expect plan.texts(css(".stats > div"))[0] == "Still to save each month $40 Static tiles"
+  })
+}
+
+test "a database is replaced under the services that need it" with test_tabs {
+  play(() => {
+    dev = moving_desk()
+    tab = choosing(dev, "Apps database", "Managed database")
+    expect shown_moving(tab) == ["2 services will move", "Legacy app server", "Quiz backend"]
+    tab.click("Replace it")
+    expect tab.is_visible("Moved 2 services off Apps database.")
+    expect tab.is_visible("Unused") and tab.count(css("main .alert")) == 0
+    expect_figures(dev, "Managed database", 6, "39.5", "$12.66")
+    expect tick_row(dev, "Managed database").starts_with("$1,449 a month")
+  })
+}
+
+test "two services are merged, and pieces and services are counted apart" with test_tabs {
+  play(() => {
+    dev = moving_desk()
+    is_needed = each(false, true)
+    if is_needed { set_needs(dev, "Reader polls", ["Quiz backend"]) }
+    tab = choosing(dev, "Quiz backend", "Legacy app server")
+    tab.click("Replace it")
+    expect tab.is_visible(
+      "Moved 3 pieces{if is_needed { " and 1 service" } else { "" }} off Quiz backend."
+    )
+    expect tab.is_visible("Unused")
+    expect tick_row(dev, "Legacy app server")
+      .starts_with("$2,170 a month | $26,040 a year, for 39.5 h")
+  })
+}
+
+test "what's frozen or shut down isn't shown as moving, or offered" with test_tabs {
+  play(() => {
+    dev = moving_desk()
+    retire_quizzes(dev)
+    legacy = open_service(dev, "Legacy app server")
+    legacy.click("Replace")
+    expect shown_moving(legacy) == [
+      "3 pieces will move",
+      "Look up your school",
+      "Police misconduct records",
+      "Restaurant inspections",
+    ]
+    legacy.type(new_service_field, "c")
+    expect legacy.texts(css("[role=option]")) == [
+      "Elections database", "Geocoding API", "Live scores feed", "Search cluster", "Static tiles",
+    ]
+
+    tab = choosing(dev, "Apps database", "Managed database")
+    expect shown_moving(tab) == ["1 service will move", "Legacy app server"]
+    tab.click("Replace it")
+    expect_figures(dev, "Managed database", 3, "32", "$15.63")
+    expect buttons(tab) == ["Edit", "Shut down"]
+  })
+}
+
+test "Replace is offered to developers and admins, when there's something to move" with test_tabs {
+  play(() => {
+    dev = moving_desk()
+    for client in [copy dev, signed_in("admin")] {
+      expect buttons(open_service(client, "Map tile server")) == ["Edit", "Replace"]
+    }
+
+    for other in [invited("edith", :editor).0, invited("vi").0] {
+      expect buttons(open_service(other, "Map tile server")).is_empty()
+    }
+
+    expect buttons(open_service(dev, "Reader polls")) == ["Delete", "Edit", "Shut down"]
+    retire_quizzes(dev)
+    expect buttons(open_service(dev, "Quiz backend")) == ["Edit", "Mark as running again"]
+  })
+}
+
+test "a piece that's added meanwhile stops it, until the developer has seen it" with test_tabs {
+  play(() => {
+    (dev, (other, _)) = (moving_desk(), invited("dan", :developer))
+    tab = choosing(dev, "Map tile server", "Static tiles")
+    add_piece(other, "Wildfire map", 1, [find_service(other, "Map tile server").id])
+    before = desk_seen_by(dev)
+
+    // The page may or may not have heard of it.
+    if each(false, true) { wait(5s) }
+    tab.click("Replace it")
+    expect tab.has_text(css("dialog"), "“Wildfire map” would now move too, {look_again}")
+    expect desk_seen_by(dev) == before
+    expect shown_moving(tab)[0] == "5 pieces will move" and shown_moving(tab)[5] == "Wildfire map"
+    tab.click("Replace it")
+    expect tab.is_visible("Moved 5 pieces off Map tile server.")
+  })
+}
+
+test "the dialog says what has got in the way since it was opened" with test_tabs {
+  play(() => {
+    dev = moving_desk()
+    tab = choosing(dev, "Map tile server", "Static tiles")
+    dev.send(shutting_down(dev, "Static tiles"))
+    wait(5s)
+    tab.click("Replace it")
+    expect tab.has_text(css("dialog"), "Static tiles has been shut down, so nothing was moved.")
+
+    _ = editor_protecting(maps[0])
+    tab.type(new_service_field, "Reader polls")
+    tab.click(css("[role=option]", text: "Reader polls"))
+    tab.click("Replace it")
+    expect tab.has_text(css("dialog"), "“{maps[0]}” is protected and depends on Map tile server")
   })
 }

@@ -8,12 +8,14 @@ import ../../share/desk { Desk }
 import ../../share/service { Service }
 import ../../src/retiring
 import ../../src/services
+import ./replace_dialog { ReplaceDialog }
 import ./service_forms { EditServiceDialog }
 import ./wording
 
 pub view ServiceButtons(desk: Desk, service: Service) {
   live decision = calls.deciding_on(service)
   var is_editing = false
+  var is_replacing = false
 
   action delete() {
     skip if running
@@ -42,10 +44,16 @@ pub view ServiceButtons(desk: Desk, service: Service) {
     } else if desk.live_pieces_using(service.id).is_empty()
         and desk.awaited_by(service.id).is_empty() {
       <ShutDownButton service={service} class="primary"/>
+    } else {
+      // Whatever keeps it running is something to move.
+      <button on.click={@is_replacing = true}>"Replace"</button>
     }
   </div>
   if @is_editing {
     <EditServiceDialog service={service} services={desk.services} on.close={@is_editing = false}/>
+  }
+  if @is_replacing {
+    <ReplaceDialog desk={desk} service={service} on.close={@is_replacing = false}/>
   }
 }
 

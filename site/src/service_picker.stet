@@ -42,6 +42,6 @@ fn chip_for(id: Str, services: [Service]) -> Option {
   option_for(found)
 }
 
-fn option_for(service: Service) -> Option {
+pub fn option_for(service: Service) -> Option {
   Option { value: service.id, label: service.details.name }
 }

@@ -16,6 +16,8 @@ pub fn hours(amount: Hours) -> Text { "{locale.number(amount, max_decimals: 2)} 
 
 pub fn piece_count(count: Int) -> Text { count.with_noun("piece", "pieces") }
 
+pub fn service_count(count: Int) -> Text { count.with_noun("service", "services") }
+
 pub fn names(services: [Service]) -> Text { services.map(it => Text(it.details.name)).join(", ") }
 
 pub fn waiting_for(services: [Service]) -> Text {
