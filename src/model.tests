@@ -13,6 +13,7 @@ import ./needs { set_needs }
 import ./people { invited }
 import ./pieces
 import ./protections
+import ./replacing { Moving, moving_on }
 import ./retiring
 import ./services
 
@@ -32,13 +33,14 @@ type Move =
   | delete_service
   | add_need
   | drop_need
+  | replace
 
 // A stale step is taken from the screen as it was last loaded. One in five is by the wrong person.
 data Step { move: Move, piece: Pick, other: Pick, is_stale: Bool, person: Pick }
 type Steps = List<Step> where 12 <= it.size <= 24
 
 // The rows that a step is about, as its screen shows them.
-data Shown { piece: Piece, other: Piece, service: Service, needed: Service }
+data Shown { piece: Piece, other: Piece, service: Service, needed: Service, moving: Moving }
 
 fn edited(move: Move, shown: Shown) -> PieceDetails {
   was = shown.piece.details
@@ -78,6 +80,8 @@ fn send(client: TestClient, move: Move, shown: Shown) -> Int {
     :add_need | :drop_need => client.post_call(
       Server.services.update(service.id, Edit.of(service.details, with_needs_edited(move, shown)))
     )
+    :replace =>
+      client.post_call(Server.replacing.replace(service.id, Seen.of(shown.moving), shown.needed.id))
   }
 
   reply.status()
@@ -90,6 +94,7 @@ fn modeled(desk: Desk, move: Move, shown: Shown, mark: Mark) -> Desk? {
     :shut_down | :restore | :delete_service => with_service_moved(desk, move, shown.service, mark)
     :add_need | :drop_need =>
       with_service_edited(desk, shown.service, with_needs_edited(move, shown))
+    :replace => with_service_replaced(desk, shown.service.id, shown.needed.id, shown.moving)
     :freeze_two => {
       halfway = try with_piece_moved(desk, move, shown, mark)
       with_piece_moved(halfway, move, Shown { ..shown, piece: shown.other }, mark)
@@ -142,6 +147,36 @@ fn with_service_edited(take desk: Desk, seen: Service, typed: ServiceDetails) ->
   if is_sound(desk) { desk } else { none }
 }
 
+fn with_service_replaced(take desk: Desk, old_id: Text, new_id: Text, seen: Moving) -> Desk? {
+  if old_id == new_id or moving_on(desk, old_id) != seen { return none }
+  was = copy desk
+  for edit piece in desk.pieces {
+    if piece.is_live() { put_in_place(edit piece.details.service_ids, old_id, new_id) }
+  }
+
+  for edit service in desk.services {
+    if service.is_running() {
+      put_in_place(edit service.details.needed_ids, old_id, new_id)
+    }
+  }
+
+  cuts_something_off = was.pieces.any(piece => {
+    now = desk.pieces.first_where(it => it.id == piece.id) else panic("no piece is deleted")
+    kept = with_their_needs(desk, now.details.service_ids)
+    piece.is_protected()
+      and not with_their_needs(was, piece.details.service_ids).all(id => kept.has(id))
+  })
+
+  if desk != was and not cuts_something_off and is_sound(desk) { desk } else { none }
+}
+
+fn put_in_place(edit ids: List<Text>, old_id: Text, new_id: Text) {
+  if not ids.has(old_id) { return }
+  first = ids.find_where(it => it == old_id or it == new_id) else panic("it has the old one")
+  ids.retain(it => it != old_id and it != new_id)
+  ids.insert(first, new_id)
+}
+
 fn with_their_needs(desk: Desk, ids: [Text]) -> Set<Text> {
   var found = Set.of(ids)
   for _ in desk.services {
@@ -189,11 +224,13 @@ test "the server agrees with a plain model, even from stale screens" (
     for step in steps {
       if not step.is_stale { screen = model }
       if screen.pieces.is_empty() or screen.services.is_empty() { break }
+      service = screen.services[step.other % screen.services.size]
       shown = Shown {
         piece: screen.pieces[step.piece % screen.pieces.size],
         other: screen.pieces[step.other % screen.pieces.size],
-        service: screen.services[step.other % screen.services.size],
+        service,
         needed: screen.services[step.piece % screen.services.size],
+        moving: moving_on(screen, service.id),
       }
 
       is_editor = (step.move is :protect | :lift) != (step.person == 4)

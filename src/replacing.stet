@@ -24,11 +24,11 @@ export mutation replace(
   access.permit(tx, :develop)
   check_replaceable(db, old_id, new_id)
   moving = moving_from(db, old_id)
-  seen.check_unchanged(moving, message: what_changed(db, seen.value, moving))
   if moving.piece_ids.is_empty() and moving.service_ids.is_empty() {
     fail calls.invalid("Nothing uses {name_of(db, old_id)}, so there's nothing to move.")
   }
 
+  seen.check_unchanged(moving, message: what_changed(db, seen.value, moving))
   for id in moving.piece_ids { move_piece(edit db, edit tx, id, old_id, new_id) }
   for id in moving.service_ids { move_service(edit db, edit tx, id, old_id, new_id) }
   for id in moving.service_ids { needs.check_no_loop(db, id) }

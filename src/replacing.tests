@@ -12,7 +12,6 @@ import ./people { invited }
 import ./plans
 import ./protections { editor_protecting }
 import ./retiring { freezing, shutting_down }
-import ./services
 
 with scenarios
 
@@ -284,6 +283,70 @@ test "other edits to what's moving don't stop it, and aren't undone" {
     expect edits_made_by(dev, late) == ["Polls", "Rent map", "Water map"]
     expect find_piece(dev, "Water map").details.hours == 9
     expect needs_of(dev, "Polls") == ["Search", "Video"]
+  })
+}
+
+// ## Crashes and races
+
+test "a replacement is made in full or not at all, even if the server crashes or its disk fails" {
+  play(() => {
+    dev = small_desk()
+    set_needs(dev, "Polls", ["Tiles"])
+    (same_call, call) = (dev.with_header("idempotency-key", "k1"), replacing(dev, "Tiles", "Video"))
+    (before, entry_count) = (desk_seen_by(dev), newest_entries(dev).size)
+    _ = simulate(() => same_call.post_call(call))
+    halfway = desk_seen_by(dev)
+    same_call.send(call)
+    expect halfway == before or halfway == desk_seen_by(dev)
+    expect services_of(dev, "Flood map") == ["Video"] and needs_of(dev, "Polls") == ["Video"]
+    expect newest_entries(dev).size == entry_count + 3
+  })
+}
+
+test "when a replacement races a shutdown of the new service, exactly one of them wins" {
+  play(() => {
+    dev = small_desk()
+    racers = [replacing(dev, "Tiles", "Polls"), shutting_down(dev, "Polls")]
+    simulate(only: [], () => {
+      won = tasks.map_index(2, i => dev.post_call(racers[i]).status() == 200)
+      expect won[0] != won[1] and find_service(dev, "Polls").is_running() == won[0]
+      expect services_of(dev, "Flood map")[0] == if won[0] { "Polls" } else { "Tiles" }
+    })
+  })
+}
+
+test "when two people replace the same service, everything goes where the winner chose" {
+  play(() => {
+    (dev, (other, _)) = (small_desk(), invited("dan", :developer))
+    racers = [
+      (copy dev, replacing(dev, "Tiles", "Polls")),
+      (copy other, replacing(other, "Tiles", "Video")),
+    ]
+    simulate(only: [], () => {
+      won = tasks.map_index(2, i => racers[i].0.post_call(racers[i].1).status() == 200)
+      (winner, loser) = if won[0] { ("Polls", 1) } else { ("Video", 0) }
+      expect services_of(dev, "Flood map") == [winner]
+      expect services_of(dev, "Rent map") == [winner, "Database"]
+      expect not won[loser]
+      expect_refused(dev, racers[loser].1, "Nothing uses Tiles, so there's nothing to move.")
+    })
+  })
+}
+
+test "when a replacement races a protection, it's accepted only if it came first" {
+  play(() => {
+    (dev, (editor, _)) = (small_desk(), invited("edith", :editor))
+    racers = [
+      (copy dev, replacing(dev, "Tiles", "Polls")),
+      (copy editor, Server.protections.protect(find_piece(dev, "Rent map").id, "Wait!")),
+    ]
+    simulate(only: [], () => {
+      won = tasks.map_index(2, i => racers[i].0.post_call(racers[i].1).status() == 200)
+      expect won[1] and newest_entries(dev)[0].deed is :protected(_)
+      for title in ["Flood map", "Rent map"] {
+        expect services_of(dev, title)[0] == if won[0] { "Polls" } else { "Tiles" }
+      }
+    })
   })
 }
 

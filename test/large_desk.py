@@ -44,12 +44,35 @@ def piece_row(n):
     return f"How the city changed block by block (part {n}),2.5,{services},2016,120,{link}"
 
 
+def replace_a_service():
+    """Service 90 is in the bottom layer, so the 90 services above it move with its pieces."""
+    desk = call("inventory/whole_desk")
+    ids = {service["details"]["name"]: service["id"] for service in desk["services"]}
+    old_id = ids["Service 90"]
+    new_id = call("services/add", details={"name": "Cheaper", "monthly_cost": 1})
+    shown = moving_from(desk, old_id)
+    assert (len(shown["piece_ids"]), len(shown["service_ids"])) == (90, 90)
+    call("replacing/replace", old_id=old_id, seen=shown, new_id=new_id)
+
+    desk = call("inventory/whole_desk")
+    assert moving_from(desk, new_id) == shown
+    assert moving_from(desk, old_id) == {"piece_ids": [], "service_ids": []}
+
+
+def moving_from(desk, old_id):
+    return {
+        "piece_ids": [it["id"] for it in desk["pieces"] if old_id in it["details"]["service_ids"]],
+        "service_ids": [it["id"] for it in desk["services"] if old_id in it["details"]["needed_ids"]],
+    }
+
+
 def retire_everything():
     call("account/sign_in", email=EMAIL, password=PASSWORD)
     services = ["Name,Cost,Needs"] + [service_row(n) for n in range(SERVICES)]
     pieces = ["Title,Hours,Services,Year,Views,Link"] + [piece_row(n) for n in range(PIECES)]
     assert call("importing/add_services", pasted="\n".join(services)) == SERVICES
     assert call("importing/add_pieces", pasted="\n".join(pieces)) == PIECES
+    replace_a_service()
 
     desk = call("inventory/whole_desk")
     call("plans/add", piece_ids=[piece["id"] for piece in desk["pieces"]], name="Everything")
@@ -59,7 +82,7 @@ def retire_everything():
         call("retiring/shut_down", seen=service)
 
     desk = call("inventory/whole_desk")
-    assert sum(service["shut_down"] is not None for service in desk["services"]) == SERVICES
+    assert sum(service["shut_down"] is not None for service in desk["services"]) == SERVICES + 1
 
 
 settings = {"ADMIN_EMAIL": EMAIL, "ADMIN_PASSWORD": PASSWORD}

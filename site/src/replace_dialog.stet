@@ -29,6 +29,7 @@ pub view ReplaceDialog(desk: Desk, service: Service, on.close) {
       service_ids: Set.of(@services.map(it => it.id)),
     }
 
+    // allow(unchecked-edit): No refresh changes `shown`.
     await Server.replacing.replace(service.id, Seen.of(moving), new_id) catch error {
       if error.code == "changed_elsewhere" { @shown = await Server.inventory.whole_desk() }
       fail error
@@ -39,6 +40,7 @@ pub view ReplaceDialog(desk: Desk, service: Service, on.close) {
   }
 
   <Dialog aria-label="Replace this service" on.close={on.close()}>
+    // allow(unchecked-edit): Its one field starts blank.
     <form class="replacing" key={service.id} on.submit={await replace_with(form)}>
       <h2>"Replace {service.details.name}"</h2>
       <p class="muted">
