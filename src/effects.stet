@@ -12,6 +12,14 @@ pub spec fn is_by_developer(tx: Tx) -> Bool {
 
 pub spec fn callers_stamp(tx: Tx) -> Stamp { Stamp { user_id: tx.user_id, at: tx.now } }
 
+// The history has only been added to, by this caller.
+pub spec fn adds_own_entries(was: State, now: State, stamp: Stamp) -> Bool {
+  every id: Text {
+    identical(now.events.row(id), was.events.row(id))
+      or (not was.events.has(id) and now.events.row(id) is some(it) and it.stamp == stamp)
+  }
+}
+
 // Each of these says that nothing else changes, apart from the history, which has its own rules.
 
 pub spec fn changes_only_pieces(was: State, now: State) -> Bool {

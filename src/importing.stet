@@ -9,7 +9,7 @@ import ../share/service { MonthlyCost, Purpose, ServiceDetails, ServiceName }
 import ../share/units { Hours, Usd }
 import ./access
 import ./depending { needs_itself }
-import ./effects { callers_stamp, changes_only_pieces, changes_only_services }
+import ./effects { adds_own_entries, callers_stamp, changes_only_pieces, changes_only_services }
 import ./history_rules { history_stays_in_step, is_history_in_step }
 import ./needs
 import ./pieces

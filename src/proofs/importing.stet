@@ -18,14 +18,6 @@ spec fn lists_rows(was: State, now: State, rows: [Row], ids: [Text]) -> Bool {
     })
 }
 
-// The history has only been added to, by this caller.
-spec fn adds_own_entries(was: State, now: State, stamp: Stamp) -> Bool {
-  every id: Text {
-    identical(now.events.row(id), was.events.row(id))
-      or (not was.events.has(id) and now.events.row(id) is some(it) and it.stamp == stamp)
-  }
-}
-
 // Each of these services has its row's needs, and nothing else has changed.
 spec fn gives_needs(was: State, now: State, rows: [Row], ids: [Text]) -> Bool {
   identical(now, State { ..was, services: now.services })
