@@ -32,6 +32,10 @@ An app server may run on a database that no piece calls directly. Say so once, b
       Apps database,1410,Backup storage
       Backup storage,60,
 
+## Replacing a service
+
+To record a move to a cheaper service, a developer presses Replace on the old one's page, chooses the new one, and confirms the live pieces and running services that will move, which leaves the old one unused and ready to shut down. Nothing moves if a protected piece depends on the old service, or if the new one needs it.
+
 ## What's proved and what's tested
 
 Here a piece *uses* a service if it depends on it, at any depth.
@@ -52,6 +56,8 @@ Here a piece *uses* a service if it depends on it, at any depth.
 - protecting, lifting, freezing, making live again, shutting down, restoring, and deleting a piece or a service are each accepted exactly when the rules allow it and, apart from protecting, the caller's screen was up to date;
 - a developer's new or edited piece or service, with its needs, is accepted if it keeps the rules, its name is free, and nobody has edited it meanwhile;
 - each of those saves what was asked and its history, and changes no other row of the desk. Saving or deleting a plan changes just that plan. That a valid plan or import is accepted is only tested;
+- on a desk that has kept the rules above, a developer's replacement is accepted exactly when the two services are different and running, no protected piece uses the old one, the new one doesn't need it at any depth, and the call names just the pieces and services that would move, of which there's at least one;
+- a replacement gives each live piece that listed the old service, and each running service that directly needed it, the new one instead, once. They keep their other services, none is left on the old one, and nothing else changes but the history. That their services stay in order, and that the dialog shows what it sends, are only tested;
 - an import that's accepted adds each row with the values in its cells and every service or need that it names, adds nothing else, and leaves what was listed alone. Splitting the pasted text into rows and cells, noticing one that was split wrongly, reading a number such as $1,200, and matching headings and names whatever their capitals, are only tested, on generated sheets;
 - the page is sent every saved piece, service and plan and no others, each as it was saved, and any history entry that it's sent is as it was saved. The order of those lists, and which entries are on a page of the history, are only tested.
 
@@ -66,7 +72,7 @@ Here a piece *uses* a service if it depends on it, at any depth.
 - the services that are ready to shut down for a plan are exactly the running ones that one of its pieces uses and no live piece does, and none of them is also counted as still to save. Given that needs form no loop, each is put before any that it needs, at any depth. Their total is only tested;
 - a service waits for exactly the running ones that directly need it.
 
-**Where the proofs stop.** They take the store and Stet's routes on trust, including that a refused call saves nothing, which is what makes an import or a freeze all or none. They cover each change that this release makes, and leave rows from another to the checks below. They go by the caller's role, and an admin can make anyone else an editor. They say nothing of a call that panics, or of how a screen passes its ticks in and draws the answer.
+**Where the proofs stop.** They take the store and Stet's routes on trust, including that a refused call saves nothing, which is what makes an import, a freeze or a replacement all or none. They cover each change that this release makes, and leave rows from another to the checks below. They go by the caller's role, and an admin can make anyone else an editor. They say nothing of a call that panics, or of how a screen passes its ticks in and draws the answer.
 
 **Checked at run time.** The store refuses a repeated name or title, and a desk is checked for a repeated piece or service whenever it's sent. The first list above is also checked on every change, and its rules about shut-down and deleted services, and about loops, are checked on the saved rows when a new release starts.
 
@@ -79,8 +85,9 @@ Here a piece *uses* a service if it depends on it, at any depth.
 - share/proofs/ and src/proofs/ have the steps of the longer proofs, which a reader can skip.
 - site/ is the page, which starts in site/src/app.stet.
 
-The page uses Stet's look, icons, data tables, dialogs, tabs, menus, toasts, tooltips and MultiSelect. It leaves out these parts:
+The page uses Stet's look, icons, data tables, dialogs, tabs, menus, toasts, tooltips, MultiSelect and SearchableSelect. It leaves out these parts:
 - The data table's own row selection, since ticks have to outlast a search, and are also set by the ranking, a suggestion or a plan.
+- A data table for what a replacement will move, since that's just a list of names, with no columns to sort or filter.
 - `uploads`, since rows are pasted straight from a spreadsheet, and can be corrected in place if one is refused.
 - `extra/panes`, since the planner scrolls as one page, with the preview below the table on a phone.
 
