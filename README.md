@@ -48,31 +48,31 @@ Here a piece *uses* a service if it depends on it, at any depth.
 - take a need off a service that a protected piece uses, or stop that piece from using anything that it did;
 - list, edit, delete, freeze or shut down a piece or a service, unless a developer or an admin makes it;
 - save a plan for a viewer, or delete another's plan, unless an admin is deleting it;
-- put anyone but the caller, or any time but the call's, on a protection, a freeze, a shutdown, a plan or a history entry;
+- record a protection, a freeze, a shutdown, a plan or a history entry under another's account, or at another time;
 - change someone else's name, unless an admin makes it;
-- change a piece or a service without adding exactly one entry to the history, add an entry that doesn't tell what it changed, or alter an earlier entry.
+- change a piece or a service without adding exactly one true entry to the history, add any other entry, or alter an earlier one. An entry gives only the kind of change, so an edit or a replacement says "edited", and not what was there before.
 
 **What a call does.** It also proves that:
-- protecting, lifting, freezing, making live again, shutting down, restoring, and deleting a piece or a service are each accepted exactly when the rules allow it and, apart from protecting, the caller's screen was up to date;
+- protecting, lifting, freezing, making live again, shutting down, restoring, and deleting a piece or a service are each accepted exactly when the rules allow it and the caller saw that piece or service as it is now. Protecting is accepted even if the piece has been edited since;
 - a developer's new or edited piece or service, with its needs, is accepted if it keeps the rules, its name is free, and nobody has edited it meanwhile;
-- each of those saves what was asked and its history, and changes no other row of the desk. Saving or deleting a plan changes just that plan. That a valid plan or import is accepted is only tested;
-- on a desk that has kept the rules above, a developer's replacement is accepted exactly when the two services are different and running, no protected piece uses the old one, the new one doesn't need it at any depth, and the call names just the pieces and services that would move, of which there's at least one;
-- a replacement gives each live piece that listed the old service, and each running service that directly needed it, the new one instead, once. They keep their other services, none is left on the old one, and nothing else changes but the history. That their services stay in order, and that the dialog shows what it sends, are only tested;
-- an import that's accepted adds each row with the values in its cells and every service or need that it names, adds nothing else, and leaves what was listed alone. Splitting the pasted text into rows and cells, noticing one that was split wrongly, reading a number such as $1,200, and matching headings and names whatever their capitals, are only tested, on generated sheets;
+- each of those saves what was asked, adds to the history, and changes nothing else on the desk. Saving or deleting a plan changes just that plan. That a valid plan or import is accepted is only tested;
+- a developer's replacement is accepted exactly when there's something to move, they confirmed just what would move, the two services are different and running, no protected piece uses the old one, and the new one doesn't need it at any depth. That assumes a desk that has kept the rules above;
+- a replacement gives each live piece that listed the old service, and each running service that directly needed it, the new one instead, once. They keep their other services, none is left on the old one, and nothing else changes but the history. The order of their services, and the list in the dialog, are only tested;
+- an import that's accepted adds each row as it was written, adds nothing else, and leaves what was listed alone. That covers just the columns that the Import dialog names. Any other is ignored with no warning, so needs under a heading such as "Depends on" are lost. Splitting the pasted text into rows and cells, noticing one that was split wrongly, reading a number such as $1,200, and matching headings and names whatever their capitals, are only tested, on generated sheets;
 - the page is sent every saved piece, service and plan and no others, each as it was saved, and any history entry that it's sent is as it was saved. The order of those lists, and which entries are on a page of the history, are only tested.
 
 **What the planner works out.** For any desk, it proves that:
 - a preview counts a running service exactly when live pieces use it and all of them are ticked and unprotected, and its totals count each such service and each ticked, freezable piece once;
-- "You'd still pay for" lists exactly the services that a ticked, freezable piece shares with pieces that would stay live, and names those pieces. Ticking the rest saves the service, unless it's shown as held, when no more ticks would;
+- "You'd still pay for" lists exactly the services that a ticked, freezable piece shares with pieces that would stay live, and finds those pieces. Ticking them too saves the service. If one is protected, the service is shown as held, and no ticks can save it;
 - the ranking has each running service once: the unused ones, then the rest by cost over their live pieces' hours, to the cent, and last those that a protected piece uses. Ties go to the costlier, and that they then go by name is only tested;
 - "also frees" names exactly the other services that the preview counts when just that row is ticked;
-- each service's cost is in the right one of unused, within reach, held and already saved, and the monthly bill is the cost of those that are running;
-- a suggestion fits the hours, includes no protected piece, and has the hours and the saving of its own pieces. It's empty exactly when no paid service fits, and saves at least as much as ticking any one row that fits, counting what that row also frees;
-- when 16 or fewer paid services fit, no set of pieces saves more in those hours than the suggestion, or as much in fewer. It's marked as a guess exactly when more fit. That a guess spends no hours on pieces that free nothing is only tested;
+- each service's cost is under the right heading (Unused, Within reach, Held or Already saved), and the monthly bill is the cost of those that are running;
+- a suggestion stays within the hours, includes no protected piece, and adds up its hours and its saving rightly. A running service *fits* if it has live pieces, and all of them could be frozen in those hours. A suggestion is empty exactly when no paid service fits. It saves at least as much as ticking any one row that fits, counting what that row also frees;
+- when 16 or fewer paid services fit, no set of pieces saves more in those hours than the suggestion, or as much in fewer. It's marked as a guess exactly when more fit, and a guess may save far less than the best set. That a guess spends no hours on pieces that free nothing is only tested;
 - the services that are ready to shut down for a plan are exactly the running ones that one of its pieces uses and no live piece does, and none of them is also counted as still to save. Given that needs form no loop, each is put before any that it needs, at any depth. Their total is only tested;
 - a service waits for exactly the running ones that directly need it.
 
-**Where the proofs stop.** They take the store and Stet's routes on trust, including that a refused call saves nothing, which is what makes an import, a freeze or a replacement all or none. They cover each change that this release makes, and leave rows from another to the checks below. They go by the caller's role, and an admin can make anyone else an editor. They say nothing of a call that panics, or of how a screen passes its ticks in and draws the answer.
+**Where the proofs stop.** They take the store and Stet's routes on trust, including that a refused call saves nothing, which is what makes an import, a freeze or a replacement all or none. They cover the changes that this release makes, and data saved by an earlier release is left to the checks below. They go by the caller's role, and an admin can make any other account an editor, even a second one of their own. A protection holds a service, but a developer can still change that service's name and cost. The proofs say nothing of a call that panics, or of whether a screen asks for the right figures and draws them rightly.
 
 **Checked at run time.** The store refuses a repeated name or title, and a desk is checked for a repeated piece or service whenever it's sent. The first list above is also checked on every change, and its rules about shut-down and deleted services, and about loops, are checked on the saved rows when a new release starts.
 
