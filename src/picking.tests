@@ -1,10 +1,14 @@
 // What the forms do with text that's typed into their field for services.
-import test_tabs { BrowserTab, css, role }
+import test_tabs { BrowserTab, css, role, wait }
 import server/scenarios { TestClient }
 import ./importing { sample_desk }
-import ./inventory { add_service, desk_seen_by, find_piece, open_piece }
+import ./inventory {
+  add_piece, add_service, desk_seen_by, find_piece, find_service, open_piece, small_desk,
+}
 import ./main { play }
-import ./needs { needs_of, open_service }
+import ./needs { needs_of, open_service, set_needs }
+import ./people { invited }
+import ./retiring { shutting_down }
 
 with scenarios, test_tabs
 
@@ -121,4 +125,155 @@ test "another service can be picked from the list after a whole name has been ty
     tab.click("Add")
     expect services_of(dev, "Lookup") == ["Legacy Postgres"]
   })
+}
+
+test "Enter adds nothing for a name that already has a chip, or for blank text" {
+  play(() => {
+    dev = small_desk()
+    _ = add_service(dev, "Legacy Tiles", 10)
+    tab = open_piece(dev, "Flood map")
+    tab.click("Edit")
+    tab.type(uses_field, "tiles")
+    tab.press("enter")
+    expect chips_in(tab) == ["Tiles"] and tab.value(uses_field) == ""
+    tab.type(uses_field, "  ")
+    tab.press("enter")
+    expect tab.count(css("dialog")) == 0 and services_of(dev, "Flood map") == ["Tiles"]
+  })
+}
+
+test "typed text is judged by the services as they are when the form is sent" {
+  play(() => {
+    dev = small_desk()
+    tab = new_piece_form(dev, "Quiz")
+    tab.type(uses_field, "Polls")
+    dev.send(shutting_down(dev, "Polls"))
+    wait(5s)
+    tab.press_in("Title", "enter")
+    expect tab.has_text(css(".field-error"), "No running service is called “Polls”.")
+
+    tab.type(uses_field, "Fonts")
+    tab.press_in("Title", "enter")
+    _ = add_service(dev, "Fonts", 40)
+    wait(5s)
+    tab.press_in("Title", "enter")
+    expect services_of(dev, "Quiz") == ["Fonts"]
+  })
+}
+
+test "a typed service isn't lost to someone else's change of the same list" {
+  play(() => {
+    dev = small_desk()
+    tab = open_service(dev, "Video")
+    tab.click("Edit")
+    tab.type(needs_field, "Tiles")
+    set_needs(invited("dan", :developer).0, "Video", ["Polls"])
+    wait(5s)
+    tab.press_in("Name", "enter")
+    tab.click("Use theirs")
+    expect chips_in(tab) == ["Polls"] and tab.value(needs_field) == "Tiles"
+    tab.press_in("Name", "enter")
+    expect needs_of(dev, "Video") == ["Polls", "Tiles"]
+  })
+}
+
+// ## Any typing, in any of the forms
+
+table Form     | field: Str                     | first_field: Str {
+  new_piece    | "Services it uses"             | "Title"
+  edit_piece   | "Services it uses"             | "Title"
+  new_service  | "Services it needs (optional)" | "Name"
+  edit_service | "Services it needs (optional)" | "Name"
+}
+
+// Whichever form this opens, it would save something called "Subject".
+fn Form.open(self, dev: TestClient) -> BrowserTab {
+  match self {
+    :new_piece => new_piece_form(dev, "Subject")
+    :edit_piece => {
+      add_piece(dev, "Subject", 1, [find_service(dev, "Tiles").id])
+      tab = open_piece(dev, "Subject")
+      tab.click("Edit")
+      tab
+    }
+    :new_service => {
+      tab = dev.open_tab("/services")
+      tab.click("Add a service")
+      tab.type("Name", "Subject")
+      tab.type("Dollars a month", "20")
+      tab
+    }
+    :edit_service => {
+      _ = add_service(dev, "Subject", 20)
+      set_needs(dev, "Subject", ["Tiles"])
+      tab = open_service(dev, "Subject")
+      tab.click("Edit")
+      tab
+    }
+  }
+}
+
+fn Form.saved(self, dev: TestClient) -> List<Text> {
+  if self is :new_piece | :edit_piece {
+    services_of(dev, "Subject")
+  } else {
+    needs_of(dev, "Subject")
+  }
+}
+
+// `means` is the service that the text is the whole name of, if the field offers one.
+table Typing | text: Str         | means: Str? {
+  whole      | "Video"           | "Video"
+  in_another | "tiles"           | "Tiles"
+  respaced   | " LEGACY  tiles " | "Legacy Tiles"
+  overshot   | "Videos"          | none
+  partial    | "Til"             | none
+  shut_down  | "Polls"           | none
+  blank      | "  "              | none
+}
+
+// What's done between typing and sending the form.
+type Step = nothing | enter | tab | retype | remove_a_chip
+
+test "a form saves just the services that it shows, or says why not and keeps the text" {
+  set_time_limit(5m)
+  (form, typing) = (each(Form.all), each(Typing.all))
+
+  // The forms share the field, so one of them tries its keys and chips.
+  step: Step = if form is :edit_piece { each(Step.all) } else { :nothing }
+  play(() => {
+    dev = small_desk()
+    _ = add_service(dev, "Legacy Tiles", 10)
+    dev.send(shutting_down(dev, "Polls"))
+    tab = form.open(dev)
+    before = desk_seen_by(dev)
+
+    if step is :retype { tab.type(form.field, "Search") }
+    tab.type(form.field, typing.text)
+    var chips = chips_in(tab), text = tab.value(form.field)
+    if step is :enter | :tab { tab.press(step.name) }
+    if step is :remove_a_chip and not chips.is_empty() {
+      tab.press_in(css(".chip-remove"), "enter")
+    }
+
+    // Enter has sent the form already, if it had nothing to pick.
+    if tab.count(css("dialog")) == 1 {
+      (chips, text) = (chips_in(tab), tab.value(form.field))
+      tab.press_in(form.first_field, "enter")
+    }
+
+    if typing.means is none and not text.is_blank() {
+      expect tab.value(form.field) == typing.text and tab.count(css(".field-error")) == 1
+      expect desk_seen_by(dev) == before
+      return
+    }
+
+    var shown = Set.of(chips)
+    if typing.means is some(name) { shown.add(name) }
+    expect tab.count(css("dialog")) == 0 and Set.of(form.saved(dev)) == shown
+  })
+}
+
+fn chips_in(tab: BrowserTab) -> List<Text> {
+  tab.texts(css(".chip")).map(it => it.replace(" ×", ""))
 }
