@@ -1,8 +1,7 @@
 # Notes
 
 ## Open questions about the spec
-- Should a service that a protected piece depends on be replaceable? The ticket on replacing moves every live piece, but a protected piece has to keep all that it depends on. So the whole replacement is refused, and names the piece, until an editor lifts the protection.
-- Should a service be replaceable by one that needs it, directly or through others? The new one would end up needing itself, so that's refused too, until the need is taken off by hand.
+There are none.
 
 ## Rules that must always hold
 A piece *depends on* the services that it lists, and on all that those need, at any depth. Wherever a rule or a screen says that a piece uses a service, it means that.
@@ -26,6 +25,7 @@ Pieces and services:
 - The history is only ever added to. Each change to a piece or a service has exactly one entry, which says what really changed.
 - A change that's accepted is saved, and touches no other piece, service or plan. One that's refused saves nothing.
 - A replacement is made in full or not at all. It changes nothing but which services the live pieces that listed the old service list, and which the running services that directly needed it need.
+- A form never saves while leaving out a service that it shows.
 - An import adds every row as it was written, or none, and never changes what's already listed. README.md gives the one limit, about commas in a hand-typed file.
 
 Savings:
@@ -41,6 +41,7 @@ Savings:
 - No two services share a name, and no two pieces a title, whatever their capitals or spacing. An invisible character, such as a zero-width space, does make a name different.
 - Costs are US dollars, read the US way, so an imported 1,200 is twelve hundred, and 1.200 is refused.
 - A cost is from $0 to $10,000,000 a month. Freezing takes more than 0 hours and at most 10,000, to two decimal places.
+- In a form's field for a piece's services or a service's needs, the whole name of one that it offers, whatever its capitals or spacing, chooses that service on Enter or when the form is sent. It counts once if it's already chosen. For part of a name, Enter picks the first match. Any other text that's left there, unless it's blank, stops the form, which says why and keeps it.
 - A protection needs a reason. While it lasts, a developer can still correct the piece's hours, year and views, and add services.
 - A protection doesn't lock its services' names. The history shows any renaming.
 - A need can't be taken off a service that a protected piece depends on, even if the piece has another route to what's needed.
@@ -49,6 +50,7 @@ Savings:
 - An unused service that needs another doesn't stop that other from counting as saved, or as unused. It only has to be shut down first.
 - In the planner, on a plan and on its own page, an unused service that has to wait names the running services that directly need it, and has no Shut down button. A service that another needs has no Delete button.
 - A running service can be replaced by another running one, if a live piece lists it or a running service directly needs it. Otherwise it has no Replace button. Each of those gets the new one in its place, just once, and one entry in the history, as an edit.
+- A replacement is refused, naming the piece, while a protected piece depends on the old service. It's also refused while the new one needs the old, directly or through others.
 - Frozen pieces and shut-down services keep a replaced service. It's left running and unused, keeps its own needs, and passes none on.
 - A replacement is refused if the pieces and services that would move aren't those that the developer was shown. The refusal names one that differs, and the dialog then shows the new list. Other edits to them, such as a new title, don't stop it, and are kept.
 - A table of pieces shows and searches just the services that each one lists.

@@ -19,6 +19,7 @@ dialog { text-align: start; white-space: normal }
 .short-form { max-width: 28rem }
 .pair { display: grid; grid-template-columns: 1fr 1fr; gap: 1rem; align-items: end }
 .picker { display: grid; gap: .375rem }
+.picker .multi-select .field-error { padding: 0 .375rem .25rem }
 .replacing input { width: 100% }
 .moving h3 { margin: 0; font-size: 1rem }
 .moving ul { max-height: 30vh; overflow-y: auto; overflow-wrap: anywhere }

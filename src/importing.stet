@@ -4,6 +4,7 @@ part proofs/importing
 
 import server/backend { Tx }
 import ../share/deed { Subject }
+import ../share/names { name_key }
 import ../share/piece { FreezingHours, Link, PieceDetails, Title, Views, Year }
 import ../share/service { MonthlyCost, Purpose, ServiceDetails, ServiceName }
 import ../share/units { Hours, Usd }
@@ -15,7 +16,7 @@ import ./needs
 import ./pieces
 import ./services
 import ./sheet { Row, plain_number }
-import ./state { SavedService, Stamp, State, name_key }
+import ./state { SavedService, Stamp, State }
 
 // The columns that have an amount.
 const service_numbers: List<Text> = ["cost"]

@@ -1,12 +1,13 @@
 // Listing pieces, and correcting the list.
 import calls { Edit, Seen }
 import server/backend { Tx }
+import ../share/names { name_key }
 import ../share/piece { Piece, PieceDetails }
 import ./access
 import ./effects { is_by_developer, sets_piece }
 import ./history
 import ./inventory { is_piece_as_saved, shown_piece }
-import ./state { SavedPiece, State, name_key }
+import ./state { SavedPiece, State }
 
 export mutation add(edit db: State, edit tx: Tx, details: PieceDetails) -> Text {
   claim if is_by_developer(old tx) and may_list(old db, SavedPiece { details }, none) { succeeds }

@@ -1,6 +1,7 @@
 // The paid services behind the pieces.
 import calls { Edit, Seen }
 import server/backend { Tx }
+import ../share/names { name_key }
 import ../share/service { Service, ServiceDetails }
 import ./access
 import ./depending { is_held, lead_to, only_what_is_needed_is_led_to, own_needs_dont_matter }
@@ -8,7 +9,7 @@ import ./effects { is_by_developer, sets_service }
 import ./history
 import ./inventory { is_service_as_saved, shown_service }
 import ./needs { are_available }
-import ./state { SavedService, State, name_key }
+import ./state { SavedService, State }
 
 export mutation add(edit db: State, edit tx: Tx, details: ServiceDetails) -> Text {
   claim if is_by_developer(old tx) and may_add(old db, details) { succeeds }

@@ -1,10 +1,10 @@
 // What the server saves, and the rules that it follows. Rows are held in memory, and each change is
 // synced to a log on disk before the reply is sent.
-import unicode
 import server/members
 import server/saved_state
 import server/store
 import ../share/deed { Deed, Subject }
+import ../share/names { name_key }
 import ../share/piece { PieceDetails, Reason }
 import ../share/service { ServiceDetails }
 import ./depending { holder_of, is_in_a_loop }
@@ -15,9 +15,6 @@ import ./roles { Role }
 // A form shows the message that follows each `where`.
 pub type UserName = Text
   where not it.is_blank() and it.char_count() <= 100, "Enter a name of up to 100 characters."
-
-// Two names are the same if they differ only in their capitals or spacing.
-pub fn name_key(name: Str) -> Text { unicode.name_key(unicode.words(name).join(" ")) }
 
 // Who did something, and when.
 pub data Stamp { user_id: Text, at: Moment }
