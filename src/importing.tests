@@ -1,5 +1,5 @@
 import tasks
-import test_tabs { css }
+import test_tabs { BrowserTab, css }
 import server/saved_state
 import server/scenarios { TestClient }
 import ./account { signed_in }
@@ -316,6 +316,68 @@ test "a row's own name can follow its needs, and any name can follow blank ones"
     _ = dev.send(Server.importing.add_services(pasted))
     _ = dev.send(Server.importing.add_services("Name,Cost,Needs,Purpose\nMail,5,,Search"))
     expect ["Queue", "Workers", "Mail"].map(it => needs_of(dev, it).join(" ")) == ["Tiles", "", ""]
+  })
+}
+
+// ## Columns that aren't read
+
+fn importing(dev: TestClient, address: Str, lines: [Str]) -> BrowserTab {
+  tab = dev.open_tab(address)
+  tab.click("Import")
+  send_rows(tab, lines)
+  tab
+}
+
+fn send_rows(tab: BrowserTab, lines: [Str]) {
+  tab.type("Rows", lines.join("\n"))
+  tab.click("Add them")
+}
+
+fn named_columns(tab: BrowserTab) -> List<Text> { tab.texts(css(".unread li")) }
+
+test "columns with unknown headings are named, to be corrected or left out" with test_tabs {
+  play(() => {
+    dev = sample_desk()
+    before = desk_seen_by(dev)
+    rows: List<Str> = ["App server,100,Apps database,Graphics", "Apps database,1410,,"]
+    tab = importing(dev, "/services", ["Name,Cost,Services it needs,Owner"] + rows)
+    expect desk_seen_by(dev) == before
+    expect named_columns(tab) == ["“Services it needs” (column 3)", "“Owner” (column 4)"]
+
+    send_rows(tab, ["Name,Cost,Needs,Owner"] + rows)
+    expect desk_seen_by(dev) == before and named_columns(tab) == ["“Owner” (column 4)"]
+    tab.click("Go ahead without it")
+    expect tab.is_visible("Imported 2 services.")
+    expect needs_of(dev, "App server") == ["Apps database"]
+    expect dev.open_tab("/").texts(css(".bill dd"))[0] == "$8,818.99"
+  })
+}
+
+test "a column with no heading is named by its number, and a later one has to be named too"
+    with test_tabs {
+  play(() => {
+    dev = sample_desk()
+    before = desk_seen_by(dev)
+    (headings, row) = ("Title,Hours,Services,Year,", "Poll quiz,2,Quiz backend,2016,Reader polls")
+    tab = importing(dev, "/pieces", [headings, row])
+    expect desk_seen_by(dev) == before
+    expect named_columns(tab) == ["column 5 (no heading)"]
+
+    tab.type("Rows", "{headings},Notes\n{row},Ask Ann")
+    expect not tab.is_visible("Go ahead without it")
+    tab.click("Add them")
+    expect desk_seen_by(dev) == before
+    expect named_columns(tab) == ["column 5 (no heading)", "“Notes” (column 6)"]
+    tab.click("Go ahead without them")
+    expect find_piece(dev, "Poll quiz").details.service_ids
+      == [find_service(dev, "Quiz backend").id]
+  })
+}
+
+test "an unknown heading with nothing under it doesn't hold up an import" with test_tabs {
+  play(() => {
+    lines: List<Str> = ["Title,Hours,Services,Notes", "Poll quiz,2,Quiz backend,"]
+    expect importing(sample_desk(), "/pieces", lines).is_visible("Imported 1 piece.")
   })
 }
 
