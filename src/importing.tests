@@ -571,6 +571,40 @@ fn refusal_of(pasted: Str, is_of_pieces: Bool) -> Text? {
   none
 }
 
+// Each of the two imports reads one of the last two, and not the other.
+const spare_headings: List<Text> = ["", "", " ", "Notes", "Need", "Services 2", "Purpose", "YEAR"]
+
+data SpareColumn { heading: Choice, fills_first_row: Bool, fills_second_row: Bool }
+
+type SpareColumns = List<SpareColumn>
+  where it.size <= 4 and Set.of(it.map(one => one.heading)).size == it.size
+
+test "a sheet is imported only if every filled column is one that's read" (
+  spare: SpareColumns,
+  is_of_pieces: Bool,
+  layout: Layout,
+) {
+  var lines: List<List<Text>> = if is_of_pieces {
+    [["Title", "Hours", "Services"], ["Quiz", "1", "Host 0"], ["Game", "2", "Host 1"]]
+  } else {
+    [["Name", "Cost", "Needs"], ["Chat", "1", "Host 0"], ["Mail", "2", "Host 1"]]
+  }
+
+  read_heading = if is_of_pieces { "YEAR" } else { "Purpose" }
+  var would_be_lost = List<Int>()
+  for one in spare {
+    heading = spare_headings[one.heading]
+    lines[0].push(heading)
+    lines[1].push(if one.fills_first_row { "2016" } else { "" })
+    lines[2].push(if one.fills_second_row { "2017" } else { " " })
+    if heading != read_heading and (one.fills_first_row or one.fills_second_row) {
+      would_be_lost.push(lines[0].size - 1)
+    }
+  }
+
+  expect (refusal_of(layout.write(lines), is_of_pieces) is none) == would_be_lost.is_empty()
+}
+
 // ## Careless sheets
 // These have no quotes around any cell, and a row leaves off its last cells if they're blank. Such
 // a sheet may have to be refused, but it must never be read as something else.
