@@ -26,6 +26,7 @@ Pieces and services:
 - A change that's accepted is saved, and touches no other piece, service or plan. One that's refused saves nothing.
 - A replacement is made in full or not at all. It changes nothing but which services the live pieces that listed the old service list, and which the running services that directly needed it need.
 - A form never saves while leaving out a service that it shows.
+- An import never leaves out a filled column unless the developer agreed to leave out that column.
 - An import adds every row as it was written, or none, and never changes what's already listed. README.md gives the one limit, about commas in a hand-typed file.
 
 Savings:
@@ -59,7 +60,8 @@ Savings:
 - Freezing and shutting down are records of work done elsewhere. The app cancels nothing itself, and a developer can mark a service as running again.
 - The ranking has unused services first, then the rest by monthly cost over the hours of their live pieces, to the cent, and last those that a protected piece uses. Ties go to the costlier service, and then by name.
 - A service is ranked by its own cost, and its row names what else it frees. One that's already unused isn't credited to a ticked set.
-- An import's first line has the headings, and decides what separates the cells. Each imported piece has to name its services, and columns with other headings are ignored. It can't name a service that has a semicolon in its name, and quotes around a whole cell are taken off.
+- An import's first line has the headings, and decides what separates the cells. Each imported piece has to name its services. It can't name a service that has a semicolon in its name, and quotes around a whole cell are taken off.
+- A column that has anything in its rows, under an unknown or blank heading, holds up an import. The dialog names each such column, and the developer can correct the sheet or go ahead without just those. After any edit of the text they're asked again. The other refusals still apply, even to a column that's left out.
 - A sheet of services may have a Needs column, which is read like a piece's Services but may be blank. It can name running services that are listed, and any row of the same sheet. An unknown name, a service that's shut down or a loop refuses the import, which names a row at fault. Each imported service has one entry in the history.
 - An import has no preview. It's refused if a row shows one of these signs of having been misread, and no more is guessed about commas:
   - it has more cells than there are headings, even blank ones, or fills two columns that have the same heading;

@@ -25,6 +25,8 @@ dialog { text-align: start; white-space: normal }
 .moving ul { max-height: 30vh; overflow-y: auto; overflow-wrap: anywhere }
 .moving li { min-height: 0; padding-block: .375rem }
 .pasted { min-height: 9rem; max-height: 45vh; font-family: ui-monospace, monospace; white-space: pre }
+.unread { display: grid; gap: .5rem; justify-items: start; overflow-wrap: anywhere }
+.unread > * { margin: 0 }
 
 /* Lists and tables */
 .titled, h1, h2, .published { overflow-wrap: anywhere }

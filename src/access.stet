@@ -29,6 +29,11 @@ pub fn permit(tx: Tx, job: Job) {
   if not may(roles.with_rank(tx.role), job) { fail calls.forbidden(job.refusal) }
 }
 
+// The same for a query, which has no Tx.
+pub fn permit_user(user: User, job: Job) {
+  if not is_allowed(user, job) { fail calls.forbidden(job.refusal) }
+}
+
 pub fn may_delete_plan(user_id: Str, rank: Int, saved: SavedPlan) -> Bool {
   role = roles.with_rank(rank)
   role is :admin or (may(role, :plan) and saved.stamp.user_id == user_id)

@@ -2,7 +2,9 @@
 part importing_spec
 part proofs/importing
 
-import server/backend { Tx }
+import calls
+import server/backend { Tx, User }
+import ../share/column { Column }
 import ../share/deed { Subject }
 import ../share/names { name_key }
 import ../share/piece { FreezingHours, Link, PieceDetails, Title, Views, Year }
@@ -15,23 +17,56 @@ import ./history_rules { history_stays_in_step, is_history_in_step }
 import ./needs
 import ./pieces
 import ./services
-import ./sheet { Row, plain_number }
+import ./sheet { Row, Sheet, plain_number }
 import ./state { SavedService, Stamp, State }
 
-// The columns that have an amount.
+// The columns that are read, and those of them that have an amount.
+const service_headings: List<Text> = ["name", "cost", "purpose", "needs"]
+const piece_headings: List<Text> = ["title", "hours", "services", "link", "year", "views"]
 const service_numbers: List<Text> = ["cost"]
 const piece_numbers: List<Text> = ["hours", "views"]
 
-// Each of these returns how many it added.
-export mutation add_services(edit db: State, edit tx: Tx, pasted: Text) -> Int {
-  claim if succeeds and sheet.rows(pasted, service_numbers) returns written {
-    result == written.size and imports_services(old db, db, written)
+// Each of these gives the filled columns that an import would leave out.
+export query unread_service_columns(user: User, pasted: Text) -> List<Column> {
+  access.permit_user(user, :develop)
+  sheet.read(pasted, service_numbers).columns_besides(service_headings)
+}
+
+export query unread_piece_columns(user: User, pasted: Text) -> List<Column> {
+  access.permit_user(user, :develop)
+  sheet.read(pasted, piece_numbers).columns_besides(piece_headings)
+}
+
+fn check_agreed(written: Sheet, headings: [Text], left_out: Set<Column>) {
+  unagreed = written.columns_besides(headings).filter(it => not left_out.has(it))
+  if unagreed.is_empty() { return }
+  labels = unagreed.map(it => it.label()).join(", ")
+  fail calls.invalid("This would leave out {labels}. Nothing was imported.")
+    .with_code("unread_columns")
+}
+
+// Each of these returns how many it added. `left_out` has the columns that the developer has agreed
+// to go without.
+export mutation add_services(
+  edit db: State,
+  edit tx: Tx,
+  pasted: Text,
+  left_out: Set<Column> = Set(),
+) -> Int {
+  claim if succeeds and sheet.read(pasted, service_numbers) returns written {
+    result == written.rows.size
+      and imports_services(old db, db, written.rows)
+      and every column in written.filled_columns {
+        is_service_column(column) or left_out.has(column)
+      }
   }
 
   claim if succeeds { adds_only_sound_services(old db, db) }
 
   access.permit(tx, :develop)
-  rows = sheet.rows(pasted, service_numbers)
+  pasted_sheet = sheet.read(pasted, service_numbers)
+  check_agreed(pasted_sheet, service_headings, left_out)
+  rows = pasted_sheet.rows
 
   // A row can need one that's below it, so they're all listed before any is given its needs.
   ids = add_without_needs(edit db, edit tx, rows)
@@ -106,13 +141,22 @@ fn check_no_loops(db: State, rows: [Row], ids: [Text]) {
   }
 }
 
-export mutation add_pieces(edit db: State, edit tx: Tx, pasted: Text) -> Int {
-  claim if succeeds and sheet.rows(pasted, piece_numbers) returns written {
-    result == written.size and imports_pieces(old db, db, written)
+export mutation add_pieces(
+  edit db: State,
+  edit tx: Tx,
+  pasted: Text,
+  left_out: Set<Column> = Set(),
+) -> Int {
+  claim if succeeds and sheet.read(pasted, piece_numbers) returns written {
+    result == written.rows.size
+      and imports_pieces(old db, db, written.rows)
+      and every column in written.filled_columns { is_piece_column(column) or left_out.has(column) }
   }
 
   access.permit(tx, :develop)
-  rows = sheet.rows(pasted, piece_numbers)
+  pasted_sheet = sheet.read(pasted, piece_numbers)
+  check_agreed(pasted_sheet, piece_headings, left_out)
+  rows = pasted_sheet.rows
   for at, row in rows {
     invariant is_history_in_step(old db, db)
     invariant imports_pieces(old db, db, rows[..at])
@@ -170,8 +214,7 @@ fn piece_in(db: State, row: Row) -> PieceDetails {
   }
 }
 
-// A blank is refused, since a piece that lost its services to a misspelled heading would make them
-// look unused.
+// A blank is refused, since a piece that lost its services would make them look unused.
 fn service_ids_in(db: State, row: Row) -> List<Text> {
   claim if succeeds { are_services_as_written(result, row, db.services.contents()) }
 

@@ -25,6 +25,17 @@ pub fn sample_desk() -> TestClient {
   dev
 }
 
+// These import a sheet as a developer does who goes ahead without any columns that are named.
+fn services_anyway(dev: TestClient, pasted: Str) -> Int {
+  named = dev.send(Server.importing.unread_service_columns(pasted))
+  dev.send(Server.importing.add_services(pasted, left_out: Set.of(named)))
+}
+
+fn pieces_anyway(dev: TestClient, pasted: Str) -> Int {
+  named = dev.send(Server.importing.unread_piece_columns(pasted))
+  dev.send(Server.importing.add_pieces(pasted, left_out: Set.of(named)))
+}
+
 test "the sample files can be imported" {
   play(() => { _ = sample_desk() })
 }
@@ -35,7 +46,7 @@ test "a developer pastes in services from a spreadsheet, and pieces from a CSV f
     tab = invited("dev", :developer).0.open_tab("/services")
     tab.click("Import")
     tab.type("Rows", "NAME\tCost \tOwner\nTiles\t$1,200.50\tAnn\n\nSearch\t80\t\n")
-    tab.click("Add them")
+    for button in ["Add them", "Go ahead without it"] { tab.click(button) }
     expect tab.is_visible("Imported 2 services.")
     expect tab.texts(css("tbody tr")) == ["Tiles Unused 0 0 $1,200.50", "Search Unused 0 0 $80"]
 
@@ -98,7 +109,7 @@ test "a service that has spilled into the next column isn't dropped" {
       "Title\tHours\tServices\tServices 2\nQuiz\t1\tTiles\tTiles; Polls",
     )
 
-    expect dev.send(Server.importing.add_pieces(pasted)) fails e
+    expect pieces_anyway(dev, pasted) fails e
       and e.message.starts_with("Row 2: Polls is in the cell after its services.")
   })
 }
@@ -107,7 +118,7 @@ test "another column can name a service that the piece has, or one further along
   play(() => {
     dev = small_desk()
     pasted: Text = "Title,Hours,Services,Kind,Desk\nQuiz,1,Video,{each("Video,News", "Game,Polls")}"
-    _ = dev.send(Server.importing.add_pieces(pasted))
+    _ = pieces_anyway(dev, pasted)
     expect find_piece(dev, "Quiz").details.service_ids == [find_service(dev, "Video").id]
   })
 }
@@ -175,7 +186,7 @@ test "quoted cells that could be one number are refused, with advice that works"
     expect desk_seen_by(dev).services.is_empty()
 
     with_tabs = quoted.replace(",", "\t")
-    _ = dev.send(Server.importing.add_services(each(with_tabs, with_tabs.replace(`"`, ""))))
+    _ = services_anyway(dev, each(with_tabs, with_tabs.replace(`"`, "")))
     expect find_service(dev, "Chat").details.monthly_cost == 900
   })
 }
@@ -191,8 +202,8 @@ test "two numbers side by side are imported if they can't be one, or both have a
   play(() => {
     dev = small_desk()
     costs = "Name,Cost,Seats\nA,900, 850\nB,\"1,200\",850\nC,1200,850\nD,9.50,850\nE,9,85"
-    expect dev.send(Server.importing.add_services(costs)) == 5
-    expect dev.send(Server.importing.add_services("Name\tCost\tSeats\nF\t900\t850")) == 1
+    expect services_anyway(dev, costs) == 5
+    expect services_anyway(dev, "Name\tCost\tSeats\nF\t900\t850") == 1
     _ = dev.send(Server.importing.add_pieces("Title,Services,Hours,Views\nQuiz,Polls,2,310"))
     details = find_piece(dev, "Quiz").details
     expect details.hours == 2 and details.monthly_views == 310
@@ -221,7 +232,7 @@ test "a note of several lines isn't taken for several rows" {
       "Name\tCost\tPurpose\tSeats\nMaps\t900\t\"Base maps, old\nand new\"\t5",
     )
 
-    expect signed_in("admin").send(Server.importing.add_services(pasted)) == 1
+    expect services_anyway(signed_in("admin"), pasted) == 1
   })
 }
 
@@ -374,6 +385,35 @@ test "a column with no heading is named by its number, and a later one has to be
   })
 }
 
+test "an agreement covers just its own column, and not another with its number or its heading" {
+  play(() => {
+    dev = small_desk()
+    owner = Set.of([Column { number: 3, heading: "Owner" }])
+    for (pasted, label) in [
+      ("Name,Cost,Depends on\nQueue,20,Tiles", "“Depends on” (column 3)"),
+      ("Name,Cost,Owner,Owner\nQueue,20,Ann,\nMail,5,,Tiles", "“Owner” (column 4)"),
+    ] {
+      expect dev.send(Server.importing.add_services(pasted, left_out: owner)) fails e
+        and e.message == "This would leave out {label}. Nothing was imported."
+    }
+  })
+}
+
+test "going ahead without a column doesn't get past another refusal" with test_tabs {
+  play(() => {
+    dev = small_desk()
+    before = desk_seen_by(dev)
+    tab = importing(dev, "/pieces", ["Title,Hours,Services,Notes", "Quiz,1,Tyles,Ask Ann"])
+    tab.click("Go ahead without it")
+    expect tab.is_visible("Row 2: No service is called Tyles. Nothing was imported.")
+
+    // The usual button isn't an agreement, however often it's pressed.
+    send_rows(tab, ["Title,Hours,Services,Notes", "Quiz,1,Tiles,Ask Ann"])
+    tab.click("Add them")
+    expect desk_seen_by(dev) == before and named_columns(tab) == ["“Notes” (column 4)"]
+  })
+}
+
 test "an unknown heading with nothing under it doesn't hold up an import" with test_tabs {
   play(() => {
     lines: List<Str> = ["Title,Hours,Services,Notes", "Poll quiz,2,Quiz backend,"]
@@ -433,6 +473,9 @@ fn eight_hosts() -> State {
   db
 }
 
+// Agrees to leave out any column, so that it's the other checks that are tried.
+fn any_column(pasted: Str) -> Set<Column> { Set.of(sheet.read(pasted, []).filled_columns) }
+
 data DrawnService { name: Choice, monthly_cost: MonthlyCost, purpose: Choice? }
 type DrawnServices = List<DrawnService> where 1 <= it.size <= 25
 
@@ -450,7 +493,8 @@ test "services are imported just as they were written" (drawn: DrawnServices, la
   }
 
   var db = State {}, tx = developers_tx()
-  expect add_services(edit db, edit tx, layout.write(lines)) == drawn.size
+  pasted = layout.write(lines)
+  expect add_services(edit db, edit tx, pasted, left_out: any_column(pasted)) == drawn.size
   expect db.services.all().values() == expected
 }
 
@@ -550,19 +594,20 @@ test "if a good file of numbers is refused, it's told to paste the cells, and th
 
   quote = if is_all_quoted { `"` } else { "" }
   file = lines.map(cells => cells.map(cell => Text("{quote}{cell}{quote}")).join(",")).join("\n")
-  if refusal_of(file, is_of_pieces) is some(message) {
+  last = Set.of([Column { number: lines[0].size, heading: lines[0][lines[0].size - 1] }])
+  if refusal_of(file, is_of_pieces, last) is some(message) {
     expect message.contains("straight from a spreadsheet")
-    expect refusal_of(lines.map(cells => cells.join("\t")).join("\n"), is_of_pieces) is none
+    expect refusal_of(lines.map(cells => cells.join("\t")).join("\n"), is_of_pieces, last) is none
   }
 }
 
-fn refusal_of(pasted: Str, is_of_pieces: Bool) -> Text? {
+fn refusal_of(pasted: Str, is_of_pieces: Bool, left_out: Set<Column>) -> Text? {
   var db = eight_hosts(), tx = developers_tx()
   _ = {
     if is_of_pieces {
-      add_pieces(edit db, edit tx, pasted)
+      add_pieces(edit db, edit tx, pasted, left_out: left_out)
     } else {
-      add_services(edit db, edit tx, pasted)
+      add_services(edit db, edit tx, pasted, left_out: left_out)
     }
   } catch e {
     return "{e}"
@@ -574,12 +619,12 @@ fn refusal_of(pasted: Str, is_of_pieces: Bool) -> Text? {
 // Each of the two imports reads one of the last two, and not the other.
 const spare_headings: List<Text> = ["", "", " ", "Notes", "Need", "Services 2", "Purpose", "YEAR"]
 
-data SpareColumn { heading: Choice, fills_first_row: Bool, fills_second_row: Bool }
+data SpareColumn { heading: Choice, fills_first_row: Bool, fills_second_row: Bool, is_agreed: Bool }
 
 type SpareColumns = List<SpareColumn>
   where it.size <= 4 and Set.of(it.map(one => one.heading)).size == it.size
 
-test "a sheet is imported only if every filled column is one that's read" (
+test "a sheet is imported only if each filled column is read or agreed to, and the rest are named" (
   spare: SpareColumns,
   is_of_pieces: Bool,
   layout: Layout,
@@ -591,18 +636,28 @@ test "a sheet is imported only if every filled column is one that's read" (
   }
 
   read_heading = if is_of_pieces { "YEAR" } else { "Purpose" }
-  var would_be_lost = List<Int>()
-  for one in spare {
+  width = 3 + spare.size
+  var agreed = Set<Column>(), would_be_lost = List<Column>()
+  for at, one in spare {
     heading = spare_headings[one.heading]
     lines[0].push(heading)
     lines[1].push(if one.fills_first_row { "2016" } else { "" })
     lines[2].push(if one.fills_second_row { "2017" } else { " " })
-    if heading != read_heading and (one.fills_first_row or one.fills_second_row) {
-      would_be_lost.push(lines[0].size - 1)
+    number = (3 + at - layout.first_column).floor_mod(width) + 1
+    column = Column { number, heading: heading.trim() }
+    if one.is_agreed {
+      agreed.add(column)
+    } else if heading != read_heading and (one.fills_first_row or one.fills_second_row) {
+      would_be_lost.push(column)
     }
   }
 
-  expect (refusal_of(layout.write(lines), is_of_pieces) is none) == would_be_lost.is_empty()
+  refusal = refusal_of(layout.write(lines), is_of_pieces, agreed)
+  expect (refusal is none) == would_be_lost.is_empty()
+  if refusal is some(message) {
+    labels = would_be_lost.sorted_by(it => it.number).map(it => it.label()).join(", ")
+    expect message.contains("This would leave out {labels}. Nothing")
+  }
 }
 
 // ## Careless sheets
@@ -644,7 +699,8 @@ test "whatever quotes a sheet has, each row is a piece or the import is refused"
   }
 
   var db = eight_hosts(), tx = developers_tx()
-  _ = add_pieces(edit db, edit tx, layout.write_carelessly(lines)) catch _ { return }
+  pasted = layout.write_carelessly(lines)
+  _ = add_pieces(edit db, edit tx, pasted, left_out: any_column(pasted)) catch _ { return }
   expect db.pieces.all().values().map(it => (it.details.hours, it.details.service_ids.join(" ")))
     == drawn.map(it => (it.hours, Text("s{it.service}")))
 }
@@ -665,7 +721,7 @@ test "however a row's services are separated, the piece gets them all or the imp
   pasted = layout.write_carelessly([headings + spare, row + spare.map(_ => Text(""))])
 
   var db = eight_hosts(), tx = developers_tx()
-  _ = add_pieces(edit db, edit tx, pasted) catch _ { return }
+  _ = add_pieces(edit db, edit tx, pasted, left_out: any_column(pasted)) catch _ { return }
   saved = db.pieces.all().values()
   expect saved.size == 1 and hosts.all(it => saved[0].details.service_ids.has("s{it}"))
 }
@@ -684,7 +740,7 @@ test "however a row's needs are separated, the service gets them all or the impo
   pasted = layout.write_carelessly([headings + spare, row + spare.map(_ => Text(""))])
 
   var db = eight_hosts(), tx = developers_tx()
-  _ = add_services(edit db, edit tx, pasted) catch _ { return }
+  _ = add_services(edit db, edit tx, pasted, left_out: any_column(pasted)) catch _ { return }
   (_, saved) = db.services.find(it => it.name, name_key("Queue")) else panic("it's missing")
   expect hosts.all(it => saved.needs("s{it}"))
 }
@@ -715,7 +771,8 @@ fn expect_cost_or_refusal(typed: Str, cost: Usd, spare_columns: Int, layout: Lay
   }
 
   var db = State {}, tx = developers_tx()
-  _ = add_services(edit db, edit tx, layout.write_carelessly([headings, row])) catch _ { return }
+  pasted = layout.write_carelessly([headings, row])
+  _ = add_services(edit db, edit tx, pasted, left_out: any_column(pasted)) catch _ { return }
   saved = db.services.all().values()
   expect saved.size == 1 and saved[0].details.monthly_cost == cost
 }

@@ -50,6 +50,15 @@ spec fn imports_pieces(was: State, now: State, rows: [Row]) -> Bool {
     })
 }
 
+// These are the columns that the `_as_written` functions below account for.
+spec fn is_service_column(column: Column) -> Bool {
+  sheet.heading_key(column.heading) is "name" | "cost" | "purpose" | "needs"
+}
+
+spec fn is_piece_column(column: Column) -> Bool {
+  sheet.heading_key(column.heading) is "title" | "hours" | "services" | "link" | "year" | "views"
+}
+
 spec fn is_service_as_written(details: ServiceDetails, row: Row) -> Bool {
   opaque
   row.cells.get("name") == details.name

@@ -2,14 +2,17 @@
 import calls { CallError }
 import csv
 import unicode
+import ../share/column { Column }
 import ./misreading { Columns }
+
+pub type Sheet { pub readonly rows: List<Row>, pub readonly filled_columns: List<Column> }
 
 // `cells` is keyed by the columns' headings, in lower case and in order, without the blank cells.
 pub type Row { number: Int, pub readonly cells: Map<Text, Text> }
 
 // The first row has the headings, and `numbers` lists those that the caller reads a number under.
 // Blank rows are skipped, but still counted.
-pub fn rows(pasted: Str, numbers: List<Text>) -> List<Row> {
+pub fn read(pasted: Str, numbers: List<Text>) -> Sheet {
   // The rows would mislead a guess, since a cost such as $1,200 can put a comma in each of them.
   (top_line, _) = pasted.cut('\n')
   separator: csv.Separator = if top_line.has('\t') { '\t' } else { csv.guess_separator(top_line) }
@@ -31,7 +34,34 @@ pub fn rows(pasted: Str, numbers: List<Text>) -> List<Row> {
     if columns.doubt_about(cells) is some(doubt) { fail problem_in(at + 1, doubt) }
   }
 
-  found
+  Sheet { rows: found, filled_columns: filled_columns(lines[0], lines[1..]) }
+}
+
+fn filled_columns(headings: [Text], lines: [List<Text>]) -> List<Column> {
+  claim every at, heading in headings {
+    result.has(Column { number: at + 1, heading: unicode.trim(heading) })
+      == lines.any(cells => is_filled(cells, at))
+  }
+
+  var filled = Set<Int>()
+  for cells in lines {
+    for at in 0..cells.size {
+      if is_filled(cells, at) { filled.add(at) }
+    }
+  }
+
+  List
+    .filled_by(headings.size, at => Column { number: at + 1, heading: unicode.trim(headings[at]) })
+    .filter(it => filled.has(it.number - 1))
+}
+
+fn is_filled(cells: [Text], at: Int) -> Bool {
+  cells.get(at) is some(cell) and not unicode.trim(cell).is_empty()
+}
+
+// The filled columns whose headings aren't among these, which are in lower case.
+pub fn Sheet.columns_besides(self, headings: [Text]) -> List<Column> {
+  @filled_columns.filter(it => not headings.has(heading_key(it.heading)))
 }
 
 fn filled_rows(lines: [List<Text>]) -> List<Row> {
@@ -65,11 +95,17 @@ spec fn has_cells(row: Row, headings: [Text], cells: [Text]) -> Bool {
     and every column, cell in cells {
       unicode.trim(cell).is_empty()
         or (column < headings.size
-          and row.cells.get(heading_key(headings[column])) == unicode.trim(cell))
+          and row.cells.get(cell_key(headings, column)) == unicode.trim(cell))
     }
 }
 
-fn heading_key(heading: Str) -> Text { unicode.lower(unicode.trim(heading)) }
+pub fn heading_key(heading: Str) -> Text { unicode.lower(unicode.trim(heading)) }
+
+// Each column with no heading gets a key of its own, whose space keeps it apart from any heading.
+fn cell_key(headings: [Text], column: Int) -> Text {
+  key = heading_key(headings[column])
+  if key.is_empty() { " {column}" } else { key }
+}
 
 fn labeled(number: Int, headings: [Text], cells: [Text]) -> Row {
   claim if succeeds {
@@ -86,7 +122,7 @@ fn labeled(number: Int, headings: [Text], cells: [Text]) -> Row {
       fail row.problem("It has more cells than there are headings.")
     }
 
-    key = heading_key(headings[column])
+    key = cell_key(headings, column)
     if row.cells.has(key) { fail row.problem("It has two cells under “{key}”.") }
     row.cells[key] = value
   }

@@ -2,6 +2,7 @@
 import icons { Icon }
 import widgets/dialog { Dialog }
 import widgets/toasts
+import ../../share/column { Column }
 import ../../src/importing
 import ./parts { FormButtons }
 
@@ -20,12 +21,24 @@ pub view ImportButton(listing: Listing) {
 }
 
 view ImportDialog(listing: Listing, on.close) {
-  action add_rows(pasted: Text) {
+  // Any edit of the rows clears this, so nobody agrees for a sheet that hasn't been checked.
+  var unread: List<Column> = []
+
+  action add_rows(pasted: Text, goes_ahead: Bool = false) {
     skip if running
 
+    left_out = Set.of(if goes_ahead { @unread } else { [] })
     count = match listing {
-      :services => await Server.importing.add_services(pasted)
-      :pieces => await Server.importing.add_pieces(pasted)
+      :services => await Server.importing.add_services(pasted, left_out: left_out)
+      :pieces => await Server.importing.add_pieces(pasted, left_out: left_out)
+    } catch error {
+      if error.code != "unread_columns" { fail error }
+      @unread = match listing {
+        :services => await Server.importing.unread_service_columns(pasted)
+        :pieces => await Server.importing.unread_piece_columns(pasted)
+      }
+
+      return
     }
 
     toasts.show("Imported {count.with_noun(listing.noun, listing.name)}.", kind: :success)
@@ -46,9 +59,33 @@ view ImportDialog(listing: Listing, on.close) {
           placeholder={listing.example}
           required
           autofocus
+          on.input={@unread = []}
         ></textarea>
       </label>
+      if not @unread.is_empty() { <UnreadColumns columns={@unread}/> }
       <FormButtons submit="Add them" on.cancel={on.close()}/>
     </form>
   </Dialog>
+}
+
+view UnreadColumns(columns: List<Column>) {
+  live is_one = columns.size == 1
+
+  <div class="alert warning unread" role="alert">
+    <p>
+      "Nothing has been imported yet. "
+      if @is_one {
+        "This column has something in it, but would be left out:"
+      } else {
+        "These columns have something in them, but would be left out:"
+      }
+    </p>
+    <ul>
+      for column in columns { <li>{column.label()}</li> }
+    </ul>
+    <p>"Correct the sheet and add it again, or:"</p>
+    <button name="goes_ahead" value="true">
+      "Go ahead without {if @is_one { "it" } else { "them" }}"
+    </button>
+  </div>
 }
