@@ -1,5 +1,5 @@
-import test_tabs { open_tab }
-import server/scenarios { TestClient, anonymous, checkpoint }
+import test_tabs { css, open_tab }
+import server/scenarios { TestClient, anonymous, checkpoint, kill, start }
 import ./account { mailed_code, signed_in }
 import ./main { play }
 import ./people
@@ -58,5 +58,59 @@ test "an admin can disable another, even the first, but not themselves" with sce
     ann.send(Server.people.set_disabled(id_of(ann, "admin"), true))
     expect first.send(Server.people.list()) fails e and e.kind is :signed_out
     expect ann.send(Server.people.set_disabled(ann_id, true)) fails e and e.kind is :forbidden
+  })
+}
+
+// ## Invitations from an admin who has stepped down
+
+// Returns the code in their link.
+fn invitation(sender: TestClient, name: Str, role: Role) -> Text {
+  since = checkpoint()
+  sender.send(Server.people.invite(name, "{name}@example.com", role))
+  mailed_code(name, since)
+}
+
+fn is_accepted(code: Str) -> Bool {
+  anonymous().post_call(Server.reset.set_password(code, "a-password")).status() == 200
+}
+
+fn can_sign_in(name: Str) -> Bool {
+  anonymous().post_call(Server.account.sign_in("{name}@example.com", "a-password")).status() == 200
+}
+
+test "disabling or demoting an admin ends their open invitations for good"
+    with scenarios, test_tabs {
+  play(() => {
+    ((ann, ann_id), boss) = (invited("ann", :admin), signed_in("admin"))
+    xia_code = invitation(ann, "xia", :admin)
+    expect is_accepted(invitation(ann, "yan", :viewer))
+    zoe_code = invitation(boss, "zoe", :viewer)
+    if each(false, true) {
+      kill()
+      start([])
+    }
+
+    (removing, restoring) = each(
+      (Server.people.set_disabled(ann_id, true), Server.people.set_disabled(ann_id, false)),
+      (Server.people.set_role(ann_id, :viewer), Server.people.set_role(ann_id, :admin)),
+    )
+
+    for call in [removing, restoring] {
+      boss.send(call)
+      expect not is_accepted(xia_code) and not can_sign_in("xia")
+
+      // A second link is only mailed ten minutes after the first.
+      test_tabs.wait(11m)
+      since = checkpoint()
+      anonymous().send(Server.reset.send_link("xia@example.com"))
+      test_tabs.wait(1m)
+      expect since.outgoing_calls("MAIL").is_empty()
+      expect boss.open_tab("/people").texts(css(".people small"))
+        == ["admin@example.com", "ann@example.com", "yan@example.com", "zoe@example.com"]
+    }
+
+    expect can_sign_in("yan") and is_accepted(zoe_code)
+    expect is_accepted(invitation(boss, "xia", :editor))
+    expect signed_in("xia").send(Server.account.me()).role is :editor
   })
 }
