@@ -1,3 +1,4 @@
+import tasks
 import test_tabs { css, open_tab }
 import server/scenarios { TestClient, anonymous, checkpoint, kill, start }
 import ./account { mailed_code, signed_in }
@@ -112,5 +113,100 @@ test "disabling or demoting an admin ends their open invitations for good"
     expect can_sign_in("yan") and is_accepted(zoe_code)
     expect is_accepted(invitation(boss, "xia", :editor))
     expect signed_in("xia").send(Server.account.me()).role is :editor
+  })
+}
+
+type Sender = ann | bo
+type Guest = xia | yan
+
+type Move =
+  | invite(Sender, Guest, Role)
+  | accept(Guest)
+  | withdraw(Guest)
+  | set_disabled(Sender, Bool)
+  | set_role(Sender, Role)
+  | crash
+
+type Moves = List<Move> where 8 <= it.size <= 14
+
+// All that the model knows of a guest.
+type Standing = unknown | invited_by(Sender) | joined
+
+test "a link works exactly while whoever last sent it has stayed an admin" (moves: Moves)
+    with scenarios {
+  set_time_limit(2m)
+  play(() => {
+    (boss, ids) = (signed_in("admin"), Sender.all.map(it => invited(it.name, :admin).1))
+    var is_admin = [true, true], is_disabled = [false, false]
+    var standings = [Standing.unknown, :unknown], codes: List<Text> = ["none", "none"]
+
+    // Each run begins with an invitation from each, and ends by trying both links.
+    opening: List<Move> = [:invite(:ann, :xia, :admin), :invite(:bo, :yan, :viewer)]
+    for move in opening + moves + Guest.all.map(it => Move.accept(it)) {
+      match move {
+        :invite(sender, guest, role) => {
+          if not is_admin[Int(sender)] or is_disabled[Int(sender)] { continue }
+          if standings[Int(guest)] is :joined { continue }
+          codes[Int(guest)] = invitation(signed_in(sender.name), guest.name, role)
+          standings[Int(guest)] = :invited_by(sender)
+        }
+        :accept(guest) => {
+          is_open = standings[Int(guest)] is :invited_by(_)
+          expect is_accepted(codes[Int(guest)]) == is_open
+          if is_open { standings[Int(guest)] = :joined }
+        }
+        :withdraw(guest) => if standings[Int(guest)] is :invited_by(_) {
+          boss.send(Server.people.withdraw(id_of(boss, guest.name)))
+          standings[Int(guest)] = :unknown
+        }
+        :set_disabled(sender, is_now) => {
+          boss.send(Server.people.set_disabled(ids[Int(sender)], is_now))
+          is_disabled[Int(sender)] = is_now
+        }
+        :set_role(sender, role) => {
+          boss.send(Server.people.set_role(ids[Int(sender)], role))
+          is_admin[Int(sender)] = role is :admin
+        }
+        :crash => {
+          kill()
+          start([])
+        }
+      }
+
+      for edit standing in standings {
+        if standing is :invited_by(it) and (is_disabled[Int(it)] or not is_admin[Int(it)]) {
+          standing = :unknown
+        }
+      }
+
+      everyone = boss.send(Server.people.list())
+      for guest in Guest.all {
+        standing = standings[Int(guest)]
+        expect everyone.first_where(it => it.name == guest.name)?.is_invited
+          == if standing is :unknown { none } else { some(standing is not :joined) }
+      }
+    }
+  })
+}
+
+test "an invitation that's sent or accepted just as its sender is removed is never left open"
+    with scenarios {
+  set_time_limit(2m)
+  play(() => {
+    ((ann, ann_id), boss) = (invited("ann", :admin), signed_in("admin"))
+    code = invitation(ann, "yan", :admin)
+    removing =
+      each(Server.people.set_disabled(ann_id, true), Server.people.set_role(ann_id, :viewer))
+    simulate(only: [], () => {
+      statuses = tasks.map_index(3, i => match i {
+        0 => ann.post_call(Server.people.invite("xia", "xia@example.com", :admin)).status()
+        1 => anonymous().post_call(Server.reset.set_password(code, "a-password")).status()
+        else => boss.post_call(removing).status()
+      })
+
+      everyone = boss.send(Server.people.list())
+      expect statuses[2] == 200 and not everyone.any(it => it.is_invited)
+      expect everyone.any(it => it.name == "yan") == (statuses[1] == 200)
+    })
   })
 }
