@@ -13,6 +13,7 @@ Who may see and do what:
 - Only editors protect a piece or lift a protection. Any editor can lift any protection. An admin can't, but is trusted to choose the editors.
 - Anyone but a viewer can save a plan, and only its author or an admin can delete it.
 - Only admins invite people, give roles, disable accounts and see email addresses.
+- Nobody joins by an invitation from someone who has since stopped being an admin, or been disabled. README.md gives the limits.
 
 Pieces and services:
 - A protected piece is never marked frozen, even from a screen that was opened before it was protected.

@@ -36,6 +36,14 @@ An app server may run on a database that no piece calls directly. Say so once, b
 
 To record a move to a cheaper service, a developer presses Replace on the old one's page, chooses the new one, and confirms the live pieces and running services that will move, which leaves the old one unused and ready to shut down. Nothing moves if a protected piece depends on the old service, or if the new one needs it.
 
+## When an admin leaves
+
+Disabling an admin, or giving them another role, ends the invitations that they sent and nobody has accepted. Those people drop off People, and stay off even if the admin comes back, though any admin can invite them afresh. An invitation belongs to whoever last sent it.
+
+There are two limits, so look over People afterwards:
+- **Accounts that have accepted stay,** with their roles, even a second one of the admin's own.
+- **Invitations from before the desk recorded their senders stay too.** Delete them, or send them again, which gives them a sender.
+
 ## What's proved and what's tested
 
 Here a piece *uses* a service if it depends on it, at any depth.

@@ -116,6 +116,22 @@ test "disabling or demoting an admin ends their open invitations for good"
   })
 }
 
+test "an admin can be disabled even if a link of theirs has expired, or its guest is disabled"
+    with scenarios {
+  play(() => {
+    ((ann, ann_id), boss) = (invited("ann", :admin), signed_in("admin"))
+    _ = invitation(ann, "xia", :admin)
+    if each(true, false) {
+      scenarios.wait(200h)
+    } else {
+      boss.send(Server.people.set_disabled(id_of(boss, "xia"), true))
+    }
+
+    boss.send(Server.people.set_disabled(ann_id, true))
+    expect boss.send(Server.people.list()).map(it => it.name) == ["Admin", "ann"]
+  })
+}
+
 type Sender = ann | bo
 type Guest = xia | yan
 

@@ -76,6 +76,10 @@ pub type State {
   pub pieces: store.Table<Text, SavedPiece, store.InMemory, PieceIndexes> = store.Table(),
   pub plans: store.Table<Text, SavedPlan> = store.Table(),
   pub events: store.Table<Text, SavedEvent, store.InMemory, EventIndexes> = store.Table(),
+
+  // Who last sent each open invitation, by the invited member's id. One that was sent before this
+  // table was added has no row.
+  pub inviters: store.Table<Text, Text> = store.Table(),
 }
 
 pub State is store.Tables
@@ -100,7 +104,7 @@ pub State is saved_state.Stored {
   // This runs after every change, and if a rule is broken, nothing is saved. Each `proved require`
   // also has `stet prove` show that no mutation can break its rule.
   fn rules(before: State, after: State, edit tx: saved_state.Tx) {
-    State { names, services, pieces, plans, events } = after
+    State { names, services, pieces, plans, events, inviters } = after
     is_admin = tx.role >= Role.admin.rank()
     is_editor = tx.role == Role.editor.rank()
     is_developer = is_admin or tx.role == Role.developer.rank()
@@ -109,6 +113,19 @@ pub State is saved_state.Stored {
     kept_names =
       tx.keeps_rule("only an admin can set someone else's name", only_own_name or is_admin)
     proved require kept_names
+
+    own_invitations = inviters.all_new_values(before.inviters, id => id, id => id == tx.user_id)
+    tx.guard_rule("an invitation belongs to whoever sent it", own_invitations)
+
+    // A change to an account touches no row here, so this looks at them all.
+    are_from_admins = inviters.all().values().all(id => {
+      tx.members.get(id) is some(it) and it.role >= Role.admin.rank() and not it.disabled
+    })
+      and inviters.all_changes(
+        before.inviters,
+        (id, _, now) => now is not none or tx.members.get(id)?.invited != true,
+      )
+    tx.guard_rule("an open invitation's sender is still an admin", are_from_admins)
 
     by_developer = services.all_changes(before.services, (_, _, _) => is_developer)
       and pieces.all_changes(

@@ -160,6 +160,38 @@ test "only an admin can set someone else's name" {
   expect who_may(db => db.names.put("bo", "Bo")) == [:admin]
 }
 
+// Ann, who has this role, has invited Xia. Returns the rule that an edit would then break, if any.
+fn invitation_rule_broken_by(
+  role: Role,
+  make_edit: fn(edit State, edit saved_state.Tx, Text),
+) -> Text? {
+  var before = State {}, tx = saved_state.fake_tx("boss", Moment.epoch(), Role.admin.rank())
+  ann = members.add_account(edit tx, "ann@example.com", members.no_password(), database)
+  xia = members.add_account(edit tx, "xia@example.com", members.no_password(), database)
+  members.set_role(edit tx, ann.id, role.rank(), members.allowed_by_app(), database)
+  before.inviters.put(xia.id, ann.id)
+  var after = copy before
+  make_edit(edit after, edit tx, ann.id)
+  saved_state.run_rules(before, after, edit tx)
+  tx.broken_rule.map(it => "{it}")
+}
+
+test "an invitation stays open only while whoever really sent it is an admin" {
+  expect Role.all.filter(role => invitation_rule_broken_by(role, (_, _, _) => {}) is none)
+    == [:admin]
+  for broken in [
+    invitation_rule_broken_by(:admin, (_, tx, ann_id) => {
+      members.disable(edit tx, ann_id, members.allowed_by_app(), database)
+    }),
+    invitation_rule_broken_by(:admin, (db, _, _) => db.inviters.clear()),
+  ] {
+    expect (broken else "").contains("an open invitation's sender is still an admin")
+  }
+
+  forged = invitation_rule_broken_by(:admin, (db, _, ann_id) => db.inviters.put("yan", ann_id))
+  expect (forged else "").contains("an invitation belongs to whoever sent it")
+}
+
 test "only a developer lists services and pieces" {
   expect who_may(db => db.services.put(each("tiles", "new"), a_service("Maps"))) == developers
   expect who_may(db => db.services.remove("unlisted")) == developers
