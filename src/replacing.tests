@@ -508,3 +508,26 @@ test "the dialog says what has got in the way since it was opened" with test_tab
     expect tab.has_text(css("dialog"), "“{maps[0]}” is protected and depends on Map tile server")
   })
 }
+
+// ## What a shutdown is said to do
+
+// Returns the page on which a developer has shut down Video streaming, after replacing it.
+fn after_replacing_video(dev: TestClient, new_cost: service.MonthlyCost) -> BrowserTab {
+  _ = add_service(dev, "New video", new_cost)
+  tab = choosing(dev, "Video streaming", "New video")
+  for button in ["Replace it", "Shut down Video streaming", "Shut it down"] { tab.click(button) }
+  tab
+}
+
+test "a shutdown takes its cost off the bill, even if a dearer service replaced it" with test_tabs {
+  play(() => {
+    dev = sample_desk()
+    tab = after_replacing_video(dev, 2_500)
+    expect tab.is_visible("Video streaming is shut down, which takes $26,400 a year off the bill.")
+    expect tab.texts(css(".history p"))[0]
+      == "devika shut down Video streaming, which took $2,200 a month off the bill"
+    figures = dev.open_tab("/").texts(css(".bill > div"))
+    expect figures[0] == "Monthly bill $7,608.99 $91,307.88 a year"
+    expect figures[4] == "No longer paid $2,200 $26,400 a year"
+  })
+}
