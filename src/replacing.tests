@@ -531,3 +531,30 @@ test "a shutdown takes its cost off the bill, even if a dearer service replaced 
     expect figures[4] == "No longer paid $2,200 $26,400 a year"
   })
 }
+
+// The desk can't tell whether a replacement is a new expense.
+test "no screen calls a shut-down service's cost a saving, whatever replaced it" with test_tabs {
+  play(() => {
+    dev = sample_desk()
+    (video, river) = (find_service(dev, "Video streaming"), find_piece(dev, "The river that moved"))
+    plan_id = dev.send(Server.plans.add([river.id], "River"))
+    tab = after_replacing_video(dev, each(0, 2_500))
+    var said = tab.texts(css(".toast"))
+    for address in [
+      "/",
+      "/services",
+      "/services/{video.id}",
+      "/pieces/{river.id}",
+      "/plans",
+      "/plans/{plan_id}",
+      "/history",
+    ] {
+      tab.visit(address)
+      said.append(tab.texts(css("p, li, tr, .stats > div")))
+    }
+
+    about_it = said.filter(it => it.contains("$2,200") or it.contains("$26,400"))
+    expect not about_it.is_empty()
+    expect about_it.filter(it => it.lower_ascii().contains("sav")) == []
+  })
+}
