@@ -59,6 +59,7 @@ Savings:
 - Several pieces are marked frozen together or not at all.
 - A developer can make a frozen piece live again if its services are running. Until then it can't be protected.
 - Freezing and shutting down are records of work done elsewhere. The app cancels nothing itself, and a developer can mark a service as running again.
+- A shutdown's message and history entry say that it takes the service's cost off the bill, and never that it saves it.
 - The ranking has unused services first, then the rest by monthly cost over the hours of their live pieces, to the cent, and last those that a protected piece uses. Ties go to the costlier service, and then by name.
 - A service is ranked by its own cost, and its row names what else it frees. One that's already unused isn't credited to a ticked set.
 - An import's first line has the headings, and decides what separates the cells. Each imported piece has to name its services. It can't name a service that has a semicolon in its name, and quotes around a whole cell are taken off.

@@ -36,6 +36,8 @@ An app server may run on a database that no piece calls directly. Say so once, b
 
 To record a move to a cheaper service, a developer presses Replace on the old one's page, chooses the new one, and confirms the live pieces and running services that will move, which leaves the old one unused and ready to shut down. Nothing moves if a protected piece depends on the old service, or if the new one needs it.
 
+“No longer paid” adds up the costs of the services that are shut down. It doesn't subtract what replaced a service, since the desk can't tell whether that's a new expense, so the monthly bill may still have gone up.
+
 ## When an admin leaves
 
 Disabling an admin, or giving them another role, ends the invitations that they sent and nobody has accepted. Those people drop off People, and stay off even if the admin comes back, though any admin can invite them afresh. An invitation belongs to whoever last sent it.
@@ -74,7 +76,7 @@ Here a piece *uses* a service if it depends on it, at any depth.
 - "You'd still pay for" lists exactly the services that a ticked, freezable piece shares with pieces that would stay live, and finds those pieces. Ticking them too saves the service. If one is protected, the service is shown as held, and no ticks can save it;
 - the ranking has each running service once: the unused ones, then the rest by cost over their live pieces' hours, to the cent, and last those that a protected piece uses. Ties go to the costlier, and that they then go by name is only tested;
 - "also frees" names exactly the other services that the preview counts when just that row is ticked;
-- each service's cost is under the right heading (Unused, Within reach, Held or Already saved), and the monthly bill is the cost of those that are running;
+- each service's cost is under the right heading (Unused, Within reach, Held or No longer paid), and the monthly bill is the cost of those that are running;
 - a suggestion stays within the hours, includes no protected piece, and adds up its hours and its saving rightly. A running service *fits* if it has live pieces, and all of them could be frozen in those hours. A suggestion is empty exactly when no paid service fits. It saves at least as much as ticking any one row that fits, counting what that row also frees;
 - when 16 or fewer paid services fit, no set of pieces saves more in those hours than the suggestion, or as much in fewer. It's marked as a guess exactly when more fit, and a guess may save far less than the best set. That a guess spends no hours on pieces that free nothing is only tested;
 - the services that are ready to shut down for a plan are exactly the running ones that one of its pieces uses and no live piece does, and none of them is also counted as still to save. Given that needs form no loop, each is put before any that it needs, at any depth. Their total is only tested;

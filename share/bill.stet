@@ -4,13 +4,13 @@ import ./ranking { prospect }
 import ./service { Service }
 import ./units { Usd }
 
-pub data Bill { unused: Usd = 0, freeable: Usd = 0, held: Usd = 0, already_saved: Usd = 0 }
+pub data Bill { unused: Usd = 0, freeable: Usd = 0, held: Usd = 0, no_longer_paid: Usd = 0 }
 
 pub fn Bill.total(self) -> Usd { @unused + @freeable + @held }
 
 pub fn Bill.new(desk: Desk) -> Bill {
   // Every dollar is in exactly one part.
-  claim result.unused + result.freeable + result.held + result.already_saved
+  claim result.unused + result.freeable + result.held + result.no_longer_paid
     == desk.services.sum(service => service.details.monthly_cost)
   claim is_bill_for(result, desk, desk.services)
 
@@ -24,7 +24,7 @@ pub fn Bill.new(desk: Desk) -> Bill {
 
     cost = service.details.monthly_cost
     if not service.is_running() {
-      bill.already_saved += cost
+      bill.no_longer_paid += cost
       continue
     }
 
@@ -38,13 +38,13 @@ pub fn Bill.new(desk: Desk) -> Bill {
   bill
 }
 
-type Part = unused | freeable | held | already_saved
+type Part = unused | freeable | held | no_longer_paid
 
 spec fn is_bill_for(bill: Bill, desk: Desk, services: [Service]) -> Bool {
   bill.unused == cost_in(:unused, desk, services)
     and bill.freeable == cost_in(:freeable, desk, services)
     and bill.held == cost_in(:held, desk, services)
-    and bill.already_saved == cost_in(:already_saved, desk, services)
+    and bill.no_longer_paid == cost_in(:no_longer_paid, desk, services)
 }
 
 spec fn cost_in(part: Part, desk: Desk, services: [Service]) -> Usd {
@@ -52,7 +52,7 @@ spec fn cost_in(part: Part, desk: Desk, services: [Service]) -> Usd {
 }
 
 spec fn part_of(desk: Desk, service: Service) -> Part {
-  if service.shut_down is not none { return :already_saved }
+  if service.shut_down is not none { return :no_longer_paid }
   is_held = any piece in desk.pieces {
     piece.status is :protected(_, _) and desk.uses(piece, service.id)
   }

@@ -38,7 +38,7 @@ test "a piece's history has each thing that was done to it, and outlasts it" {
   })
 }
 
-test "a service's history has what its shutdown saved" {
+test "a service's history has what its shutdown took off the bill" {
   play(() => {
     dev = small_desk()
     seen = find_service(dev, "Polls")
@@ -48,7 +48,7 @@ test "a service's history has what its shutdown saved" {
     dev.send(Server.retiring.restore(Seen.of(find_service(dev, "Polls"))))
     expect dev.open_tab("/services/{seen.id}").texts(css(".history p")) == [
       "dev marked Polls as running again",
-      "dev shut down Polls, saving $60 a month",
+      "dev shut down Polls, which took $60 a month off the bill",
       "dev edited Polls",
       "dev listed Polls",
     ]

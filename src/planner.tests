@@ -58,7 +58,7 @@ test "the ranking and the bill follow a protection, a freeze and a shutdown" {
       "Unused $50 can be shut down now",
       "Within reach $1,800 by freezing pieces",
       "Held $900 by protected pieces",
-      "Already saved $100 $1,200 a year",
+      "No longer paid $100 $1,200 a year",
     ]
   })
 }

@@ -75,7 +75,7 @@ test "a developer corrects a cost, shuts the service down, and takes that back" 
     tab.click("Save")
     tab.click("Shut down Polls")
     tab.click("Shut it down")
-    expect tab.is_visible("Polls is shut down, which saves $900 a year.")
+    expect tab.is_visible("Polls is shut down, which takes $900 a year off the bill.")
     expect tab.is_visible("Shut down by dev on Mar 1, 2027.")
     tab.click("Mark as running again")
     expect tab.is_visible("Unused")

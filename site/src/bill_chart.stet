@@ -26,9 +26,9 @@ pub view BillChart(desk: Desk, freed: List<Service>) {
     />
     <Stat label="Held" figure={dollars(@bill.held)} note="by protected pieces" class="keyed held"/>
     <Stat
-      label="Already saved"
-      figure={dollars(@bill.already_saved)}
-      note={yearly(@bill.already_saved)}
+      label="No longer paid"
+      figure={dollars(@bill.no_longer_paid)}
+      note={yearly(@bill.no_longer_paid)}
     />
   </dl>
 

@@ -43,7 +43,7 @@ fn words_around(deed: Deed) -> (Text, Text) {
     :lifted => ("lifted the protection on", "")
     :frozen => ("marked", " frozen")
     :thawed => ("made", " live again")
-    :shut_down(cost) => ("shut down", ", saving {dollars(cost)} a month")
+    :shut_down(cost) => ("shut down", ", which took {dollars(cost)} a month off the bill")
     :restored => ("marked", " as running again")
   }
 }

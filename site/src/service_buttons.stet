@@ -20,7 +20,7 @@ pub view ServiceButtons(desk: Desk, service: Service) {
   action delete() {
     skip if running
 
-    detail = "Delete it only if it was listed by mistake. Its cost won't count as saved."
+    detail = "Delete it only if it was listed by mistake. Its cost won't count under “No longer paid”."
     if await dialog.confirm(
       "Delete {service.details.name}?",
       detail,
@@ -63,12 +63,12 @@ pub view ShutDownButton(service: Service, ...button) {
   action shut_down() {
     skip if running
 
-    (name, saving) = (service.details.name, wording.yearly(service.details.monthly_cost))
+    (name, yearly_cost) = (service.details.name, wording.yearly(service.details.monthly_cost))
     detail =
       "No live piece uses it. This only records the shutdown, so cancel it with its vendor too."
     if await dialog.confirm("Shut down {name}?", detail, accept: "Shut it down") {
       await Server.retiring.shut_down(@decision.seen)
-      toasts.show("{name} is shut down, which saves {saving}.", kind: :success)
+      toasts.show("{name} is shut down, which takes {yearly_cost} off the bill.", kind: :success)
     }
   }
 
