@@ -4,7 +4,7 @@ import server/saved_state
 import server/scenarios { TestClient }
 import ./account { signed_in }
 import ./history
-import ./inventory { desk_seen_by, find_piece, find_service, small_desk }
+import ./inventory { add_service, desk_seen_by, find_piece, find_service, small_desk }
 import ./main { play }
 import ./needs { layered_desk, needs_of }
 import ./people { invited }
@@ -327,6 +327,39 @@ test "a row's own name can follow its needs, and any name can follow blank ones"
     _ = dev.send(Server.importing.add_services(pasted))
     _ = dev.send(Server.importing.add_services("Name,Cost,Needs,Purpose\nMail,5,,Search"))
     expect ["Queue", "Workers", "Mail"].map(it => needs_of(dev, it).join(" ")) == ["Tiles", "", ""]
+  })
+}
+
+// ## Names with semicolons
+
+test "a name that has a semicolon isn't read as two, and the refusal says to use the form" {
+  play(() => {
+    dev = sample_desk()
+    for name in ["Tiles", "Bom", "Tiles; Bom"] { _ = add_service(dev, name, 10) }
+    before = desk_seen_by(dev)
+    for call in [
+      Server.importing.add_pieces("Title,Hours,Services\nMap,1,Tiles; Bom"),
+      Server.importing.add_pieces("Title,Hours,Services\nMap,1,Quiz backend; tiles; bom"),
+      Server.importing.add_services("Name,Cost,Needs\nQueue,20,Tiles; Bom"),
+      Server.importing.add_services("Name,Cost,Needs\nQueue,20,Tiles;Bom"),
+    ] {
+      expect dev.send(call) fails e
+        and e.message
+          == "Row 2: “Tiles; Bom” has a semicolon in its name, so a sheet can't name it. Use the form for this row. Nothing was imported."
+    }
+
+    expect desk_seen_by(dev) == before
+    _ = dev.send(Server.importing.add_pieces("Title,Hours,Services\nMap,1,Bom; Tiles"))
+    expect find_piece(dev, "Map").details.service_ids
+      == ["Bom", "Tiles"].map(it => find_service(dev, it).id)
+  })
+}
+
+test "nor can a row need such a name from its own sheet" {
+  play(() => {
+    pasted = "Name,Cost,Needs\nQueue,20,Tiles; Search\nTiles; Search,5,"
+    expect small_desk().send(Server.importing.add_services(pasted)) fails e
+      and e.message.starts_with("Row 2: “Tiles; Search” has a semicolon")
   })
 }
 
