@@ -693,6 +693,46 @@ test "a sheet is imported only if each filled column is read or agreed to, and t
   }
 }
 
+const tangled_names: List<Text> = ["A", "B", "C", "A; B", "B;C", "C ; A ; B", "A;", "A; Z"]
+
+test "a row gets just the services that its writer meant, or is told to use the form" (
+  meant: DrawnHosts,
+  is_of_pieces: Bool,
+  is_spaced: Bool,
+  layout: Layout,
+) {
+  var db = State {}, tx = developers_tx()
+  for at, name in tangled_names { db.services.insert("s{at}", a_service(name)) }
+  cell = meant.map(it => tangled_names[it].lower_ascii()).join(if is_spaced { "; " } else { ";" })
+  lines: List<List<Text>> = if is_of_pieces {
+    [["Title", "Hours", "Services"], ["Map", "1", cell]]
+  } else {
+    [["Name", "Cost", "Needs"], ["Map", "1", cell]]
+  }
+
+  _ = {
+    if is_of_pieces {
+      add_pieces(edit db, edit tx, layout.write(lines))
+    } else {
+      add_services(edit db, edit tx, layout.write(lines))
+    }
+  } catch e {
+    // A and then B, or B and then C, reads just like one of the longer names.
+    bare = cell.replace(" ", "")
+    expect meant.any(it => it > 2) or bare.contains("a;b") or bare.contains("b;c")
+    expect "{e}".contains("Use the form")
+    return
+  }
+
+  saved_ids = if is_of_pieces {
+    db.pieces.all().values().flat_map(it => it.details.service_ids)
+  } else {
+    db.services.all().values().flat_map(it => it.details.needed_ids)
+  }
+
+  expect Set.of(saved_ids) == Set.of(meant.map(it => Text("s{it}")))
+}
+
 // ## Careless sheets
 // These have no quotes around any cell, and a row leaves off its last cells if they're blank. Such
 // a sheet may have to be refused, but it must never be read as something else.
