@@ -70,6 +70,7 @@ export mutation add_services(
 
   // A row can need one that's below it, so they're all listed before any is given its needs.
   ids = add_without_needs(edit db, edit tx, rows)
+  check_no_name_is_split(db, rows, "needs")
   spec listed = db
   give_needs(edit db, rows, ids)
   proof needs_complete_the_import(old db, listed, db, rows, ids)
@@ -157,6 +158,7 @@ export mutation add_pieces(
   pasted_sheet = sheet.read(pasted, piece_numbers)
   check_agreed(pasted_sheet, piece_headings, left_out)
   rows = pasted_sheet.rows
+  check_no_name_is_split(db, rows, "services")
   for at, row in rows {
     invariant is_history_in_step(old db, db)
     invariant imports_pieces(old db, db, rows[..at])
@@ -253,6 +255,25 @@ fn ids_named(db: State, row: Row, written: Str) -> List<Text> {
 
   ids
 }
+
+// A semicolon ends each name in a cell, so a name that has one would be read as several.
+fn check_no_name_is_split(db: State, rows: [Row], heading: Str) {
+  at_risk = db.services.all()
+    .values()
+    .filter(it => it.details.name.has(';'))
+    .map(it => (Text(it.details.name), list_key(it.details.name)))
+  for row in rows {
+    cell = list_key(row.cells.get(heading) else continue)
+    if at_risk.first_where(((_, key)) => cell.contains(key)) is some((name, _)) {
+      fail row.problem(
+        "“{name}” has a semicolon in its name, so a sheet can't name it. Use the form for this row."
+      )
+    }
+  }
+}
+
+// Turns "Tiles; Bom" into ";tiles;bom;", so that one list is found in another only by whole names.
+fn list_key(names: Str) -> Text { ";{names.split(';').list().map(name_key).join(";")};" }
 
 // A list of services that's split by the sheet's own separator runs on into the following columns.
 // This stops at the first cell that names none, since a later one may match a name by chance.
