@@ -87,6 +87,22 @@ test "one bad row is named, and keeps the good ones out too" {
   })
 }
 
+test "blank rows above the headings are skipped, but counted" with test_tabs {
+  play(() => {
+    dev = sample_desk()
+    (blank, separator) = each(("", ","), ("", "\t"), ("\t", "\t"))
+    lines: List<Text> = [blank, "Name{separator}Cost", "Fonts{separator}abc"]
+    tab = dev.open_tab("/services")
+    tab.click("Import")
+    tab.paste("Rows", lines.join("\n"))
+    tab.click("Add them")
+    expect tab.has_text(css("dialog"), "Row 3: “cost” needs an amount")
+    tab.type("Rows", lines.join("\n").replace("abc", "40"))
+    tab.click("Add them")
+    expect find_service(dev, "Fonts").details.monthly_cost == 40
+  })
+}
+
 test "no service or row is silently lost to a repeated heading or an unclosed quote" {
   play(() => {
     dev = small_desk()
