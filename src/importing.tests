@@ -709,6 +709,39 @@ test "a sheet is imported only if each filled column is read or agreed to, and t
   }
 }
 
+type BlankRows = List<Choice> where it.size <= 4
+
+test "blank rows above the headings change nothing but the rows' numbers" (
+  blanks: BlankRows,
+  word: Choice,
+  layout: Layout,
+) {
+  between = separators[layout.separator]
+  kinds: List<Text> = [
+    "",
+    " ",
+    "\t",
+    "\u{a0}",
+    "\u{feff}",
+    between,
+    between.repeat(5),
+    `""` + between + `""`,
+  ]
+  above = blanks.map(it => kinds[it] + if layout.is_windows { "\r\n" } else { "\n" }).join("")
+  pasted = layout.write([
+    ["Name", "Cost", ""],
+    [awkward_words[word], "$1,200", "Ann"],
+    ["Fonts", "40", ""],
+  ])
+
+  (plain, lowered) =
+    (sheet.read(pasted, service_numbers), sheet.read(above + pasted, service_numbers))
+  expect lowered.rows.map(it => it.cells) == plain.rows.map(it => it.cells)
+  expect lowered.filled_columns == plain.filled_columns
+  expect lowered.rows[0].problem("").message
+    .starts_with("Row {blanks.size + if layout.is_padded { 3 } else { 2 }}:")
+}
+
 const tangled_names: List<Text> = ["A", "B", "C", "A; B", "B;C", "C ; A ; B", "A;", "A; Z"]
 
 test "a row gets just the services that its writer meant, or is told to use the form" (
