@@ -62,7 +62,7 @@ Savings:
 - A shutdown's message and history entry say that it takes the service's cost off the bill, and never that it saves it.
 - The ranking has unused services first, then the rest by monthly cost over the hours of their live pieces, to the cent, and last those that a protected piece uses. Ties go to the costlier service, and then by name.
 - A service is ranked by its own cost, and its row names what else it frees. One that's already unused isn't credited to a ticked set.
-- An import's first line has the headings, and decides what separates the cells. Each imported piece has to name its services. Quotes around a whole cell are taken off.
+- An import's first row that isn't blank has the headings, and decides what separates the cells. Blank rows are skipped, but count in row numbers. Each imported piece has to name its services. Quotes around a whole cell are taken off.
 - A row is refused, and told to use the form, if its services or needs include the name of a service that has a semicolon in it, whatever the capitals or the spacing around the semicolon. That's so even if its parts are services too, or if it's shut down or in the same sheet.
 - A column that has anything in its rows, under an unknown or blank heading, holds up an import. The dialog names each such column, and the developer can correct the sheet or go ahead without just those. After any edit of the text they're asked again. The other refusals still apply, even to a column that's left out.
 - A sheet of services may have a Needs column, which is read like a piece's Services but may be blank. It can name running services that are listed, and any row of the same sheet. An unknown name, a service that's shut down or a loop refuses the import, which names a row at fault. Each imported service has one entry in the history.

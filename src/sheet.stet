@@ -10,11 +10,11 @@ pub type Sheet { pub readonly rows: List<Row>, pub readonly filled_columns: List
 // `cells` is keyed by the columns' headings, in lower case and in order, without the blank cells.
 pub type Row { number: Int, pub readonly cells: Map<Text, Text> }
 
-// The first row has the headings, and `numbers` lists those that the caller reads a number under.
-// Blank rows are skipped, but still counted.
+// Blank rows are skipped, but still counted. The first of the others has the headings, and `numbers`
+// lists those that the caller reads a number under.
 pub fn read(pasted: Str, numbers: List<Text>) -> Sheet {
   // The rows would mislead a guess, since a cost such as $1,200 can put a comma in each of them.
-  (top_line, _) = pasted.cut('\n')
+  top_line = pasted.lines().first_where(has_content) else ""
   separator: csv.Separator = if top_line.has('\t') { '\t' } else { csv.guess_separator(top_line) }
 
   // Headlines often have quotes in them, which a spreadsheet copies as they are.
@@ -24,17 +24,22 @@ pub fn read(pasted: Str, numbers: List<Text>) -> Sheet {
     fail calls.invalid("That can't be read as a table: {error}")
   }
 
-  found = filled_rows(lines)
-  if found.is_empty() {
-    fail calls.invalid("Paste the headings, and at least one row under them.")
-  }
+  too_short = calls.invalid("Paste the headings, and at least one row under them.")
+  top = lines.find_where(cells => cells.any(cell => not unicode.trim(cell).is_empty())) else fail too_short
+  found = filled_rows(lines, top)
+  if found.is_empty() { fail too_short }
 
-  columns = Columns { separator, headings: lines[0].map(heading_key), numbers }
+  columns = Columns { separator, headings: lines[top].map(heading_key), numbers }
   for at, cells in lines {
     if columns.doubt_about(cells) is some(doubt) { fail problem_in(at + 1, doubt) }
   }
 
-  Sheet { rows: found, filled_columns: filled_columns(lines[0], lines[1..]) }
+  Sheet { rows: found, filled_columns: filled_columns(lines[top], lines[top + 1..]) }
+}
+
+// The separator isn't known yet, so a blank row may be written with any of them.
+fn has_content(line: Str) -> Bool {
+  line.chars.any(it => not it.is_space() and it is not ',' | ';' | '|' | '"' | '\u{feff}')
 }
 
 fn filled_columns(headings: [Text], lines: [List<Text>]) -> List<Column> {
@@ -64,27 +69,27 @@ pub fn Sheet.columns_besides(self, headings: [Text]) -> List<Column> {
   @filled_columns.filter(it => not headings.has(heading_key(it.heading)))
 }
 
-fn filled_rows(lines: [List<Text>]) -> List<Row> {
-  claim if succeeds { are_rows_of(result, lines, lines.size) }
+fn filled_rows(lines: [List<Text>], top: Size) -> List<Row> {
+  claim if succeeds { are_rows_of(result, lines, top, lines.size) }
 
   var found = List<Row>()
-  for at in 1..lines.size {
-    invariant are_rows_of(found, lines, at)
+  for at in top + 1..lines.size {
+    invariant are_rows_of(found, lines, top, at)
 
-    row = labeled(at + 1, lines[0], lines[at])
+    row = labeled(at + 1, lines[top], lines[at])
     if not row.cells.is_empty() { found.push(row) }
   }
 
   found
 }
 
-// Under the headings, each of the first `count` lines is exactly one row, unless it's blank.
-spec fn are_rows_of(found: [Row], lines: [List<Text>], count: Int) -> Bool {
+// Under the headings at `top`, each of the first `count` lines is exactly one row, unless it's blank.
+spec fn are_rows_of(found: [Row], lines: [List<Text>], top: Size, count: Int) -> Bool {
   found.all_distinct(row => row.number)
     and (every row in found {
-      2 <= row.number <= min(count, lines.size) and has_cells(row, lines[0], lines[row.number - 1])
+      top + 2 <= row.number <= min(count, lines.size) and has_cells(row, lines[top], lines[row.number - 1])
     })
-    and (every at in 1..min(count, lines.size) {
+    and (every at in top + 1..min(count, lines.size) {
       lines[at].all(cell => unicode.trim(cell).is_empty()) or found.any(row => row.number == at + 1)
     })
 }
