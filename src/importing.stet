@@ -38,6 +38,10 @@ export query unread_piece_columns(user: User, pasted: Text) -> List<Column> {
 }
 
 fn check_agreed(written: Sheet, headings: [Text], left_out: Set<Column>) {
+  claim succeeds == every column in written.filled_columns {
+    headings.has(sheet.heading_key(column.heading)) or left_out.has(column)
+  }
+
   unagreed = written.columns_besides(headings).filter(it => not left_out.has(it))
   if unagreed.is_empty() { return }
   labels = unagreed.map(it => it.label()).join(", ")

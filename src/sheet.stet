@@ -10,8 +10,8 @@ pub type Sheet { pub readonly rows: List<Row>, pub readonly filled_columns: List
 // `cells` is keyed by the columns' headings, in lower case and in order, without the blank cells.
 pub type Row { number: Int, pub readonly cells: Map<Text, Text> }
 
-// Blank rows are skipped, but still counted. The first of the others has the headings, and `numbers`
-// lists those that the caller reads a number under.
+// Blank rows are skipped, but still counted. The first of the others has the headings, and
+// `numbers` lists those that the caller reads a number under.
 pub fn read(pasted: Str, numbers: List<Text>) -> Sheet {
   // The rows would mislead a guess, since a cost such as $1,200 can put a comma in each of them.
   top_line = pasted.lines().first_where(has_content) else ""
@@ -25,7 +25,8 @@ pub fn read(pasted: Str, numbers: List<Text>) -> Sheet {
   }
 
   too_short = calls.invalid("Paste the headings, and at least one row under them.")
-  top = lines.find_where(cells => cells.any(cell => not unicode.trim(cell).is_empty())) else fail too_short
+  top = lines.find_where(cells => cells.any(cell => not unicode.trim(cell).is_empty()))
+    else fail too_short
   found = filled_rows(lines, top)
   if found.is_empty() { fail too_short }
 
@@ -49,8 +50,15 @@ fn filled_columns(headings: [Text], lines: [List<Text>]) -> List<Column> {
   }
 
   var filled = Set<Int>()
-  for cells in lines {
+  for done, cells in lines {
+    invariant every at: Int { filled.has(at) == lines[..done].any(it => is_filled(it, at)) }
+
+    spec earlier = filled
     for at in 0..cells.size {
+      invariant every other: Int {
+        filled.has(other) == (earlier.has(other) or (other < at and is_filled(cells, other)))
+      }
+
       if is_filled(cells, at) { filled.add(at) }
     }
   }
@@ -83,11 +91,13 @@ fn filled_rows(lines: [List<Text>], top: Size) -> List<Row> {
   found
 }
 
-// Under the headings at `top`, each of the first `count` lines is exactly one row, unless it's blank.
+// Under the headings at `top`, each of the first `count` lines is exactly one row, unless it's
+// blank.
 spec fn are_rows_of(found: [Row], lines: [List<Text>], top: Size, count: Int) -> Bool {
   found.all_distinct(row => row.number)
     and (every row in found {
-      top + 2 <= row.number <= min(count, lines.size) and has_cells(row, lines[top], lines[row.number - 1])
+      top + 2 <= row.number <= min(count, lines.size)
+        and has_cells(row, lines[top], lines[row.number - 1])
     })
     and (every at in top + 1..min(count, lines.size) {
       lines[at].all(cell => unicode.trim(cell).is_empty()) or found.any(row => row.number == at + 1)

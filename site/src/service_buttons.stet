@@ -20,7 +20,8 @@ pub view ServiceButtons(desk: Desk, service: Service) {
   action delete() {
     skip if running
 
-    detail = "Delete it only if it was listed by mistake. Its cost won't count under “No longer paid”."
+    detail =
+      "Delete it only if it was listed by mistake. Its cost won't count under “No longer paid”."
     if await dialog.confirm(
       "Delete {service.details.name}?",
       detail,
