@@ -17,7 +17,7 @@ That needs Node 22.15 or later. Sign in at http://127.0.0.1:8081, and invite the
 
 For a desk to try, paste sample/services.csv into Import on Services, and then sample/pieces.csv into Import on Pieces.
 
-For your own desk, paste the cells straight from a spreadsheet. An import has no preview, and can't always notice an unquoted comma in a hand-typed file: under `Name,Cost,Purpose`, the row `Maps,9,50` costs $9.
+For your own desk, paste the cells straight from a spreadsheet. An import has no preview, and can't always notice an unquoted comma in a hand-typed file: under `Name,Cost,Purpose`, the row `Maps,9,50` costs $9. If a filled column has an unknown heading, or none, the dialog names it, and imports nothing until you correct the sheet or go ahead without it. A sheet can't name a service that has a semicolon in its name, so use the form for that.
 
 ## Services that need others
 
@@ -68,7 +68,7 @@ Here a piece *uses* a service if it depends on it, at any depth.
 - each of those saves what was asked, adds to the history, and changes nothing else on the desk. Saving or deleting a plan changes just that plan. That a valid plan or import is accepted is only tested;
 - a developer's replacement is accepted exactly when there's something to move, they confirmed just what would move, the two services are different and running, no protected piece uses the old one, and the new one doesn't need it at any depth. That assumes a desk that has kept the rules above;
 - a replacement gives each live piece that listed the old service, and each running service that directly needed it, the new one instead, once. They keep their other services, none is left on the old one, and nothing else changes but the history. The order of their services, and the list in the dialog, are only tested;
-- an import that's accepted adds each row as it was written, adds nothing else, and leaves what was listed alone. That covers just the columns that the Import dialog names. Any other is ignored with no warning, so needs under a heading such as "Depends on" are lost. Splitting the pasted text into rows and cells, noticing one that was split wrongly, reading a number such as $1,200, and matching headings and names whatever their capitals, are only tested, on generated sheets;
+- an import that's accepted adds each row as it was written, adds nothing else, and leaves what was listed alone. It leaves out a filled column only if the call names that column, by its number and heading. That the page names just the ones that the developer agreed to is only tested. Finding the row of headings, splitting the pasted text into rows and cells, noticing one that was split wrongly, refusing a name that has a semicolon, reading a number such as $1,200, and matching headings and names whatever their capitals, are only tested, on generated sheets;
 - the page is sent every saved piece, service and plan and no others, each as it was saved, and any history entry that it's sent is as it was saved. The order of those lists, and which entries are on a page of the history, are only tested.
 
 **What the planner works out.** For any desk, it proves that:
@@ -84,9 +84,9 @@ Here a piece *uses* a service if it depends on it, at any depth.
 
 **Where the proofs stop.** They take the store and Stet's routes on trust, including that a refused call saves nothing, which is what makes an import, a freeze or a replacement all or none. They cover the changes that this release makes, and data saved by an earlier release is left to the checks below. They go by the caller's role, and an admin can make any other account an editor, even a second one of their own. A protection holds a service, but a developer can still change that service's name and cost. The proofs say nothing of a call that panics, or of whether a screen asks for the right figures and draws them rightly.
 
-**Checked at run time.** The store refuses a repeated name or title, and a desk is checked for a repeated piece or service whenever it's sent. The first list above is also checked on every change, and its rules about shut-down and deleted services, and about loops, are checked on the saved rows when a new release starts.
+**Checked at run time.** The store refuses a repeated name or title, and a desk is checked for a repeated piece or service whenever it's sent. The first list above is also checked on every change, and its rules about shut-down and deleted services, and about loops, are checked on the saved rows when a new release starts. Every change is also checked for leaving an invitation open whose recorded sender isn't an admin or is disabled.
 
-**Only tested.** That leaves who can see what, signing in, managing people, what a refusal names, and all that the screens show. The tests include a plain model of the server, out-of-date screens, races, lost replies, crashes, and whether any reply gives away an email address to anyone but an admin, or the desk to a visitor. `stet test --scripts` also takes 3,000 pieces, and 100 services whose needs go ten deep, through the built server, which needs Python 3.9, and a few page tests need Chromium. Speed is measured by hand, in Chromium, with 3,000 pieces that list up to ten services each. Suggest takes about 0.2 s when 16 services fit. With 100 services whose needs go ten deep, it takes up to 1.6 s, and the planner takes 0.4 to 1.3 s to draw.
+**Only tested.** That leaves who can see what, signing in, managing people and ending their invitations, that a form sends every service that it shows, what a refusal names, and all that the screens show. The tests include plain models of the desk and of invitations, out-of-date screens, races, lost replies, crashes, and whether any reply gives away an email address to anyone but an admin, or the desk to a visitor. `stet test --scripts` also takes 3,000 pieces, and 100 services whose needs go ten deep, through the built server, which needs Python 3.9, and a few page tests need Chromium. Speed is measured by hand, in Chromium, with 3,000 pieces that list up to ten services each. Suggest takes about 0.2 s when 16 services fit. With 100 services whose needs go ten deep, it takes up to 1.6 s, and the planner takes 0.4 to 1.3 s to draw.
 
 ## Reading the code
 

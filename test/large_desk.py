@@ -41,7 +41,7 @@ def service_row(n):
 def piece_row(n):
     services = f"Service {n % SERVICES};Service {n * 7 % SERVICES};Service {n * 13 % SERVICES}"
     link = f"https://example.com/interactive/2016/how-the-city-changed-part-{n}"
-    return f"How the city changed block by block (part {n}),2.5,{services},2016,120,{link}"
+    return f"How the city changed block by block (part {n}),2.5,{services},2016,120,{link},Ask Ann"
 
 
 def replace_a_service():
@@ -69,9 +69,11 @@ def moving_from(desk, old_id):
 def retire_everything():
     call("account/sign_in", email=EMAIL, password=PASSWORD)
     services = ["Name,Cost,Needs"] + [service_row(n) for n in range(SERVICES)]
-    pieces = ["Title,Hours,Services,Year,Views,Link"] + [piece_row(n) for n in range(PIECES)]
+    pieces = ["Title,Hours,Services,Year,Views,Link,Notes"] + [piece_row(n) for n in range(PIECES)]
     assert call("importing/add_services", pasted="\n".join(services)) == SERVICES
-    assert call("importing/add_pieces", pasted="\n".join(pieces)) == PIECES
+    unread = call("importing/unread_piece_columns", pasted="\n".join(pieces))
+    assert unread == [{"number": 7, "heading": "Notes"}]
+    assert call("importing/add_pieces", pasted="\n".join(pieces), left_out=unread) == PIECES
     replace_a_service()
 
     desk = call("inventory/whole_desk")
