@@ -42,7 +42,7 @@ pub view ServicePicker(
       no_options="No {@kind} service has that name."
       form-part={edit @ids}
       form-problem={
-        if @named_id is none and not name_key(@typed).is_empty() {
+        if @named_id is none and not @typed.is_blank() {
           "No {@kind} service is called “{@typed.trim()}”. Choose one from the list, or clear this."
         }
       }
@@ -64,8 +64,8 @@ const already_chosen = ""
 
 // Enter picks the first, so a whole name goes there even if it already has a chip.
 fn options_for(typed: Str, offered: [Service], chip_ids: [Text]) -> List<Option> {
+  if typed.is_blank() and not typed.is_empty() { return [] }  // A stray space picks nothing.
   wanted = name_key(typed)
-  if wanted.is_empty() and not typed.is_empty() { return [] }  // A stray space picks nothing.
   matches = offered.filter(it => text_search.contains(name_key(it.details.name), wanted))
   named = matches.first_where(it => is_called(it, typed)) else return matches.map(option_for)
   value: Text = if chip_ids.has(named.id) { already_chosen } else { named.id }
