@@ -3,13 +3,13 @@ import server/access_test { Customer }
 import server/scenarios { TestClient, anonymous }
 import server/two_worlds
 import ../share/piece { PieceDetails, Title }
-import ./account { signed_in }
 import ./importing
 import ./main { play }
-import ./people { invited }
+import ./people
 import ./pieces
 import ./reset
 import ./roles { Role }
+import ./testing/accounts { invited, signed_in }
 
 // This finds each export by itself, and fails if someone can use one that isn't for their role.
 // Everyone works on the same desk, so all of its data is listed as shared.

@@ -3,12 +3,15 @@ import test_tabs { css }
 import server/scenarios
 import ../share/piece { PieceDetails }
 import ../share/service { ServiceDetails }
-import ./inventory { add_piece, find_piece, find_service, open_piece, small_desk }
 import ./main { play }
 import ./pieces
-import ./protections { editor_protecting }
-import ./retiring { freezing, shutting_down }
+import ./protections
+import ./retiring
 import ./services
+import ./testing/actions { add_piece, editor_protecting, freezing, shutting_down }
+import ./testing/desks { small_desk }
+import ./testing/lookups { find_piece, find_service }
+import ./testing/screens { open_piece }
 
 with scenarios, test_tabs
 

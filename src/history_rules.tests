@@ -1,7 +1,8 @@
 // Each kind of change is given every entry that it could have, and only the true one may pass.
 import ../share/deed { SubjectKind }
 import ./roles { Role }
-import ./state { SavedEvent, a_piece, a_service, rule_broken_by, stamp }
+import ./state { SavedEvent }
+import ./testing/saved_rows { a_piece, a_service, rule_broken_by, stamp }
 
 // Something that Ann does to a row of `starting_state`, which is none if she deletes it.
 type Change = piece(id: Text, row: SavedPiece?) | service(id: Text, row: SavedService?)

@@ -2,28 +2,17 @@ import tasks
 import test_tabs { BrowserTab, css }
 import server/saved_state
 import server/scenarios { TestClient }
-import ./account { signed_in }
 import ./history
-import ./inventory { add_service, desk_seen_by, find_piece, find_service, small_desk }
 import ./main { play }
-import ./needs { layered_desk, needs_of }
-import ./people { invited }
-import ./retiring { shutting_down }
 import ./roles { Role }
-import ./state { SavedPiece, SavedService, a_service }
+import ./state { SavedPiece, SavedService }
+import ./testing/accounts { invited, signed_in }
+import ./testing/actions { add_service, shutting_down }
+import ./testing/desks { layered_desk, sample_desk, small_desk }
+import ./testing/lookups { desk_seen_by, find_piece, find_service, needs_of }
+import ./testing/saved_rows { a_service }
 
 with scenarios
-
-const sample_services: Str = embed "../sample/services.csv"
-const sample_pieces: Str = embed "../sample/pieces.csv"
-
-// Returns the developer who has imported the files in sample/.
-pub fn sample_desk() -> TestClient {
-  (dev, _) = invited("devika", :developer)
-  expect dev.send(Server.importing.add_services(sample_services)) == 10
-  expect dev.send(Server.importing.add_pieces(sample_pieces)) == 20
-  dev
-}
 
 // These import a sheet as a developer does who goes ahead without any columns that are named.
 fn services_anyway(dev: TestClient, pasted: Str) -> Int {

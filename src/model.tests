@@ -7,15 +7,16 @@ import ../share/mark { Mark }
 import ../share/piece { Piece, PieceDetails }
 import ../share/service { Service, ServiceDetails }
 import ./history
-import ./inventory { desk_seen_by, small_desk }
 import ./main { play }
-import ./needs { set_needs }
-import ./people { invited }
 import ./pieces
 import ./protections
-import ./replacing { Moving, moving_on }
+import ./replacing { Moving }
 import ./retiring
 import ./services
+import ./testing/accounts { invited }
+import ./testing/actions { moving_on, set_needs }
+import ./testing/desks { small_desk }
+import ./testing/lookups { desk_seen_by }
 
 type Pick = Int where 0 <= it < 5
 

@@ -3,56 +3,22 @@ import tasks
 import test_tabs { BrowserTab, css }
 import server/scenarios { TestClient }
 import ../share/service { ServiceDetails }
-import ./importing { sample_desk }
-import ./inventory { desk_seen_by, find_piece, find_service, open_piece, small_desk }
 import ./main { play }
-import ./people { invited }
-import ./protections { editor_protecting }
-import ./retiring { freezing, shutting_down }
+import ./protections
 import ./services
+import ./testing/accounts { invited }
+import ./testing/actions {
+  deleting, editor_protecting, freezing, needing, restoring, set_needs, shutting_down,
+}
+import ./testing/desks { layered_desk, small_desk }
+import ./testing/lookups { desk_seen_by, find_piece, find_service, needs_of }
+import ./testing/screens { open_piece, open_service }
 
 with scenarios
-
-// The call that would give a service just these needs, from a form that's opened now.
-pub fn needing(dev: TestClient, name: Str, needed: [Str]) -> ExportCall<ServiceDetails> {
-  seen = find_service(dev, name)
-  needed_ids = needed.map(it => find_service(dev, it).id)
-  Server.services.update(seen.id, Edit.of(seen.details, ServiceDetails {
-    ..seen.details,
-    needed_ids,
-  }))
-}
-
-pub fn set_needs(dev: TestClient, name: Str, needed: [Str]) {
-  _ = dev.send(needing(dev, name, needed))
-}
-
-pub fn needs_of(client: TestClient, name: Str) -> List<Text> {
-  ids = find_service(client, name).details.needed_ids
-  desk_seen_by(client).services.filter(it => ids.has(it.id)).map(it => Text(it.details.name))
-}
 
 fn adding_queue(dev: TestClient, needed: [Str]) -> ExportCall<Text> {
   needed_ids = needed.map(it => find_service(dev, it).id)
   Server.services.add(ServiceDetails { name: "Queue", monthly_cost: 20, needed_ids })
-}
-
-pub fn restoring(dev: TestClient, name: Str) -> ExportCall<()> {
-  Server.retiring.restore(Seen.of(find_service(dev, name)))
-}
-
-pub fn deleting(dev: TestClient, name: Str) -> ExportCall<()> {
-  Server.services.delete(Seen.of(find_service(dev, name)))
-}
-
-// The sample desk, whose app servers run on a database that no piece lists.
-pub fn layered_desk() -> TestClient {
-  dev = sample_desk()
-  pasted = "Name,Cost,Needs\nApps database,1410,Backup storage\nBackup storage,60,"
-  _ = dev.send(Server.importing.add_services(pasted))
-  for name in ["Legacy app server", "Quiz backend"] { set_needs(dev, name, ["Apps database"]) }
-  set_needs(dev, "Elections database", ["Backup storage"])
-  dev
 }
 
 test "changing needs is an edit of that service alone, which only a developer can make" {
@@ -246,10 +212,6 @@ fn offered(tab: BrowserTab) -> List<Text> {
 fn pick(tab: BrowserTab, name: Str) {
   tab.type(needs_field, name)
   tab.click(css("[role=option]", text: name))
-}
-
-pub fn open_service(client: TestClient, name: Str) -> BrowserTab {
-  client.open_tab("/services/{find_service(client, name).id}")
 }
 
 test "a developer chooses needs from the running services, and takes one off" with test_tabs {

@@ -1,14 +1,12 @@
 // What the forms do with text that's typed into their field for services.
 import test_tabs { BrowserTab, css, role, wait }
 import server/scenarios { TestClient }
-import ./importing { sample_desk }
-import ./inventory {
-  add_piece, add_service, desk_seen_by, find_piece, find_service, open_piece, small_desk,
-}
 import ./main { play }
-import ./needs { needs_of, open_service, set_needs }
-import ./people { invited }
-import ./retiring { shutting_down }
+import ./testing/accounts { invited }
+import ./testing/actions { add_piece, add_service, set_needs, shutting_down }
+import ./testing/desks { sample_desk, small_desk }
+import ./testing/lookups { desk_seen_by, find_piece, find_service, needs_of }
+import ./testing/screens { open_piece, open_service }
 
 with scenarios, test_tabs
 

@@ -1,8 +1,10 @@
 import test_tabs { css, role }
 import server/scenarios
-import ./inventory { find_piece, find_service, open_piece, small_desk }
 import ./main { play }
 import ./services
+import ./testing/desks { small_desk }
+import ./testing/lookups { find_piece, find_service }
+import ./testing/screens { open_piece }
 
 with scenarios
 

@@ -1,14 +1,14 @@
 // The planner's scenes. Each figure is worked out by hand from `small_desk`.
 import test_tabs { BrowserTab, css }
 import server/scenarios { TestClient, wait }
-import ./account { signed_in }
-import ./importing { sample_desk }
-import ./inventory { desk_seen_by, find_piece, open_piece, small_desk }
+import ./importing
 import ./main { play }
-import ./needs { layered_desk, needing, set_needs }
-import ./people { invited }
-import ./protections { editor_protecting }
-import ./retiring { freezing, shutting_down }
+import ./protections
+import ./testing/accounts { invited, signed_in }
+import ./testing/actions { editor_protecting, freezing, needing, set_needs, shutting_down }
+import ./testing/desks { layered_desk, sample_desk, small_desk }
+import ./testing/lookups { desk_seen_by, find_piece }
+import ./testing/screens { open_piece }
 
 with scenarios, test_tabs
 

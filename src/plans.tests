@@ -1,14 +1,14 @@
 import calls { Seen }
 import test_tabs { BrowserTab, css }
 import server/scenarios { TestClient, wait }
-import ./account { signed_in }
-import ./importing { sample_desk }
-import ./inventory { desk_seen_by, find_piece, small_desk }
+import ./importing
 import ./main { play }
-import ./needs { layered_desk, restoring }
-import ./people { invited }
-import ./retiring { freezing, shutting_down }
+import ./retiring
 import ./protections
+import ./testing/accounts { invited, signed_in }
+import ./testing/actions { deleting, freezing, restoring, shutting_down }
+import ./testing/desks { layered_desk, sample_desk, small_desk }
+import ./testing/lookups { desk_seen_by, find_piece }
 
 with scenarios
 
@@ -65,15 +65,15 @@ test "a viewer can't save a plan, and only its author or an admin can delete one
     dev = small_desk()
     adding = Server.plans.add([find_piece(dev, "Rent map").id], "Spring")
     expect invited("vi").0.send(adding) fails e and e.kind is :forbidden
-    deleting = Server.plans.delete(dev.send(adding))
+    removing = Server.plans.delete(dev.send(adding))
     for other in [invited("edith", :editor).0, invited("dan", :developer).0] {
-      expect other.send(deleting) fails e
+      expect other.send(removing) fails e
         and e.message
           == "Only the developer or editor who saved a plan, or an admin, can delete it."
     }
 
-    signed_in("admin").send(deleting)
-    expect dev.send(deleting) fails e and e.message == "That plan has been deleted."
+    signed_in("admin").send(removing)
+    expect dev.send(removing) fails e and e.message == "That plan has been deleted."
     expect dev.send(Server.plans.add([], "Empty")) fails e and e.kind is :invalid
     expect dev.send(Server.plans.add(["gone"], "Stale")) fails e and e.kind is :invalid
   })
@@ -193,7 +193,7 @@ test "a plan lists its ready services in an order in which they can be shut down
     for button in ["Shut down Apps database", "Shut it down"] { planner.click(button) }
     expect_ready(page, list, [], none)
 
-    expect dev.send(needs.deleting(dev, "Apps database")) fails e
+    expect dev.send(deleting(dev, "Apps database")) fails e
       and e.message.ends_with("needs Apps database, so that can't be deleted.")
     expect dev.send(restoring(dev, "Legacy app server")) fails e
       and e.message.starts_with("Apps database has been shut down")

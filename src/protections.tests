@@ -3,21 +3,17 @@ import tasks
 import test_tabs { css }
 import server/scenarios { TestClient, wait }
 import ../share/piece { PieceDetails }
-import ./account { signed_in }
-import ./inventory { find_piece, open_piece, small_desk }
 import ./main { play }
-import ./people { invited }
+import ./people
 import ./pieces
-import ./retiring { freezing }
+import ./retiring
+import ./testing/accounts { invited, signed_in }
+import ./testing/actions { editor_protecting, freezing }
+import ./testing/desks { small_desk }
+import ./testing/lookups { find_piece }
+import ./testing/screens { open_piece }
 
 with scenarios
-
-// Returns the editor who has protected the piece.
-pub fn editor_protecting(title: Str) -> TestClient {
-  (editor, _) = invited("edith", :editor)
-  editor.send(Server.protections.protect(find_piece(editor, title).id, "Readers rely on it."))
-  editor
-}
 
 test "only an editor can protect a piece or lift a protection, and any editor can" {
   play(() => {

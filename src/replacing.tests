@@ -2,16 +2,17 @@ import calls { Edit, ExportCall }
 import tasks
 import test_tabs { BrowserTab, css }
 import server/scenarios { TestClient, wait }
-import ../share/desk { Desk }
-import ./account { signed_in }
-import ./importing { sample_desk }
-import ./inventory { add_piece, add_service, desk_seen_by, find_piece, find_service, small_desk }
 import ./main { play }
-import ./needs { deleting, needing, needs_of, open_service, set_needs }
-import ./people { invited }
 import ./plans
-import ./protections { editor_protecting }
-import ./retiring { freezing, shutting_down }
+import ./protections
+import ./testing/accounts { invited, signed_in }
+import ./testing/actions {
+  add_piece, add_service, deleting, editor_protecting, freezing, moving_on, set_needs,
+  shutting_down,
+}
+import ./testing/desks { sample_desk, small_desk }
+import ./testing/lookups { desk_seen_by, find_piece, find_service, needs_of }
+import ./testing/screens { open_service }
 
 with scenarios
 
@@ -30,15 +31,6 @@ fn moving_desk() -> TestClient {
   _ = add_service(dev, "Static tiles", 40)
   for name in ["Legacy app server", "Quiz backend"] { set_needs(dev, name, ["Apps database"]) }
   dev
-}
-
-pub fn moving_on(desk: Desk, id: Str) -> Moving {
-  Moving {
-    piece_ids: Set.of(desk.pieces.filter(it => it.is_live() and it.lists(id)).map(it => it.id)),
-    service_ids: Set.of(
-      desk.services.filter(it => it.is_running() and it.needs(id)).map(it => it.id)
-    ),
-  }
 }
 
 // The call that would replace a service, from a dialog that's opened now.

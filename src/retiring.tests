@@ -2,16 +2,13 @@ import calls { Edit, ExportCall }
 import tasks
 import server/scenarios { TestClient }
 import ../share/piece { PieceDetails }
-import ./inventory { desk_seen_by, find_piece, find_service, small_desk }
 import ./main { play }
-import ./protections { editor_protecting }
+import ./protections
+import ./testing/actions { editor_protecting, freezing, shutting_down }
+import ./testing/desks { small_desk }
+import ./testing/lookups { desk_seen_by, find_piece, find_service }
 
 with scenarios
-
-// The call that would freeze these pieces, as `dev` sees them now.
-pub fn freezing(dev: TestClient, titles: [Str]) -> ExportCall<()> {
-  Server.retiring.freeze(Seen.of(titles.map(title => find_piece(dev, title))))
-}
 
 test "if one piece of a set has since been protected, none of them is frozen" {
   play(() => {
@@ -62,10 +59,6 @@ test "a set is frozen whole or not at all, even if the server crashes or its dis
     same_call.send(both)
     expect desk_seen_by(dev).pieces.count(it => not it.is_live()) == 2
   })
-}
-
-pub fn shutting_down(dev: TestClient, name: Str) -> ExportCall<()> {
-  Server.retiring.shut_down(Seen.of(find_service(dev, name)))
 }
 
 test "a service is shut down only once its last piece is frozen" {

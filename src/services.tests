@@ -1,10 +1,10 @@
 import test_tabs { css }
 import server/scenarios
-import ./inventory { find_service, small_desk }
 import ./main { play }
-import ./people { invited }
-import ./protections { editor_protecting }
-import ./retiring { freezing, shutting_down }
+import ./testing/accounts { invited }
+import ./testing/actions { editor_protecting, freezing, shutting_down }
+import ./testing/desks { small_desk }
+import ./testing/lookups { find_service }
 
 with scenarios
 

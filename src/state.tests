@@ -1,85 +1,7 @@
 // These tests break each rule on purpose. The mutations never do, so nothing else would notice if a
 // rule were weakened or removed.
-
-pub const stamp = Stamp { user_id: "ann", at: Moment.epoch() }
-const protection = SavedStatus.protected(stamp, "It won a prize.")
-
-pub fn a_service(name: service.ServiceName) -> SavedService {
-  SavedService { details: ServiceDetails { name, monthly_cost: 100 } }
-}
-
-fn needing(saved: SavedService, needed_ids: List<Text>) -> SavedService {
-  SavedService { ..saved, details: ServiceDetails { ..saved.details, needed_ids } }
-}
-
-pub fn a_piece(title: piece.Title, service_ids: List<Text>) -> SavedPiece {
-  SavedPiece { details: PieceDetails { title, hours: 1, service_ids } }
-}
-
-fn a_plan(user_id: Str) -> SavedPlan {
-  SavedPlan { name: "Spring", piece_ids: ["live"], stamp: Stamp { ..stamp, user_id } }
-}
-
-fn an_event(user_id: Str, deed: Deed) -> SavedEvent {
-  SavedEvent {
-    stamp: Stamp { ..stamp, user_id },
-    subject: Subject { kind: :piece, id: "live", name: "Live" },
-    deed,
-  }
-}
-
-fn starting_state() -> State {
-  var db = State {}
-  db.services.insert("tiles", a_service("Tiles"))
-  db.services.insert("unused", a_service("Unused"))
-  db.services.insert("unlisted", a_service("Unlisted"))
-  db.services.insert("stopped", SavedService { ..a_service("Stopped"), shut_down: stamp })
-  db.services.insert("worker", needing(a_service("Worker"), ["queue"]))
-  db.services.insert("queue", a_service("Queue"))
-  db.services.insert("stopped worker", SavedService {
-    ..needing(a_service("Stopped worker"), ["stopped queue", "spare"]),
-    shut_down: stamp,
-  })
-
-  db.services.insert("stopped queue", SavedService {
-    ..a_service("Stopped queue"),
-    shut_down: stamp,
-  })
-
-  db.services.insert("spare", a_service("Spare"))
-  db.services.insert("app", needing(a_service("App"), ["database"]))
-  db.services.insert("database", needing(a_service("Database"), ["backups"]))
-  db.services.insert("backups", a_service("Backups"))
-  db.pieces.insert("on the app", SavedPiece {
-    ..a_piece("On the app", ["app"]),
-    status: protection,
-  })
-
-  db.pieces.insert("live", a_piece("Live", ["tiles"]))
-  db.pieces.insert("protected", SavedPiece {
-    ..a_piece("Protected", ["tiles"]),
-    status: protection,
-  })
-
-  db.pieces.insert("frozen", SavedPiece { ..a_piece("Frozen", ["unused"]), status: :frozen(stamp) })
-  db.pieces.insert("retired", SavedPiece {
-    ..a_piece("Retired", ["stopped"]),
-    status: :frozen(stamp),
-  })
-
-  db.plans.insert("ann's", a_plan("ann"))
-  db.plans.insert("bo's", a_plan("bo"))
-  db.events.insert("first", an_event("ann", :added))
-  db
-}
-
-// Returns the rule that Ann would break by this edit, if any.
-pub fn rule_broken_by(role: Role, make_edit: fn(edit State)) -> Text? {
-  before = starting_state()
-  var after = copy before, tx = saved_state.fake_tx("ann", Moment.epoch(), role.rank())
-  make_edit(edit after)
-  saved_state.run_rules(before, after, edit tx)
-  tx.broken_rule.map(it => "{it}")
+import ./testing/saved_rows {
+  a_piece, a_plan, a_protection, a_service, an_event, rule_broken_by, stamp, with_needs,
 }
 
 // Returns the roles in which the rules would let Ann make this edit, if she put it in the history.
@@ -145,7 +67,9 @@ fn who_may_edit(piece_id: Str, make_edit: fn(edit SavedPiece)) -> List<Role> {
 }
 
 fn who_may_set_needs(id: Str, needed_ids: List<Text>) -> List<Role> {
-  who_may(db => db.services.put(id, needing(db.services.get(id) else a_service("New"), needed_ids)))
+  who_may(
+    db => db.services.put(id, with_needs(db.services.get(id) else a_service("New"), needed_ids))
+  )
 }
 
 fn shut_down(edit db: State, id: Str, signed: Stamp) {
@@ -206,7 +130,7 @@ test "only a developer freezes or thaws a piece" {
 }
 
 test "only an editor adds or lifts a protection" {
-  expect who_may_edit("live", it => { it.status = protection }) == [:editor]
+  expect who_may_edit("live", it => { it.status = a_protection }) == [:editor]
   expect who_may_edit("protected", it => { it.status = :freezable }) == [:editor]
   expect who_may_edit("protected", it => { it.status = :protected(stamp, "Other") }) == [:editor]
 }
@@ -294,8 +218,8 @@ test "needs never form a loop" {
 
   expect who_may_set_needs("spare", ["queue", "worker"]) == developers
   expect who_may(db => {
-    db.services.put("queue", needing(a_service("Queue"), ["spare"]))
-    db.services.put("spare", needing(a_service("Spare"), ["worker"]))
+    db.services.put("queue", with_needs(a_service("Queue"), ["spare"]))
+    db.services.put("spare", with_needs(a_service("Spare"), ["worker"]))
   }) == nobody
 }
 
