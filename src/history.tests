@@ -8,10 +8,10 @@ import ./pieces
 import ./protections
 import ./retiring
 import ./services
-import ./testing/actions { add_piece, editor_protecting, freezing, shutting_down }
+import ./testing/actions { add_piece, editor_protecting, freezing, restoring, shutting_down }
 import ./testing/desks { small_desk }
 import ./testing/lookups { find_piece, find_service }
-import ./testing/screens { open_piece }
+import ./testing/screens { history_lines, open_piece }
 
 with scenarios, test_tabs
 
@@ -27,7 +27,7 @@ test "a piece's history has each thing that was done to it, and outlasts it" {
       _ = dev.send(Server.pieces.update(seen.id, Edit.of(seen.details, edited)))
     }
 
-    expect open_piece(dev, "Rents").texts(css(".history p")) == [
+    expect history_lines(open_piece(dev, "Rents")) == [
       "dev edited Rents",
       "dev made Rent map live again",
       "dev marked Rent map frozen",
@@ -37,7 +37,7 @@ test "a piece's history has each thing that was done to it, and outlasts it" {
     ]
 
     dev.send(Server.pieces.delete(Seen.of(find_piece(dev, "Rents"))))
-    expect editor.open_tab("/history").texts(css(".history p"))[0] == "dev deleted Rents"
+    expect history_lines(editor.open_tab("/history"))[0] == "dev deleted Rents"
   })
 }
 
@@ -48,8 +48,8 @@ test "a service's history has what its shutdown took off the bill" {
     dearer = ServiceDetails { ..seen.details, monthly_cost: 60 }
     _ = dev.send(Server.services.update(seen.id, Edit.of(seen.details, dearer)))
     dev.send(shutting_down(dev, "Polls"))
-    dev.send(Server.retiring.restore(Seen.of(find_service(dev, "Polls"))))
-    expect dev.open_tab("/services/{seen.id}").texts(css(".history p")) == [
+    dev.send(restoring(dev, "Polls"))
+    expect history_lines(dev.open_tab("/services/{seen.id}")) == [
       "dev marked Polls as running again",
       "dev shut down Polls, which took $60 a month off the bill",
       "dev edited Polls",
@@ -63,8 +63,8 @@ test "the second page starts where the first one ends" {
     dev = small_desk()
     for number in 1..=23 { add_piece(dev, "Quiz {number}", 1, []) }
     tab = dev.open_tab("/history")
-    expect tab.texts(css(".history p"))[29] == "dev listed Search"
+    expect history_lines(tab)[29] == "dev listed Search"
     tab.click("Older")
-    expect tab.texts(css(".history p")) == ["dev listed Database", "dev listed Tiles"]
+    expect history_lines(tab) == ["dev listed Database", "dev listed Tiles"]
   })
 }

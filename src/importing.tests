@@ -2,15 +2,15 @@ import tasks
 import test_tabs { BrowserTab, css }
 import server/saved_state
 import server/scenarios { TestClient }
-import ./history
 import ./main { play }
 import ./roles { Role }
 import ./state { SavedPiece, SavedService }
 import ./testing/accounts { invited, signed_in }
 import ./testing/actions { add_service, shutting_down }
 import ./testing/desks { layered_desk, sample_desk, small_desk }
-import ./testing/lookups { desk_seen_by, find_piece, find_service, needs_of }
+import ./testing/lookups { desk_seen_by, find_piece, find_service, needs_of, newest_entries }
 import ./testing/saved_rows { a_service }
+import ./testing/screens { bill, history_lines, stats, table_rows }
 
 with scenarios
 
@@ -37,7 +37,7 @@ test "a developer pastes in services from a spreadsheet, and pieces from a CSV f
     tab.type("Rows", "NAME\tCost \tOwner\nTiles\t$1,200.50\tAnn\n\nSearch\t80\t\n")
     for button in ["Add them", "Go ahead without it"] { tab.click(button) }
     expect tab.is_visible("Imported 2 services.")
-    expect tab.texts(css("tbody tr")) == ["Tiles Unused 0 0 $1,200.50", "Search Unused 0 0 $80"]
+    expect table_rows(tab) == ["Tiles Unused 0 0 $1,200.50", "Search Unused 0 0 $80"]
 
     tab.visit("/pieces")
     tab.click("Import")
@@ -46,10 +46,9 @@ test "a developer pastes in services from a spreadsheet, and pieces from a CSV f
       "Hours,Title,Services,Year,Views\n2.5,\"Rent, mapped\",tiles; Search,2016,\"1,400\"",
     )
     tab.click("Add them")
-    expect tab.texts(css("tbody tr")) == ["Rent, mapped Search, Tiles Live 2016 1,400 2.5 h"]
+    expect table_rows(tab) == ["Rent, mapped Search, Tiles Live 2016 1,400 2.5 h"]
     tab.click("Rent, mapped")
-    expect tab.texts(css(".stats > div"))
-      == ["Time to freeze 2.5 h", "Published 2016", "Views a month 1,400"]
+    expect stats(tab) == ["Time to freeze 2.5 h", "Published 2016", "Views a month 1,400"]
   })
 }
 
@@ -251,7 +250,7 @@ test "an import is saved whole or not at all, even if the server crashes or its 
     expect desk_seen_by(admin).services.size is 0 | 2
     expect same_call.send(both) == 2
     expect desk_seen_by(admin).services.size == 2
-    expect admin.send(Server.history.page(none, none)).entries.size == 2
+    expect newest_entries(admin).size == 2
   })
 }
 
@@ -278,11 +277,11 @@ test "a row can need a listed service and a later row, and has one entry in the 
     pasted = "Name,Cost,Needs\nQueue,20,apps database; Workers\nWorkers,30,"
     expect dev.send(Server.importing.add_services(pasted)) == 2
     expect needs_of(dev, "Queue") == ["Apps database", "Workers"]
-    expect dev.open_tab("/").texts(css("tbody tr"))[1..3] == [
+    expect table_rows(dev.open_tab("/"))[1..3] == [
       "Workers Waits for Queue to be shut down $30 Unused",
       "Queue No live piece uses it $20 Shut down",
     ]
-    expect dev.open_tab("/history").texts(css(".history p"))[..3]
+    expect history_lines(dev.open_tab("/history"))[..3]
       == ["devika listed Workers", "devika listed Queue", "devika edited Elections database"]
   })
 }
@@ -398,7 +397,7 @@ test "columns with unknown headings are named, to be corrected or left out" with
     tab.click("Go ahead without it")
     expect tab.is_visible("Imported 2 services.")
     expect needs_of(dev, "App server") == ["Apps database"]
-    expect dev.open_tab("/").texts(css(".bill dd"))[0] == "$8,818.99"
+    expect bill(dev.open_tab("/"))[0] == "Monthly bill $8,818.99 $105,827.88 a year"
   })
 }
 

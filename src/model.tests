@@ -6,7 +6,6 @@ import ../share/desk { Desk }
 import ../share/mark { Mark }
 import ../share/piece { Piece, PieceDetails }
 import ../share/service { Service, ServiceDetails }
-import ./history
 import ./main { play }
 import ./pieces
 import ./protections
@@ -16,7 +15,7 @@ import ./services
 import ./testing/accounts { invited }
 import ./testing/actions { moving_on, set_needs }
 import ./testing/desks { small_desk }
-import ./testing/lookups { desk_seen_by }
+import ./testing/lookups { desk_seen_by, newest_entries }
 
 type Pick = Int where 0 <= it < 5
 
@@ -235,9 +234,9 @@ test "the server agrees with a plain model, even from stale screens" (
       }
 
       is_editor = (step.move is :protect | :lift) != (step.person == 4)
-      earlier = newest_entry(dev)
+      earlier = newest_entries(dev)[0]
       status = send(if is_editor { editor } else { dev }, step.move, shown)
-      newest = newest_entry(dev)
+      newest = newest_entries(dev)[0]
       mark = Mark { person: if is_editor { "edith" } else { "dev" }, at: newest.mark.at }
       expected = modeled(model, step.move, shown, mark)
       expect if expected is none { 400 <= status < 500 } else { status == 200 }
@@ -251,8 +250,4 @@ test "the server agrees with a plain model, even from stale screens" (
     start([])
     expect desk_seen_by(dev) == model
   })
-}
-
-fn newest_entry(client: TestClient) -> history.Entry {
-  client.send(Server.history.page(none, none)).entries[0]
 }

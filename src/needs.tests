@@ -11,8 +11,8 @@ import ./testing/actions {
   deleting, editor_protecting, freezing, needing, restoring, set_needs, shutting_down,
 }
 import ./testing/desks { layered_desk, small_desk }
-import ./testing/lookups { desk_seen_by, find_piece, find_service, needs_of }
-import ./testing/screens { open_piece, open_service }
+import ./testing/lookups { desk_seen_by, find_piece, find_service, needs_of, newest_entries }
+import ./testing/screens { listed_under, needs_field, open_piece, open_service, table_rows }
 
 with scenarios
 
@@ -28,11 +28,11 @@ test "changing needs is an edit of that service alone, which only a developer ca
       expect other.send(needing(dev, "Polls", ["Video"])) fails e and e.kind is :forbidden
     }
 
-    (video, earlier) = (find_service(dev, "Video"), dev.send(Server.history.page(none, none)))
+    (video, earlier) = (find_service(dev, "Video"), newest_entries(dev))
     set_needs(dev, "Polls", ["Video", "Tiles"])
-    expect needs_of(dev, "Polls") == ["Tiles", "Video"] and find_service(dev, "Video") == video
-    entries = dev.send(Server.history.page(none, none)).entries
-    expect entries[1..] == earlier.entries
+    expect needs_of(dev, "Polls") == ["Video", "Tiles"] and find_service(dev, "Video") == video
+    entries = newest_entries(dev)
+    expect entries[1..] == earlier
     expect entries[0].subject.name == "Polls" and entries[0].deed is :edited
   })
 }
@@ -195,14 +195,12 @@ test "when taking off a need races a protection, it's accepted only if it came f
       })
 
       expect won[1] and needs_of(dev, "Video").is_empty() == won[0]
-      expect dev.send(Server.history.page(none, none)).entries[0].deed is :protected(_)
+      expect newest_entries(dev)[0].deed is :protected(_)
     })
   })
 }
 
 // ## Through the page
-
-const needs_field = "Services it needs (optional)"
 
 fn offered(tab: BrowserTab) -> List<Text> {
   tab.click(needs_field)
@@ -225,7 +223,7 @@ test "a developer chooses needs from the running services, and takes one off" wi
     expect offered(tab) == ["Database", "Search", "Tiles", "Video"]
     for name in ["Video", "Search"] { pick(tab, name) }
     tab.click("Add")
-    expect needs_of(dev, "Queue") == ["Search", "Video"]
+    expect needs_of(dev, "Queue") == ["Video", "Search"]
 
     for button in ["Queue", "Edit"] { tab.click(button) }
     tab.press_in(needs_field, "backspace")
@@ -277,10 +275,6 @@ test "a form that was opened earlier doesn't drop a need that's added meanwhile"
   })
 }
 
-fn listed_under(tab: BrowserTab, heading: Str) -> List<Text> {
-  tab.texts(css("section[aria-label='{heading}'] li"))
-}
-
 test "a service's page links to its direct needs both ways, and marks indirect pieces"
     with test_tabs {
   play(() => {
@@ -303,7 +297,7 @@ test "a service's page links to its direct needs both ways, and marks indirect p
     expect listed_under(tab, "Needs") == ["Tiles In use $900 a month"]
     expect tab.is_visible("No other service needs it.")
     tab.click("Services")
-    expect tab.texts(css("tbody tr")).has("Polls In use 3 1 $50")
+    expect table_rows(tab).has("Polls In use 3 1 $50")
   })
 }
 

@@ -5,18 +5,10 @@ import ./main { play }
 import ./testing/accounts { invited }
 import ./testing/actions { add_piece, add_service, set_needs, shutting_down }
 import ./testing/desks { sample_desk, small_desk }
-import ./testing/lookups { desk_seen_by, find_piece, find_service, needs_of }
-import ./testing/screens { open_piece, open_service }
+import ./testing/lookups { desk_seen_by, find_service, needs_of, services_of }
+import ./testing/screens { needs_field, open_piece, open_service, table_rows, uses_field }
 
 with scenarios, test_tabs
-
-const uses_field = "Services it uses"
-const needs_field = "Services it needs (optional)"
-
-fn services_of(client: TestClient, title: Str) -> List<Text> {
-  ids = find_piece(client, title).details.service_ids
-  desk_seen_by(client).services.filter(it => ids.has(it.id)).map(it => Text(it.details.name))
-}
 
 // Opens Add a piece, and fills in all but the services.
 fn new_piece_form(dev: TestClient, title: Str) -> BrowserTab {
@@ -42,7 +34,7 @@ test "a new piece lists the service whose name was typed and tabbed past" {
     tab.type("Hours to freeze it", "3")
     tab.click("Add")
     expect services_of(dev, "Best pizza poll") == ["Reader polls"]
-    expect dev.open_tab("/").texts(css("tbody tr")).has("Reader polls 1 live piece $95 3 h $31.67")
+    expect table_rows(dev.open_tab("/")).has("Reader polls 1 live piece $95 3 h $31.67")
   })
 }
 
@@ -53,7 +45,7 @@ test "an edited piece gains the service whose name was typed" {
     tab.click("Edit")
     tab.type(uses_field, "Geocoding API")
     tab.click("Save")
-    expect services_of(dev, "City salaries 2014") == ["Geocoding API", "Search cluster"]
+    expect services_of(dev, "City salaries 2014") == ["Search cluster", "Geocoding API"]
   })
 }
 
@@ -177,11 +169,11 @@ test "a typed service isn't lost to someone else's change of the same list" {
 
 // ## Any typing, in any of the forms
 
-table Form     | field: Str                     | first_field: Str {
-  new_piece    | "Services it uses"             | "Title"
-  edit_piece   | "Services it uses"             | "Title"
-  new_service  | "Services it needs (optional)" | "Name"
-  edit_service | "Services it needs (optional)" | "Name"
+table Form     | field: Str  | first_field: Str {
+  new_piece    | uses_field  | "Title"
+  edit_piece   | uses_field  | "Title"
+  new_service  | needs_field | "Name"
+  edit_service | needs_field | "Name"
 }
 
 // Whichever form this opens, it would save something called "Subject".

@@ -1,10 +1,10 @@
 import test_tabs { css, role }
 import server/scenarios
 import ./main { play }
-import ./services
+import ./testing/actions { deleting }
 import ./testing/desks { small_desk }
-import ./testing/lookups { find_piece, find_service }
-import ./testing/screens { open_piece }
+import ./testing/lookups { find_piece }
+import ./testing/screens { open_piece, stats, table_rows, uses_field }
 
 with scenarios
 
@@ -44,7 +44,7 @@ test "a developer lists a piece once, even if the reply is lost" with test_tabs 
     tab.click("Add a piece")
     tab.type("Title", "Budget quiz")
     for name in ["Tiles", "Polls"] {
-      tab.type("Services it uses", name.first_bytes(3))
+      tab.type(uses_field, name.first_bytes(3))
       tab.click(role(:option, name))
     }
 
@@ -61,7 +61,7 @@ test "a developer lists a piece once, even if the reply is lost" with test_tabs 
     tab.set_network(:lost_reply(1))
     tab.click("Add")
     test_tabs.wait(45s)
-    expect tab.texts(css("tbody tr")) == [
+    expect table_rows(tab) == [
       "Budget quiz Polls, Tiles Live 2016 1,250 1.5 h",
       "Election night Video Live 10 h",
       "Flood map Tiles Live 4 h",
@@ -82,7 +82,7 @@ test "a developer edits, freezes, thaws and deletes a piece from its screen" wit
     tab.click("Edit")
     tab.type("Hours to freeze it", "2.25")
     tab.click("Save")
-    expect tab.texts(css(".stats > div")) == ["Time to freeze 2.25 h"]
+    expect stats(tab) == ["Time to freeze 2.25 h"]
 
     tab.click("Mark frozen")
     expect tab.is_visible("Marked frozen by dev on Mar 1, 2027.")
@@ -103,13 +103,13 @@ test "a service that's deleted while the form is open can be taken off it" with 
     dev = small_desk()
     tab = open_piece(dev, "Flood map")
     tab.click("Edit")
-    tab.type("Services it uses", "pol")
+    tab.type(uses_field, "pol")
     tab.click(role(:option, "Polls"))
-    dev.send(Server.services.delete(Seen.of(find_service(dev, "Polls"))))
+    dev.send(deleting(dev, "Polls"))
     test_tabs.wait(5s)
     tab.click("Save")
     expect tab.is_visible("One of its services has been deleted.")
-    tab.press_in("Services it uses", "backspace")
+    tab.press_in(uses_field, "backspace")
     tab.click("Save")
     expect tab.count(css("dialog")) == 0
   })

@@ -8,11 +8,12 @@ import ./testing/accounts { invited, signed_in }
 import ./testing/actions { editor_protecting, freezing, needing, set_needs, shutting_down }
 import ./testing/desks { layered_desk, sample_desk, small_desk }
 import ./testing/lookups { desk_seen_by, find_piece }
-import ./testing/screens { open_piece }
+import ./testing/screens {
+  bill, freed_services, header_buttons, history_lines, open_piece, saving, still_paid_for,
+  table_rows,
+}
 
 with scenarios, test_tabs
-
-fn bill(tab: BrowserTab) -> List<Text> { tab.texts(css(".bill > div")) }
 
 test "an empty desk says where to begin" {
   play(() => {
@@ -25,7 +26,7 @@ test "an empty desk says where to begin" {
 test "services are ranked by money saved per hour, and not by cost" {
   play(() => {
     tab = small_desk().open_tab("/")
-    expect tab.texts(css("tbody tr")) == [
+    expect table_rows(tab) == [
       "Polls No live piece uses it $50 Shut down",
       "Database 2 live pieces · also frees Search $600 3 h $200.00",
       "Tiles 2 live pieces $900 6 h $150.00",
@@ -45,7 +46,7 @@ test "the ranking and the bill follow a protection, a freeze and a shutdown" {
     tab = dev.open_tab("/")
     tab.click("Shut down Search")
     tab.click("Shut it down")
-    expect tab.texts(css("tbody tr")) == [
+    expect table_rows(tab) == [
       "Polls No live piece uses it $50 Shut down",
       "Database 1 live piece $600 2 h $300.00",
       "Video 1 live piece $1,200 10 h $120.00",
@@ -65,7 +66,10 @@ test "the ranking and the bill follow a protection, a freeze and a shutdown" {
 
 // ## The preview
 
-pub fn saving(tab: BrowserTab) -> Text { tab.texts(css(".saving p")).join(" | ") }
+fn ask_for(tab: BrowserTab, hours: Str) {
+  tab.type("Hours to spare", hours)
+  tab.click("Suggest")
+}
 
 test "a viewer sees a service count only once its last live piece is ticked" {
   play(() => {
@@ -74,7 +78,7 @@ test "a viewer sees a service count only once its last live piece is ticked" {
     tab.click("By piece")
     tab.click("Tick Rent map")
     expect saving(tab) == "$0 a month | $0 a year, for 2 h of work. | Each hour saves $0 a month."
-    expect tab.texts(css(".missed li")) == [
+    expect still_paid_for(tab) == [
       "Database, $600 Still used by “School finder” +1 h",
       "Tiles, $900 Still used by “Flood map” +4 h",
     ]
@@ -83,7 +87,7 @@ test "a viewer sees a service count only once its last live piece is ticked" {
     expect tab.is_checked("Tick School finder")
     expect tab.count(css(".strip > .struck")) == 2
     expect tab.attribute(css(".strip > .struck:last-child"), "data-tip") == "Search, $100"
-    expect tab.texts(css(".freed li")) == ["Database $600", "Search $100"]
+    expect freed_services(tab) == ["Database $600", "Search $100"]
     expect saving(tab)
       == "$700 a month | $8,400 a year, for 3 h of work. | Each hour saves $233.33 a month."
 
@@ -98,7 +102,7 @@ test "a viewer sees a service count only once its last live piece is ticked" {
     tab.click("3 pieces ticked")
     tab.click("Untick Rent map")
     expect tab.texts(css(".ticked li")) == ["Flood map 4 h", "School finder 1 h"]
-    expect tab.texts(css(".freed li")) == ["Search $100"]
+    expect freed_services(tab) == ["Search $100"]
     expect not tab.is_visible("Mark frozen") and not tab.is_visible("Shut down Polls")
   })
 }
@@ -107,7 +111,7 @@ test "unticking a service takes off its shared pieces too, and Clear takes off t
   play(() => {
     tab = small_desk().open_tab("/")
     for name in ["Database", "Tiles", "Tiles"] { tab.click("Tick every piece on {name}") }
-    expect tab.texts(css(".freed li")) == ["Search $100"]
+    expect freed_services(tab) == ["Search $100"]
     tab.click("Clear")
     expect saving(tab).starts_with("$0 a month | Tick some")
   })
@@ -143,7 +147,7 @@ test "ticks outlast a search, and never take in a protected piece" {
     wait(1s)
     tab.click("Tick all that match")
     expect saving(tab).starts_with("$1,200 a month | $14,400 a year, for 12 h")
-    expect tab.texts(css(".missed li"))[1] == "Tiles, $900 Held by “Flood map”"
+    expect still_paid_for(tab)[1] == "Tiles, $900 Held by “Flood map”"
     expect tab.count(css(".preview .alert")) == 0
   })
 }
@@ -190,23 +194,16 @@ test "a suggestion replaces the ticks, unless nothing fits" {
   play(() => {
     tab = small_desk().open_tab("/")
     tab.click("Tick every piece on Video")
-    tab.type("Hours to spare", "0.5")
-    tab.click("Suggest")
+    ask_for(tab, "0.5")
     expect tab.is_visible("No paid service can be freed in 0.5 h.")
-    expect tab.texts(css(".freed li")) == ["Video $1,200"]
+    expect freed_services(tab) == ["Video $1,200"]
 
-    tab.type("Hours to spare", "10")
-    tab.click("Suggest")
-    expect tab.texts(css(".freed li")) == ["Database $600", "Search $100", "Tiles $900"]
+    ask_for(tab, "10")
+    expect freed_services(tab) == ["Database $600", "Search $100", "Tiles $900"]
   })
 }
 
 // ## Suggestions on larger desks
-
-fn ask_for(tab: BrowserTab, hours: Str) {
-  tab.type("Hours to spare", hours)
-  tab.click("Suggest")
-}
 
 fn says_it_guessed(tab: BrowserTab) -> Bool { tab.screen().contains("a better set may exist") }
 
@@ -306,7 +303,7 @@ test "a service is ranked by the pieces that depend on it, each counted once" {
     tab = layered_desk().open_tab("/")
     expect bill(tab)[..2]
       == ["Monthly bill $8,778.99 $105,347.88 a year", "Unused $95 can be shut down now"]
-    rows = tab.texts(css("tbody tr"))
+    rows = table_rows(tab)
     at = rows.find_where(it => it.starts_with("Apps database")) else panic("it isn't ranked")
     expect rows[at]
       == "Apps database 6 live pieces · also frees Quiz backend, Legacy app server $1,410 39.5 h $35.70"
@@ -329,7 +326,7 @@ test "the preview and a suggestion follow needs to any depth" {
     tab.click("Tick every piece on Legacy app server")
     expect saving(tab).starts_with("$760 a month | $9,120 a year, for 37 h")
     quizzes = "“Draw the unemployment line” and “How well do you know the harbor?”"
-    expect tab.texts(css(".missed li")) == [
+    expect still_paid_for(tab) == [
       "Apps database, $1,410 Still used by {quizzes} +2.5 h",
       "Quiz backend, $189 Still used by {quizzes} +2.5 h",
       "Search cluster, $640 Still used by “City salaries 2014” +3 h",
@@ -374,25 +371,25 @@ test "an unused service doesn't stop what it needs from being saved, but has to 
   play(() => {
     dev = layered_desk()
     set_needs(dev, "Reader polls", ["Live scores feed"])
-    expect dev.open_tab("/history").texts(css(".history p"))[..2]
+    expect history_lines(dev.open_tab("/history"))[..2]
       == ["devika edited Reader polls", "devika edited Elections database"]
     tab = dev.open_tab("/")
-    expect tab.texts(css("tbody tr"))[0] == "Reader polls No live piece uses it $95 Shut down"
+    expect table_rows(tab)[0] == "Reader polls No live piece uses it $95 Shut down"
     tab.click("Tick every piece on Live scores feed")
     expect saving(tab).starts_with("$540 a month")
     for button in ["Mark frozen", "Yes, mark frozen"] { tab.click(button) }
 
     waiting = "Waits for Reader polls to be shut down"
     for reader in [copy tab, invited("vi").0.open_tab("/")] {
-      expect reader.texts(css("tbody tr"))[0] == "Live scores feed {waiting} $540 Unused"
+      expect table_rows(reader)[0] == "Live scores feed {waiting} $540 Unused"
     }
 
     tab.click("Live scores feed")
     expect tab.texts(css("main .alert")) == ["{waiting}."]
-    expect tab.texts(css("main header button")) == ["Edit", "Replace"]
+    expect header_buttons(tab) == ["Edit", "Replace"]
     dev.send(shutting_down(dev, "Reader polls"))
     wait(5s)
     expect tab.count(css("main .alert")) == 0
-    expect tab.texts(css("main header button")) == ["Edit", "Shut down"]
+    expect header_buttons(tab) == ["Edit", "Shut down"]
   })
 }

@@ -9,6 +9,7 @@ import ./testing/accounts { invited, signed_in }
 import ./testing/actions { deleting, freezing, restoring, shutting_down }
 import ./testing/desks { layered_desk, sample_desk, small_desk }
 import ./testing/lookups { desk_seen_by, find_piece }
+import ./testing/screens { freed_services, stats, table_rows }
 
 with scenarios
 
@@ -23,7 +24,7 @@ test "an editor reviews a developer's plan, whose figures follow the desk" with 
     tab.click("Save as a plan")
     tab.type("Name", "Spring")
     tab.click("Save")
-    expect tab.texts(css(".stats > div")) == [
+    expect stats(tab) == [
       "Still to save each month $1,600 Database, Search, Tiles",
       "Work left 7 h 3 pieces",
       "Frozen 0 of 3",
@@ -35,7 +36,7 @@ test "an editor reviews a developer's plan, whose figures follow the desk" with 
     review.click("Protect Flood map")
     review.type("Why must it stay interactive?", "It's flood season.")
     review.click("Protect it")
-    expect review.texts(css(".stats > div")) == [
+    expect stats(review) == [
       "Still to save each month $700 Database, Search",
       "Work left 1 h 1 piece",
       "Frozen 1 of 3",
@@ -51,7 +52,7 @@ test "an editor reviews a developer's plan, whose figures follow the desk" with 
     expect (review.attribute(css("article .bar > span"), "style") else "").contains("33%")
     review.click("Spring")
     review.click("Open in the planner")
-    expect review.texts(css(".freed li")) == ["Database $600", "Search $100"]
+    expect freed_services(review) == ["Database $600", "Search $100"]
     expect review.is_visible("Protected, so left out: “Flood map”.")
 
     tab.click("Delete")
@@ -90,16 +91,16 @@ fn expect_ready(page: BrowserTab, list: BrowserTab, services: List<Text>, total:
   wait(5s)
   expect page.texts(css(".ready li")) == services
   if total is some(figure) {
-    expect page.texts(css(".stats > div")).has("Ready to shut down {figure} still paid each month")
+    expect stats(page).has("Ready to shut down {figure} still paid each month")
     expect list.texts(css("article p")).has("{figure} a month ready to shut down.")
   } else {
     expect not (page.screen() + list.screen()).lower_ascii().contains("shut down")
   }
 }
 
-fn expect_left(page: BrowserTab, saving: Str, work: Str) {
-  stats = page.texts(css(".stats > div"))
-  expect stats.has("Still to save each month {saving}") and stats.has("Work left {work}")
+fn expect_left(page: BrowserTab, to_save: Str, work: Str) {
+  expect stats(page).has("Still to save each month {to_save}")
+  expect stats(page).has("Work left {work}")
 }
 
 test "a plan shows the services that its frozen pieces have left running" with test_tabs {
@@ -176,15 +177,15 @@ test "a plan lists its ready services in an order in which they can be shut down
       ["Legacy app server $760", "Quiz backend $189", "Apps database {both} $1,410"],
       "$2,359",
     )
-    expect planner.texts(css("tbody tr")).has("Apps database {both} $1,410 Unused")
-    expect planner.texts(css("tbody tr"))
+    expect table_rows(planner).has("Apps database {both} $1,410 Unused")
+    expect table_rows(planner)
       .any(it => it.starts_with("Backup storage 3 live pieces") and it.contains("$60 11 h"))
     expect dev.send(shutting_down(dev, "Apps database")) fails e and e.kind is :invalid
 
     dev.send(shutting_down(dev, "Legacy app server"))
     one = "Waits for Quiz backend to be shut down"
     expect_ready(page, list, ["Quiz backend $189", "Apps database {one} $1,410"], "$1,599")
-    expect planner.texts(css("tbody tr")).has("Apps database {one} $1,410 Unused")
+    expect table_rows(planner).has("Apps database {one} $1,410 Unused")
     expect dev.send(shutting_down(dev, "Apps database")) fails e
       and e.message.starts_with("Quiz backend is running")
 

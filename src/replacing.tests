@@ -11,8 +11,10 @@ import ./testing/actions {
   shutting_down,
 }
 import ./testing/desks { sample_desk, small_desk }
-import ./testing/lookups { desk_seen_by, find_piece, find_service, needs_of }
-import ./testing/screens { open_service }
+import ./testing/lookups {
+  desk_seen_by, find_piece, find_service, needs_of, newest_entries, services_of,
+}
+import ./testing/screens { bill, header_buttons, history_lines, open_service, saving, stats }
 
 with scenarios
 
@@ -37,17 +39,6 @@ fn moving_desk() -> TestClient {
 fn replacing(dev: TestClient, old_name: Str, new_name: Str) -> ExportCall<()> {
   (old_id, new_id) = (find_service(dev, old_name).id, find_service(dev, new_name).id)
   Server.replacing.replace(old_id, Seen.of(moving_on(desk_seen_by(dev), old_id)), new_id)
-}
-
-// In the order that they're saved in.
-fn services_of(client: TestClient, title: Str) -> List<Text> {
-  all = desk_seen_by(client).services
-  find_piece(client, title).details.service_ids
-    .map(id => Text(all.first_where(it => it.id == id)?.details.name else panic("it isn't listed")))
-}
-
-fn newest_entries(client: TestClient) -> List<history.Entry> {
-  client.send(Server.history.page(none, none)).entries
 }
 
 // Makes the call, and returns the name in each entry that it adds to the history.
@@ -274,7 +265,7 @@ test "other edits to what's moving don't stop it, and aren't undone" {
     set_needs(dev, "Polls", ["Tiles", "Search"])
     expect edits_made_by(dev, late) == ["Polls", "Rent map", "Water map"]
     expect find_piece(dev, "Water map").details.hours == 9
-    expect needs_of(dev, "Polls") == ["Search", "Video"]
+    expect needs_of(dev, "Polls") == ["Video", "Search"]
   })
 }
 
@@ -356,15 +347,13 @@ fn choosing(dev: TestClient, old_name: Str, new_name: Str) -> BrowserTab {
 
 fn shown_moving(tab: BrowserTab) -> List<Text> { tab.texts(css(".moving h3, .moving li")) }
 
-fn buttons(tab: BrowserTab) -> List<Text> { tab.texts(css("main header button")) }
-
 fn expect_figures(dev: TestClient, name: Str, pieces: Int, hours: Str, rate: Str) {
-  expect open_service(dev, name).texts(css(".stats > div"))[1..]
+  expect stats(open_service(dev, name))[1..]
     == ["Live pieces {pieces}", "Time to freeze them {hours} h", "Each hour saves {rate} a month"]
 }
 
 fn expect_bill(dev: TestClient, unused: Str) {
-  expect dev.open_tab("/").texts(css(".bill > div"))[..2]
+  expect bill(dev.open_tab("/"))[..2]
     == ["Monthly bill $9,258.99 $111,107.88 a year", "Unused {unused} can be shut down now"]
 }
 
@@ -372,7 +361,7 @@ fn expect_bill(dev: TestClient, unused: Str) {
 fn tick_row(dev: TestClient, name: Str) -> Text {
   tab = dev.open_tab("/")
   tab.click("Tick every piece on {name}")
-  tab.texts(css(".saving p")).join(" | ")
+  saving(tab)
 }
 
 test "a developer sees which pieces will move, and the figures and plans follow" with test_tabs {
@@ -381,17 +370,17 @@ test "a developer sees which pieces will move, and the figures and plans follow"
     expect_bill(dev, "$635")
     plan_id = dev.send(Server.plans.add(maps.map(it => find_piece(dev, it).id), "Maps"))
     plan = dev.open_tab("/plans/{plan_id}")
-    expect plan.texts(css(".stats > div"))[0] == "Still to save each month $1,450 Map tile server"
+    expect stats(plan)[0] == "Still to save each month $1,450 Map tile server"
 
     tab = choosing(dev, "Map tile server", "Static tiles")
     expect shown_moving(tab)[0] == "4 pieces will move" and shown_moving(tab)[1..] == maps
     tab.click("Replace it")
     expect tab.is_visible("Moved 4 pieces off Map tile server.")
-    expect shown_moving(tab).is_empty() and buttons(tab) == ["Delete", "Edit", "Shut down"]
+    expect shown_moving(tab).is_empty() and header_buttons(tab) == ["Delete", "Edit", "Shut down"]
     expect_figures(dev, "Static tiles", 4, "16.5", "$2.42")
     expect_bill(dev, "$2,045")
     plan.reload()
-    expect plan.texts(css(".stats > div"))[0] == "Still to save each month $40 Static tiles"
+    expect stats(plan)[0] == "Still to save each month $40 Static tiles"
   })
 }
 
@@ -445,7 +434,7 @@ test "what's frozen or shut down isn't shown as moving, or offered" with test_ta
     expect shown_moving(tab) == ["1 service will move", "Legacy app server"]
     tab.click("Replace it")
     expect_figures(dev, "Managed database", 3, "32", "$15.63")
-    expect buttons(tab) == ["Edit", "Shut down"]
+    expect header_buttons(tab) == ["Edit", "Shut down"]
   })
 }
 
@@ -453,16 +442,16 @@ test "Replace is offered to developers and admins, when there's something to mov
   play(() => {
     dev = moving_desk()
     for client in [copy dev, signed_in("admin")] {
-      expect buttons(open_service(client, "Map tile server")) == ["Edit", "Replace"]
+      expect header_buttons(open_service(client, "Map tile server")) == ["Edit", "Replace"]
     }
 
     for other in [invited("edith", :editor).0, invited("vi").0] {
-      expect buttons(open_service(other, "Map tile server")).is_empty()
+      expect header_buttons(open_service(other, "Map tile server")).is_empty()
     }
 
-    expect buttons(open_service(dev, "Reader polls")) == ["Delete", "Edit", "Shut down"]
+    expect header_buttons(open_service(dev, "Reader polls")) == ["Delete", "Edit", "Shut down"]
     retire_quizzes(dev)
-    expect buttons(open_service(dev, "Quiz backend")) == ["Edit", "Mark as running again"]
+    expect header_buttons(open_service(dev, "Quiz backend")) == ["Edit", "Mark as running again"]
   })
 }
 
@@ -516,9 +505,9 @@ test "a shutdown takes its cost off the bill, even if a dearer service replaced 
     dev = sample_desk()
     tab = after_replacing_video(dev, 2_500)
     expect tab.is_visible("Video streaming is shut down, which takes $26,400 a year off the bill.")
-    expect tab.texts(css(".history p"))[0]
+    expect history_lines(tab)[0]
       == "devika shut down Video streaming, which took $2,200 a month off the bill"
-    figures = dev.open_tab("/").texts(css(".bill > div"))
+    figures = bill(dev.open_tab("/"))
     expect figures[0] == "Monthly bill $7,608.99 $91,307.88 a year"
     expect figures[4] == "No longer paid $2,200 $26,400 a year"
   })

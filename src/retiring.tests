@@ -4,7 +4,7 @@ import server/scenarios { TestClient }
 import ../share/piece { PieceDetails }
 import ./main { play }
 import ./protections
-import ./testing/actions { editor_protecting, freezing, shutting_down }
+import ./testing/actions { editor_protecting, freezing, restoring, shutting_down }
 import ./testing/desks { small_desk }
 import ./testing/lookups { desk_seen_by, find_piece, find_service }
 
@@ -82,7 +82,7 @@ test "a piece isn't thawed until its services are running again" {
     thawing = Server.retiring.thaw(Seen.of(find_piece(dev, "Election night")))
     expect dev.send(thawing) fails e
       and e.message == "Video has been shut down, so a live piece can't use it."
-    dev.send(Server.retiring.restore(Seen.of(find_service(dev, "Video"))))
+    dev.send(restoring(dev, "Video"))
     dev.send(thawing)
   })
 }

@@ -2,9 +2,10 @@ import test_tabs { css }
 import server/scenarios
 import ./main { play }
 import ./testing/accounts { invited }
-import ./testing/actions { editor_protecting, freezing, shutting_down }
+import ./testing/actions { deleting, editor_protecting, freezing, shutting_down }
 import ./testing/desks { small_desk }
 import ./testing/lookups { find_service }
+import ./testing/screens { stats, table_rows }
 
 with scenarios
 
@@ -32,11 +33,11 @@ test "a developer lists a service, and is told of each mistake" with test_tabs {
 test "a service is deleted only if no piece lists it" {
   play(() => {
     dev = small_desk()
-    expect dev.send(Server.services.delete(Seen.of(find_service(dev, "Search")))) fails e
+    expect dev.send(deleting(dev, "Search")) fails e
       and e.message == "“School finder” lists Search, so it can't be deleted."
-    deleting = Server.services.delete(Seen.of(find_service(dev, "Polls")))
-    dev.send(deleting)
-    expect dev.send(deleting) fails e and e.message == "That service has been deleted."
+    call = deleting(dev, "Polls")
+    dev.send(call)
+    expect dev.send(call) fails e and e.message == "That service has been deleted."
   })
 }
 
@@ -47,7 +48,7 @@ test "the list and each service's screen show where it stands" with test_tabs {
     dev.send(shutting_down(dev, "Polls"))
     tab = editor.open_tab("/services")
     expect not tab.is_visible("Add a service")
-    expect tab.texts(css("tbody tr")) == [
+    expect table_rows(tab) == [
       "Video Held 1 0 $1,200",
       "Tiles In use 2 0 $900",
       "Database In use 1 1 $600",
@@ -56,7 +57,7 @@ test "the list and each service's screen show where it stands" with test_tabs {
     ]
 
     tab.click("Database")
-    expect tab.texts(css(".stats > div")) == [
+    expect stats(tab) == [
       "Monthly cost $600 $7,200 a year",
       "Live pieces 1",
       "Time to freeze them 2 h",
