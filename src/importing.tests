@@ -458,6 +458,128 @@ test "an unknown heading with nothing under it doesn't hold up an import" with t
   })
 }
 
+test "two columns with no heading can be left out, but not two with the same one" with test_tabs {
+  play(() => {
+    dev = sample_desk()
+    tab = importing(dev, "/services", ["Name,Cost,,", "Fonts,40,Ann,Bo"])
+    expect named_columns(tab) == ["column 3 (no heading)", "column 4 (no heading)"]
+    tab.click("Go ahead without them")
+    expect find_service(dev, "Fonts").details.monthly_cost == 40
+
+    expect importing(dev, "/services", ["Name,Cost,Notes,Notes", "Charts,60,Ann,Bo"])
+      .is_visible("Row 2: It has two cells under “notes”. Nothing was imported.")
+  })
+}
+
+// ## What an import can't notice
+
+test "a Total row is imported as a service" with test_tabs {
+  play(() => {
+    dev = sample_desk()
+    expect dev.send(Server.importing.add_services("Name,Cost\nFonts,40\nCharts,60\nTotal,100")) == 3
+    expect bill(dev.open_tab("/"))[..2]
+      == ["Monthly bill $7,508.99 $90,107.88 a year", "Unused $295 can be shut down now"]
+  })
+}
+
+test "an unquoted comma can shift a number between the views and the hours" {
+  play(() => {
+    dev = small_desk()
+    _ = pieces_anyway(dev, "Title,Services,Views,Hours,Notes\nQuiz,Polls,1,200,2")
+    details = find_piece(dev, "Quiz").details
+    expect details.monthly_views == 1 and details.hours == 200
+  })
+}
+
+// ## A sheet with several faults
+
+test "a semicolon in a name is found before a bad cell of a piece, but after one of a service" {
+  play(() => {
+    dev = sample_desk()
+    _ = add_service(dev, "Tiles; Bom", 10)
+    before = desk_seen_by(dev)
+    pieces = "Title,Hours,Services\nMap,soon,Reader polls\nQuiz,1,Tiles; Bom"
+    expect dev.send(Server.importing.add_pieces(pieces)) fails e
+      and e.message.starts_with("Row 3: “Tiles; Bom” has a semicolon in its name")
+    services = "Name,Cost,Needs\nQueue,20,Tiles; Bom\nMail,lots,"
+    expect dev.send(Server.importing.add_services(services)) fails e
+      and e.message.starts_with("Row 3: “cost” needs an amount")
+    expect desk_seen_by(dev) == before
+  })
+}
+
+// The small desk, with a service that's shut down, and one that has a semicolon in its name.
+fn awkward_desk() -> TestClient {
+  dev = small_desk()
+  dev.send(shutting_down(dev, "Polls"))
+  _ = add_service(dev, "A; B", 10)
+  dev
+}
+
+// In each of these two, a sheet is refused for its first fault in the list, which is then mended.
+test "a sheet of services is refused for its faults in a fixed order" {
+  play(() => {
+    dev = awkward_desk()
+    var pasted = """
+      Name,Cost,Needs,Purpose,Owner
+      Loop,1,Loop,,
+      Queue,1,Polls; Redis,Search,
+      Mail,1,A; B,,
+      Tiles,lots,,,
+      Fonts,1,,,Ann
+      Maps,1,200,,
+      Charts,1,,,,Extra
+      """
+    for (problem, fault, mended) in [
+      ("Row 8: It has more cells", ",Extra", ""),
+      ("Row 7: 1,200 could be one number", "1,200", "1200"),
+      ("This would leave out “Owner”", "Ann", ""),
+      ("Row 5: “cost” needs", "lots", "1"),
+      ("Row 5: There's already a service", "Tiles", "Cache"),
+      ("Row 4: “A; B” has a semicolon", "A; B", ""),
+      ("Row 3: No service is called Redis", "; Redis", ""),
+      ("Row 3: Search is in the cell after", "Search", ""),
+      ("Row 3: Polls has been shut down", "Polls", ""),
+      ("Row 2: Loop can't need itself", "1,Loop", "1,"),
+    ] {
+      expect dev.send(Server.importing.add_services(pasted)) fails e
+        and e.message.starts_with(problem)
+      pasted = pasted.replace(fault, mended)
+    }
+
+    expect dev.send(Server.importing.add_services(pasted)) == 7
+  })
+}
+
+test "a sheet of pieces is refused for its faults in a fixed order" {
+  play(() => {
+    dev = awkward_desk()
+    var pasted = """
+      Title,Hours,Services,Year,Owner
+      Rent map,soon,;,Search,
+      Quiz,1,A; B,,
+      Game,1,Tiles,,Ann
+      """
+    for (problem, fault, mended) in [
+      ("This would leave out “Owner”", "Ann", ""),
+      ("Row 3: “A; B” has a semicolon", "A; B", "Tiles"),
+      ("Row 2: “hours” needs", "soon", "1"),
+      ("Row 2: It names no service", ";", "Polls; Redis"),
+      ("Row 2: No service is called Redis", "; Redis", ""),
+      ("Row 2: Search is in the cell after", "Search", "long ago"),
+      ("Row 2: “year” needs", "long ago", "2016"),
+      ("Row 2: There's already a piece", "Rent map", "Map"),
+      ("Row 2: Polls has been shut down", "Polls", "Video"),
+    ] {
+      expect dev.send(Server.importing.add_pieces(pasted)) fails e
+        and e.message.starts_with(problem)
+      pasted = pasted.replace(fault, mended)
+    }
+
+    expect dev.send(Server.importing.add_pieces(pasted)) == 3
+  })
+}
+
 // ## Generated sheets
 // Each test draws records, writes them out as a spreadsheet would, and expects the same ones back.
 

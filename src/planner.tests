@@ -213,6 +213,31 @@ fn expect_ticked(tab: BrowserTab, count: Str, figures: Str, freed: List<Text>) {
   expect tab.texts(css(".freed li > div")) == freed
 }
 
+// README.md walks through this one, with the same figures.
+test "on the sample desk, ten hours of freezing take $729 off the monthly bill" {
+  play(() => {
+    tab = sample_desk().open_tab("/")
+    expect bill(tab)[..2]
+      == ["Monthly bill $7,308.99 $87,707.88 a year", "Unused $95 can be shut down now"]
+    ask_for(tab, "10")
+    freed: List<Text> = ["Live scores feed", "Quiz backend"]
+    expect_ticked(tab, "5 pieces", "$729 a month | $8,748 a year, for 10 h", freed)
+    [missed] = still_paid_for(tab) else panic("just one service is missed")
+    expect missed.starts_with("Legacy app server, $760") and missed.ends_with(" +32 h")
+
+    for button in ["Mark frozen", "Yes, mark frozen"] { tab.click(button) }
+    expect bill(tab)[1] == "Unused $824 can be shut down now"
+    for name in freed {
+      tab.click("Shut down {name}")
+      tab.click("Shut it down")
+    }
+
+    expect bill(tab)[..2]
+      == ["Monthly bill $6,579.99 $78,959.88 a year", "Unused $95 can be shut down now"]
+    expect bill(tab)[4] == "No longer paid $729 $8,748 a year"
+  })
+}
+
 test "on the sample desk, a suggestion saves the most that its hours can" {
   play(() => {
     tab = sample_desk().open_tab("/")
@@ -262,6 +287,10 @@ fn crowded_desk() -> TestClient {
     pieces.add("\nOwn {number},10,Large {number}")
   }
 
+  imported_desk(services, pieces)
+}
+
+fn imported_desk(services: Str, pieces: Str) -> TestClient {
   (dev, _) = invited("dev", :developer)
   _ = dev.send(Server.importing.add_services(services))
   _ = dev.send(Server.importing.add_pieces(pieces))
@@ -292,6 +321,23 @@ test "it says so for as long as the suggested ticks are unchanged" {
     expect says_it_guessed(tab)
     tab.click(each("Clear", "Tick every piece on Large 1"))
     expect not says_it_guessed(tab)
+  })
+}
+
+test "a guess can save less than half of what the best set would" {
+  play(() => {
+    var services = "Name,Cost", pieces = "Title,Hours,Services"
+    for n in 1..=10 {
+      services.add("\nOwn {n},50\nA{n},40\nB{n},40\nC{n},40")
+      pieces.add("\nSingle {n},1,Own {n}\nTriple {n},1,A{n};B{n};C{n}")
+    }
+
+    tab = imported_desk(services, pieces).open_tab("/")
+    ask_for(tab, "10")
+    expect saving(tab).starts_with("$570 a month") and says_it_guessed(tab)
+    for button in ["Clear", "By piece"] { tab.click(button) }
+    for n in 1..=10 { tab.click("Tick Triple {n}") }
+    expect saving(tab).starts_with("$1,200 a month | $14,400 a year, for 10 h")
   })
 }
 

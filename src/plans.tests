@@ -3,6 +3,7 @@ import test_tabs { BrowserTab, css }
 import server/scenarios { TestClient, wait }
 import ./importing
 import ./main { play }
+import ./pieces
 import ./retiring
 import ./protections
 import ./testing/accounts { invited, signed_in }
@@ -77,6 +78,26 @@ test "a viewer can't save a plan, and only its author or an admin can delete one
     expect dev.send(removing) fails e and e.message == "That plan has been deleted."
     expect dev.send(Server.plans.add([], "Empty")) fails e and e.kind is :invalid
     expect dev.send(Server.plans.add(["gone"], "Stale")) fails e and e.kind is :invalid
+  })
+}
+
+test "a plan's figures leave out its deleted pieces" with test_tabs {
+  play(() => {
+    dev = sample_desk()
+    titles: [Str] = ["Marathon tracker 2018", "Every shot of the title run"]
+    (page, list) = (dev.open_tab("/plans/{save_plan(dev, titles)}"), dev.open_tab("/plans"))
+    expect_left(page, "$540 Live scores feed", "2.5 h 2 pieces")
+
+    dev.send(Server.pieces.delete(Seen.of(find_piece(dev, titles[0]))))
+    expect_ready(page, list, [], none)
+    expect_left(page, "$540 Live scores feed", "1.5 h 1 piece")
+    expect stats(page).last() == "Frozen 0 of 1" and list.is_visible("0 of 1 frozen")
+
+    dev.send(Server.pieces.delete(Seen.of(find_piece(dev, titles[1]))))
+    expect_ready(page, list, [], none)
+    expect_left(page, "$0", "0 h 0 pieces")
+    expect page.is_visible("Its pieces have all been deleted.")
+    expect list.is_visible("Nothing is left to freeze.")
   })
 }
 

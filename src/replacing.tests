@@ -14,7 +14,10 @@ import ./testing/desks { sample_desk, small_desk }
 import ./testing/lookups {
   desk_seen_by, find_piece, find_service, needs_of, newest_entries, services_of,
 }
-import ./testing/screens { bill, header_buttons, history_lines, open_service, saving, stats }
+import ./testing/screens {
+  bill, header_buttons, history_lines, listed_under, open_piece, open_service, saving, stats,
+  table_rows,
+}
 
 with scenarios
 
@@ -487,6 +490,40 @@ test "the dialog says what has got in the way since it was opened" with test_tab
     tab.click(css("[role=option]", text: "Reader polls"))
     tab.click("Replace it")
     expect tab.has_text(css("dialog"), "“{maps[0]}” is protected and depends on Map tile server")
+  })
+}
+
+test "if someone else has moved everything, the dialog says so and keeps its old list"
+    with test_tabs {
+  play(() => {
+    (dev, (other, _)) = (sample_desk(), invited("dan", :developer))
+    tab = choosing(dev, "Map tile server", "Reader polls")
+    other.send(replacing(other, "Map tile server", "Search cluster"))
+    wait(5s)
+    tab.click("Replace it")
+    expect tab.has_text(css("dialog"), "Nothing uses Map tile server, so there's nothing to move.")
+    expect shown_moving(tab)[0] == "4 pieces will move" and shown_moving(tab)[1..] == maps
+    expect table_rows(dev.open_tab("/")).has("Reader polls No live piece uses it $95 Shut down")
+  })
+}
+
+test "a frozen piece keeps what it listed, but what's under that follows a replacement"
+    with test_tabs {
+  play(() => {
+    dev = sample_desk()
+    _ = add_service(dev, "Apps database", 1_410)
+    _ = add_service(dev, "Managed database", 500)
+    set_needs(dev, "Legacy app server", ["Apps database"])
+    dev.send(freezing(dev, ["Restaurant inspections"]))
+    tab = open_piece(dev, "Restaurant inspections")
+    in_use = "Used by 3 other live pieces In use"
+    expect listed_under(tab, "Through those services") == ["Apps database {in_use} $1,410 a month"]
+
+    dev.send(replacing(dev, "Apps database", "Managed database"))
+    wait(5s)
+    expect tab.is_visible("Ran on")
+    expect listed_under(tab, "Services") == ["Legacy app server {in_use} $760 a month"]
+    expect listed_under(tab, "Through those services") == ["Managed database {in_use} $500 a month"]
   })
 }
 
