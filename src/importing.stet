@@ -15,9 +15,10 @@ import ./depending { needs_itself }
 import ./effects { adds_own_entries, callers_stamp, changes_only_pieces, changes_only_services }
 import ./history_rules { history_stays_in_step, is_history_in_step }
 import ./needs
+import ./numbers { plain_number }
 import ./pieces
 import ./services
-import ./sheet { Row, Sheet, plain_number }
+import ./sheet { Row, Sheet }
 import ./state { SavedService, Stamp, State }
 
 // The columns that are read, and those of them that have an amount.

@@ -1,13 +1,14 @@
 // Signs that a row was split into cells in a way that its writer didn't mean.
 import csv
 import unicode
-import ./sheet { plain_number }
+import ./numbers { plain_number }
 
-// `headings` are in lower case, and `numbers` has those that the import reads a number under.
-pub data Columns { separator: csv.Separator, headings: List<Text>, numbers: List<Text> }
+// What a sheet's rows should look like. `headings` are in lower case, and `numbers` has those that
+// the import reads a number under.
+pub data SheetFormat { separator: csv.Separator, headings: List<Text>, numbers: List<Text> }
 
 // Says what's doubtful about these cells, if anything is.
-pub fn Columns.doubt_about(self, cells: [Text]) -> Text? {
+pub fn SheetFormat.doubt_about(self, cells: [Text]) -> Text? {
   if @may_hide_a_row(cells) { return "A quote in it isn't closed until a later row." }
   number = try @split_number(cells)
   "{number} could be one number or two cells. Put it in quotes, or put a space after the comma. "
@@ -16,7 +17,7 @@ pub fn Columns.doubt_about(self, cells: [Text]) -> Text? {
 
 // An unquoted 1,200 is two cells. That's taken as meant only if each is under a number's heading,
 // as 2 hours and 310 views often are.
-fn Columns.split_number(self, cells: [Text]) -> Text? {
+fn SheetFormat.split_number(self, cells: [Text]) -> Text? {
   if @separator != ',' { return none }
   for next in 1..cells.size {
     if not @is_for_a_number(next - 1) or @is_for_a_number(next) { continue }
@@ -31,7 +32,7 @@ fn Columns.split_number(self, cells: [Text]) -> Text? {
 
 // Two lone quotes, such as ditto marks, make one cell of all that's between them. A real note of
 // several lines has no tabs, but it may have commas, so those count only if they line up as rows.
-fn Columns.may_hide_a_row(self, cells: [Text]) -> Bool {
+fn SheetFormat.may_hide_a_row(self, cells: [Text]) -> Bool {
   tall = cells.filter(cell => lines_of(cell).size > 1)
   if tall.any(cell => cell.has('\t')) { return true }
   if not tall.any(cell => cell.has(@separator)) { return false }
@@ -42,7 +43,7 @@ fn Columns.may_hide_a_row(self, cells: [Text]) -> Bool {
 
 // Puts what's in the cells of several lines under the columns that it would have with no quotes.
 // The other cells are left blank.
-fn Columns.quoted_lines(self, cells: [Text]) -> List<List<Str>> {
+fn SheetFormat.quoted_lines(self, cells: [Text]) -> List<List<Str>> {
   var lines: List<List<Str>> = [[]]
   for cell in cells {
     parts = lines_of(cell)
@@ -56,7 +57,7 @@ fn Columns.quoted_lines(self, cells: [Text]) -> List<List<Str>> {
   lines
 }
 
-fn Columns.has_its_number(self, line: [Str]) -> Bool {
+fn SheetFormat.has_its_number(self, line: [Str]) -> Bool {
   for column, cell in line {
     if @is_for_a_number(column) and is_number(cell) { return true }
   }
@@ -64,7 +65,7 @@ fn Columns.has_its_number(self, line: [Str]) -> Bool {
   false
 }
 
-fn Columns.is_for_a_number(self, column: Int) -> Bool {
+fn SheetFormat.is_for_a_number(self, column: Int) -> Bool {
   @headings.get(column) is some(heading) and @numbers.has(heading)
 }
 

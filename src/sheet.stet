@@ -3,11 +3,12 @@ import calls { CallError }
 import csv
 import unicode
 import ../share/column { Column }
-import ./misreading { Columns }
+import ./misreading { SheetFormat }
 
 pub type Sheet { pub readonly rows: List<Row>, pub readonly filled_columns: List<Column> }
 
-// `cells` is keyed by the columns' headings, in lower case and in order, without the blank cells.
+// `cells` has the cells that aren't blank, from left to right. Each is under its `cell_key`, which is
+// its heading in lower case, or a made-up key such as " 3" if its column has no heading.
 pub type Row { number: Int, pub readonly cells: Map<Text, Text> }
 
 // Blank rows are skipped, but still counted. The first of the others has the headings, and
@@ -30,9 +31,9 @@ pub fn read(pasted: Str, numbers: List<Text>) -> Sheet {
   found = filled_rows(lines, top)
   if found.is_empty() { fail too_short }
 
-  columns = Columns { separator, headings: lines[top].map(heading_key), numbers }
+  format = SheetFormat { separator, headings: lines[top].map(heading_key), numbers }
   for at, cells in lines {
-    if columns.doubt_about(cells) is some(doubt) { fail problem_in(at + 1, doubt) }
+    if format.doubt_about(cells) is some(doubt) { fail problem_in(at + 1, doubt) }
   }
 
   Sheet { rows: found, filled_columns: filled_columns(lines[top], lines[top + 1..]) }
@@ -165,24 +166,3 @@ pub fn Row.optional<T: Owned>(self, heading: Str, wanted: Str, parse: fn(Str) ->
 pub fn Row.required<T: Owned>(self, heading: Str, wanted: Str, parse: fn(Str) -> T?) -> T {
   @optional(heading, wanted, parse) else fail @problem("There's nothing under “{heading}”.")
 }
-
-// Turns "$1,200.50" into "1200.50". It's none if a comma doesn't set off thousands, since "1,5" may
-// mean one and a half, or if a point might, as in "1.200".
-pub fn plain_number(cell: Str) -> Text? {
-  bare = cell.strip_prefix("$") else cell
-  (whole, fraction) = bare.cut('.')
-  groups = whole.split(',').list()
-  could_be_thousands = groups[0].to_int() is some(1..=999)
-  if groups.size > 1 and not could_be_thousands { return none }
-  if groups.size == 1 and could_be_thousands and fraction?.size == 3 { return none }
-  if groups[1..].any(group => group.size != 3) or (fraction else "").has(',') { return none }
-  bare.replace(",", "")
-}
-
-expect plain_number("$1,200.50") == "1200.50"
-expect plain_number("1,5") is none
-expect plain_number("1.200,5") is none
-expect plain_number("1,234,567") == "1234567"
-expect plain_number("1234,500") is none
-expect plain_number("1.200") is none
-expect plain_number("0.500") == "0.500"
