@@ -6,6 +6,7 @@ import calls
 import server/backend { Tx, User }
 import ../share/column { Column }
 import ../share/deed { Subject }
+import ../share/listing { Listing }
 import ../share/names { name_key }
 import ../share/piece { FreezingHours, Link, PieceDetails, Title, Views, Year }
 import ../share/service { MonthlyCost, Purpose, ServiceDetails, ServiceName }
@@ -21,29 +22,18 @@ import ./services
 import ./sheet { Row, Sheet }
 import ./state { SavedService, Stamp, State }
 
-// The columns that are read, and those of them that have an amount.
-const service_headings: List<Text> = ["name", "cost", "purpose", "needs"]
-const piece_headings: List<Text> = ["title", "hours", "services", "link", "year", "views"]
-const service_numbers: List<Text> = ["cost"]
-const piece_numbers: List<Text> = ["hours", "views"]
-
-// Each of these gives the filled columns that an import would leave out.
-export query unread_service_columns(user: User, pasted: Text) -> List<Column> {
+// Gives the filled columns that an import would leave out.
+export query unread_columns(user: User, listing: Listing, pasted: Text) -> List<Column> {
   access.permit_user(user, :develop)
-  sheet.read(pasted, service_numbers).columns_besides(service_headings)
+  sheet.read(pasted, listing.numbers).columns_besides(listing.headings)
 }
 
-export query unread_piece_columns(user: User, pasted: Text) -> List<Column> {
-  access.permit_user(user, :develop)
-  sheet.read(pasted, piece_numbers).columns_besides(piece_headings)
-}
-
-fn check_agreed(written: Sheet, headings: [Text], left_out: Set<Column>) {
+fn check_agreed(written: Sheet, listing: Listing, left_out: Set<Column>) {
   claim succeeds == every column in written.filled_columns {
-    headings.has(sheet.heading_key(column.heading)) or left_out.has(column)
+    listing.headings.has(sheet.heading_key(column.heading)) or left_out.has(column)
   }
 
-  unagreed = written.columns_besides(headings).filter(it => not left_out.has(it))
+  unagreed = written.columns_besides(listing.headings).filter(it => not left_out.has(it))
   if unagreed.is_empty() { return }
   labels = unagreed.map(it => it.label()).join(", ")
   fail calls.invalid("This would leave out {labels}. Nothing was imported.")
@@ -58,7 +48,7 @@ export mutation add_services(
   pasted: Text,
   left_out: Set<Column> = Set(),
 ) -> Int {
-  claim if succeeds and sheet.read(pasted, service_numbers) returns written {
+  claim if succeeds and sheet.read(pasted, Listing.services.numbers) returns written {
     result == written.rows.size
       and imports_services(old db, db, written.rows)
       and every column in written.filled_columns {
@@ -69,8 +59,8 @@ export mutation add_services(
   claim if succeeds { adds_only_sound_services(old db, db) }
 
   access.permit(tx, :develop)
-  pasted_sheet = sheet.read(pasted, service_numbers)
-  check_agreed(pasted_sheet, service_headings, left_out)
+  pasted_sheet = sheet.read(pasted, Listing.services.numbers)
+  check_agreed(pasted_sheet, :services, left_out)
   rows = pasted_sheet.rows
 
   // A row can need one that's below it, so they're all listed before any is given its needs.
@@ -153,15 +143,15 @@ export mutation add_pieces(
   pasted: Text,
   left_out: Set<Column> = Set(),
 ) -> Int {
-  claim if succeeds and sheet.read(pasted, piece_numbers) returns written {
+  claim if succeeds and sheet.read(pasted, Listing.pieces.numbers) returns written {
     result == written.rows.size
       and imports_pieces(old db, db, written.rows)
       and every column in written.filled_columns { is_piece_column(column) or left_out.has(column) }
   }
 
   access.permit(tx, :develop)
-  pasted_sheet = sheet.read(pasted, piece_numbers)
-  check_agreed(pasted_sheet, piece_headings, left_out)
+  pasted_sheet = sheet.read(pasted, Listing.pieces.numbers)
+  check_agreed(pasted_sheet, :pieces, left_out)
   rows = pasted_sheet.rows
   check_no_name_is_split(db, rows, "services")
   for at, row in rows {

@@ -16,12 +16,12 @@ with scenarios
 
 // These import a sheet as a developer does who goes ahead without any columns that are named.
 fn services_anyway(dev: TestClient, pasted: Str) -> Int {
-  named = dev.send(Server.importing.unread_service_columns(pasted))
+  named = dev.send(Server.importing.unread_columns(:services, pasted))
   dev.send(Server.importing.add_services(pasted, left_out: Set.of(named)))
 }
 
 fn pieces_anyway(dev: TestClient, pasted: Str) -> Int {
-  named = dev.send(Server.importing.unread_piece_columns(pasted))
+  named = dev.send(Server.importing.unread_columns(:pieces, pasted))
   dev.send(Server.importing.add_pieces(pasted, left_out: Set.of(named)))
 }
 
@@ -844,8 +844,10 @@ test "blank rows above the headings change nothing but the rows' numbers" (
     ["Fonts", "40", ""],
   ])
 
-  (plain, lowered) =
-    (sheet.read(pasted, service_numbers), sheet.read(above + pasted, service_numbers))
+  (plain, lowered) = (
+    sheet.read(pasted, Listing.services.numbers),
+    sheet.read(above + pasted, Listing.services.numbers),
+  )
   expect lowered.rows.map(it => it.cells) == plain.rows.map(it => it.cells)
   expect lowered.filled_columns == plain.filled_columns
   expect lowered.rows[0].problem("").message

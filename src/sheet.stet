@@ -7,8 +7,8 @@ import ./misreading { SheetFormat }
 
 pub type Sheet { pub readonly rows: List<Row>, pub readonly filled_columns: List<Column> }
 
-// `cells` has the cells that aren't blank, from left to right. Each is under its `cell_key`, which is
-// its heading in lower case, or a made-up key such as " 3" if its column has no heading.
+// `cells` has the cells that aren't blank, from left to right. Each is under its `cell_key`, which
+// is its heading in lower case, or a made-up key such as " 3" if its column has no heading.
 pub type Row { number: Int, pub readonly cells: Map<Text, Text> }
 
 // Blank rows are skipped, but still counted. The first of the others has the headings, and

@@ -71,7 +71,7 @@ def retire_everything():
     services = ["Name,Cost,Needs"] + [service_row(n) for n in range(SERVICES)]
     pieces = ["Title,Hours,Services,Year,Views,Link,Notes"] + [piece_row(n) for n in range(PIECES)]
     assert call("importing/add_services", pasted="\n".join(services)) == SERVICES
-    unread = call("importing/unread_piece_columns", pasted="\n".join(pieces))
+    unread = call("importing/unread_columns", listing="pieces", pasted="\n".join(pieces))
     assert unread == [{"number": 7, "heading": "Notes"}]
     assert call("importing/add_pieces", pasted="\n".join(pieces), left_out=unread) == PIECES
     replace_a_service()

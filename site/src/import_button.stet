@@ -3,13 +3,9 @@ import icons { Icon }
 import widgets/dialog { Dialog }
 import widgets/toasts
 import ../../share/column { Column }
+import ../../share/listing { Listing }
 import ../../src/importing
 import ./parts { FormButtons }
-
-pub table Listing | noun: Str | columns: Str | example: Str {
-  services        | "service" | "Name and Cost (in dollars a month), and if you like, Purpose and Needs (with semicolons between the names of other services)." | "Name,Cost,Needs\nMap tiles,900,Database\nDatabase,600,"
-  pieces          | "piece"   | "Title, Hours and Services (with semicolons between their names), and if you like, Link, Year and Views." | "Title,Hours,Services\nRent map,2.5,Map tiles; Database"
-}
 
 pub view ImportButton(listing: Listing) {
   var is_open = false
@@ -33,11 +29,7 @@ view ImportDialog(listing: Listing, on.close) {
       :pieces => await Server.importing.add_pieces(pasted, left_out: left_out)
     } catch error {
       if error.code != "unread_columns" { fail error }
-      @unread = match listing {
-        :services => await Server.importing.unread_service_columns(pasted)
-        :pieces => await Server.importing.unread_piece_columns(pasted)
-      }
-
+      @unread = await Server.importing.unread_columns(listing, pasted)
       return
     }
 
@@ -49,14 +41,14 @@ view ImportDialog(listing: Listing, on.close) {
     <form on.submit={add_rows(form)}>
       <h2>"Import {listing.name}"</h2>
       <p class="muted">
-        "Paste from a spreadsheet or a CSV file. The first row names the columns: {listing.columns}"
+        "Paste from a spreadsheet or a CSV file. The first row names the columns: {listing.help()}"
       </p>
       <label>
         "Rows"
         <textarea
           class="pasted"
           name="pasted"
-          placeholder={listing.example}
+          placeholder={listing.example()}
           required
           autofocus
           on.input={@unread = []}
