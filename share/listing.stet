@@ -1,9 +1,15 @@
 // What makes a pasted sheet one of services or of pieces.
 
-// An import reads the columns in `headings`, and those in `numbers` have an amount.
-pub table Listing | noun: Str | headings: List<Text>                                    | numbers: List<Text> {
-  services        | "service" | ["name", "cost", "purpose", "needs"]                    | ["cost"]
-  pieces          | "piece"   | ["title", "hours", "services", "link", "year", "views"] | ["hours", "views"]
+// Each row names some services under `names_heading`, and an amount goes under each of `numbers`.
+pub table Listing | noun: Str | names_heading: Str | numbers: List<Text> {
+  services | "service" | "needs" | ["cost"]
+  pieces | "piece" | "services" | ["hours", "views"]
+}
+
+// The columns that an import reads.
+pub table Listing.headings(self) -> List<Text> {
+  :services => ["name", "cost", "purpose", "needs"]
+  :pieces => ["title", "hours", "services", "link", "year", "views"]
 }
 
 // The same columns, as the dialog describes them.

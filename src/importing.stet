@@ -1,4 +1,21 @@
 // Lists many services or pieces at once, from a spreadsheet. Either every row is added or none is.
+//
+// A sheet is refused for the first fault that's found. Each step goes through all of the rows, from
+// the top, before the next begins. Both kinds of sheet start with these:
+// 1. `sheet.read` refuses text that isn't a table, and a row with too many cells or with two under
+//    one heading. Then it refuses a sheet with no rows, and then any doubt from misreading.stet.
+// 2. `check_agreed` refuses a filled column that isn't read, unless the developer agreed to that.
+//
+// `add_services` goes on:
+// 3. `add_without_needs` refuses a bad name, cost or purpose, and a name that's taken.
+// 4. `NameColumn` refuses a need whose name has a semicolon.
+// 5. `give_needs` refuses a need that's unknown, has spilled into the next cell or is shut down.
+// 6. `check_no_loops` refuses a loop.
+//
+// `add_pieces` goes on:
+// 3. `NameColumn` refuses a service whose name has a semicolon.
+// 4. Its loop refuses a bad title or hours; services that are unknown, missing or spilled; a bad
+//    link, year or views; a title that's taken; and a service that's shut down.
 part importing_spec
 part proofs/importing
 
@@ -7,7 +24,6 @@ import server/backend { Tx, User }
 import ../share/column { Column }
 import ../share/deed { Subject }
 import ../share/listing { Listing }
-import ../share/names { name_key }
 import ../share/piece { FreezingHours, Link, PieceDetails, Title, Views, Year }
 import ../share/service { MonthlyCost, Purpose, ServiceDetails, ServiceName }
 import ../share/units { Hours, Usd }
@@ -15,6 +31,7 @@ import ./access
 import ./depending { needs_itself }
 import ./effects { adds_own_entries, callers_stamp, changes_only_pieces, changes_only_services }
 import ./history_rules { history_stays_in_step, is_history_in_step }
+import ./name_column { NameColumn, are_ids_of }
 import ./needs
 import ./numbers { plain_number }
 import ./pieces
@@ -25,15 +42,15 @@ import ./state { SavedService, Stamp, State }
 // Gives the filled columns that an import would leave out.
 export query unread_columns(user: User, listing: Listing, pasted: Text) -> List<Column> {
   access.permit_user(user, :develop)
-  sheet.read(pasted, listing.numbers).columns_besides(listing.headings)
+  sheet.read(pasted, listing.numbers).columns_besides(listing.headings())
 }
 
 fn check_agreed(written: Sheet, listing: Listing, left_out: Set<Column>) {
   claim succeeds == every column in written.filled_columns {
-    listing.headings.has(sheet.heading_key(column.heading)) or left_out.has(column)
+    listing.headings().has(sheet.heading_key(column.heading)) or left_out.has(column)
   }
 
-  unagreed = written.columns_besides(listing.headings).filter(it => not left_out.has(it))
+  unagreed = written.columns_besides(listing.headings()).filter(it => not left_out.has(it))
   if unagreed.is_empty() { return }
   labels = unagreed.map(it => it.label()).join(", ")
   fail calls.invalid("This would leave out {labels}. Nothing was imported.")
@@ -65,9 +82,9 @@ export mutation add_services(
 
   // A row can need one that's below it, so they're all listed before any is given its needs.
   ids = add_without_needs(edit db, edit tx, rows)
-  check_no_name_is_split(db, rows, "needs")
+  names = NameColumn(db, :services, rows)
   spec listed = db
-  give_needs(edit db, rows, ids)
+  give_needs(edit db, names, rows, ids)
   proof needs_complete_the_import(old db, listed, db, rows, ids)
   check_no_loops(db, rows, ids)
   rows.size
@@ -107,23 +124,24 @@ fn add_without_needs(edit db: State, edit tx: Tx, rows: [Row]) -> List<Text> {
   ids
 }
 
-fn give_needs(edit db: State, rows: [Row], ids: [Text]) {
-  proved require ids.size == rows.size and ids.all_distinct(id => id)
+fn give_needs(edit db: State, names: NameColumn, rows: [Row], ids: [Text]) {
+  proved require names.listing is :services and ids.size == rows.size and ids.all_distinct(id => id)
   claim if succeeds { gives_needs(old db, db, rows, ids) }
 
   listed = copy db
   for at, row in rows {
     invariant gives_needs(listed, db, rows[..at], ids[..at])
 
-    db.services.put(ids[at], with_needs(listed, row, ids[at]))
+    db.services.put(ids[at], with_needs(listed, names, row, ids[at]))
   }
 }
 
-fn with_needs(db: State, row: Row, id: Text) -> SavedService {
+fn with_needs(db: State, names: NameColumn, row: Row, id: Text) -> SavedService {
+  proved require names.listing is :services
   claim if succeeds { is_given_needs(db, row, id, result) }
 
   saved = db.services.get(id) else panic("it has just been added")
-  details = ServiceDetails { ..saved.details, needed_ids: needed_ids_in(db, row, id) }
+  details = ServiceDetails { ..saved.details, needed_ids: names.ids_in(db, row, own_id: id) }
   linked = SavedService { ..saved, details }
   needs.check_available(db, linked) catch error { fail row.problem(error.message) }
   linked
@@ -153,12 +171,12 @@ export mutation add_pieces(
   pasted_sheet = sheet.read(pasted, Listing.pieces.numbers)
   check_agreed(pasted_sheet, :pieces, left_out)
   rows = pasted_sheet.rows
-  check_no_name_is_split(db, rows, "services")
+  names = NameColumn(db, :pieces, rows)
   for at, row in rows {
     invariant is_history_in_step(old db, db)
     invariant imports_pieces(old db, db, rows[..at])
 
-    details = piece_in(db, row)
+    details = piece_in(db, names, row)
     spec was = db
     added = pieces.add_one(edit db, edit tx, details) catch error {
       fail row.problem(error.message)
@@ -190,7 +208,8 @@ fn service_in(row: Row) -> ServiceDetails {
   }
 }
 
-fn piece_in(db: State, row: Row) -> PieceDetails {
+fn piece_in(db: State, names: NameColumn, row: Row) -> PieceDetails {
+  proved require names.listing is :pieces
   claim if succeeds { is_piece_as_written(result, row, db.services.contents()) }
 
   PieceDetails {
@@ -200,7 +219,7 @@ fn piece_in(db: State, row: Row) -> PieceDetails {
       "a number such as 2.5, above 0 and up to 10,000",
       cell => FreezingHours.of(try Hours.read(try plain_number(cell))),
     ),
-    service_ids: service_ids_in(db, row),
+    service_ids: names.ids_in(db, row),
     link: row.optional("link", "an address that starts with https://", cell => Link.of(cell)),
     year: row.optional("year", "a year such as 2016", cell => Year.of(try cell.to_int())),
     monthly_views: row.optional(
@@ -208,80 +227,5 @@ fn piece_in(db: State, row: Row) -> PieceDetails {
       "a whole number",
       cell => Views.of(try (try plain_number(cell)).to_int()),
     ),
-  }
-}
-
-// A blank is refused, since a piece that lost its services would make them look unused.
-fn service_ids_in(db: State, row: Row) -> List<Text> {
-  claim if succeeds { are_services_as_written(result, row, db.services.contents()) }
-
-  written = row.required("services", "names", cell => some(Text(cell)))
-  ids = ids_named(db, row, written)
-  if ids.is_empty() { fail row.problem("It names no service.") }
-  check_none_spilled(db, row, "services", ids, none)
-  ids
-}
-
-fn needed_ids_in(db: State, row: Row, own_id: Text) -> List<Text> {
-  claim if succeeds { are_needs_as_written(result, row, db.services.contents()) }
-
-  written = row.cells.get("needs") else return []
-  ids = ids_named(db, row, written)
-  check_none_spilled(db, row, "needs", ids, own_id)
-  ids
-}
-
-fn ids_named(db: State, row: Row, written: Str) -> List<Text> {
-  claim if succeeds {
-    are_ids_of(result, written.split(';').list(), db.services.contents())
-  }
-
-  names = written.split(';').list()
-  var ids = List<Text>()
-  for at, name in names {
-    invariant are_ids_of(ids, names[..at], db.services.contents())
-
-    if name.is_blank() { continue }
-    (id, _) = db.services.find(it => it.name, name_key(name))
-      else fail row.problem("No service is called {name.trim()}.")
-    prove is_called(db.services.contents().get(id), name)
-    if not ids.has(id) { ids.push(id) }
-  }
-
-  ids
-}
-
-// A semicolon ends each name in a cell, so a name that has one would be read as several.
-fn check_no_name_is_split(db: State, rows: [Row], heading: Str) {
-  at_risk = db.services.all()
-    .values()
-    .filter(it => it.details.name.has(';'))
-    .map(it => (Text(it.details.name), list_key(it.details.name)))
-  for row in rows {
-    cell = list_key(row.cells.get(heading) else continue)
-    if at_risk.first_where(((_, key)) => cell.contains(key)) is some((name, _)) {
-      fail row.problem(
-        "“{name}” has a semicolon in its name, so a sheet can't name it. Use the form for this row."
-      )
-    }
-  }
-}
-
-// Turns "Tiles; Bom" into ";tiles;bom;", so that one list is found in another only by whole names.
-fn list_key(names: Str) -> Text { ";{names.split(';').list().map(name_key).join(";")};" }
-
-// A list of services that's split by the sheet's own separator runs on into the following columns.
-// This stops at the first cell that names none, since a later one may match a name by chance.
-// A service's own name isn't a lost need, and may well be in the next column.
-fn check_none_spilled(db: State, row: Row, heading: Str, ids: [Text], own_id: Text?) {
-  for cell in row.cells_after(heading) {
-    found = cell.split(';').list().filter_map(it => db.services.find(by => by.name, name_key(it)))
-    named = found.filter(((id, _)) => some(id) != own_id)
-    if named.is_empty() { return }
-    if named.first_where(((id, _)) => not ids.has(id)) is some((_, lost)) {
-      fail row.problem(
-        "{lost.details.name} is in the cell after its {heading}. Put it with them, or move that column."
-      )
-    }
   }
 }

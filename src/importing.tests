@@ -2,6 +2,7 @@ import tasks
 import test_tabs { BrowserTab, css }
 import server/saved_state
 import server/scenarios { TestClient }
+import ../share/names { name_key }
 import ./main { play }
 import ./roles { Role }
 import ./state { SavedPiece, SavedService }

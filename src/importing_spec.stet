@@ -108,14 +108,4 @@ spec fn are_needs_as_written(ids: [Text], row: Row, listed: SpecMap<Text, SavedS
   are_ids_of(ids, written.split(';').list(), listed)
 }
 
-spec fn are_ids_of(ids: [Text], names: [Str], listed: SpecMap<Text, SavedService>) -> Bool {
-  (every name in names {
-    name.is_blank() or ids.any(id => is_called(listed.get(id), name))
-  }) and (every id in ids { names.any(name => is_called(listed.get(id), name)) })
-}
-
-spec fn is_called(service: SavedService?, name: Str) -> Bool {
-  service is some(it) and name_key(it.details.name) == name_key(name)
-}
-
 fn digits_in(row: Row, heading: Str) -> Text? { plain_number(try row.cells.get(heading)) }

@@ -164,5 +164,9 @@ pub fn Row.optional<T: Owned>(self, heading: Str, wanted: Str, parse: fn(Str) ->
 }
 
 pub fn Row.required<T: Owned>(self, heading: Str, wanted: Str, parse: fn(Str) -> T?) -> T {
-  @optional(heading, wanted, parse) else fail @problem("There's nothing under “{heading}”.")
+  @optional(heading, wanted, parse) else fail @missing(heading)
+}
+
+pub fn Row.missing(self, heading: Str) -> CallError {
+  @problem("There's nothing under “{heading}”.")
 }
