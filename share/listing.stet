@@ -2,14 +2,14 @@
 
 // Each row names some services under `names_heading`, and an amount goes under each of `numbers`.
 pub table Listing | noun: Str | names_heading: Str | numbers: List<Text> {
-  services | "service" | "needs" | ["cost"]
-  pieces | "piece" | "services" | ["hours", "views"]
+  services        | "service" | "needs"            | ["cost"]
+  pieces          | "piece"   | "services"         | ["hours", "views"]
 }
 
 // The columns that an import reads.
 pub table Listing.headings(self) -> List<Text> {
   :services => ["name", "cost", "purpose", "needs"]
-  :pieces => ["title", "hours", "services", "link", "year", "views"]
+  :pieces   => ["title", "hours", "services", "link", "year", "views"]
 }
 
 // The same columns, as the dialog describes them.

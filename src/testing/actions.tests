@@ -4,6 +4,7 @@ import server/scenarios { TestClient }
 import ../../share/desk { Desk }
 import ../../share/piece { FreezingHours, PieceDetails, Title }
 import ../../share/service { MonthlyCost, ServiceDetails, ServiceName }
+import ../importing
 import ../pieces
 import ../protections
 import ../replacing { Moving }
@@ -29,6 +30,17 @@ pub fn editor_protecting(title: Str) -> TestClient {
   (editor, _) = invited("edith", :editor)
   editor.send(Server.protections.protect(find_piece(editor, title).id, "Readers rely on it."))
   editor
+}
+
+// These import a sheet as a developer does who goes ahead without any columns that are named.
+pub fn services_anyway(dev: TestClient, pasted: Str) -> Int {
+  named = dev.send(Server.importing.unread_columns(:services, pasted))
+  dev.send(Server.importing.add_services(pasted, left_out: Set.of(named)))
+}
+
+pub fn pieces_anyway(dev: TestClient, pasted: Str) -> Int {
+  named = dev.send(Server.importing.unread_columns(:pieces, pasted))
+  dev.send(Server.importing.add_pieces(pasted, left_out: Set.of(named)))
 }
 
 // ## Calls to send
