@@ -65,6 +65,38 @@ fn eight_hosts() -> State {
 // Agrees to leave out any column, so that it's the other checks that are tried.
 fn any_column(pasted: Str) -> Set<Column> { Set.of(sheet.read(pasted, []).filled_columns) }
 
+// ## Either kind of sheet
+
+// Under `headings`, a row such as "Quiz", "1", "Host 0" is a good one of either kind. `optional` is
+// another heading that the import reads, and `least` is the least whole number that it takes.
+table Kind | headings: List<Text>           | optional: Str | least: Int {
+  services | ["Name", "Cost", "Needs"]      | "Purpose"     | 0
+  pieces   | ["Title", "Hours", "Services"] | "YEAR"        | 1
+}
+
+// Imports a sheet into a copy of `listed`. Returns the ids of the services that each new row names.
+fn Kind.add(self, listed: State, pasted: Str, left_out: Set<Column>) -> List<List<Text>> {
+  var db = copy listed, tx = developers_tx()
+  match self {
+    :services => {
+      _ = importing.add_services(edit db, edit tx, pasted, left_out: left_out)
+      added = db.services.all().to_list().filter(((id, _)) => not listed.services.has(id))
+      added.map(((_, it)) => it.details.needed_ids)
+    }
+    :pieces => {
+      _ = importing.add_pieces(edit db, edit tx, pasted, left_out: left_out)
+      db.pieces.all().values().map(it => it.details.service_ids)
+    }
+  }
+}
+
+fn Kind.refusal_of(self, pasted: Str, left_out: Set<Column>) -> Text? {
+  _ = @add(eight_hosts(), pasted, left_out) catch e { return "{e}" }
+  none
+}
+
+// ## Sheets that a spreadsheet would write
+
 data DrawnService { name: Choice, monthly_cost: MonthlyCost, purpose: Choice? }
 type DrawnServices = List<DrawnService> where 1 <= it.size <= 25
 
@@ -173,37 +205,21 @@ type Figure = Int where 0 <= it < 1_200
 test "if a good file of numbers is refused, it's told to paste the cells, and that works" (
   figure: Figure,
   beside: Figure,
-  is_of_pieces: Bool,
+  kind: Kind,
   is_all_quoted: Bool,
 ) {
-  lines: List<List<Text>> = if is_of_pieces {
-    [["Title", "Services", "Hours", "Words"], ["Quiz", "Host 0", "{figure + 1}", "{beside}"]]
-  } else {
-    [["Name", "Cost", "Seats"], ["Chat", "{figure}", "{beside}"]]
-  }
-
+  (name, number, names) = (kind.headings[0], kind.headings[1], kind.headings[2])
+  lines: List<List<Text>> = [
+    [name, names, number, "Seats"],
+    ["Chat", "Host 0", "{kind.least + figure}", "{beside}"],
+  ]
   quote = if is_all_quoted { `"` } else { "" }
   file = lines.map(cells => cells.map(cell => Text("{quote}{cell}{quote}")).join(",")).join("\n")
-  last = Set.of([Column { number: lines[0].size, heading: lines[0][lines[0].size - 1] }])
-  if refusal_of(file, is_of_pieces, last) is some(message) {
+  last = Set.of([Column { number: 4, heading: "Seats" }])
+  if kind.refusal_of(file, last) is some(message) {
     expect message.contains("straight from a spreadsheet")
-    expect refusal_of(lines.map(cells => cells.join("\t")).join("\n"), is_of_pieces, last) is none
+    expect kind.refusal_of(lines.map(cells => cells.join("\t")).join("\n"), last) is none
   }
-}
-
-fn refusal_of(pasted: Str, is_of_pieces: Bool, left_out: Set<Column>) -> Text? {
-  var db = eight_hosts(), tx = developers_tx()
-  _ = {
-    if is_of_pieces {
-      importing.add_pieces(edit db, edit tx, pasted, left_out: left_out)
-    } else {
-      importing.add_services(edit db, edit tx, pasted, left_out: left_out)
-    }
-  } catch e {
-    return "{e}"
-  }
-
-  none
 }
 
 // Each of the two imports reads one of the last two, and not the other.
@@ -216,16 +232,10 @@ type SpareColumns = List<SpareColumn>
 
 test "a sheet is imported only if each filled column is read or agreed to, and the rest are named" (
   spare: SpareColumns,
-  is_of_pieces: Bool,
+  kind: Kind,
   layout: Layout,
 ) {
-  var lines: List<List<Text>> = if is_of_pieces {
-    [["Title", "Hours", "Services"], ["Quiz", "1", "Host 0"], ["Game", "2", "Host 1"]]
-  } else {
-    [["Name", "Cost", "Needs"], ["Chat", "1", "Host 0"], ["Mail", "2", "Host 1"]]
-  }
-
-  read_heading = if is_of_pieces { "YEAR" } else { "Purpose" }
+  var lines: List<List<Text>> = [kind.headings, ["Quiz", "1", "Host 0"], ["Game", "2", "Host 1"]]
   width = 3 + spare.size
   var agreed = Set<Column>(), would_be_lost = List<Column>()
   for at, one in spare {
@@ -237,12 +247,12 @@ test "a sheet is imported only if each filled column is read or agreed to, and t
     column = Column { number, heading: heading.trim() }
     if one.is_agreed {
       agreed.add(column)
-    } else if heading != read_heading and (one.fills_first_row or one.fills_second_row) {
+    } else if heading != kind.optional and (one.fills_first_row or one.fills_second_row) {
       would_be_lost.push(column)
     }
   }
 
-  refusal = refusal_of(layout.write(lines), is_of_pieces, agreed)
+  refusal = kind.refusal_of(layout.write(lines), agreed)
   expect (refusal is none) == would_be_lost.is_empty()
   if refusal is some(message) {
     labels = would_be_lost.sorted_by(it => it.number).map(it => it.label()).join(", ")
@@ -285,30 +295,21 @@ test "blank rows above the headings change nothing but the rows' numbers" (
     .starts_with("Row {blanks.size + if layout.is_padded { 3 } else { 2 }}:")
 }
 
+type DrawnHosts = List<Choice> where 1 <= it.size <= 4
+
 const tangled_names: List<Text> = ["A", "B", "C", "A; B", "B;C", "C ; A ; B", "A;", "A; Z"]
 
 test "a row gets just the services that its writer meant, or is told to use the form" (
   meant: DrawnHosts,
-  is_of_pieces: Bool,
+  kind: Kind,
   is_spaced: Bool,
   layout: Layout,
 ) {
-  var db = State {}, tx = developers_tx()
+  var db = State {}
   for at, name in tangled_names { db.services.insert("s{at}", a_service(name)) }
   cell = meant.map(it => tangled_names[it].lower_ascii()).join(if is_spaced { "; " } else { ";" })
-  lines: List<List<Text>> = if is_of_pieces {
-    [["Title", "Hours", "Services"], ["Map", "1", cell]]
-  } else {
-    [["Name", "Cost", "Needs"], ["Map", "1", cell]]
-  }
-
-  _ = {
-    if is_of_pieces {
-      importing.add_pieces(edit db, edit tx, layout.write(lines))
-    } else {
-      importing.add_services(edit db, edit tx, layout.write(lines))
-    }
-  } catch e {
+  pasted = layout.write([kind.headings, ["Map", "1", cell]])
+  added = kind.add(db, pasted, Set()) catch e {
     // A and then B, or B and then C, reads just like one of the longer names.
     bare = cell.replace(" ", "")
     expect meant.any(it => it > 2) or bare.contains("a;b") or bare.contains("b;c")
@@ -316,13 +317,7 @@ test "a row gets just the services that its writer meant, or is told to use the 
     return
   }
 
-  saved_ids = if is_of_pieces {
-    db.pieces.all().values().flat_map(it => it.details.service_ids)
-  } else {
-    db.services.all().values().flat_map(it => it.details.needed_ids)
-  }
-
-  expect Set.of(saved_ids) == Set.of(meant.map(it => Text("s{it}")))
+  expect added.map(ids => Set.of(ids)) == [Set.of(meant.map(it => Text("s{it}")))]
 }
 
 // ## Careless sheets
@@ -373,50 +368,26 @@ test "whatever quotes a sheet has, each row is a piece or the import is refused"
     == drawn.map(it => (it.hours, Text("s{it.service}")))
 }
 
-type DrawnHosts = List<Choice> where 1 <= it.size <= 4
-
-test "however a row's services are separated, the piece gets them all or the import is refused" (
+test "however a row's services or needs are separated, it gets them all or the import is refused" (
   hosts: DrawnHosts,
   between: Choice,
   spare_columns: Choice,
   layout: Layout,
 ) {
   names = hosts.map(it => Text("Host {it}"))
-  typed = names.join([";", "; ", ",", ", ", "\t", "\t\t", " and ", " "][between])
-  spare = List.filled_by(spare_columns, at => Text(if at == 1 { "" } else { "Other {at}" }))
-  headings: List<Text> = ["Title", "Hours", "Services"]
-  row: List<Text> = ["Quiz", "1", typed]
-  pasted = layout.write_carelessly([headings + spare, row + spare.map(_ => Text(""))])
-
-  var db = eight_hosts(), tx = developers_tx()
-  _ = importing.add_pieces(edit db, edit tx, pasted, left_out: any_column(pasted)) catch _ {
-    return
+  row: List<Text> = [
+    "Quiz",
+    "1",
+    names.join([";", "; ", ",", ", ", "\t", "\t\t", " and ", " "][between]),
+  ]
+  for kind in Kind.all {
+    for second in ["", kind.optional] {
+      spare = List.filled_by(spare_columns, at => Text(if at == 1 { second } else { "Other {at}" }))
+      pasted = layout.write_carelessly([kind.headings + spare, row + spare.map(_ => Text(""))])
+      added = kind.add(eight_hosts(), pasted, any_column(pasted)) catch _ { continue }
+      expect added.size == 1 and hosts.all(it => added[0].has("s{it}"))
+    }
   }
-
-  saved = db.pieces.all().values()
-  expect saved.size == 1 and hosts.all(it => saved[0].details.service_ids.has("s{it}"))
-}
-
-test "however a row's needs are separated, the service gets them all or the import is refused" (
-  hosts: DrawnHosts,
-  between: Choice,
-  spare_columns: Choice,
-  layout: Layout,
-) {
-  names = hosts.map(it => Text("Host {it}"))
-  typed = names.join([";", "; ", ",", ", ", "\t", "\t\t", " and ", " "][between])
-  spare = List.filled_by(spare_columns, at => Text(if at == 1 { "Purpose" } else { "Other {at}" }))
-  headings: List<Text> = ["Name", "Cost", "Needs"]
-  row: List<Text> = ["Queue", "1", typed]
-  pasted = layout.write_carelessly([headings + spare, row + spare.map(_ => Text(""))])
-
-  var db = eight_hosts(), tx = developers_tx()
-  _ = importing.add_services(edit db, edit tx, pasted, left_out: any_column(pasted)) catch _ {
-    return
-  }
-
-  (_, saved) = db.services.find(it => it.name, name_key("Queue")) else panic("it's missing")
-  expect hosts.all(it => saved.needs("s{it}"))
 }
 
 test "however a cost's thousands are set off, it's imported as that amount or refused" (
