@@ -1,4 +1,4 @@
-import ./ranking { mixed_desk }
+import ./testing/desks { mixed_desk }
 
 test "each service is in the part that says what it would take to stop paying for it" {
   bill = Bill(mixed_desk())

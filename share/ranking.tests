@@ -1,24 +1,4 @@
-import ./desk { a_mark, a_piece, a_service, frozen, protected }
-
-pub fn mixed_desk() -> Desk {
-  Desk {
-    services: [
-      a_service("database", 500),
-      a_service("held", 9_000),
-      a_service("search", 150),
-      Service { ..a_service("stopped", 70), shut_down: a_mark },
-      a_service("tiles", 900),
-      a_service("unused", 5),
-    ],
-    pieces: [
-      a_piece("flood", 4, ["tiles", "held"]),
-      a_piece("rent", 2, ["tiles", "database"]),
-      a_piece("schools", 1, ["database", "search"]),
-      a_piece("quiz", 30, ["tiles", "unused", "stopped"], frozen),
-      a_piece("election", 1, ["held"], protected),
-    ],
-  }
-}
+import ./testing/desks { a_piece, a_service, frozen, mixed_desk, protected }
 
 test "unused services come first, then the best return with ties by cost, and held ones last" {
   expected: List<(Text, Outlook)> = [

@@ -1,7 +1,7 @@
-import ./desk {
+import ./piece { Status }
+import ./testing/desks {
   Link, Sketch, a_mark, a_piece, a_service, frozen, protected, sketched_desk, ticks, with_needs,
 }
-import ./piece { Status }
 
 fn two_maps(rent_status: Status) -> Desk {
   Desk {

@@ -1,9 +1,9 @@
-import ./desk {
+import ./piece { FreezingHours, Status }
+import ./service { MonthlyCost, ServiceName }
+import ./testing/desks {
   Link, Sketch, a_mark, a_piece, a_service, frozen, protected, sketched_desk, spelled_out,
   with_needs,
 }
-import ./piece { FreezingHours, Status }
-import ./service { MonthlyCost, ServiceName }
 
 // Adds services that each have one piece of their own.
 fn crowded(desk: Desk, count: Int, cost: MonthlyCost = 1_000, hours: FreezingHours = 10) -> Desk {
