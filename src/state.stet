@@ -1,5 +1,7 @@
 // What the server saves, and the rules that it follows. Rows are held in memory, and each change is
 // synced to a log on disk before the reply is sent.
+part state_rules
+
 import server/members
 import server/saved_state
 import server/store
@@ -101,119 +103,76 @@ pub State is saved_state.Stored {
   keeps_jobs = true
   staff_role = Role.admin.rank()  // Only an admin can call an export that takes `Staff`.
 
-  // This runs after every change, and if a rule is broken, nothing is saved. Each `proved require`
-  // also has `stet prove` show that no mutation can break its rule.
+  // This runs after every change, and if a rule is broken, nothing is saved. A `keeps_rule` is also
+  // proved of every mutation, by the `proved require` under it, and a `guard_rule` is only checked.
+  // What each rule tests is in state_rules.stet, under the same heading.
   fn rules(before: State, after: State, edit tx: saved_state.Tx) {
-    State { names, services, pieces, plans, events, inviters } = after
-    is_admin = tx.role >= Role.admin.rank()
-    is_editor = tx.role == Role.editor.rank()
-    is_developer = is_admin or tx.role == Role.developer.rank()
+    // A new table won't compile until it's listed here, so give it its rules then.
+    State { names: _, services: _, pieces: _, plans: _, events: _, inviters: _ } = after
 
-    only_own_name = names.all_changes(before.names, (member_id, _, _) => member_id == tx.user_id)
+    // ## Names
     kept_names =
-      tx.keeps_rule("only an admin can set someone else's name", only_own_name or is_admin)
+      tx.keeps_rule("only an admin can set someone else's name", may_set_names(before, after, tx))
     proved require kept_names
 
-    own_invitations = inviters.all_new_values(before.inviters, id => id, id => id == tx.user_id)
-    tx.guard_rule("an invitation belongs to whoever sent it", own_invitations)
-
-    // A change to an account touches no row here, so this looks at them all.
-    are_from_admins = inviters.all().values().all(id => {
-      tx.members.get(id) is some(it) and it.role >= Role.admin.rank() and not it.disabled
-    })
-      and inviters.all_changes(
-        before.inviters,
-        (id, _, now) => now is not none or tx.members.get(id)?.invited != true,
-      )
-    tx.guard_rule("an open invitation's sender is still an admin", are_from_admins)
-
-    by_developer = services.all_changes(before.services, (_, _, _) => is_developer)
-      and pieces.all_changes(
-        before.pieces,
-        (_, was, now) => is_developer or was?.details == now?.details,
-      )
-    kept_by_developer = tx.keeps_rule("only a developer lists services and pieces", by_developer)
+    // ## Pieces and services
+    kept_by_developer =
+      tx.keeps_rule("only a developer lists services and pieces", may_list(before, after, tx))
     proved require kept_by_developer
 
-    frozen_by_developer = pieces.all_changes(
-      before.pieces,
-      (_, was, now) => is_developer or freezing_of(was) == freezing_of(now),
-    )
-    kept_freezing = tx.keeps_rule("only a developer freezes or thaws a piece", frozen_by_developer)
+    kept_freezing =
+      tx.keeps_rule("only a developer freezes or thaws a piece", may_freeze(before, after, tx))
     proved require kept_freezing
 
-    by_editor = pieces.all_changes(
-      before.pieces,
-      (_, was, now) => is_editor or protection_of(was) == protection_of(now),
-    )
-    kept_by_editor = tx.keeps_rule("only an editor adds or lifts a protection", by_editor)
+    // ## Protections
+    kept_by_editor =
+      tx.keeps_rule("only an editor adds or lifts a protection", may_protect(before, after, tx))
     proved require kept_by_editor
 
-    left_intact = pieces.all_changes(
-      before.pieces,
-      (_, was, now) => protection_of(was) is none or is_intact(was, now),
-    )
+    left_intact = leaves_protected_intact(before, after)
     kept_intact =
       tx.keeps_rule("a protected piece isn't frozen, deleted or hollowed out", left_intact)
     proved require kept_intact
 
-    none_cut_off = services.all_changes(
-      before.services,
-      (id, was, now) => not loses_a_need(was, now) or holder_of(before, id) is none,
-    )
+    none_cut_off = leaves_held_needs(before, after)
     kept_needs = tx.keeps_rule("nothing is cut off from a protected piece", none_cut_off)
     proved require kept_needs
 
-    // `harms.live_pieces_keep_working` adds that all of that is still running.
-    proof harms.held_routes_last(before, after)
-    proved require if left_intact and none_cut_off { harms.cuts_nothing_off(before, after) }
-
-    own_plans = plans.all_changes(before.plans, (_, _, _) => is_developer or is_editor)
-      and plans.all_old_rows(before.plans, it => is_admin or it.stamp.user_id == tx.user_id)
-      and plans.all_new_values(before.plans, it => it.stamp.user_id, id => id == tx.user_id)
-    kept_plans = tx.keeps_rule("developers and editors change only their own plans", own_plans)
+    // ## Plans
+    kept_plans = tx.keeps_rule(
+      "developers and editors change only their own plans",
+      may_change_plans(before, after, tx),
+    )
     proved require kept_plans
 
-    is_honest = events.all_old_rows(before.events, _ => false)
-      and events.all_new_values(before.events, it => it.stamp.user_id, id => id == tx.user_id)
-    kept_history = tx.keeps_rule("the history is only added to, and in one's own name", is_honest)
+    // ## The history
+    kept_history = tx.keeps_rule(
+      "the history is only added to, and in one's own name",
+      only_adds_own_entries(before, after, tx),
+    )
     proved require kept_history
 
-    own_stamp = Stamp { user_id: tx.user_id, at: tx.now }
-    is_signed = pieces.all_changes(before.pieces, (_, was, now) => {
-      was?.status == now?.status or (stamp_of(now) else own_stamp) == own_stamp
-    })
-      and services.all_new_values(
-        before.services,
-        it => it.shut_down,
-        it => it is none or it == own_stamp,
-      )
-      and plans.all_new_values(before.plans, it => it.stamp, it => it == own_stamp)
-      and events.all_new_values(before.events, it => it.stamp, it => it == own_stamp)
-    kept_signed = tx.keeps_rule("a new stamp has the caller and the time of the call", is_signed)
+    kept_signed = tx.keeps_rule(
+      "a new stamp has the caller and the time of the call",
+      has_own_stamps(before, after, tx),
+    )
     proved require kept_signed
 
-    is_recorded = pieces.all_changes(
-      before.pieces,
-      (id, _, _) => has_one_new_entry(before, after, id),
-    ) and services.all_changes(before.services, (id, _, _) => has_one_new_entry(before, after, id))
-    kept_recorded = tx.keeps_rule("the history has one entry for each change", is_recorded)
+    kept_recorded =
+      tx.keeps_rule("the history has one entry for each change", records_each_change(before, after))
     proved require kept_recorded
 
-    is_true = events.all_changes(
-      before.events,
-      (_, _, now) => now is some(event) and is_true_entry(before, after, event.subject, event.deed),
-    )
-    kept_true = tx.keeps_rule("the history says what really changed", is_true)
+    kept_true =
+      tx.keeps_rule("the history says what really changed", adds_true_entries(before, after))
     proved require kept_true
 
-    // `invariants` tests these on the rows that change, and here they're proved of all the rows.
-    if not tx.skips_proof {
-      proof harms.no_loop_is_made(before, after)
-      proved require if harms.lists_running_services(before) { harms.lists_running_services(after) }
-      proved require if harms.has_available_needs(before) { harms.has_available_needs(after) }
-      proved require if harms.has_no_loop(before) { harms.has_no_loop(after) }
-    }
+    // ## Invitations
+    tx.guard_rule("an invitation belongs to whoever sent it", invites_as_self(before, after, tx))
+    tx.guard_rule("an open invitation's sender is still an admin", are_senders_admins(after, tx))
+    tx.guard_rule("an open invitation keeps its sender", keeps_senders(before, after, tx))
+
+    // ## What the rules add up to
+    rule_out_harms(before, after, tx, left_intact and none_cut_off)
   }
 
   // A live piece never depends on a service that's gone. Each link on the way can be broken from
@@ -287,39 +246,4 @@ pub State is saved_state.Stored {
     kept_no_loop = checks.keeps_rule("needs never form a loop", has_no_loop)
     proved require kept_no_loop
   }
-}
-
-// ## What the rules look at
-// A row is none before it's added, and after it's removed. The mutations don't call these, so that
-// one slip can't be in both a rule and the code that it checks.
-
-fn protection_of(row: SavedPiece?) -> (Stamp, Reason)? {
-  if row?.status is some(:protected(stamp, reason)) { (stamp, reason) } else { none }
-}
-
-fn freezing_of(row: SavedPiece?) -> Stamp? {
-  if row?.status is some(:frozen(stamp)) { stamp } else { none }
-}
-
-fn stamp_of(row: SavedPiece?) -> Stamp? {
-  match (try row).status {
-    :freezable => none
-    :protected(stamp, _) | :frozen(stamp) => stamp
-  }
-}
-
-fn is_intact(was: SavedPiece?, now: SavedPiece?) -> Bool {
-  was is some(earlier)
-    and now is some(later)
-    and later.status is not :frozen(_)
-    and later.details.title == earlier.details.title
-    and later.details.link == earlier.details.link
-    and earlier.details.service_ids.all(id => later.details.service_ids.has(id))
-}
-
-fn loses_a_need(was: SavedService?, now: SavedService?) -> Bool {
-  was is some(earlier)
-    and earlier.details.needed_ids.any(
-      id => not (now is some(later) and later.details.needed_ids.has(id))
-    )
 }

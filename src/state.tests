@@ -103,15 +103,13 @@ fn invitation_rule_broken_by(
 test "an invitation stays open only while whoever really sent it is an admin" {
   expect Role.all.filter(role => invitation_rule_broken_by(role, (_, _, _) => {}) is none)
     == [:admin]
-  for broken in [
-    invitation_rule_broken_by(:admin, (_, tx, ann_id) => {
-      members.disable(edit tx, ann_id, members.allowed_by_app(), database)
-    }),
-    invitation_rule_broken_by(:admin, (db, _, _) => db.inviters.clear()),
-  ] {
-    expect (broken else "").contains("an open invitation's sender is still an admin")
-  }
+  disabled = invitation_rule_broken_by(:admin, (_, tx, ann_id) => {
+    members.disable(edit tx, ann_id, members.allowed_by_app(), database)
+  })
 
+  expect (disabled else "").contains("an open invitation's sender is still an admin")
+  forgotten = invitation_rule_broken_by(:admin, (db, _, _) => db.inviters.clear())
+  expect (forgotten else "").contains("an open invitation keeps its sender")
   forged = invitation_rule_broken_by(:admin, (db, _, ann_id) => db.inviters.put("yan", ann_id))
   expect (forged else "").contains("an invitation belongs to whoever sent it")
 }
