@@ -28,7 +28,8 @@ pub spec fn Desk.leads_to(self, from: Text, to: Text) -> Bool {
   reach.leads_to(from, to, (a, b) => needs_among(@services, a, b))
 }
 
-// A piece uses the services that it lists, and all that those need.
+// A piece uses, or depends on, the services that it lists and all that those need, even if it's
+// frozen.
 pub spec fn Desk.uses(self, piece: Piece, service_id: Text) -> Bool {
   opaque
   any listed in piece.details.service_ids { @leads_to(listed, service_id) }

@@ -47,13 +47,15 @@ pub fn preview(desk: Desk, ticked: Set<Text>) -> Preview {
 // The spec's rule. A service that no live piece uses is no thanks to the set, so it isn't counted.
 pub spec fn counts_as_saved(desk: Desk, ticked: Set<Text>, service: Service) -> Bool {
   service.shut_down is none
-    and (any piece in desk.pieces { depends_on(desk, piece, service) })
+    and (any piece in desk.pieces { is_live_and_uses(desk, piece, service) })
     and (every piece in desk.pieces {
-      if depends_on(desk, piece, service) { ticked.has(piece.id) and piece.status is :freezable }
+      if is_live_and_uses(desk, piece, service) {
+        ticked.has(piece.id) and piece.status is :freezable
+      }
     })
 }
 
-pub spec fn depends_on(desk: Desk, piece: Piece, service: Service) -> Bool {
+pub spec fn is_live_and_uses(desk: Desk, piece: Piece, service: Service) -> Bool {
   piece.status is not :frozen(_) and desk.uses(piece, service.id)
 }
 
@@ -87,7 +89,7 @@ pub fn ready_to_shut_down(desk: Desk, planned: Set<Text>) -> List<Service> {
 spec fn is_ready(desk: Desk, planned: Set<Text>, service: Service) -> Bool {
   service.shut_down is none
     and (any piece in desk.pieces { planned.has(piece.id) and desk.uses(piece, service.id) })
-    and (every piece in desk.pieces { not depends_on(desk, piece, service) })
+    and (every piece in desk.pieces { not is_live_and_uses(desk, piece, service) })
 }
 
 // Puts each service before any that it needs, at any depth.
@@ -178,7 +180,7 @@ pub fn near_misses(desk: Desk, ticked: Set<Text>) -> List<NearMiss> {
     }
 
     prove touched.has(service.id) == any piece in desk.pieces {
-      depends_on(desk, piece, service) and not keeps_running(desk, piece, ticked, service)
+      is_live_and_uses(desk, piece, service) and not keeps_running(desk, piece, ticked, service)
     }
 
     if not touched.has(service.id) { continue }
@@ -205,12 +207,12 @@ fn staying_on(desk: Desk, ticked: Set<Text>, service: Service) -> List<Piece> {
 // A piece that would be frozen uses it, and yet its cost isn't saved.
 spec fn is_still_paid_for(desk: Desk, ticked: Set<Text>, service: Service) -> Bool {
   (any piece in desk.pieces {
-    depends_on(desk, piece, service) and not keeps_running(desk, piece, ticked, service)
+    is_live_and_uses(desk, piece, service) and not keeps_running(desk, piece, ticked, service)
   }) and (any piece in desk.pieces { keeps_running(desk, piece, ticked, service) })
 }
 
 spec fn keeps_running(desk: Desk, piece: Piece, ticked: Set<Text>, service: Service) -> Bool {
-  depends_on(desk, piece, service)
+  is_live_and_uses(desk, piece, service)
     and (piece.status is :protected(_, _) or not ticked.has(piece.id))
 }
 

@@ -8,7 +8,7 @@ import ./desk { Desk }
 import ./piece { Piece, listing_any, total_hours }
 import ./proofs/lists { filter_twice }
 import ./ranking { Prospect, prospect, ranking, row_is_on_the_desk, saving_per_hour }
-import ./savings { Preview, counts_as_saved, depends_on, preview }
+import ./savings { Preview, counts_as_saved, is_live_and_uses, preview }
 import ./service { Service, total_cost }
 import ./service_sets { best_set, cost_of, hours_to_free, is_best_of, is_chosen_from }
 import ./units { Hours, Usd }
@@ -66,14 +66,14 @@ spec fn adds_up(shown: Preview, desk: Desk) -> Bool {
 
 spec fn is_freed_by(chosen: [Piece], desk: Desk, service: Service) -> Bool {
   service.shut_down is none
-    and (any piece in desk.pieces { depends_on(desk, piece, service) })
+    and (any piece in desk.pieces { is_live_and_uses(desk, piece, service) })
     and (every piece in desk.pieces {
-      if depends_on(desk, piece, service) { chosen.has(piece) }
+      if is_live_and_uses(desk, piece, service) { chosen.has(piece) }
     })
 }
 
 spec fn fits(service: Service, desk: Desk, budget: Hours) -> Bool {
-  live_pieces = desk.pieces.filter(piece => depends_on(desk, piece, service))
+  live_pieces = desk.pieces.filter(piece => is_live_and_uses(desk, piece, service))
   service.shut_down is none
     and not live_pieces.is_empty()
     and (every piece in live_pieces { piece.status is :freezable })
@@ -86,7 +86,7 @@ spec fn paid_services_that_fit(desk: Desk, budget: Hours) -> Int {
 
 // This counts what the row also frees.
 spec fn saving_of_row(service: Service, desk: Desk) -> Usd {
-  live_pieces = desk.pieces.filter(piece => depends_on(desk, piece, service))
+  live_pieces = desk.pieces.filter(piece => is_live_and_uses(desk, piece, service))
   desk.services.filter(it => is_freed_by(live_pieces, desk, it)).sum(it => it.details.monthly_cost)
 }
 

@@ -15,12 +15,13 @@ pub spec fn leads_to(services: SpecMap<Text, SavedService>, from: Text, to: Text
   reach.leads_to(from, to, (a, b) => needs(services, a, b))
 }
 
-pub spec fn lead_to(services: SpecMap<Text, SavedService>, starts: [Text], to: Text) -> Bool {
+// Whether a piece that lists `starts` would use `to`.
+pub spec fn any_leads_to(services: SpecMap<Text, SavedService>, starts: [Text], to: Text) -> Bool {
   any start in starts { leads_to(services, start, to) }
 }
 
 pub spec fn needs_itself(services: SpecMap<Text, SavedService>, id: Text) -> Bool {
-  services.get(id) is some(it) and lead_to(services, it.details.needed_ids, id)
+  services.get(id) is some(it) and any_leads_to(services, it.details.needed_ids, id)
 }
 
 // Whether a protected piece depends on it.
@@ -28,14 +29,14 @@ pub spec fn is_held(db: State, id: Text) -> Bool {
   any key: Text {
     db.pieces.row(key) is some(piece)
       and piece.status is :protected(_, _)
-      and lead_to(db.services.contents(), piece.details.service_ids, id)
+      and any_leads_to(db.services.contents(), piece.details.service_ids, id)
   }
 }
 
 // Returns these services, and all that they need.
 fn reached_from(db: State, starts: [Text]) -> Set<Text> {
   claim every id: Text {
-    result.has(id) == lead_to(db.services.contents(), starts, id)
+    result.has(id) == any_leads_to(db.services.contents(), starts, id)
   }
 
   found = graph.reachable(starts, id => db.services.get(id)?.details.needed_ids else [])

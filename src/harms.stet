@@ -3,7 +3,7 @@
 part proofs/harms
 
 import ../share/reach
-import ./depending { is_held, lead_to, leads_to, needs, needs_itself }
+import ./depending { any_leads_to, is_held, leads_to, needs, needs_itself }
 import ./state { SavedService, State }
 
 pub spec fn is_sound(db: State) -> Bool {
@@ -45,7 +45,7 @@ pub proof fn live_pieces_keep_working(db: State, key: Text, id: Text) {
 
   claim if db.pieces.row(key) is some(piece)
       and piece.status is not :frozen(_)
-      and lead_to(db.services.contents(), piece.details.service_ids, id) {
+      and any_leads_to(db.services.contents(), piece.details.service_ids, id) {
     is_running(db, id)
   }
 
@@ -58,9 +58,9 @@ pub spec fn cuts_nothing_off(before: State, after: State) -> Bool {
     every id: Text {
       if before.pieces.row(key) is some(was)
           and was.status is :protected(_, _)
-          and lead_to(before.services.contents(), was.details.service_ids, id) {
+          and any_leads_to(before.services.contents(), was.details.service_ids, id) {
         after.pieces.row(key) is some(now)
-          and lead_to(after.services.contents(), now.details.service_ids, id)
+          and any_leads_to(after.services.contents(), now.details.service_ids, id)
       }
     }
   }

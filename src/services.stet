@@ -4,7 +4,7 @@ import server/backend { Tx }
 import ../share/names { name_key }
 import ../share/service { Service, ServiceDetails }
 import ./access
-import ./depending { is_held, lead_to, only_what_is_needed_is_led_to, own_needs_dont_matter }
+import ./depending { any_leads_to, is_held, only_what_is_needed_is_led_to, own_needs_dont_matter }
 import ./effects { is_by_developer, sets_service }
 import ./history
 import ./inventory { is_service_as_saved, shown_service }
@@ -43,7 +43,7 @@ pub fn add_one(edit db: State, edit tx: Tx, details: ServiceDetails) -> Text {
 // `State.invariants` keeps the deeper needs listed, but a proof starts from any rows at all.
 spec fn may_add(db: State, details: ServiceDetails) -> Bool {
   may_list(db, SavedService { details }, none) and every id: Text {
-    if lead_to(db.services.contents(), details.needed_ids, id) { db.services.has(id) }
+    if any_leads_to(db.services.contents(), details.needed_ids, id) { db.services.has(id) }
   }
 }
 
@@ -71,7 +71,7 @@ export mutation update(
       and (old db).services.row(id) is some(was)
       and change.over(was.details) returns typed
       and may_list(old db, SavedService { ..was, details: typed }, id) {
-    makes_a_loop = lead_to((old db).services.contents(), typed.needed_ids, id)
+    makes_a_loop = any_leads_to((old db).services.contents(), typed.needed_ids, id)
     keeps_its_needs = was.details.needed_ids.all(it => typed.needed_ids.has(it))
     succeeds == (not makes_a_loop and (keeps_its_needs or not is_held(old db, id)))
   }

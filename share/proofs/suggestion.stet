@@ -11,7 +11,7 @@ spec fn is_sound(shown: Preview, desk: Desk, budget: Hours) -> Bool {
 spec fn is_candidate(row: Prospect, desk: Desk, budget: Hours) -> Bool {
   desk.services.has(row.service)
     and row.service.shut_down is none
-    and row.live_pieces == desk.pieces.filter(it => depends_on(desk, it, row.service))
+    and row.live_pieces == desk.pieces.filter(it => is_live_and_uses(desk, it, row.service))
     and not row.live_pieces.is_empty()
     and (every piece in row.live_pieces { piece.status is :freezable })
     and row.live_pieces.sum(it => it.details.hours) <= budget
@@ -58,14 +58,16 @@ proof fn hours_add_up(
   now: Set<Text>,
 ) {
   require every it in pieces {
-    now.has(it.id) == (was.has(it.id) or depends_on(desk, it, service))
+    now.has(it.id) == (was.has(it.id) or is_live_and_uses(desk, it, service))
   }
 
-  require every it in pieces { it.status is :freezable or not depends_on(desk, it, service) }
+  require every it in pieces {
+    it.status is :freezable or not is_live_and_uses(desk, it, service)
+  }
 
   claim ticked_hours(pieces, now)
     == ticked_hours(pieces, was)
-      + unticked_hours(pieces.filter(it => depends_on(desk, it, service)), was)
+      + unticked_hours(pieces.filter(it => is_live_and_uses(desk, it, service)), was)
 
   if pieces.size > 0 {
     hours_add_up(desk, pieces[..pieces.size - 1], service, was, now)
@@ -98,12 +100,12 @@ proof fn added_pieces_are_new(
   }
 
   prove every it in desk.pieces {
-    now.has(it.id) == (was.has(it.id) or depends_on(desk, it, row.service))
+    now.has(it.id) == (was.has(it.id) or is_live_and_uses(desk, it, row.service))
   }
 
   filter_twice(
     desk.pieces,
-    it => depends_on(desk, it, row.service),
+    it => is_live_and_uses(desk, it, row.service),
     it => not was.has(it.id),
     it => it.is_live() and now.has(it.id) and not was.has(it.id),
   )
@@ -149,7 +151,7 @@ proof fn hours_come_off(
 ) {
   require desk.are_ways_to(ways, service.id) and every id in was { now.has(id) }
 
-  spec on_it = pieces.filter(it => depends_on(desk, it, service))
+  spec on_it = pieces.filter(it => is_live_and_uses(desk, it, service))
   spec added = pieces.filter(it => it.is_live() and now.has(it.id) and not was.has(it.id))
   claim 0 <= unticked_hours(on_it, now) <= unticked_hours(on_it, was)
   claim unticked_hours(on_it, now)
@@ -190,14 +192,14 @@ spec fn live_pieces_of(desk: Desk) -> [Piece] { desk.pieces.filter(piece => piec
 
 spec fn ticks_just(set: [Service], desk: Desk, ticked: Set<Text>) -> Bool {
   every piece in desk.pieces {
-    ticked.has(piece.id) == any it in set { depends_on(desk, piece, it) }
+    ticked.has(piece.id) == any it in set { is_live_and_uses(desk, piece, it) }
   }
 }
 
 spec fn ticks_all(set: [Service], desk: Desk, ticked: Set<Text>) -> Bool {
   every piece in desk.pieces {
     every it in set {
-      if depends_on(desk, piece, it) { ticked.has(piece.id) }
+      if is_live_and_uses(desk, piece, it) { ticked.has(piece.id) }
     }
   }
 }
@@ -257,7 +259,7 @@ proof fn freed_service_fits(service: Service, chosen: [Piece], desk: Desk, budge
 
   claim fits(service, desk, budget)
 
-  prove desk.pieces.filter(it => depends_on(desk, it, service)).sum(it => it.details.hours)
+  prove desk.pieces.filter(it => is_live_and_uses(desk, it, service)).sum(it => it.details.hours)
     <= desk.pieces.filter(it => chosen.has(it)).sum(it => it.details.hours)
 }
 
@@ -355,7 +357,12 @@ proof fn best_set_is_unbeaten(set: [Service], shown: Preview, desk: Desk, budget
     if fits(service, desk, budget) { cost_of(set) >= saving_of_row(service, desk) }
   } by {
     row_is_a_choice(service, desk, budget)
-    best_set_beats(desk.pieces.filter(piece => depends_on(desk, piece, service)), set, desk, budget)
+    best_set_beats(
+      desk.pieces.filter(piece => is_live_and_uses(desk, piece, service)),
+      set,
+      desk,
+      budget,
+    )
   }
 }
 
@@ -386,20 +393,20 @@ proof fn one_service_is_a_set(service: Service, desk: Desk, budget: Hours) {
 proof fn row_is_a_choice(service: Service, desk: Desk, budget: Hours) {
   require fits(service, desk, budget)
 
-  spec live_pieces = desk.pieces.filter(piece => depends_on(desk, piece, service))
+  spec live_pieces = desk.pieces.filter(piece => is_live_and_uses(desk, piece, service))
   claim is_a_choice(live_pieces, desk, budget)
 
-  prove every it in desk.pieces { live_pieces.has(it) == depends_on(desk, it, service) }
+  prove every it in desk.pieces { live_pieces.has(it) == is_live_and_uses(desk, it, service) }
 }
 
 proof fn ticks_of_a_row(service: Service, desk: Desk, budget: Hours, ticked: Set<Text>) {
   require fits(service, desk, budget) and ticks_just([service], desk, ticked)
 
   claim desk.pieces.filter(it => it.status is :freezable and ticked.has(it.id))
-    == desk.pieces.filter(it => depends_on(desk, it, service))
+    == desk.pieces.filter(it => is_live_and_uses(desk, it, service))
 
   prove every it in desk.pieces {
-    (it.status is :freezable and ticked.has(it.id)) == depends_on(desk, it, service)
+    (it.status is :freezable and ticked.has(it.id)) == is_live_and_uses(desk, it, service)
   }
 }
 
@@ -428,6 +435,6 @@ proof fn row_saves_its_own_cost(service: Service, desk: Desk, budget: Hours) {
 
   claim saving_of_row(service, desk) >= service.details.monthly_cost
 
-  live_pieces = desk.pieces.filter(piece => depends_on(desk, piece, service))
+  live_pieces = desk.pieces.filter(piece => is_live_and_uses(desk, piece, service))
   prove desk.services.filter(it => is_freed_by(live_pieces, desk, it)).has(service)
 }

@@ -6,7 +6,7 @@ proof fn search_is_exact(found: Set<Text>, services: SpecMap<Text, SavedService>
   require reach.is_closed(id => found.has(id), (a, b) => needs(services, a, b))
   require reach.is_search_order(found.keys(), starts, (a, b) => needs(services, a, b))
 
-  claim every id: Text { found.has(id) == lead_to(services, starts, id) }
+  claim every id: Text { found.has(id) == any_leads_to(services, starts, id) }
 
   reach.search_is_exact(found, starts, (a, b) => needs(services, a, b))
 }
@@ -34,7 +34,7 @@ pub proof fn own_needs_dont_matter(
 ) {
   require every other: Text { other == id or identical(now.get(other), was.get(other)) }
 
-  claim lead_to(now, starts, id) == lead_to(was, starts, id)
+  claim any_leads_to(now, starts, id) == any_leads_to(was, starts, id)
 
   prove every start in starts {
     reach.leads_to(start, id, (a, b) => needs(now, a, b))
