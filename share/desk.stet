@@ -164,8 +164,8 @@ pub fn Desk.directly_needing(self, service_id: Str) -> List<Service> {
   @services.filter(service => service.needs(service_id))
 }
 
-// The services that have to be shut down before this one can be.
-pub fn Desk.awaited_by(self, service_id: Str) -> List<Service> {
+// This leaves out any that only need it through another service.
+pub fn Desk.running_services_needing(self, service_id: Str) -> List<Service> {
   claim result
     == @services.filter(it => it.shut_down is none and it.details.needed_ids.has(service_id))
 

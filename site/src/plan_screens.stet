@@ -140,7 +140,7 @@ view ReadyServices(desk: Desk, services: List<Service>) {
     </p>
     <ul class="list ready">
       for service in services {
-        awaited = desk.awaited_by(service.id)
+        awaited = desk.running_services_needing(service.id)
         <li>
           <div>
             <a href="/services/{service.id}">{service.details.name}</a>

@@ -5,6 +5,7 @@ import extra/data_table { column }
 import ../../share/desk { Desk }
 import ../../share/piece { total_hours }
 import ../../share/ranking { Outlook, Prospect, ranking }
+import ../../share/readiness { Readiness }
 import ../../share/units { Hours, Usd }
 import ./badges { ServiceBadge }
 import ./parts { Bar }
@@ -61,7 +62,7 @@ pub view RankingTable(desk: Desk, may_develop: Bool) {
         else => <Verdict
           ranked={ranked}
           best_rate={@best_rate}
-          may_shut_down={may_develop and desk.awaited_by(row.id).is_empty()}
+          may_shut_down={may_develop and Readiness(desk, ranked) is :ready}
         />
       }
     }
@@ -72,9 +73,10 @@ pub view RankingTable(desk: Desk, may_develop: Bool) {
 fn explanation(desk: Desk, ranked: Prospect, all: [Prospect]) -> Text {
   count = ranked.live_pieces.size.with_noun("live piece", "live pieces")
   match ranked.outlook {
-    :unused => {
-      awaited = desk.awaited_by(ranked.service.id)
-      if awaited.is_empty() { "No live piece uses it" } else { wording.waiting_for(awaited) }
+    :unused => if Readiness(desk, ranked) is :waiting(awaited) {
+      wording.waiting_for(awaited)
+    } else {
+      "No live piece uses it"
     }
     :held =>
       "{count} · held by {wording.titles(ranked.live_pieces.filter(it => it.is_protected()))}"

@@ -18,7 +18,7 @@ pub view ReplaceDialog(desk: Desk, service: Service, on.close) {
   var shown = desk
   var search = ""
   live pieces = @shown.live_pieces_listing(service.id)
-  live services = @shown.awaited_by(service.id)
+  live services = @shown.running_services_needing(service.id)
   live offered = @shown.services.filter(
     it => it.is_running() and it.id != service.id and text_search.contains(it.details.name, @search)
   )

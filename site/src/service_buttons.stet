@@ -5,6 +5,7 @@ import router
 import widgets/dialog
 import widgets/toasts
 import ../../share/desk { Desk }
+import ../../share/readiness { Readiness }
 import ../../share/service { Service }
 import ../../src/retiring
 import ../../src/services
@@ -12,7 +13,7 @@ import ./replace_dialog { ReplaceDialog }
 import ./service_forms { EditServiceDialog }
 import ./wording
 
-pub view ServiceButtons(desk: Desk, service: Service) {
+pub view ServiceButtons(desk: Desk, service: Service, readiness: Readiness) {
   live decision = calls.deciding_on(service)
   var is_editing = false
   var is_replacing = false
@@ -38,16 +39,13 @@ pub view ServiceButtons(desk: Desk, service: Service) {
       <button class="ghost" on.click={delete()}>"Delete"</button>
     }
     <button on.click={@is_editing = true}>"Edit"</button>
-    if not service.is_running() {
-      <button on.click={await Server.retiring.restore(@decision.seen)}>
+    match readiness {
+      :shut_down => <button on.click={await Server.retiring.restore(@decision.seen)}>
         "Mark as running again"
       </button>
-    } else if desk.live_pieces_using(service.id).is_empty()
-        and desk.awaited_by(service.id).is_empty() {
-      <ShutDownButton service={service} class="primary"/>
-    } else {
+      :ready => <ShutDownButton service={service} class="primary"/>
       // Whatever keeps it running is something to move.
-      <button on.click={@is_replacing = true}>"Replace"</button>
+      :in_use | :waiting(_) => <button on.click={@is_replacing = true}>"Replace"</button>
     }
   </div>
   if @is_editing {

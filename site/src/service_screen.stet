@@ -3,6 +3,7 @@ import icons { Icon }
 import ../../share/desk { Desk }
 import ../../share/piece { total_hours }
 import ../../share/ranking { Prospect, prospect }
+import ../../share/readiness { Readiness }
 import ../../share/service { Service }
 import ../../src/account
 import ../../src/history
@@ -22,29 +23,31 @@ view ServiceScreen(id: Text) at "/services/{id}" in DeskLayout {
   live events = await Server.history.page(id, none)
 
   if @desk.services.first_where(it => it.id == id) is some(service) {
-    stage = service_stage(@desk, service)
-    awaited = @desk.awaited_by(id)
+    ranked = prospect(@desk, service)
+    readiness = Readiness(@desk, ranked)
     <title>{service.details.name}</title>
     <header>
       <hgroup>
         <h1>{service.details.name}</h1>
         <p class="row">
-          <ServiceBadge stage={stage}/>{service.details.purpose}
+          <ServiceBadge stage={service_stage(@desk, service)}/>{service.details.purpose}
         </p>
       </hgroup>
-      if @me.may_develop { <ServiceButtons desk={@desk} service={service}/> }
+      if @me.may_develop {
+        <ServiceButtons desk={@desk} service={service} readiness={readiness}/>
+      }
     </header>
     if service.shut_down is some(mark) {
       <div class="alert primary">
         <Icon name={icons.power}/><div><Byline verb="Shut down" mark={mark}/></div>
       </div>
     }
-    if stage is :unused and not awaited.is_empty() {
+    if readiness is :waiting(awaited) {
       <div class="alert">
         <Icon name={icons.hourglass}/><div>"{wording.waiting_for(awaited)}."</div>
       </div>
     }
-    <Facts ranked={prospect(@desk, service)}/>
+    <Facts ranked={ranked}/>
     <Needs desk={@desk} service={service}/>
     <section>
       <h2>"Its pieces"</h2>
