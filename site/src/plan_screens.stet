@@ -4,8 +4,9 @@ import router
 import widgets/dialog
 import ../../share/desk { Desk }
 import ../../share/piece { Piece }
+import ../../share/plan_figures { PlanFigures }
 import ../../share/savings
-import ../../share/service { Service, total_cost }
+import ../../share/service { Service }
 import ../../src/account
 import ../../src/inventory
 import ../../src/plans { Plan }
@@ -14,11 +15,6 @@ import ./parts { Bar, Byline, Missing, Stat }
 import ./piece_table { PieceTable }
 import ./ticks
 import ./wording { dollars }
-
-fn pieces_in(desk: Desk, plan: Plan) -> List<Piece> {
-  ids = Set.of(plan.piece_ids)
-  desk.pieces.filter(piece => ids.has(piece.id))
-}
 
 view PlansScreen() at "/plans" in DeskLayout {
   live desk = await Server.inventory.whole_desk()
@@ -46,11 +42,7 @@ view PlansScreen() at "/plans" in DeskLayout {
 }
 
 view PlanCard(desk: Desk, plan: Plan) {
-  live pieces = pieces_in(desk, plan)
-  live left = savings.preview(desk, Set.of(plan.piece_ids))
-  live ready = savings.ready_to_shut_down(desk, Set.of(plan.piece_ids))
-  live frozen = @pieces.count(it => not it.is_live())
-  live protected = @pieces.count(it => it.is_protected())
+  live figures = PlanFigures(desk, plan.piece_ids)
 
   <article class="card stack">
     <div class="titled">
@@ -58,24 +50,26 @@ view PlanCard(desk: Desk, plan: Plan) {
       <small><Byline verb="Saved" mark={plan.mark}/></small>
     </div>
     <p>
-      if @left.pieces.is_empty() {
+      if @figures.left.pieces.is_empty() {
         "Nothing is left to freeze."
       } else {
-        <strong>"{dollars(@left.monthly_saving)} a month"</strong>
-        " still to save, for {wording.hours(@left.hours)} of work."
+        <strong>"{dollars(@figures.left.monthly_saving)} a month"</strong>
+        " still to save, for {wording.hours(@figures.left.hours)} of work."
       }
     </p>
-    if not @ready.is_empty() {
+    if not @figures.ready.is_empty() {
       <p>
-        <strong class="warning">"{dollars(total_cost(@ready))} a month"</strong>
+        <strong class="warning">"{dollars(@figures.ready_cost)} a month"</strong>
         " ready to shut down."
       </p>
     }
-    <Bar part={@frozen} whole={@pieces.size}/>
+    <Bar part={@figures.frozen_count} whole={@figures.pieces.size}/>
     <div class="row">
-      <span class="muted">"{@frozen} of {@pieces.size} frozen"</span>
-      if @protected > 0 {
-        <span class="badge warning end"><Icon name={icons.shield}/>"{@protected} protected"</span>
+      <span class="muted">"{@figures.frozen_count} of {@figures.pieces.size} frozen"</span>
+      if @figures.protected_count > 0 {
+        <span class="badge warning end">
+          <Icon name={icons.shield}/>"{@figures.protected_count} protected"
+        </span>
       }
     </div>
   </article>
@@ -87,42 +81,40 @@ view PlanScreen(id: Text) at "/plans/{id}" in DeskLayout {
   live saved = await Server.plans.list()
 
   if @saved.first_where(it => it.id == id) is some(plan) {
-    pieces = pieces_in(@desk, plan)
-    left = savings.preview(@desk, Set.of(plan.piece_ids))
-    ready = savings.ready_to_shut_down(@desk, Set.of(plan.piece_ids))
+    figures = PlanFigures(@desk, plan.piece_ids)
     <title>{plan.name}</title>
     <header>
       <hgroup><h1>{plan.name}</h1><p><Byline verb="Saved" mark={plan.mark}/></p></hgroup>
-      <PlanButtons plan={plan} pieces={pieces}/>
+      <PlanButtons plan={plan} pieces={figures.pieces}/>
     </header>
     <dl class="stats">
       <Stat
         label="Still to save each month"
-        figure={dollars(left.monthly_saving)}
-        note={wording.names(left.freed)}
+        figure={dollars(figures.left.monthly_saving)}
+        note={wording.names(figures.left.freed)}
       />
-      if not ready.is_empty() {
+      if not figures.ready.is_empty() {
         <Stat
           label="Ready to shut down"
-          figure={dollars(total_cost(ready))}
+          figure={dollars(figures.ready_cost)}
           note="still paid each month"
         />
       }
       <Stat
         label="Work left"
-        figure={wording.hours(left.hours)}
-        note={wording.piece_count(left.pieces.size)}
+        figure={wording.hours(figures.left.hours)}
+        note={wording.piece_count(figures.left.pieces.size)}
       />
-      <Stat label="Frozen" figure="{pieces.count(it => not it.is_live())} of {pieces.size}"/>
+      <Stat label="Frozen" figure="{figures.frozen_count} of {figures.pieces.size}"/>
     </dl>
-    if not ready.is_empty() {
-      <ReadyServices desk={@desk} services={savings.in_shutdown_order(@desk, ready)}/>
+    if not figures.ready.is_empty() {
+      <ReadyServices desk={@desk} services={savings.in_shutdown_order(@desk, figures.ready)}/>
     }
     <section>
       <h2>"Its pieces"</h2>
       <PieceTable
         desk={@desk}
-        pieces={pieces}
+        pieces={figures.pieces}
         empty="Its pieces have all been deleted."
         may_protect={@me.may_protect}
       />
