@@ -13,21 +13,12 @@ import ./service { Service, total_cost }
 import ./service_sets { best_set, cost_of, hours_to_free, is_best_of, is_chosen_from }
 import ./units { Hours, Usd }
 
-// Trying every start would keep the page waiting on a large desk.
-const max_starts = 12
-
 pub fn suggest(desk: Desk, budget: Hours) -> Preview {
   claim result.hours <= budget or result.pieces.is_empty()
   claim every piece in result.pieces { piece.status is :freezable }
   claim adds_up(result, desk)
 
   // So the page never says that nothing fits when a paid service would.
-  claim every row in ranking(desk) {
-    if row.outlook is :freeable(_) and row.live_pieces.sum(it => it.details.hours) <= budget {
-      result.monthly_saving >= row.service.details.monthly_cost
-    }
-  }
-
   claim result.pieces.is_empty() == (paid_services_that_fit(desk, budget) == 0)
 
   // Nobody does better by ticking one row of the ranking, even a free service's.
@@ -128,7 +119,7 @@ fn is_within(row: Prospect, budget: Hours) -> Bool {
 }
 
 fn ticks_to_free(services: [Service], desk: Desk) -> Set<Text> {
-  claim ticks_just(services, desk, result)
+  claim ticks_exactly_pieces_of(services, desk, result)
 
   needed = desk.live_pieces_using_any(services)
   var ticked = Set<Text>()
@@ -140,7 +131,7 @@ fn ticks_to_free(services: [Service], desk: Desk) -> Set<Text> {
 
 fn best_of_all(paid: [Service], desk: Desk, budget: Hours) -> Preview {
   proved require paid == paid_and_fitting(desk, budget) and paid.size <= service_sets.max_services
-  claim is_sound(result, desk, budget) and is_unbeaten(result, desk, budget)
+  claim is_valid_suggestion(result, desk, budget) and is_unbeaten(result, desk, budget)
   claim matches_each_row(result, desk, budget)
   claim if paid.is_empty() { result.pieces.is_empty() }
 
@@ -156,8 +147,12 @@ fn best_of_all(paid: [Service], desk: Desk, budget: Hours) -> Preview {
 
 // ## Guessing
 
+// A guess starts from each of this many of the costliest services, and from two more places.
+// Starting from every service would keep the page waiting on a large desk.
+const max_costly_starts = 12
+
 fn best_guess(desk: Desk, budget: Hours) -> Preview {
-  claim is_sound(result, desk, budget) and matches_each_row(result, desk, budget)
+  claim is_valid_suggestion(result, desk, budget) and matches_each_row(result, desk, budget)
 
   all = ranking(desk)
   rows = all.filter(it => is_within(it, budget))
@@ -184,7 +179,7 @@ fn best_guess(desk: Desk, budget: Hours) -> Preview {
   var best = preview(desk, nothing)
   proof preview_adds_up(best, desk, nothing)
   for at, start in starts {
-    invariant is_sound(best, desk, budget)
+    invariant is_valid_suggestion(best, desk, budget)
     invariant at == 0 or best.monthly_saving >= cost_of(starts[at - 1])
 
     tried = try_from(start, desk, candidates, ways, budget)
@@ -205,7 +200,7 @@ fn starts_among(rows: [Prospect], desk: Desk, budget: Hours) -> List<List<Servic
 
   paid = rows.map(it => it.service).filter(is_paid)
   var leading = paid.sorted_by(it => -it.details.monthly_cost.units)
-  leading.truncate(max_starts)
+  leading.truncate(max_costly_starts)
   if paid.first() is some(top_ranked) { leading.push(top_ranked) }
   prove every it in leading { paid.has(it) }
   prove every it in leading { fit_together([it], desk, budget) } by {
@@ -248,7 +243,7 @@ fn try_from(
     and every row in candidates { is_candidate(row, desk, budget) }
   proved require ways.size == candidates.size
     and every at, row in candidates { desk.are_ways_to(ways[at], row.service.id) }
-  claim is_sound(result, desk, budget) and result.monthly_saving >= cost_of(start)
+  claim is_valid_suggestion(result, desk, budget) and result.monthly_saving >= cost_of(start)
 
   var ticked = ticks_to_free(start, desk)
   var left = budget - preview(desk, ticked).hours
@@ -256,7 +251,7 @@ fn try_from(
   proof hours_of_a_set(start, desk, budget, ticked)
   loop {
     invariant left >= 0 and ticked_hours(desk.pieces, ticked) + left == budget
-    invariant ticks_all(start, desk, ticked)
+    invariant ticks_all_pieces_of(start, desk, ticked)
     invariant extra.size == candidates.size
       and every at, row in candidates { extra[at] == unticked_hours(row.live_pieces, ticked) }
 

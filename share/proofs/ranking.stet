@@ -2,7 +2,7 @@
 part of ranking
 
 // Whether the pieces that would be frozen are exactly the live ones on this service.
-spec fn ticks_just(desk: Desk, ticked: Set<Text>, service_id: Text) -> Bool {
+spec fn would_freeze_row(desk: Desk, ticked: Set<Text>, service_id: Text) -> Bool {
   every piece in desk.pieces {
     (piece.status is :freezable and ticked.has(piece.id))
       == (piece.status is not :frozen(_) and desk.uses(piece, service_id))
@@ -18,7 +18,7 @@ pub proof fn row_is_on_the_desk(desk: Desk, row: Prospect) {
 
 proof fn row_is_saved(desk: Desk, ticked: Set<Text>, ticked_id: Text, row: Prospect) {
   require row.service.shut_down is none and row == prospect(desk, row.service)
-  require ticks_just(desk, ticked, ticked_id)
+  require would_freeze_row(desk, ticked, ticked_id)
 
   claim savings.counts_as_saved(desk, ticked, row.service)
     == (row.outlook is :freeable(_)
@@ -27,7 +27,7 @@ proof fn row_is_saved(desk: Desk, ticked: Set<Text>, ticked_id: Text, row: Prosp
 
 proof fn other_is_saved(desk: Desk, ticked: Set<Text>, ranked: Prospect, other: Service) {
   require ranking(desk).has(ranked) and ranked.outlook is :freeable(_)
-  require ticks_just(desk, ticked, ranked.service.id) and desk.services.has(other)
+  require would_freeze_row(desk, ticked, ranked.service.id) and desk.services.has(other)
 
   claim ranked.also_frees(desk, ranking(desk)).has(other)
     == (other.id != ranked.service.id and savings.counts_as_saved(desk, ticked, other))

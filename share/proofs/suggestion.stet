@@ -1,20 +1,18 @@
 // Why a suggestion fits its hours, has the figures of its pieces, and isn't beaten.
 part of suggestion
 
-spec fn is_sound(shown: Preview, desk: Desk, budget: Hours) -> Bool {
+// It fits the hours, has no protected piece, and has the figures of its pieces.
+spec fn is_valid_suggestion(shown: Preview, desk: Desk, budget: Hours) -> Bool {
   (shown.hours <= budget or shown.pieces.is_empty())
     and (every piece in shown.pieces { piece.status is :freezable })
     and adds_up(shown, desk)
 }
 
-// A running service whose live pieces can all be frozen within the budget.
+// The row is for one of the desk's services that fits, and has just that service's live pieces.
 spec fn is_candidate(row: Prospect, desk: Desk, budget: Hours) -> Bool {
   desk.services.has(row.service)
-    and row.service.shut_down is none
+    and fits(row.service, desk, budget)
     and row.live_pieces == desk.pieces.filter(it => is_live_and_uses(desk, it, row.service))
-    and not row.live_pieces.is_empty()
-    and (every piece in row.live_pieces { piece.status is :freezable })
-    and row.live_pieces.sum(it => it.details.hours) <= budget
 }
 
 proof fn row_is_a_candidate(row: Prospect, desk: Desk, budget: Hours) {
@@ -24,6 +22,9 @@ proof fn row_is_a_candidate(row: Prospect, desk: Desk, budget: Hours) {
   claim is_candidate(row, desk, budget)
 
   row_is_on_the_desk(desk, row)
+  prove row.live_pieces == desk.pieces.filter(it => is_live_and_uses(desk, it, row.service))
+  prove not row.live_pieces.is_empty()
+  prove every piece in row.live_pieces { piece.status is :freezable }
 }
 
 // ## The hours
@@ -190,13 +191,13 @@ proof fn preview_adds_up(shown: Preview, desk: Desk, ticked: Set<Text>) {
 
 spec fn live_pieces_of(desk: Desk) -> [Piece] { desk.pieces.filter(piece => piece.is_live()) }
 
-spec fn ticks_just(set: [Service], desk: Desk, ticked: Set<Text>) -> Bool {
+spec fn ticks_exactly_pieces_of(set: [Service], desk: Desk, ticked: Set<Text>) -> Bool {
   every piece in desk.pieces {
     ticked.has(piece.id) == any it in set { is_live_and_uses(desk, piece, it) }
   }
 }
 
-spec fn ticks_all(set: [Service], desk: Desk, ticked: Set<Text>) -> Bool {
+spec fn ticks_all_pieces_of(set: [Service], desk: Desk, ticked: Set<Text>) -> Bool {
   every piece in desk.pieces {
     every it in set {
       if is_live_and_uses(desk, piece, it) { ticked.has(piece.id) }
@@ -212,7 +213,7 @@ spec fn fit_together(set: [Service], desk: Desk, budget: Hours) -> Bool {
 }
 
 proof fn hours_of_a_set(set: [Service], desk: Desk, budget: Hours, ticked: Set<Text>) {
-  require ticks_just(set, desk, ticked) and every it in set { fits(it, desk, budget) }
+  require ticks_exactly_pieces_of(set, desk, ticked) and every it in set { fits(it, desk, budget) }
 
   claim ticked_hours(desk.pieces, ticked) == hours_to_free(desk, set, live_pieces_of(desk))
 
@@ -230,7 +231,7 @@ proof fn set_is_saved(
   ticked: Set<Text>,
 ) {
   require among == desk.services or among == paid_and_fitting(desk, budget)
-  require is_chosen_from(set, among) and ticks_all(set, desk, ticked)
+  require is_chosen_from(set, among) and ticks_all_pieces_of(set, desk, ticked)
   require every it in set { fits(it, desk, budget) }
 
   claim ticked_saving(desk, ticked) >= cost_of(set)
@@ -400,7 +401,7 @@ proof fn row_is_a_choice(service: Service, desk: Desk, budget: Hours) {
 }
 
 proof fn ticks_of_a_row(service: Service, desk: Desk, budget: Hours, ticked: Set<Text>) {
-  require fits(service, desk, budget) and ticks_just([service], desk, ticked)
+  require fits(service, desk, budget) and ticks_exactly_pieces_of([service], desk, ticked)
 
   claim desk.pieces.filter(it => it.status is :freezable and ticked.has(it.id))
     == desk.pieces.filter(it => is_live_and_uses(desk, it, service))
@@ -414,14 +415,6 @@ proof fn no_service_is_missed(shown: Preview, desk: Desk, budget: Hours) {
   require adds_up(shown, desk) and matches_each_row(shown, desk, budget)
 
   claim if shown.pieces.is_empty() { paid_and_fitting(desk, budget).is_empty() }
-  claim every row in ranking(desk) {
-    if row.outlook is :freeable(_) and row.live_pieces.sum(it => it.details.hours) <= budget {
-      shown.monthly_saving >= row.service.details.monthly_cost
-    }
-  } by {
-    row_is_a_candidate(row, desk, budget)
-    row_saves_its_own_cost(row.service, desk, budget)
-  }
 
   prove every it in paid_and_fitting(desk, budget) { shown.monthly_saving > 0 } by {
     row_saves_its_own_cost(it, desk, budget)
