@@ -151,6 +151,12 @@ fn best_of_all(paid: [Service], desk: Desk, budget: Hours) -> Preview {
 // Starting from every service would keep the page waiting on a large desk.
 const max_costly_starts = 12
 
+// A paid service that a guess may add. A piece uses it exactly when it lists one of `ways`.
+data Candidate { row: Prospect, ways: Set<Text> }
+
+// `hours` is how much more it would take to free the candidate, given what's ticked so far.
+data Remainder { candidate: read Candidate, hours: Hours }
+
 fn best_guess(desk: Desk, budget: Hours) -> Preview {
   claim is_valid_suggestion(result, desk, budget) and matches_each_row(result, desk, budget)
 
@@ -173,8 +179,9 @@ fn best_guess(desk: Desk, budget: Hours) -> Preview {
   }
 
   starts = starts_among(rows, desk, budget)
-  candidates = rows.filter(it => is_paid(it.service))
-  ways = candidates.map(it => desk.ways_to_one(it.service.id))
+  candidates = rows
+    .filter(it => is_paid(it.service))
+    .map(row => Candidate { row, ways: desk.ways_to_one(row.service.id) })
   nothing = Set<Text>()
   var best = preview(desk, nothing)
   proof preview_adds_up(best, desk, nothing)
@@ -182,7 +189,7 @@ fn best_guess(desk: Desk, budget: Hours) -> Preview {
     invariant is_valid_suggestion(best, desk, budget)
     invariant at == 0 or best.monthly_saving >= cost_of(starts[at - 1])
 
-    tried = try_from(start, desk, candidates, ways, budget)
+    tried = try_from(start, desk, candidates, budget)
     if is_better(tried, best) { best = tried }
   }
 
@@ -232,48 +239,52 @@ fn is_better(one: Preview, other: Preview) -> Bool {
 }
 
 // Ticks the pieces on `start`, and keeps adding whichever service pays best for its extra hours.
-fn try_from(
-  start: [Service],
-  desk: Desk,
-  candidates: [Prospect],
-  ways: [Set<Text>],
-  budget: Hours,
-) -> Preview {
+fn try_from(start: [Service], desk: Desk, candidates: [Candidate], budget: Hours) -> Preview {
   proved require fit_together(start, desk, budget)
-    and every row in candidates { is_candidate(row, desk, budget) }
-  proved require ways.size == candidates.size
-    and every at, row in candidates { desk.are_ways_to(ways[at], row.service.id) }
+    and every it in candidates { may_be_added(it, desk, budget) }
   claim is_valid_suggestion(result, desk, budget) and result.monthly_saving >= cost_of(start)
 
   var ticked = ticks_to_free(start, desk)
   var left = budget - preview(desk, ticked).hours
-  var extra = candidates.map(it => extra_hours(it, ticked))
+  var remainders =
+    candidates.map(it => Remainder { candidate: it, hours: extra_hours(it.row, ticked) })
   proof hours_of_a_set(start, desk, budget, ticked)
   loop {
     invariant left >= 0 and ticked_hours(desk.pieces, ticked) + left == budget
     invariant ticks_all_pieces_of(start, desk, ticked)
-    invariant extra.size == candidates.size
-      and every at, row in candidates { extra[at] == unticked_hours(row.live_pieces, ticked) }
+    invariant every it in remainders {
+      may_be_added(it.candidate, desk, budget)
+        and it.hours == unticked_hours(it.candidate.row.live_pieces, ticked)
+    }
 
-    affordable = List.filled_by(extra.size, at => at).filter(at => 0 < extra[at] <= left)
+    affordable = remainders.filter(it => 0 < it.hours <= left)
     next = affordable.max_by(
-      at => saving_per_hour(candidates[at].service.details.monthly_cost, extra[at])
+      it => saving_per_hour(it.candidate.row.service.details.monthly_cost, it.hours)
     ) else break
-    left -= extra[next]
+    row = next.candidate.row
+    left -= next.hours
     spec earlier = ticked
-    added = candidates[next].live_pieces.filter(it => not ticked.has(it.id))
+    added = row.live_pieces.filter(it => not ticked.has(it.id))
     tick(edit ticked, added)
-    proof added_pieces_are_new(candidates[next], added, desk, budget, earlier, ticked)
-    proof hours_of_ticking(candidates[next], desk, budget, earlier, ticked)
+    proof added_pieces_are_new(row, added, desk, budget, earlier, ticked)
+    proof hours_of_ticking(row, desk, budget, earlier, ticked)
 
-    prove every at, row in candidates {
-      is_hours_after(unticked_hours(row.live_pieces, ticked), extra[at], added, ways[at])
+    prove every it in remainders {
+      is_hours_after(
+        unticked_hours(it.candidate.row.live_pieces, ticked),
+        it.hours,
+        added,
+        it.candidate.ways,
+      )
     } by {
-      hours_left_after_ticking(row, ways[at], added, desk, budget, earlier, ticked)
+      hours_left_after_ticking(it.candidate, added, desk, budget, earlier, ticked)
     }
 
     // Deep needs put nearly every piece on many services, so adding them up afresh is too slow.
-    extra = List.filled_by(extra.size, at => hours_after(extra[at], added, ways[at]))
+    remainders = remainders.map(it => Remainder {
+      ..it,
+      hours: hours_after(it.hours, added, it.candidate.ways),
+    })
   }
 
   tried = preview(desk, ticked)

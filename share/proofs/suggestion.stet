@@ -15,6 +15,11 @@ spec fn is_candidate(row: Prospect, desk: Desk, budget: Hours) -> Bool {
     and row.live_pieces == desk.pieces.filter(it => is_live_and_uses(desk, it, row.service))
 }
 
+spec fn may_be_added(candidate: Candidate, desk: Desk, budget: Hours) -> Bool {
+  is_candidate(candidate.row, desk, budget)
+    and desk.are_ways_to(candidate.ways, candidate.row.service.id)
+}
+
 proof fn row_is_a_candidate(row: Prospect, desk: Desk, budget: Hours) {
   require ranking(desk).has(row) and row.outlook is :freeable(_)
   require row.live_pieces.sum(it => it.details.hours) <= budget
@@ -121,25 +126,23 @@ spec fn is_hours_after(hours: Hours, left: Hours, added: [Piece], ways: Set<Text
 }
 
 proof fn hours_left_after_ticking(
-  row: Prospect,
-  ways: Set<Text>,
+  candidate: Candidate,
   added: [Piece],
   desk: Desk,
   budget: Hours,
   was: Set<Text>,
   now: Set<Text>,
 ) {
-  require is_candidate(row, desk, budget) and desk.are_ways_to(ways, row.service.id)
-  require are_newly_ticked(added, desk, was, now)
+  require may_be_added(candidate, desk, budget) and are_newly_ticked(added, desk, was, now)
 
   claim is_hours_after(
-    unticked_hours(row.live_pieces, now),
-    unticked_hours(row.live_pieces, was),
+    unticked_hours(candidate.row.live_pieces, now),
+    unticked_hours(candidate.row.live_pieces, was),
     added,
-    ways,
+    candidate.ways,
   )
 
-  hours_come_off(desk, desk.pieces, row.service, ways, was, now)
+  hours_come_off(desk, desk.pieces, candidate.row.service, candidate.ways, was, now)
 }
 
 proof fn hours_come_off(
