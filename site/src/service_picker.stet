@@ -13,24 +13,30 @@ pub view ServicePicker(
   services: List<Service>,
   running_only: Bool = true,
 ) {
-  var typed = ""
-  var typed_id: Text? = none  // It's in `ids` only because its name is typed, so it has no chip.
-  live chip_ids = (@ids.value() else []).filter(id => some(id) != @typed_id)
+  var text = ""
+  var chipless_id: Text? = none  // It's in `ids` only because its name is typed.
+  live chip_ids = chips_among(@ids.value() else [], @chipless_id)
   live offered = services.filter(it => it.is_running() or not running_only)
-  live named_id = @offered.first_where(it => is_called(it, @typed))?.id
-  live kind = if running_only { "running" } else { "other" }
+  live no_service = if running_only { "No running service" } else { "No other service" }
 
-  fn choose(take chips: List<Text>) {
-    @typed_id = if @named_id is some(id) and not chips.has(id) { id } else { none }
-    if @typed_id is some(id) { chips.push(id) }
-    @ids.set(chips)
-  }
-
-  // Someone else's change can alter what the text names, or replace `ids`.
+  // Only this puts a typed service in `ids`, or takes it out. It follows `offered` and `ids` too,
+  // since someone else's change can alter what the text names, or replace the list.
+  //
+  // Setting `ids` restarts it, but leaves `chip_ids` as they were. So the second run sets the same
+  // values again, and there's no third.
   task follow_the_text {
-    restart on @named_id, @ids.value()
+    restart on @text, @offered, @ids.value()
 
-    if @named_id is not none or @typed_id is not none { choose(copy @chip_ids) }
+    chips = copy @chip_ids
+    wanted: Text? = if service_called(@text, @offered) is some(it) and not chips.has(it.id) {
+      it.id
+    } else {
+      none
+    }
+
+    if wanted is none and @chipless_id is none { return }
+    @ids.set(with_chipless(chips, wanted))
+    @chipless_id = wanted
   }
 
   <div class="picker">
@@ -38,39 +44,56 @@ pub view ServicePicker(
     <MultiSelect
       id="picked-services"
       chosen={Map.of(@chip_ids, id => (id, chip_for(id, services))).values()}
-      options={options_for(@typed, @offered, @chip_ids)}
-      no_options="No {@kind} service has that name."
+      options={options_for(@text, @offered)}
+      no_options="{@no_service} has that name."
       form-part={edit @ids}
       form-problem={
-        if @named_id is none and not @typed.is_blank() {
-          "No {@kind} service is called “{@typed.trim()}”. Choose one from the list, or clear this."
+        if not @text.is_blank() and service_called(@text, @offered) is none {
+          "{@no_service} is called “{@text.trim()}”. Choose one from the list, or clear this."
         }
       }
-      on.search={
-        @typed = value
-        choose(copy @chip_ids)
+      on.search={@text = value}
+      on.change={
+        @ids.set(Set.of(value.map(id_of)).keys())
+        @chipless_id = none
       }
-      on.change={choose(value.map(option => option.value).filter(id => id != already_chosen))}
     />
   </div>
 }
 
-fn is_called(service: Service, typed: Str) -> Bool {
-  name_key(service.details.name) == name_key(typed)
+fn chips_among(ids: [Text], chipless_id: Text?) -> List<Text> {
+  ids.filter(id => some(id) != chipless_id)
 }
 
-// MultiSelect hides an option that has a chip's value, so this one stands in for it.
-const already_chosen = ""
+fn with_chipless(chip_ids: [Text], chipless_id: Text?) -> List<Text> {
+  // This is why `follow_the_text` settles.
+  claim if chipless_id is none or not chip_ids.any(id => some(id) == chipless_id) {
+    chips_among(result, chipless_id) == chip_ids
+  }
+
+  if chipless_id is some(id) { chip_ids + [id] } else { chip_ids }
+}
+
+fn service_called(text: Str, offered: [Service]) -> Service? {
+  wanted = name_key(text)
+  offered.first_where(it => name_key(it.details.name) == wanted)
+}
 
 // Enter picks the first, so a whole name goes there even if it already has a chip.
-fn options_for(typed: Str, offered: [Service], chip_ids: [Text]) -> List<Option> {
-  if typed.is_blank() and not typed.is_empty() { return [] }  // A stray space picks nothing.
-  wanted = name_key(typed)
+fn options_for(text: Str, offered: [Service]) -> List<Option> {
+  if text.is_blank() and not text.is_empty() { return [] }  // A stray space picks nothing.
+  wanted = name_key(text)
   matches = offered.filter(it => text_search.contains(name_key(it.details.name), wanted))
-  named = matches.first_where(it => is_called(it, typed)) else return matches.map(option_for)
-  value: Text = if chip_ids.has(named.id) { already_chosen } else { named.id }
-  [Option { value, label: named.details.name }]
+  named = service_called(text, matches) else return matches.map(option_for)
+  [Option { value: "{whole_name_prefix}{named.id}", label: named.details.name }]
     + matches.filter(it => it.id != named.id).map(option_for)
+}
+
+// MultiSelect hides an option that has a chip's value, so a whole name's has this before its id.
+const whole_name_prefix = "whole name of "
+
+fn id_of(option: Option) -> Text {
+  option.value.strip_prefix(whole_name_prefix) else option.value
 }
 
 // A service that's deleted while the form is open keeps its chip, so that it can be taken off.
