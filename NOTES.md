@@ -12,7 +12,7 @@ Who may see and do what:
 - Only editors protect a piece or lift a protection, and any editor can lift any protection.
 - Anyone but a viewer can save a plan, and only its author or an admin can delete it.
 - Only admins invite people, give roles, disable accounts and see email addresses.
-- An open invitation belongs to the admin who last sent it, and ends for good if they're disabled or given another role.
+- An open invitation belongs to the admin who last sent it, and ends for good if they're disabled or given another role. README.md gives the limits.
 
 Pieces and services:
 - A protected piece is never frozen or deleted, and keeps its title, its link and every service that it uses. So none of those services can be shut down, deleted or replaced, or lose a need, even one that the piece has another route to.
@@ -39,7 +39,7 @@ Listing:
 - A cost is from $0 to $10,000,000 a month. Freezing takes more than 0 hours and at most 10,000, to two decimal places.
 - In a form's field for services, the whole name of one that it offers, whatever its capitals or spacing, chooses that service on Enter or when the form is sent. It counts once if it's already chosen. For part of a name, Enter picks the first match. Any other text that's left there, unless it's blank, stops the form, which says why and keeps it.
 - A service that's shut down keeps its needs, and can be given any that make no loop.
-- A refusal that's about needs names a service or a piece that's in the way.
+- A refused need or replacement names a service or a piece that's in the way.
 
 Protecting, freezing and shutting down:
 - A protection needs a reason. While it lasts, a developer can still correct the piece's hours, year and views, add services to it, and add needs to those.

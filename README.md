@@ -1,99 +1,113 @@
 # Freezing Old Graphics
 
-A retirement planner for a newspaper's interactive graphics. It finds which pieces to turn into still pages, so that whole services can be shut down.
+A newspaper's old interactive graphics keep paid services running for years. This web app helps a graphics desk find which of those *pieces* to *freeze* into still pages, so that whole services can be shut down.
 
-- **Developers** list the services and pieces, by hand or from a spreadsheet, say which services need others, mark pieces frozen, and shut down what's left unused.
+- **Developers** list the services with their monthly costs, and the pieces with the hours that each would take to freeze. They mark pieces frozen, and shut down what's left unused.
 - **Editors** protect the pieces that must stay interactive.
-- **Everyone,** including viewers, sees the services ranked by money saved per hour, previews any ticked set, and can ask for a set that fits the hours they have. Developers and editors can save a set as a plan for the desk to review, which then shows the services that are ready to shut down. A history says who did what.
+- **Everyone,** including viewers, sees the services ranked by money saved per hour, previews any ticked set of pieces, and can ask for a set that fits the hours they have.
 - **Admins** invite people and give roles. They can do a developer's work, but not an editor's, and can demote or disable each other.
 
-NOTES.md has the rules.
+A piece *uses* the services that it lists, and all that those need, at any depth. NOTES.md has the rules.
 
 ## Starting it
 
     ADMIN_EMAIL=you@example.com ADMIN_PASSWORD=a-long-password stet run --watch
 
-That needs Node 22.15 or later. Sign in at http://127.0.0.1:8081, and invite the others from People. Until mail is set up, their links are printed in the terminal. The server also starts with no settings, but nobody can sign in until there's an admin.
+That needs Node 22.15 or later. Open http://127.0.0.1:8081, and sign in with that address and password. The server also starts with no settings, but nobody can sign in until there's an admin. You can invite the others from People. Until mail is set up, their links are printed in the terminal.
 
-For a desk to try, paste sample/services.csv into Import on Services, and then sample/pieces.csv into Import on Pieces.
+## From the sample sheets to a shut-down service
 
-For your own desk, paste the cells straight from a spreadsheet. An import has no preview, and can't always notice an unquoted comma in a hand-typed file: under `Name,Cost,Purpose`, the row `Maps,9,50` costs $9. If a filled column has an unknown heading, or none, the dialog names it, and imports nothing until you correct the sheet or go ahead without it. A sheet can't name a service that has a semicolon in its name, so use the form for that.
+1. On **Services**, press Import, paste in all of sample/services.csv, and press Add them. That lists 10 services.
+2. On **Pieces**, do the same with sample/pieces.csv, which lists 20 pieces.
+3. Open the **Planner**. The monthly bill is $7,308.99. Of that, $95 is Unused, since no piece uses Reader polls.
+4. Type 10 in "Hours to spare", and press Suggest. It ticks 5 pieces, which save $729 a month for 10 h of work, by freeing Live scores feed and Quiz backend. "You'd still pay for" has Legacy app server, whose other pieces would take 32 h more.
+5. Press Mark frozen, and then "Yes, mark frozen". Unused rises to $824.
+6. Press Shut down beside Live scores feed, and then "Shut it down". Do the same for Quiz backend.
 
-## Services that need others
+The monthly bill is now $6,579.99, Unused is $95 again, and "No longer paid" is $729. History says who did each step.
 
-An app server may run on a database that no piece calls directly. Say so once, by editing the app server and choosing the database under "Services it needs". A piece then *depends on* the services that it lists, and on all that those need, at any depth. Every figure goes by that, so the database is in use for as long as the app server is, and a protected piece holds both.
+## On your own desk
 
-- **Shut services down from the top.** An unused service waits for the running ones that need it, and the page names them. A plan lists its ready services in an order that works. To run them again, start from the bottom.
-- **Needs can't form a loop,** and a running service can only need running ones. A service can't be deleted while another needs it.
-- **Under a protected piece,** needs can be added but not taken off, until an editor lifts the protection.
-- **To import needs,** give the sheet of services a Needs column, with semicolons between the names. A cell can be blank, and can name a listed service or any row of the same sheet:
+Start the server with a new folder in DATA to leave the sample behind. You can list services and pieces by hand, or paste their cells straight from a spreadsheet into Import, which names the columns that it reads.
 
-      Name,Cost,Needs
-      Apps database,1410,Backup storage
-      Backup storage,60,
+If one service runs on another, edit it and choose the other under "Services it needs", or give your sheet a Needs column, with semicolons between the names. A service is in use for as long as one that needs it is, so shut them down from the top.
 
-## Replacing a service
+To have the desk review a ticked set first, save it as a plan. The plan's page then shows what's left to freeze, and which services are ready to shut down.
 
-To record a move to a cheaper service, a developer presses Replace on the old one's page, chooses the new one, and confirms the live pieces and running services that will move, which leaves the old one unused and ready to shut down. Nothing moves if a protected piece depends on the old service, or if the new one needs it.
+To record a move to a cheaper service, press Replace on the old one's page, and confirm what will move. That leaves the old one unused.
 
-“No longer paid” adds up the costs of the services that are shut down. It doesn't subtract what replaced a service, since the desk can't tell whether that's a new expense, so the monthly bill may still have gone up.
+## Limits
 
-## When an admin leaves
+Importing:
+- An import has no preview, and a sheet's Total row is imported as a service, which counts its costs twice.
+- An import can't always notice an unquoted comma in a hand-typed file. Under `Name,Cost,Purpose`, the row `Maps,9,50` costs $9.
+- Such a comma can also shift a number between Views and Hours. Under `Title,Services,Views,Hours,Notes`, the row `Quiz,Reader polls,1,200,2` gets 1 view and 200 hours, once you go ahead without Notes.
+- A sheet can't name a service that has a semicolon in its name, so use the form for that row.
+- An invisible character, such as a zero-width space, makes a name different, so a service can be listed twice.
 
-Disabling an admin, or giving them another role, ends the invitations that they sent and nobody has accepted. Those people drop off People, and stay off even if the admin comes back, though any admin can invite them afresh. An invitation belongs to whoever last sent it.
+Planning:
+- A service *fits* some hours if it's running and has live pieces, none of them is protected, and all of them could be frozen in those hours. When more than 16 paid services fit, a suggestion is a guess, and may save far less than the best set. The page says so.
+- "No longer paid" adds up the costs of the services that are shut down. It doesn't subtract what replaced one, so the monthly bill may still have gone up.
+- Searching a table of pieces for a service finds only the pieces that list it. The service's own page has all that use it.
+- Speed was measured by hand, in Chromium, with 3,000 pieces that list up to ten services each. Suggest takes about 0.2 s when 16 services fit. With 100 services whose needs go ten deep, it takes up to 1.6 s, and the planner takes 0.4 to 1.3 s to draw.
 
-There are two limits, so look over People afterwards:
-- **Accounts that have accepted stay,** with their roles, even a second one of the admin's own.
-- **Invitations from before the desk recorded their senders stay too.** Delete them, or send them again, which gives them a sender.
+Keeping records:
+- Freezing and shutting down only record work that's done elsewhere. The app cancels nothing with a vendor.
+- A replacement can't be undone in one go. Replacing the new service with the old one would also move whatever was on the new one already.
+- The history gives only the kind of each change, so an edit or a replacement says "edited", and not what was there before.
+- A frozen piece's "Through those services" follows today's needs, so it can show a service that the piece never ran on. Only the services that the piece lists are kept as a record.
+
+Trust:
+- A protection holds a service, but a developer can still change that service's name and cost.
+- An admin can make any other account an editor, even a second one of their own.
+- Disabling or demoting an admin ends their open invitations, but accounts that have accepted stay, with their roles. So look over People afterwards.
+- Invitations from before the desk recorded their senders stay too. Delete them, or send them again, which gives them a sender.
+- Stet's pages are experimental, and `stet doc KNOWN.pages` lists their known bugs.
 
 ## What's proved and what's tested
 
-Here a piece *uses* a service if it depends on it, at any depth.
-
-**What can't happen.** `stet prove` shows that no call to the server can:
-- add or lift a protection, unless an editor makes it;
-- freeze or delete a protected piece, change its title or link, or take a service off it;
-- leave a live piece using a service that's been shut down or deleted, or any piece listing one that's been deleted;
-- leave a running service needing one that's shut down, any service needing a deleted one, or needs in a loop;
-- take a need off a service that a protected piece uses, or stop that piece from using anything that it did;
-- list, edit, delete, freeze or shut down a piece or a service, unless a developer or an admin makes it;
-- save a plan for a viewer, or delete another's plan, unless an admin is deleting it;
+**It's proved that no call to the server can:**
+- add or lift a protection unless an editor makes it, or list, edit, delete, freeze or shut down a piece or a service unless a developer or an admin does;
+- freeze or delete a protected piece, change its title or link, or stop it from using a service;
+- leave a live piece using, or a running service needing, a service that's shut down;
+- leave a piece listing, or a service needing, one that's been deleted, or leave needs in a loop;
+- save a plan for a viewer, or let anyone but an admin delete another's plan or change another's name;
 - record a protection, a freeze, a shutdown, a plan or a history entry under another's account, or at another time;
-- change someone else's name, unless an admin makes it;
-- change a piece or a service without adding exactly one true entry to the history, add any other entry, or alter an earlier one. An entry gives only the kind of change, so an edit or a replacement says "edited", and not what was there before.
+- change a piece or a service without adding exactly one true entry to the history, which is never altered.
 
-**What a call does.** It also proves that:
-- protecting, lifting, freezing, making live again, shutting down, restoring, and deleting a piece or a service are each accepted exactly when the rules allow it and the caller saw that piece or service as it is now. Protecting is accepted even if the piece has been edited since;
-- a developer's new or edited piece or service, with its needs, is accepted if it keeps the rules, its name is free, and nobody has edited it meanwhile;
-- each of those saves what was asked, adds to the history, and changes nothing else on the desk. Saving or deleting a plan changes just that plan. That a valid plan or import is accepted is only tested;
-- a developer's replacement is accepted exactly when there's something to move, they confirmed just what would move, the two services are different and running, no protected piece uses the old one, and the new one doesn't need it at any depth. That assumes a desk that has kept the rules above;
-- a replacement gives each live piece that listed the old service, and each running service that directly needed it, the new one instead, once. They keep their other services, none is left on the old one, and nothing else changes but the history. The order of their services, and the list in the dialog, are only tested;
-- an import that's accepted adds each row as it was written, adds nothing else, and leaves what was listed alone. It leaves out a filled column only if the call names that column, by its number and heading. That the page names just the ones that the developer agreed to is only tested. Finding the row of headings, splitting the pasted text into rows and cells, noticing one that was split wrongly, refusing a name that has a semicolon, reading a number such as $1,200, and matching headings and names whatever their capitals, are only tested, on generated sheets;
-- the page is sent every saved piece, service and plan and no others, each as it was saved, and any history entry that it's sent is as it was saved. The order of those lists, and which entries are on a page of the history, are only tested.
+**About what each call does, it's proved that:**
+- protecting, lifting, freezing, making live again, shutting down, restoring, replacing and deleting a piece or a service are accepted exactly when the rules allow it, and the caller's screen is as up to date as that call requires. For a replacement, that assumes a desk that has kept the rules above;
+- a developer's new or edited piece or service is accepted if it keeps the rules, its name is free, and nobody has edited it meanwhile;
+- each of those saves what was asked, and changes nothing else but the history. Saving or deleting a plan changes just that plan;
+- an import that's accepted adds each row as it was written, changes nothing that was listed, and leaves out a filled column only if the call names it;
+- the page is sent every saved piece, service and plan, each as it was saved, and no others.
 
-**What the planner works out.** For any desk, it proves that:
-- a preview counts a running service exactly when live pieces use it and all of them are ticked and unprotected, and its totals count each such service and each ticked, freezable piece once;
-- "You'd still pay for" lists exactly the services that a ticked, freezable piece shares with pieces that would stay live, and finds those pieces. Ticking them too saves the service. If one is protected, the service is shown as held, and no ticks can save it;
-- the ranking has each running service once: the unused ones, then the rest by cost over their live pieces' hours, to the cent, and last those that a protected piece uses. Ties go to the costlier, and that they then go by name is only tested;
-- "also frees" names exactly the other services that the preview counts when just that row is ticked;
-- each service's cost is under the right heading (Unused, Within reach, Held or No longer paid), and the monthly bill is the cost of those that are running;
-- a suggestion stays within the hours, includes no protected piece, and adds up its hours and its saving rightly. A running service *fits* if it has live pieces, and all of them could be frozen in those hours. A suggestion is empty exactly when no paid service fits. It saves at least as much as ticking any one row that fits, counting what that row also frees;
-- when 16 or fewer paid services fit, no set of pieces saves more in those hours than the suggestion, or as much in fewer. It's marked as a guess exactly when more fit, and a guess may save far less than the best set. That a guess spends no hours on pieces that free nothing is only tested;
-- the services that are ready to shut down for a plan are exactly the running ones that one of its pieces uses and no live piece does, and none of them is also counted as still to save. Given that needs form no loop, each is put before any that it needs, at any depth. Their total is only tested;
-- a service waits for exactly the running ones that directly need it.
+**About the planner, it's proved that for any desk:**
+- a preview counts a running service exactly when live pieces use it and all of them are ticked and unprotected, and counts each cost and each piece's hours once. "You'd still pay for" and "also frees" agree with it;
+- the ranking has each running service once, in order of saving per hour to the cent, between the unused ones and the held ones. Each cost is under the right heading of the bill;
+- a suggestion stays within the hours, has no protected piece, and saves at least as much as ticking any one row that fits. When 16 or fewer paid services fit, no set saves more in those hours, or as much in fewer;
+- a plan's ready services are exactly the running ones that one of its pieces uses and no live piece does. Given that needs form no loop, each comes before any that it needs;
+- an unused service waits for exactly the running ones that directly need it.
 
-**Where the proofs stop.** They take the store and Stet's routes on trust, including that a refused call saves nothing, which is what makes an import, a freeze or a replacement all or none. They cover the changes that this release makes, and data saved by an earlier release is left to the checks below. They go by the caller's role, and an admin can make any other account an editor, even a second one of their own. A protection holds a service, but a developer can still change that service's name and cost. The proofs say nothing of a call that panics, or of whether a screen asks for the right figures and draws them rightly.
+The proofs take the store and Stet's routes on trust, including that a refused call saves nothing. They say nothing of a call that panics, or of data that an earlier release saved.
 
-**Checked at run time.** The store refuses a repeated name or title, and a desk is checked for a repeated piece or service whenever it's sent. The first list above is also checked on every change, and its rules about shut-down and deleted services, and about loops, are checked on the saved rows when a new release starts. Every change is also checked for leaving an invitation open whose recorded sender isn't an admin or is disabled.
+**These are checked as the server runs.** Names and titles are unique, and no change leaves an invitation open whose recorded sender isn't an admin or is disabled. The first list above is checked on every change too, and its rules about shut-down services, deleted ones and loops are checked on the saved rows when a new release starts.
 
-**Only tested.** That leaves who can see what, signing in, managing people and ending their invitations, that a form sends every service that it shows, what a refusal names, and all that the screens show. The tests include plain models of the desk and of invitations, out-of-date screens, races, lost replies, crashes, and whether any reply gives away an email address to anyone but an admin, or the desk to a visitor. `stet test --scripts` also takes 3,000 pieces, and 100 services whose needs go ten deep, through the built server, which needs Python 3.9, and a few page tests need Chromium. Speed is measured by hand, in Chromium, with 3,000 pieces that list up to ten services each. Suggest takes about 0.2 s when 16 services fit. With 100 services whose needs go ten deep, it takes up to 1.6 s, and the planner takes 0.4 to 1.3 s to draw.
+**Everything else is only tested.** That includes:
+- who can see what, signing in, and managing people and their invitations;
+- how an import splits text into rows and cells, notices a wrong split, and reads numbers, headings and names, and that the page leaves out just the columns that were agreed to;
+- that a valid import or plan is accepted, and that a guess spends no hours on pieces that free nothing;
+- that a form sends every service that it shows, what a refusal says, and all that the screens show, such as a plan's totals and the order of a list.
+
+The tests include the example above, plain models of the desk and of invitations, generated sheets, out-of-date screens, races, lost replies and crashes. `stet test --scripts` also takes 3,000 pieces through the built server, which needs Python 3.9. A few page tests need Chromium.
 
 ## Reading the code
 
-- share/ has the arithmetic. Start at desk.stet, which says what depends on what, and then savings.stet and ranking.stet. suggestion.stet chooses a set, with service_sets.stet to try every one.
-- src/ is the server. state.stet has the data and its rules, and access.stet says who may do what. needs.stet refuses a bad need, and harms.stet says what the rules add up to at any depth. Each mutation on the desk begins with claims about what it saves, in the words of effects.stet. No table is `Private`, since everyone who's invited may read every row.
-- share/proofs/ and src/proofs/ have the steps of the longer proofs, which a reader can skip.
+- share/ has the arithmetic. Start at desk.stet, which says what uses what, and then read savings.stet and ranking.stet. suggestion.stet chooses a set, with service_sets.stet to try every one.
+- src/ is the server. state.stet has the data and lists its rules, state_rules.stet has what each rule tests, and access.stet says who may do what. harms.stet says what the rules add up to at any depth. Each mutation on the desk begins with claims about what it saves, in the words of effects.stet. No table is `Private`, since everyone who's invited may read every row.
+- An import starts in src/importing.stet, which lists its refusals in order. share/listing.stet describes the two kinds of sheet.
 - site/ is the page, which starts in site/src/app.stet.
+- Each proofs/ folder in share/ and src/ has the steps of the longer proofs, which a reader can skip. Each testing/ folder has the tests' shared helpers.
 
 The page uses Stet's look, icons, data tables, dialogs, tabs, menus, toasts, tooltips, MultiSelect and SearchableSelect. It leaves out these parts:
 - The data table's own row selection, since ticks have to outlast a search, and are also set by the ranking, a suggestion or a plan.
@@ -102,7 +116,6 @@ The page uses Stet's look, icons, data tables, dialogs, tabs, menus, toasts, too
 - `extra/panes`, since the planner scrolls as one page, with the preview below the table on a phone.
 
 ## Putting it online
-Stet's pages are experimental, and `stet doc KNOWN.pages` lists their known bugs.
 
 For a hosting service, run `stet release --verify --target x86_64-linux-gnu` and then `stet deploy docker`, which adds a Dockerfile and out/backup. Ship everything in out/, and give it these settings. `stet doc DEPLOY BACKUPS` has the rest.
 - HOST=0.0.0.0 serves other machines, and PORT is 8080 by default. HOSTS lists the names that people call it by, separated by commas, such as notes.example.com or a router's nas.lan or nas.fritz.box. The server refuses any other, apart from an address or a local name such as localhost.
